@@ -1,0 +1,38 @@
+// A character is all that a server needs to run it, so a handover carries nothing else.
+import ./grid { Count, Positive, Tile }
+
+pub type Step = walk(Tile) | wait(Positive)
+
+pub data Route {
+  steps: List<Step> = [],
+  repeats: Bool = false,
+  next: Size = 0,
+  waited: Count = 0,  // The ticks spent so far on the next step, if that's a wait.
+}
+
+pub data Character { at: Tile, health: Count, inventory: List<Text> = [], route: Route = Route {} }
+
+// Returns none once the route has ended.
+pub fn Route.step(self) -> read Step? { @steps.get(@next) }
+
+pub fn Route.finish_step(edit self) {
+  @waited = 0
+  @next += 1
+  if @repeats and @next == @steps.size { @next = 0 }
+}
+
+// Spends one tick on the route.
+pub fn Character.advance(edit self) {
+  claim @inventory == old @inventory and @health == old @health
+
+  match @route.step() else return {
+    :walk(goal) => {
+      @at = @at.step_toward(goal)
+      if @at == goal { @route.finish_step() }
+    }
+    :wait(ticks) => {
+      @route.waited += 1
+      if @route.waited >= ticks { @route.finish_step() }
+    }
+  }
+}

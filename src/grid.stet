@@ -1,0 +1,53 @@
+// The map's geometry. Characters stand on tiles, and servers own cells, which are blocks of tiles.
+
+// Any number that a world file or an option gives.
+pub type Count = Int where 0 <= it <= 1_000_000_000
+pub type Positive = Int where 1 <= it <= 1_000_000_000
+
+pub data Tile { x: Count, y: Count }
+pub data Cell { column: Int, row: Int }
+
+pub Tile is Shown {
+  fn text(self) -> Text { "{@x},{@y}" }
+}
+
+pub Cell is Shown {
+  fn text(self) -> Text { "cell {@column},{@row}" }
+}
+
+// The number of steps between two tiles, where a step may be diagonal.
+pub fn Tile.distance(self, other: Tile) -> Int { max((@x - other.x).abs(), (@y - other.y).abs()) }
+
+// Walks diagonally until it's level with the goal, and then straight.
+pub fn Tile.step_toward(self, goal: Tile) -> Tile {
+  claim result.distance(goal) == max(@distance(goal) - 1, 0)
+  claim result.distance(self) <= 1
+
+  Tile { x: @x + (goal.x - @x).sign(), y: @y + (goal.y - @y).sign() }
+}
+
+// All sizes are in tiles. Cells on the right and bottom edges may be cut short by the map.
+pub data Grid { width: Positive, height: Positive, cell_width: Positive, cell_height: Positive }
+
+pub fn Grid.has(self, tile: Tile) -> Bool { tile.x < @width and tile.y < @height }
+pub fn Grid.columns(self) -> Int { @width.ceil_div(@cell_width) }
+pub fn Grid.rows(self) -> Int { @height.ceil_div(@cell_height) }
+
+pub fn Grid.cell_of(self, tile: Tile) -> Cell {
+  Cell { column: tile.x / @cell_width, row: tile.y / @cell_height }
+}
+
+// Returns the cells that have a tile within `radius` steps of this one.
+pub fn Grid.cells_near(self, tile: Tile, radius: Size) -> List<Cell> {
+  left = max(tile.x - radius, 0) / @cell_width
+  right = min(tile.x + radius, @width - 1) / @cell_width
+  top = max(tile.y - radius, 0) / @cell_height
+  bottom = min(tile.y + radius, @height - 1) / @cell_height
+
+  var cells = List<Cell>()
+  for row in top..bottom + 1 {
+    for column in left..right + 1 { cells.push(Cell { column, row }) }
+  }
+
+  cells
+}
