@@ -1,0 +1,196 @@
+// Reads and checks a world file. README.md describes the format.
+import ./character { Character, Route, Step }
+import ./grid { Cell, Count, Grid, Positive, Tile }
+import ./world { Rules, ServerId, Terrain, World }
+import ./world_line { Line, Mistake, split_lines }
+
+const default_margin = 2
+const default_health = 20
+
+table Keyword | may_repeat: Bool {
+  terrain     | true
+  cell        | false
+  owners      | true
+  margin      | false
+  character   | true
+  route       | true
+}
+
+// The lines of each kind. Reading them kind by kind lets a file give them in any order.
+type Sections { lines: Map<Keyword, List<Line>> = Map() }
+
+fn Sections.of(text: Str) -> Sections {
+  var sections = Sections {}
+  for line in take split_lines(text) {
+    keyword = Keyword.from_name(line.keyword)
+      else fail line.mistake("no line begins with \"{line.keyword}\"")
+    edit lines = sections.lines.get_or_insert(keyword, [])
+    if not keyword.may_repeat and not lines.is_empty() {
+      fail line.mistake("there's already a \"{keyword.name}\" line")
+    }
+
+    lines.push(line)
+  }
+
+  sections
+}
+
+// Calls `read` on each line of one kind, and checks that it has left no word unread.
+fn Sections.each(self, keyword: Keyword, read: fn(edit Line) fails Mistake) {
+  for unread in @lines.get(keyword) else return {
+    var line = copy unread
+    read(edit line)
+    line.finish()
+  }
+}
+
+pub fn parse(text: Str) -> World {
+  sections = Sections.of(text)
+  terrain = read_terrain(sections)
+  rules = read_rules(sections, terrain)
+  var world = World { rules, terrain, owners: read_owners(sections, rules.grid) }
+
+  sections.each(:character, line => read_character(edit line, edit world))
+  sections.each(:route, line => read_route(edit line, edit world))
+  world
+}
+
+fn parse_terrain_row(word: Str) -> List<Terrain>? {
+  var row = List<Terrain>()
+  for symbol in word.chars {
+    row.push(try Terrain.all.first_where(kind => kind.symbol == symbol))
+  }
+
+  row
+}
+
+fn read_terrain(sections: Sections) -> List<List<Terrain>> {
+  var rows = List<List<Terrain>>()
+  sections.each(:terrain, line => {
+    row = line.read("a row of . = # and ~", parse_terrain_row)
+    if rows.first() is some(first) and first.size != row.size {
+      fail line.mistake("this row is {row.size} wide, but the first is {first.size}")
+    }
+
+    rows.push(row)
+  })
+
+  rows
+}
+
+fn read_rules(sections: Sections, terrain: [List<Terrain>]) -> Rules {
+  first_row = terrain.first() else fail Mistake { line: none, message: "there's no terrain" }
+  too_large = Mistake { line: none, message: "the map is over a billion tiles across" }
+  var grid = Grid {
+    width: Positive.of(first_row.size) else fail too_large,
+    height: Positive.of(terrain.size) else fail too_large,
+    cell_width: 1,
+    cell_height: 1,
+  }
+
+  sections.each(:cell, line => {
+    grid.cell_width = line.positive()
+    line.skip("by")
+    grid.cell_height = line.positive()
+  })
+
+  var rules = Rules { grid, margin: default_margin }
+  sections.each(:margin, line => rules.margin = line.count())
+  rules
+}
+
+fn parse_servers(word: Str) -> List<ServerId>? {
+  letters = word.char_list()
+  if letters.all(letter => letter is 'A'..='Z') { letters } else { none }
+}
+
+fn read_owners(sections: Sections, grid: Grid) -> Map<Cell, ServerId> {
+  var owners = Map<Cell, ServerId>(), row = 0
+  sections.each(:owners, line => {
+    servers = line.read("a capital letter for each cell", parse_servers)
+    if servers.size != grid.columns() {
+      fail line.mistake("expected {grid.columns()} owners in a row, but found {servers.size}")
+    }
+
+    for column, server in servers { owners[Cell { column, row }] = server }
+    row += 1
+  })
+
+  if row != grid.rows() {
+    fail Mistake { line: none, message: "expected {grid.rows()} rows of owners, but found {row}" }
+  }
+
+  owners
+}
+
+fn read_walkable_tile(edit line: Line, world: World) -> Tile {
+  tile = line.tile()
+  if not world.rules.grid.has(tile) { fail line.mistake("{tile} is off the map") }
+  terrain = world.terrain_at(tile)
+  if not terrain.is_walkable { fail line.mistake("{tile} is {terrain.name}") }
+  tile
+}
+
+fn read_known_name(edit line: Line, world: World) -> Text {
+  name = line.name()
+  if not world.characters.has(name) { fail line.mistake("there's no character called {name}") }
+  name
+}
+
+fn read_character(edit line: Line, edit world: World) {
+  name = line.name()
+  if world.characters.has(name) {
+    fail line.mistake("there's already a character called {name}")
+  }
+
+  line.skip("at")
+  var character = Character { at: read_walkable_tile(edit line, world), health: default_health }
+  if line.accept("health") { character.health = line.positive() }
+  if line.accept("carrying") {
+    character.inventory.push(line.name())
+    while not line.is_finished() { character.inventory.push(line.name()) }
+  }
+
+  world.characters[name] = character
+}
+
+fn read_route(edit line: Line, edit world: World) {
+  name = read_known_name(edit line, world)
+  if not world.characters[name].route.steps.is_empty() {
+    fail line.mistake("{name} already has a route")
+  }
+
+  var route = Route { steps: [read_step(edit line, world)] }
+  while not line.is_finished() and not route.repeats {
+    if line.accept("repeat") {
+      route.repeats = true
+    } else {
+      route.steps.push(read_step(edit line, world))
+    }
+  }
+
+  check_route(line, world, world.characters[name].at, route)
+  world.characters[name].route = route
+}
+
+fn read_step(edit line: Line, world: World) -> Step {
+  if line.accept("wait") { return :wait(line.positive()) }
+  :walk(read_walkable_tile(edit line, world))
+}
+
+// Walks the whole route once here, so that servers needn't look at the terrain.
+fn check_route(line: Line, world: World, start: Tile, route: Route) {
+  var goals = route.steps.filter_map(step => if step is :walk(goal) { goal } else { none })
+  if route.repeats and not goals.is_empty() { goals.push(goals[0]) }
+
+  var at = start
+  for goal in goals {
+    while at != goal {
+      at = at.step_toward(goal)
+      terrain = world.terrain_at(at)
+      if not terrain.is_walkable {
+        fail line.mistake("the way to {goal} runs into {terrain.name} at {at}")
+      }
+    }
+  }
+}
