@@ -1,0 +1,48 @@
+import ./character { Character }
+import ./grid { Cell, Tile }
+
+const ann = Character { at: Tile { x: 1, y: 1 }, health: 5, inventory: ["coin", "coin", "key"] }
+const corner = Cell { column: 0, row: 0 }
+
+fn with_ann() -> Ledger {
+  Ledger.new(Holdings.new(Map.of_pairs([("ann", ann)]), Set.of([corner])))
+}
+
+fn empty() -> Ledger { Ledger.new(Holdings.new(Map(), Set())) }
+fn just_ann() -> Selection { Selection { names: Set.of(["ann"]) } }
+
+test "the sender lets go before the receiver takes over" {
+  var a = with_ann(), b = empty()
+  a.send('B', just_ann())
+  expect a.holdings.characters.is_empty() and a.holdings.cells.has(corner)
+
+  expect b.receive('A', a.link('B'))
+  expect b.holdings.characters["ann"] == ann and b.holdings.cells.is_empty()
+}
+
+test "a parcel is kept until its own receipt comes" {
+  var a = with_ann(), b = empty()
+  a.send('B', just_ann())
+  _ = b.receive('A', a.link('B'))
+  first_receipt = b.link('A')
+  expect not a.can_send('B') and a.can_send('C')
+
+  _ = a.receive('B', first_receipt)
+  a.send('B', Selection { cells: Set.of([corner]) })
+  _ = a.receive('B', first_receipt)
+  expect not a.can_send('B')
+
+  expect b.receive('A', a.link('B'))
+  expect b.holdings == with_ann().holdings
+}
+
+test "a late copy of a parcel doesn't bring back a character who has moved on" {
+  var a = with_ann(), b = empty()
+  a.send('B', just_ann())
+  offer = a.link('B')
+  expect b.receive('A', offer)
+
+  b.send('C', just_ann())
+  expect not b.receive('A', offer)
+  expect b.holdings.characters.is_empty()
+}
