@@ -10,12 +10,21 @@ pub type Holdings {
 // Names a part of some holdings.
 pub data Selection { names: Set<Text> = Set(), cells: Set<Cell> = Set() }
 
+pub fn Selection.add_all(edit self, other: Selection) {
+  @names.add_all(other.names)
+  @cells.add_all(other.cells)
+}
+
 pub fn Holdings.new(take characters: Map<Text, Character>, take cells: Set<Cell>) -> Holdings {
   Holdings { characters, cells }
 }
 
 // Returns the names in alphabetical order, which doesn't depend on when each character arrived.
 pub fn Holdings.names(self) -> List<Text> { @characters.keys().sorted() }
+
+pub fn Holdings.everything(self) -> Selection {
+  Selection { names: Set.of(@characters.keys()), cells: @cells }
+}
 
 // Moves what's selected into new holdings.
 pub fn Holdings.split_off(edit self, selection: Selection) -> Holdings {

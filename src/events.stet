@@ -1,0 +1,48 @@
+// What the event log can say.
+import ./grid { Cell, Tile }
+import ./holdings { Holdings, Selection }
+import ./world { ServerId }
+
+// Why a server hands something over.
+pub table Reason | phrase: Str {
+  strayed        | "past the margin"
+}
+
+pub data Traveler { name: Text, inventory: List<Text> }
+
+// The contents of a handover, as the log lists them.
+pub data Cargo { cells: List<Cell>, travelers: List<Traveler> }
+
+pub type Event =
+  | stepped_over(name: Text, onto: Tile)
+  | gave(Cargo, to: ServerId, Reason)
+  | took(Cargo, from: ServerId)
+
+pub data Entry { tick: Int, server: ServerId, event: Event }
+
+pub fn Cargo.of(holdings: Holdings, selection: Selection) -> Cargo {
+  Cargo {
+    cells: selection.cells.keys(),
+    travelers: selection.names.keys()
+      .sorted()
+      .map(name => Traveler { name, inventory: holdings.characters[name].inventory }),
+  }
+}
+
+pub fn inventory_text(inventory: [Text]) -> Text { "[{inventory.join(" ")}]" }
+
+fn Cargo.text(self) -> Text {
+  cells = @cells.map(cell => "{cell}")
+  travelers = @travelers.map(each => "{each.name} {inventory_text(each.inventory)}")
+  (cells + travelers).join(", ")
+}
+
+fn Event.text(self) -> Text {
+  match self {
+    :stepped_over(name, onto) => "{name} steps over a border to {onto}"
+    :gave(cargo, to, reason) => "hands {cargo.text()} to {to}: {reason.phrase}"
+    :took(cargo, from) => "takes {cargo.text()} from {from}"
+  }
+}
+
+pub fn Entry.text(self) -> Text { "{"{@tick}".pad_start(4)} {@server}  {@event.text()}" }
