@@ -1,5 +1,6 @@
 // All the servers, and the packets that are on their way between them.
 import ./events { Event }
+import ./holdings { Holdings }
 import ./server { Packet, Server }
 import ./world { ServerId, World }
 
@@ -33,4 +34,24 @@ pub fn Cluster.broadcast(edit self, id: ServerId, now: Int, arrivals: fn(ServerI
   for packet in @servers[id].packets(@servers.keys(), now) {
     for arrives in arrivals(packet.to) { @flights.push(Flight { packet, arrives }) }
   }
+}
+
+// Where a character or a cell is.
+pub type Place = on(ServerId) | between(from: ServerId, to: ServerId)
+
+// Returns what each server holds, and each parcel that hasn't been accepted yet. No server could
+// work this out, so it's only for those who watch the simulation.
+pub fn Cluster.places(self) -> List<(Place, Holdings)> {
+  var places = List<(Place, Holdings)>()
+  for from, sender in @servers {
+    places.push((:on(from), sender.ledger.holdings))
+    for to, receiver in @servers {
+      link = sender.ledger.link(to)
+      if link.parcel is some(parcel) and link.sent > receiver.ledger.link(from).received {
+        places.push((:between(from, to), parcel))
+      }
+    }
+  }
+
+  places
 }

@@ -1,0 +1,47 @@
+import ./helpers { run }
+import ./network { Conditions }
+import ./world_file
+
+fn picture_after(ticks: Int, text: Str) -> Text {
+  var simulation = Simulation.new(world_file.parse(text), Conditions {}, 1)
+  _ = run(edit simulation, ticks)
+  draw(simulation)
+}
+
+test "borders run between owners, and a character in transit is still on the map" {
+  text = """
+    terrain ....#.~
+    terrain ======~
+    terrain .......
+    cell 3 by 2
+    margin 0
+    owners AAB
+    owners ABB
+    character Ann at 2,2 carrying key coin
+    character bob at 1,0 health 3
+    character cy at 1,0
+    route Ann 3,2
+    """
+
+  expect picture_after(1, text) == """
+    Tick 1
+    +A--+A--+B+
+    |.2. .#.|~|
+    |=== ===|~|
+    +A  +B--+B+
+    |...|a.. .|
+    +---+---+-+
+    Server A: 3 cells
+      bob [] at 1,0, health 3
+      cy [] at 1,0, health 20
+    In transit from A to B: 0 cells
+      Ann [key coin] at 3,2, health 20
+    Server B: 3 cells
+
+    """
+}
+
+test "ten characters on one tile are drawn as a crowd" {
+  crowd = List.filled_by(10, n => "character c{n} at 0,0\n").join("")
+  expect picture_after(0, "terrain .\nowners A\n{crowd}").contains("|@|")
+}
