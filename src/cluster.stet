@@ -25,6 +25,8 @@ pub fn Cluster.drop_flights(edit self, due_by: Int) {
   @flights.retain(flight => flight.arrives > due_by)
 }
 
+pub fn Cluster.crash(edit self, id: ServerId) { @servers[id].crash() }
+
 pub fn Cluster.take_turn(edit self, id: ServerId, now: Int) -> List<Event> {
   @servers[id].take_turn(now)
 }

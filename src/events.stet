@@ -17,6 +17,8 @@ pub type Event =
   | stepped_over(name: Text, onto: Tile)
   | gave(Cargo, to: ServerId, Reason)
   | took(Cargo, from: ServerId)
+  | crashed
+  | restarted
 
 pub data Entry { tick: Int, server: ServerId, event: Event }
 
@@ -42,6 +44,8 @@ fn Event.text(self) -> Text {
     :stepped_over(name, onto) => "{name} steps over a border to {onto}"
     :gave(cargo, to, reason) => "hands {cargo.text()} to {to}: {reason.phrase}"
     :took(cargo, from) => "takes {cargo.text()} from {from}"
+    :crashed => "crashes"
+    :restarted => "restarts"
   }
 }
 

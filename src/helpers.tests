@@ -5,7 +5,7 @@ import ./simulation { Simulation }
 import ./world { ServerId }
 import ./world_file
 
-pub const rough = Conditions { max_delay: 4, loss: 30, duplication: 20 }
+pub const rough = Conditions { max_delay: 4, loss: 30, duplication: 20, crashes: 2 }
 
 // Starts an open field of three cells. A has columns 0 to 9, B has 10 to 19, and C has 20 to 29.
 pub fn start(script: Str, conditions: Conditions = Conditions {}, seed: Int = 1) -> Simulation {

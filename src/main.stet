@@ -17,6 +17,7 @@ data Options {
   delay: Positive = 1,       // each packet takes from 1 to N ticks
   loss: Percent = 0,         // the percentage of packets that are lost
   duplication: Percent = 0,  // the percentage of packets that arrive twice
+  crashes: Percent = 0,      // the chance that a server crashes in each tick, as a percentage
   seed: Int = 1,             // the same seed gives the same run
 }
 
@@ -27,6 +28,7 @@ fn simulate_world(take world: World, options: Options, print: fn([u8]) fails io.
     max_delay: options.delay,
     loss: options.loss,
     duplication: options.duplication,
+    crashes: options.crashes,
   }
 
   var simulation = Simulation.new(world, conditions, options.seed)

@@ -9,7 +9,7 @@ import ./world { World }
 pub fn draw(simulation: Simulation) -> Text {
   places = simulation.cluster.places()
   map = Canvas.of(simulation.world, places).lines()
-  roster = places.flat_map(((place, holdings)) => describe(place, holdings))
+  roster = places.flat_map(((place, holdings)) => describe(simulation, place, holdings))
   "Tick {simulation.now}\n{(map + roster).join("\n")}\n"
 }
 
@@ -92,8 +92,9 @@ fn Canvas.symbol(self, tile: Tile) -> Char {
   }
 }
 
-fn describe(place: Place, holdings: Holdings) -> List<Text> {
+fn describe(simulation: Simulation, place: Place, holdings: Holdings) -> List<Text> {
   heading = match place {
+    :on(id) if simulation.is_down(id) => "Server {id} (down)"
     :on(id) => "Server {id}"
     :between(from, to) => "In transit from {from} to {to}"
   }

@@ -45,3 +45,6 @@ test "ten characters on one tile are drawn as a crowd" {
   crowd = List.filled_by(10, n => "character c{n} at 0,0\n").join("")
   expect picture_after(0, "terrain .\nowners A\n{crowd}").contains("|@|")
 }
+
+expect picture_after(1, "terrain .\nowners A\ncrash A at 1 for 1")
+  .contains("Server A (down): 1 cell")

@@ -13,7 +13,7 @@ pub data Packet { from: ServerId, to: ServerId, link: Link, news: News }
 
 pub type Server {
   pub readonly id: ServerId,
-  pub readonly ledger: Ledger,
+  pub readonly ledger: Ledger,  // This is on disk, and each change is saved before it's sent.
   pub readonly peers: Peers = Peers.new(),
   rules: Rules,
 }
@@ -28,6 +28,9 @@ pub fn Server.new(id: ServerId, world: World) -> Server {
 
   Server { id, ledger: Ledger.new(holdings), rules: world.rules }
 }
+
+// A crash wipes all that isn't on disk.
+pub fn Server.crash(edit self) { self = Server { id: @id, ledger: @ledger, rules: @rules } }
 
 pub fn Server.receive(edit self, packet: Packet, now: Int) -> Event? {
   @peers.hear(packet.from, packet.news, now)

@@ -1,7 +1,7 @@
 // Runs a cluster a tick at a time, over a simulated network.
 import random
 import ./cluster { Cluster }
-import ./events { Entry }
+import ./events { Entry, Event }
 import ./network { Conditions, Network }
 import ./world { ServerId, World }
 
@@ -10,6 +10,7 @@ pub type Simulation {
   pub readonly cluster: Cluster,
   pub readonly now: Int = 0,
   network: Network,
+  down_until: Map<ServerId, Int> = Map(),  // The tick at which each crashed server restarts.
 }
 
 pub fn Simulation.new(take world: World, conditions: Conditions, seed: Int) -> Simulation {
@@ -23,9 +24,13 @@ pub fn Simulation.new(take world: World, conditions: Conditions, seed: Int) -> S
 pub fn Simulation.tick(edit self) -> List<Entry> {
   @now += 1
   var log = List<Entry>()
-  @deliver_packets(edit log)
-
   for server in @cluster.servers.keys() {
+    if @crash_or_restart(server) is some(event) { log.push(Entry { tick: @now, server, event }) }
+  }
+
+  @deliver_packets(edit log)
+  for server in @cluster.servers.keys() {
+    if @is_down(server) { continue }
     for event in @cluster.take_turn(server, @now) { log.push(Entry { tick: @now, server, event }) }
     @broadcast(server)
   }
@@ -33,10 +38,34 @@ pub fn Simulation.tick(edit self) -> List<Entry> {
   log
 }
 
+pub fn Simulation.is_down(self, server: ServerId) -> Bool { @down_until.has(server) }
+
+// A scripted crash of a server that's already down just keeps it down for longer.
+fn Simulation.crash_or_restart(edit self, server: ServerId) -> Event? {
+  was_down = @is_down(server)
+  var restart = @down_until.get(server) else (@now + (@network.random_crash() else 0))
+  for crash in @world.crashes {
+    if crash.server == server and crash.period.start == @now {
+      restart = max(restart, @now + crash.period.ticks)
+    }
+  }
+
+  if restart == @now {
+    @down_until.swap_remove(server)
+    return if was_down { :restarted } else { none }
+  }
+
+  @down_until[server] = restart
+  if was_down { return none }
+  @cluster.crash(server)
+  :crashed
+}
+
 fn Simulation.deliver_packets(edit self, edit log: List<Entry>) {
   for flight in 0..@cluster.flights.size {
     if @cluster.flights[flight].arrives > @now { continue }
     server = @cluster.flights[flight].packet.to
+    if @is_down(server) { continue }
     event = @cluster.deliver(flight, @now) else continue
     log.push(Entry { tick: @now, server, event })
   }
@@ -45,5 +74,7 @@ fn Simulation.deliver_packets(edit self, edit log: List<Entry>) {
 }
 
 fn Simulation.broadcast(edit self, from: ServerId) {
-  @cluster.broadcast(from, @now, _ => @network.arrivals(@now))
+  @cluster.broadcast(from, @now, to => {
+    if @world.is_cut(from, to, @now) { [] } else { @network.arrivals(@now) }
+  })
 }

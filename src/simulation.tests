@@ -17,7 +17,7 @@ test "a walk across the map is logged, and loses no tick on a quick network" {
 
 test "a walker arrives with its inventory over a rough network" {
   var simulation = start(long_walk, rough, each(0..20))
-  for _ in 0..100 {
+  for _ in 0..200 {
     _ = simulation.tick()
     expect controllers(simulation, "ann").size <= 1
   }
@@ -42,4 +42,47 @@ test "with no margin, each step over a border is a handover" {
   var simulation = start("margin 0\ncharacter ann at 9,2\nroute ann 10,2 wait 1 9,2")
   expect handovers(run(edit simulation, 10)) == 2
   expect controllers(simulation, "ann") == ['A']
+}
+
+test "a parcel for a server that has just crashed waits until it's back" {
+  var simulation = start("{long_walk}\ncrash B at 5 for 10")
+  expect lines(run(edit simulation, 15))[1..] == [
+    "4 A  hands ann [coin coin key] to B: past the margin",
+    "5 B  crashes",
+    "15 B  restarts",
+    "15 B  takes ann [coin coin key] from A",
+  ]
+}
+
+test "a sender that crashes with its parcel undelivered sends it again" {
+  var simulation = start("{long_walk}\ncut B A at 4 for 1\ncrash A at 5 for 10")
+  expect lines(run(edit simulation, 16))[1..] == [
+    "4 A  hands ann [coin coin key] to B: past the margin",
+    "5 A  crashes",
+    "15 A  restarts",
+    "16 B  takes ann [coin coin key] from A",
+  ]
+}
+
+test "a sender that crashes before its receipt comes doesn't make a second character" {
+  var simulation = start("{long_walk}\ncrash A at 5 for 20")
+  log = run(edit simulation, 40)
+  expect log.count(entry => entry.event is :took(_, 'A')) == 1
+  expect controllers(simulation, "ann") == ['C']
+}
+
+test "whenever each server crashes and a link breaks, the walker arrives once" {
+  tick = each(1..18)
+  faults = "crash {each("A", "B", "C")} at {tick} for {each(1, 8)}\ncut A B at {each(3..7)} for 2"
+  var simulation = start("{long_walk}\n{faults}")
+  _ = run(edit simulation, 45)
+  expect controllers(simulation, "ann") == ['C']
+  expect character(simulation, "ann").inventory == ["coin", "coin", "key"]
+}
+
+test "a crash wipes what a server had heard, and crashes that overlap are one" {
+  var simulation = start("crash B at 3 for 4\ncrash B at 5 for 4\ncrash B at 6 for 1")
+  expect lines(run(edit simulation, 3)) == ["3 B  crashes"]
+  expect simulation.cluster.servers['B'].peers.heard.is_empty()
+  expect lines(run(edit simulation, 9)) == ["9 B  restarts"]
 }

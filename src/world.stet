@@ -1,6 +1,6 @@
 // What a world builder supplies: the map, and how things stand before the first tick.
 import ./character { Character }
-import ./grid { Cell, Count, Grid, Tile }
+import ./grid { Cell, Count, Grid, Positive, Tile }
 
 // A server is named by a capital letter.
 pub type ServerId = Char
@@ -18,14 +18,29 @@ pub data Rules {
   margin: Count,  // How many tiles a character may stray from its server's cells.
 }
 
+pub data Period { start: Positive, ticks: Positive }
+
+pub fn Period.has(self, tick: Int) -> Bool { @start <= tick < @start + @ticks }
+
+pub data Crash { server: ServerId, period: Period }
+
+// A broken link, which loses all that either server sends to the other.
+pub data Cut { ends: (ServerId, ServerId), period: Period }
+
 pub data World {
   rules: Rules,
   terrain: List<List<Terrain>>,  // Row by row.
   owners: Map<Cell, ServerId>,
   characters: Map<Text, Character> = Map(),
+  crashes: List<Crash> = [],
+  cuts: List<Cut> = [],
 }
 
 pub fn World.terrain_at(self, tile: Tile) -> Terrain { @terrain[tile.y][tile.x] }
 
 // Returns the servers in alphabetical order.
 pub fn World.servers(self) -> List<ServerId> { Set.of(@owners.values()).keys().sorted() }
+
+pub fn World.is_cut(self, from: ServerId, to: ServerId, tick: Int) -> Bool {
+  @cuts.any(cut => cut.period.has(tick) and (cut.ends == (from, to) or cut.ends == (to, from)))
+}

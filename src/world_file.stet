@@ -1,7 +1,7 @@
 // Reads and checks a world file. README.md describes the format.
 import ./character { Character, Route, Step }
 import ./grid { Cell, Count, Grid, Positive, Tile }
-import ./world { Rules, ServerId, Terrain, World }
+import ./world { Crash, Cut, Period, Rules, ServerId, Terrain, World }
 import ./world_line { Line, Mistake, split_lines }
 
 const default_margin = 2
@@ -14,6 +14,8 @@ table Keyword | may_repeat: Bool {
   margin      | false
   character   | true
   route       | true
+  crash       | true
+  cut         | true
 }
 
 // The lines of each kind. Reading them kind by kind lets a file give them in any order.
@@ -52,6 +54,10 @@ pub fn parse(text: Str) -> World {
 
   sections.each(:character, line => read_character(edit line, edit world))
   sections.each(:route, line => read_route(edit line, edit world))
+
+  servers = world.servers()
+  sections.each(:crash, line => world.crashes.push(read_crash(edit line, servers)))
+  sections.each(:cut, line => world.cuts.push(read_cut(edit line, servers)))
   world
 }
 
@@ -193,4 +199,25 @@ fn check_route(line: Line, world: World, start: Tile, route: Route) {
       }
     }
   }
+}
+
+fn read_server(edit line: Line, servers: [ServerId]) -> ServerId {
+  line.read<ServerId>("one of the owners", word => servers.first_where(id => "{id}" == word))
+}
+
+fn read_period(edit line: Line) -> Period {
+  line.skip("at")
+  start = line.positive()
+  line.skip("for")
+  Period { start, ticks: line.positive() }
+}
+
+fn read_crash(edit line: Line, servers: [ServerId]) -> Crash {
+  Crash { server: read_server(edit line, servers), period: read_period(edit line) }
+}
+
+fn read_cut(edit line: Line, servers: [ServerId]) -> Cut {
+  ends = (read_server(edit line, servers), read_server(edit line, servers))
+  if ends.0 == ends.1 { fail line.mistake("a server can't be cut off from itself") }
+  Cut { ends, period: read_period(edit line) }
 }

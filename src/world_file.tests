@@ -72,8 +72,15 @@ test "mistakes in a route are reported" {
   expect mistake_after("route ann 0,0 2,1 4,0 repeat") == "6: the way to 0,0 runs into wall at 2,0"
 }
 
+test "mistakes in a fault are reported" {
+  expect mistake_after("crash C at 1 for 1") == `6: expected one of the owners, but found "C"`
+  expect mistake_after("crash A at 0 for 1")
+    == `6: expected a number from 1 to a billion, but found "0"`
+  expect mistake_after("cut A A at 1 for 1") == "6: a server can't be cut off from itself"
+}
+
 test "a damaged file is read or refused, and never panics" (position: u16, new_byte: u8?) {
-  var bytes = copy "{small}margin 1\nroute ann 2,1 wait 2 4,0".bytes
+  var bytes = copy "{small}margin 1\nroute ann 2,1 wait 2 4,0\ncut A B at 1 for 2".bytes
   index = Int(position) % bytes.size
   if new_byte is some(byte) { bytes[index] = byte } else { bytes.truncate(index) }
   _ = mistake_in(bytes.utf8_lossy())
