@@ -31,3 +31,7 @@ pub fn character(simulation: Simulation, name: Str) -> Character {
   [id] = controllers(simulation, name) else panic("expected one server to control {name}")
   simulation.cluster.servers[id].ledger.holdings.characters[name]
 }
+
+pub fn shadow_names(simulation: Simulation, server: ServerId) -> List<Text> {
+  simulation.cluster.servers[server].shadows().map(sighting => sighting.shadow.name)
+}

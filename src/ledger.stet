@@ -14,7 +14,7 @@ pub data Link {
   parcel: Holdings? = none,  // Parcel number `sent`, until it's known to have arrived.
 }
 
-pub type Ledger { pub holdings: Holdings, links: Map<ServerId, Link> = Map() }
+pub type Ledger { pub holdings: Holdings, pub readonly links: Map<ServerId, Link> = Map() }
 
 pub fn Ledger.new(take holdings: Holdings) -> Ledger { Ledger { holdings } }
 

@@ -26,6 +26,7 @@ test "a run prints its log, and then the map" with scenarios {
     |...|..a|
     +---+---+
     Server A: 1 cell
+      shadow of ann from B at 4,0, health 20
     Server B: 1 cell
       ann [key] at 5,0, health 20
 

@@ -1,15 +1,17 @@
 // What a server has lately heard from the others. It may be out of date, so it only guides
 // choices, and never gives a server control of anything.
 import ./grid { Cell }
+import ./shadow { Shadow }
 import ./world { ServerId }
 
 // A peer that's silent for longer than this many ticks is treated as down.
 const patience = 5
 
 // What a server tells another about itself at the end of each turn.
-pub data News { tick: Int, cells: Frozen<Set<Cell>> }
+pub data News { tick: Int, cells: Frozen<Set<Cell>>, shadows: List<Shadow> = [] }
 
 pub data Peer { news: News, heard_at: Int }
+pub data Sighting { shadow: Shadow, server: ServerId }
 pub type Peers { pub readonly heard: Map<ServerId, Peer> = Map() }
 
 pub fn Peers.new() -> Peers { Peers {} }
@@ -38,4 +40,16 @@ pub fn Peers.owner_of(self, cell: Cell) -> ServerId? {
   }
 
   owner
+}
+
+// Returns the latest shadow of each character, since one that has just crossed may have two.
+pub fn Peers.sightings(self) -> Map<Text, Sighting> {
+  var sightings = Map<Text, Sighting>()
+  for server in @heard.keys().sorted_by(id => @heard[id].news.tick) {
+    for shadow in @heard[server].news.shadows {
+      sightings[shadow.name] = Sighting { shadow, server }
+    }
+  }
+
+  sightings
 }

@@ -3,6 +3,7 @@ import ./cluster { Place }
 import ./events { inventory_text }
 import ./grid { Cell, Tile }
 import ./holdings { Holdings }
+import ./peers { Sighting }
 import ./simulation { Simulation }
 import ./world { World }
 
@@ -104,6 +105,12 @@ fn describe(simulation: Simulation, place: Place, holdings: Holdings) -> List<Te
     character = holdings.characters[name]
     inventory = inventory_text(character.inventory)
     lines.push("  {name} {inventory} at {character.at}, health {character.health}")
+  }
+
+  if place is :on(id) and not simulation.is_down(id) {
+    for Sighting { shadow, server } in simulation.cluster.servers[id].shadows() {
+      lines.push("  shadow of {shadow.name} from {server} at {shadow.at}, health {shadow.health}")
+    }
   }
 
   lines

@@ -34,6 +34,7 @@ test "borders run between owners, and a character in transit is still on the map
     Server A: 3 cells
       bob [] at 1,0, health 3
       cy [] at 1,0, health 20
+      shadow of Ann from B at 3,2, health 20
     In transit from A to B: 0 cells
       Ann [key coin] at 3,2, health 20
     Server B: 3 cells

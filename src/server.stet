@@ -2,9 +2,10 @@
 import ./events { Cargo, Event }
 import ./holdings { Holdings, Selection }
 import ./ledger { Ledger, Link }
-import ./peers { News, Peers }
+import ./peers { News, Peers, Sighting }
 import ./planner { Move }
 import ./play
+import ./shadow { Shadow }
 import ./view { View }
 import ./world { Rules, ServerId, World }
 
@@ -64,6 +65,47 @@ fn hand_over(edit ledger: Ledger, moves: [Move], edit events: List<Event>) {
 
 // Returns a packet for each of the other servers.
 pub fn Server.packets(self, servers: [ServerId], now: Int) -> List<Packet> {
-  news = News { tick: now, cells: Frozen.of(@ledger.holdings.cells) }
-  servers.filter(to => to != @id).map(to => Packet { from: @id, to, link: @ledger.link(to), news })
+  cells = Frozen.of(@ledger.holdings.cells)
+  var shadows = @shadows_by_peer()
+  servers.filter(to => to != @id).map(to => Packet {
+    from: @id,
+    to,
+    link: @ledger.link(to),
+    news: News { tick: now, cells, shadows: shadows.swap_remove(to) else [] },
+  })
+}
+
+// Mirrors each character to the peers that have a cell in sight of it.
+fn Server.shadows_by_peer(self) -> Map<ServerId, List<Shadow>> {
+  holdings = @ledger.holdings
+  var shadows = Map<ServerId, List<Shadow>>()
+  for name, character in holdings.characters {
+    var watchers = List<ServerId>()
+    for cell in @rules.grid.cells_near(character.at, @rules.sight()) {
+      if not holdings.cells.has(cell) and @peers.owner_of(cell) is some(owner) {
+        watchers.push_unique(owner)
+      }
+    }
+
+    for peer in watchers {
+      shadows.get_or_insert(peer, []).push(Shadow.of(name, character))
+    }
+  }
+
+  shadows
+}
+
+// Returns the shadows that this server would show its players, by name. They include the characters
+// that it's handing over, who would otherwise vanish until their new server mirrors them.
+pub fn Server.shadows(self) -> List<Sighting> {
+  var sightings = @peers.sightings()
+  for server, link in @ledger.links {
+    parcel = link.parcel else continue
+    for name, character in parcel.characters {
+      sightings[name] = Sighting { shadow: Shadow.of(name, character), server }
+    }
+  }
+
+  sightings.retain((name, _) => not @ledger.holdings.characters.has(name))
+  sightings.values().sorted_by(sighting => sighting.shadow.name[..])
 }

@@ -18,6 +18,13 @@ pub data Rules {
   margin: Count,  // How many tiles a character may stray from its server's cells.
 }
 
+// How far a character can strike, in tiles.
+pub const reach = 2
+
+// How far from its cells a server sees shadows. This covers all that its characters can reach,
+// even from the edge of the margin.
+pub fn Rules.sight(self) -> Size { @margin + reach }
+
 pub data Period { start: Positive, ticks: Positive }
 
 pub fn Period.has(self, tick: Int) -> Bool { @start <= tick < @start + @ticks }
