@@ -1,7 +1,7 @@
 // A character is all that a server needs to run it, so a handover carries nothing else.
 import ./grid { Count, Positive, Tile }
 
-pub type Step = walk(Tile) | wait(Positive)
+pub type Step = walk(Tile) | wait(Positive) | pick_up(item: Text)
 
 pub data Route {
   steps: List<Step> = [],
@@ -21,7 +21,11 @@ pub fn Route.finish_step(edit self) {
   if @repeats and @next == @steps.size { @next = 0 }
 }
 
-// Spends one tick on the route.
+pub fn Character.wanted_item(self) -> Str? {
+  if @route.step() is some(:pick_up(item)) { item } else { none }
+}
+
+// Spends one tick on the route. A pickup needs the ground too, so it's left to Holdings.pick_up.
 pub fn Character.advance(edit self) {
   claim @inventory == old @inventory and @health == old @health
 
@@ -30,6 +34,7 @@ pub fn Character.advance(edit self) {
       @at = @at.step_toward(goal)
       if @at == goal { @route.finish_step() }
     }
+    :pick_up(_) => {}
     :wait(ticks) => {
       @route.waited += 1
       if @route.waited >= ticks { @route.finish_step() }

@@ -6,6 +6,7 @@ import ./world { ServerId }
 // Why a server hands something over.
 pub table Reason | phrase: Str {
   strayed        | "past the margin"
+  pickup         | "to pick something up"
 }
 
 pub data Traveler { name: Text, inventory: List<Text> }
@@ -17,6 +18,8 @@ pub type Event =
   | stepped_over(name: Text, onto: Tile)
   | gave(Cargo, to: ServerId, Reason)
   | took(Cargo, from: ServerId)
+  | picked_up(name: Text, item: Text)
+  | found_nothing(name: Text, item: Text)
   | crashed
   | restarted
 
@@ -44,6 +47,8 @@ fn Event.text(self) -> Text {
     :stepped_over(name, onto) => "{name} steps over a border to {onto}"
     :gave(cargo, to, reason) => "hands {cargo.text()} to {to}: {reason.phrase}"
     :took(cargo, from) => "takes {cargo.text()} from {from}"
+    :picked_up(name, item) => "{name} picks up {item}"
+    :found_nothing(name, item) => "{name} finds no {item}"
     :crashed => "crashes"
     :restarted => "restarts"
   }

@@ -1,10 +1,11 @@
 // Characters and cells that are in one place: on a server, or in a parcel between two servers.
 import ./character { Character }
-import ./grid { Cell }
+import ./grid { Cell, Grid }
+import ./world { Item }
 
 pub type Holdings {
   pub readonly characters: Map<Text, Character> = Map(),
-  pub readonly cells: Set<Cell> = Set(),
+  pub readonly cells: Map<Cell, List<Item>> = Map(),  // With the items that lie in each.
 }
 
 // Names a part of some holdings.
@@ -15,7 +16,10 @@ pub fn Selection.add_all(edit self, other: Selection) {
   @cells.add_all(other.cells)
 }
 
-pub fn Holdings.new(take characters: Map<Text, Character>, take cells: Set<Cell>) -> Holdings {
+pub fn Holdings.new(
+  take characters: Map<Text, Character>,
+  take cells: Map<Cell, List<Item>>,
+) -> Holdings {
   Holdings { characters, cells }
 }
 
@@ -23,24 +27,39 @@ pub fn Holdings.new(take characters: Map<Text, Character>, take cells: Set<Cell>
 pub fn Holdings.names(self) -> List<Text> { @characters.keys().sorted() }
 
 pub fn Holdings.everything(self) -> Selection {
-  Selection { names: Set.of(@characters.keys()), cells: @cells }
+  Selection { names: Set.of(@characters.keys()), cells: Set.of(@cells.keys()) }
 }
 
 // Moves what's selected into new holdings.
 pub fn Holdings.split_off(edit self, selection: Selection) -> Holdings {
   part = Holdings {
     characters: @characters.filter((name, _) => selection.names.has(name)),
-    cells: @cells.intersection(selection.cells),
+    cells: @cells.filter((cell, _) => selection.cells.has(cell)),
   }
 
   @characters.retain((name, _) => not selection.names.has(name))
-  @cells.retain(cell => not selection.cells.has(cell))
+  @cells.retain((cell, _) => not selection.cells.has(cell))
   part
 }
 
 pub fn Holdings.absorb(edit self, other: Holdings) {
   for name, character in other.characters { @characters[name] = character }
-  @cells.add_all(other.cells)
+  for cell, items in other.cells { @cells[cell] = items }
 }
 
 pub fn Holdings.advance(edit self, name: Str) { @characters[name].advance() }
+
+pub type Pickup = picked_up | not_there | on_foreign_ground
+
+// Takes an item from the character's tile, and ends that step of its route. This needs both the
+// character and the cell, so an item can't be taken by a shadow, or by two servers.
+pub fn Holdings.pick_up(edit self, name: Str, wanted: Str, grid: Grid) -> Pickup {
+  edit character = @characters[name]
+  edit items = @cells.get(grid.cell_of(character.at)) else return :on_foreign_ground
+  character.route.finish_step()
+
+  index =
+    items.find_where(item => item.at == character.at and item.name == wanted) else return :not_there
+  character.inventory.push(items.remove(index).name)
+  :picked_up
+}

@@ -1,14 +1,20 @@
 import ./character { Character }
 import ./grid { Cell, Tile }
+import ./world { Item }
 
 const ann = Character { at: Tile { x: 1, y: 1 }, health: 5, inventory: ["coin", "coin", "key"] }
 const corner = Cell { column: 0, row: 0 }
 
 fn with_ann() -> Ledger {
-  Ledger.new(Holdings.new(Map.of_pairs([("ann", ann)]), Set.of([corner])))
+  Ledger.new(
+    Holdings.new(
+      Map.of_pairs([("ann", ann)]),
+      Map.of_pairs([(corner, [Item { name: "gem", at: ann.at }])]),
+    )
+  )
 }
 
-fn empty() -> Ledger { Ledger.new(Holdings.new(Map(), Set())) }
+fn empty() -> Ledger { Ledger.new(Holdings.new(Map(), Map())) }
 fn just_ann() -> Selection { Selection { names: Set.of(["ann"]) } }
 
 test "the sender lets go before the receiver takes over" {

@@ -17,14 +17,16 @@ pub fn draw(simulation: Simulation) -> Text {
 type Canvas {
   world: read World,
   owners: Map<Cell, Char> = Map(),
+  item_tiles: Set<Tile> = Set(),
   initials: Map<Tile, List<Char>> = Map(),
 }
 
 fn Canvas.of(world: World, places: [(Place, Holdings)]) -> Canvas {
   var canvas = Canvas { world }
   for (place, holdings) in places {
-    for cell in holdings.cells {
+    for cell, items in holdings.cells {
       canvas.owners[cell] = if place is :on(id) { id } else { '?' }
+      for item in items { canvas.item_tiles.add(item.at) }
     }
 
     for name, character in holdings.characters {
@@ -85,7 +87,10 @@ fn Canvas.tile_row(self, row: Int, y: Int) -> Text {
 }
 
 fn Canvas.symbol(self, tile: Tile) -> Char {
-  initials = @initials.get(tile) else return @world.terrain_at(tile).symbol
+  initials = @initials.get(tile) else {
+    return if @item_tiles.has(tile) { '*' } else { @world.terrain_at(tile).symbol }
+  }
+
   match initials.size {
     1 => initials[0]
     2..=9 => Char(u8('0') + u8(initials.size))

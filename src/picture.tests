@@ -20,6 +20,7 @@ test "borders run between owners, and a character in transit is still on the map
     character Ann at 2,2 carrying key coin
     character bob at 1,0 health 3
     character cy at 1,0
+    item gem at 0,2
     route Ann 3,2
     """
 
@@ -29,7 +30,7 @@ test "borders run between owners, and a character in transit is still on the map
     |.2. .#.|~|
     |=== ===|~|
     +A  +B--+B+
-    |...|a.. .|
+    |*..|a.. .|
     +---+---+-+
     Server A: 3 cells
       bob [] at 1,0, health 3

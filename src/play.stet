@@ -4,10 +4,24 @@ import ./holdings { Holdings }
 import ./view { View }
 
 pub fn play(edit holdings: Holdings, view: View, edit events: List<Event>) {
-  for name in holdings.names() { follow_route(edit holdings, name, view, edit events) }
+  for name in holdings.names() {
+    if holdings.characters[name].wanted_item() is some(item) {
+      pick_up(edit holdings, name, copy item, view, edit events)
+    } else {
+      walk(edit holdings, name, view, edit events)
+    }
+  }
 }
 
-fn follow_route(edit holdings: Holdings, name: Str, view: View, edit events: List<Event>) {
+fn pick_up(edit holdings: Holdings, name: Str, item: Str, view: View, edit events: List<Event>) {
+  match holdings.pick_up(name, item, view.rules.grid) {
+    :picked_up => events.push(:picked_up(name, item))
+    :not_there => events.push(:found_nothing(name, item))
+    :on_foreign_ground => {}  // The character waits here to be handed to the cell's owner.
+  }
+}
+
+fn walk(edit holdings: Holdings, name: Str, view: View, edit events: List<Event>) {
   from = holdings.characters[name].at
   holdings.advance(name)
   onto = holdings.characters[name].at

@@ -1,5 +1,6 @@
 // One server. It learns about the others only from the packets that it's given.
 import ./events { Cargo, Event }
+import ./grid { Cell }
 import ./holdings { Holdings, Selection }
 import ./ledger { Ledger, Link }
 import ./peers { News, Peers, Sighting }
@@ -7,7 +8,7 @@ import ./planner { Move }
 import ./play
 import ./shadow { Shadow }
 import ./view { View }
-import ./world { Rules, ServerId, World }
+import ./world { Item, Rules, ServerId, World }
 
 // The only kind of message. Each server sends one to every other at the end of each turn.
 pub data Packet { from: ServerId, to: ServerId, link: Link, news: News }
@@ -22,9 +23,18 @@ pub type Server {
 // Starts with the cells that the world gives it, and the characters who stand in them.
 pub fn Server.new(id: ServerId, world: World) -> Server {
   grid = world.rules.grid
+  var cells = Map<Cell, List<Item>>()
+  for cell, owner in world.owners {
+    if owner == id { cells[cell] = [] }
+  }
+
+  for item in world.items {
+    if edit cells.get(grid.cell_of(item.at)) is some(items) { items.push(item) }
+  }
+
   holdings = Holdings.new(
     world.characters.filter((_, character) => world.owners[grid.cell_of(character.at)] == id),
-    Set.of(world.owners.filter((_, owner) => owner == id).keys()),
+    cells,
   )
 
   Server { id, ledger: Ledger.new(holdings), rules: world.rules }
@@ -65,7 +75,7 @@ fn hand_over(edit ledger: Ledger, moves: [Move], edit events: List<Event>) {
 
 // Returns a packet for each of the other servers.
 pub fn Server.packets(self, servers: [ServerId], now: Int) -> List<Packet> {
-  cells = Frozen.of(@ledger.holdings.cells)
+  cells = Frozen.of(Set.of(@ledger.holdings.cells.keys()))
   var shadows = @shadows_by_peer()
   servers.filter(to => to != @id).map(to => Packet {
     from: @id,

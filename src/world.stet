@@ -25,6 +25,7 @@ pub const reach = 2
 // even from the edge of the margin.
 pub fn Rules.sight(self) -> Size { @margin + reach }
 
+pub data Item { name: Text, at: Tile }
 pub data Period { start: Positive, ticks: Positive }
 
 pub fn Period.has(self, tick: Int) -> Bool { @start <= tick < @start + @ticks }
@@ -39,6 +40,7 @@ pub data World {
   terrain: List<List<Terrain>>,  // Row by row.
   owners: Map<Cell, ServerId>,
   characters: Map<Text, Character> = Map(),
+  items: List<Item> = [],
   crashes: List<Crash> = [],
   cuts: List<Cut> = [],
 }

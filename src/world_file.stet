@@ -1,7 +1,7 @@
 // Reads and checks a world file. README.md describes the format.
 import ./character { Character, Route, Step }
 import ./grid { Cell, Count, Grid, Positive, Tile }
-import ./world { Crash, Cut, Period, Rules, ServerId, Terrain, World }
+import ./world { Crash, Cut, Item, Period, Rules, ServerId, Terrain, World }
 import ./world_line { Line, Mistake, split_lines }
 
 const default_margin = 2
@@ -12,6 +12,7 @@ table Keyword | may_repeat: Bool {
   cell        | false
   owners      | true
   margin      | false
+  item        | true
   character   | true
   route       | true
   crash       | true
@@ -52,6 +53,7 @@ pub fn parse(text: Str) -> World {
   rules = read_rules(sections, terrain)
   var world = World { rules, terrain, owners: read_owners(sections, rules.grid) }
 
+  sections.each(:item, line => read_item(edit line, edit world))
   sections.each(:character, line => read_character(edit line, edit world))
   sections.each(:route, line => read_route(edit line, edit world))
 
@@ -137,6 +139,13 @@ fn read_walkable_tile(edit line: Line, world: World) -> Tile {
   tile
 }
 
+fn read_item(edit line: Line, edit world: World) {
+  name = line.name()
+  line.skip("at")
+  item = Item { name, at: read_walkable_tile(edit line, world) }
+  world.items.push(item)
+}
+
 fn read_known_name(edit line: Line, world: World) -> Text {
   name = line.name()
   if not world.characters.has(name) { fail line.mistake("there's no character called {name}") }
@@ -181,6 +190,7 @@ fn read_route(edit line: Line, edit world: World) {
 
 fn read_step(edit line: Line, world: World) -> Step {
   if line.accept("wait") { return :wait(line.positive()) }
+  if line.accept("take") { return :pick_up(line.name()) }
   :walk(read_walkable_tile(edit line, world))
 }
 

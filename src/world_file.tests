@@ -52,11 +52,12 @@ test "mistakes in the map are reported" {
   expect mistake_after("margin 1 2") == `6: expected the end of the line, but found "2"`
 }
 
-test "mistakes in a character are reported" {
+test "mistakes in a character or an item are reported" {
   expect mistake_after("character ann at 1,0") == "6: there's already a character called ann"
   expect mistake_after("character 9 at 1,0") == `6: expected a name, but found "9"`
   expect mistake_after("character bob") == `6: expected "at", but found the end of the line`
   expect mistake_after("character bob at 5,0") == "6: 5,0 is off the map"
+  expect mistake_after("item gem at 3,1") == "6: 3,1 is water"
   expect mistake_after("character bob at 2,0") == "6: 2,0 is wall"
 }
 

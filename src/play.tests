@@ -1,0 +1,44 @@
+import ./helpers { character, controllers, lines, rough, run, shadow_names, start }
+import ./network { Conditions }
+
+test "a character picks up what it's told to, from its own tile" {
+  items = "item gem at 1,1\nitem key at 1,1\nitem key at 2,1"
+  var simulation = start("{items}\ncharacter ann at 1,1 carrying map\nroute ann take key take key")
+  expect lines(run(edit simulation, 5)) == ["1 A  ann picks up key", "2 A  ann finds no key"]
+  expect character(simulation, "ann").inventory == ["map", "key"]
+}
+
+test "a pickup across the border is done by the cell's owner, after a handover" {
+  var simulation = start("item gem at 10,2\ncharacter ann at 9,2\nroute ann 10,2 take gem")
+  expect lines(run(edit simulation, 5))[1..] == [
+    "1 A  hands ann [] to B: to pick something up",
+    "2 B  takes ann [] from A",
+    "2 B  ann picks up gem",
+  ]
+}
+
+test "a shadow that stands on an item doesn't pick it up" {
+  walker = "character ann at 9,2\nroute ann 10,2 wait 2 take gem"
+  var simulation = start("item gem at 10,2\n{walker}\ncut A B at 3 for 9")
+  log = run(edit simulation, 6)
+  expect shadow_names(simulation, 'B') == ["ann"]
+  expect not log.any(entry => entry.event is :picked_up(_, _))
+
+  _ = run(edit simulation, 9)
+  expect controllers(simulation, "ann") == ['B']
+  expect character(simulation, "ann").inventory == ["gem"]
+}
+
+test "when characters on two servers race for an item, one gets it" {
+  script = """
+    item gem at 10,2
+    character ann at 9,2
+    character bob at 11,2
+    route ann 10,2 take gem
+    route bob 10,2 wait {each(1..4)} take gem
+    """
+
+  var simulation = start(script, each(Conditions {}, rough), each(0..5))
+  _ = run(edit simulation, 100)
+  expect character(simulation, "ann").inventory + character(simulation, "bob").inventory == ["gem"]
+}
