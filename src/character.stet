@@ -10,7 +10,32 @@ pub data Route {
   waited: Count = 0,  // The ticks spent so far on the next step, if that's a wait.
 }
 
-pub data Character { at: Tile, health: Count, inventory: List<Text> = [], route: Route = Route {} }
+// Characters who are joined by attacks, directly or through others, are in one fight.
+pub data Attack {
+  foe: Text,
+  rounds: Count,     // How many are left.
+  is_running: Bool,  // Whether the two keep walking their routes as they fight.
+}
+
+// An attack that starts once its time has come and the foe is in reach.
+pub data Encounter { start: Positive, attack: Attack }
+
+pub data Character {
+  at: Tile,
+  health: Count,
+  inventory: List<Text> = [],
+  route: Route = Route {},
+  encounters: List<Encounter> = [],
+  attack: Attack? = none,
+}
+
+pub fn Character.has_fallen(self) -> Bool { @health == 0 }
+
+// Returns those whom this character would attack now if they were in reach.
+pub fn Character.quarry(self, now: Int) -> List<Text> {
+  if @has_fallen() or @attack is not none { return [] }
+  @encounters.filter(encounter => encounter.start <= now).map(encounter => encounter.attack.foe)
+}
 
 // Returns none once the route has ended.
 pub fn Route.step(self) -> read Step? { @steps.get(@next) }

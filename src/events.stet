@@ -20,6 +20,9 @@ pub type Event =
   | took(Cargo, from: ServerId)
   | picked_up(name: Text, item: Text)
   | found_nothing(name: Text, item: Text)
+  | attacked(name: Text, foe: Text)
+  | stopped_attacking(name: Text, foe: Text)
+  | fell(name: Text)
   | crashed
   | restarted
 
@@ -49,6 +52,9 @@ fn Event.text(self) -> Text {
     :took(cargo, from) => "takes {cargo.text()} from {from}"
     :picked_up(name, item) => "{name} picks up {item}"
     :found_nothing(name, item) => "{name} finds no {item}"
+    :attacked(name, foe) => "{name} attacks {foe}"
+    :stopped_attacking(name, foe) => "{name} stops attacking {foe}"
+    :fell(name) => "{name} falls"
     :crashed => "crashes"
     :restarted => "restarts"
   }

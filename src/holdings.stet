@@ -30,8 +30,18 @@ pub fn Holdings.everything(self) -> Selection {
   Selection { names: Set.of(@characters.keys()), cells: Set.of(@cells.keys()) }
 }
 
+// Whether the selection has either all of each fight or none of it.
+pub fn Holdings.keeps_fights_whole(self, selection: Selection) -> Bool {
+  @characters.all((name, character) => {
+    attack = character.attack else return true
+    selection.names.has(name) == selection.names.has(attack.foe)
+  })
+}
+
 // Moves what's selected into new holdings.
 pub fn Holdings.split_off(edit self, selection: Selection) -> Holdings {
+  require @keeps_fights_whole(selection)
+
   part = Holdings {
     characters: @characters.filter((name, _) => selection.names.has(name)),
     cells: @cells.filter((cell, _) => selection.cells.has(cell)),
@@ -63,3 +73,24 @@ pub fn Holdings.pick_up(edit self, name: Str, wanted: Str, grid: Grid) -> Pickup
   character.inventory.push(items.remove(index).name)
   :picked_up
 }
+
+// Starts the first of the attacker's encounters with this foe that is due.
+pub fn Holdings.start_attack(edit self, name: Str, foe: Str, now: Int) {
+  require @characters.has(foe)
+
+  edit attacker = @characters[name]
+  index = attacker.encounters.find_where(each => each.start <= now and each.attack.foe == foe)
+    else panic("the foe comes from the attacker's quarry")
+  attacker.attack = attacker.encounters.remove(index).attack
+}
+
+// Fights one round, in which the attacker and its foe each lose a point of health.
+pub fn Holdings.trade_blows(edit self, name: Str) {
+  edit attack = @characters[name].attack else panic("only an attacker trades blows")
+  attack.rounds -= 1
+  foe = copy attack.foe
+  @characters[name].health -= 1
+  @characters[foe].health -= 1
+}
+
+pub fn Holdings.end_attack(edit self, name: Str) { @characters[name].attack = none }

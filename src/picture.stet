@@ -109,7 +109,8 @@ fn describe(simulation: Simulation, place: Place, holdings: Holdings) -> List<Te
   for name in holdings.names() {
     character = holdings.characters[name]
     inventory = inventory_text(character.inventory)
-    lines.push("  {name} {inventory} at {character.at}, health {character.health}")
+    attack = character.attack.map(attack => ", attacking {attack.foe}") else ""
+    lines.push("  {name} {inventory} at {character.at}, health {character.health}{attack}")
   }
 
   if place is :on(id) and not simulation.is_down(id) {

@@ -1,6 +1,6 @@
 // Decides what a server should hand over, and to whom.
-import ./character { Character }
 import ./events { Reason }
+import ./fights
 import ./grid { Tile }
 import ./holdings { Holdings, Selection }
 import ./view { View }
@@ -9,27 +9,42 @@ import ./world { Rules, ServerId }
 pub data Move { selection: Selection, to: ServerId, reason: Reason }
 
 pub fn plan(holdings: Holdings, view: View) -> List<Move> {
-  holdings.names().filter_map(name => next_move(holdings, name, view))
+  halted = fights.halted(holdings)
+  fights.groups(holdings).filter_map(group => {
+    (to, reason) = try destination(holdings, group, halted, view)
+    Move { selection: Selection { names: Set.of(group) }, to, reason }
+  })
+}
+
+// Returns none if the group should stay, or if it isn't known whose ground it's on.
+fn destination(
+  holdings: Holdings,
+  group: [Text],
+  halted: Set<Text>,
+  view: View,
+) -> (ServerId, Reason)? {
+  if group.first_where(name => needs_foreign_ground(holdings, name, halted, view.rules))
+      is some(name) {
+    return (try view.owner_of(holdings, holdings.characters[name].at), :pickup)
+  }
+
+  // The margin lies on both sides of a border, so a character who has just been handed over has to
+  // walk back across all of it to be handed over again. A fight stays until its last member has
+  // left.
+  if group.any(name => is_within_margin(holdings, holdings.characters[name].at, view.rules)) {
+    return none
+  }
+
+  (try view.owner_of(holdings, holdings.characters[group[0]].at), :strayed)
+}
+
+fn needs_foreign_ground(holdings: Holdings, name: Str, halted: Set<Text>, rules: Rules) -> Bool {
+  character = holdings.characters[name]
+  character.wanted_item() is not none
+    and not halted.has(name)
+    and not holdings.cells.has(rules.grid.cell_of(character.at))
 }
 
 fn is_within_margin(holdings: Holdings, tile: Tile, rules: Rules) -> Bool {
   rules.grid.cells_near(tile, rules.margin).any(cell => holdings.cells.has(cell))
-}
-
-fn next_move(holdings: Holdings, name: Text, view: View) -> Move? {
-  character = holdings.characters[name]
-  reason = try reason_to_leave(holdings, character, view.rules)
-  Move {
-    selection: Selection { names: Set.of([name]) },
-    to: try view.owner_of(holdings, character.at),
-    reason,
-  }
-}
-
-// The margin lies on both sides of a border, so a character who has just been handed over has to
-// walk back across all of it to be handed over again.
-fn reason_to_leave(holdings: Holdings, character: Character, rules: Rules) -> Reason? {
-  if holdings.cells.has(rules.grid.cell_of(character.at)) { return none }
-  if character.wanted_item() is not none { return :pickup }
-  if is_within_margin(holdings, character.at, rules) { none } else { :strayed }
 }

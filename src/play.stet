@@ -1,10 +1,21 @@
 // One tick of the game, for the characters that a server controls.
 import ./events { Event }
+import ./fights
 import ./holdings { Holdings }
 import ./view { View }
 
 pub fn play(edit holdings: Holdings, view: View, edit events: List<Event>) {
-  for name in holdings.names() {
+  names = holdings.names()
+  for name in names {
+    fights.start_attack(edit holdings, name, view.now, edit events)
+  }
+
+  // Someone who stands to fight doesn't also walk in the tick of the last round.
+  halted = fights.halted(holdings)
+  for name in names { fights.fight_round(edit holdings, name, edit events) }
+
+  for name in names {
+    if halted.has(name) or holdings.characters[name].has_fallen() { continue }
     if holdings.characters[name].wanted_item() is some(item) {
       pick_up(edit holdings, name, copy item, view, edit events)
     } else {

@@ -1,5 +1,5 @@
 // Reads and checks a world file. README.md describes the format.
-import ./character { Character, Route, Step }
+import ./character { Attack, Character, Encounter, Route, Step }
 import ./grid { Cell, Count, Grid, Positive, Tile }
 import ./world { Crash, Cut, Item, Period, Rules, ServerId, Terrain, World }
 import ./world_line { Line, Mistake, split_lines }
@@ -15,6 +15,7 @@ table Keyword | may_repeat: Bool {
   item        | true
   character   | true
   route       | true
+  fight       | true
   crash       | true
   cut         | true
 }
@@ -56,6 +57,7 @@ pub fn parse(text: Str) -> World {
   sections.each(:item, line => read_item(edit line, edit world))
   sections.each(:character, line => read_character(edit line, edit world))
   sections.each(:route, line => read_route(edit line, edit world))
+  sections.each(:fight, line => read_fight(edit line, edit world))
 
   servers = world.servers()
   sections.each(:crash, line => world.crashes.push(read_crash(edit line, servers)))
@@ -209,6 +211,18 @@ fn check_route(line: Line, world: World, start: Tile, route: Route) {
       }
     }
   }
+}
+
+fn read_fight(edit line: Line, edit world: World) {
+  attacker = read_known_name(edit line, world)
+  foe = read_known_name(edit line, world)
+  if foe == attacker {
+    fail line.mistake("{attacker} can't be on both sides of a fight")
+  }
+
+  period = read_period(edit line)
+  attack = Attack { foe, rounds: period.ticks, is_running: line.accept("running") }
+  world.characters[attacker].encounters.push(Encounter { start: period.start, attack })
 }
 
 fn read_server(edit line: Line, servers: [ServerId]) -> ServerId {

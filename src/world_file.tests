@@ -73,7 +73,9 @@ test "mistakes in a route are reported" {
   expect mistake_after("route ann 0,0 2,1 4,0 repeat") == "6: the way to 0,0 runs into wall at 2,0"
 }
 
-test "mistakes in a fault are reported" {
+test "mistakes in a fight or a fault are reported" {
+  expect mistake_after("fight ann bob at 1 for 1") == "6: there's no character called bob"
+  expect mistake_after("fight ann ann at 1 for 1") == "6: ann can't be on both sides of a fight"
   expect mistake_after("crash C at 1 for 1") == `6: expected one of the owners, but found "C"`
   expect mistake_after("crash A at 0 for 1")
     == `6: expected a number from 1 to a billion, but found "0"`
