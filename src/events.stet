@@ -7,6 +7,7 @@ import ./world { ServerId }
 pub table Reason | phrase: Str {
   strayed        | "past the margin"
   pickup         | "to pick something up"
+  meeting        | "to join a fight"
 }
 
 pub data Traveler { name: Text, inventory: List<Text> }

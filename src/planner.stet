@@ -3,6 +3,7 @@ import ./events { Reason }
 import ./fights
 import ./grid { Tile }
 import ./holdings { Holdings, Selection }
+import ./meetings
 import ./view { View }
 import ./world { Rules, ServerId }
 
@@ -10,8 +11,9 @@ pub data Move { selection: Selection, to: ServerId, reason: Reason }
 
 pub fn plan(holdings: Holdings, view: View) -> List<Move> {
   halted = fights.halted(holdings)
+  hosts = meetings.find(holdings, view)
   fights.groups(holdings).filter_map(group => {
-    (to, reason) = try destination(holdings, group, halted, view)
+    (to, reason) = try destination(holdings, group, halted, hosts, view)
     Move { selection: Selection { names: Set.of(group) }, to, reason }
   })
 }
@@ -21,8 +23,13 @@ fn destination(
   holdings: Holdings,
   group: [Text],
   halted: Set<Text>,
+  hosts: Map<Text, ServerId>,
   view: View,
 ) -> (ServerId, Reason)? {
+  if group.filter_map(name => hosts.get(name)).min() is some(host) {
+    return if host == view.me { none } else { (host, :meeting) }
+  }
+
   if group.first_where(name => needs_foreign_ground(holdings, name, halted, view.rules))
       is some(name) {
     return (try view.owner_of(holdings, holdings.characters[name].at), :pickup)

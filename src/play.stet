@@ -2,6 +2,7 @@
 import ./events { Event }
 import ./fights
 import ./holdings { Holdings }
+import ./meetings
 import ./view { View }
 
 pub fn play(edit holdings: Holdings, view: View, edit events: List<Event>) {
@@ -12,10 +13,11 @@ pub fn play(edit holdings: Holdings, view: View, edit events: List<Event>) {
 
   // Someone who stands to fight doesn't also walk in the tick of the last round.
   halted = fights.halted(holdings)
+  waiting = meetings.find(holdings, view)
   for name in names { fights.fight_round(edit holdings, name, edit events) }
 
   for name in names {
-    if halted.has(name) or holdings.characters[name].has_fallen() { continue }
+    if halted.has(name) or waiting.has(name) or holdings.characters[name].has_fallen() { continue }
     if holdings.characters[name].wanted_item() is some(item) {
       pick_up(edit holdings, name, copy item, view, edit events)
     } else {

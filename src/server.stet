@@ -76,7 +76,7 @@ fn hand_over(edit ledger: Ledger, moves: [Move], edit events: List<Event>) {
 // Returns a packet for each of the other servers.
 pub fn Server.packets(self, servers: [ServerId], now: Int) -> List<Packet> {
   cells = Frozen.of(Set.of(@ledger.holdings.cells.keys()))
-  var shadows = @shadows_by_peer()
+  var shadows = @shadows_by_peer(now)
   servers.filter(to => to != @id).map(to => Packet {
     from: @id,
     to,
@@ -86,7 +86,7 @@ pub fn Server.packets(self, servers: [ServerId], now: Int) -> List<Packet> {
 }
 
 // Mirrors each character to the peers that have a cell in sight of it.
-fn Server.shadows_by_peer(self) -> Map<ServerId, List<Shadow>> {
+fn Server.shadows_by_peer(self, now: Int) -> Map<ServerId, List<Shadow>> {
   holdings = @ledger.holdings
   var shadows = Map<ServerId, List<Shadow>>()
   for name, character in holdings.characters {
@@ -98,7 +98,7 @@ fn Server.shadows_by_peer(self) -> Map<ServerId, List<Shadow>> {
     }
 
     for peer in watchers {
-      shadows.get_or_insert(peer, []).push(Shadow.of(name, character))
+      shadows.get_or_insert(peer, []).push(Shadow.of(name, character, now))
     }
   }
 
@@ -107,12 +107,12 @@ fn Server.shadows_by_peer(self) -> Map<ServerId, List<Shadow>> {
 
 // Returns the shadows that this server would show its players, by name. They include the characters
 // that it's handing over, who would otherwise vanish until their new server mirrors them.
-pub fn Server.shadows(self) -> List<Sighting> {
+pub fn Server.shadows(self, now: Int) -> List<Sighting> {
   var sightings = @peers.sightings()
   for server, link in @ledger.links {
     parcel = link.parcel else continue
     for name, character in parcel.characters {
-      sightings[name] = Sighting { shadow: Shadow.of(name, character), server }
+      sightings[name] = Sighting { shadow: Shadow.of(name, character, now), server }
     }
   }
 

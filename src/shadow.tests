@@ -12,7 +12,7 @@ test "a character is mirrored up to two tiles past the margin, and no further" {
 test "a shadow follows its character, a tick behind" {
   var simulation = start("character ann at 10,0 health 7\nroute ann 10,4")
   _ = run(edit simulation, 3)
-  [sighting] = simulation.cluster.servers['A'].shadows() else panic("expected one shadow")
+  [sighting] = simulation.cluster.servers['A'].shadows(3) else panic("expected one shadow")
   expect sighting.server == 'B'
   expect sighting.shadow == Shadow { name: "ann", at: Tile { x: 10, y: 2 }, health: 7 }
 }

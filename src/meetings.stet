@@ -1,0 +1,55 @@
+// Fights across a border. Nobody can strike a shadow, so the two sides first meet on one server.
+//
+// Both servers notice the meeting, since a shadow says whom it's after, and both hold their
+// character still. The one that is later in the alphabet then hands its side over. If the attacker
+// always moved, two who attack each other would swap servers forever.
+import ./character { Character }
+import ./holdings { Holdings }
+import ./peers { Sighting }
+import ./view { View }
+import ./world { ServerId, reach }
+
+// Returns the characters who are about to fight a shadow, each with the server to meet on.
+pub fn find(holdings: Holdings, view: View) -> Map<Text, ServerId> {
+  sightings = view.peers.sightings()
+  var meetings = Map<Text, ServerId>()
+  for name, character in holdings.characters {
+    for foe in character.quarry(view.now) {
+      consider(edit meetings, holdings, name, sightings.get(foe) else continue, view)
+    }
+  }
+
+  for _, sighting in sightings {
+    for name in sighting.shadow.quarry { consider(edit meetings, holdings, name, sighting, view) }
+  }
+
+  meetings
+}
+
+fn consider(
+  edit meetings: Map<Text, ServerId>,
+  holdings: Holdings,
+  name: Str,
+  sighting: Sighting,
+  view: View,
+) {
+  character = holdings.characters.get(name) else return
+
+  // A character who has just arrived may still have a shadow in older news.
+  if holdings.characters.has(sighting.shadow.name) { return }
+  if not can_meet(character, sighting, view) { return }
+
+  edit host = meetings.get_or_insert(name, view.me)
+  host = min(host, sighting.server)
+}
+
+// The other server has to see our character too. Otherwise it wouldn't wait for the meeting, and
+// might send its own character here while ours is on the way there.
+fn can_meet(character: Character, sighting: Sighting, view: View) -> Bool {
+  their_cells = view.peers.heard[sighting.server].news.cells
+  not character.has_fallen()
+    and sighting.shadow.health > 0
+    and character.at.distance(sighting.shadow.at) <= reach
+    and view.rules.grid.cells_near(character.at, view.rules.sight())
+      .any(cell => their_cells.has(cell))
+}

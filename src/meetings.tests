@@ -1,0 +1,63 @@
+import ./helpers { character, controllers, handovers, lines, rough, run, shadow_names, start }
+
+const neighbors: Str = "character ann at 9,2\ncharacter bob at 10,2 carrying axe"
+
+test "a fight across a border starts once both are on one server" {
+  var simulation = start("{neighbors}\nfight bob ann at 3 for 2")
+  expect lines(run(edit simulation, 20)) == [
+    "3 B  hands bob [axe] to A: to join a fight",
+    "4 A  takes bob [axe] from B",
+    "4 A  bob attacks ann",
+    "5 A  bob stops attacking ann",
+  ]
+}
+
+test "the foe comes over if the attacker's server is the earlier one" {
+  var simulation = start("{neighbors}\nfight ann bob at 3 for 2")
+  expect lines(run(edit simulation, 20))[..3] == [
+    "4 B  hands bob [axe] to A: to join a fight",
+    "5 A  takes bob [axe] from B",
+    "5 A  ann attacks bob",
+  ]
+}
+
+test "a shadow in reach takes no damage while its character can't be handed over" {
+  var simulation = start("{neighbors}\nfight ann bob at 3 for 2\ncut A B at 3 for 9")
+  _ = run(edit simulation, 7)
+  expect simulation.cluster.servers['A'].shadows(7).map(each => each.shadow.health) == [20]
+  expect character(simulation, "ann").health == 20 and character(simulation, "bob").health == 20
+
+  _ = run(edit simulation, 13)
+  expect character(simulation, "ann").health == 18 and character(simulation, "bob").health == 18
+  expect shadow_names(simulation, 'A').is_empty()
+}
+
+test "two who attack each other at once don't swap servers" {
+  fights = "fight ann bob at 3 for 2\nfight bob ann at 3 for 2"
+  var simulation = start("{neighbors}\n{fights}", rough, each(0..20))
+  expect handovers(run(edit simulation, 150)) == 1
+  expect character(simulation, "ann").health == 16 and character(simulation, "bob").health == 16
+}
+
+test "a character who joins a fight across a border brings the fight that it's already in" {
+  script = """
+    {neighbors}
+    character cy at 12,2
+    fight cy bob at 1 for 10
+    fight ann bob at 3 for 2
+    """
+
+  var simulation = start(script)
+  expect lines(run(edit simulation, 5))[1] == "4 B  hands bob [axe], cy [] to A: to join a fight"
+  expect controllers(simulation, "cy") == ['A']
+
+  // Cy is past A's margin, and goes home once the fight is over.
+  expect lines(run(edit simulation, 9)).has("10 A  hands cy [] to B: past the margin")
+}
+
+test "a walker is stopped by an ambush from across the border" {
+  pair = "character ann at 9,0\ncharacter bob at 19,1\nroute bob 11,1 11,4"
+  var simulation = start("{pair}\nfight ann bob at 1 for 3")
+  _ = run(edit simulation, 30)
+  expect character(simulation, "bob").health == 17 and character(simulation, "bob").at.y == 4
+}
