@@ -8,6 +8,7 @@ pub table Reason | phrase: Str {
   strayed        | "past the margin"
   pickup         | "to pick something up"
   meeting        | "to join a fight"
+  crowd          | "to spread a crowd"
 }
 
 pub data Traveler { name: Text, inventory: List<Text> }

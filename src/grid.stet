@@ -26,6 +26,16 @@ pub fn Tile.step_toward(self, goal: Tile) -> Tile {
   Tile { x: @x + (goal.x - @x).sign(), y: @y + (goal.y - @y).sign() }
 }
 
+// The four cells that share an edge with this one, whether or not they're on the map.
+pub fn Cell.neighbors(self) -> [Cell; 4] {
+  [
+    Cell { column: @column - 1, row: @row },
+    Cell { column: @column + 1, row: @row },
+    Cell { column: @column, row: @row - 1 },
+    Cell { column: @column, row: @row + 1 },
+  ]
+}
+
 // All sizes are in tiles. Cells on the right and bottom edges may be cut short by the map.
 pub data Grid { width: Positive, height: Positive, cell_width: Positive, cell_height: Positive }
 

@@ -8,7 +8,7 @@ import ./world { ServerId }
 const patience = 5
 
 // What a server tells another about itself at the end of each turn.
-pub data News { tick: Int, cells: Frozen<Set<Cell>>, shadows: List<Shadow> = [] }
+pub data News { tick: Int, cells: Frozen<Set<Cell>>, load: Size = 0, shadows: List<Shadow> = [] }
 
 pub data Peer { news: News, heard_at: Int }
 pub data Sighting { shadow: Shadow, server: ServerId }

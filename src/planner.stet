@@ -1,4 +1,5 @@
 // Decides what a server should hand over, and to whom.
+import ./crowds
 import ./events { Reason }
 import ./fights
 import ./grid { Tile }
@@ -12,10 +13,20 @@ pub data Move { selection: Selection, to: ServerId, reason: Reason }
 pub fn plan(holdings: Holdings, view: View) -> List<Move> {
   halted = fights.halted(holdings)
   hosts = meetings.find(holdings, view)
-  fights.groups(holdings).filter_map(group => {
-    (to, reason) = try destination(holdings, group, halted, hosts, view)
-    Move { selection: Selection { names: Set.of(group) }, to, reason }
-  })
+  var moves = List<Move>(), staying = List<List<Text>>()
+  for group in take fights.groups(holdings) {
+    if destination(holdings, group, halted, hosts, view) is some((to, reason)) {
+      moves.push(Move { selection: Selection { names: Set.of(group) }, to, reason })
+    } else {
+      staying.push(group)
+    }
+  }
+
+  if crowds.redraw(holdings, staying, view) is some(redraw) {
+    moves.push(Move { selection: redraw.selection, to: redraw.to, reason: :crowd })
+  }
+
+  moves
 }
 
 // Returns none if the group should stay, or if it isn't known whose ground it's on.

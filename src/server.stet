@@ -17,6 +17,7 @@ pub type Server {
   pub readonly id: ServerId,
   pub readonly ledger: Ledger,  // This is on disk, and each change is saved before it's sent.
   pub readonly peers: Peers = Peers.new(),
+  redrawn_at: Int? = none,
   rules: Rules,
 }
 
@@ -48,16 +49,20 @@ pub fn Server.receive(edit self, packet: Packet, now: Int) -> Event? {
   if not @ledger.receive(packet.from, packet.link) { return none }
 
   parcel = packet.link.parcel else panic("the ledger has just accepted this parcel")
+  if not parcel.cells.is_empty() { @redrawn_at = now }
   :took(Cargo.of(parcel, parcel.everything()), packet.from)
 }
 
 pub fn Server.take_turn(edit self, now: Int) -> List<Event> {
   @peers.forget_silent(now)
-  view = View { me: @id, now, rules: @rules, peers: @peers }
+  view = View { me: @id, now, rules: @rules, peers: @peers, redrawn_at: @redrawn_at }
 
   var events = List<Event>()
   play.play(edit @ledger.holdings, view, edit events)
+
+  cell_count = @ledger.holdings.cells.size
   hand_over(edit @ledger, planner.plan(@ledger.holdings, view), edit events)
+  if @ledger.holdings.cells.size < cell_count { @redrawn_at = now }
   events
 }
 
@@ -76,12 +81,13 @@ fn hand_over(edit ledger: Ledger, moves: [Move], edit events: List<Event>) {
 // Returns a packet for each of the other servers.
 pub fn Server.packets(self, servers: [ServerId], now: Int) -> List<Packet> {
   cells = Frozen.of(Set.of(@ledger.holdings.cells.keys()))
+  load = @ledger.holdings.characters.size
   var shadows = @shadows_by_peer(now)
   servers.filter(to => to != @id).map(to => Packet {
     from: @id,
     to,
     link: @ledger.link(to),
-    news: News { tick: now, cells, shadows: shadows.swap_remove(to) else [] },
+    news: News { tick: now, cells, load, shadows: shadows.swap_remove(to) else [] },
   })
 }
 

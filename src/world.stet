@@ -16,6 +16,7 @@ pub table Terrain | symbol: Char | is_walkable: Bool {
 pub data Rules {
   grid: Grid,
   margin: Count,  // How many tiles a character may stray from its server's cells.
+  crowd: Count,   // A server that controls more characters than this is crowded.
 }
 
 // How far a character can strike, in tiles.

@@ -5,6 +5,7 @@ import ./world { Crash, Cut, Item, Period, Rules, ServerId, Terrain, World }
 import ./world_line { Line, Mistake, split_lines }
 
 const default_margin = 2
+const default_crowd = 8
 const default_health = 20
 
 table Keyword | may_repeat: Bool {
@@ -12,6 +13,7 @@ table Keyword | may_repeat: Bool {
   cell        | false
   owners      | true
   margin      | false
+  crowd       | false
   item        | true
   character   | true
   route       | true
@@ -104,8 +106,9 @@ fn read_rules(sections: Sections, terrain: [List<Terrain>]) -> Rules {
     grid.cell_height = line.positive()
   })
 
-  var rules = Rules { grid, margin: default_margin }
+  var rules = Rules { grid, margin: default_margin, crowd: default_crowd }
   sections.each(:margin, line => rules.margin = line.count())
+  sections.each(:crowd, line => rules.crowd = line.count())
   rules
 }
 

@@ -36,7 +36,7 @@ test "a world is read, whatever the order of its lines" {
 test "what's left out has a default" {
   world = parse("\u{feff}terrain ..\nowners AB\ncharacter bob at 1,0")
   expect world.rules.grid == Grid { width: 2, height: 1, cell_width: 1, cell_height: 1 }
-  expect world.rules.margin == 2 and world.characters["bob"].health == 20
+  expect world.rules.margin == 2 and world.rules.crowd == 8 and world.characters["bob"].health == 20
 }
 
 test "mistakes in the map are reported" {

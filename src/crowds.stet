@@ -1,0 +1,72 @@
+// Redraws the borders when a server is crowded, by giving away one cell at a time.
+import ./grid { Cell }
+import ./holdings { Holdings, Selection }
+import ./view { View }
+import ./world { Rules, ServerId }
+
+// After giving or getting a cell, a server waits this many ticks for the new loads to be known.
+const settling_ticks = 10
+
+pub data Redraw { selection: Selection, to: ServerId }
+
+data Candidate { cell: Cell, to: ServerId, is_detached: Bool, heavier_load: Int }
+
+// `groups` are the characters who would otherwise stay.
+pub fn redraw(holdings: Holdings, groups: [List<Text>], view: View) -> Redraw? {
+  load = groups.sum(group => group.size)
+  if load <= view.rules.crowd { return none }
+  if view.redrawn_at is some(tick) and view.now - tick < settling_ticks { return none }
+
+  followers = followers_by_cell(holdings, groups, view.rules)
+  var candidates = List<Candidate>()
+  for cell, names in followers {
+    for to, peer in view.peers.heard {
+      // The peer has to end up with less than we have now, or the crowd could bounce between us.
+      their_load = peer.news.load + names.size
+      if their_load >= load { continue }
+      is_detached = not cell.neighbors().any(neighbor => peer.news.cells.has(neighbor))
+      candidates.push(Candidate {
+        cell,
+        to,
+        is_detached,
+        heavier_load: max(their_load, load - names.size),
+      })
+    }
+  }
+
+  best = try candidates.min_by(each => (each.is_detached, each.heavier_load, each.to))
+  Redraw {
+    selection: Selection { names: followers[best.cell], cells: Set.of([best.cell]) },
+    to: best.to,
+  }
+}
+
+// Returns who would go along with each cell. Cells that nobody would follow are left out.
+fn followers_by_cell(
+  holdings: Holdings,
+  groups: [List<Text>],
+  rules: Rules,
+) -> Map<Cell, Set<Text>> {
+  var followers = Map<Cell, Set<Text>>()
+  for group in groups {
+    for cell in anchors(holdings, group, rules) {
+      followers.get_or_insert(cell, Set()).extend(group)
+    }
+  }
+
+  followers
+}
+
+// A group goes with any cell that a member stands in, or with the only cell whose margin it's in.
+fn anchors(holdings: Holdings, group: [Text], rules: Rules) -> Set<Cell> {
+  var stood_in = Set<Cell>(), nearby = Set<Cell>()
+  for name in group {
+    at = holdings.characters[name].at
+    stood_in.add(rules.grid.cell_of(at))
+    nearby.extend(rules.grid.cells_near(at, rules.margin))
+  }
+
+  stood_in.retain(cell => holdings.cells.has(cell))
+  nearby.retain(cell => holdings.cells.has(cell))
+  if nearby.size == 1 { nearby } else { stood_in }
+}

@@ -1,0 +1,77 @@
+import ./helpers { character, controllers, handovers, lines, rough, run }
+import ./network { Conditions }
+import ./picture
+import ./simulation { Simulation }
+import ./world_file
+
+// Four cells in a row, each ten tiles wide. Characters a, b, c… stand in the given columns.
+fn start(
+  owners: Str,
+  columns: [Int],
+  script: Str,
+  conditions: Conditions = Conditions {},
+  seed: Int = 1,
+) -> Simulation {
+  var text = "terrain {".".repeat(40)}\ncell 10 by 1\nowners {owners}\n{script}\n"
+  for index, x in columns { text.add("character {Char(u8('a') + u8(index))} at {x},0\n") }
+  Simulation.new(world_file.parse(text), conditions, seed)
+}
+
+test "a crowded server gives a neighbor a cell, with its characters and its items" {
+  script = "crowd 3\nitem gem at 15,0\nroute c wait 5 take gem"
+  var simulation = start("AABC", [1, 2, 15, 16], script)
+  expect lines(run(edit simulation, 50)) == [
+    "1 A  hands cell 1,0, c [], d [] to B: to spread a crowd",
+    "2 B  takes cell 1,0, c [], d [] from A",
+    "6 B  c picks up gem",
+  ]
+}
+
+test "a server at its limit keeps its cells" {
+  var simulation = start("AABC", [1, 2, 15, 16], "crowd 4")
+  expect run(edit simulation, 50).is_empty()
+}
+
+test "a crowd in one cell isn't passed around, even as it paces over the border" {
+  var simulation = start("ABCD", [9, 9, 8], "crowd 1\nroute a 11,0 8,0 repeat")
+  expect handovers(run(edit simulation, 50)) == 0
+}
+
+test "a fight that straddles two cells goes whole with either" {
+  var simulation = start("AABC", [1, 1, 9, 10], "crowd 3\nfight c d at 1 for 5")
+  expect lines(run(edit simulation, 3))[1..] == [
+    "1 A  hands cell 1,0, c [], d [] to B: to spread a crowd",
+    "2 B  takes cell 1,0, c [], d [] from A",
+  ]
+  expect character(simulation, "c").attack is not none
+}
+
+test "someone in a cell's margin goes with it, rather than be stranded" {
+  var simulation = start("AABC", [1, 2, 19], "crowd 2\nroute c 21,0")
+  expect handovers(run(edit simulation, 50)) == 1
+  expect controllers(simulation, "c") == ['B']
+}
+
+test "a cell in transit is drawn with no owner" {
+  var simulation = start("AAAB", [5, 5, 15, 15, 25, 25], "crowd 2")
+  _ = simulation.tick()
+  expect picture.draw(simulation).contains("+A---------+A---------+?---------+B---------+")
+}
+
+test "a distant server helps if the neighbor is busy" {
+  var simulation = start("AABC", [5, 15, 25, 25], "crowd 1")
+  expect lines(run(edit simulation, 1)) == ["1 A  hands cell 0,0, a [] to C: to spread a crowd"]
+}
+
+test "a server gives cells away ten ticks apart" {
+  var simulation = start("AAAB", [5, 5, 5, 5, 15, 25], "crowd 1")
+  ticks = run(edit simulation, 50).filter(entry => entry.server == 'A').map(entry => entry.tick)
+  expect ticks == [1, 11]
+}
+
+test "the redrawing ends with an even spread, over a rough network" {
+  var simulation = start("AAAB", [5, 5, 5, 5, 15, 15, 25, 25], "crowd 2", rough, each(0..10))
+  _ = run(edit simulation, 200)
+  expect simulation.cluster.servers.all((_, each) => each.ledger.holdings.characters.size == 4)
+  expect handovers(run(edit simulation, 100)) == 0
+}
