@@ -72,3 +72,17 @@ test "a reader that goes away ends the tool with 141" with scenarios {
     expect process.wait_for_exit(1m) == 141
   })
 }
+
+const market: [u8] = embed "../examples/market.world"
+
+test "the example world does what its comments say" with scenarios {
+  scenarios.run(main, autostart: false, files: [("market", market)], () => {
+    log = run_command("market --ticks 60").stdout
+    expect log.contains("  13 B  crashes\n")
+    expect log.contains("  18 B  takes ann [letter coin] from A\n")
+    expect log.contains("guard steps over a border") and not log.contains("hands guard")
+    expect log.contains("A  hands hal [], ivy [], thief [purse] to B: past the margin\n")
+    expect log.contains("C  hands eve [axe] to B: to join a fight\n")
+    expect log.contains("C  hands cell ")
+  })
+}

@@ -1,0 +1,27 @@
+#!/bin/sh
+# Runs 26 servers and 5,000 characters on a map of a million tiles, over a rough network, and
+# checks that every character comes out once, with what it carried.
+set -eu
+
+awk 'BEGIN {
+  for (x = 0; x < 1040; x++) row = row "."
+  for (y = 0; y < 1000; y++) print "terrain " row
+  print "cell 20 by 20"
+  for (x = 0; x < 52; x++) owners = owners sprintf("%c", 65 + int(x / 2))
+  for (y = 0; y < 50; y++) print "owners " owners
+  print "crowd 200"
+  for (n = 0; n < 5000; n++) {
+    pair = int(n / 2)
+    x = pair * 37 % 1040
+    y = pair * 91 % 1000
+    print "character c" n " at " x "," y " health 500 carrying gem" n
+    print "route c" n " " (400 + pair % 200) "," (400 + pair % 170) " " x "," y " repeat"
+    if (n % 10 == 1) print "fight c" n " c" (n - 1) " at " (1 + n % 100) " for 80 running"
+  }
+}' > large.world
+
+"$PROGRAM" large.world --ticks 300 --delay 4 --loss 20 --duplication 10 --crashes 1 > out
+
+grep -q 'to spread a crowd' out
+sed -n 's/^  c\([0-9]*\) \[gem\1\] at .*/\1/p' out | sort -n > found
+seq 0 4999 | diff - found
