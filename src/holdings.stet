@@ -7,9 +7,43 @@ pub type Holdings {
   pub readonly characters: Map<Text, Character> = Map(),
   pub readonly cells: Map<Cell, List<Item>> = Map(),  // With the items that lie in each.
 }
+  // **Fights stay together.** Whoever is being attacked is in the same place as the attacker.
+  claim every _, character in @characters {
+    if character.attack is some(attack) { @characters.has(attack.foe) }
+  }
+
+// Anything that can be handed over.
+pub type Asset = character(Text) | cell(Cell)
+
+pub spec fn Holdings.has(self, asset: Asset) -> Bool {
+  match asset {
+    :character(name) => @characters.has(name)
+    :cell(cell) => @cells.has(cell)
+  }
+}
+
+// Either both lack the asset, or it's exactly alike in both, down to its inventory or its items.
+pub spec fn Holdings.agrees(self, other: Holdings, asset: Asset) -> Bool {
+  match asset {
+    :character(name) => @characters.get(name) == other.characters.get(name)
+    :cell(cell) => @cells.get(cell) == other.cells.get(cell)
+  }
+}
+
+pub spec fn Holdings.has_same_assets(self, other: Holdings) -> Bool {
+  every name: Text { @characters.has(name) == other.characters.has(name) }
+    and every cell: Cell { @cells.has(cell) == other.cells.has(cell) }
+}
 
 // Names a part of some holdings.
 pub data Selection { names: Set<Text> = Set(), cells: Set<Cell> = Set() }
+
+pub spec fn Selection.has(self, asset: Asset) -> Bool {
+  match asset {
+    :character(name) => @names.has(name)
+    :cell(cell) => @cells.has(cell)
+  }
+}
 
 pub fn Selection.add_all(edit self, other: Selection) {
   @names.add_all(other.names)
@@ -20,6 +54,8 @@ pub fn Holdings.new(
   take characters: Map<Text, Character>,
   take cells: Map<Cell, List<Item>>,
 ) -> Holdings {
+  require characters.all((_, character) => character.attack is none)
+
   Holdings { characters, cells }
 }
 
@@ -41,6 +77,13 @@ pub fn Holdings.keeps_fights_whole(self, selection: Selection) -> Bool {
 // Moves what's selected into new holdings.
 pub fn Holdings.split_off(edit self, selection: Selection) -> Holdings {
   require @keeps_fights_whole(selection)
+  claim every asset: Asset {
+    if selection.has(asset) {
+      result.agrees(old self, asset) and not @has(asset)
+    } else {
+      @agrees(old self, asset) and not result.has(asset)
+    }
+  }
 
   part = Holdings {
     characters: @characters.filter((name, _) => selection.names.has(name)),
@@ -53,17 +96,42 @@ pub fn Holdings.split_off(edit self, selection: Selection) -> Holdings {
 }
 
 pub fn Holdings.absorb(edit self, other: Holdings) {
-  for name, character in other.characters { @characters[name] = character }
-  for cell, items in other.cells { @cells[cell] = items }
+  claim every asset: Asset {
+    @agrees(if other.has(asset) { other } else { old self }, asset)
+  }
+
+  put_all(edit @characters, other.characters)
+  put_all(edit @cells, other.cells)
 }
 
-pub fn Holdings.advance(edit self, name: Str) { @characters[name].advance() }
+fn put_all<K: Key + Copy + Owned, V: Copy + Owned>(edit map: Map<K, V>, other: Map<K, V>) {
+  claim every key: K {
+    identical(map.get(key), if other.has(key) { other.get(key) } else { (old map).get(key) })
+  }
+
+  for key, value in other { map[key] = value }
+}
+
+pub fn Holdings.advance(edit self, name: Str) {
+  claim @has_same_assets(old self)
+
+  @characters[name].advance()
+}
 
 pub type Pickup = picked_up | not_there | on_foreign_ground
 
 // Takes an item from the character's tile, and ends that step of its route. This needs both the
 // character and the cell, so an item can't be taken by a shadow, or by two servers.
 pub fn Holdings.pick_up(edit self, name: Str, wanted: Str, grid: Grid) -> Pickup {
+  claim @has_same_assets(old self)
+
+  // **Only a controlled character picks up,** and only from this server's own ground.
+  claim if result is :picked_up {
+    (old self).characters.get(name) is some(before)
+      and (old self).cells.get(grid.cell_of(before.at)) is some(items)
+      and items.any(item => item.at == before.at and item.name == wanted)
+  }
+
   edit character = @characters[name]
   edit items = @cells.get(grid.cell_of(character.at)) else return :on_foreign_ground
   character.route.finish_step()
@@ -77,6 +145,7 @@ pub fn Holdings.pick_up(edit self, name: Str, wanted: Str, grid: Grid) -> Pickup
 // Starts the first of the attacker's encounters with this foe that is due.
 pub fn Holdings.start_attack(edit self, name: Str, foe: Str, now: Int) {
   require @characters.has(foe)
+  claim @has_same_assets(old self)
 
   edit attacker = @characters[name]
   index = attacker.encounters.find_where(each => each.start <= now and each.attack.foe == foe)
@@ -86,6 +155,8 @@ pub fn Holdings.start_attack(edit self, name: Str, foe: Str, now: Int) {
 
 // Fights one round, in which the attacker and its foe each lose a point of health.
 pub fn Holdings.trade_blows(edit self, name: Str) {
+  claim @has_same_assets(old self)
+
   edit attack = @characters[name].attack else panic("only an attacker trades blows")
   attack.rounds -= 1
   foe = copy attack.foe
@@ -93,4 +164,8 @@ pub fn Holdings.trade_blows(edit self, name: Str) {
   @characters[foe].health -= 1
 }
 
-pub fn Holdings.end_attack(edit self, name: Str) { @characters[name].attack = none }
+pub fn Holdings.end_attack(edit self, name: Str) {
+  claim @has_same_assets(old self)
+
+  @characters[name].attack = none
+}

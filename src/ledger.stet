@@ -3,7 +3,7 @@
 // A sender gives up what it hands over before anything is sent, and never takes it back. It keeps
 // the parcel, and sends it again until it hears that it has arrived. Parcels are numbered, so the
 // receiver accepts each one just once.
-import ./holdings { Holdings, Selection }
+import ./holdings { Asset, Holdings, Selection }
 import ./world { ServerId }
 
 // One server's side of its dealings with another. Every packet carries a copy, which is both the
@@ -20,12 +20,28 @@ pub fn Ledger.new(take holdings: Holdings) -> Ledger { Ledger { holdings } }
 
 pub fn Ledger.link(self, peer: ServerId) -> Link { @links.get(peer) else Link {} }
 
+pub spec fn Ledger.keeps_other_links(self, before: Ledger, peer: ServerId) -> Bool {
+  every other: ServerId { other == peer or identical(@link(other), before.link(other)) }
+}
+
 // Only one parcel at a time goes to each peer. So if that peer is down, the characters who are
 // waiting to cross stay in play here.
 pub fn Ledger.can_send(self, peer: ServerId) -> Bool { @links.get(peer)?.parcel is none }
 
 pub fn Ledger.send(edit self, peer: ServerId, selection: Selection) {
   require @can_send(peer)
+  claim @link(peer).sent == (old self).link(peer).sent + 1
+  claim @link(peer).received == (old self).link(peer).received
+  claim @keeps_other_links(old self, peer)
+
+  // What's selected is now in the parcel, unchanged, and no longer here. The rest is untouched.
+  claim @link(peer).parcel is some(parcel) and every asset: Asset {
+    if selection.has(asset) {
+      parcel.agrees((old self).holdings, asset) and not @holdings.has(asset)
+    } else {
+      @holdings.agrees((old self).holdings, asset) and not parcel.has(asset)
+    }
+  }
 
   parcel = @holdings.split_off(selection)
   edit link = @links.get_or_insert(peer, Link {})
@@ -33,8 +49,32 @@ pub fn Ledger.send(edit self, peer: ServerId, selection: Selection) {
   link.parcel = parcel
 }
 
+// The effect of a peer's link: a new parcel is unpacked as it is, and a receipt frees our own.
+pub spec fn Ledger.has_taken_in(self, before: Ledger, peer: ServerId, theirs: Link) -> Bool {
+  (was, now) = (before.link(peer), @link(peer))
+  is_unpacked = if theirs.parcel is some(parcel) and theirs.sent > was.received {
+    now.received == theirs.sent and every asset: Asset {
+      @holdings.agrees(if parcel.has(asset) { parcel } else { before.holdings }, asset)
+    }
+  } else {
+    now.received == was.received and identical(@holdings, before.holdings)
+  }
+
+  is_unpacked
+    and now.sent == was.sent
+    and (if theirs.received == was.sent {
+      now.parcel is none
+    } else {
+      identical(now.parcel, was.parcel)
+    })
+    and @keeps_other_links(before, peer)
+}
+
 // Takes in a copy of the peer's link, however old, and returns whether it brought a new parcel.
 pub fn Ledger.receive(edit self, peer: ServerId, theirs: Link) -> Bool {
+  claim result == (theirs.parcel is not none and theirs.sent > (old self).link(peer).received)
+  claim @has_taken_in(old self, peer, theirs)
+
   edit link = @links.get_or_insert(peer, Link {})
   if theirs.received == link.sent { link.parcel = none }
 
