@@ -10,6 +10,8 @@ fn can_fight(holdings: Holdings, name: Str, foe_name: Str) -> Bool {
 }
 
 pub fn start_attack(edit holdings: Holdings, name: Str, now: Int, edit events: List<Event>) {
+  claim holdings.has_same_assets(old holdings)
+
   quarry = holdings.characters[name].quarry(now)
   foe = quarry.first_where(foe => can_fight(holdings, name, foe)) else return
   holdings.start_attack(name, foe, now)
@@ -18,6 +20,8 @@ pub fn start_attack(edit holdings: Holdings, name: Str, now: Int, edit events: L
 
 // Fights a round if this character is attacking, and ends the attack once it can't go on.
 pub fn fight_round(edit holdings: Holdings, name: Str, edit events: List<Event>) {
+  claim holdings.has_same_assets(old holdings)
+
   attack = holdings.characters[name].attack else return
   if can_fight(holdings, name, attack.foe) {
     holdings.trade_blows(name)

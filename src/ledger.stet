@@ -84,3 +84,37 @@ pub fn Ledger.receive(edit self, peer: ServerId, theirs: Link) -> Bool {
   @holdings.absorb(parcel)
   true
 }
+
+// Whether the asset is in a parcel for this peer that wasn't there before.
+pub spec fn Ledger.has_packed(self, before: Ledger, peer: ServerId, asset: Asset) -> Bool {
+  before.link(peer).parcel is none and @link(peer).parcel is some(parcel) and parcel.has(asset)
+}
+
+// All that a server's own turn can do to custody. It may start parcels on free links, and each of
+// its assets either stays or goes into just one of those.
+pub spec fn Ledger.has_only_sent(self, before: Ledger) -> Bool {
+  every peer: ServerId {
+    (was, now) = (before.link(peer), @link(peer))
+    identical(now, was)
+      or (was.parcel is none
+        and now.parcel is not none
+        and now.sent == was.sent + 1
+        and now.received == was.received)
+  }
+    and every asset: Asset {
+      if @holdings.has(asset) { before.holdings.has(asset) }
+    }
+    and every asset: Asset {
+      if before.holdings.has(asset) {
+        @holdings.has(asset) or any peer: ServerId { @has_packed(before, peer, asset) }
+      }
+    }
+    and every asset: Asset, peer: ServerId {
+      if @has_packed(before, peer, asset) {
+        before.holdings.has(asset) and not @holdings.has(asset)
+      }
+    }
+    and every asset: Asset, peer: ServerId, other: ServerId {
+      if @has_packed(before, peer, asset) and @has_packed(before, other, asset) { peer == other }
+    }
+}

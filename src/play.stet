@@ -6,6 +6,8 @@ import ./meetings
 import ./view { View }
 
 pub fn play(edit holdings: Holdings, view: View, edit events: List<Event>) {
+  claim holdings.has_same_assets(old holdings)
+
   names = holdings.names()
   for name in names {
     fights.start_attack(edit holdings, name, view.now, edit events)

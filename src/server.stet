@@ -1,7 +1,7 @@
 // One server. It learns about the others only from the packets that it's given.
 import ./events { Cargo, Event }
 import ./grid { Cell }
-import ./holdings { Holdings, Selection }
+import ./holdings { Asset, Holdings, Selection }
 import ./ledger { Ledger, Link }
 import ./peers { News, Peers, Sighting }
 import ./planner { Move }
@@ -21,30 +21,51 @@ pub type Server {
   rules: Rules,
 }
 
+pub spec fn first_holder(world: World, asset: Asset) -> ServerId? {
+  match asset {
+    :character(name) =>
+      world.owners.get(world.rules.grid.cell_of((try world.characters.get(name)).at))
+    :cell(cell) => world.owners.get(cell)
+  }
+}
+
 // Starts with the cells that the world gives it, and the characters who stand in them.
 pub fn Server.new(id: ServerId, world: World) -> Server {
+  claim result.id == id and result.ledger.links.is_empty()
+  claim every asset: Asset {
+    result.ledger.holdings.has(asset) == (first_holder(world, asset) == id)
+  }
+
   grid = world.rules.grid
+  characters = world.characters.filter((_, each) => world.owners.get(grid.cell_of(each.at)) == id)
+  Server {
+    id,
+    ledger: Ledger.new(Holdings.new(characters, first_cells(id, world))),
+    rules: world.rules,
+  }
+}
+
+fn first_cells(id: ServerId, world: World) -> Map<Cell, List<Item>> {
+  claim every cell: Cell { result.has(cell) == (world.owners.get(cell) == id) }
+
   var cells = Map<Cell, List<Item>>()
   for cell, owner in world.owners {
     if owner == id { cells[cell] = [] }
   }
 
   for item in world.items {
-    if edit cells.get(grid.cell_of(item.at)) is some(items) { items.push(item) }
+    if edit cells.get(world.rules.grid.cell_of(item.at)) is some(items) { items.push(item) }
   }
 
-  holdings = Holdings.new(
-    world.characters.filter((_, character) => world.owners[grid.cell_of(character.at)] == id),
-    cells,
-  )
-
-  Server { id, ledger: Ledger.new(holdings), rules: world.rules }
+  cells
 }
 
 // A crash wipes all that isn't on disk.
 pub fn Server.crash(edit self) { self = Server { id: @id, ledger: @ledger, rules: @rules } }
 
 pub fn Server.receive(edit self, packet: Packet, now: Int) -> Event? {
+  claim @id == old @id and @ledger.has_taken_in(old @ledger, packet.from, packet.link)
+
   @peers.hear(packet.from, packet.news, now)
   if not @ledger.receive(packet.from, packet.link) { return none }
 
@@ -54,6 +75,8 @@ pub fn Server.receive(edit self, packet: Packet, now: Int) -> Event? {
 }
 
 pub fn Server.take_turn(edit self, now: Int) -> List<Event> {
+  claim @id == old @id and @ledger.has_only_sent(old @ledger)
+
   @peers.forget_silent(now)
   view = View { me: @id, now, rules: @rules, peers: @peers, redrawn_at: @redrawn_at }
 
@@ -68,6 +91,15 @@ pub fn Server.take_turn(edit self, now: Int) -> List<Event> {
 
 // Packs one parcel for each peer. A move that has to wait is simply planned again next turn.
 fn hand_over(edit ledger: Ledger, moves: [Move], edit events: List<Event>) {
+  claim ledger.has_only_sent(old ledger)
+
+  // **Exact inventory.** Whatever is packed is just as it was on this server.
+  claim every asset: Asset, peer: ServerId {
+    if ledger.has_packed(old ledger, peer, asset) {
+      ledger.link(peer).parcel is some(parcel) and parcel.agrees((old ledger).holdings, asset)
+    }
+  }
+
   var parcels = Map<ServerId, Selection>()
   for move in moves {
     if not ledger.can_send(move.to) { continue }
@@ -75,11 +107,28 @@ fn hand_over(edit ledger: Ledger, moves: [Move], edit events: List<Event>) {
     events.push(:gave(Cargo.of(ledger.holdings, move.selection), move.to, move.reason))
   }
 
-  for peer, selection in parcels { ledger.send(peer, selection) }
+  for peer, selection in parcels {
+    invariant ledger.has_only_sent(old ledger)
+    invariant every asset: Asset {
+      if ledger.holdings.has(asset) { ledger.holdings.agrees((old ledger).holdings, asset) }
+    }
+
+    invariant every asset: Asset, to: ServerId {
+      if ledger.has_packed(old ledger, to, asset) {
+        ledger.link(to).parcel is some(parcel) and parcel.agrees((old ledger).holdings, asset)
+      }
+    }
+
+    ledger.send(peer, selection)
+  }
 }
 
 // Returns a packet for each of the other servers.
 pub fn Server.packets(self, servers: [ServerId], now: Int) -> List<Packet> {
+  claim every packet in result {
+    packet.from == @id and identical(packet.link, @ledger.link(packet.to))
+  }
+
   cells = Frozen.of(Set.of(@ledger.holdings.cells.keys()))
   load = @ledger.holdings.characters.size
   var shadows = @shadows_by_peer(now)
