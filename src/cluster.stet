@@ -1,7 +1,8 @@
 // All the servers, and the packets that are on their way between them.
+import ./custody { are_links_in_step, contents, is_at, is_genuine, is_intact, link }
 import ./events { Event }
-import ./holdings { Holdings }
-import ./server { Packet, Server }
+import ./holdings { Asset, Holdings }
+import ./server { Packet, Server, first_holder }
 import ./world { ServerId, World }
 
 pub data Flight { packet: Packet, arrives: Int }
@@ -10,29 +11,112 @@ pub type Cluster {
   pub readonly servers: Map<ServerId, Server>,
   pub readonly flights: List<Flight> = [],
 }
+  // **One controller.** No character or cell is in two places, be they servers or parcels.
+  claim every asset: Asset, place: Place, other: Place {
+    if is_at(@servers, place, asset) and is_at(@servers, other, asset) { place == other }
+  }
+
+  // These keep it so, whichever packet is delivered next.
+  claim every id, server in @servers { server.id == id }
+  claim are_links_in_step(@servers)
+  claim every flight in @flights { is_genuine(@servers, flight.packet) }
 
 pub fn Cluster.new(world: World) -> Cluster {
-  Cluster { servers: Map.of(world.servers(), id => (id, Server.new(id, world))) }
+  var servers = Map<ServerId, Server>()
+  for id in world.servers() {
+    invariant every key, server in servers {
+      server.id == key and server.ledger.links.is_empty() and every asset: Asset {
+        server.ledger.holdings.has(asset) == (first_holder(world, asset) == key)
+      }
+    }
+
+    servers[id] = Server.new(id, world)
+  }
+
+  Cluster { servers }
 }
 
 // Gives a packet to its server. It stays in flight until `drop_flights` removes it.
 pub fn Cluster.deliver(edit self, flight: Size, now: Int) -> Event? {
+  // **Nothing is lost or changed.** Everything stays where it is or arrives, exactly as it was.
+  claim every asset: Asset, place: Place {
+    if is_at(old @servers, place, asset) {
+      is_intact(old @servers, place, @servers, place, asset)
+        or (place is :between(_, end) and is_intact(old @servers, place, @servers, :on(end), asset))
+    }
+  }
+
   packet = @flights[flight].packet
-  @servers[packet.to].receive(packet, now)
+  event = @servers[packet.to].receive(packet, now)
+
+  spec (from, to) = (packet.from, packet.to)
+  prove every a: ServerId, b: ServerId {
+    (a == to and b == from) or identical(link(@servers, a, b), link(old @servers, a, b))
+  }
+
+  prove every id: ServerId {
+    id == to or identical(contents(@servers, :on(id)), contents(old @servers, :on(id)))
+  }
+
+  prove every a: ServerId, b: ServerId {
+    (a == from and b == to)
+      or identical(contents(@servers, :between(a, b)), contents(old @servers, :between(a, b)))
+  }
+
+  prove every asset: Asset {
+    if is_at(old @servers, :on(to), asset) {
+      not is_at(old @servers, :between(from, to), asset)
+        and is_intact(old @servers, :on(to), @servers, :on(to), asset)
+    }
+  }
+
+  prove every asset: Asset {
+    if is_at(old @servers, :between(from, to), asset) {
+      is_intact(old @servers, :between(from, to), @servers, :between(from, to), asset)
+        or is_intact(old @servers, :between(from, to), @servers, :on(to), asset)
+    }
+  }
+
+  event
 }
 
 pub fn Cluster.drop_flights(edit self, due_by: Int) {
+  claim identical(@servers, old @servers)
+
   @flights.retain(flight => flight.arrives > due_by)
 }
 
-pub fn Cluster.crash(edit self, id: ServerId) { @servers[id].crash() }
+pub fn Cluster.crash(edit self, id: ServerId) {
+  claim every place: Place {
+    identical(contents(@servers, place), contents(old @servers, place))
+  }
+
+  @servers[id].crash()
+}
 
 pub fn Cluster.take_turn(edit self, id: ServerId, now: Int) -> List<Event> {
+  // **Nothing is lost.** What the server had is still there, or is on its way to a peer.
+  claim every asset: Asset {
+    if is_at(old @servers, :on(id), asset) {
+      is_at(@servers, :on(id), asset)
+        or any to: ServerId { is_at(@servers, :between(id, to), asset) }
+    }
+  }
+
+  // **Shadows are read-only.** The turn changes no character or cell that's anywhere else.
+  claim every asset: Asset, place: Place {
+    if place != :on(id) and is_at(old @servers, place, asset) {
+      is_intact(old @servers, place, @servers, place, asset)
+    }
+  }
+
   @servers[id].take_turn(now)
 }
 
 // Sends a server's packets. `arrivals` gives the ticks at which each one reaches its peer.
 pub fn Cluster.broadcast(edit self, id: ServerId, now: Int, arrivals: fn(ServerId) -> List<Int>) {
+  claim identical(@servers, old @servers)
+
   for packet in @servers[id].packets(@servers.keys(), now) {
     for arrives in arrivals(packet.to) { @flights.push(Flight { packet, arrives }) }
   }

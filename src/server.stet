@@ -126,7 +126,7 @@ fn hand_over(edit ledger: Ledger, moves: [Move], edit events: List<Event>) {
 // Returns a packet for each of the other servers.
 pub fn Server.packets(self, servers: [ServerId], now: Int) -> List<Packet> {
   claim every packet in result {
-    packet.from == @id and identical(packet.link, @ledger.link(packet.to))
+    packet.from == @id and packet.to != @id and identical(packet.link, @ledger.link(packet.to))
   }
 
   cells = Frozen.of(Set.of(@ledger.holdings.cells.keys()))

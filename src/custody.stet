@@ -1,0 +1,60 @@
+// The terms in which the cluster's claims are stated. None of this runs.
+import ./cluster { Place }
+import ./holdings { Asset, Holdings }
+import ./ledger { Link }
+import ./server { Packet, Server }
+import ./world { ServerId }
+
+pub type Servers = Map<ServerId, Server>
+
+pub spec fn link(servers: Servers, from: ServerId, to: ServerId) -> Link {
+  if servers.get(from) is some(sender) { sender.ledger.link(to) } else { Link {} }
+}
+
+// A parcel stops counting once it has been accepted, though its sender keeps a copy a while longer.
+pub spec fn contents(servers: Servers, place: Place) -> Holdings? {
+  match place {
+    :on(id) => (try servers.get(id)).ledger.holdings
+    :between(from, to) => {
+      is_accepted = link(servers, from, to).sent <= link(servers, to, from).received
+      if is_accepted { none } else { link(servers, from, to).parcel }
+    }
+  }
+}
+
+pub spec fn is_at(servers: Servers, place: Place, asset: Asset) -> Bool {
+  contents(servers, place) is some(holdings) and holdings.has(asset)
+}
+
+// Whether what was at `origin` is now at `place`, without the slightest change.
+pub spec fn is_intact(
+  before: Servers,
+  origin: Place,
+  after: Servers,
+  place: Place,
+  asset: Asset,
+) -> Bool {
+  contents(before, origin) is some(was)
+    and contents(after, place) is some(now)
+    and now.agrees(was, asset)
+}
+
+// Nobody has received more parcels than were sent, and only accepted parcels are ever dropped.
+pub spec fn are_links_in_step(servers: Servers) -> Bool {
+  every from: ServerId, to: ServerId {
+    (sender, receiver) = (link(servers, from, to), link(servers, to, from))
+    receiver.received == sender.sent
+      or (receiver.received == sender.sent - 1 and sender.parcel is not none)
+  }
+}
+
+// A packet may be any age. But it's never ahead of its sender, and a parcel in it that would be
+// accepted is the one that the sender is keeping.
+pub spec fn is_genuine(servers: Servers, packet: Packet) -> Bool {
+  current = link(servers, packet.from, packet.to)
+  packet.from != packet.to
+    and packet.link.received <= current.received
+    and packet.link.sent <= current.sent
+    and (packet.link.sent <= link(servers, packet.to, packet.from).received
+      or identical(packet.link.parcel, current.parcel))
+}
