@@ -22,8 +22,15 @@ pub type Cluster {
   claim every flight in @flights { is_genuine(@servers, flight.packet) }
 
 pub fn Cluster.new(world: World) -> Cluster {
+  // Everything starts on the server that the world gives it to.
+  claim every asset: Asset {
+    if first_holder(world, asset) is some(id) { is_at(result.servers, :on(id), asset) }
+  }
+
   var servers = Map<ServerId, Server>()
-  for id in world.servers() {
+  ids = world.servers()
+  for index, id in ids {
+    invariant every done in ids[..index] { servers.has(done) }
     invariant every key, server in servers {
       server.id == key and server.ledger.links.is_empty() and every asset: Asset {
         server.ledger.holdings.has(asset) == (first_holder(world, asset) == key)

@@ -49,6 +49,10 @@ pub fn Grid.cell_of(self, tile: Tile) -> Cell {
 
 // Returns the cells that have a tile within `radius` steps of this one.
 pub fn Grid.cells_near(self, tile: Tile, radius: Size) -> List<Cell> {
+  claim every other: Tile {
+    if @has(other) and tile.distance(other) <= radius { result.has(@cell_of(other)) }
+  }
+
   left = max(tile.x - radius, 0) / @cell_width
   right = min(tile.x + radius, @width - 1) / @cell_width
   top = max(tile.y - radius, 0) / @cell_height
@@ -56,7 +60,21 @@ pub fn Grid.cells_near(self, tile: Tile, radius: Size) -> List<Cell> {
 
   var cells = List<Cell>()
   for row in top..bottom + 1 {
-    for column in left..right + 1 { cells.push(Cell { column, row }) }
+    invariant every cell: Cell {
+      if top <= cell.row < row and left <= cell.column <= right { cells.has(cell) }
+    }
+
+    for column in left..right + 1 {
+      invariant every cell: Cell {
+        if top <= cell.row < row and left <= cell.column <= right { cells.has(cell) }
+      }
+
+      invariant every cell: Cell {
+        if cell.row == row and left <= cell.column < column { cells.has(cell) }
+      }
+
+      cells.push(Cell { column, row })
+    }
   }
 
   cells

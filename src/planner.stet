@@ -10,7 +10,27 @@ import ./world { Rules, ServerId }
 
 pub data Move { selection: Selection, to: ServerId, reason: Reason }
 
+// Whether every tile of this server's is further from `at` than the margin is wide.
+spec fn is_past_margin(holdings: Holdings, at: Tile, rules: Rules) -> Bool {
+  every tile: Tile {
+    if rules.grid.has(tile) and holdings.cells.has(rules.grid.cell_of(tile)) {
+      (tile.x - at.x).abs() > rules.margin or (tile.y - at.y).abs() > rules.margin
+    }
+  }
+}
+
+spec fn has_strayed(holdings: Holdings, name: Text, rules: Rules) -> Bool {
+  holdings.characters.get(name) is some(character) and is_past_margin(holdings, character.at, rules)
+}
+
 pub fn plan(holdings: Holdings, view: View) -> List<Move> {
+  // **Pacing.** Nobody within the margin is handed over for where they've walked.
+  claim every move in result {
+    if move.reason is :strayed {
+      every name in move.selection.names { has_strayed(holdings, name, view.rules) }
+    }
+  }
+
   halted = fights.halted(holdings)
   hosts = meetings.find(holdings, view)
   var moves = List<Move>(), staying = List<List<Text>>()
@@ -37,6 +57,10 @@ fn destination(
   hosts: Map<Text, ServerId>,
   view: View,
 ) -> (ServerId, Reason)? {
+  claim if result is some((_, :strayed)) {
+    every name in group { has_strayed(holdings, name, view.rules) }
+  }
+
   if group.filter_map(name => hosts.get(name)).min() is some(host) {
     return if host == view.me { none } else { (host, :meeting) }
   }
@@ -64,5 +88,7 @@ fn needs_foreign_ground(holdings: Holdings, name: Str, halted: Set<Text>, rules:
 }
 
 fn is_within_margin(holdings: Holdings, tile: Tile, rules: Rules) -> Bool {
+  claim result or is_past_margin(holdings, tile, rules)
+
   rules.grid.cells_near(tile, rules.margin).any(cell => holdings.cells.has(cell))
 }

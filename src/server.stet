@@ -89,9 +89,18 @@ pub fn Server.take_turn(edit self, now: Int) -> List<Event> {
   events
 }
 
+spec fn is_planned(moves: [Move], peer: ServerId, asset: Asset) -> Bool {
+  any move in moves { move.to == peer and move.selection.has(asset) }
+}
+
 // Packs one parcel for each peer. A move that has to wait is simply planned again next turn.
 fn hand_over(edit ledger: Ledger, moves: [Move], edit events: List<Event>) {
   claim ledger.has_only_sent(old ledger)
+
+  // Nothing leaves unless it was planned.
+  claim every asset: Asset, peer: ServerId {
+    if ledger.has_packed(old ledger, peer, asset) { is_planned(moves, peer, asset) }
+  }
 
   // **Exact inventory.** Whatever is packed is just as it was on this server.
   claim every asset: Asset, peer: ServerId {
@@ -102,6 +111,12 @@ fn hand_over(edit ledger: Ledger, moves: [Move], edit events: List<Event>) {
 
   var parcels = Map<ServerId, Selection>()
   for move in moves {
+    invariant every peer, selection in parcels {
+      every asset: Asset {
+        if selection.has(asset) { is_planned(moves, peer, asset) }
+      }
+    }
+
     if not ledger.can_send(move.to) { continue }
     parcels.get_or_insert(move.to, Selection {}).add_all(move.selection)
     events.push(:gave(Cargo.of(ledger.holdings, move.selection), move.to, move.reason))
@@ -109,6 +124,10 @@ fn hand_over(edit ledger: Ledger, moves: [Move], edit events: List<Event>) {
 
   for peer, selection in parcels {
     invariant ledger.has_only_sent(old ledger)
+    invariant every asset: Asset, to: ServerId {
+      if ledger.has_packed(old ledger, to, asset) { is_planned(moves, to, asset) }
+    }
+
     invariant every asset: Asset {
       if ledger.holdings.has(asset) { ledger.holdings.agrees((old ledger).holdings, asset) }
     }

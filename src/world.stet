@@ -49,7 +49,11 @@ pub data World {
 pub fn World.terrain_at(self, tile: Tile) -> Terrain { @terrain[tile.y][tile.x] }
 
 // Returns the servers in alphabetical order.
-pub fn World.servers(self) -> List<ServerId> { Set.of(@owners.values()).keys().sorted() }
+pub fn World.servers(self) -> List<ServerId> {
+  claim every _, owner in @owners { result.has(owner) }
+
+  Set.of(@owners.values()).keys().sorted()
+}
 
 pub fn World.is_cut(self, from: ServerId, to: ServerId, tick: Int) -> Bool {
   @cuts.any(cut => cut.period.has(tick) and (cut.ends == (from, to) or cut.ends == (to, from)))
