@@ -64,17 +64,7 @@ pub fn Grid.cells_near(self, tile: Tile, radius: Size) -> List<Cell> {
       if top <= cell.row < row and left <= cell.column <= right { cells.has(cell) }
     }
 
-    for column in left..right + 1 {
-      invariant every cell: Cell {
-        if top <= cell.row < row and left <= cell.column <= right { cells.has(cell) }
-      }
-
-      invariant every cell: Cell {
-        if cell.row == row and left <= cell.column < column { cells.has(cell) }
-      }
-
-      cells.push(Cell { column, row })
-    }
+    for column in left..right + 1 { cells.push(Cell { column, row }) }
   }
 
   cells
