@@ -130,7 +130,8 @@ fn read_owners(sections: Sections, grid: Grid) -> Map<Cell, ServerId> {
   })
 
   if row != grid.rows() {
-    fail Mistake { line: none, message: "expected {grid.rows()} rows of owners, but found {row}" }
+    rows = grid.rows().with_noun("row", "rows")
+    fail Mistake { line: none, message: "expected {rows} of owners, but found {row}" }
   }
 
   owners

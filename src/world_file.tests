@@ -47,7 +47,7 @@ test "mistakes in the map are reported" {
   expect mistake_after("cell 1 by 1") == `6: there's already a "cell" line`
   expect mistake_after("owners A") == "6: expected 2 owners in a row, but found 1"
   expect mistake_after("owners ab") == `6: expected a capital letter for each cell, but found "ab"`
-  expect mistake_after("owners AB") == "0: expected 1 rows of owners, but found 2"
+  expect mistake_after("owners AB") == "0: expected 1 row of owners, but found 2"
   expect mistake_after("margin -1") == `6: expected a number from 0 to a billion, but found "-1"`
   expect mistake_after("margin 1 2") == `6: expected the end of the line, but found "2"`
 }

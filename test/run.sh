@@ -29,6 +29,11 @@ expect_exit 0 "$PROGRAM" walk.world --delay 4 --loss 30
 expect_text out 'B  takes ann [key] from A'
 expect_text out '|.....|....a|'
 
+if [ -w /dev/full ]; then
+  expect_exit 3 sh -c '"$0" walk.world > /dev/full' "$PROGRAM"
+  expect_text err 'the output is incomplete'
+fi
+
 echo 'route bob 1,0' >> walk.world
 expect_exit 1 "$PROGRAM" walk.world
 expect_text err "walk.world:6: there's no character called bob"
