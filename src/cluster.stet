@@ -56,6 +56,7 @@ pub fn Cluster.deliver(edit self, flight: Size, now: Int) -> Event? {
   packet = @flights[flight].packet
   event = @servers[packet.to].receive(packet, now)
 
+  // Only two places can have changed: the receiver, and the parcel that was on its way there.
   spec (from, to) = (packet.from, packet.to)
   prove every a: ServerId, b: ServerId {
     (a == to and b == from) or identical(link(@servers, a, b), link(old @servers, a, b))

@@ -43,6 +43,7 @@ pub fn Ledger.send(edit self, peer: ServerId, selection: Selection) {
     }
   }
 
+  // allow(slow-guard): the split visits every character anyway, and a split fight must never leave.
   parcel = @holdings.split_off(selection)
   edit link = @links.get_or_insert(peer, Link {})
   link.sent += 1
