@@ -11,3 +11,16 @@
 4. A shadow never takes damage or picks anything up.
 5. Characters in one fight are on one server, and are handed over together.
 6. Pacing within the border margin causes no handover.
+
+## Other rules
+- Distances count a diagonal step as one. A character past the margin goes to the owner of the tile that it's on.
+- A server sees shadows up to the margin plus 2 tiles from its cells. It drops a peer's shadows, and hands it nothing new, once it has heard nothing from it for more than 5 ticks.
+- One parcel at a time goes from one server to another. A character who can't be handed over yet keeps playing where it is, even past the margin.
+- An item is picked up on the server that owns its cell, so `take` on foreign ground causes a handover, even within the margin. If the item has gone, the route goes on.
+- Both sides of a fight across a border stand still, and meet on the server that's earlier in the alphabet. Shadows lag, so two who only brush past each other at a border may miss a fight that one server would have started. The encounter then stays due.
+- A character attacks one foe at a time, and can be attacked by many. An attack ends early if either falls, or they're more than 2 tiles apart.
+- A fight crosses a border once all of its members are past the margin. It also moves whole with a member who joins another fight, picks something up or stands in a cell that's given away.
+- A character with no health stays where it fell, keeps its inventory, and still counts toward a crowd.
+- Within a tick, a server's characters act in the order of their names. Characters don't block each other.
+- A crowded server gives a cell only to a peer that would then have fewer characters than it has now. It prefers a peer that borders the cell, and then the most even split. It waits 10 ticks after giving or getting a cell. A cell is never split, and isn't given back when the crowd leaves.
+- A crash by chance lasts 1 to 20 ticks. Packets that reach a server while it's down are lost.
