@@ -5,60 +5,10 @@ import ./events { Cargo, Entry }
 import ./grid { Cell, Tile }
 import ./helpers { handovers, run }
 import ./network { Conditions }
+import ./random_worlds { Extras, any_map, any_simulation, any_tile, side }
 import ./simulation { Simulation }
+import ./world { Period }
 import ./world_file
-
-// The map is small, so that characters keep meeting each other and the borders.
-const side = 12
-
-fn any_tile(edit rng: random.Rng) -> Text { "{rng.below(side)},{rng.below(side)}" }
-
-fn any_map(edit rng: random.Rng, servers: Int) -> Text {
-  cell_side = [1, 3, 4, 6][rng.below(4)]
-  var text = "terrain {".".repeat(side)}\n".repeat(side)
-  text.add("cell {cell_side} by {cell_side}\nmargin {rng.below(4)}\ncrowd {rng.below(6)}\n")
-  for _ in 0..side / cell_side {
-    owners = List.filled_by(side / cell_side, _ => "{Char(u8('A') + u8(rng.below(servers)))}")
-    text.add("owners {owners.join("")}\n")
-  }
-
-  text
-}
-
-// A few spots draw everyone, and each has items to race for.
-fn any_script(edit rng: random.Rng) -> Text {
-  spots = List.filled_by(4, _ => any_tile(edit rng))
-  var text = spots.map(spot => "item gem at {spot}\nitem gem at {spot}\n").join("")
-  count = rng.between(2, 12)
-  for n in 0..count {
-    text.add("character c{n} at {any_tile(edit rng)} health {rng.between(1, 40)} carrying own{n}\n")
-    text.add("route c{n}")
-    for _ in 0..rng.between(1, 6) {
-      text.add(match rng.below(4) {
-        0 => " {any_tile(edit rng)}"
-        1 => " wait {rng.between(1, 5)}"
-        2 => " {spots[rng.below(4)]}"
-        else => " {spots[rng.below(4)]} take gem"
-      })
-    }
-
-    for _ in 0..rng.below(4) {
-      text.add("\nfight c{n} c{(n + rng.between(1, count - 1)) % count}")
-      text.add(" at {rng.between(1, 40)} for {rng.between(1, 12)}")
-      if rng.chance(0.5) { text.add(" running") }
-    }
-
-    text.add("\n")
-  }
-
-  text
-}
-
-fn any_simulation(seed: Int, conditions: Conditions) -> Simulation {
-  var rng = random.new(seed)
-  map = any_map(edit rng, rng.between(2, 5))
-  Simulation.new(world_file.parse(map + any_script(edit rng)), conditions, seed)
-}
 
 data Census {
   characters: Map<Text, (Place, Character)> = Map(),
@@ -154,6 +104,30 @@ fn check_out_of_play(simulation: Simulation, before: Census, after: Census) {
   }
 }
 
+// A scripted crash or cut holds for all of its period. Any other fault takes chance.
+fn check_faults(simulation: Simulation, conditions: Conditions) {
+  (world, now) = (simulation.world, simulation.now)
+  sent = simulation.cluster.flights.filter_map(flight => {
+    if flight.packet.news.tick == now { (flight.packet.from, flight.packet.to) } else { none }
+  })
+
+  for from in world.servers() {
+    is_crashed = world.crashes.any(crash => crash.server == from and covers(crash.period, now))
+    if is_crashed or conditions.crashes == 0 { expect simulation.is_down(from) == is_crashed }
+
+    for to in world.servers() {
+      is_cut = world.cuts.any(cut => {
+        covers(cut.period, now) and [(from, to), (to, from)].has(cut.ends)
+      })
+
+      is_open = from != to and not is_cut and not simulation.is_down(from)
+      if not is_open or conditions.loss == 0 { expect sent.has((from, to)) == is_open }
+    }
+  }
+}
+
+fn covers(period: Period, tick: Int) -> Bool { 0 <= tick - period.start < period.ticks }
+
 const weathers = [
   Conditions {},
   Conditions { max_delay: 3 },
@@ -161,23 +135,42 @@ const weathers = [
   Conditions { max_delay: 25, loss: 10, duplication: 60, crashes: 10 },
 ]
 
-test "the rules hold after every tick of a random world" {
-  set_time_limit(120s)
-  var simulation = any_simulation(each(0..60), weathers[each(0..4)])
+fn audit(seed: Int, conditions: Conditions, extras: Extras) {
+  var simulation = any_simulation(seed, conditions, extras)
   var before = census(simulation)
   for _ in 0..100 {
     log = simulation.tick()
     after = census(simulation)
+    check_faults(simulation, conditions)
     check_out_of_play(simulation, before, after)
     check_log(simulation, before, log, after)
     before = after
   }
 }
 
+test "the rules hold after every tick of a random world" {
+  set_time_limit(120s)
+  audit(each(0..60), weathers[each(0..4)], Extras {})
+}
+
+const all_extras = Extras { has_faults: true, has_patrols: true }
+
+test "they hold with scripted crashes, cut links and repeating routes too" {
+  set_time_limit(120s)
+  audit(each(0..60), weathers[each(0..4)], all_extras)
+}
+
+// This seed is a parameter, so that `stet test --for` tries new worlds.
+test "they hold for any seed" (seed: Int, weather: u8) {
+  set_time_limit(120s)
+  audit(seed, weathers[weather % 4], all_extras)
+}
+
 test "a random world plays out its whole script, and then nothing changes hands" {
   set_time_limit(120s)
   conditions = each(Conditions {}, Conditions { max_delay: 3, loss: 10, duplication: 10 })
-  var simulation = any_simulation(each(0..100), conditions)
+  var simulation =
+    any_simulation(each(0..100), conditions, Extras { has_faults: each(false, true) })
   _ = run(edit simulation, 350)
   expect handovers(run(edit simulation, 30)) == 0
 

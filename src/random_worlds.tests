@@ -1,0 +1,100 @@
+// Makes the random worlds that cluster.tests audits.
+import random
+import ./network { Conditions }
+import ./simulation { Simulation }
+import ./world { ServerId }
+import ./world_file
+
+// The map is small, so that characters keep meeting each other and the borders.
+pub const side = 12
+
+pub data Extras {
+  has_faults: Bool = false,   // Scripted crashes and cut links, which are over by tick 90.
+  has_patrols: Bool = false,  // Routes that repeat, so the world never comes to rest.
+}
+
+pub fn any_tile(edit rng: random.Rng) -> Text { "{rng.below(side)},{rng.below(side)}" }
+
+// With a side of 5 or 7, the last cells are cut short.
+fn any_cell_side(edit rng: random.Rng) -> Int { [1, 3, 4, 5, 6, 7][rng.below(6)] }
+
+pub fn any_map(edit rng: random.Rng, servers: Int) -> Text {
+  width = any_cell_side(edit rng)
+  height = if rng.chance(0.5) { width } else { any_cell_side(edit rng) }
+  var text = "terrain {".".repeat(side)}\n".repeat(side)
+  text.add("cell {width} by {height}\nmargin {rng.below(4)}\ncrowd {rng.below(6)}\n")
+  for _ in 0..side.ceil_div(height) {
+    owners = List.filled_by(side.ceil_div(width), _ => "{Char(u8('A') + u8(rng.below(servers)))}")
+    text.add("owners {owners.join("")}\n")
+  }
+
+  text
+}
+
+// A few spots draw everyone, and each has items to race for.
+fn any_script(edit rng: random.Rng, extras: Extras) -> Text {
+  spots = List.filled_by(4, _ => any_tile(edit rng))
+  var text = spots.map(spot => "item gem at {spot}\nitem gem at {spot}\n").join("")
+  count = rng.between(2, 12)
+  for n in 0..count {
+    text.add("character c{n} at {any_tile(edit rng)} health {rng.between(1, 40)} carrying own{n}\n")
+    is_patrol = extras.has_patrols and rng.chance(0.6)
+    steps = if is_patrol and rng.chance(0.5) {
+      any_beat(edit rng)
+    } else {
+      any_steps(edit rng, spots)
+    }
+
+    text.add("route c{n} {steps}{if is_patrol { " repeat" } else { "" }}\n")
+
+    for _ in 0..rng.below(4) {
+      text.add("fight c{n} c{(n + rng.between(1, count - 1)) % count}")
+      text.add(" at {rng.between(1, 40)} for {rng.between(1, 12)}")
+      text.add(if rng.chance(0.5) { " running\n" } else { "\n" })
+    }
+  }
+
+  text
+}
+
+fn any_steps(edit rng: random.Rng, spots: [Text]) -> Text {
+  steps: List<Text> = List.filled_by(rng.between(1, 6), _ => match rng.below(4) {
+    0 => any_tile(edit rng)
+    1 => "wait {rng.between(1, 5)}"
+    2 => "{spots[rng.below(4)]}"
+    else => "{spots[rng.below(4)]} take gem"
+  })
+
+  steps.join(" ")
+}
+
+// Paces between two tiles that are a few steps apart.
+fn any_beat(edit rng: random.Rng) -> Text {
+  (x, y) = (rng.below(side - 3), rng.below(side - 3))
+  "{x},{y} {x + rng.below(4)},{y + rng.below(4)}"
+}
+
+// Some faults are over before the peers notice, and some overlap.
+fn any_faults(edit rng: random.Rng, servers: [ServerId]) -> Text {
+  var text = ""
+  for _ in 0..rng.between(1, 8) {
+    (one, other) = (servers[rng.below(servers.size)], servers[rng.below(servers.size)])
+    text.add(if one == other { "crash {one}" } else { "cut {one} {other}" })
+    text.add(
+      " at {rng.between(1, 50)} for {rng.between(1, if rng.chance(0.5) { 6 } else { 40 })}\n"
+    )
+  }
+
+  text
+}
+
+pub fn any_simulation(seed: Int, conditions: Conditions, extras: Extras) -> Simulation {
+  var rng = random.new(seed)
+  var text = any_map(edit rng, rng.between(2, 5))
+  text.add(any_script(edit rng, extras))
+  if extras.has_faults {
+    text.add(any_faults(edit rng, world_file.parse(text).servers()))
+  }
+
+  Simulation.new(world_file.parse(text), conditions, seed)
+}
