@@ -1,42 +1,15 @@
 // Runs random worlds, and checks the rules of NOTES.md from outside after every tick.
 import random
-import ./character { Character }
+import ./census { Census, census }
 import ./events { Cargo, Entry }
 import ./grid { Cell, Tile }
+import ./fight_audit { check_fights }
 import ./helpers { handovers, run }
 import ./network { Conditions }
 import ./random_worlds { Extras, any_map, any_simulation, any_tile, side }
 import ./simulation { Simulation }
 import ./world { Period }
 import ./world_file
-
-data Census {
-  characters: Map<Text, (Place, Character)> = Map(),
-  cells: Map<Cell, Place> = Map(),
-  items: List<Text> = [],
-}
-
-// Finds everything, and checks that nothing is in two places and that no fight is split.
-fn census(simulation: Simulation) -> Census {
-  var found = Census {}
-  for (place, holdings) in simulation.cluster.places() {
-    for name, character in holdings.characters {
-      expect found.characters.put(name, (place, character)) is none
-      found.items.extend(character.inventory)
-      if character.attack is some(attack) { expect holdings.characters.has(attack.foe) }
-    }
-
-    for cell, items in holdings.cells {
-      expect found.cells.put(cell, place) is none
-      found.items.append(items.map(item => item.name))
-    }
-  }
-
-  found.items.sort()
-  expect found.characters.size == simulation.world.characters.size
-  expect found.cells.size == simulation.world.owners.size
-  found
-}
 
 // Looks at each tile of the map, and so shares nothing with the planner.
 fn is_near(simulation: Simulation, at: Tile, is_owned: fn(Cell) -> Bool) -> Bool {
@@ -143,6 +116,7 @@ fn audit(seed: Int, conditions: Conditions, extras: Extras) {
     after = census(simulation)
     check_faults(simulation, conditions)
     check_out_of_play(simulation, before, after)
+    check_fights(simulation, before, log, after)
     check_log(simulation, before, log, after)
     before = after
   }

@@ -1,0 +1,53 @@
+// Where everything is at the end of a tick, as seen from outside the servers.
+import ./character { Character }
+import ./cluster { Place }
+import ./events { Entry }
+import ./grid { Cell, Tile }
+import ./simulation { Simulation }
+import ./world { ServerId }
+
+pub data Census {
+  characters: Map<Text, (Place, Character)> = Map(),
+  cells: Map<Cell, Place> = Map(),
+  items: List<Text> = [],
+}
+
+// Finds everything, and checks that nothing is in two places and that no fight is split.
+pub fn census(simulation: Simulation) -> Census {
+  var found = Census {}
+  for (place, holdings) in simulation.cluster.places() {
+    for name, character in holdings.characters {
+      expect found.characters.put(name, (place, character)) is none
+      found.items.extend(character.inventory)
+      if character.attack is some(attack) { expect holdings.characters.has(attack.foe) }
+    }
+
+    for cell, items in holdings.cells {
+      expect found.cells.put(cell, place) is none
+      found.items.append(items.map(item => item.name))
+    }
+  }
+
+  found.items.sort()
+  expect found.characters.size == simulation.world.characters.size
+  expect found.cells.size == simulation.world.owners.size
+  found
+}
+
+// Apart from the code's own, so that a slip in one isn't in both.
+pub fn are_within(steps: Int, one: Tile, other: Tile) -> Bool {
+  (one.x - other.x).abs() <= steps and (one.y - other.y).abs() <= steps
+}
+
+// Returns the characters who were on a server for its turn, as they were before that turn. They
+// include those that it took in this tick, and those that it gave away afterward.
+pub fn Census.players(self, server: ServerId, log: [Entry]) -> Map<Text, Character> {
+  var names = @characters.filter((_, found) => found.0 == :on(server)).keys()
+  for entry in log {
+    if entry.server == server and entry.event is :took(cargo, _) {
+      names.append(cargo.travelers.map(traveler => traveler.name))
+    }
+  }
+
+  Map.of(names.sorted(), name => (name, @characters[name].1))
+}

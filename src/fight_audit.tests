@@ -1,0 +1,70 @@
+// Fights each tick's rounds again by the rules in NOTES.md, to account for every point of health.
+import ./census { Census, are_within }
+import ./character { Character }
+import ./events { Entry, Event }
+import ./simulation { Simulation }
+
+// The characters on one server, in the order of their names. No shadow is among them.
+type Players = Map<Text, Character>
+
+fn can_strike(players: Players, name: Str, foe: Str) -> Bool {
+  players.has(foe)
+    and players[name].health > 0
+    and players[foe].health > 0
+    and are_within(2, players[name].at, players[foe].at)
+}
+
+fn start_attacks(edit players: Players, now: Int, edit events: List<Event>) {
+  for name in players.keys() {
+    if players[name].attack is not none { continue }
+    index = players[name].encounters.find_where(encounter => {
+      encounter.start <= now and can_strike(players, name, encounter.attack.foe)
+    }) else continue
+
+    attack = players[name].encounters.remove(index).attack
+    events.push(:attacked(name, attack.foe))
+    players[name].attack = attack
+  }
+}
+
+fn fight_rounds(edit players: Players, edit events: List<Event>) {
+  for name in players.keys() {
+    var attack = copy (players[name].attack else continue)
+    if can_strike(players, name, attack.foe) {
+      attack.rounds -= 1
+      for fighter in [attack.foe, name] {
+        players[fighter].health -= 1
+        if players[fighter].health == 0 { events.push(:fell(fighter)) }
+      }
+    }
+
+    goes_on = attack.rounds > 0 and can_strike(players, name, attack.foe)
+    if not goes_on { events.push(:stopped_attacking(name, attack.foe)) }
+    players[name].attack = if goes_on { attack } else { none }
+  }
+}
+
+// Health is lost only in a round between two characters on one running server, and no round is
+// skipped. The log tells of exactly those fights.
+pub fn check_fights(simulation: Simulation, before: Census, log: [Entry], after: Census) {
+  var expected = Map.of_pairs(before.characters.map((name, found) => (name, found.1)))
+  for server in simulation.world.servers() {
+    var events = List<Event>()
+    if not simulation.is_down(server) {
+      var players = before.players(server, log)
+      start_attacks(edit players, simulation.now, edit events)
+      fight_rounds(edit players, edit events)
+      for name, character in players { expected[name] = character }
+    }
+
+    logged = log.filter(entry => entry.server == server).map(entry => entry.event)
+    expect logged.filter(event => event is :attacked(_, _) | :stopped_attacking(_, _) | :fell(_))
+      == events
+  }
+
+  for name, (_, character) in after.characters {
+    expect character.health == expected[name].health
+    expect character.attack == expected[name].attack
+    expect character.encounters == expected[name].encounters
+  }
+}
