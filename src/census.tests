@@ -2,7 +2,7 @@
 import ./character { Character }
 import ./cluster { Place }
 import ./events { Entry }
-import ./grid { Cell, Tile }
+import ./grid { Cell, Grid, Tile }
 import ./simulation { Simulation }
 import ./world { ServerId }
 
@@ -50,4 +50,16 @@ pub fn Census.players(self, server: ServerId, log: [Entry]) -> Map<Text, Charact
   }
 
   Map.of(names.sorted(), name => (name, @characters[name].1))
+}
+
+// Returns the cells that have a tile within so many steps.
+pub fn cells_within(steps: Int, at: Tile, grid: Grid) -> List<Cell> {
+  var columns = List<Int>(), rows = List<Int>()
+  for offset in -steps..=steps {
+    (x, y) = (at.x + offset, at.y + offset)
+    if 0 <= x < grid.width { columns.push_unique(x / grid.cell_width) }
+    if 0 <= y < grid.height { rows.push_unique(y / grid.cell_height) }
+  }
+
+  rows.flat_map(row => columns.map(column => Cell { column, row }))
 }

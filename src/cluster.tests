@@ -7,6 +7,7 @@ import ./fight_audit { check_fights }
 import ./helpers { handovers, run }
 import ./network { Conditions }
 import ./random_worlds { Extras, any_map, any_simulation, any_tile, side }
+import ./shadow_audit { Knowledge, check_shadows_at_rest }
 import ./simulation { Simulation }
 import ./world { Period }
 import ./world_file
@@ -111,9 +112,12 @@ const weathers = [
 fn audit(seed: Int, conditions: Conditions, extras: Extras) {
   var simulation = any_simulation(seed, conditions, extras)
   var before = census(simulation)
+  var knowledge = Knowledge.new(simulation, before)
   for _ in 0..100 {
     log = simulation.tick()
     after = census(simulation)
+    knowledge.follow_tick(simulation, log, after)
+    knowledge.check_shadows(simulation)
     check_faults(simulation, conditions)
     check_out_of_play(simulation, before, after)
     check_fights(simulation, before, log, after)
@@ -149,6 +153,7 @@ test "a random world plays out its whole script, and then nothing changes hands"
   expect handovers(run(edit simulation, 30)) == 0
 
   found = census(simulation)
+  check_shadows_at_rest(simulation, found)
   for _, (place, character) in found.characters {
     expect is_near(simulation, character.at, cell => found.cells[cell] == place)
     expect character.attack is none

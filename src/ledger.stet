@@ -12,6 +12,7 @@ pub data Link {
   sent: Size = 0,
   received: Size = 0,
   parcel: Holdings? = none,  // Parcel number `sent`, until it's known to have arrived.
+  packed_at: Int = 0,        // The tick at which that parcel was packed.
 }
 
 pub type Ledger { pub holdings: Holdings, pub readonly links: Map<ServerId, Link> = Map() }
@@ -28,7 +29,7 @@ pub spec fn Ledger.keeps_other_links(self, before: Ledger, peer: ServerId) -> Bo
 // waiting to cross stay in play here.
 pub fn Ledger.can_send(self, peer: ServerId) -> Bool { @links.get(peer)?.parcel is none }
 
-pub fn Ledger.send(edit self, peer: ServerId, selection: Selection) {
+pub fn Ledger.send(edit self, peer: ServerId, selection: Selection, now: Int) {
   require @can_send(peer)
   claim @link(peer).sent == (old self).link(peer).sent + 1
   claim @link(peer).received == (old self).link(peer).received
@@ -48,6 +49,7 @@ pub fn Ledger.send(edit self, peer: ServerId, selection: Selection) {
   edit link = @links.get_or_insert(peer, Link {})
   link.sent += 1
   link.parcel = parcel
+  link.packed_at = now
 }
 
 // The effect of a peer's link: a new parcel is unpacked as it is, and a receipt frees our own.

@@ -11,7 +11,7 @@ const patience = 5
 pub data News { tick: Int, cells: Frozen<Set<Cell>>, load: Size = 0, shadows: List<Shadow> = [] }
 
 pub data Peer { news: News, heard_at: Int }
-pub data Sighting { shadow: Shadow, server: ServerId }
+pub data Sighting { shadow: Shadow, server: ServerId, tick: Int }
 pub type Peers { pub readonly heard: Map<ServerId, Peer> = Map() }
 
 pub fn Peers.new() -> Peers { Peers {} }
@@ -46,8 +46,9 @@ pub fn Peers.owner_of(self, cell: Cell) -> ServerId? {
 pub fn Peers.sightings(self) -> Map<Text, Sighting> {
   var sightings = Map<Text, Sighting>()
   for server in @heard.keys().sorted_by(id => @heard[id].news.tick) {
-    for shadow in @heard[server].news.shadows {
-      sightings[shadow.name] = Sighting { shadow, server }
+    news = @heard[server].news
+    for shadow in news.shadows {
+      sightings[shadow.name] = Sighting { shadow, server, tick: news.tick }
     }
   }
 

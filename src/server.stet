@@ -84,7 +84,7 @@ pub fn Server.take_turn(edit self, now: Int) -> List<Event> {
   play.play(edit @ledger.holdings, view, edit events)
 
   cell_count = @ledger.holdings.cells.size
-  hand_over(edit @ledger, planner.plan(@ledger.holdings, view), edit events)
+  hand_over(edit @ledger, planner.plan(@ledger.holdings, view), now, edit events)
   if @ledger.holdings.cells.size < cell_count { @redrawn_at = now }
   events
 }
@@ -94,7 +94,7 @@ spec fn is_planned(moves: [Move], peer: ServerId, asset: Asset) -> Bool {
 }
 
 // Packs one parcel for each peer. A move that has to wait is simply planned again next turn.
-fn hand_over(edit ledger: Ledger, moves: [Move], edit events: List<Event>) {
+fn hand_over(edit ledger: Ledger, moves: [Move], now: Int, edit events: List<Event>) {
   claim ledger.has_only_sent(old ledger)
 
   // Nothing leaves unless it was planned.
@@ -138,7 +138,7 @@ fn hand_over(edit ledger: Ledger, moves: [Move], edit events: List<Event>) {
       }
     }
 
-    ledger.send(peer, selection)
+    ledger.send(peer, selection, now)
   }
 }
 
@@ -186,7 +186,13 @@ pub fn Server.shadows(self, now: Int) -> List<Sighting> {
   for server, link in @ledger.links {
     parcel = link.parcel else continue
     for name, character in parcel.characters {
-      sightings[name] = Sighting { shadow: Shadow.of(name, character, now), server }
+      // A receipt can be held up for long after the character has moved on.
+      if sightings.get(name) is some(other) and other.tick > link.packed_at { continue }
+      sightings[name] = Sighting {
+        shadow: Shadow.of(name, character, now),
+        server,
+        tick: link.packed_at,
+      }
     }
   }
 

@@ -1,4 +1,7 @@
 import ./helpers { controllers, run, shadow_names, start }
+import ./network { Conditions }
+import ./simulation { Simulation }
+import ./world_file
 
 test "a character is mirrored up to two tiles past the margin, and no further" {
   x = each(10..20)
@@ -35,4 +38,23 @@ test "shadows fade while their server is down, and come back with it" {
   expect shadow_names(simulation, 'A').is_empty()
   _ = run(edit simulation, 2)
   expect shadow_names(simulation, 'A') == ["ann"]
+}
+
+test "a handover whose receipt is held up doesn't hide newer news of its character" {
+  text = """
+    terrain ..
+    terrain ..
+    margin 0
+    owners AB
+    owners CC
+    character ann at 0,0
+    route ann 1,0 1,1
+    cut A B at 2 for 99
+    """
+
+  var simulation = Simulation.new(world_file.parse(text), Conditions {}, 1)
+  _ = run(edit simulation, 10)
+  expect controllers(simulation, "ann") == ['C']
+  [sighting] = simulation.cluster.servers['A'].shadows(10) else panic("expected one shadow")
+  expect sighting.server == 'C' and sighting.shadow.at == Tile { x: 1, y: 1 }
 }

@@ -1,0 +1,144 @@
+// Works out what each server knows, and so which shadows it has. From the packets it takes only
+// when they were sent and when they arrive. What they say comes from the census of that tick.
+import ./census { Census, cells_within }
+import ./events { Entry }
+import ./grid { Cell, Tile }
+import ./peers { Sighting }
+import ./simulation { Simulation }
+import ./world { ServerId }
+
+data Delivery { from: ServerId, to: ServerId, sent: Int, arrives: Int }
+
+// The latest tick that a server has news of from one peer, and when it last heard from it at all.
+data Contact { news_of: Int, heard_at: Int }
+
+// A handover whose receipt hasn't come.
+data Handover { names: List<Text> = [], sent: Int, taken: Int? = none }
+
+// Each key is a sender and then a receiver.
+pub type Knowledge {
+  history: List<Census>,  // By tick.
+  deliveries: List<Delivery>,
+  contacts: Map<(ServerId, ServerId), Contact> = Map(),
+  handovers: Map<(ServerId, ServerId), Handover> = Map(),
+  mirrored: Map<(ServerId, ServerId, Int), Set<Text>> = Map(),  // And then the tick.
+}
+
+fn deliveries(simulation: Simulation) -> List<Delivery> {
+  simulation.cluster.flights.map(flight => Delivery {
+    from: flight.packet.from,
+    to: flight.packet.to,
+    sent: flight.packet.news.tick,
+    arrives: flight.arrives,
+  })
+}
+
+pub fn Knowledge.new(simulation: Simulation, start: Census) -> Knowledge {
+  Knowledge { history: [start], deliveries: deliveries(simulation) }
+}
+
+pub fn Knowledge.follow_tick(edit self, simulation: Simulation, log: [Entry], after: Census) {
+  now = simulation.now
+  @history.push(after)
+  for delivery in replace(edit @deliveries, deliveries(simulation)) {
+    if delivery.arrives == now and not simulation.is_down(delivery.to) { @hear(delivery) }
+  }
+
+  @contacts.retain(((_, to), contact) => not simulation.is_down(to) and now - contact.heard_at <= 5)
+  for entry in log {
+    if entry.event is :took(_, from) { @handovers[(from, entry.server)].taken = now }
+    if entry.event is :gave(cargo, to, _) {
+      edit handover = @handovers.get_or_insert((entry.server, to), Handover { sent: now })
+      expect handover.sent == now  // One parcel at a time goes to each peer.
+      handover.names.append(cargo.travelers.map(traveler => traveler.name))
+    }
+  }
+
+  rules = simulation.world.rules
+  for name, (place, character) in after.characters {
+    :on(server) = place else continue
+    for cell in cells_within(rules.margin + 2, character.at, rules.grid) {
+      if after.cells[cell] != place and @believed_owner(server, cell) is some(peer) {
+        @mirrored.get_or_insert((server, peer, now), Set()).add(name)
+      }
+    }
+  }
+}
+
+fn Knowledge.hear(edit self, delivery: Delivery) {
+  Delivery { from, to, sent, arrives } = delivery
+  news_of = max(sent, @contacts.get((from, to))?.news_of else 0)
+  @contacts[(from, to)] = Contact { news_of, heard_at: arrives }
+  if @handovers.get((to, from))?.taken is some(taken) and taken <= sent {
+    @handovers.swap_remove((to, from))
+  }
+}
+
+// Returns the peer that had the cell most lately, as far as this server has heard.
+fn Knowledge.believed_owner(self, server: ServerId, cell: Cell) -> ServerId? {
+  var owner: ServerId? = none, latest = -1
+  for (from, to), contact in @contacts {
+    if to == server and contact.news_of > latest {
+      if @history[contact.news_of].cells[cell] != :on(from) { continue }
+      owner = from
+      latest = contact.news_of
+    }
+  }
+
+  owner
+}
+
+// A server has a shadow of each character that a peer mirrors to it, or that it's handing over,
+// and of nobody else. Each is the latest picture that it has of that character.
+pub fn Knowledge.check_shadows(self, simulation: Simulation) {
+  now = simulation.now
+  for id, server in simulation.cluster.servers {
+    if simulation.is_down(id) { continue }
+
+    var pictures = List<(Int, Text, ServerId)>()
+    for (from, to), contact in @contacts {
+      if to != id { continue }
+      for name in @mirrored.get((from, to, contact.news_of)) else continue {
+        pictures.push((contact.news_of, name, from))
+      }
+    }
+
+    for (from, to), handover in @handovers {
+      if from == id {
+        pictures.append(handover.names.map(name => (handover.sent, name, to)))
+      }
+    }
+
+    var expected = Map<Text, (Text, Tile, Int, ServerId)>()
+    for (tick, name, source) in pictures.sorted() {
+      if @history[now].characters[name].0 == :on(id) { continue }
+      character = @history[tick].characters[name].1
+      expected[name] = (name, character.at, character.health, source)
+    }
+
+    found: List<(Text, Tile, Int, ServerId)> = server.shadows(now)
+      .map(each => (each.shadow.name, each.shadow.at, Int(each.shadow.health), each.server))
+    expect found == expected.values().sorted_by(each => each.0[..])
+  }
+}
+
+// Once nothing moves, what a server has heard is the truth. So this needs no model of the network.
+pub fn check_shadows_at_rest(simulation: Simulation, found: Census) {
+  rules = simulation.world.rules
+  for id, server in simulation.cluster.servers {
+    in_sight = found.characters.filter((_, (place, character)) => {
+      place != :on(id)
+        and cells_within(rules.margin + 2, character.at, rules.grid)
+          .any(cell => found.cells[cell] == :on(id))
+    })
+
+    sightings = server.shadows(simulation.now)
+    expect sightings.map(each => each.shadow.name) == in_sight.keys().sorted()
+    for Sighting { shadow, server: source, .. } in sightings {
+      (place, character) = in_sight[shadow.name]
+      expect place == :on(source)
+        and shadow.at == character.at
+        and shadow.health == character.health
+    }
+  }
+}
