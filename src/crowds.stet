@@ -1,4 +1,5 @@
 // Redraws the borders when a server is crowded, by giving away one cell at a time.
+import ./fights { has_whole_fights }
 import ./grid { Cell }
 import ./holdings { Holdings, Selection }
 import ./view { View }
@@ -13,6 +14,9 @@ data Candidate { cell: Cell, to: ServerId, is_detached: Bool, heavier_load: Int 
 
 // `groups` are the characters who would otherwise stay.
 pub fn redraw(holdings: Holdings, groups: [List<Text>], view: View) -> Redraw? {
+  proved require every group in groups { has_whole_fights(holdings, group) }
+  claim if result is some(redraw) { holdings.keeps_fights_whole(redraw.selection.names) }
+
   load = groups.sum(group => group.size)
   if load <= view.rules.crowd { return none }
   if view.redrawn_at is some(tick) and view.now - tick < settling_ticks { return none }
@@ -47,6 +51,9 @@ fn followers_by_cell(
   groups: [List<Text>],
   rules: Rules,
 ) -> Map<Cell, Set<Text>> {
+  proved require every group in groups { has_whole_fights(holdings, group) }
+  claim every _, names in result { holdings.keeps_fights_whole(names) }
+
   var followers = Map<Cell, Set<Text>>()
   for group in groups {
     for cell in anchors(holdings, group, rules) {

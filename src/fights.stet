@@ -49,27 +49,87 @@ pub fn halted(holdings: Holdings) -> Set<Text> {
   names
 }
 
+// Whether the group has either all of each fight or none of it.
+pub spec fn has_whole_fights(holdings: Holdings, group: [Text]) -> Bool {
+  every name: Text, foe: Text {
+    if holdings.is_attacking(name, foe) { group.has(name) == group.has(foe) }
+  }
+}
+
 // Divides the characters into the groups that are handed over as one. Each group is a whole fight,
 // or one character who isn't fighting.
 pub fn groups(holdings: Holdings) -> List<List<Text>> {
-  var opponents = Map<Text, List<Text>>()
+  claim every group in result { has_whole_fights(holdings, group) }
+
+  opponents = list_opponents(holdings)
+  var found = List<List<Text>>(), grouped = Set<Text>()
+  for first in holdings.names() {
+    invariant holdings.keeps_fights_whole(grouped)
+    invariant every group in found { has_whole_fights(holdings, group) }
+
+    if not grouped.has(first) { found.push(gather(first, opponents, edit grouped)) }
+  }
+
+  found
+}
+
+// For each fighter, those whom it's attacking or being attacked by.
+type Opponents = Map<Text, List<Text>>
+
+spec fn are_listed(opponents: Opponents, name: Text, other: Text) -> Bool {
+  opponents.get(name) is some(others) and others.has(other)
+}
+
+fn list_opponents(holdings: Holdings) -> Opponents {
+  claim every name: Text, other: Text {
+    are_listed(result, name, other)
+      == (holdings.is_attacking(name, other) or holdings.is_attacking(other, name))
+  }
+
+  var opponents = Opponents()
   for name, character in holdings.characters {
+    invariant every one: Text, other: Text {
+      are_listed(opponents, one, other)
+        == ((holdings.is_attacking(one, other) and not _rest.has(one))
+          or (holdings.is_attacking(other, one) and not _rest.has(other)))
+    }
+
     attack = character.attack else continue
     opponents.get_or_insert(name, []).push(attack.foe)
     opponents.get_or_insert(attack.foe, []).push(name)
   }
 
-  var found = List<List<Text>>(), grouped = Set<Text>()
-  for first in holdings.names() {
-    var group = List<Text>(), pending: List<Text> = [first]
-    while pending.pop() is some(name) {
-      if not grouped.add(name) { continue }
-      if opponents.get(name) is some(others) { pending.extend(others) }
-      group.push(name)
-    }
+  opponents
+}
 
-    if not group.is_empty() { found.push(group) }
+// Returns `first` and all who are joined to it, apart from those who are already in a group.
+fn gather(first: Text, opponents: Opponents, edit grouped: Set<Text>) -> List<Text> {
+  claim every name: Text {
+    result.has(name) == (grouped.has(name) and not (old grouped).has(name))
   }
 
-  found
+  claim every name in old grouped { grouped.has(name) }
+  claim every name: Text, other: Text {
+    if result.has(name) and are_listed(opponents, name, other) { grouped.has(other) }
+  }
+
+  var group = List<Text>(), pending: List<Text> = [first]
+  while pending.pop() is some(name) {
+    invariant every each: Text {
+      group.has(each) == (grouped.has(each) and not (old grouped).has(each))
+    }
+
+    invariant every each in old grouped { grouped.has(each) }
+    invariant every each: Text, other: Text {
+      if group.has(each) and are_listed(opponents, each, other) {
+        grouped.has(other) or pending.has(other)
+      }
+    }
+
+    if not grouped.add(name) { continue }
+    if opponents.get(name) is some(others) { pending.extend(others) }
+    group.push(name)
+  }
+
+  group
 }

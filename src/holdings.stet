@@ -66,22 +66,34 @@ pub fn Holdings.everything(self) -> Selection {
   Selection { names: Set.of(@characters.keys()), cells: Set.of(@cells.keys()) }
 }
 
-// Whether the selection has either all of each fight or none of it.
-pub fn Holdings.keeps_fights_whole(self, selection: Selection) -> Bool {
-  @characters.all((name, character) => {
-    attack = character.attack else return true
-    selection.names.has(name) == selection.names.has(attack.foe)
-  })
+pub spec fn Holdings.is_attacking(self, name: Text, foe: Text) -> Bool {
+  @characters.get(name) is some(character)
+    and character.attack is some(attack)
+    and attack.foe == foe
+}
+
+// Whether these names include either all of each fight or none of it.
+pub spec fn Holdings.keeps_fights_whole(self, names: Set<Text>) -> Bool {
+  every name: Text, foe: Text {
+    if @is_attacking(name, foe) { names.has(name) == names.has(foe) }
+  }
 }
 
 // Moves what's selected into new holdings.
 pub fn Holdings.split_off(edit self, selection: Selection) -> Holdings {
-  require @keeps_fights_whole(selection)
+  proved require @keeps_fights_whole(selection.names)
   claim every asset: Asset {
     if selection.has(asset) {
       result.agrees(old self, asset) and not @has(asset)
     } else {
       @agrees(old self, asset) and not result.has(asset)
+    }
+  }
+
+  prove every name, character in @characters {
+    if character.attack is some(attack) {
+      @is_attacking(name, attack.foe)
+        and selection.names.has(name) == selection.names.has(attack.foe)
     }
   }
 

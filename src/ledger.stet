@@ -31,6 +31,7 @@ pub fn Ledger.can_send(self, peer: ServerId) -> Bool { @links.get(peer)?.parcel 
 
 pub fn Ledger.send(edit self, peer: ServerId, selection: Selection, now: Int) {
   require @can_send(peer)
+  proved require @holdings.keeps_fights_whole(selection.names)
   claim @link(peer).sent == (old self).link(peer).sent + 1
   claim @link(peer).received == (old self).link(peer).received
   claim @keeps_other_links(old self, peer)
@@ -44,7 +45,6 @@ pub fn Ledger.send(edit self, peer: ServerId, selection: Selection, now: Int) {
     }
   }
 
-  // allow(slow-guard): the split visits every character anyway, and a split fight must never leave.
   parcel = @holdings.split_off(selection)
   edit link = @links.get_or_insert(peer, Link {})
   link.sent += 1

@@ -24,6 +24,9 @@ spec fn has_strayed(holdings: Holdings, name: Text, rules: Rules) -> Bool {
 }
 
 pub fn plan(holdings: Holdings, view: View) -> List<Move> {
+  // **Fights move together.** A move has either all of a fight or none of it.
+  claim every move in result { holdings.keeps_fights_whole(move.selection.names) }
+
   // **Pacing.** Nobody within the margin is handed over for where they've walked.
   claim every move in result {
     if move.reason is :strayed {

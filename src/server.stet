@@ -95,6 +95,7 @@ spec fn is_planned(moves: [Move], peer: ServerId, asset: Asset) -> Bool {
 
 // Packs one parcel for each peer. A move that has to wait is simply planned again next turn.
 fn hand_over(edit ledger: Ledger, moves: [Move], now: Int, edit events: List<Event>) {
+  proved require every move in moves { ledger.holdings.keeps_fights_whole(move.selection.names) }
   claim ledger.has_only_sent(old ledger)
 
   // Nothing leaves unless it was planned.
@@ -117,6 +118,8 @@ fn hand_over(edit ledger: Ledger, moves: [Move], now: Int, edit events: List<Eve
       }
     }
 
+    invariant every _, selection in parcels { ledger.holdings.keeps_fights_whole(selection.names) }
+
     if not ledger.can_send(move.to) { continue }
     parcels.get_or_insert(move.to, Selection {}).add_all(move.selection)
     events.push(:gave(Cargo.of(ledger.holdings, move.selection), move.to, move.reason))
@@ -135,6 +138,13 @@ fn hand_over(edit ledger: Ledger, moves: [Move], now: Int, edit events: List<Eve
     invariant every asset: Asset, to: ServerId {
       if ledger.has_packed(old ledger, to, asset) {
         ledger.link(to).parcel is some(parcel) and parcel.agrees((old ledger).holdings, asset)
+      }
+    }
+
+    prove every name: Text, foe: Text {
+      if ledger.holdings.is_attacking(name, foe) {
+        ledger.holdings.agrees((old ledger).holdings, :character(name))
+          and (old ledger).holdings.is_attacking(name, foe)
       }
     }
 
