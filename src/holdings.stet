@@ -35,6 +35,60 @@ pub spec fn Holdings.has_same_assets(self, other: Holdings) -> Bool {
     and every cell: Cell { @cells.has(cell) == other.cells.has(cell) }
 }
 
+// How many items of this name are here, whether they're carried or lie on the ground.
+pub spec fn Holdings.stock(self, item: Text) -> Int {
+  @characters.values().sum(character => character.inventory.count_of(item))
+    + @cells.values().sum(items => items.count(each => each.name == item))
+}
+
+pub spec fn Holdings.has_same_stock(self, other: Holdings) -> Bool {
+  every item: Text { @stock(item) == other.stock(item) }
+}
+
+// Whether the asset is here, with no item that it didn't have before, unless it picked that up.
+pub spec fn Holdings.keeps_items(self, before: Holdings, asset: Asset, grid: Grid) -> Bool {
+  match asset {
+    // A character has exactly the inventory that it had. Or it has added one item: the one that its
+    // route told it to take, which lay on its own tile and on its own server's ground.
+    :character(name) => before.characters.get(name) is some(was)
+      and @characters.get(name) is some(now)
+      and (now.inventory == was.inventory
+        or (was.route.step() is some(:pick_up(item))
+          and before.cells.get(grid.cell_of(was.at)) is some(items)
+          and items.has(Item { name: item, at: was.at })
+          and now.inventory == was.inventory + [item]))
+    :cell(cell) => before.cells.get(cell) is some(was)
+      and @cells.get(cell) is some(now)
+      and every item in now { was.has(item) }
+  }
+}
+
+// Fighting moves nobody and no item.
+pub spec fn Holdings.has_only_fought(self, before: Holdings) -> Bool {
+  @has_same_assets(before)
+    and @has_same_stock(before)
+    and identical(@cells, before.cells)
+    and every name: Text {
+      if @characters.get(name) is some(now) {
+        before.characters.get(name) is some(was)
+          and now.at == was.at
+          and now.route == was.route
+          and now.inventory == was.inventory
+      }
+    }
+}
+
+// A step of one character's route changes no other, and puts nothing on the ground.
+pub spec fn Holdings.has_only_stepped(self, before: Holdings, name: Text, grid: Grid) -> Bool {
+  @has_same_assets(before)
+    and @has_same_stock(before)
+    and @keeps_items(before, :character(name), grid)
+    and every other: Text {
+      other == name or @characters.get(other) == before.characters.get(other)
+    }
+    and every cell, _ in @cells { @keeps_items(before, :cell(cell), grid) }
+}
+
 // Names a part of some holdings.
 pub data Selection { names: Set<Text> = Set(), cells: Set<Cell> = Set() }
 
@@ -60,7 +114,12 @@ pub fn Holdings.new(
 }
 
 // Returns the names in alphabetical order, which doesn't depend on when each character arrived.
-pub fn Holdings.names(self) -> List<Text> { @characters.keys().sorted() }
+pub fn Holdings.names(self) -> List<Text> {
+  claim every name: Text { result.has(name) == @characters.has(name) }
+  claim result.all_distinct(name => name)
+
+  @characters.keys().sorted()
+}
 
 pub fn Holdings.everything(self) -> Selection {
   Selection { names: Set.of(@characters.keys()), cells: Set.of(@cells.keys()) }
@@ -125,9 +184,15 @@ fn put_all<K: Key + Copy + Owned, V: Copy + Owned>(edit map: Map<K, V>, other: M
 }
 
 pub fn Holdings.advance(edit self, name: Str) {
-  claim @has_same_assets(old self)
+  claim every grid: Grid { @has_only_stepped(old self, name, grid) }
 
   @characters[name].advance()
+}
+
+pub spec fn Holdings.wants(self, name: Str, item: Str) -> Bool {
+  @characters.get(name) is some(character)
+    and character.route.step() is some(:pick_up(wanted))
+    and wanted == item
 }
 
 pub type Pickup = picked_up | not_there | on_foreign_ground
@@ -135,7 +200,8 @@ pub type Pickup = picked_up | not_there | on_foreign_ground
 // Takes an item from the character's tile, and ends that step of its route. This needs both the
 // character and the cell, so an item can't be taken by a shadow, or by two servers.
 pub fn Holdings.pick_up(edit self, name: Str, wanted: Str, grid: Grid) -> Pickup {
-  claim @has_same_assets(old self)
+  proved require @wants(name, wanted)
+  claim @has_only_stepped(old self, name, grid)
 
   // **Only a controlled character picks up,** and only from this server's own ground.
   claim if result is :picked_up {
@@ -157,7 +223,7 @@ pub fn Holdings.pick_up(edit self, name: Str, wanted: Str, grid: Grid) -> Pickup
 // Starts the first of the attacker's encounters with this foe that is due.
 pub fn Holdings.start_attack(edit self, name: Str, foe: Str, now: Int) {
   require @characters.has(foe)
-  claim @has_same_assets(old self)
+  claim @has_only_fought(old self)
 
   edit attacker = @characters[name]
   index = attacker.encounters.find_where(each => each.start <= now and each.attack.foe == foe)
@@ -167,7 +233,7 @@ pub fn Holdings.start_attack(edit self, name: Str, foe: Str, now: Int) {
 
 // Fights one round, in which the attacker and its foe each lose a point of health.
 pub fn Holdings.trade_blows(edit self, name: Str) {
-  claim @has_same_assets(old self)
+  claim @has_only_fought(old self)
 
   edit attack = @characters[name].attack else panic("only an attacker trades blows")
   attack.rounds -= 1
@@ -177,7 +243,7 @@ pub fn Holdings.trade_blows(edit self, name: Str) {
 }
 
 pub fn Holdings.end_attack(edit self, name: Str) {
-  claim @has_same_assets(old self)
+  claim @has_only_fought(old self)
 
   @characters[name].attack = none
 }

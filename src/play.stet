@@ -1,26 +1,52 @@
 // One tick of the game, for the characters that a server controls.
 import ./events { Event }
 import ./fights
-import ./holdings { Holdings }
+import ./holdings { Asset, Holdings }
 import ./meetings
 import ./view { View }
 
 pub fn play(edit holdings: Holdings, view: View, edit events: List<Event>) {
   claim holdings.has_same_assets(old holdings)
 
+  // **Play neither makes nor destroys an item,** and only a pickup changes an inventory.
+  claim holdings.has_same_stock(old holdings)
+  claim every asset: Asset {
+    if holdings.has(asset) { holdings.keeps_items(old holdings, asset, view.rules.grid) }
+  }
+
   names = holdings.names()
   for name in names {
+    invariant holdings.has_only_fought(old holdings)
+
     fights.start_attack(edit holdings, name, view.now, edit events)
   }
 
   // Someone who stands to fight doesn't also walk in the tick of the last round.
   halted = fights.halted(holdings)
   waiting = meetings.find(holdings, view)
-  for name in names { fights.fight_round(edit holdings, name, edit events) }
-
   for name in names {
+    invariant holdings.has_only_fought(old holdings)
+
+    fights.fight_round(edit holdings, name, edit events)
+  }
+
+  spec (fought, grid) = (holdings, view.rules.grid)
+  for index, name in names {
+    invariant holdings.has_same_assets(fought) and holdings.has_same_stock(fought)
+    invariant every cell, _ in holdings.cells { holdings.keeps_items(fought, :cell(cell), grid) }
+    invariant every each, _ in holdings.characters {
+      holdings.keeps_items(fought, :character(each), grid)
+    }
+
+    // Each character acts once, so it can't pick up a second item.
+    invariant every later in index..names.size {
+      holdings.characters.get(names[later]) == fought.characters.get(names[later])
+    }
+
     if halted.has(name) or waiting.has(name) or holdings.characters[name].has_fallen() { continue }
     if holdings.characters[name].wanted_item() is some(item) {
+      spec cell = grid.cell_of(holdings.characters[name].at)
+      prove if holdings.cells.has(cell) { holdings.keeps_items(fought, :cell(cell), grid) }
       pick_up(edit holdings, name, copy item, view, edit events)
     } else {
       walk(edit holdings, name, view, edit events)
@@ -29,6 +55,9 @@ pub fn play(edit holdings: Holdings, view: View, edit events: List<Event>) {
 }
 
 fn pick_up(edit holdings: Holdings, name: Str, item: Str, view: View, edit events: List<Event>) {
+  proved require holdings.wants(name, item)
+  claim holdings.has_only_stepped(old holdings, name, view.rules.grid)
+
   match holdings.pick_up(name, item, view.rules.grid) {
     :picked_up => events.push(:picked_up(name, item))
     :not_there => events.push(:found_nothing(name, item))
@@ -37,6 +66,8 @@ fn pick_up(edit holdings: Holdings, name: Str, item: Str, view: View, edit event
 }
 
 fn walk(edit holdings: Holdings, name: Str, view: View, edit events: List<Event>) {
+  claim holdings.has_only_stepped(old holdings, name, view.rules.grid)
+
   from = holdings.characters[name].at
   holdings.advance(name)
   onto = holdings.characters[name].at
