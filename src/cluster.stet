@@ -1,8 +1,8 @@
 // All the servers, and the packets that are on their way between them.
-import ./custody { are_links_in_step, contents, is_at, is_genuine, is_intact, link }
+import ./custody { are_links_in_step, contents, is_anywhere, is_at, is_genuine, is_intact, link }
 import ./events { Event }
 import ./holdings { Asset, Holdings }
-import ./server { Packet, Server, first_holder }
+import ./server { Packet, Server, first_holder, is_as_supplied }
 import ./world { ServerId, World }
 
 pub data Flight { packet: Packet, arrives: Int }
@@ -16,6 +16,22 @@ pub type Cluster {
     if is_at(@servers, place, asset) and is_at(@servers, other, asset) { place == other }
   }
 
+  // **Nothing is lost or made up,** by any method, including one that's added later.
+  claim every method {
+    every asset: Asset {
+      is_anywhere(@servers, asset) == is_anywhere(old @servers, asset)
+    }
+  }
+
+  // **Exact inventory.** Only a turn changes anything about a character or a cell.
+  claim every method except [take_turn] {
+    every asset: Asset, origin: Place, place: Place {
+      if is_at(old @servers, origin, asset) and is_at(@servers, place, asset) {
+        is_intact(old @servers, origin, @servers, place, asset)
+      }
+    }
+  }
+
   // These keep it so, whichever packet is delivered next.
   claim every id, server in @servers { server.id == id }
   claim are_links_in_step(@servers)
@@ -27,6 +43,15 @@ pub fn Cluster.new(world: World) -> Cluster {
     if first_holder(world, asset) is some(id) { is_at(result.servers, :on(id), asset) }
   }
 
+  // There's nothing else, and it's all just as the world describes it.
+  claim every asset: Asset, place: Place {
+    if contents(result.servers, place) is some(holdings) and holdings.has(asset) {
+      is_as_supplied(world, holdings, asset)
+    }
+  }
+
+  claim every _, server in result.servers { server.rules == world.rules }
+
   var servers = Map<ServerId, Server>()
   ids = world.servers()
   for index, id in ids {
@@ -34,6 +59,14 @@ pub fn Cluster.new(world: World) -> Cluster {
     invariant every key, server in servers {
       server.id == key and server.ledger.links.is_empty() and every asset: Asset {
         server.ledger.holdings.has(asset) == (first_holder(world, asset) == key)
+      }
+    }
+
+    invariant every _, server in servers {
+      server.rules == world.rules and every asset: Asset {
+        if server.ledger.holdings.has(asset) {
+          is_as_supplied(world, server.ledger.holdings, asset)
+        }
       }
     }
 
@@ -117,6 +150,9 @@ pub fn Cluster.take_turn(edit self, id: ServerId, now: Int) -> List<Event> {
       is_intact(old @servers, place, @servers, place, asset)
     }
   }
+
+  // **Exact inventory.** No item is dropped or copied, in play or on the way into a parcel.
+  claim @servers[id].ledger.keeps_items((old @servers)[id].ledger, @servers[id].rules.grid)
 
   @servers[id].take_turn(now)
 }

@@ -26,6 +26,10 @@ pub spec fn is_at(servers: Servers, place: Place, asset: Asset) -> Bool {
   contents(servers, place) is some(holdings) and holdings.has(asset)
 }
 
+pub spec fn is_anywhere(servers: Servers, asset: Asset) -> Bool {
+  any place: Place { is_at(servers, place, asset) }
+}
+
 // Whether what was at `origin` is now at `place`, without the slightest change.
 pub spec fn is_intact(
   before: Servers,

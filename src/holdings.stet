@@ -37,8 +37,15 @@ pub spec fn Holdings.has_same_assets(self, other: Holdings) -> Bool {
 
 // How many items of this name are here, whether they're carried or lie on the ground.
 pub spec fn Holdings.stock(self, item: Text) -> Int {
-  @characters.values().sum(character => character.inventory.count_of(item))
-    + @cells.values().sum(items => items.count(each => each.name == item))
+  count_carried(@characters, item) + count_lying(@cells, item)
+}
+
+spec fn count_carried(characters: Map<Text, Character>, item: Text) -> Int {
+  characters.entry_list().sum(entry => entry.value.inventory.count_of(item))
+}
+
+spec fn count_lying(cells: Map<Cell, List<Item>>, item: Text) -> Int {
+  cells.entry_list().sum(entry => entry.value.count(each => each.name == item))
 }
 
 pub spec fn Holdings.has_same_stock(self, other: Holdings) -> Bool {
@@ -149,6 +156,8 @@ pub fn Holdings.split_off(edit self, selection: Selection) -> Holdings {
     }
   }
 
+  claim every item: Text { result.stock(item) + @stock(item) == (old self).stock(item) }
+
   prove every name, character in @characters {
     if character.attack is some(attack) {
       @is_attacking(name, attack.foe)
@@ -163,6 +172,27 @@ pub fn Holdings.split_off(edit self, selection: Selection) -> Holdings {
 
   @characters.retain((name, _) => not selection.names.has(name))
   @cells.retain((cell, _) => not selection.cells.has(cell))
+  prove every item: Text {
+    count_carried(part.characters, item) + count_carried(@characters, item)
+      == count_carried((old self).characters, item)
+  } by {
+    filter_sum(
+      (old self).characters.entry_list(),
+      entry => selection.names.has(entry.key),
+      entry => entry.value.inventory.count_of(item),
+    )
+  }
+
+  prove every item: Text {
+    count_lying(part.cells, item) + count_lying(@cells, item) == count_lying((old self).cells, item)
+  } by {
+    filter_sum(
+      (old self).cells.entry_list(),
+      entry => selection.cells.has(entry.key),
+      entry => entry.value.count(each => each.name == item),
+    )
+  }
+
   part
 }
 

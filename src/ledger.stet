@@ -3,6 +3,7 @@
 // A sender gives up what it hands over before anything is sent, and never takes it back. It keeps
 // the parcel, and sends it again until it hears that it has arrived. Parcels are numbered, so the
 // receiver accepts each one just once.
+import ./grid { Grid }
 import ./holdings { Asset, Holdings, Selection }
 import ./world { ServerId }
 
@@ -25,6 +26,15 @@ pub spec fn Ledger.keeps_other_links(self, before: Ledger, peer: ServerId) -> Bo
   every other: ServerId { other == peer or identical(@link(other), before.link(other)) }
 }
 
+// How many items of this name are in the holdings and in the parcels that are being kept.
+pub spec fn Ledger.stock(self, item: Text) -> Int {
+  @holdings.stock(item) + @links.values().sum(link => link.stock(item))
+}
+
+spec fn Link.stock(self, item: Text) -> Int {
+  if @parcel is some(parcel) { parcel.stock(item) } else { 0 }
+}
+
 // Only one parcel at a time goes to each peer. So if that peer is down, the characters who are
 // waiting to cross stay in play here.
 pub fn Ledger.can_send(self, peer: ServerId) -> Bool { @links.get(peer)?.parcel is none }
@@ -35,6 +45,7 @@ pub fn Ledger.send(edit self, peer: ServerId, selection: Selection, now: Int) {
   claim @link(peer).sent == (old self).link(peer).sent + 1
   claim @link(peer).received == (old self).link(peer).received
   claim @keeps_other_links(old self, peer)
+  claim every item: Text { @stock(item) == (old self).stock(item) }
 
   // What's selected is now in the parcel, unchanged, and no longer here. The rest is untouched.
   claim @link(peer).parcel is some(parcel) and every asset: Asset {
@@ -119,5 +130,19 @@ pub spec fn Ledger.has_only_sent(self, before: Ledger) -> Bool {
     }
     and every asset: Asset, peer: ServerId, other: ServerId {
       if @has_packed(before, peer, asset) and @has_packed(before, other, asset) { peer == other }
+    }
+}
+
+// All that a server's own turn can do to items, whether their holders stay or are handed over. It
+// ends with as many of each as it began with, and only a pickup has changed an inventory.
+pub spec fn Ledger.keeps_items(self, before: Ledger, grid: Grid) -> Bool {
+  every item: Text { @stock(item) == before.stock(item) }
+    and every asset: Asset {
+      if @holdings.has(asset) { @holdings.keeps_items(before.holdings, asset, grid) }
+    }
+    and every asset: Asset, peer: ServerId {
+      if @has_packed(before, peer, asset) {
+        @link(peer).parcel is some(parcel) and parcel.keeps_items(before.holdings, asset, grid)
+      }
     }
 }

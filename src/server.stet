@@ -1,6 +1,6 @@
 // One server. It learns about the others only from the packets that it's given.
 import ./events { Cargo, Event }
-import ./grid { Cell }
+import ./grid { Cell, Grid }
 import ./holdings { Asset, Holdings, Selection }
 import ./ledger { Ledger, Link }
 import ./peers { News, Peers, Sighting }
@@ -18,8 +18,9 @@ pub type Server {
   pub readonly ledger: Ledger,  // This is on disk, and each change is saved before it's sent.
   pub readonly peers: Peers = Peers.new(),
   redrawn_at: Int? = none,
-  rules: Rules,
+  pub readonly rules: Rules,
 }
+  claim every method { @rules == old @rules }
 
 pub spec fn first_holder(world: World, asset: Asset) -> ServerId? {
   match asset {
@@ -29,11 +30,28 @@ pub spec fn first_holder(world: World, asset: Asset) -> ServerId? {
   }
 }
 
+// Whether a character is here just as the world describes it, or a cell with just its own items.
+pub spec fn is_as_supplied(world: World, holdings: Holdings, asset: Asset) -> Bool {
+  match asset {
+    :character(name) => holdings.characters.get(name) == world.characters.get(name)
+    :cell(cell) => holdings.cells.get(cell) is some(items)
+      and items == items_in(world.items, cell, world.rules.grid)
+  }
+}
+
+spec fn items_in(items: [Item], cell: Cell, grid: Grid) -> [Item] {
+  items.filter(item => grid.cell_of(item.at) == cell)
+}
+
 // Starts with the cells that the world gives it, and the characters who stand in them.
 pub fn Server.new(id: ServerId, world: World) -> Server {
-  claim result.id == id and result.ledger.links.is_empty()
+  claim result.id == id and result.rules == world.rules and result.ledger.links.is_empty()
   claim every asset: Asset {
     result.ledger.holdings.has(asset) == (first_holder(world, asset) == id)
+  }
+
+  claim every asset: Asset {
+    if result.ledger.holdings.has(asset) { is_as_supplied(world, result.ledger.holdings, asset) }
   }
 
   grid = world.rules.grid
@@ -47,13 +65,18 @@ pub fn Server.new(id: ServerId, world: World) -> Server {
 
 fn first_cells(id: ServerId, world: World) -> Map<Cell, List<Item>> {
   claim every cell: Cell { result.has(cell) == (world.owners.get(cell) == id) }
+  claim every cell, items in result { items == items_in(world.items, cell, world.rules.grid) }
 
   var cells = Map<Cell, List<Item>>()
   for cell, owner in world.owners {
     if owner == id { cells[cell] = [] }
   }
 
-  for item in world.items {
+  for index, item in world.items {
+    invariant every cell, items in cells {
+      items == items_in(world.items[..index], cell, world.rules.grid)
+    }
+
     if edit cells.get(world.rules.grid.cell_of(item.at)) is some(items) { items.push(item) }
   }
 
@@ -76,6 +99,7 @@ pub fn Server.receive(edit self, packet: Packet, now: Int) -> Event? {
 
 pub fn Server.take_turn(edit self, now: Int) -> List<Event> {
   claim @id == old @id and @ledger.has_only_sent(old @ledger)
+  claim @ledger.keeps_items(old @ledger, @rules.grid)
 
   @peers.forget_silent(now)
   view = View { me: @id, now, rules: @rules, peers: @peers, redrawn_at: @redrawn_at }
@@ -110,6 +134,13 @@ fn hand_over(edit ledger: Ledger, moves: [Move], now: Int, edit events: List<Eve
     }
   }
 
+  // So is whatever stays.
+  claim every asset: Asset {
+    if ledger.holdings.has(asset) { ledger.holdings.agrees((old ledger).holdings, asset) }
+  }
+
+  claim every item: Text { ledger.stock(item) == (old ledger).stock(item) }
+
   var parcels = Map<ServerId, Selection>()
   for move in moves {
     invariant every peer, selection in parcels {
@@ -127,6 +158,7 @@ fn hand_over(edit ledger: Ledger, moves: [Move], now: Int, edit events: List<Eve
 
   for peer, selection in parcels {
     invariant ledger.has_only_sent(old ledger)
+    invariant every item: Text { ledger.stock(item) == (old ledger).stock(item) }
     invariant every asset: Asset, to: ServerId {
       if ledger.has_packed(old ledger, to, asset) { is_planned(moves, to, asset) }
     }
