@@ -31,8 +31,16 @@ pub data Character {
 
 pub fn Character.has_fallen(self) -> Bool { @health == 0 }
 
+pub spec fn Character.is_due_to_attack(self, foe: Text, now: Int) -> Bool {
+  @health > 0
+    and @attack is none
+    and any encounter in @encounters { encounter.start <= now and encounter.attack.foe == foe }
+}
+
 // Returns those whom this character would attack now if they were in reach.
 pub fn Character.quarry(self, now: Int) -> List<Text> {
+  claim every foe: Text { result.has(foe) == @is_due_to_attack(foe, now) }
+
   if @has_fallen() or @attack is not none { return [] }
   @encounters.filter(encounter => encounter.start <= now).map(encounter => encounter.attack.foe)
 }

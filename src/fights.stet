@@ -37,6 +37,8 @@ pub fn fight_round(edit holdings: Holdings, name: Str, edit events: List<Event>)
 
 // Returns the characters who can't follow their routes: the fallen, and those who stand to fight.
 pub fn halted(holdings: Holdings) -> Set<Text> {
+  claim every name, character in holdings.characters { character.health > 0 or result.has(name) }
+
   var names = Set<Text>()
   for name, character in holdings.characters {
     if character.has_fallen() { names.add(name) }
@@ -56,16 +58,22 @@ pub spec fn has_whole_fights(holdings: Holdings, group: [Text]) -> Bool {
   }
 }
 
+pub spec fn is_one_fight(holdings: Holdings, group: [Text]) -> Bool {
+  has_whole_fights(holdings, group) and every name in group {
+    every other in group { holdings.are_in_one_fight(name, other) }
+  }
+}
+
 // Divides the characters into the groups that are handed over as one. Each group is a whole fight,
 // or one character who isn't fighting.
 pub fn groups(holdings: Holdings) -> List<List<Text>> {
-  claim every group in result { has_whole_fights(holdings, group) }
+  claim every group in result { is_one_fight(holdings, group) }
 
   opponents = list_opponents(holdings)
   var found = List<List<Text>>(), grouped = Set<Text>()
   for first in holdings.names() {
     invariant holdings.keeps_fights_whole(grouped)
-    invariant every group in found { has_whole_fights(holdings, group) }
+    invariant every group in found { is_one_fight(holdings, group) }
 
     if not grouped.has(first) { found.push(gather(first, opponents, edit grouped)) }
   }
@@ -102,6 +110,12 @@ fn list_opponents(holdings: Holdings) -> Opponents {
   opponents
 }
 
+spec fn is_closed(opponents: Opponents, party: Set<Text>) -> Bool {
+  every name: Text, other: Text {
+    if are_listed(opponents, name, other) { party.has(name) == party.has(other) }
+  }
+}
+
 // Returns `first` and all who are joined to it, apart from those who are already in a group.
 fn gather(first: Text, opponents: Opponents, edit grouped: Set<Text>) -> List<Text> {
   claim every name: Text {
@@ -111,6 +125,12 @@ fn gather(first: Text, opponents: Opponents, edit grouped: Set<Text>) -> List<Te
   claim every name in old grouped { grouped.has(name) }
   claim every name: Text, other: Text {
     if result.has(name) and are_listed(opponents, name, other) { grouped.has(other) }
+  }
+
+  claim every party: Set<Text> {
+    if is_closed(opponents, party) {
+      every name in result { party.has(name) == party.has(first) }
+    }
   }
 
   var group = List<Text>(), pending: List<Text> = [first]
@@ -123,6 +143,12 @@ fn gather(first: Text, opponents: Opponents, edit grouped: Set<Text>) -> List<Te
     invariant every each: Text, other: Text {
       if group.has(each) and are_listed(opponents, each, other) {
         grouped.has(other) or pending.has(other)
+      }
+    }
+
+    invariant every party: Set<Text>, each: Text {
+      if is_closed(opponents, party) and (group.has(each) or pending.has(each)) {
+        party.has(each) == party.has(first)
       }
     }
 

@@ -145,6 +145,14 @@ pub spec fn Holdings.keeps_fights_whole(self, names: Set<Text>) -> Bool {
   }
 }
 
+// Whether the two are the same, or are joined by attacks: that is, whether they can't be parted
+// without splitting a fight.
+pub spec fn Holdings.are_in_one_fight(self, name: Text, other: Text) -> Bool {
+  every party: Set<Text> {
+    if @keeps_fights_whole(party) { party.has(name) == party.has(other) }
+  }
+}
+
 // Moves what's selected into new holdings.
 pub fn Holdings.split_off(edit self, selection: Selection) -> Holdings {
   proved require @keeps_fights_whole(selection.names)

@@ -31,6 +31,8 @@ pub fn Peers.forget_silent(edit self, now: Int) {
 
 // If a cell has just changed hands, two peers may have claimed it, and the later one is believed.
 pub fn Peers.owner_of(self, cell: Cell) -> ServerId? {
+  claim if result is some(id) { @heard.get(id) is some(peer) and peer.news.cells.has(cell) }
+
   var owner: ServerId? = none, latest = Int.min_value()
   for id, peer in @heard {
     if peer.news.tick > latest and peer.news.cells.has(cell) {
@@ -42,8 +44,14 @@ pub fn Peers.owner_of(self, cell: Cell) -> ServerId? {
   owner
 }
 
+pub spec fn Peers.has_reported(self, sighting: Sighting) -> Bool {
+  @heard.get(sighting.server) is some(peer) and peer.news.shadows.has(sighting.shadow)
+}
+
 // Returns the latest shadow of each character, since one that has just crossed may have two.
 pub fn Peers.sightings(self) -> Map<Text, Sighting> {
+  claim every name, sighting in result { sighting.shadow.name == name and @has_reported(sighting) }
+
   var sightings = Map<Text, Sighting>()
   for server in @heard.keys().sorted_by(id => @heard[id].news.tick) {
     news = @heard[server].news

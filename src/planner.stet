@@ -1,4 +1,5 @@
 // Decides what a server should hand over, and to whom.
+import ./causes { faces_shadow_from, is_on_ground_of, is_past_margin, wants_foreign_item }
 import ./crowds
 import ./events { Reason }
 import ./fights
@@ -10,17 +11,36 @@ import ./world { Rules, ServerId }
 
 pub data Move { selection: Selection, to: ServerId, reason: Reason }
 
-// Whether every tile of this server's is further from `at` than the margin is wide.
-spec fn is_past_margin(holdings: Holdings, at: Tile, rules: Rules) -> Bool {
-  every tile: Tile {
-    if rules.grid.has(tile) and holdings.cells.has(rules.grid.cell_of(tile)) {
-      (tile.x - at.x).abs() > rules.margin or (tile.y - at.y).abs() > rules.margin
-    }
+spec fn has_strayed(holdings: Holdings, name: Text, rules: Rules) -> Bool {
+  holdings.characters.get(name) is some(character) and is_past_margin(holdings, character.at, rules)
+}
+
+// Whether this character is a reason for its whole fight to go to that server.
+pub spec fn is_cause(
+  holdings: Holdings,
+  name: Text,
+  to: ServerId,
+  reason: Reason,
+  view: View,
+) -> Bool {
+  grid = view.rules.grid
+  holdings.characters.get(name) is some(character) and match reason {
+    // A world file can't put a character off the map, but the types allow it.
+    :strayed => is_on_ground_of(to, character.at, view.peers, grid) or not grid.has(character.at)
+    :pickup => is_on_ground_of(to, character.at, view.peers, grid)
+      and wants_foreign_item(holdings, character, grid)
+    :meeting => faces_shadow_from(to, name, character, view.peers, view.now)
+    :crowd => false
   }
 }
 
-spec fn has_strayed(holdings: Holdings, name: Text, rules: Rules) -> Bool {
-  holdings.characters.get(name) is some(character) and is_past_margin(holdings, character.at, rules)
+// Whether the move is of one fight, or of one character who isn't fighting, and its reason is true.
+pub spec fn has_cause(holdings: Holdings, move: Move, view: View) -> Bool {
+  names = move.selection.names
+  move.selection.cells.is_empty() and any cause in names {
+    is_cause(holdings, cause, move.to, move.reason, view)
+      and every name in names { holdings.are_in_one_fight(name, cause) }
+  }
 }
 
 pub fn plan(holdings: Holdings, view: View) -> List<Move> {
@@ -33,6 +53,9 @@ pub fn plan(holdings: Holdings, view: View) -> List<Move> {
       every name in move.selection.names { has_strayed(holdings, name, view.rules) }
     }
   }
+
+  // Nor for a pickup or a fight, unless it or someone in its own fight really has one.
+  claim every move in result { move.reason is :crowd or has_cause(holdings, move, view) }
 
   halted = fights.halted(holdings)
   hosts = meetings.find(holdings, view)
@@ -60,8 +83,17 @@ fn destination(
   hosts: Map<Text, ServerId>,
   view: View,
 ) -> (ServerId, Reason)? {
+  proved require every name, host in hosts { meetings.is_meeting(holdings, name, host, view) }
+  proved require every name, character in holdings.characters {
+    character.health > 0 or halted.has(name)
+  }
+
   claim if result is some((_, :strayed)) {
     every name in group { has_strayed(holdings, name, view.rules) }
+  }
+
+  claim if result is some((to, reason)) {
+    any name in group { is_cause(holdings, name, to, reason, view) }
   }
 
   if group.filter_map(name => hosts.get(name)).min() is some(host) {

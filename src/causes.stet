@@ -1,0 +1,48 @@
+// The terms in which the claims say why a character is handed over. None of this runs, and it
+// leaves the work of the planner's helpers to definitions of its own.
+import ./character { Character }
+import ./grid { Grid, Tile }
+import ./holdings { Holdings }
+import ./peers { Peers }
+import ./shadow { Shadow }
+import ./world { Rules, ServerId, reach }
+
+// Whether every tile of this server's is further from `at` than the margin is wide.
+pub spec fn is_past_margin(holdings: Holdings, at: Tile, rules: Rules) -> Bool {
+  every tile: Tile {
+    if rules.grid.has(tile) and holdings.cells.has(rules.grid.cell_of(tile)) {
+      (tile.x - at.x).abs() > rules.margin or (tile.y - at.y).abs() > rules.margin
+    }
+  }
+}
+
+// Whether the peer's latest news says that it owns this tile.
+pub spec fn is_on_ground_of(peer: ServerId, at: Tile, peers: Peers, grid: Grid) -> Bool {
+  peers.heard.get(peer) is some(heard) and heard.news.cells.has(grid.cell_of(at))
+}
+
+pub spec fn wants_foreign_item(holdings: Holdings, character: Character, grid: Grid) -> Bool {
+  character.health > 0
+    and character.route.step() is some(:pick_up(_))
+    and not holdings.cells.has(grid.cell_of(character.at))
+}
+
+// Whether the two are in reach, and one of them is due to attack the other.
+pub spec fn is_facing(name: Text, character: Character, shadow: Shadow, now: Int) -> Bool {
+  character.health > 0
+    and shadow.health > 0
+    and (character.at.x - shadow.at.x).abs() <= reach
+    and (character.at.y - shadow.at.y).abs() <= reach
+    and (shadow.quarry.has(name) or character.is_due_to_attack(shadow.name, now))
+}
+
+pub spec fn faces_shadow_from(
+  peer: ServerId,
+  name: Text,
+  character: Character,
+  peers: Peers,
+  now: Int,
+) -> Bool {
+  peers.heard.get(peer) is some(heard)
+    and any shadow in heard.news.shadows { is_facing(name, character, shadow, now) }
+}
