@@ -1,5 +1,5 @@
 // Redraws the borders when a server is crowded, by giving away one cell at a time.
-import ./fights { has_whole_fights }
+import ./fights { is_one_fight }
 import ./grid { Cell }
 import ./holdings { Holdings, Selection }
 import ./view { View }
@@ -12,10 +12,34 @@ pub data Redraw { selection: Selection, to: ServerId }
 
 data Candidate { cell: Cell, to: ServerId, is_detached: Bool, heavier_load: Int }
 
+pub spec fn is_in_margin_of(cell: Cell, holdings: Holdings, name: Text, rules: Rules) -> Bool {
+  holdings.characters.get(name) is some(character)
+    and rules.grid.is_near(cell, character.at, rules.margin)
+}
+
+// Whether the character, or someone in its fight, is in this cell or its margin.
+pub spec fn may_follow(cell: Cell, holdings: Holdings, name: Text, rules: Rules) -> Bool {
+  any other: Text {
+    holdings.are_in_one_fight(name, other) and is_in_margin_of(cell, holdings, other, rules)
+  }
+}
+
+// Whether the selection is one of this server's cells, with nobody who has no tie to it.
+pub spec fn is_cell_with_followers(selection: Selection, holdings: Holdings, rules: Rules) -> Bool {
+  selection.cells.size == 1 and every cell in selection.cells {
+    holdings.cells.has(cell)
+      and every name in selection.names { may_follow(cell, holdings, name, rules) }
+  }
+}
+
 // `groups` are the characters who would otherwise stay.
 pub fn redraw(holdings: Holdings, groups: [List<Text>], view: View) -> Redraw? {
-  proved require every group in groups { has_whole_fights(holdings, group) }
+  proved require every group in groups { is_one_fight(holdings, group) }
   claim if result is some(redraw) { holdings.keeps_fights_whole(redraw.selection.names) }
+  claim if result is some(redraw) {
+    groups.sum(group => group.size) > view.rules.crowd
+      and is_cell_with_followers(redraw.selection, holdings, view.rules)
+  }
 
   load = groups.sum(group => group.size)
   if load <= view.rules.crowd { return none }
@@ -51,8 +75,11 @@ fn followers_by_cell(
   groups: [List<Text>],
   rules: Rules,
 ) -> Map<Cell, Set<Text>> {
-  proved require every group in groups { has_whole_fights(holdings, group) }
+  proved require every group in groups { is_one_fight(holdings, group) }
   claim every _, names in result { holdings.keeps_fights_whole(names) }
+  claim every cell, names in result {
+    holdings.cells.has(cell) and every name in names { may_follow(cell, holdings, name, rules) }
+  }
 
   var followers = Map<Cell, Set<Text>>()
   for group in groups {
@@ -66,6 +93,10 @@ fn followers_by_cell(
 
 // A group goes with any cell that a member stands in, or with the only cell whose margin it's in.
 fn anchors(holdings: Holdings, group: [Text], rules: Rules) -> Set<Cell> {
+  claim every cell in result {
+    holdings.cells.has(cell) and any name in group { is_in_margin_of(cell, holdings, name, rules) }
+  }
+
   var stood_in = Set<Cell>(), nearby = Set<Cell>()
   for name in group {
     at = holdings.characters[name].at

@@ -68,16 +68,20 @@ pub spec fn is_one_fight(holdings: Holdings, group: [Text]) -> Bool {
 // or one character who isn't fighting.
 pub fn groups(holdings: Holdings) -> List<List<Text>> {
   claim every group in result { is_one_fight(holdings, group) }
+  claim result.sum(group => group.size) <= holdings.characters.size
 
   opponents = list_opponents(holdings)
   var found = List<List<Text>>(), grouped = Set<Text>()
   for first in holdings.names() {
     invariant holdings.keeps_fights_whole(grouped)
     invariant every group in found { is_one_fight(holdings, group) }
+    invariant every name in grouped { holdings.characters.has(name) }
+    invariant found.sum(group => group.size) == grouped.size
 
     if not grouped.has(first) { found.push(gather(first, opponents, edit grouped)) }
   }
 
+  proof pigeonhole(grouped.keys(), name => name, holdings.characters.keys())
   found
 }
 
@@ -123,6 +127,11 @@ fn gather(first: Text, opponents: Opponents, edit grouped: Set<Text>) -> List<Te
   }
 
   claim every name in old grouped { grouped.has(name) }
+  claim grouped.size == old grouped.size + result.size
+  claim every name in result {
+    name == first or any other: Text { are_listed(opponents, other, name) }
+  }
+
   claim every name: Text, other: Text {
     if result.has(name) and are_listed(opponents, name, other) { grouped.has(other) }
   }
@@ -140,6 +149,13 @@ fn gather(first: Text, opponents: Opponents, edit grouped: Set<Text>) -> List<Te
     }
 
     invariant every each in old grouped { grouped.has(each) }
+    invariant grouped.size == old grouped.size + group.size
+    invariant every each: Text {
+      if group.has(each) or pending.has(each) {
+        each == first or any other: Text { are_listed(opponents, other, each) }
+      }
+    }
+
     invariant every each: Text, other: Text {
       if group.has(each) and are_listed(opponents, each, other) {
         grouped.has(other) or pending.has(other)

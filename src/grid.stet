@@ -47,11 +47,19 @@ pub fn Grid.cell_of(self, tile: Tile) -> Cell {
   Cell { column: tile.x / @cell_width, row: tile.y / @cell_height }
 }
 
+// Whether the tile is in the cell, or in a band around it that's `radius` tiles wide.
+pub spec fn Grid.is_near(self, cell: Cell, tile: Tile, radius: Int) -> Bool {
+  cell.column * @cell_width - radius <= tile.x < (cell.column + 1) * @cell_width + radius
+    and cell.row * @cell_height - radius <= tile.y < (cell.row + 1) * @cell_height + radius
+}
+
 // Returns the cells that have a tile within `radius` steps of this one.
 pub fn Grid.cells_near(self, tile: Tile, radius: Size) -> List<Cell> {
   claim every other: Tile {
     if @has(other) and tile.distance(other) <= radius { result.has(@cell_of(other)) }
   }
+
+  claim every cell in result { @is_near(cell, tile, radius) }
 
   left = max(tile.x - radius, 0) / @cell_width
   right = min(tile.x + radius, @width - 1) / @cell_width
@@ -63,6 +71,8 @@ pub fn Grid.cells_near(self, tile: Tile, radius: Size) -> List<Cell> {
     invariant every cell: Cell {
       if top <= cell.row < row and left <= cell.column <= right { cells.has(cell) }
     }
+
+    invariant every cell in cells { top <= cell.row <= bottom and left <= cell.column <= right }
 
     for column in left..right + 1 { cells.push(Cell { column, row }) }
   }

@@ -57,10 +57,26 @@ pub fn plan(holdings: Holdings, view: View) -> List<Move> {
   // Nor for a pickup or a fight, unless it or someone in its own fight really has one.
   claim every move in result { move.reason is :crowd or has_cause(holdings, move, view) }
 
+  // Nor for a crowd, unless there is one, and its fight is by the cell that's given away.
+  claim every move in result {
+    if move.reason is :crowd {
+      holdings.characters.size > view.rules.crowd
+        and crowds.is_cell_with_followers(move.selection, holdings, view.rules)
+    }
+  }
+
   halted = fights.halted(holdings)
   hosts = meetings.find(holdings, view)
   var moves = List<Move>(), staying = List<List<Text>>()
-  for group in take fights.groups(holdings) {
+  groups = fights.groups(holdings)
+  spec all_groups = groups
+  for index, group in take groups {
+    invariant every move in moves {
+      move.reason is not :crowd and has_cause(holdings, move, view)
+    }
+
+    invariant staying.sum(each => each.size) <= all_groups[..index].sum(each => each.size)
+
     if destination(holdings, group, halted, hosts, view) is some((to, reason)) {
       moves.push(Move { selection: Selection { names: Set.of(group) }, to, reason })
     } else {
