@@ -46,3 +46,19 @@ pub spec fn faces_shadow_from(
   peers.heard.get(peer) is some(heard)
     and any shadow in heard.news.shadows { is_facing(name, character, shadow, now) }
 }
+
+// Whether the character is past the margin, on ground whose owner is known, with no fight to wait
+// for.
+pub spec fn is_due_to_cross(
+  holdings: Holdings,
+  name: Text,
+  character: Character,
+  peers: Peers,
+  rules: Rules,
+  now: Int,
+) -> Bool {
+  rules.grid.has(character.at)
+    and is_past_margin(holdings, character.at, rules)
+    and any peer: ServerId { is_on_ground_of(peer, character.at, peers, rules.grid) }
+    and every peer: ServerId { not faces_shadow_from(peer, name, character, peers, now) }
+}

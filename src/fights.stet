@@ -68,11 +68,21 @@ pub spec fn is_one_fight(holdings: Holdings, group: [Text]) -> Bool {
 // or one character who isn't fighting.
 pub fn groups(holdings: Holdings) -> List<List<Text>> {
   claim every group in result { is_one_fight(holdings, group) }
+  claim every name, _ in holdings.characters {
+    any group in result { group.has(name) }
+  }
+
   claim result.sum(group => group.size) <= holdings.characters.size
 
   opponents = list_opponents(holdings)
   var found = List<List<Text>>(), grouped = Set<Text>()
-  for first in holdings.names() {
+  names = holdings.names()
+  for index, first in names {
+    invariant every name in names[..index] { grouped.has(name) }
+    invariant every name in grouped {
+      any group in found { group.has(name) }
+    }
+
     invariant holdings.keeps_fights_whole(grouped)
     invariant every group in found { is_one_fight(holdings, group) }
     invariant every name in grouped { holdings.characters.has(name) }
@@ -127,6 +137,7 @@ fn gather(first: Text, opponents: Opponents, edit grouped: Set<Text>) -> List<Te
   }
 
   claim every name in old grouped { grouped.has(name) }
+  claim grouped.has(first)
   claim grouped.size == old grouped.size + result.size
   claim every name in result {
     name == first or any other: Text { are_listed(opponents, other, name) }
@@ -149,6 +160,7 @@ fn gather(first: Text, opponents: Opponents, edit grouped: Set<Text>) -> List<Te
     }
 
     invariant every each in old grouped { grouped.has(each) }
+    invariant grouped.has(first) or pending.has(first)
     invariant grouped.size == old grouped.size + group.size
     invariant every each: Text {
       if group.has(each) or pending.has(each) {

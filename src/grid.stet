@@ -60,6 +60,9 @@ pub fn Grid.cells_near(self, tile: Tile, radius: Size) -> List<Cell> {
   }
 
   claim every cell in result { @is_near(cell, tile, radius) }
+  claim if @has(tile) {
+    every cell in result { @has_tile_near(cell, tile, radius) }
+  }
 
   left = max(tile.x - radius, 0) / @cell_width
   right = min(tile.x + radius, @width - 1) / @cell_width
@@ -77,5 +80,34 @@ pub fn Grid.cells_near(self, tile: Tile, radius: Size) -> List<Cell> {
     for column in left..right + 1 { cells.push(Cell { column, row }) }
   }
 
+  prove if @has(tile) {
+    every cell in cells { @has_tile_near(cell, tile, radius) }
+  } by {
+    prove every cell in cells { @has_tile_near(cell, tile, radius) } by {
+      closest_tile_is_near(self, cell, tile, radius)
+    }
+  }
+
   cells
+}
+
+pub spec fn Grid.has_tile_near(self, cell: Cell, tile: Tile, radius: Int) -> Bool {
+  any other: Tile {
+    @has(other) and @cell_of(other) == cell and tile.distance(other) <= radius
+  }
+}
+
+proof fn closest_tile_is_near(grid: Grid, cell: Cell, tile: Tile, radius: Size) {
+  require grid.has(tile), grid.is_near(cell, tile, radius)
+  require 0 <= cell.column * grid.cell_width < grid.width,
+    0 <= cell.row * grid.cell_height < grid.height
+  claim grid.has_tile_near(cell, tile, radius)
+
+  (left, top) = (cell.column * grid.cell_width, cell.row * grid.cell_height)
+  closest = Tile {
+    x: min(max(tile.x, left), left + grid.cell_width - 1),
+    y: min(max(tile.y, top), top + grid.cell_height - 1),
+  }
+
+  prove grid.has(closest) and grid.cell_of(closest) == cell and tile.distance(closest) <= radius
 }

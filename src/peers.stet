@@ -32,10 +32,13 @@ pub fn Peers.forget_silent(edit self, now: Int) {
 // If a cell has just changed hands, two peers may have claimed it, and the later one is believed.
 pub fn Peers.owner_of(self, cell: Cell) -> ServerId? {
   claim if result is some(id) { @heard.get(id) is some(peer) and peer.news.cells.has(cell) }
+  claim if result is none {
+    every _, peer in @heard { not peer.news.cells.has(cell) }
+  }
 
-  var owner: ServerId? = none, latest = Int.min_value()
+  var owner: ServerId? = none, latest = 0
   for id, peer in @heard {
-    if peer.news.tick > latest and peer.news.cells.has(cell) {
+    if (owner is none or peer.news.tick > latest) and peer.news.cells.has(cell) {
       owner = id
       latest = peer.news.tick
     }

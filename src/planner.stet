@@ -1,5 +1,7 @@
 // Decides what a server should hand over, and to whom.
-import ./causes { faces_shadow_from, is_on_ground_of, is_past_margin, wants_foreign_item }
+import ./causes {
+  faces_shadow_from, is_due_to_cross, is_on_ground_of, is_past_margin, wants_foreign_item,
+}
 import ./crowds
 import ./events { Reason }
 import ./fights
@@ -43,6 +45,20 @@ pub spec fn has_cause(holdings: Holdings, move: Move, view: View) -> Bool {
   }
 }
 
+spec fn is_due(holdings: Holdings, name: Text, view: View) -> Bool {
+  holdings.characters.get(name) is some(character)
+    and is_due_to_cross(holdings, name, character, view.peers, view.rules, view.now)
+}
+
+// Whether these are whole fights or lone characters, and every one of them is due to cross.
+pub spec fn are_all_due(holdings: Holdings, party: Set<Text>, view: View) -> Bool {
+  holdings.keeps_fights_whole(party) and every name in party { is_due(holdings, name, view) }
+}
+
+spec fn is_moved(moves: [Move], name: Text) -> Bool {
+  any move in moves { move.reason is not :crowd and move.selection.names.has(name) }
+}
+
 pub fn plan(holdings: Holdings, view: View) -> List<Move> {
   // **Fights move together.** A move has either all of a fight or none of it.
   claim every move in result { holdings.keeps_fights_whole(move.selection.names) }
@@ -65,6 +81,13 @@ pub fn plan(holdings: Holdings, view: View) -> List<Move> {
     }
   }
 
+  // **Crossing.** Whoever is past the margin, along with all of its fight, is handed over.
+  claim every party: Set<Text> {
+    if are_all_due(holdings, party, view) {
+      every name in party { is_moved(result, name) }
+    }
+  }
+
   halted = fights.halted(holdings)
   hosts = meetings.find(holdings, view)
   var moves = List<Move>(), staying = List<List<Text>>()
@@ -75,12 +98,28 @@ pub fn plan(holdings: Holdings, view: View) -> List<Move> {
       move.reason is not :crowd and has_cause(holdings, move, view)
     }
 
+    invariant every done in all_groups[..index] {
+      any name in done { not is_due(holdings, name, view) }
+        or every name in done { is_moved(moves, name) }
+    }
+
     invariant staying.sum(each => each.size) <= all_groups[..index].sum(each => each.size)
 
     if destination(holdings, group, halted, hosts, view) is some((to, reason)) {
       moves.push(Move { selection: Selection { names: Set.of(group) }, to, reason })
     } else {
       staying.push(group)
+    }
+  }
+
+  prove every party: Set<Text>, name: Text {
+    if are_all_due(holdings, party, view) and party.has(name) { is_moved(moves, name) }
+  } by {
+    prove holdings.characters.has(name)
+    prove every group in all_groups {
+      if group.has(name) {
+        every other in group { party.has(other) }
+      }
     }
   }
 
@@ -112,6 +151,10 @@ fn destination(
     any name in group { is_cause(holdings, name, to, reason, view) }
   }
 
+  claim if result is none {
+    any name in group { not is_due(holdings, name, view) }
+  }
+
   if group.filter_map(name => hosts.get(name)).min() is some(host) {
     return if host == view.me { none } else { (host, :meeting) }
   }
@@ -140,6 +183,7 @@ fn needs_foreign_ground(holdings: Holdings, name: Str, halted: Set<Text>, rules:
 
 fn is_within_margin(holdings: Holdings, tile: Tile, rules: Rules) -> Bool {
   claim result or is_past_margin(holdings, tile, rules)
+  claim if result and rules.grid.has(tile) { not is_past_margin(holdings, tile, rules) }
 
   rules.grid.cells_near(tile, rules.margin).any(cell => holdings.cells.has(cell))
 }
