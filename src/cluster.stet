@@ -154,6 +154,14 @@ pub fn Cluster.take_turn(edit self, id: ServerId, now: Int) -> List<Event> {
   // **Exact inventory.** No item is dropped or copied, in play or on the way into a parcel.
   claim @servers[id].ledger.keeps_items((old @servers)[id].ledger, @servers[id].rules.grid)
 
+  // **Pacing** causes no handover, and only a crowd costs a server a cell.
+  claim @servers[id].turn_since((old @servers)[id], now).keeps_pacers()
+  claim @servers[id].turn_since((old @servers)[id], now).keeps_cells()
+
+  // **Crossing.** Whoever is past the margin is handed over as soon as that can be done.
+  claim @servers[id].turn_since((old @servers)[id], now).sends_strays()
+  claim @servers[id].peers.keeps_recent_news((old @servers)[id].peers, now)
+
   @servers[id].take_turn(now)
 }
 

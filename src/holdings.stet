@@ -31,7 +31,8 @@ pub spec fn Holdings.agrees(self, other: Holdings, asset: Asset) -> Bool {
 }
 
 pub spec fn Holdings.has_same_assets(self, other: Holdings) -> Bool {
-  every name: Text { @characters.has(name) == other.characters.has(name) }
+  @characters.size == other.characters.size
+    and every name: Text { @characters.has(name) == other.characters.has(name) }
     and every cell: Cell { @cells.has(cell) == other.cells.has(cell) }
 }
 
@@ -153,6 +154,16 @@ pub spec fn Holdings.are_in_one_fight(self, name: Text, other: Text) -> Bool {
   }
 }
 
+// Whether the characters here are some of the others, unchanged, along with all who attack them.
+pub spec fn Holdings.is_share_of(self, whole: Holdings) -> Bool {
+  every name: Text {
+    not @characters.has(name) or @characters.get(name) == whole.characters.get(name)
+  }
+    and every name: Text, foe: Text {
+      if whole.is_attacking(name, foe) { @characters.has(name) == @characters.has(foe) }
+    }
+}
+
 // Moves what's selected into new holdings.
 pub fn Holdings.split_off(edit self, selection: Selection) -> Holdings {
   proved require @keeps_fights_whole(selection.names)
@@ -164,6 +175,7 @@ pub fn Holdings.split_off(edit self, selection: Selection) -> Holdings {
     }
   }
 
+  claim result.is_share_of(old self) and @is_share_of(old self)
   claim every item: Text { result.stock(item) + @stock(item) == (old self).stock(item) }
 
   prove every name, character in @characters {

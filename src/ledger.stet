@@ -45,6 +45,7 @@ pub fn Ledger.send(edit self, peer: ServerId, selection: Selection, now: Int) {
   claim @link(peer).sent == (old self).link(peer).sent + 1
   claim @link(peer).received == (old self).link(peer).received
   claim @keeps_other_links(old self, peer)
+  claim @has_divided(old self)
   claim every item: Text { @stock(item) == (old self).stock(item) }
 
   // What's selected is now in the parcel, unchanged, and no longer here. The rest is untouched.
@@ -102,6 +103,15 @@ pub fn Ledger.receive(edit self, peer: ServerId, theirs: Link) -> Bool {
 // Whether the asset is in a parcel for this peer that wasn't there before.
 pub spec fn Ledger.has_packed(self, before: Ledger, peer: ServerId, asset: Asset) -> Bool {
   before.link(peer).parcel is none and @link(peer).parcel is some(parcel) and parcel.has(asset)
+}
+
+// Whether what's still here, and each new parcel, has only whole fights from the earlier holdings.
+pub spec fn Ledger.has_divided(self, before: Ledger) -> Bool {
+  @holdings.is_share_of(before.holdings) and every peer: ServerId {
+    if before.link(peer).parcel is none and @link(peer).parcel is some(parcel) {
+      parcel.is_share_of(before.holdings)
+    }
+  }
 }
 
 // All that a server's own turn can do to custody. It may start parcels on free links, and each of

@@ -25,7 +25,16 @@ pub fn Peers.hear(edit self, id: ServerId, news: News, now: Int) {
   }
 }
 
+pub spec fn Peers.keeps_recent_news(self, before: Peers, now: Int) -> Bool {
+  every id: ServerId {
+    is_recent = before.heard.get(id) is some(peer) and now - peer.heard_at <= 5
+    identical(@heard.get(id), if is_recent { before.heard.get(id) } else { none })
+  }
+}
+
 pub fn Peers.forget_silent(edit self, now: Int) {
+  claim @keeps_recent_news(old self, now)
+
   @heard.retain((_, peer) => now - peer.heard_at <= patience)
 }
 

@@ -45,6 +45,16 @@ pub spec fn has_cause(holdings: Holdings, move: Move, view: View) -> Bool {
   }
 }
 
+pub spec fn is_justified(holdings: Holdings, move: Move, view: View) -> Bool {
+  match move.reason {
+    :strayed => has_cause(holdings, move, view)
+      and every name in move.selection.names { has_strayed(holdings, name, view.rules) }
+    :pickup | :meeting => has_cause(holdings, move, view)
+    :crowd => holdings.characters.size > view.rules.crowd
+      and crowds.is_cell_with_followers(move.selection, holdings, view.rules)
+  }
+}
+
 spec fn is_due(holdings: Holdings, name: Text, view: View) -> Bool {
   holdings.characters.get(name) is some(character)
     and is_due_to_cross(holdings, name, character, view.peers, view.rules, view.now)
@@ -55,38 +65,25 @@ pub spec fn are_all_due(holdings: Holdings, party: Set<Text>, view: View) -> Boo
   holdings.keeps_fights_whole(party) and every name in party { is_due(holdings, name, view) }
 }
 
-spec fn is_moved(moves: [Move], name: Text) -> Bool {
+pub spec fn is_moved(moves: [Move], name: Text) -> Bool {
   any move in moves { move.reason is not :crowd and move.selection.names.has(name) }
+}
+
+pub spec fn moves_all_who_are_due(holdings: Holdings, moves: [Move], view: View) -> Bool {
+  every party: Set<Text>, name: Text {
+    if are_all_due(holdings, party, view) and party.has(name) { is_moved(moves, name) }
+  }
 }
 
 pub fn plan(holdings: Holdings, view: View) -> List<Move> {
   // **Fights move together.** A move has either all of a fight or none of it.
   claim every move in result { holdings.keeps_fights_whole(move.selection.names) }
 
-  // **Pacing.** Nobody within the margin is handed over for where they've walked.
-  claim every move in result {
-    if move.reason is :strayed {
-      every name in move.selection.names { has_strayed(holdings, name, view.rules) }
-    }
-  }
-
-  // Nor for a pickup or a fight, unless it or someone in its own fight really has one.
-  claim every move in result { move.reason is :crowd or has_cause(holdings, move, view) }
-
-  // Nor for a crowd, unless there is one, and its fight is by the cell that's given away.
-  claim every move in result {
-    if move.reason is :crowd {
-      holdings.characters.size > view.rules.crowd
-        and crowds.is_cell_with_followers(move.selection, holdings, view.rules)
-    }
-  }
+  // **Pacing.** Nobody is handed over unless the reason that's given is true.
+  claim every move in result { is_justified(holdings, move, view) }
 
   // **Crossing.** Whoever is past the margin, along with all of its fight, is handed over.
-  claim every party: Set<Text> {
-    if are_all_due(holdings, party, view) {
-      every name in party { is_moved(result, name) }
-    }
-  }
+  claim moves_all_who_are_due(holdings, result, view)
 
   halted = fights.halted(holdings)
   hosts = meetings.find(holdings, view)
@@ -94,9 +91,7 @@ pub fn plan(holdings: Holdings, view: View) -> List<Move> {
   groups = fights.groups(holdings)
   spec all_groups = groups
   for index, group in take groups {
-    invariant every move in moves {
-      move.reason is not :crowd and has_cause(holdings, move, view)
-    }
+    invariant every move in moves { is_justified(holdings, move, view) }
 
     invariant every done in all_groups[..index] {
       any name in done { not is_due(holdings, name, view) }

@@ -1,4 +1,7 @@
 // One server. It learns about the others only from the packets that it's given.
+part proofs/server
+
+import ./crossings { Turn }
 import ./events { Cargo, Event }
 import ./grid { Cell, Grid }
 import ./holdings { Asset, Holdings, Selection }
@@ -97,9 +100,17 @@ pub fn Server.receive(edit self, packet: Packet, now: Int) -> Event? {
   :took(Cargo.of(parcel, parcel.everything()), packet.from)
 }
 
+pub spec fn Server.turn_since(self, before: Server, now: Int) -> Turn {
+  Turn { before: before.ledger, after: @ledger, peers: @peers, rules: @rules, now }
+}
+
 pub fn Server.take_turn(edit self, now: Int) -> List<Event> {
   claim @id == old @id and @ledger.has_only_sent(old @ledger)
   claim @ledger.keeps_items(old @ledger, @rules.grid)
+  claim @peers.keeps_recent_news(old @peers, now)
+  claim @turn_since(old self, now).keeps_pacers()
+  claim @turn_since(old self, now).keeps_cells()
+  claim @turn_since(old self, now).sends_strays()
 
   @peers.forget_silent(now)
   view = View { me: @id, now, rules: @rules, peers: @peers, redrawn_at: @redrawn_at }
@@ -108,24 +119,56 @@ pub fn Server.take_turn(edit self, now: Int) -> List<Event> {
   play.play(edit @ledger.holdings, view, edit events)
 
   cell_count = @ledger.holdings.cells.size
-  hand_over(edit @ledger, planner.plan(@ledger.holdings, view), now, edit events)
+  cross_borders(edit @ledger, view, edit events)
   if @ledger.holdings.cells.size < cell_count { @redrawn_at = now }
   events
+}
+
+spec fn turn_of(before: Ledger, after: Ledger, view: View) -> Turn {
+  Turn { before, after, peers: view.peers, rules: view.rules, now: view.now }
+}
+
+fn cross_borders(edit ledger: Ledger, view: View, edit events: List<Event>) {
+  claim turn_of(old ledger, ledger, view).keeps_pacers()
+  claim turn_of(old ledger, ledger, view).keeps_cells()
+  claim turn_of(old ledger, ledger, view).sends_strays()
+
+  moves = planner.plan(ledger.holdings, view)
+  hand_over(edit ledger, moves, view.now, edit events)
+
+  proof cells_stay(old ledger, ledger, moves, view)
+  proof pacers_stay(old ledger, ledger, moves, view)
+  proof strays_leave(old ledger, ledger, moves, view)
 }
 
 spec fn is_planned(moves: [Move], peer: ServerId, asset: Asset) -> Bool {
   any move in moves { move.to == peer and move.selection.has(asset) }
 }
 
+// Nothing leaves unless it was planned.
+spec fn has_packed_only(before: Ledger, after: Ledger, moves: [Move]) -> Bool {
+  every asset: Asset, peer: ServerId {
+    if after.has_packed(before, peer, asset) { is_planned(moves, peer, asset) }
+  }
+}
+
+// All that was planned leaves, unless an earlier parcel is in its way.
+spec fn has_packed_all(before: Ledger, after: Ledger, moves: [Move]) -> Bool {
+  every asset: Asset, peer: ServerId {
+    if is_planned(moves, peer, asset) and before.link(peer).parcel is none {
+      not after.holdings.has(asset)
+    }
+  }
+}
+
 // Packs one parcel for each peer. A move that has to wait is simply planned again next turn.
 fn hand_over(edit ledger: Ledger, moves: [Move], now: Int, edit events: List<Event>) {
   proved require every move in moves { ledger.holdings.keeps_fights_whole(move.selection.names) }
   claim ledger.has_only_sent(old ledger)
+  claim has_packed_only(old ledger, ledger, moves) and has_packed_all(old ledger, ledger, moves)
 
-  // Nothing leaves unless it was planned.
-  claim every asset: Asset, peer: ServerId {
-    if ledger.has_packed(old ledger, peer, asset) { is_planned(moves, peer, asset) }
-  }
+  // **Fights move together.** Each is still here, or is all in one parcel.
+  claim ledger.has_divided(old ledger)
 
   // **Exact inventory.** Whatever is packed is just as it was on this server.
   claim every asset: Asset, peer: ServerId {
@@ -142,7 +185,15 @@ fn hand_over(edit ledger: Ledger, moves: [Move], now: Int, edit events: List<Eve
   claim every item: Text { ledger.stock(item) == (old ledger).stock(item) }
 
   var parcels = Map<ServerId, Selection>()
-  for move in moves {
+  for index, move in moves {
+    invariant every done in moves[..index] {
+      every asset: Asset {
+        if done.selection.has(asset) and ledger.can_send(done.to) {
+          parcels.get(done.to) is some(selection) and selection.has(asset)
+        }
+      }
+    }
+
     invariant every peer, selection in parcels {
       every asset: Asset {
         if selection.has(asset) { is_planned(moves, peer, asset) }
@@ -158,11 +209,13 @@ fn hand_over(edit ledger: Ledger, moves: [Move], now: Int, edit events: List<Eve
 
   for peer, selection in parcels {
     invariant ledger.has_only_sent(old ledger)
-    invariant every item: Text { ledger.stock(item) == (old ledger).stock(item) }
-    invariant every asset: Asset, to: ServerId {
-      if ledger.has_packed(old ledger, to, asset) { is_planned(moves, to, asset) }
+    invariant ledger.has_divided(old ledger)
+    invariant every to, sent in parcels {
+      _rest.has(to) or every asset: Asset { not (sent.has(asset) and ledger.holdings.has(asset)) }
     }
 
+    invariant every item: Text { ledger.stock(item) == (old ledger).stock(item) }
+    invariant has_packed_only(old ledger, ledger, moves)
     invariant every asset: Asset {
       if ledger.holdings.has(asset) { ledger.holdings.agrees((old ledger).holdings, asset) }
     }

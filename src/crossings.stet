@@ -1,0 +1,75 @@
+// Who may leave a server in its turn, and who has to. These compare the ledger before and after the
+// turn, so they don't depend on the plan, or on the reason that the log gives. None of this runs.
+import ./causes {
+  faces_shadow_from, is_due_to_cross, is_on_ground_of, is_past_margin, wants_foreign_item,
+}
+import ./grid { Cell }
+import ./holdings { Holdings }
+import ./ledger { Ledger }
+import ./peers { Peers }
+import ./world { Rules, ServerId }
+
+// A server's ledger before and after its turn, and what it knew in that turn.
+pub spec data Turn { before: Ledger, after: Ledger, peers: Peers, rules: Rules, now: Int }
+
+// Whether these are some of the characters here, with no fight split. A character who isn't
+// fighting is a party by itself, and so is each fight.
+pub spec fn is_party(holdings: Holdings, party: Set<Text>) -> Bool {
+  holdings.keeps_fights_whole(party) and every name in party { holdings.characters.has(name) }
+}
+
+pub spec fn Turn.is_crowded(self) -> Bool { @before.holdings.characters.size > @rules.crowd }
+
+pub spec fn Turn.gave_away(self, cell: Cell) -> Bool {
+  @before.holdings.cells.has(cell) and not @after.holdings.cells.has(cell)
+}
+
+// Whether a character in the parcel for `to` has a pickup, a fight or a crowd to leave for.
+pub spec fn Turn.has_errand(self, to: ServerId, parcel: Holdings, name: Text) -> Bool {
+  parcel.characters.get(name) is some(character)
+    and (wants_foreign_item(@before.holdings, character, @rules.grid)
+      or faces_shadow_from(to, name, character, @peers, @now)
+      or any cell: Cell {
+        @gave_away(cell) and @rules.grid.is_near(cell, character.at, @rules.margin)
+      })
+}
+
+// Whoever left was past the margin, unless someone in its own fight had an errand.
+pub spec fn Turn.keeps_pacers(self) -> Bool {
+  every to: ServerId, name: Text, party: Set<Text> {
+    if @after.has_packed(@before, to, :character(name))
+        and @after.link(to).parcel is some(parcel)
+        and is_party(parcel, party)
+        and party.has(name) {
+      is_past_margin(@before.holdings, parcel.characters[name].at, @rules)
+        or any member in party { @has_errand(to, parcel, member) }
+    }
+  }
+}
+
+// Only a crowded server gives a cell away.
+pub spec fn Turn.keeps_cells(self) -> Bool {
+  every cell: Cell {
+    if @gave_away(cell) { @is_crowded() }
+  }
+}
+
+// Whether a character who has stayed is due to cross, with no earlier parcel in its way.
+pub spec fn Turn.could_have_crossed(self, name: Text) -> Bool {
+  @after.holdings.characters.get(name) is some(character)
+    and is_due_to_cross(@before.holdings, name, character, @peers, @rules, @now)
+    and every peer: ServerId {
+      if is_on_ground_of(peer, character.at, @peers, @rules.grid) {
+        @before.link(peer).parcel is none
+      }
+    }
+}
+
+// Whoever stayed couldn't have crossed, or is in a fight with someone who couldn't.
+pub spec fn Turn.sends_strays(self) -> Bool {
+  every name: Text, party: Set<Text> {
+    if is_party(@after.holdings, party) and party.has(name) {
+      any member in party { not @could_have_crossed(member) }
+    }
+  }
+}

@@ -1,0 +1,148 @@
+// Why carrying out a plan keeps the rules in crossings.stet.
+part of server
+
+import ../causes { is_past_margin }
+import ../crossings { is_party }
+import ../crowds
+
+proof fn party_was_whole(whole: Holdings, share: Holdings, party: Set<Text>) {
+  require share.is_share_of(whole), is_party(share, party)
+  claim whole.keeps_fights_whole(party)
+
+  prove every name: Text, foe: Text {
+    if whole.is_attacking(name, foe) and share.characters.has(name) {
+      share.is_attacking(name, foe)
+    }
+  }
+}
+
+proof fn cells_stay(before: Ledger, after: Ledger, moves: [Move], view: View) {
+  require every move in moves { planner.is_justified(before.holdings, move, view) }
+  require after.has_only_sent(before), has_packed_only(before, after, moves)
+  claim turn_of(before, after, view).keeps_cells()
+
+  prove every cell: Cell {
+    if turn_of(before, after, view).gave_away(cell) {
+      before.holdings.characters.size > view.rules.crowd
+    }
+  } by {
+    prove before.holdings.has(:cell(cell)) and not after.holdings.has(:cell(cell))
+    prove any peer: ServerId { is_planned(moves, peer, :cell(cell)) }
+  }
+}
+
+// A party leaves by a move whose cause is in that party.
+proof fn move_had_errand(
+  before: Ledger,
+  after: Ledger,
+  move: Move,
+  view: View,
+  parcel: Holdings,
+  party: Set<Text>,
+  name: Text,
+) {
+  require planner.is_justified(before.holdings, move, view)
+  require parcel.is_share_of(before.holdings), is_party(parcel, party)
+  require party.has(name), move.selection.names.has(name)
+  require every cell in move.selection.cells { not after.holdings.has(:cell(cell)) }
+  claim is_past_margin(before.holdings, parcel.characters[name].at, view.rules)
+    or any member in party {
+      turn_of(before, after, view).has_errand(move.to, parcel, member)
+    }
+
+  party_was_whole(before.holdings, parcel, party)
+  turn = turn_of(before, after, view)
+  prove every other: Text {
+    if before.holdings.are_in_one_fight(name, other) {
+      party.has(other) and parcel.characters.get(other) == before.holdings.characters.get(other)
+    }
+  }
+
+  if move.reason is :crowd {
+    cell = move.selection.cells.key_at(0)
+    prove turn.gave_away(cell) and crowds.may_follow(cell, before.holdings, name, view.rules)
+    prove every other in party {
+      if crowds.is_in_margin_of(cell, before.holdings, other, view.rules) {
+        turn.has_errand(move.to, parcel, other)
+      }
+    }
+  } else if move.reason is not :strayed {
+    prove every other in party {
+      if planner.is_cause(before.holdings, other, move.to, move.reason, view) {
+        turn.has_errand(move.to, parcel, other)
+      }
+    }
+  }
+}
+
+proof fn pacers_stay(before: Ledger, after: Ledger, moves: [Move], view: View) {
+  require every move in moves { planner.is_justified(before.holdings, move, view) }
+  require after.has_divided(before)
+  require has_packed_only(before, after, moves), has_packed_all(before, after, moves)
+  claim turn_of(before, after, view).keeps_pacers()
+
+  prove every to: ServerId, name: Text, party: Set<Text> {
+    if after.has_packed(before, to, :character(name)) and party.has(name) {
+      parcel = after.link(to).parcel else before.holdings
+      not is_party(parcel, party)
+        or is_past_margin(before.holdings, parcel.characters[name].at, view.rules)
+        or any member in party { turn_of(before, after, view).has_errand(to, parcel, member) }
+    }
+  } by {
+    prove is_planned(moves, to, :character(name))
+    if after.link(to).parcel is some(parcel)
+        and is_party(parcel, party)
+        and moves.first_where(move => move.to == to and move.selection.names.has(name))
+          is some(move) {
+      prove every cell in move.selection.cells { is_planned(moves, to, :cell(cell)) }
+      move_had_errand(before, after, move, view, parcel, party, name)
+    }
+  }
+}
+
+// A party that could have crossed was planned to, and the link for that move was free.
+proof fn stray_was_held_up(
+  before: Ledger,
+  after: Ledger,
+  moves: [Move],
+  view: View,
+  party: Set<Text>,
+  name: Text,
+) {
+  require every move in moves { planner.is_justified(before.holdings, move, view) }
+  require planner.moves_all_who_are_due(before.holdings, moves, view)
+  require after.holdings.is_share_of(before.holdings), has_packed_all(before, after, moves)
+  require is_party(after.holdings, party), party.has(name)
+  claim any member in party { not turn_of(before, after, view).could_have_crossed(member) }
+
+  party_was_whole(before.holdings, after.holdings, party)
+  if every member in party { turn_of(before, after, view).could_have_crossed(member) } {
+    prove planner.are_all_due(before.holdings, party, view)
+    prove planner.is_moved(moves, name)
+    if moves.first_where(move => move.reason is not :crowd and move.selection.names.has(name))
+        is some(move) {
+      prove planner.has_cause(before.holdings, move, view)
+      prove any cause in party {
+        planner.is_cause(before.holdings, cause, move.to, move.reason, view)
+      }
+
+      prove before.link(move.to).parcel is none
+      prove is_planned(moves, move.to, :character(name))
+    }
+  }
+}
+
+proof fn strays_leave(before: Ledger, after: Ledger, moves: [Move], view: View) {
+  require every move in moves { planner.is_justified(before.holdings, move, view) }
+  require planner.moves_all_who_are_due(before.holdings, moves, view)
+  require after.has_divided(before), has_packed_all(before, after, moves)
+  claim turn_of(before, after, view).sends_strays()
+
+  prove every name: Text, party: Set<Text> {
+    if is_party(after.holdings, party) and party.has(name) {
+      any member in party { not turn_of(before, after, view).could_have_crossed(member) }
+    }
+  } by {
+    stray_was_held_up(before, after, moves, view, party, name)
+  }
+}
