@@ -40,7 +40,7 @@ spec fn Link.stock(self, item: Text) -> Int {
 pub fn Ledger.can_send(self, peer: ServerId) -> Bool { @links.get(peer)?.parcel is none }
 
 pub fn Ledger.send(edit self, peer: ServerId, selection: Selection, now: Int) {
-  require @can_send(peer)
+  proved require @can_send(peer)
   proved require @holdings.keeps_fights_whole(selection.names)
   claim @link(peer).sent == (old self).link(peer).sent + 1
   claim @link(peer).received == (old self).link(peer).received

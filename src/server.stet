@@ -210,6 +210,9 @@ fn hand_over(edit ledger: Ledger, moves: [Move], now: Int, edit events: List<Eve
   for peer, selection in parcels {
     invariant ledger.has_only_sent(old ledger)
     invariant ledger.has_divided(old ledger)
+
+    // The links that are still to be used stay free. The prover is slow to find this by itself.
+    invariant every to, _ in parcels { not _rest.has(to) or ledger.link(to).parcel is none }
     invariant every to, sent in parcels {
       _rest.has(to) or every asset: Asset { not (sent.has(asset) and ledger.holdings.has(asset)) }
     }
