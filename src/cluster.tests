@@ -1,7 +1,7 @@
 // Runs random worlds, and checks the rules of NOTES.md from outside after every tick.
 import random
 import ./census { Census, census }
-import ./events { Cargo, Entry }
+import ./events { Cargo, Entry, Event, Reason }
 import ./grid { Cell, Tile }
 import ./fight_audit { check_fights }
 import ./helpers { handovers, run }
@@ -142,6 +142,23 @@ test "they hold with scripted crashes, cut links and repeating routes too" {
 test "they hold for any seed" (seed: Int, weather: u8) {
   set_time_limit(120s)
   audit(seed, weathers[weather % 4], all_extras)
+}
+
+// Otherwise a change to the generator could leave the audit with nothing to look at.
+test "the random worlds have every kind of handover, pickups, falls and crashes" {
+  var events = List<Event>()
+  for seed in 0..20 {
+    var simulation = any_simulation(seed, Conditions {}, all_extras)
+    events.append(run(edit simulation, 100).map(entry => entry.event))
+  }
+
+  for reason in Reason.all {
+    expect events.count(event => event is :gave(_, _, given) and given == reason) >= 10
+  }
+
+  expect events.count(event => event is :picked_up(_, _)) >= 10
+  expect events.count(event => event is :fell(_)) >= 10
+  expect events.count(event => event is :crashed) >= 10
 }
 
 test "a random world plays out its whole script, and then nothing changes hands" {
