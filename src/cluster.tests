@@ -109,11 +109,11 @@ const weathers = [
   Conditions { max_delay: 25, loss: 10, duplication: 60, crashes: 10 },
 ]
 
-fn audit(seed: Int, conditions: Conditions, extras: Extras) {
+fn audit(seed: Int, conditions: Conditions, extras: Extras, ticks: Int = 100) {
   var simulation = any_simulation(seed, conditions, extras)
   var before = census(simulation)
   var knowledge = Knowledge.new(simulation, before)
-  for _ in 0..100 {
+  for _ in 0..ticks {
     log = simulation.tick()
     after = census(simulation)
     knowledge.follow_tick(simulation, log, after)
@@ -144,6 +144,13 @@ test "they hold for any seed" (seed: Int, weather: u8) {
   audit(seed, weathers[weather % 4], all_extras)
 }
 
+const lossy = Conditions { max_delay: 3, loss: 10, duplication: 10 }
+
+// In this world D hears nothing from E in ticks 375 to 380, long after everyone has stopped.
+test "they hold when lost packets silence a peer in a world at rest" {
+  audit(2423, lossy, Extras {}, ticks: 390)
+}
+
 // Otherwise a change to the generator could leave the audit with nothing to look at.
 test "the random worlds have every kind of handover, pickups, falls and crashes" {
   var events = List<Event>()
@@ -163,14 +170,17 @@ test "the random worlds have every kind of handover, pickups, falls and crashes"
 
 test "a random world plays out its whole script, and then nothing changes hands" {
   set_time_limit(120s)
-  conditions = each(Conditions {}, Conditions { max_delay: 3, loss: 10, duplication: 10 })
+  conditions = each(Conditions {}, Conditions { max_delay: 3, duplication: 10 }, lossy)
   var simulation =
     any_simulation(each(0..100), conditions, Extras { has_faults: each(false, true) })
   _ = run(edit simulation, 350)
   expect handovers(run(edit simulation, 30)) == 0
 
   found = census(simulation)
-  check_shadows_at_rest(simulation, found)
+
+  // Lost packets can silence a peer for long enough that its shadows are rightly dropped.
+  if conditions.loss == 0 { check_shadows_at_rest(simulation, found) }
+
   for _, (place, character) in found.characters {
     expect is_near(simulation, character.at, cell => found.cells[cell] == place)
     expect character.attack is none
