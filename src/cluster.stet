@@ -162,7 +162,16 @@ pub fn Cluster.take_turn(edit self, id: ServerId, now: Int) -> List<Event> {
   claim @servers[id].turn_since((old @servers)[id], now).sends_strays()
   claim @servers[id].peers.keeps_recent_news((old @servers)[id].peers, now)
 
-  @servers[id].take_turn(now)
+  events = @servers[id].take_turn(now)
+
+  // Whatever is somewhere new has come from this server. This spares the prover a long search.
+  prove every asset: Asset, place: Place {
+    if is_at(@servers, place, asset) {
+      is_at(old @servers, place, asset) or is_at(old @servers, :on(id), asset)
+    }
+  }
+
+  events
 }
 
 // Sends a server's packets. `arrivals` gives the ticks at which each one reaches its peer.

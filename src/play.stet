@@ -16,8 +16,6 @@ pub fn play(edit holdings: Holdings, view: View, edit events: List<Event>) {
 
   names = holdings.names()
   for name in names {
-    invariant holdings.has_only_fought(old holdings)
-
     fights.start_attack(edit holdings, name, view.now, edit events)
   }
 

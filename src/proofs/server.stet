@@ -8,12 +8,6 @@ import ../crowds
 proof fn party_was_whole(whole: Holdings, share: Holdings, party: Set<Text>) {
   require share.is_share_of(whole), is_party(share, party)
   claim whole.keeps_fights_whole(party)
-
-  prove every name: Text, foe: Text {
-    if whole.is_attacking(name, foe) and share.characters.has(name) {
-      share.is_attacking(name, foe)
-    }
-  }
 }
 
 proof fn cells_stay(before: Ledger, after: Ledger, moves: [Move], view: View) {
@@ -27,7 +21,6 @@ proof fn cells_stay(before: Ledger, after: Ledger, moves: [Move], view: View) {
     }
   } by {
     prove before.holdings.has(:cell(cell)) and not after.holdings.has(:cell(cell))
-    prove any peer: ServerId { is_planned(moves, peer, :cell(cell)) }
   }
 }
 
@@ -61,17 +54,6 @@ proof fn move_had_errand(
   if move.reason is :crowd {
     cell = move.selection.cells.key_at(0)
     prove turn.gave_away(cell) and crowds.may_follow(cell, before.holdings, name, view.rules)
-    prove every other in party {
-      if crowds.is_in_margin_of(cell, before.holdings, other, view.rules) {
-        turn.has_errand(move.to, parcel, other)
-      }
-    }
-  } else if move.reason is not :strayed {
-    prove every other in party {
-      if planner.is_cause(before.holdings, other, move.to, move.reason, view) {
-        turn.has_errand(move.to, parcel, other)
-      }
-    }
   }
 }
 
@@ -116,9 +98,9 @@ proof fn stray_was_held_up(
   claim any member in party { not turn_of(before, after, view).could_have_crossed(member) }
 
   party_was_whole(before.holdings, after.holdings, party)
+
+  // Suppose that they all could have. Then they'd have been packed, and wouldn't be here.
   if every member in party { turn_of(before, after, view).could_have_crossed(member) } {
-    prove planner.are_all_due(before.holdings, party, view)
-    prove planner.is_moved(moves, name)
     if moves.first_where(move => move.reason is not :crowd and move.selection.names.has(name))
         is some(move) {
       prove planner.has_cause(before.holdings, move, view)
