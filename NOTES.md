@@ -11,6 +11,8 @@
 4. A shadow never takes damage or picks anything up.
 5. Characters in one fight are on one server, and are handed over together.
 6. Pacing within the border margin causes no handover.
+7. No item is made or destroyed, and only a pickup changes an inventory.
+8. Health is lost only in a round of a fight on the character's own server.
 
 ## Other rules
 - Distances count a diagonal step as one. A character past the margin goes to the owner of the tile that it's on.

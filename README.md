@@ -61,15 +61,26 @@ On the map, each cell's owner is above its first tile, or `?` while the cell is 
 ## How a handover works
 Each tick, every server sends every other one a packet with its cells, its load and its shadows. To hand something over, it gives it up, saves it in a numbered parcel, and puts that in each packet until the receipt comes. The receiver accepts each number once. A character stands still while it's in transit, which costs it no tick if packets take just one.
 
-src/server.stet is one node, with the protocol in src/ledger.stet, and its choices in src/planner.stet, src/meetings.stet and src/crowds.stet. src/cluster.stet joins the nodes and has the main claims, and src/simulation.stet drives it.
+src/server.stet is one node, with the protocol in src/ledger.stet, and its choices in src/planner.stet, src/meetings.stet and src/crowds.stet. src/cluster.stet joins the nodes and has the main claims, and src/simulation.stet drives it. The claims' terms are in src/custody.stet, src/crossings.stet and src/causes.stet.
 
 ## What's proved
 These hold for any number of servers, and any order of turns, crashes, and late, lost or repeated packets. They assume that a server's disk survives a crash, and that packets aren't forged or damaged.
-- No character or cell is ever in two places, whether servers or parcels, and none is ever lost.
-- A character goes into a parcel and comes out of it unchanged, with exactly its inventory. So does a cell, with its items.
-- A server's turn changes no character or cell that's on another server or in transit. So nobody is hurt, or picks anything up, through a shadow.
-- An attacker and its foe are always in the same place. This rests on a check at every handover, which stops the program if a fight would be split. That the check never fails is only tested.
-- Nobody within the margin is handed over as "past the margin", and nothing is handed over that wasn't planned. That a pacer isn't picked for another reason, when there's no fight, pickup or crowd, is only tested.
+- **One controller.** No character or cell is ever in two places, whether servers or parcels, and none is ever lost or made up. They start just as the parsed world describes them.
+- **Exact inventory.** A turn leaves each character with exactly the inventory that it had, whether it stays or is handed over. The one exception is that it may add the item that its route tells it to take, if that lay on its own tile in its own server's cell. A turn ends with as many of each item as it began with, counting those on the ground and in parcels. Outside a turn nothing about a character or a cell changes, so it comes out of a parcel as it went in.
+- **Shadows are read-only.** A server's turn changes no character or cell that's on another server or in transit. So nobody is hurt, or picks anything up, through a shadow.
+- **Fights move together.** An attacker and its foe are always in the same place. No plan splits a fight, so this needs no check at run time.
+- **Pacing.** A character who ends a turn within the margin isn't handed over, under any reason, unless it or someone in its own fight
+  - is about to take an item on another server's ground,
+  - is in reach of a shadow from the server that it goes to, with an attack due between them, or
+  - is in or within the margin of a cell that's given away. Only a server with more characters than the `crowd` limit gives one away.
+- **Crossing.** A character on the map who ends a turn past the margin is handed over in that turn, along with its fight if all of that is past the margin too. The only excuses are that one of them stands on ground that no peer heard from in the last 5 ticks has claimed, or is in reach of a shadow with an attack due, or that an earlier parcel to that ground's owner has no receipt yet.
+
+The proofs stop at the cluster's methods. The last two go by the cells and shadows that a server has heard of, and don't say that this news is right. None says that the program can't panic: arithmetic and lookups are checked at run time, and so is that nobody starts in a fight.
 
 ## What's only tested
-That handovers finish, that scripted fights and pickups happen, that borders settle, that play neither makes nor destroys items, which shadows a server has, the world file, the log and the map. Random worlds are audited after every tick, and their logs are replayed against the real state. test/large.sh runs 26 servers and 5,000 characters on a million tiles for 300 ticks, which takes about two seconds. Arithmetic and lookups are checked at run time.
+- That handovers finish, that scripted fights and pickups happen, that a crowded server does give a cell away, and that borders settle.
+- How characters walk, and that health is lost only in a round of a fight on the character's own server.
+- What servers tell each other, and so which shadows each has.
+- The network, the timing of crashes and cuts, the world file, the log and the map.
+
+src/cluster.tests audits random worlds after every tick, with scripted crashes, cut links and repeating routes, on four kinds of network. It replays the log against the real state, fights each round again to account for all health, and works out each server's shadows from the packets that have reached it. `stet test src/cluster.tests --for 5m` tries new worlds. test/large.sh runs 26 servers and 5,000 characters on a million tiles for 300 ticks, which takes about two seconds.
