@@ -86,3 +86,10 @@ test "a crash wipes what a server had heard, and crashes that overlap are one" {
   expect simulation.cluster.servers['B'].peers.heard.is_empty()
   expect lines(run(edit simulation, 9)) == ["9 B  restarts"]
 }
+
+test "a step over a border is logged while the servers on both sides of it are down" {
+  walker = "character ann at 8,2\nroute ann wait 9 29,2"
+  var simulation = start("{walker}\ncrash B at 1 for 99\ncrash C at 1 for 99")
+  expect lines(run(edit simulation, 40))[2..]
+    == ["11 A  ann steps over a border to 10,2", "21 A  ann steps over a border to 20,2"]
+}
