@@ -4,12 +4,12 @@ import ./census { Census, census }
 import ./events { Cargo, Entry, Event, Reason }
 import ./grid { Cell, Tile }
 import ./fight_audit { check_fights }
-import ./helpers { handovers, run }
+import ./helpers { handovers, lines, run }
 import ./network { Conditions }
 import ./random_worlds { Extras, any_map, any_simulation, any_tile, side }
 import ./shadow_audit { Knowledge, check_shadows_at_rest }
 import ./simulation { Simulation }
-import ./world { Period }
+import ./world { Period, ServerId }
 import ./world_file
 
 // Looks at each tile of the map, and so shares nothing with the planner.
@@ -68,6 +68,37 @@ fn Census.move(edit self, cargo: Cargo, from: Place, to: Place) {
   }
 }
 
+// The log has a step if and only if the map had a border there, whatever any server believed.
+fn check_border_steps(simulation: Simulation, before: Census, log: [Entry], after: Census) {
+  var owners = Map.of_pairs(before.cells.map((cell, place) => (cell, owner_at(place))))
+  for entry in log {
+    :took(cargo, _) = entry.event else continue
+    for cell in cargo.cells { owners[cell] = entry.server }
+  }
+
+  grid = simulation.world.rules.grid
+  for server in simulation.world.servers() {
+    crossers = before.players(server, log).filter_map((name, character) => {
+      onto = after.characters[name].1.at
+      is_border = owners[grid.cell_of(character.at)] != owners[grid.cell_of(onto)]
+      if is_border { "{name} steps over a border to {onto}" } else { none }
+    })
+
+    entries = log.filter(entry => entry.server == server)
+    expect lines(entries).filter(line => line.contains(" steps over "))
+      == crossers.map(text => "{simulation.now} {server}  {text}")
+
+    for entry in entries {
+      :gave(cargo, _, _) = entry.event else continue
+      for cell in cargo.cells { owners[cell] = none }
+    }
+  }
+}
+
+fn owner_at(place: Place) -> ServerId? {
+  if place is :on(id) { id } else { none }
+}
+
 // Shadows of these characters may be all around, but no running server controls them.
 fn check_out_of_play(simulation: Simulation, before: Census, after: Census) {
   for name, (place, character) in after.characters {
@@ -121,6 +152,7 @@ fn audit(seed: Int, conditions: Conditions, extras: Extras, ticks: Int = 100) {
     check_faults(simulation, conditions)
     check_out_of_play(simulation, before, after)
     check_fights(simulation, before, log, after)
+    check_border_steps(simulation, before, log, after)
     check_log(simulation, before, log, after)
     before = after
   }
