@@ -17,7 +17,7 @@ pub data Traveler { name: Text, inventory: List<Text> }
 pub data Cargo { cells: List<Cell>, travelers: List<Traveler> }
 
 pub type Event =
-  | stepped_over(name: Text, onto: Tile)
+  | changed_cell(name: Text, from: Tile, onto: Tile)  // This is only logged at a border.
   | gave(Cargo, to: ServerId, Reason)
   | took(Cargo, from: ServerId)
   | picked_up(name: Text, item: Text)
@@ -49,7 +49,7 @@ fn Cargo.text(self) -> Text {
 
 fn Event.text(self) -> Text {
   match self {
-    :stepped_over(name, onto) => "{name} steps over a border to {onto}"
+    :changed_cell(name, _, onto) => "{name} steps over a border to {onto}"
     :gave(cargo, to, reason) => "hands {cargo.text()} to {to}: {reason.phrase}"
     :took(cargo, from) => "takes {cargo.text()} from {from}"
     :picked_up(name, item) => "{name} picks up {item}"

@@ -69,7 +69,7 @@ fn walk(edit holdings: Holdings, name: Str, view: View, edit events: List<Event>
   from = holdings.characters[name].at
   holdings.advance(name)
   onto = holdings.characters[name].at
-  if view.owner_of(holdings, from) != view.owner_of(holdings, onto) {
-    events.push(:stepped_over(name, onto))
+  if view.rules.grid.cell_of(from) != view.rules.grid.cell_of(onto) {
+    events.push(:changed_cell(name, from, onto))
   }
 }

@@ -16,7 +16,7 @@ fn Server.has_ann(self) -> Bool { @ledger.holdings.characters.has("ann") }
 test "a character is handed over on its first step past the margin" {
   var a = new_server('A'), b = new_server('B')
   _ = a.receive(b.packet(0), 1)
-  expect a.take_turn(1) is [:stepped_over("ann", _)]
+  expect a.take_turn(1) is [:changed_cell("ann", _, _)]
   expect a.take_turn(2).is_empty()
   expect a.take_turn(3) is [:gave(_, 'B', :strayed)]
   expect not a.has_ann() and not b.has_ann()

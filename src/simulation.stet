@@ -1,5 +1,6 @@
 // Runs a cluster a tick at a time, over a simulated network.
 import random
+import ./borders { Borders }
 import ./cluster { Cluster }
 import ./events { Entry, Event }
 import ./network { Conditions, Network }
@@ -10,12 +11,15 @@ pub type Simulation {
   pub readonly cluster: Cluster,
   pub readonly now: Int = 0,
   network: Network,
+  borders: Borders,
   down_until: Map<ServerId, Int> = Map(),  // The tick at which each crashed server restarts.
 }
 
 pub fn Simulation.new(take world: World, conditions: Conditions, seed: Int) -> Simulation {
   cluster = Cluster.new(world)
-  var simulation = Simulation { world, cluster, network: Network.new(conditions, random.new(seed)) }
+  network = Network.new(conditions, random.new(seed))
+  borders = Borders.new(world)
+  var simulation = Simulation { world, cluster, network, borders }
   for id in simulation.cluster.servers.keys() { simulation.broadcast(id) }
   simulation
 }
@@ -25,17 +29,21 @@ pub fn Simulation.tick(edit self) -> List<Entry> {
   @now += 1
   var log = List<Entry>()
   for server in @cluster.servers.keys() {
-    if @crash_or_restart(server) is some(event) { log.push(Entry { tick: @now, server, event }) }
+    if @crash_or_restart(server) is some(event) { @record(server, event, edit log) }
   }
 
   @deliver_packets(edit log)
   for server in @cluster.servers.keys() {
     if @is_down(server) { continue }
-    for event in @cluster.take_turn(server, @now) { log.push(Entry { tick: @now, server, event }) }
+    for event in @cluster.take_turn(server, @now) { @record(server, event, edit log) }
     @broadcast(server)
   }
 
   log
+}
+
+fn Simulation.record(edit self, server: ServerId, take event: Event, edit log: List<Entry>) {
+  @borders.record(Entry { tick: @now, server, event }, edit log)
 }
 
 pub fn Simulation.is_down(self, server: ServerId) -> Bool { @down_until.has(server) }
@@ -67,7 +75,7 @@ fn Simulation.deliver_packets(edit self, edit log: List<Entry>) {
     server = @cluster.flights[flight].packet.to
     if @is_down(server) { continue }
     event = @cluster.deliver(flight, @now) else continue
-    log.push(Entry { tick: @now, server, event })
+    @record(server, event, edit log)
   }
 
   @cluster.drop_flights(@now)
