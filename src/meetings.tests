@@ -61,3 +61,19 @@ test "a walker is stopped by an ambush from across the border" {
   _ = run(edit simulation, 30)
   expect character(simulation, "bob").health == 17 and character(simulation, "bob").at.y == 4
 }
+
+// Ann stops at the edge of A's margin, so Bob is past it, and Dan is far from all of A's cells.
+test "a fight that reaches past the margin can be joined at its far end" {
+  script = """
+    character ann at 9,2 health 99
+    character bob at 9,2 health 99
+    character dan at 15,2
+    route ann 11,2
+    route bob 13,2
+    fight ann bob at 1 for 50 running
+    fight dan bob at 10 for 5
+    """
+
+  var simulation = start(script)
+  expect lines(run(edit simulation, 12)).has("11 A  dan attacks bob")
+}
