@@ -6,7 +6,7 @@ import ./grid { Cell, Tile }
 import ./fight_audit { check_fights }
 import ./helpers { handovers, lines, run }
 import ./network { Conditions }
-import ./random_worlds { Extras, any_map, any_simulation, any_tile, side }
+import ./random_worlds { Extras, any_brawl, any_map, any_simulation, any_tile, side }
 import ./shadow_audit { Knowledge, check_shadows_at_rest }
 import ./simulation { Simulation }
 import ./world { Period, ServerId }
@@ -224,6 +224,16 @@ test "a random world plays out its whole script, and then nothing changes hands"
       expect foe.health == 0 or foe.at.distance(character.at) > 2
     }
   }
+}
+
+test "whoever stands in reach of its foe attacks, wherever the borders and other fights are" {
+  set_time_limit(120s)
+  seed = each(0..60)
+  var rng = random.new(seed)
+  world = world_file.parse(any_map(edit rng, 5) + any_brawl(edit rng))
+  var simulation = Simulation.new(world, each(Conditions {}, lossy), seed)
+  _ = run(edit simulation, 100)
+  for _, (_, character) in census(simulation).characters { expect character.encounters.is_empty() }
 }
 
 test "on a quick network, walkers keep the same pace as on a single server" {

@@ -88,6 +88,25 @@ fn any_faults(edit rng: random.Rng, servers: [ServerId]) -> Text {
   text
 }
 
+// Nobody walks, and each attacks someone in reach for longer than any test runs. So fights grow
+// into chains that stretch over several servers' ground.
+pub fn any_brawl(edit rng: random.Rng) -> Text {
+  tiles = List.filled_by(20, _ => (rng.below(side), rng.below(side)))
+  var text = ""
+  for n, (x, y) in tiles {
+    text.add("character c{n} at {x},{y} health 100000\n")
+    var foes = List<Int>()
+    for other, (u, v) in tiles {
+      if other != n and (x - u).abs() <= 2 and (y - v).abs() <= 2 { foes.push(other) }
+    }
+
+    foe = rng.choice(foes) else continue
+    text.add("fight c{n} c{foe} at {rng.between(1, 30)} for 1000\n")
+  }
+
+  text
+}
+
 pub fn any_simulation(seed: Int, conditions: Conditions, extras: Extras) -> Simulation {
   var rng = random.new(seed)
   var text = any_map(edit rng, rng.between(2, 5))
