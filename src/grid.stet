@@ -47,6 +47,16 @@ pub fn Grid.cell_of(self, tile: Tile) -> Cell {
   Cell { column: tile.x / @cell_width, row: tile.y / @cell_height }
 }
 
+// Returns the tiles of the map that are within `radius` steps of this one.
+pub fn Grid.tiles_near(self, tile: Tile, radius: Count) -> List<Tile> {
+  var tiles = List<Tile>()
+  for y in max(tile.y - radius, 0)..min(tile.y + radius + 1, @height) {
+    for x in max(tile.x - radius, 0)..min(tile.x + radius + 1, @width) { tiles.push(Tile { x, y }) }
+  }
+
+  tiles
+}
+
 // Whether the tile is in the cell, or in a band around it that's `radius` tiles wide.
 pub spec fn Grid.is_near(self, cell: Cell, tile: Tile, radius: Int) -> Bool {
   cell.column * @cell_width - radius <= tile.x < (cell.column + 1) * @cell_width + radius

@@ -55,19 +55,14 @@ fn consider(
 
   // A character who has just arrived may still have a shadow in older news.
   if holdings.characters.has(sighting.shadow.name) { return }
-  if not can_meet(character, sighting, view) { return }
+  if not can_meet(character, sighting) { return }
 
   edit host = meetings.get_or_insert(name, view.me)
   host = min(host, sighting.server)
 }
 
-// The other server has to see our character too. Otherwise it wouldn't wait for the meeting, and
-// might send its own character here while ours is on the way there.
-fn can_meet(character: Character, sighting: Sighting, view: View) -> Bool {
-  their_cells = view.peers.heard[sighting.server].news.cells
+fn can_meet(character: Character, sighting: Sighting) -> Bool {
   not character.has_fallen()
     and sighting.shadow.health > 0
     and character.at.distance(sighting.shadow.at) <= reach
-    and view.rules.grid.cells_near(character.at, view.rules.sight())
-      .any(cell => their_cells.has(cell))
 }

@@ -1,6 +1,6 @@
 // What a server has lately heard from the others. It may be out of date, so it only guides
 // choices, and never gives a server control of anything.
-import ./grid { Cell }
+import ./grid { Cell, Tile }
 import ./shadow { Shadow }
 import ./world { ServerId }
 
@@ -8,7 +8,13 @@ import ./world { ServerId }
 const patience = 5
 
 // What a server tells another about itself at the end of each turn.
-pub data News { tick: Int, cells: Frozen<Set<Cell>>, load: Size = 0, shadows: List<Shadow> = [] }
+pub data News {
+  tick: Int,
+  cells: Frozen<Set<Cell>>,
+  watched: Frozen<Set<Tile>>,  // The ground around its characters who are past its margin.
+  load: Size = 0,
+  shadows: List<Shadow> = [],
+}
 
 pub data Peer { news: News, heard_at: Int }
 pub data Sighting { shadow: Shadow, server: ServerId, tick: Int }

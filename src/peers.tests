@@ -1,6 +1,8 @@
 const corner = Cell { column: 0, row: 0 }
 
-fn news_at(tick: Int, cells: [Cell]) -> News { News { tick, cells: Frozen.of(Set.of(cells)) } }
+fn news_at(tick: Int, cells: [Cell]) -> News {
+  News { tick, cells: Frozen.of(Set.of(cells)), watched: Frozen.of(Set()) }
+}
 
 test "news that was overtaken is ignored" {
   var peers = Peers.new()

@@ -176,7 +176,7 @@ fn needs_foreign_ground(holdings: Holdings, name: Str, halted: Set<Text>, rules:
     and not holdings.cells.has(rules.grid.cell_of(character.at))
 }
 
-fn is_within_margin(holdings: Holdings, tile: Tile, rules: Rules) -> Bool {
+pub fn is_within_margin(holdings: Holdings, tile: Tile, rules: Rules) -> Bool {
   claim result or is_past_margin(holdings, tile, rules)
   claim if result and rules.grid.has(tile) { not is_past_margin(holdings, tile, rules) }
 

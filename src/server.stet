@@ -3,7 +3,7 @@ part proofs/server
 
 import ./crossings { Turn }
 import ./events { Cargo, Event }
-import ./grid { Cell, Grid }
+import ./grid { Cell, Grid, Tile }
 import ./holdings { Asset, Holdings, Selection }
 import ./ledger { Ledger, Link }
 import ./peers { News, Peers, Sighting }
@@ -11,7 +11,7 @@ import ./planner { Move }
 import ./play
 import ./shadow { Shadow }
 import ./view { View }
-import ./world { Item, Rules, ServerId, World }
+import ./world { Item, Rules, ServerId, World, lookout }
 
 // The only kind of message. Each server sends one to every other at the end of each turn.
 pub data Packet { from: ServerId, to: ServerId, link: Link, news: News }
@@ -247,29 +247,47 @@ pub fn Server.packets(self, servers: [ServerId], now: Int) -> List<Packet> {
   }
 
   cells = Frozen.of(Set.of(@ledger.holdings.cells.keys()))
+  watched = Frozen.of(@watched_tiles())
   load = @ledger.holdings.characters.size
   var shadows = @shadows_by_peer(now)
   servers.filter(to => to != @id).map(to => Packet {
     from: @id,
     to,
     link: @ledger.link(to),
-    news: News { tick: now, cells, load, shadows: shadows.swap_remove(to) else [] },
+    news: News { tick: now, cells, watched, load, shadows: shadows.swap_remove(to) else [] },
   })
 }
 
-// Mirrors each character to the peers that have a cell in sight of it.
-fn Server.shadows_by_peer(self, now: Int) -> Map<ServerId, List<Shadow>> {
-  holdings = @ledger.holdings
-  var shadows = Map<ServerId, List<Shadow>>()
-  for name, character in holdings.characters {
-    var watchers = List<ServerId>()
-    for cell in @rules.grid.cells_near(character.at, @rules.sight()) {
-      if not holdings.cells.has(cell) and @peers.owner_of(cell) is some(owner) {
-        watchers.push_unique(owner)
-      }
-    }
+fn Server.watched_tiles(self) -> Set<Tile> {
+  var tiles = Set<Tile>()
+  for _, character in @ledger.holdings.characters {
+    if planner.is_within_margin(@ledger.holdings, character.at, @rules) { continue }
+    tiles.extend(@rules.grid.tiles_near(character.at, lookout))
+  }
 
-    for peer in watchers {
+  tiles
+}
+
+// Returns the peers that have a cell in sight of this tile, or that watch it.
+fn Server.watchers_of(self, tile: Tile) -> List<ServerId> {
+  var watchers = List<ServerId>()
+  for id, peer in @peers.heard {
+    if peer.news.watched.has(tile) { watchers.push(id) }
+  }
+
+  for cell in @rules.grid.cells_near(tile, @rules.sight()) {
+    if not @ledger.holdings.cells.has(cell) and @peers.owner_of(cell) is some(owner) {
+      watchers.push_unique(owner)
+    }
+  }
+
+  watchers
+}
+
+fn Server.shadows_by_peer(self, now: Int) -> Map<ServerId, List<Shadow>> {
+  var shadows = Map<ServerId, List<Shadow>>()
+  for name, character in @ledger.holdings.characters {
+    for peer in @watchers_of(character.at) {
       shadows.get_or_insert(peer, []).push(Shadow.of(name, character, now))
     }
   }

@@ -1,11 +1,11 @@
 // Works out what each server knows, and so which shadows it has. From the packets it takes only
 // when they were sent and when they arrive. What they say comes from the census of that tick.
-import ./census { Census, cells_within }
+import ./census { Census, are_within, cells_within }
 import ./events { Entry }
 import ./grid { Cell, Tile }
 import ./peers { Sighting }
 import ./simulation { Simulation }
-import ./world { ServerId }
+import ./world { Rules, ServerId }
 
 data Delivery { from: ServerId, to: ServerId, sent: Int, arrives: Int }
 
@@ -17,7 +17,8 @@ data Handover { names: List<Text> = [], sent: Int, taken: Int? = none }
 
 // Each key is a sender and then a receiver.
 pub type Knowledge {
-  history: List<Census>,  // By tick.
+  history: List<Census>,                        // By tick.
+  strays: List<List<(ServerId, Tile)>> = [[]],  // By tick too. Nobody starts as one.
   deliveries: List<Delivery>,
   contacts: Map<(ServerId, ServerId), Contact> = Map(),
   handovers: Map<(ServerId, ServerId), Handover> = Map(),
@@ -55,14 +56,38 @@ pub fn Knowledge.follow_tick(edit self, simulation: Simulation, log: [Entry], af
   }
 
   rules = simulation.world.rules
+  @strays.push(strays_in(after, rules))
   for name, (place, character) in after.characters {
     :on(server) = place else continue
-    for cell in cells_within(rules.margin + 2, character.at, rules.grid) {
-      if after.cells[cell] != place and @believed_owner(server, cell) is some(peer) {
-        @mirrored.get_or_insert((server, peer, now), Set()).add(name)
-      }
+    for peer in @watchers(server, character.at, rules) {
+      @mirrored.get_or_insert((server, peer, now), Set()).add(name)
     }
   }
+}
+
+// Returns the server and tile of each character who is past its server's margin.
+fn strays_in(found: Census, rules: Rules) -> List<(ServerId, Tile)> {
+  found.characters.filter_map((_, (place, character)) => {
+    :on(server) = place else return none
+    nearby = cells_within(rules.margin, character.at, rules.grid)
+    if nearby.any(cell => found.cells[cell] == place) { none } else { (server, character.at) }
+  })
+}
+
+// Returns the peers who can see this tile, as far as this server has heard. Some may come twice.
+fn Knowledge.watchers(self, server: ServerId, at: Tile, rules: Rules) -> List<ServerId> {
+  present = @history[@history.size - 1]
+  var peers = cells_within(rules.margin + 2, at, rules.grid)
+    .filter(cell => present.cells[cell] != :on(server))
+    .filter_map(cell => @believed_owner(server, cell))
+  for (from, to), contact in @contacts {
+    if to != server { continue }
+    for (owner, tile) in @strays[contact.news_of] {
+      if owner == from and are_within(3, tile, at) { peers.push(from) }
+    }
+  }
+
+  peers
 }
 
 fn Knowledge.hear(edit self, delivery: Delivery) {

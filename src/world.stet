@@ -22,9 +22,13 @@ pub data Rules {
 // How far a character can strike, in tiles.
 pub const reach = 2
 
-// How far from its cells a server sees shadows. This covers all that its characters can reach,
-// even from the edge of the margin.
+// How far from its cells a server sees shadows. This covers all that its characters can reach from
+// within the margin.
 pub fn Rules.sight(self) -> Size { @margin + reach }
+
+// How far it sees around a character who is past the margin, as part of a fight may be. This
+// allows for a step while its peers learn where that character is.
+pub const lookout = reach + 1
 
 pub data Item { name: Text, at: Tile }
 pub data Period { start: Positive, ticks: Positive }
