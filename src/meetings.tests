@@ -77,3 +77,17 @@ test "a fight that reaches past the margin can be joined at its far end" {
   var simulation = start(script)
   expect lines(run(edit simulation, 12)).has("11 A  dan attacks bob")
 }
+
+// They pace in step, three tiles apart. Each step takes Bob within two of where Ann has just been.
+test "two who are never in reach of each other aren't handed over to fight" {
+  script = """
+    character ann at 9,3
+    character bob at 14,0
+    route ann 11,3 11,4 repeat
+    route bob 12,0 12,1 repeat
+    fight ann bob at 1 for 5
+    """
+
+  var simulation = start(script)
+  expect handovers(run(edit simulation, 100)) == 0
+}
