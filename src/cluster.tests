@@ -3,7 +3,7 @@ import random
 import ./census { Census, census }
 import ./events { Cargo, Entry, Event, Reason }
 import ./grid { Cell, Tile }
-import ./fight_audit { check_fights }
+import ./fight_audit { check_fights, check_meetings }
 import ./helpers { handovers, lines, run }
 import ./network { Conditions }
 import ./random_worlds { Extras, any_brawl, any_map, any_simulation, any_tile, side }
@@ -152,6 +152,7 @@ fn audit(seed: Int, conditions: Conditions, extras: Extras, ticks: Int = 100) {
     check_faults(simulation, conditions)
     check_out_of_play(simulation, before, after)
     check_fights(simulation, before, log, after)
+    check_meetings(knowledge.history, log)
     check_border_steps(simulation, before, log, after)
     check_log(simulation, before, log, after)
     before = after

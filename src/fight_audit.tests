@@ -68,3 +68,30 @@ pub fn check_fights(simulation: Simulation, before: Census, log: [Entry], after:
     expect character.encounters == expected[name].encounters
   }
 }
+
+// Nobody is handed over for a fight that is only an effect of lag. Someone in the parcel has really
+// been in reach of an opponent, on the tile where it still stands. `history` is by tick.
+pub fn check_meetings(history: [Census], log: [Entry]) {
+  for entry in log {
+    :gave(cargo, _, :meeting) = entry.event else continue
+    expect cargo.travelers.any(traveler => has_met_here(history, traveler.name, entry.tick))
+  }
+}
+
+fn has_met_here(history: [Census], name: Str, now: Int) -> Bool {
+  at = history[now].characters[name].1.at
+  for past in reverse history {
+    (place, character) = past.characters[name]
+    if character.at != at { return false }
+    for other_name, (other_place, other) in past.characters {
+      is_due = is_after(character, other_name, now) or is_after(other, name, now)
+      if is_due and other_place != place and are_within(2, at, other.at) { return true }
+    }
+  }
+
+  false
+}
+
+fn is_after(character: Character, foe: Str, now: Int) -> Bool {
+  character.encounters.any(encounter => encounter.start <= now and encounter.attack.foe == foe)
+}
