@@ -71,9 +71,9 @@ These hold for any number of servers, and any order of turns, crashes, and late,
 - **Fights move together.** An attacker and its foe are always in the same place. No plan splits a fight, so this needs no check at run time.
 - **Pacing.** A character who ends a turn within the margin isn't handed over, under any reason, unless it or someone in its own fight
   - is about to take an item on another server's ground,
-  - is in reach of a shadow from the server that it goes to, with an attack due between them, or
+  - is in reach of a shadow that the server it goes to has sent since its last step, with an attack due between them, or
   - is in or within the margin of a cell that's given away. Only a server with more characters than the `crowd` limit gives one away.
-- **Crossing.** A character on the map who ends a turn past the margin is handed over in that turn, along with its fight if all of that is past the margin too. The only excuses are that one of them stands on ground that no peer heard from in the last 5 ticks has claimed, or is in reach of a shadow with an attack due, or that an earlier parcel to a peer that claims that ground has no receipt yet. A crash wipes what a server has heard.
+- **Crossing.** A character on the map who ends a turn past the margin is handed over in that turn, along with its fight if all of that is past the margin too. The only excuses are that one of them stands on ground that no peer heard from in the last 5 ticks has claimed, or is in reach of such a shadow with an attack due, or that an earlier parcel to a peer that claims that ground has no receipt yet. A crash wipes what a server has heard.
 
 The proofs stop at the cluster's methods. The last two go by the cells and shadows that a server has heard of, and don't say that this news is right. None says that the program can't panic: arithmetic and lookups are checked at run time, and so is that nobody starts in a fight.
 

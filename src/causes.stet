@@ -36,6 +36,8 @@ pub spec fn is_facing(name: Text, character: Character, shadow: Shadow, now: Int
     and (shadow.quarry.has(name) or character.is_due_to_attack(shadow.name, now))
 }
 
+// The character has to have been on its tile already when the peer sent the shadow. Otherwise the
+// two may never have been in reach at the same time.
 pub spec fn faces_shadow_from(
   peer: ServerId,
   name: Text,
@@ -44,6 +46,7 @@ pub spec fn faces_shadow_from(
   now: Int,
 ) -> Bool {
   peers.heard.get(peer) is some(heard)
+    and character.moved_at <= heard.news.tick
     and any shadow in heard.news.shadows { is_facing(name, character, shadow, now) }
 }
 

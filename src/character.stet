@@ -27,6 +27,7 @@ pub data Character {
   route: Route = Route {},
   encounters: List<Encounter> = [],
   attack: Attack? = none,
+  moved_at: Int = 0,  // The tick at which it stepped onto its tile.
 }
 
 pub fn Character.has_fallen(self) -> Bool { @health == 0 }
@@ -59,11 +60,13 @@ pub fn Character.wanted_item(self) -> Str? {
 }
 
 // Spends one tick on the route. A pickup needs the ground too, so it's left to Holdings.pick_up.
-pub fn Character.advance(edit self) {
+pub fn Character.advance(edit self, now: Int) {
   claim @inventory == old @inventory and @health == old @health
+  claim @moved_at == if @at == old @at { old @moved_at } else { now }
 
   match @route.step() else return {
     :walk(goal) => {
+      if @at != goal { @moved_at = now }
       @at = @at.step_toward(goal)
       if @at == goal { @route.finish_step() }
     }

@@ -1,8 +1,8 @@
 // Returns the character's column after each tick.
 fn columns_visited(route: Route, ticks: Int) -> List<Int> {
   var walker = Character { at: Tile { x: 0, y: 0 }, health: 1, route }, columns = List<Int>()
-  for _ in 0..ticks {
-    walker.advance()
+  for now in 1..=ticks {
+    walker.advance(now)
     columns.push(walker.at.x)
   }
 

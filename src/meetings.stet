@@ -3,10 +3,10 @@
 // Both servers notice the meeting, since a shadow says whom it's after, and both hold their
 // character still. The one that is later in the alphabet then hands its side over. If the attacker
 // always moved, two who attack each other would swap servers forever.
-import ./causes { faces_shadow_from }
-import ./character { Character }
+import ./causes { faces_shadow_from, is_facing }
 import ./holdings { Holdings }
 import ./peers { Sighting }
+import ./shadow { Shadow }
 import ./view { View }
 import ./world { ServerId, reach }
 
@@ -18,51 +18,62 @@ pub spec fn is_meeting(holdings: Holdings, name: Text, host: ServerId, view: Vie
   }
 }
 
-// Returns the characters who are about to fight a shadow, each with the server to meet on.
-pub fn find(holdings: Holdings, view: View) -> Map<Text, ServerId> {
+// One of this server's characters, and a shadow in its reach, with an attack due between them.
+data Standoff { name: Text, sighting: Sighting }
+
+spec fn is_standoff(holdings: Holdings, standoff: Standoff, view: View) -> Bool {
+  view.peers.has_reported(standoff.sighting)
+    and holdings.characters.get(standoff.name) is some(character)
+    and is_facing(standoff.name, character, standoff.sighting.shadow, view.now)
+}
+
+// Returns the characters who should stand still, since they seem to be about to fight a shadow.
+pub fn waiting(holdings: Holdings, view: View) -> Set<Text> {
+  Set.of(standoffs(holdings, view).map(standoff => standoff.name))
+}
+
+// Returns the characters who have really been in reach of an opponent, each with the server to meet
+// on. One who has moved since the shadow was sent may only be where its opponent used to be.
+pub fn hosts(holdings: Holdings, view: View) -> Map<Text, ServerId> {
   claim every name, host in result { is_meeting(holdings, name, host, view) }
 
-  sightings = view.peers.sightings()
   var meetings = Map<Text, ServerId>()
-  for name, character in holdings.characters {
-    for foe in character.quarry(view.now) {
-      consider(edit meetings, holdings, name, sightings.get(foe) else continue, view)
-    }
-  }
-
-  for _, sighting in sightings {
-    for name in sighting.shadow.quarry { consider(edit meetings, holdings, name, sighting, view) }
+  for Standoff { name, sighting } in standoffs(holdings, view) {
+    if holdings.characters[name].moved_at > sighting.tick { continue }
+    edit host = meetings.get_or_insert(name, view.me)
+    host = min(host, sighting.server)
   }
 
   meetings
 }
 
-fn consider(
-  edit meetings: Map<Text, ServerId>,
-  holdings: Holdings,
-  name: Str,
-  sighting: Sighting,
-  view: View,
-) {
-  proved require view.peers.has_reported(sighting)
-  proved require sighting.shadow.quarry.has(name)
-    or (holdings.characters.get(name) is some(character)
-      and character.is_due_to_attack(sighting.shadow.name, view.now))
-  proved require every each, host in meetings { is_meeting(holdings, each, host, view) }
-  claim every each, host in meetings { is_meeting(holdings, each, host, view) }
+fn standoffs(holdings: Holdings, view: View) -> List<Standoff> {
+  claim every standoff in result { is_standoff(holdings, standoff, view) }
 
-  character = holdings.characters.get(name) else return
+  sightings = view.peers.sightings()
+  var found = List<Standoff>()
+  for name, character in holdings.characters {
+    for foe in character.quarry(view.now) {
+      sighting = sightings.get(foe) else continue
+      if can_meet(holdings, name, sighting.shadow) { found.push(Standoff { name, sighting }) }
+    }
+  }
 
-  // A character who has just arrived may still have a shadow in older news.
-  if holdings.characters.has(sighting.shadow.name) { return }
-  if not can_meet(character, sighting) { return }
+  for _, sighting in sightings {
+    for name in sighting.shadow.quarry {
+      if can_meet(holdings, name, sighting.shadow) { found.push(Standoff { name, sighting }) }
+    }
+  }
 
-  edit host = meetings.get_or_insert(name, view.me)
-  host = min(host, sighting.server)
+  found
 }
 
-fn can_meet(character: Character, sighting: Sighting) -> Bool {
-  not character.has_fallen()
-    and sighting.shadow.health > 0
-    and character.at.distance(sighting.shadow.at) <= reach
+fn can_meet(holdings: Holdings, name: Str, shadow: Shadow) -> Bool {
+  character = holdings.characters.get(name) else return false
+
+  // A character who has just arrived may still have a shadow in older news.
+  not holdings.characters.has(shadow.name)
+    and not character.has_fallen()
+    and shadow.health > 0
+    and character.at.distance(shadow.at) <= reach
 }

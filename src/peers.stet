@@ -63,7 +63,9 @@ pub fn Peers.owner_of(self, cell: Cell) -> ServerId? {
 }
 
 pub spec fn Peers.has_reported(self, sighting: Sighting) -> Bool {
-  @heard.get(sighting.server) is some(peer) and peer.news.shadows.has(sighting.shadow)
+  @heard.get(sighting.server) is some(peer)
+    and peer.news.tick == sighting.tick
+    and peer.news.shadows.has(sighting.shadow)
 }
 
 // Returns the latest shadow of each character, since one that has just crossed may have two.

@@ -86,7 +86,7 @@ pub fn plan(holdings: Holdings, view: View) -> List<Move> {
   claim moves_all_who_are_due(holdings, result, view)
 
   halted = fights.halted(holdings)
-  hosts = meetings.find(holdings, view)
+  hosts = meetings.hosts(holdings, view)
   var moves = List<Move>(), staying = List<List<Text>>()
   groups = fights.groups(holdings)
   spec all_groups = groups

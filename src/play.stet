@@ -21,7 +21,7 @@ pub fn play(edit holdings: Holdings, view: View, edit events: List<Event>) {
 
   // Someone who stands to fight doesn't also walk in the tick of the last round.
   halted = fights.halted(holdings)
-  waiting = meetings.find(holdings, view)
+  waiting = meetings.waiting(holdings, view)
   for name in names {
     invariant holdings.has_only_fought(old holdings)
 
@@ -67,7 +67,7 @@ fn walk(edit holdings: Holdings, name: Str, view: View, edit events: List<Event>
   claim holdings.has_only_stepped(old holdings, name, view.rules.grid)
 
   from = holdings.characters[name].at
-  holdings.advance(name)
+  holdings.advance(name, view.now)
   onto = holdings.characters[name].at
   if view.rules.grid.cell_of(from) != view.rules.grid.cell_of(onto) {
     events.push(:changed_cell(name, from, onto))

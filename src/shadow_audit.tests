@@ -17,7 +17,7 @@ data Handover { names: List<Text> = [], sent: Int, taken: Int? = none }
 
 // Each key is a sender and then a receiver.
 pub type Knowledge {
-  pub readonly history: List<Census>,                        // By tick.
+  pub readonly history: List<Census>,           // By tick.
   strays: List<List<(ServerId, Tile)>> = [[]],  // By tick too. Nobody starts as one.
   deliveries: List<Delivery>,
   contacts: Map<(ServerId, ServerId), Contact> = Map(),
