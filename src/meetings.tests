@@ -91,3 +91,9 @@ test "two who are never in reach of each other aren't handed over to fight" {
   var simulation = start(script)
   expect handovers(run(edit simulation, 100)) == 0
 }
+
+test "an attack across a border catches a foe who would walk off in the tick that it's due" {
+  pair = "character ann at 9,2\ncharacter bob at 11,2\nroute bob wait 4 19,2"
+  var simulation = start("{pair}\nfight ann bob at 5 for 3")
+  expect lines(run(edit simulation, 6)).has("6 A  ann attacks bob")
+}
