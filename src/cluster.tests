@@ -9,7 +9,7 @@ import ./network { Conditions }
 import ./random_worlds { Extras, any_brawl, any_map, any_simulation, any_tile, side }
 import ./shadow_audit { Knowledge, check_shadows_at_rest }
 import ./simulation { Simulation }
-import ./world { Period, ServerId }
+import ./world { Period, ServerId, World }
 import ./world_file
 
 // Looks at each tile of the map, and so shares nothing with the planner.
@@ -254,4 +254,30 @@ test "on a quick network, walkers keep the same pace as on a single server" {
       expect found.characters[name].1 == character
     }
   }
+}
+
+// Returns where each character is when the first attack starts, or none if there isn't one.
+fn first_attack(take world: World) -> Map<Text, Tile>? {
+  var simulation = Simulation.new(world, Conditions {}, 1)
+  for _ in 0..50 {
+    if simulation.tick().any(entry => entry.event is :attacked(_, _)) {
+      return Map.of_pairs(census(simulation).characters.map((name, found) => (name, found.1.at)))
+    }
+  }
+
+  none
+}
+
+// A fight can be missed in tick 1, or while one of the two is in transit. See NOTES.md.
+test "on a quick network, walkers within their margins fight just where they would on one server" {
+  var rng = random.new(each(0..300)), script = ""
+  for name in ["ann", "bob"] {
+    route = List.filled_by(3, _ => any_tile(edit rng)).join(" ")
+    script.add("character {name} at {any_tile(edit rng)}\nroute {name} {route}\n")
+  }
+
+  script.add("fight ann bob at {rng.between(2, 12)} for 3")
+  var many = world_file.parse(any_map(edit rng, 4) + script)
+  many.rules.margin = side
+  expect first_attack(many) == first_attack(world_file.parse(any_map(edit rng, 1) + script))
 }
