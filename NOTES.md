@@ -2,6 +2,7 @@
 
 ## Open questions about the spec
 - **Does a crowd or an encounter override the margin?** The spec says that pacing within the margin causes no handover, and also that fights share a server and that crowded cells change hands. Here pacing alone never causes one, but a fight, a pickup or a crowd can move a character who happens to be pacing.
+- **Must two who only brush past each other fight?** On one server they do. Across a border, here, they may miss the fight if packets are late or lost, if one of them is in transit or has only just gone past its margin, or in tick 1, before there are shadows. The encounter then stays due. Two who stay in reach do fight. To miss none, characters near a border would have to wait for their neighbors' news at each tick, and so stall whenever the network does.
 - **What survives a crash?** The spec doesn't say. Here a server saves its characters, cells and handovers before it sends anything, and finds them again when it restarts. Nobody takes over from a server that is down, since it can't be told from one that is only cut off. So its characters stand still until it's back.
 
 ## Rules that must always hold
@@ -20,7 +21,7 @@
 - Until a parcel's receipt comes, its sender keeps a shadow of each character in it, as it was packed. Newer news of that character comes first.
 - One parcel at a time goes from one server to another. A character who can't be handed over yet keeps playing where it is, even past the margin.
 - An item is picked up on the server that owns its cell, so `take` on foreign ground causes a handover, even within the margin. If the item has gone, the route goes on.
-- Both sides of a fight across a border stand still, and meet on the server that's earlier in the alphabet. One is only handed over once it has a shadow of the other that was sent since its own last step. Shadows lag, so two who only brush past each other at a border may miss a fight that one server would have started. The encounter then stays due.
+- Both sides of a fight across a border stand still, and meet on the server that's earlier in the alphabet. One is only handed over once it has a shadow of the other that was sent since its own last step.
 - A character attacks one foe at a time, and can be attacked by many. An attack ends early if either falls, or they're more than 2 tiles apart.
 - A fight crosses a border once all of its members are past the margin. It also moves whole with a member who joins another fight, picks something up or stands in a cell that's given away.
 - A character with no health stays where it fell, keeps its inventory, and still counts toward a crowd.

@@ -268,7 +268,8 @@ fn first_attack(take world: World) -> Map<Text, Tile>? {
   none
 }
 
-// A fight can be missed in tick 1, or while one of the two is in transit. See NOTES.md.
+// Neither is ever past the margin or in a crowd, since a fight can be missed while one of the two
+// is in transit, as it can in tick 1. That's an open question in NOTES.md.
 test "on a quick network, walkers within their margins fight just where they would on one server" {
   var rng = random.new(each(0..300)), script = ""
   for name in ["ann", "bob"] {
@@ -279,5 +280,6 @@ test "on a quick network, walkers within their margins fight just where they wou
   script.add("fight ann bob at {rng.between(2, 12)} for 3")
   var many = world_file.parse(any_map(edit rng, 4) + script)
   many.rules.margin = side
+  many.rules.crowd = 2
   expect first_attack(many) == first_attack(world_file.parse(any_map(edit rng, 1) + script))
 }

@@ -15,14 +15,14 @@ test "a fight across a border starts once both are on one server" {
 test "the foe comes over if the attacker's server is the earlier one" {
   var simulation = start("{neighbors}\nfight ann bob at 3 for 2")
   expect lines(run(edit simulation, 20))[..3] == [
-    "4 B  hands bob [axe] to A: to join a fight",
-    "5 A  takes bob [axe] from B",
-    "5 A  ann attacks bob",
+    "3 B  hands bob [axe] to A: to join a fight",
+    "4 A  takes bob [axe] from B",
+    "4 A  ann attacks bob",
   ]
 }
 
 test "a shadow in reach takes no damage while its character can't be handed over" {
-  var simulation = start("{neighbors}\nfight ann bob at 3 for 2\ncut A B at 3 for 9")
+  var simulation = start("{neighbors}\nfight ann bob at 3 for 2\ncut A B at 2 for 10")
   _ = run(edit simulation, 7)
   expect simulation.cluster.servers['A'].shadows(7).map(each => each.shadow.health) == [20]
   expect character(simulation, "ann").health == 20 and character(simulation, "bob").health == 20
@@ -48,7 +48,7 @@ test "a character who joins a fight across a border brings the fight that it's a
     """
 
   var simulation = start(script)
-  expect lines(run(edit simulation, 5))[1] == "4 B  hands bob [axe], cy [] to A: to join a fight"
+  expect lines(run(edit simulation, 5))[1] == "3 B  hands bob [axe], cy [] to A: to join a fight"
   expect controllers(simulation, "cy") == ['A']
 
   // Cy is past A's margin, and goes home once the fight is over.

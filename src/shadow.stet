@@ -10,6 +10,7 @@ pub type Shadow {
   pub readonly quarry: List<Text> = [],  // Whom the character would attack if they were in reach.
 }
 
+// No peer reads this before the next tick, so the quarry is that tick's.
 pub fn Shadow.of(name: Str, character: Character, now: Int) -> Shadow {
-  Shadow { name, at: character.at, health: character.health, quarry: character.quarry(now) }
+  Shadow { name, at: character.at, health: character.health, quarry: character.quarry(now + 1) }
 }
