@@ -75,3 +75,22 @@ test "the redrawing ends with an even spread, over a rough network" {
   expect simulation.cluster.servers.all((_, each) => each.ledger.holdings.characters.size == 4)
   expect handovers(run(edit simulation, 100)) == 0
 }
+
+// B's cells are the two on the right. It gives the upper one away while b is a step outside it.
+test "a pacer doesn't make two servers pass a cell back and forth" {
+  text = """
+    cell 4 by 4
+    crowd 1
+    owners AA
+    owners CB
+    character a at 6,2
+    character b at 3,3
+    character c at 3,3
+    route b 5,1 3,3 repeat
+    """
+
+  world = world_file.parse("terrain ........\n".repeat(8) + text)
+  var simulation = Simulation.new(world, Conditions {}, 1)
+  _ = run(edit simulation, 100)
+  expect handovers(run(edit simulation, 200)) == 0
+}
