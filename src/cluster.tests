@@ -6,7 +6,7 @@ import ./grid { Cell, Tile }
 import ./fight_audit { check_fights, check_meetings }
 import ./helpers { handovers, lines, run }
 import ./network { Conditions }
-import ./random_worlds { Extras, any_brawl, any_map, any_simulation, any_tile, side }
+import ./random_worlds { Extras, any_brawl, any_map, any_pacers, any_simulation, any_tile, side }
 import ./shadow_audit { Knowledge, check_shadows_at_rest }
 import ./simulation { Simulation }
 import ./world { Period, ServerId, World }
@@ -235,6 +235,20 @@ test "whoever stands in reach of its foe attacks, wherever the borders and other
   var simulation = Simulation.new(world, each(Conditions {}, lossy), seed)
   _ = run(edit simulation, 100)
   for _, (_, character) in census(simulation).characters { expect character.encounters.is_empty() }
+}
+
+test "pacers only ever leave with a cell, and the borders around them settle" {
+  set_time_limit(120s)
+  seed = each(0..60)
+  var rng = random.new(seed)
+  map = any_map(edit rng, 5)
+  world = world_file.parse(map + any_pacers(edit rng, world_file.parse(map).rules.margin))
+  var simulation = Simulation.new(world, each(Conditions {}, lossy), seed)
+  for entry in run(edit simulation, 200) {
+    if entry.event is :gave(_, _, reason) { expect reason == :crowd }
+  }
+
+  expect handovers(run(edit simulation, 50)) == 0
 }
 
 test "on a quick network, walkers keep the same pace as on a single server" {

@@ -107,6 +107,18 @@ pub fn any_brawl(edit rng: random.Rng) -> Text {
   text
 }
 
+// Each paces for ever from where it starts, over a beat that's no longer than the margin is wide.
+pub fn any_pacers(edit rng: random.Rng, margin: Int) -> Text {
+  var text = ""
+  for n in 0..rng.between(3, 20) {
+    (x, y) = (rng.between(margin, side - margin - 1), rng.between(margin, side - margin - 1))
+    far_end = "{x + rng.between(-margin, margin)},{y + rng.between(-margin, margin)}"
+    text.add("character c{n} at {x},{y}\nroute c{n} {far_end} {x},{y} repeat\n")
+  }
+
+  text
+}
+
 pub fn any_simulation(seed: Int, conditions: Conditions, extras: Extras) -> Simulation {
   var rng = random.new(seed)
   var text = any_map(edit rng, rng.between(2, 5))
