@@ -1,5 +1,5 @@
 // A character is all that a server needs to run it, so a handover carries nothing else.
-import ./grid { Count, Positive, Tile }
+import ./grid { Cell, Count, Positive, Tile }
 
 pub type Step = walk(Tile) | wait(Positive) | pick_up(item: Text)
 
@@ -27,7 +27,8 @@ pub data Character {
   route: Route = Route {},
   encounters: List<Encounter> = [],
   attack: Attack? = none,
-  moved_at: Int = 0,  // The tick at which it stepped onto its tile.
+  moved_at: Int = 0,       // The tick at which it stepped onto its tile.
+  foothold: Cell? = none,  // The last cell of its own server's that it has walked or waited in.
 }
 
 pub fn Character.has_fallen(self) -> Bool { @health == 0 }

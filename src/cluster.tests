@@ -1,6 +1,7 @@
 // Runs random worlds, and checks the rules of NOTES.md from outside after every tick.
 import random
 import ./census { Census, census }
+import ./character { Character }
 import ./events { Cargo, Entry, Event, Reason }
 import ./grid { Cell, Tile }
 import ./fight_audit { check_fights, check_meetings }
@@ -265,7 +266,8 @@ test "on a quick network, walkers keep the same pace as on a single server" {
     _ = many.tick()
     found = census(many)
     for name, (_, character) in census(one).characters {
-      expect found.characters[name].1 == character
+      expect found.characters[name].1
+        == Character { ..character, foothold: found.characters[name].1.foothold }
     }
   }
 }

@@ -92,6 +92,8 @@ fn followers_by_cell(
 }
 
 // A group goes with any cell that a member stands in, or with the only cell whose margin it's in.
+// One who has stepped off this server's ground counts as being in the cell that it left. Otherwise
+// a pacer could be left behind, stray after its cell, and crowd the new owner into giving it back.
 fn anchors(holdings: Holdings, group: [Text], rules: Rules) -> Set<Cell> {
   claim every cell in result {
     holdings.cells.has(cell) and any name in group { is_in_margin_of(cell, holdings, name, rules) }
@@ -99,12 +101,13 @@ fn anchors(holdings: Holdings, group: [Text], rules: Rules) -> Set<Cell> {
 
   var stood_in = Set<Cell>(), nearby = Set<Cell>()
   for name in group {
-    at = holdings.characters[name].at
-    stood_in.add(rules.grid.cell_of(at))
-    nearby.extend(rules.grid.cells_near(at, rules.margin))
+    character = holdings.characters[name]
+    here = rules.grid.cell_of(character.at)
+    stood_in.add(if holdings.cells.has(here) { here } else { character.foothold else here })
+    nearby.extend(rules.grid.cells_near(character.at, rules.margin))
   }
 
-  stood_in.retain(cell => holdings.cells.has(cell))
   nearby.retain(cell => holdings.cells.has(cell))
+  stood_in.retain(cell => nearby.has(cell))
   if nearby.size == 1 { nearby } else { stood_in }
 }

@@ -233,10 +233,13 @@ fn put_all<K: Key + Copy + Owned, V: Copy + Owned>(edit map: Map<K, V>, other: M
   for key, value in other { map[key] = value }
 }
 
-pub fn Holdings.advance(edit self, name: Str, now: Int) {
-  claim every grid: Grid { @has_only_stepped(old self, name, grid) }
+pub fn Holdings.advance(edit self, name: Str, grid: Grid, now: Int) {
+  claim @has_only_stepped(old self, name, grid)
 
-  @characters[name].advance(now)
+  edit character = @characters[name]
+  cell = grid.cell_of(character.at)
+  if @cells.has(cell) { character.foothold = cell }
+  character.advance(now)
 }
 
 pub spec fn Holdings.wants(self, name: Str, item: Str) -> Bool {

@@ -67,7 +67,7 @@ fn walk(edit holdings: Holdings, name: Str, view: View, edit events: List<Event>
   claim holdings.has_only_stepped(old holdings, name, view.rules.grid)
 
   from = holdings.characters[name].at
-  holdings.advance(name, view.now)
+  holdings.advance(name, view.rules.grid, view.now)
   onto = holdings.characters[name].at
   if view.rules.grid.cell_of(from) != view.rules.grid.cell_of(onto) {
     events.push(:changed_cell(name, from, onto))
