@@ -58,3 +58,23 @@ test "a handover whose receipt is held up doesn't hide newer news of its charact
   [sighting] = simulation.cluster.servers['A'].shadows(10) else panic("expected one shadow")
   expect sighting.server == 'C' and sighting.shadow.at == Tile { x: 1, y: 1 }
 }
+
+test "a third server doesn't lose sight of a character who crosses beside it" {
+  text = """
+    terrain ......
+    terrain ......
+    cell 3 by 1
+    margin 1
+    owners AB
+    owners CC
+    character ann at 2,0
+    route ann wait 3 5,0
+    """
+
+  var simulation = Simulation.new(world_file.parse(text), Conditions {}, 1)
+  _ = simulation.tick()
+  for _ in 0..10 {
+    _ = simulation.tick()
+    expect shadow_names(simulation, 'C') == ["ann"]
+  }
+}
