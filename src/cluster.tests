@@ -8,7 +8,7 @@ import ./fight_audit { check_fights, check_meetings }
 import ./helpers { handovers, lines, run }
 import ./network { Conditions }
 import ./random_worlds { Extras, any_brawl, any_map, any_pacers, any_simulation, any_tile, side }
-import ./shadow_audit { Knowledge, check_shadows_at_rest }
+import ./shadow_audit { Knowledge, check_nobody_vanishes, check_shadows_at_rest }
 import ./simulation { Simulation }
 import ./world { Period, ServerId, World }
 import ./world_file
@@ -150,6 +150,10 @@ fn audit(seed: Int, conditions: Conditions, extras: Extras, ticks: Int = 100) {
     after = census(simulation)
     knowledge.follow_tick(simulation, log, after)
     knowledge.check_shadows(simulation)
+    if conditions == Conditions {} and not extras.has_faults {
+      check_nobody_vanishes(simulation, knowledge.history)
+    }
+
     check_faults(simulation, conditions)
     check_out_of_play(simulation, before, after)
     check_fights(simulation, before, log, after)

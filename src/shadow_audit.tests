@@ -147,6 +147,23 @@ pub fn Knowledge.check_shadows(self, simulation: Simulation) {
   }
 }
 
+// On a perfect network, a server shows whoever was in sight of its cells a tick ago, whatever has
+// been handed over since. A cell counts once the peers have had time to hear who owns it.
+pub fn check_nobody_vanishes(simulation: Simulation, history: [Census]) {
+  [earlier, previous, present] = history.last_items(3) else return
+  rules = simulation.world.rules
+  for id, server in simulation.cluster.servers {
+    shown = server.shadows(simulation.now).map(each => each.shadow.name)
+    for name, (_, character) in previous.characters {
+      is_in_sight = cells_within(rules.margin + 2, character.at, rules.grid).any(cell => {
+        earlier.cells[cell] == :on(id) and previous.cells[cell] == :on(id)
+      })
+
+      if is_in_sight { expect shown.has(name) or present.characters[name].0 == :on(id) }
+    }
+  }
+}
+
 // Once nothing moves, what a server has heard is the truth. So this needs no model of the network.
 pub fn check_shadows_at_rest(simulation: Simulation, found: Census) {
   rules = simulation.world.rules
