@@ -18,7 +18,7 @@
 ## Other rules
 - Distances count a diagonal step as one. A character past the margin goes to the owner of the tile that it's on.
 - A server sees shadows up to the margin plus 2 tiles from its cells, and up to 3 tiles from any of its characters who is past the margin. It drops a peer's shadows, and hands it nothing new, once it has heard nothing from it for more than 5 ticks.
-- Until a parcel's receipt comes, its sender keeps a shadow of each character in it, as it was packed. Newer news of that character comes first.
+- Until a parcel's receipt comes, its sender keeps a shadow of each character in it, as it was packed, and for up to 5 ticks goes on mirroring that to third servers. Newer news of that character comes first.
 - One parcel at a time goes from one server to another. A character who can't be handed over yet keeps playing where it is, even past the margin.
 - An item is picked up on the server that owns its cell, so `take` on foreign ground causes a handover, even within the margin. If the item has gone, the route goes on.
 - Both sides of a fight across a border stand still, and meet on the server that's earlier in the alphabet. One is only handed over once it has a shadow of the other that was sent since its own last step.

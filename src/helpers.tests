@@ -33,5 +33,5 @@ pub fn character(simulation: Simulation, name: Str) -> Character {
 }
 
 pub fn shadow_names(simulation: Simulation, server: ServerId) -> List<Text> {
-  simulation.cluster.servers[server].shadows(simulation.now).map(sighting => sighting.shadow.name)
+  simulation.cluster.servers[server].shadows().map(sighting => sighting.shadow.name)
 }

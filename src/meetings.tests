@@ -24,7 +24,7 @@ test "the foe comes over if the attacker's server is the earlier one" {
 test "a shadow in reach takes no damage while its character can't be handed over" {
   var simulation = start("{neighbors}\nfight ann bob at 3 for 2\ncut A B at 2 for 10")
   _ = run(edit simulation, 7)
-  expect simulation.cluster.servers['A'].shadows(7).map(each => each.shadow.health) == [20]
+  expect simulation.cluster.servers['A'].shadows().map(each => each.shadow.health) == [20]
   expect character(simulation, "ann").health == 20 and character(simulation, "bob").health == 20
 
   _ = run(edit simulation, 13)

@@ -5,7 +5,7 @@ import ./shadow { Shadow }
 import ./world { ServerId }
 
 // A peer that's silent for longer than this many ticks is treated as down.
-const patience = 5
+pub const patience = 5
 
 // What a server tells another about itself at the end of each turn.
 pub data News {
@@ -14,6 +14,7 @@ pub data News {
   watched: Frozen<Set<Tile>>,  // The ground around its characters who are past its margin.
   load: Size = 0,
   shadows: List<Shadow> = [],
+  departures: List<Sighting> = [],  // Those whom it's handing to a third server.
 }
 
 pub data Peer { news: News, heard_at: Int }

@@ -114,7 +114,7 @@ fn describe(simulation: Simulation, place: Place, holdings: Holdings) -> List<Te
   }
 
   if place is :on(id) and not simulation.is_down(id) {
-    for Sighting { shadow, server, .. } in simulation.cluster.servers[id].shadows(simulation.now) {
+    for Sighting { shadow, server, .. } in simulation.cluster.servers[id].shadows() {
       lines.push("  shadow of {shadow.name} from {server} at {shadow.at}, health {shadow.health}")
     }
   }

@@ -6,7 +6,7 @@ import ./events { Cargo, Event }
 import ./grid { Cell, Grid, Tile }
 import ./holdings { Asset, Holdings, Selection }
 import ./ledger { Ledger, Link }
-import ./peers { News, Peers, Sighting }
+import ./peers { News, Peers, Sighting, patience }
 import ./planner { Move }
 import ./play
 import ./shadow { Shadow }
@@ -249,12 +249,19 @@ pub fn Server.packets(self, servers: [ServerId], now: Int) -> List<Packet> {
   cells = Frozen.of(Set.of(@ledger.holdings.cells.keys()))
   watched = Frozen.of(@watched_tiles())
   load = @ledger.holdings.characters.size
-  var shadows = @shadows_by_peer(now)
+  var shadows = @shadows_by_peer(now), departures = @departures_by_peer(now)
   servers.filter(to => to != @id).map(to => Packet {
     from: @id,
     to,
     link: @ledger.link(to),
-    news: News { tick: now, cells, watched, load, shadows: shadows.swap_remove(to) else [] },
+    news: News {
+      tick: now,
+      cells,
+      watched,
+      load,
+      shadows: shadows.swap_remove(to) else [],
+      departures: departures.swap_remove(to) else [],
+    },
   })
 }
 
@@ -295,21 +302,44 @@ fn Server.shadows_by_peer(self, now: Int) -> Map<ServerId, List<Shadow>> {
   shadows
 }
 
-// Returns the shadows that this server would show its players, by name. They include the characters
-// that it's handing over, who would otherwise vanish until their new server mirrors them.
-pub fn Server.shadows(self, now: Int) -> List<Sighting> {
-  var sightings = @peers.sightings()
+// Returns the characters in this server's parcels, as they were packed.
+fn Server.departures(self) -> List<Sighting> {
+  var sightings = List<Sighting>()
   for server, link in @ledger.links {
     parcel = link.parcel else continue
     for name, character in parcel.characters {
-      // A receipt can be held up for long after the character has moved on.
-      if sightings.get(name) is some(other) and other.tick > link.packed_at { continue }
-      sightings[name] = Sighting {
-        shadow: Shadow.of(name, character, now),
-        server,
-        tick: link.packed_at,
-      }
+      shadow = Shadow.of(name, character, link.packed_at)
+      sightings.push(Sighting { shadow, server, tick: link.packed_at })
     }
+  }
+
+  sightings
+}
+
+// A receipt can be held up for long after the character has moved on, so this stops without one.
+fn Server.departures_by_peer(self, now: Int) -> Map<ServerId, List<Sighting>> {
+  var by_peer = Map<ServerId, List<Sighting>>()
+  for departure in @departures() {
+    if now - departure.tick > patience { continue }
+    for peer in @watchers_of(departure.shadow.at) {
+      if peer != departure.server { by_peer.get_or_insert(peer, []).push(departure) }
+    }
+  }
+
+  by_peer
+}
+
+// Returns the shadows that this server would show its players, by name. They include characters who
+// are being handed over, who would otherwise vanish until their new server mirrors them.
+pub fn Server.shadows(self) -> List<Sighting> {
+  var departures = @departures()
+  for _, peer in @peers.heard { departures.extend(peer.news.departures) }
+
+  var sightings = @peers.sightings()
+  for departure in departures {
+    name = departure.shadow.name
+    if sightings.get(name) is some(other) and other.tick > departure.tick { continue }
+    sightings[name] = departure
   }
 
   sightings.retain((name, _) => not @ledger.holdings.characters.has(name))

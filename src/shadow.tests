@@ -15,7 +15,7 @@ test "a character is mirrored up to two tiles past the margin, and no further" {
 test "a shadow follows its character, a tick behind" {
   var simulation = start("character ann at 10,0 health 7\nroute ann 10,4")
   _ = run(edit simulation, 3)
-  [sighting] = simulation.cluster.servers['A'].shadows(3) else panic("expected one shadow")
+  [sighting] = simulation.cluster.servers['A'].shadows() else panic("expected one shadow")
   expect sighting.server == 'B'
   expect sighting.shadow == Shadow { name: "ann", at: Tile { x: 10, y: 2 }, health: 7 }
 }
@@ -55,7 +55,7 @@ test "a handover whose receipt is held up doesn't hide newer news of its charact
   var simulation = Simulation.new(world_file.parse(text), Conditions {}, 1)
   _ = run(edit simulation, 10)
   expect controllers(simulation, "ann") == ['C']
-  [sighting] = simulation.cluster.servers['A'].shadows(10) else panic("expected one shadow")
+  [sighting] = simulation.cluster.servers['A'].shadows() else panic("expected one shadow")
   expect sighting.server == 'C' and sighting.shadow.at == Tile { x: 1, y: 1 }
 }
 

@@ -15,6 +15,9 @@ data Contact { news_of: Int, heard_at: Int }
 // A handover whose receipt hasn't come.
 data Handover { names: List<Text> = [], sent: Int, taken: Int? = none }
 
+// A character as it was at the end of a tick, and the server that it's said to be from.
+type Picture = (Int, Text, ServerId)
+
 // Each key is a sender and then a receiver.
 pub type Knowledge {
   pub readonly history: List<Census>,           // By tick.
@@ -22,7 +25,7 @@ pub type Knowledge {
   deliveries: List<Delivery>,
   contacts: Map<(ServerId, ServerId), Contact> = Map(),
   handovers: Map<(ServerId, ServerId), Handover> = Map(),
-  mirrored: Map<(ServerId, ServerId, Int), Set<Text>> = Map(),  // And then the tick.
+  mirrored: Map<(ServerId, ServerId, Int), List<Picture>> = Map(),  // And then the tick.
 }
 
 fn deliveries(simulation: Simulation) -> List<Delivery> {
@@ -60,7 +63,17 @@ pub fn Knowledge.follow_tick(edit self, simulation: Simulation, log: [Entry], af
   for name, (place, character) in after.characters {
     :on(server) = place else continue
     for peer in @watchers(server, character.at, rules) {
-      @mirrored.get_or_insert((server, peer, now), Set()).add(name)
+      @mirrored.get_or_insert((server, peer, now), []).push((now, name, server))
+    }
+  }
+
+  for (from, to), handover in @handovers {
+    if now - handover.sent > 5 { continue }
+    for name in handover.names {
+      for peer in @watchers(from, @history[handover.sent].characters[name].1.at, rules) {
+        if peer == to { continue }
+        @mirrored.get_or_insert((from, peer, now), []).push((handover.sent, name, to))
+      }
     }
   }
 }
@@ -120,12 +133,10 @@ pub fn Knowledge.check_shadows(self, simulation: Simulation) {
   for id, server in simulation.cluster.servers {
     if simulation.is_down(id) { continue }
 
-    var pictures = List<(Int, Text, ServerId)>()
+    var pictures = List<Picture>()
     for (from, to), contact in @contacts {
       if to != id { continue }
-      for name in @mirrored.get((from, to, contact.news_of)) else continue {
-        pictures.push((contact.news_of, name, from))
-      }
+      pictures.extend(@mirrored.get((from, to, contact.news_of)) else continue)
     }
 
     for (from, to), handover in @handovers {
@@ -141,7 +152,7 @@ pub fn Knowledge.check_shadows(self, simulation: Simulation) {
       expected[name] = (name, character.at, character.health, source)
     }
 
-    found: List<(Text, Tile, Int, ServerId)> = server.shadows(now)
+    found: List<(Text, Tile, Int, ServerId)> = server.shadows()
       .map(each => (each.shadow.name, each.shadow.at, Int(each.shadow.health), each.server))
     expect found == expected.values().sorted_by(each => each.0[..])
   }
@@ -153,13 +164,15 @@ pub fn check_nobody_vanishes(simulation: Simulation, history: [Census]) {
   [earlier, previous, present] = history.last_items(3) else return
   rules = simulation.world.rules
   for id, server in simulation.cluster.servers {
-    shown = server.shadows(simulation.now).map(each => each.shadow.name)
+    shown = server.shadows().map(each => each.shadow.name)
     for name, (_, character) in previous.characters {
       is_in_sight = cells_within(rules.margin + 2, character.at, rules.grid).any(cell => {
         earlier.cells[cell] == :on(id) and previous.cells[cell] == :on(id)
       })
 
-      if is_in_sight { expect shown.has(name) or present.characters[name].0 == :on(id) }
+      if is_in_sight {
+        expect shown.has(name) or present.characters[name].0 == :on(id)
+      }
     }
   }
 }
@@ -174,7 +187,7 @@ pub fn check_shadows_at_rest(simulation: Simulation, found: Census) {
           .any(cell => found.cells[cell] == :on(id))
     })
 
-    sightings = server.shadows(simulation.now)
+    sightings = server.shadows()
     expect sightings.map(each => each.shadow.name) == in_sight.keys().sorted()
     for Sighting { shadow, server: source, .. } in sightings {
       (place, character) = in_sight[shadow.name]
