@@ -69,6 +69,12 @@ test "a server gives cells away ten ticks apart" {
   expect ticks == [1, 11]
 }
 
+test "a crash doesn't cut those ten ticks short" {
+  var simulation = start("AAAB", [5, 5, 5, 5, 15, 25], "crowd 1\ncrash A at 2 for 1")
+  gifts = run(edit simulation, 50).filter(entry => entry.event is :gave(_, _, _))
+  expect gifts.map(entry => entry.tick) == [1, 11]
+}
+
 test "the redrawing ends with an even spread, over a rough network" {
   var simulation = start("AAAB", [5, 5, 5, 5, 15, 15, 25, 25], "crowd 2", rough, each(0..10))
   _ = run(edit simulation, 200)
