@@ -110,6 +110,16 @@ fn check_out_of_play(simulation: Simulation, before: Census, after: Census) {
   }
 }
 
+// No server gives a cell away within ten ticks of giving or getting one.
+fn check_redraws(edit last_redraws: Map<ServerId, Int>, log: [Entry]) {
+  for entry in log {
+    (:gave(cargo, _, _) | :took(cargo, _)) = entry.event else continue
+    if cargo.cells.is_empty() { continue }
+    last = last_redraws.put(entry.server, entry.tick) else continue
+    if entry.event is :gave(_, _, _) { expect entry.tick - last >= 10 }
+  }
+}
+
 // A scripted crash or cut holds for all of its period. Any other fault takes chance.
 fn check_faults(simulation: Simulation, conditions: Conditions) {
   (world, now) = (simulation.world, simulation.now)
@@ -145,6 +155,7 @@ fn audit(seed: Int, conditions: Conditions, extras: Extras, ticks: Int = 100) {
   var simulation = any_simulation(seed, conditions, extras)
   var before = census(simulation)
   var knowledge = Knowledge.new(simulation, before)
+  var last_redraws = Map<ServerId, Int>()
   for _ in 0..ticks {
     log = simulation.tick()
     after = census(simulation)
@@ -155,6 +166,7 @@ fn audit(seed: Int, conditions: Conditions, extras: Extras, ticks: Int = 100) {
     }
 
     check_faults(simulation, conditions)
+    check_redraws(edit last_redraws, log)
     check_out_of_play(simulation, before, after)
     check_fights(simulation, before, log, after)
     check_meetings(knowledge.history, log)
