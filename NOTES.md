@@ -27,6 +27,6 @@
 - A character with no health stays where it fell, keeps its inventory, and still counts toward a crowd.
 - Within a tick, a server's characters act in the order of their names. Characters don't block each other.
 - A cell that's given away takes along whoever stands in it, whoever is within its margin and has stood on no other cell of that server since leaving it, and whoever is within the margin of no other cell of that server.
-- A crowded server gives a cell only to a peer that would then have fewer characters than it has now. It prefers a peer that borders the cell, and then the most even split. It waits 10 ticks after giving or getting a cell. A cell is never split, and isn't given back when the crowd leaves.
+- A crowded server gives a cell only to a peer that, as far as it has heard, would then have fewer characters than it has now. It prefers a peer that borders the cell, and then the most even split. It waits 10 ticks after giving or getting a cell, even if it crashes meanwhile. A cell is never split, and isn't given back when the crowd leaves.
 - The log has each step over a border that the map would show at that moment, whatever the walker's server has heard.
 - A crash by chance lasts 1 to 20 ticks. Packets that reach a server while it's down are lost.

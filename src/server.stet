@@ -20,7 +20,7 @@ pub type Server {
   pub readonly id: ServerId,
   pub readonly ledger: Ledger,  // This is on disk, and each change is saved before it's sent.
   pub readonly peers: Peers = Peers.new(),
-  redrawn_at: Int? = none,
+  redrawn_at: Int? = none,  // This is on disk too.
   pub readonly rules: Rules,
 }
   claim every method { @rules == old @rules }
@@ -87,7 +87,7 @@ fn first_cells(id: ServerId, world: World) -> Map<Cell, List<Item>> {
 }
 
 // A crash wipes all that isn't on disk.
-pub fn Server.crash(edit self) { self = Server { id: @id, ledger: @ledger, rules: @rules } }
+pub fn Server.crash(edit self) { @peers = Peers.new() }
 
 pub fn Server.receive(edit self, packet: Packet, now: Int) -> Event? {
   claim @id == old @id and @ledger.has_taken_in(old @ledger, packet.from, packet.link)
