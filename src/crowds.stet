@@ -101,6 +101,10 @@ fn anchors(holdings: Holdings, group: [Text], rules: Rules) -> Set<Cell> {
 
   var stood_in = Set<Cell>(), nearby = Set<Cell>()
   for name in group {
+    invariant every cell in nearby {
+      any member in group { is_in_margin_of(cell, holdings, member, rules) }
+    }
+
     character = holdings.characters[name]
     here = rules.grid.cell_of(character.at)
     stood_in.add(if holdings.cells.has(here) { here } else { character.foothold else here })

@@ -22,8 +22,14 @@ pub type Server {
   pub readonly peers: Peers = Peers.new(),
   redrawn_at: Int? = none,  // This is on disk too.
   pub readonly rules: Rules,
+  territory: Frozen<Set<Cell>>,  // Its cells, in a form that all its packets can share.
 }
   claim every method { @rules == old @rules }
+  claim every cell: Cell { @territory.has(cell) == @ledger.holdings.cells.has(cell) }
+
+fn territory_of(holdings: Holdings) -> Frozen<Set<Cell>> {
+  Frozen.of(Set.of(holdings.cells.keys()))
+}
 
 pub spec fn first_holder(world: World, asset: Asset) -> ServerId? {
   match asset {
@@ -59,11 +65,8 @@ pub fn Server.new(id: ServerId, world: World) -> Server {
 
   grid = world.rules.grid
   characters = world.characters.filter((_, each) => world.owners.get(grid.cell_of(each.at)) == id)
-  Server {
-    id,
-    ledger: Ledger.new(Holdings.new(characters, first_cells(id, world))),
-    rules: world.rules,
-  }
+  holdings = Holdings.new(characters, first_cells(id, world))
+  Server { id, territory: territory_of(holdings), ledger: Ledger.new(holdings), rules: world.rules }
 }
 
 fn first_cells(id: ServerId, world: World) -> Map<Cell, List<Item>> {
@@ -96,7 +99,11 @@ pub fn Server.receive(edit self, packet: Packet, now: Int) -> Event? {
   if not @ledger.receive(packet.from, packet.link) { return none }
 
   parcel = packet.link.parcel else panic("the ledger has just accepted this parcel")
-  if not parcel.cells.is_empty() { @redrawn_at = now }
+  if not parcel.cells.is_empty() {
+    @redrawn_at = now
+    @territory = territory_of(@ledger.holdings)
+  }
+
   :took(Cargo.of(parcel, parcel.everything()), packet.from)
 }
 
@@ -119,8 +126,14 @@ pub fn Server.take_turn(edit self, now: Int) -> List<Event> {
   play.play(edit @ledger.holdings, view, edit events)
 
   cell_count = @ledger.holdings.cells.size
+  spec played = @ledger
   cross_borders(edit @ledger, view, edit events)
-  if @ledger.holdings.cells.size < cell_count { @redrawn_at = now }
+  proof lost_cells_are_counted(played, @ledger)
+  if @ledger.holdings.cells.size < cell_count {
+    @redrawn_at = now
+    @territory = territory_of(@ledger.holdings)
+  }
+
   events
 }
 
@@ -246,7 +259,6 @@ pub fn Server.packets(self, servers: [ServerId], now: Int) -> List<Packet> {
     packet.from == @id and packet.to != @id and identical(packet.link, @ledger.link(packet.to))
   }
 
-  cells = Frozen.of(Set.of(@ledger.holdings.cells.keys()))
   watched = Frozen.of(@watched_tiles())
   load = @ledger.holdings.characters.size
   var shadows = @shadows_by_peer(now), departures = @departures_by_peer(now)
@@ -256,7 +268,7 @@ pub fn Server.packets(self, servers: [ServerId], now: Int) -> List<Packet> {
     link: @ledger.link(to),
     news: News {
       tick: now,
-      cells,
+      cells: @territory,
       watched,
       load,
       shadows: shadows.swap_remove(to) else [],

@@ -1,9 +1,25 @@
-// Why carrying out a plan keeps the rules in crossings.stet.
+// Why carrying out a plan keeps the rules in crossings.stet, and a server's territory up to date.
 part of server
 
 import ../causes { is_past_margin }
 import ../crossings { is_party }
 import ../crowds
+
+// A turn gains no cell, so if it ends with as many as it began with, they're the same ones.
+proof fn lost_cells_are_counted(before: Ledger, after: Ledger) {
+  require after.has_only_sent(before)
+  claim after.holdings.cells.size < before.holdings.cells.size or every cell: Cell {
+    after.holdings.cells.has(cell) == before.holdings.cells.has(cell)
+  }
+
+  prove every cell: Cell {
+    if after.holdings.cells.has(cell) { before.holdings.cells.has(cell) }
+  } by {
+    prove if after.holdings.has(:cell(cell)) { before.holdings.has(:cell(cell)) }
+  }
+
+  pigeonhole(after.holdings.cells.keys(), cell => cell, before.holdings.cells.keys())
+}
 
 proof fn party_was_whole(whole: Holdings, share: Holdings, party: Set<Text>) {
   require share.is_share_of(whole), is_party(share, party)
