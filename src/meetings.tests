@@ -1,4 +1,7 @@
 import ./helpers { character, controllers, handovers, lines, rough, run, shadow_names, start }
+import ./network { Conditions }
+import ./simulation { Simulation }
+import ./world_file
 
 const neighbors: Str = "character ann at 9,2\ncharacter bob at 10,2 carrying axe"
 
@@ -96,4 +99,28 @@ test "an attack across a border catches a foe who would walk off in the tick tha
   pair = "character ann at 9,2\ncharacter bob at 11,2\nroute bob wait 4 19,2"
   var simulation = start("{pair}\nfight ann bob at 5 for 3")
   expect lines(run(edit simulation, 6)).has("6 A  ann attacks bob")
+}
+
+// In tick 12, d sets off to fight f on A, just as A gives f's cell to B.
+test "two sides who have passed each other in transit don't go on swapping servers" {
+  text = """
+    terrain ............
+    margin 0
+    crowd 2
+    owners AABBBBABBBAB
+    character a at 11,0
+    character b at 8,0
+    character c at 11,0
+    character d at 5,0
+    character e at 6,0 health 999
+    character f at 4,0 health 999
+    fight b e at 8 for 4
+    fight f e at 10 for 999
+    fight d f at 11 for 9
+    """
+
+  var simulation = Simulation.new(world_file.parse(text), Conditions {}, 1)
+  _ = run(edit simulation, 40)
+  expect character(simulation, "d").health == 11
+  expect handovers(run(edit simulation, 40)) == 0
 }
