@@ -244,14 +244,28 @@ test "a random world plays out its whole script, and then nothing changes hands"
   }
 }
 
-test "whoever stands in reach of its foe attacks, wherever the borders and other fights are" {
-  set_time_limit(120s)
-  seed = each(0..60)
+fn check_brawl(seed: Int, conditions: Conditions) {
   var rng = random.new(seed)
   world = world_file.parse(any_map(edit rng, 5) + any_brawl(edit rng))
-  var simulation = Simulation.new(world, each(Conditions {}, lossy), seed)
+  var simulation = Simulation.new(world, conditions, seed)
   _ = run(edit simulation, 100)
   for _, (_, character) in census(simulation).characters { expect character.encounters.is_empty() }
+}
+
+test "whoever stands in reach of its foe attacks, wherever the borders and other fights are" {
+  set_time_limit(120s)
+  check_brawl(each(0..60), each(Conditions {}, lossy))
+}
+
+// Chance breaks up a chase between servers, so only a perfect network can keep one going.
+test "no brawl on a perfect network turns into a chase between servers" {
+  set_time_limit(120s)
+  check_brawl(each(60..600), Conditions {})
+}
+
+test "that holds for any seed" (seed: Int) {
+  set_time_limit(120s)
+  check_brawl(seed, Conditions {})
 }
 
 test "pacers only ever leave with a cell, and the borders around them settle" {
