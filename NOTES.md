@@ -21,7 +21,7 @@
 - Until a parcel's receipt comes, its sender keeps a shadow of each character in it, as it was packed, and for up to 5 ticks goes on mirroring that to third servers. Newer news of that character comes first.
 - One parcel at a time goes from one server to another. A character who can't be handed over yet keeps playing where it is, even past the margin.
 - An item is picked up on the server that owns its cell, so `take` on foreign ground causes a handover, even within the margin. If the item has gone, the route goes on.
-- Both sides of a fight across a border stand still, and meet on the server that's earlier in the alphabet. One is only handed over once it has a shadow of the other that was sent since its own last step.
+- Both sides of a fight across a border stand still, and meet on the server that's earlier in the alphabet. One is only handed over once it has a shadow of the other that was sent since its own last step, and the other's server has said that it sees it too.
 - A character attacks one foe at a time, and can be attacked by many. An attack ends early if either falls, or they're more than 2 tiles apart.
 - A fight crosses a border once all of its members are past the margin. It also moves whole with a member who joins another fight, picks something up or stands in a cell that's given away.
 - A character with no health stays where it fell, keeps its inventory, and still counts toward a crowd.

@@ -41,7 +41,10 @@ pub fn hosts(holdings: Holdings, view: View) -> Map<Text, ServerId> {
   for Standoff { name, sighting } in standoffs(holdings, view) {
     if holdings.characters[name].moved_at > sighting.tick { continue }
     edit host = meetings.get_or_insert(name, view.me)
-    host = min(host, sighting.server)
+
+    // The other server has to see our character too. Otherwise it wouldn't wait for the meeting,
+    // and might send its own character here while ours is on the way there.
+    if view.peers.heard[sighting.server].news.seen.has(name) { host = min(host, sighting.server) }
   }
 
   meetings

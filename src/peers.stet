@@ -14,6 +14,7 @@ pub data News {
   watched: Frozen<Set<Tile>>,  // The ground around its characters who are past its margin.
   load: Size = 0,
   shadows: List<Shadow> = [],
+  seen: Set<Text> = Set(),          // The receiver's characters that it has shadows of.
   departures: List<Sighting> = [],  // Those whom it's handing to a third server.
 }
 
@@ -61,6 +62,12 @@ pub fn Peers.owner_of(self, cell: Cell) -> ServerId? {
   }
 
   owner
+}
+
+// Returns the names of the characters that a peer is mirroring to this server.
+pub fn Peers.mirrored_by(self, id: ServerId) -> Set<Text> {
+  peer = @heard.get(id) else return Set()
+  Set.of(peer.news.shadows.map(shadow => shadow.name))
 }
 
 pub spec fn Peers.has_reported(self, sighting: Sighting) -> Bool {

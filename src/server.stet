@@ -272,6 +272,7 @@ pub fn Server.packets(self, servers: [ServerId], now: Int) -> List<Packet> {
       watched,
       load,
       shadows: shadows.swap_remove(to) else [],
+      seen: @peers.mirrored_by(to),
       departures: departures.swap_remove(to) else [],
     },
   })
