@@ -6,7 +6,7 @@ Simulates game servers that share one map. They hand characters across their bor
     tmp/main examples/market.world --ticks 60
     tmp/main examples/market.world --delay 4 --loss 30 --duplication 20 --crashes 2 --seed 7 --map-every 20
 
-`--help` explains the options. The same seed gives the same run. The command exits with 1 for a mistake in the world file, 2 for a wrong option or a file that it can't read, and 3 if output was lost.
+`--help` explains the options. The same seed gives the same run. The command exits with 1 for a mistake in the world file, 2 for a wrong option or a file that it can't read, and 3 if output was lost, or 141 if its reader went away.
 
 ## A world file
 Characters stand on *tiles*, written `x,y` from `0,0` at the top left. Servers own *cells*, which are blocks of tiles. Save this as bridge.world, and run `tmp/main bridge.world --ticks 14`:
@@ -67,20 +67,23 @@ src/server.stet is one node, with the protocol in src/ledger.stet, and its choic
 These hold for any number of servers, and any order of turns, crashes, and late, lost or repeated packets. They assume that a server's disk survives a crash, and that packets aren't forged or damaged.
 - **One controller.** No character or cell is ever in two places, whether servers or parcels, and none is ever lost or made up. They start just as the parsed world describes them.
 - **Exact inventory.** A turn leaves each character with exactly the inventory that it had, whether it stays or is handed over. The one exception is that it may add the item that its route tells it to take, if that lay on its own tile in its own server's cell. A turn ends with as many of each item as it began with, counting those on the ground and in parcels. Outside a turn nothing about a character or a cell changes, so it comes out of a parcel as it went in.
-- **Shadows are read-only.** A server's turn changes no character or cell that's on another server or in transit. So nobody is hurt, or picks anything up, through a shadow.
+- **Shadows are read-only.** A server's turn changes no character or cell that's on another server or in transit. So no shadow takes damage or picks anything up.
 - **Fights move together.** An attacker and its foe are always in the same place. No plan splits a fight, so this needs no check at run time.
 - **Pacing.** A character who ends a turn within the margin isn't handed over, under any reason, unless it or someone in its own fight
-  - is about to take an item on another server's ground,
+  - is on another server's ground with `take` as its next step, whether or not the item is there,
   - is in reach of a shadow that the server it goes to has sent since its last step, with an attack due between them, or
   - is in or within the margin of a cell that's given away. Only a server with more characters than the `crowd` limit gives one away.
-- **Crossing.** A character on the map who ends a turn past the margin is handed over in that turn, along with its fight if all of that is past the margin too. The only excuses are that one of them stands on ground that no peer heard from in the last 5 ticks has claimed, or is in reach of such a shadow with an attack due, or that an earlier parcel to a peer that claims that ground has no receipt yet. A crash wipes what a server has heard.
+- **Crossing.** A character on the map who ends a turn past the margin is handed over in that turn, along with its fight if all of that is past the margin too. The only excuses are that one of them stands on ground that no peer heard from in the last 5 ticks has claimed, or is in reach of a shadow sent since its last step, with an attack due, or that an earlier parcel to a peer that claims that ground has no receipt yet. A crash wipes what a server has heard.
 
-The proofs stop at the cluster's methods. The last two go by the cells and shadows that a server has heard of, and don't say that this news is right. None says that the program can't panic: arithmetic and lookups are checked at run time, and so is that nobody starts in a fight.
+The proofs stop at the cluster's methods. The last two go by the cells and shadows that a server has heard of, and by each character's record of when it last stepped, and don't say that these are right. None says that the program can't panic: arithmetic and lookups are checked at run time, and so is that nobody starts in a fight.
 
 ## What's only tested
-- That handovers finish, that scripted fights and pickups happen, that a crowded server does give a cell away, and that borders settle.
+- That handovers finish, that scripted fights and pickups happen, that a crowded server does give a cell away, and that borders settle, even among characters who pace for ever.
+- That whoever is handed over for a fight has really been in reach of one, and that a redraw leaves no pacer behind whose beat is no longer than the margin is wide.
 - How characters walk, and that health is lost only in a round of a fight on the character's own server.
 - What servers tell each other, and so which shadows each has.
 - The network, the timing of crashes and cuts, the world file, the log and the map.
 
-src/cluster.tests audits random worlds after every tick, with scripted crashes, cut links and repeating routes, on four kinds of network. It replays the log against the real state, fights each round again to account for all health, and works out each server's shadows from the packets that have reached it. `stet test src/cluster.tests --for 5m` tries new worlds. test/large.sh runs 26 servers and 5,000 characters on a million tiles for 300 ticks, which takes about two seconds.
+src/cluster.tests audits random worlds after every tick, with scripted crashes, cut links and repeating routes, on four kinds of network. It replays the log against the real state, fights each round again to account for all health, and works out each server's shadows from the packets that have reached it. `stet test src/cluster.tests --for 5m` tries new worlds. test/large.sh runs 26 servers and 5,000 characters on a million tiles for 300 ticks, which takes about two seconds. test/many_cells.sh runs a million cells for 30,000 ticks.
+
+Each character costs time for every cell in its sight, so make cells larger if the margin is wide. With cells of one tile, 1,000 characters take a second for 100 ticks at `margin 2`, and half a minute at `margin 30`.
