@@ -104,6 +104,7 @@ pub fn Cluster.deliver(edit self, flight: Size, now: Int) -> Event? {
       or identical(contents(@servers, :between(a, b)), contents(old @servers, :between(a, b)))
   }
 
+  // What the receiver had wasn't in the parcel too, so unpacking it overwrites nothing.
   prove every asset: Asset {
     if is_at(old @servers, :on(to), asset) {
       not is_at(old @servers, :between(from, to), asset)
