@@ -1,10 +1,7 @@
 # Notes
 
 ## Open questions about the spec
-- **Does a crowd or an encounter override the margin?** The spec says that pacing within the margin causes no handover, and also that fights share a server and that crowded cells change hands. Here pacing alone never causes one, but a fight, a pickup or a crowd can move a character who happens to be pacing. A redraw can also put a border across a beat that's longer than the margin is wide, and that character may then change servers on every lap.
 - **Is a `take` that finds nothing still a pickup?** Here it is, since only a cell's owner knows what lies in it. So a patrol with a `take` on each side of a border changes servers twice a lap, within the margin, even when there's nothing left to take. The alternative is to mirror items too, and skip a `take` whose item is known to have gone.
-- **Must two who only brush past each other fight?** On one server they do. Across a border, here, they may miss the fight if packets are late or lost, if one of them is in transit or has only just gone past its margin, or in tick 1, before there are shadows. The encounter then stays due. Two who stay in reach do fight. To miss none, characters near a border would have to wait for their neighbors' news at each tick, and so stall whenever the network does.
-- **What survives a crash?** The spec doesn't say. Here a server saves its characters, cells and handovers before it sends anything, and finds them again when it restarts. Nobody takes over from a server that is down, since it can't be told from one that is only cut off. So its characters stand still until it's back. So does anyone who was handed to it before its silence was noticed, or just as a link was cut: taking them back could give them two controllers.
 
 ## Rules that must always hold
 1. No character is controlled by two servers, and no cell is owned by two.
@@ -20,15 +17,19 @@
 
 ## Other rules
 - Distances count a diagonal step as one. A character past the margin goes to the owner of the tile that it's on.
+- A fight, a real pickup or a crowd may move someone who's within the margin. A redraw may put a border across a beat that's longer than the margin is wide.
 - A server sees shadows up to the margin plus 2 tiles from its cells, and up to 3 tiles from any of its characters who is past the margin. It drops a peer's shadows, and hands it nothing new, once it has heard nothing from it for more than 5 ticks.
 - Until a parcel's receipt comes, its sender keeps a shadow of each character in it, as it was packed, and for up to 5 ticks goes on mirroring that to third servers. Newer news of that character comes first.
 - One parcel at a time goes from one server to another. A character who can't be handed over yet keeps playing where it is, even past the margin.
 - An item is picked up on the server that owns its cell, so `take` on foreign ground causes a handover, even within the margin. If the item has gone, the route goes on.
 - Both sides of a fight across a border stand still, and meet on the server that's earlier in the alphabet. One is only handed over once it has a shadow of the other that was sent since its own last step, and the other's server has said that it sees it too.
+- Nobody stalls for a neighbor's news. So two who only brush past each other across a border may miss their fight, which then stays due. When packets are late, two who only nearly meet may stop for an old shadow, and so come to a fight that one server wouldn't have had. Two who stay in reach do fight.
 - A character attacks one foe at a time, and can be attacked by many. An attack ends early if either falls, or they're more than 2 tiles apart.
 - A fight crosses a border once all of its members are past the margin. It also moves whole with a member who joins another fight, picks something up or goes with a cell that's given away.
 - A character with no health stays where it fell, keeps its inventory, and still counts toward a crowd.
 - Within a tick, a server's characters act in the order of their names. Characters don't block each other.
 - A cell that's given away takes along whoever stands in it, whoever is within its margin and has stood on no other cell of that server since leaving it, and whoever is within the margin of no other cell of that server.
 - A crowded server gives a cell only to a peer that, as far as it has heard, would then have fewer characters than it has now. It prefers a peer that borders the cell, and then the most even split. It waits 10 ticks after giving or getting a cell, even if it crashes meanwhile. A cell is never split, and isn't given back when the crowd leaves.
+- A server's disk survives a crash, with its characters, cells and handovers. Nobody takes over from a server that's down, so its characters stand still until it's back. Whoever is in transit waits there until the parcel arrives, and is never taken back.
+- A wide margin on cells of one tile may be as slow as README.md says.
 - A crash by chance lasts 1 to 20 ticks. Packets that reach a server while it's down are lost.

@@ -86,4 +86,8 @@ The proofs stop at the cluster's methods. The last two go by the cells and shado
 
 src/cluster.tests audits random worlds after every tick, with scripted crashes, cut links and repeating routes, on four kinds of network. It replays the log against the real state, fights each round again to account for all health, and works out each server's shadows from the packets that have reached it. `stet test src/cluster.tests --for 5m` tries new worlds. test/large.sh runs 26 servers and 5,000 characters on a million tiles for 300 ticks, which takes about two seconds. test/many_cells.sh runs a million cells for 30,000 ticks.
 
-Each character costs time for every cell in its sight, so make cells larger if the margin is wide. With cells of one tile, 1,000 characters take a second for 100 ticks at `margin 2`, and half a minute at `margin 30`.
+## Limits
+- The margin doesn't hold everyone. A fight, a real pickup or a crowd may move someone who's within it. A redraw may put a border across a beat that's longer than the margin is wide, and that character may then change servers on every lap.
+- Nobody stalls for a neighbor's news. So two who only brush past each other across a border may miss their fight: if packets are late or lost, if one of them is in transit or has only just gone past its margin, or in tick 1, before there are shadows. When packets are late, two who only nearly meet may stop for an old shadow, and so come to a fight that one server wouldn't have had.
+- A crash never loses a server's disk, and nobody takes over from a server that's down. Whoever is in transit waits there until the parcel arrives, however long a crash or a cut link lasts.
+- Each character costs time for every cell in its sight, so make cells larger if the margin is wide. With cells of one tile, 1,000 characters take a second for 100 ticks at `margin 2`, and half a minute at `margin 30`.

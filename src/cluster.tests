@@ -315,7 +315,7 @@ fn first_attack(take world: World) -> Map<Text, Tile>? {
 }
 
 // Neither is ever past the margin or in a crowd, since a fight can be missed while one of the two
-// is in transit, as it can in tick 1. That's an open question in NOTES.md.
+// is in transit, as it can in tick 1. NOTES.md allows that.
 test "on a quick network, walkers within their margins fight just where they would on one server" {
   var rng = random.new(each(0..300)), script = ""
   for name in ["ann", "bob"] {
