@@ -86,3 +86,50 @@ test "the example world does what its comments say" with scenarios {
     expect log.contains("C  hands cell ")
   })
 }
+
+fn check_run(world: Str, ticks: Int, stdout: Str) {
+  scenarios.run(main, autostart: false, files: [("world", world.bytes)], () => {
+    expect run_command("world --ticks {ticks}") == CommandResult { stdout }
+  })
+}
+
+test "someone who stands to fight doesn't leave for its next take until the fight is over"
+    with scenarios {
+  world = """
+    terrain ............
+    cell 6 by 1
+    owners AB
+    item gem at 5,0
+    item ring at 6,0
+    character ann at 5,0
+    character bob at 6,0
+    route ann wait 2 take gem
+    route bob wait 2 take ring
+    fight ann bob at 3 for 6
+    """
+
+  stdout = """
+       3 B  hands bob [] to A: to join a fight
+       4 A  takes bob [] from B
+       4 A  ann attacks bob
+       9 A  ann stops attacking bob
+       9 A  hands bob [] to B: to pick something up
+      10 B  takes bob [] from A
+      10 A  ann picks up gem
+      10 B  bob picks up ring
+
+    Tick 12
+    +A-----+B-----+
+    |.....a|b.....|
+    +------+------+
+    Server A: 1 cell
+      ann [gem] at 5,0, health 14
+      shadow of bob from B at 6,0, health 14
+    Server B: 1 cell
+      bob [ring] at 6,0, health 14
+      shadow of ann from A at 5,0, health 14
+
+    """
+
+  check_run(world, 12, stdout)
+}
