@@ -302,12 +302,15 @@ test "on a quick network, walkers keep the same pace as on a single server" {
   }
 }
 
-// Returns where each character is when the first attack starts, or none if there isn't one.
-fn first_attack(take world: World) -> Map<Text, Tile>? {
+// When an attack starts, and where each character is then.
+data Opening { tick: Int, tiles: Map<Text, Tile> }
+
+fn first_attack(take world: World) -> Opening? {
   var simulation = Simulation.new(world, Conditions {}, 1)
   for _ in 0..50 {
     if simulation.tick().any(entry => entry.event is :attacked(_, _)) {
-      return Map.of_pairs(census(simulation).characters.map((name, found) => (name, found.1.at)))
+      tiles = Map.of_pairs(census(simulation).characters.map((name, found) => (name, found.1.at)))
+      return Opening { tick: simulation.now, tiles }
     }
   }
 
@@ -327,5 +330,13 @@ test "on a quick network, walkers within their margins fight just where they wou
   var many = world_file.parse(any_map(edit rng, 4) + script)
   many.rules.margin = side
   many.rules.crowd = 2
-  expect first_attack(many) == first_attack(world_file.parse(any_map(edit rng, 1) + script))
+  (split, whole) =
+    (first_attack(many), first_attack(world_file.parse(any_map(edit rng, 1) + script)))
+  expect split?.tiles == whole?.tiles
+
+  // The handover takes a tick. None for a fight is sent before tick 3, when a server first hears
+  // that its peer sees its character. Nothing else holds a fight up.
+  if (split, whole) is (some(late), some(prompt)) {
+    expect prompt.tick <= late.tick <= max(prompt.tick, 3) + 1
+  }
 }

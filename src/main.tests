@@ -133,3 +133,37 @@ test "someone who stands to fight doesn't leave for its next take until the figh
 
   check_run(world, 12, stdout)
 }
+
+test "a shadow sent in the very tick of a character's last step is recent enough to leave for"
+    with scenarios {
+  world = """
+    terrain ............
+    cell 6 by 1
+    owners AB
+    character ann at 5,0
+    character bob at 10,0
+    route bob 7,0 wait 20
+    fight bob ann at 1 for 2
+    """
+
+  stdout = """
+       4 B  hands bob [] to A: to join a fight
+       5 A  takes bob [] from B
+       5 A  bob attacks ann
+       6 A  bob stops attacking ann
+
+    Tick 8
+    +A-----+B-----+
+    |.....a|.b....|
+    +------+------+
+    Server A: 1 cell
+      ann [] at 5,0, health 18
+      bob [] at 7,0, health 18
+    Server B: 1 cell
+      shadow of ann from A at 5,0, health 18
+      shadow of bob from A at 7,0, health 18
+
+    """
+
+  check_run(world, 8, stdout)
+}
