@@ -167,3 +167,44 @@ test "a shadow sent in the very tick of a character's last step is recent enough
 
   check_run(world, 8, stdout)
 }
+
+test "a patrol with nothing left to take stays on one server" with scenarios {
+  world = """
+    terrain ............
+    cell 6 by 1
+    owners AB
+    item herb at 5,0
+    item herb at 6,0
+    character ann at 5,0
+    route ann take herb 6,0 take herb 5,0 repeat
+    """
+
+  stdout = """
+       1 A  ann picks up herb
+       2 A  ann steps over a border to 6,0
+       2 A  hands ann [herb] to B: to pick something up
+       3 B  takes ann [herb] from A
+       3 B  ann picks up herb
+       4 B  ann steps over a border to 5,0
+       5 B  ann finds no herb
+       6 B  ann steps over a border to 6,0
+       7 B  ann finds no herb
+       8 B  ann steps over a border to 5,0
+       9 B  ann finds no herb
+      10 B  ann steps over a border to 6,0
+      11 B  ann finds no herb
+      12 B  ann steps over a border to 5,0
+
+    Tick 12
+    +A-----+B-----+
+    |.....a|......|
+    +------+------+
+    Server A: 1 cell
+      shadow of ann from B at 6,0, health 20
+    Server B: 1 cell
+      ann [herb herb] at 5,0, health 20
+
+    """
+
+  check_run(world, 12, stdout)
+}

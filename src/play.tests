@@ -1,4 +1,4 @@
-import ./helpers { character, controllers, lines, rough, run, shadow_names, start }
+import ./helpers { character, controllers, handovers, lines, rough, run, shadow_names, start }
 import ./network { Conditions }
 
 test "a character picks up what it's told to, from its own tile" {
@@ -41,4 +41,14 @@ test "when characters on two servers race for an item, one gets it" {
   var simulation = start(script, each(Conditions {}, rough), each(0..5))
   _ = run(edit simulation, 100)
   expect character(simulation, "ann").inventory + character(simulation, "bob").inventory == ["gem"]
+}
+
+test "late packets don't slow down a patrol with nothing left to take" {
+  items = "item herb at 9,2\nitem herb at 10,2"
+  patrol = "character ann at 9,2\nroute ann take herb 10,2 take herb 9,2 repeat"
+  var simulation = start("{items}\n{patrol}", Conditions { max_delay: 4 }, each(0..10))
+  _ = run(edit simulation, 20)
+  log = run(edit simulation, 80)
+  expect handovers(log) == 0
+  expect log.count(entry => entry.event is :found_nothing(_, _)) == 40
 }
