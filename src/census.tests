@@ -4,12 +4,13 @@ import ./cluster { Place }
 import ./events { Entry }
 import ./grid { Cell, Grid, Tile }
 import ./simulation { Simulation }
-import ./world { ServerId }
+import ./world { Item, ServerId }
 
 pub data Census {
   characters: Map<Text, (Place, Character)> = Map(),
   cells: Map<Cell, Place> = Map(),
-  items: List<Text> = [],
+  items: List<Text> = [],  // Carried or not.
+  lying: List<Item> = [],
 }
 
 // Finds everything, and checks that nothing is in two places and that no fight is split.
@@ -25,6 +26,7 @@ pub fn census(simulation: Simulation) -> Census {
     for cell, items in holdings.cells {
       expect found.cells.put(cell, place) is none
       found.items.append(items.map(item => item.name))
+      found.lying.extend(items)
     }
   }
 

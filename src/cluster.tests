@@ -7,7 +7,10 @@ import ./grid { Cell, Tile }
 import ./fight_audit { check_fights, check_meetings }
 import ./helpers { handovers, lines, run }
 import ./network { Conditions }
-import ./random_worlds { Extras, any_brawl, any_map, any_pacers, any_simulation, any_tile, side }
+import ./pickup_audit { check_takes }
+import ./random_worlds {
+  Extras, any_brawl, any_gatherers, any_map, any_pacers, any_simulation, any_tile, side,
+}
 import ./shadow_audit { Knowledge, check_nobody_vanishes, check_shadows_at_rest }
 import ./simulation { Simulation }
 import ./world { Period, ServerId, World }
@@ -153,6 +156,10 @@ const weathers = [
 
 fn audit(seed: Int, conditions: Conditions, extras: Extras, ticks: Int = 100) {
   var simulation = any_simulation(seed, conditions, extras)
+  audit_run(edit simulation, conditions, extras, ticks)
+}
+
+fn audit_run(edit simulation: Simulation, conditions: Conditions, extras: Extras, ticks: Int) {
   var before = census(simulation)
   var knowledge = Knowledge.new(simulation, before)
   var last_redraws = Map<ServerId, Int>()
@@ -170,6 +177,7 @@ fn audit(seed: Int, conditions: Conditions, extras: Extras, ticks: Int = 100) {
     check_out_of_play(simulation, before, after)
     check_fights(simulation, before, log, after)
     check_meetings(knowledge.history, log)
+    check_takes(simulation, knowledge, before, log, after)
     check_border_steps(simulation, before, log, after)
     check_log(simulation, before, log, after)
     before = after
@@ -280,6 +288,36 @@ test "pacers only ever leave with a cell, and the borders around them settle" {
   }
 
   expect handovers(run(edit simulation, 50)) == 0
+}
+
+fn any_gathering(seed: Int) -> World {
+  var rng = random.new(seed)
+  map = any_map(edit rng, 5)
+  world_file.parse(map + any_gatherers(edit rng, world_file.parse(map).rules.margin))
+}
+
+test "the rules hold among gatherers, on any network" {
+  set_time_limit(120s)
+  (seed, conditions) = (each(0..30), weathers[each(0..4)])
+  var simulation = Simulation.new(any_gathering(seed), conditions, seed)
+  audit_run(edit simulation, conditions, Extras {}, 60)
+}
+
+test "once there's nothing left to take, gatherers stay on their servers and lose no tick" {
+  set_time_limit(120s)
+  seed = each(0..60)
+  var world = any_gathering(seed)
+  world.rules.crowd = world.characters.size
+  var simulation = Simulation.new(world, Conditions { max_delay: each(1, 4) }, seed)
+  _ = run(edit simulation, 100)
+  for _ in 0..20 {
+    before = census(simulation)
+    expect handovers(simulation.tick()) == 0
+    for name, (_, character) in census(simulation).characters {
+      was = before.characters[name].1
+      expect character.at != was.at or character.route.next != was.route.next
+    }
+  }
 }
 
 test "on a quick network, walkers keep the same pace as on a single server" {

@@ -107,13 +107,33 @@ pub fn any_brawl(edit rng: random.Rng) -> Text {
   text
 }
 
+fn any_beat_within(edit rng: random.Rng, margin: Int) -> (Text, Text) {
+  (x, y) = (rng.between(margin, side - margin - 1), rng.between(margin, side - margin - 1))
+  ("{x},{y}", "{x + rng.between(-margin, margin)},{y + rng.between(-margin, margin)}")
+}
+
 // Each paces for ever from where it starts, over a beat that's no longer than the margin is wide.
 pub fn any_pacers(edit rng: random.Rng, margin: Int) -> Text {
   var text = ""
   for n in 0..rng.between(3, 20) {
-    (x, y) = (rng.between(margin, side - margin - 1), rng.between(margin, side - margin - 1))
-    far_end = "{x + rng.between(-margin, margin)},{y + rng.between(-margin, margin)}"
-    text.add("character c{n} at {x},{y}\nroute c{n} {far_end} {x},{y} repeat\n")
+    (home, far_end) = any_beat_within(edit rng, margin)
+    text.add("character c{n} at {home}\nroute c{n} {far_end} {home} repeat\n")
+  }
+
+  text
+}
+
+// Each paces as above, with a take at both ends of its beat, where a few herbs may lie.
+pub fn any_gatherers(edit rng: random.Rng, margin: Int) -> Text {
+  var text = ""
+  for n in 0..rng.between(1, 10) {
+    (home, far_end) = any_beat_within(edit rng, margin)
+    text.add("character c{n} at {home}\n")
+    text.add("route c{n} {far_end} take herb {home} take herb repeat\n")
+    for tile in [home, far_end] {
+      text.add("item herb at {tile}\n".repeat(rng.below(3)))
+      text.add("item gem at {tile}\n".repeat(rng.below(2)))
+    }
   }
 
   text

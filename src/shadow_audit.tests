@@ -2,10 +2,10 @@
 // when they were sent and when they arrive. What they say comes from the census of that tick.
 import ./census { Census, are_within, cells_within }
 import ./events { Entry }
-import ./grid { Cell, Tile }
+import ./grid { Cell, Grid, Tile }
 import ./peers { Sighting }
 import ./simulation { Simulation }
-import ./world { Rules, ServerId }
+import ./world { Item, Rules, ServerId }
 
 data Delivery { from: ServerId, to: ServerId, sent: Int, arrives: Int }
 
@@ -124,6 +124,14 @@ fn Knowledge.believed_owner(self, server: ServerId, cell: Cell) -> ServerId? {
   }
 
   owner
+}
+
+// Whether the latest news from the tile's owner shows no such item. Like shadows, items are first
+// told of in the packets of tick 1.
+pub fn Knowledge.has_heard_is_missing(self, server: ServerId, item: Item, grid: Grid) -> Bool {
+  owner = @believed_owner(server, grid.cell_of(item.at)) else return false
+  tick = @contacts[(owner, server)].news_of
+  tick >= 1 and not @history[tick].lying.has(item)
 }
 
 // A server has a shadow of each character that a peer mirrors to it, or that it's handing over,

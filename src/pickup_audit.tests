@@ -1,0 +1,77 @@
+// Checks each tick's takes against where the items really lie, and against what each server has
+// heard of them.
+import ./census { Census, cells_within }
+import ./character { Character }
+import ./events { Entry }
+import ./grid { Cell, Tile }
+import ./shadow_audit { Knowledge }
+import ./simulation { Simulation }
+import ./world { Item, Rules, ServerId }
+
+// What a server had to go by in its turn.
+data Outlook { server: ServerId, cells: Set<Cell>, rules: Rules, knowledge: read Knowledge }
+
+fn Outlook.owns(self, tile: Tile) -> Bool { @cells.has(@rules.grid.cell_of(tile)) }
+
+// Whether a take of this item needs no other server.
+fn Outlook.can_settle(self, item: Item) -> Bool {
+  is_in_margin = cells_within(@rules.margin, item.at, @rules.grid).any(cell => @cells.has(cell))
+  @owns(item.at) or (is_in_margin and @knowledge.has_heard_is_missing(@server, item, @rules.grid))
+}
+
+// Returns the server's cells at the start of its turn.
+fn cells_in_turn(server: ServerId, log: [Entry], after: Census) -> Set<Cell> {
+  var cells = Set.of(after.cells.filter((_, place) => place == :on(server)).keys())
+  for entry in log {
+    if entry.server == server and entry.event is :gave(cargo, _, _) { cells.extend(cargo.cells) }
+  }
+
+  cells
+}
+
+fn next_take(character: Character) -> Item? {
+  :pick_up(name) = try character.route.steps.get(character.route.next) else return none
+  if character.health > 0 { Item { name, at: character.at } } else { none }
+}
+
+fn stands_to_fight(found: Census, name: Str) -> Bool {
+  found.characters.any((attacker, (_, character)) => {
+    character.attack is some(attack)
+      and not attack.is_running
+      and (attacker == name or attack.foe == name)
+  })
+}
+
+pub fn check_takes(
+  simulation: Simulation,
+  knowledge: Knowledge,
+  before: Census,
+  log: [Entry],
+  after: Census,
+) {
+  var lying = copy before.lying
+  for server in simulation.world.servers() {
+    cells = cells_in_turn(server, log, after)
+    outlook = Outlook { server, cells, rules: simulation.world.rules, knowledge }
+    for entry in log.filter(entry => entry.server == server) {
+      match entry.event {
+        :picked_up(name, wanted) => {
+          item = Item { name: wanted, at: before.characters[name].1.at }
+          expect outlook.owns(item.at)
+          lying.remove(lying.find(item) else panic("{name} picked up what wasn't there"))
+        }
+        :found_nothing(name, wanted) => {
+          item = Item { name: wanted, at: before.characters[name].1.at }
+          expect next_take(before.characters[name].1) == item
+          expect not lying.has(item) and outlook.can_settle(item)
+        }
+        :gave(cargo, _, :pickup) => expect cargo.travelers.any(traveler => {
+          next_take(after.characters[traveler.name].1) is some(item)
+            and not stands_to_fight(after, traveler.name)
+            and not outlook.can_settle(item)
+        })
+        else => {}
+      }
+    }
+  }
+}
