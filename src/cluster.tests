@@ -7,7 +7,7 @@ import ./grid { Cell, Tile }
 import ./fight_audit { check_fights, check_meetings }
 import ./helpers { handovers, lines, run }
 import ./network { Conditions }
-import ./pickup_audit { check_takes }
+import ./pickup_audit { check_news_of_items, check_takes }
 import ./random_worlds {
   Extras, any_brawl, any_gatherers, any_map, any_pacers, any_simulation, any_tile, side,
 }
@@ -177,6 +177,8 @@ fn audit_run(edit simulation: Simulation, conditions: Conditions, extras: Extras
     check_out_of_play(simulation, before, after)
     check_fights(simulation, before, log, after)
     check_meetings(knowledge.history, log)
+    check_news_of_items(simulation, after)
+
     check_takes(simulation, knowledge, before, log, after)
     check_border_steps(simulation, before, log, after)
     check_log(simulation, before, log, after)

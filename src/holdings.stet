@@ -129,6 +129,12 @@ pub fn Holdings.names(self) -> List<Text> {
   @characters.keys().sorted()
 }
 
+// Whether such an item lies on its tile, in a cell that's here.
+pub fn Holdings.has_lying(self, item: Item, grid: Grid) -> Bool {
+  @cells.get(grid.cell_of(item.at)) is some(items)
+    and items.any(each => each.at == item.at and each.name == item.name)
+}
+
 pub fn Holdings.everything(self) -> Selection {
   Selection { names: Set.of(@characters.keys()), cells: Set.of(@cells.keys()) }
 }

@@ -1,6 +1,7 @@
 // What a server has lately heard from the others. It may be out of date, so it only guides
 // choices, and never gives a server control of anything.
 import ./grid { Cell, Tile }
+import ./item_set { ItemSet }
 import ./shadow { Shadow }
 import ./world { ServerId }
 
@@ -11,6 +12,7 @@ pub const patience = 5
 pub data News {
   tick: Int,
   cells: Frozen<Set<Cell>>,
+  items: ItemSet? = none,      // All that lie in those cells. None says nothing either way.
   watched: Frozen<Set<Tile>>,  // The ground around its characters who are past its margin.
   load: Size = 0,
   shadows: List<Shadow> = [],

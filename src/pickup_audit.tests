@@ -75,3 +75,16 @@ pub fn check_takes(
     }
   }
 }
+
+// Each packet of this tick tells of just the items that lie in its sender's cells.
+pub fn check_news_of_items(simulation: Simulation, after: Census) {
+  grid = simulation.world.rules.grid
+  for flight in simulation.cluster.flights {
+    if flight.packet.news.tick != simulation.now { continue }
+    told = flight.packet.news.items else panic("a packet has no news of items")
+    for item in simulation.world.items {
+      is_owned = after.cells[grid.cell_of(item.at)] == :on(flight.packet.from)
+      expect told.has(item) == (is_owned and after.lying.has(item))
+    }
+  }
+}

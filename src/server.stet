@@ -5,6 +5,7 @@ import ./crossings { Turn }
 import ./events { Cargo, Event }
 import ./grid { Cell, Grid, Tile }
 import ./holdings { Asset, Holdings, Selection }
+import ./item_set { ItemSet }
 import ./ledger { Ledger, Link }
 import ./peers { News, Peers, Sighting, patience }
 import ./planner { Move }
@@ -23,6 +24,7 @@ pub type Server {
   redrawn_at: Int? = none,  // This is on disk too.
   pub readonly rules: Rules,
   territory: Frozen<Set<Cell>>,  // Its cells, in a form that all its packets can share.
+  items: ItemSet,                // What lies in them, likewise.
 }
   claim every method { @rules == old @rules }
   claim every cell: Cell { @territory.has(cell) == @ledger.holdings.cells.has(cell) }
@@ -66,7 +68,15 @@ pub fn Server.new(id: ServerId, world: World) -> Server {
   grid = world.rules.grid
   characters = world.characters.filter((_, each) => world.owners.get(grid.cell_of(each.at)) == id)
   holdings = Holdings.new(characters, first_cells(id, world))
-  Server { id, territory: territory_of(holdings), ledger: Ledger.new(holdings), rules: world.rules }
+  var items = ItemSet.new()
+  items.add_all(holdings.cells)
+  Server {
+    id,
+    territory: territory_of(holdings),
+    items,
+    ledger: Ledger.new(holdings),
+    rules: world.rules,
+  }
 }
 
 fn first_cells(id: ServerId, world: World) -> Map<Cell, List<Item>> {
@@ -102,6 +112,7 @@ pub fn Server.receive(edit self, packet: Packet, now: Int) -> Event? {
   if not parcel.cells.is_empty() {
     @redrawn_at = now
     @territory = territory_of(@ledger.holdings)
+    @items.add_all(parcel.cells)
   }
 
   :took(Cargo.of(parcel, parcel.everything()), packet.from)
@@ -124,6 +135,7 @@ pub fn Server.take_turn(edit self, now: Int) -> List<Event> {
 
   var events = List<Event>()
   play.play(edit @ledger.holdings, view, edit events)
+  drop_if_gone(edit @items, picked_up(events, @ledger.holdings), @ledger.holdings, @rules.grid)
 
   cell_count = @ledger.holdings.cells.size
   spec played = @ledger
@@ -132,9 +144,36 @@ pub fn Server.take_turn(edit self, now: Int) -> List<Event> {
   if @ledger.holdings.cells.size < cell_count {
     @redrawn_at = now
     @territory = territory_of(@ledger.holdings)
+    drop_if_gone(edit @items, packed_items(@ledger), @ledger.holdings, @rules.grid)
   }
 
   events
+}
+
+// Whoever picks something up takes no step in that turn, so it's still on the item's tile.
+fn picked_up(events: [Event], holdings: Holdings) -> List<Item> {
+  events.filter_map(event => {
+    :picked_up(name, item) = event else return none
+    Item { name: item, at: holdings.characters[name].at }
+  })
+}
+
+// Returns what lies in the cells that are in this server's parcels.
+fn packed_items(ledger: Ledger) -> List<Item> {
+  var packed = List<Item>()
+  for _, link in ledger.links {
+    parcel = link.parcel else continue
+    for _, items in parcel.cells { packed.extend(items) }
+  }
+
+  packed
+}
+
+// An item stays in the set while another of its name lies on its tile.
+fn drop_if_gone(edit items: ItemSet, moved: [Item], holdings: Holdings, grid: Grid) {
+  for item in moved {
+    if not holdings.has_lying(item, grid) { items.remove(item) }
+  }
 }
 
 spec fn turn_of(before: Ledger, after: Ledger, view: View) -> Turn {
@@ -269,6 +308,7 @@ pub fn Server.packets(self, servers: [ServerId], now: Int) -> List<Packet> {
     news: News {
       tick: now,
       cells: @territory,
+      items: if now > 0 { @items } else { none },  // As with shadows, there are none before tick 1.
       watched,
       load,
       shadows: shadows.swap_remove(to) else [],
