@@ -1,7 +1,7 @@
 # Notes
 
 ## Open questions about the spec
-- **Is a `take` that finds nothing still a pickup?** Here it is, since only a cell's owner knows what lies in it. So a patrol with a `take` on each side of a border changes servers twice a lap, within the margin, even when there's nothing left to take. The alternative is to mirror items too, and skip a `take` whose item is known to have gone.
+- **Does a futile `take` past the margin move a fight that's partly within it?** Here it does, as it always has: a `take` past the margin is handed over whatever the news says, and a fight moves whole. So rule 12 is read as being about the one who takes, and a partner within the margin goes along. The alternative is to play that `take` on its own server too.
 
 ## Rules that must always hold
 1. No character is controlled by two servers, and no cell is owned by two.
@@ -14,6 +14,9 @@
 8. Health is lost only in a round of a fight on the character's own server.
 9. Nobody is handed over for a fight unless the two sides have really been in reach of each other.
 10. The log has each step over a border that the map would show at that moment, whatever the walker's server has heard.
+11. Nobody is told that it finds no item while one of that name lies on its tile, whatever the network does.
+12. Nobody within the margin is handed over for an item that its server has heard isn't there.
+13. An item is only ever picked up on the server that owns its cell, and only once.
 
 ## Other rules
 - Distances count a diagonal step as one. A character past the margin goes to the owner of the tile that it's on.
@@ -21,8 +24,10 @@
 - A server sees shadows up to the margin plus 2 tiles from its cells, and up to 3 tiles from any of its characters who is past the margin. It drops a peer's shadows, and hands it nothing new, once it has heard nothing from it for more than 5 ticks.
 - Until a parcel's receipt comes, its sender keeps a shadow of each character in it, as it was packed, and for up to 5 ticks goes on mirroring that to third servers. Newer news of that character comes first.
 - One parcel at a time goes from one server to another. A character who can't be handed over yet keeps playing where it is, even past the margin.
-- An item is picked up on the server that owns its cell, so `take` on foreign ground causes a handover, even within the margin. If the item has gone, the route goes on.
-- Both sides of a fight across a border stand still, and meet on the server that's earlier in the alphabet. One is only handed over once it has a shadow of the other that was sent since its own last step, and the other's server has said that it sees it too.
+- A `take` that finds nothing isn't a pickup. It takes one tick, and the route goes on. Within the margin on foreign ground, if the owner's latest news shows no item of that name on that tile, it's played and logged on the character's own server, and moves neither the character nor its fight.
+- Any other `take` on foreign ground waits for a handover to the owner: if the news shows the item, even if someone else gets there first, if there's no news of the tile, or if it's past the margin. Someone who stands to fight causes none until the fight is over.
+- A server tells its peers of the items in all of its cells, from the end of tick 1, as it does of shadows. So with no faults that news is one tick old from tick 2 on, and a character who comes to a `take` on foreign ground in tick 1 is handed over. The news is dropped with that peer's shadows. The map and its lists don't show it.
+- Both sides of a fight across a border stand still, and meet on the server that's earlier in the alphabet. One is only handed over once it has a shadow of the other that was sent in or after the tick of its own last step, and the other's server has said that it sees it too.
 - Nobody stalls for a neighbor's news. So two who only brush past each other across a border may miss their fight, which then stays due. When packets are late, two who only nearly meet may stop for an old shadow, and so come to a fight that one server wouldn't have had. Two who stay in reach do fight.
 - A character attacks one foe at a time, and can be attacked by many. An attack ends early if either falls, or they're more than 2 tiles apart.
 - A fight crosses a border once all of its members are past the margin. It also moves whole with a member who joins another fight, picks something up or goes with a cell that's given away.

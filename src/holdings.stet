@@ -279,6 +279,8 @@ pub fn Holdings.pick_up(edit self, name: Str, wanted: Str, grid: Grid) -> Pickup
   :picked_up
 }
 
+pub fn Holdings.skip_step(edit self, name: Str) { @characters[name].route.finish_step() }
+
 // Starts the first of the attacker's encounters with this foe that is due.
 pub fn Holdings.start_attack(edit self, name: Str, foe: Str, now: Int) {
   require @characters.has(foe)

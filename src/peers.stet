@@ -1,9 +1,9 @@
 // What a server has lately heard from the others. It may be out of date, so it only guides
 // choices, and never gives a server control of anything.
-import ./grid { Cell, Tile }
+import ./grid { Cell, Grid, Tile }
 import ./item_set { ItemSet }
 import ./shadow { Shadow }
-import ./world { ServerId }
+import ./world { Item, ServerId }
 
 // A peer that's silent for longer than this many ticks is treated as down.
 pub const patience = 5
@@ -64,6 +64,17 @@ pub fn Peers.owner_of(self, cell: Cell) -> ServerId? {
   }
 
   owner
+}
+
+// Whether a peer has said that it owns the item's tile, and that no such item lies there. Nothing
+// is ever put on the ground, so that stays true, however old the news and whoever owns the tile
+// now.
+pub fn Peers.rule_out(self, item: Item, grid: Grid) -> Bool {
+  @heard.any((_, peer) => {
+    peer.news.cells.has(grid.cell_of(item.at))
+      and peer.news.items is some(items)
+      and not items.has(item)
+  })
 }
 
 // Returns the names of the characters that a peer is mirroring to this server.

@@ -9,7 +9,7 @@ import ./grid { Tile }
 import ./holdings { Holdings, Selection }
 import ./meetings
 import ./view { View }
-import ./world { Rules, ServerId }
+import ./world { Item, Rules, ServerId }
 
 pub data Move { selection: Selection, to: ServerId, reason: Reason }
 
@@ -154,8 +154,7 @@ fn destination(
     return if host == view.me { none } else { (host, :meeting) }
   }
 
-  if group.first_where(name => needs_foreign_ground(holdings, name, halted, view.rules))
-      is some(name) {
+  if group.first_where(name => needs_foreign_ground(holdings, name, halted, view)) is some(name) {
     return (try view.owner_of(holdings, holdings.characters[name].at), :pickup)
   }
 
@@ -169,11 +168,17 @@ fn destination(
   (try view.owner_of(holdings, holdings.characters[group[0]].at), :strayed)
 }
 
-fn needs_foreign_ground(holdings: Holdings, name: Str, halted: Set<Text>, rules: Rules) -> Bool {
+fn needs_foreign_ground(holdings: Holdings, name: Str, halted: Set<Text>, view: View) -> Bool {
   character = holdings.characters[name]
-  character.wanted_item() is not none
+  character.wanted_item() is some(item)
     and not halted.has(name)
-    and not holdings.cells.has(rules.grid.cell_of(character.at))
+    and not holdings.cells.has(view.rules.grid.cell_of(character.at))
+    and not is_futile(holdings, Item { name: item, at: character.at }, view)
+}
+
+// Whether a take on foreign ground is played here, as one that finds nothing.
+pub fn is_futile(holdings: Holdings, item: Item, view: View) -> Bool {
+  view.peers.rule_out(item, view.rules.grid) and is_within_margin(holdings, item.at, view.rules)
 }
 
 pub fn is_within_margin(holdings: Holdings, tile: Tile, rules: Rules) -> Bool {

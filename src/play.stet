@@ -3,7 +3,9 @@ import ./events { Event }
 import ./fights
 import ./holdings { Asset, Holdings }
 import ./meetings
+import ./planner
 import ./view { View }
+import ./world { Item }
 
 pub fn play(edit holdings: Holdings, view: View, edit events: List<Event>) {
   claim holdings.has_same_assets(old holdings)
@@ -59,7 +61,13 @@ fn pick_up(edit holdings: Holdings, name: Str, item: Str, view: View, edit event
   match holdings.pick_up(name, item, view.rules.grid) {
     :picked_up => events.push(:picked_up(name, item))
     :not_there => events.push(:found_nothing(name, item))
-    :on_foreign_ground => {}  // The character waits here to be handed to the cell's owner.
+    :on_foreign_ground => {
+      // If the item may be there, the character waits here to be handed to the cell's owner.
+      wanted = Item { name: item, at: holdings.characters[name].at }
+      if not planner.is_futile(holdings, wanted, view) { return }
+      holdings.skip_step(name)
+      events.push(:found_nothing(name, item))
+    }
   }
 }
 

@@ -52,3 +52,52 @@ test "late packets don't slow down a patrol with nothing left to take" {
   expect handovers(log) == 0
   expect log.count(entry => entry.event is :found_nothing(_, _)) == 40
 }
+
+test "a take that finds nothing doesn't move the fight that its character is in" {
+  script = """
+    character ann at 9,2
+    character bob at 8,2
+    route ann wait 2 10,2 take herb
+    fight bob ann at 1 for 9 running
+    """
+
+  var simulation = start(script)
+  log = run(edit simulation, 12)
+  expect handovers(log) == 0 and lines(log).has("4 A  ann finds no herb")
+}
+
+test "a take in tick 1 has no news to go by, and is handed over" {
+  var simulation = start("character ann at 9,2\nroute ann 10,2 take herb")
+  expect lines(run(edit simulation, 5))[1..] == [
+    "1 A  hands ann [] to B: to pick something up",
+    "2 B  takes ann [] from A",
+    "2 B  ann finds no herb",
+  ]
+}
+
+// B restarts in tick 7, and sends its news before it has heard from A again.
+test "a patrol with nothing to take isn't handed over when its neighbor restarts" {
+  patrol = "character ann at 9,2\nroute ann wait {each(1..5)} 10,2 take herb 9,2 repeat"
+  var simulation = start("{patrol}\ncrash B at 5 for 2\ncut A B at 6 for 1")
+  expect handovers(run(edit simulation, 30)) == 0
+}
+
+test "a take waits while the owner is silent, and then goes by its news" {
+  walker = "character ann at 9,2\nroute ann wait 9 10,2 take herb"
+  var simulation = start("{walker}\ncut A B at 2 for 18")
+  expect lines(run(edit simulation, 30))
+    == ["10 A  ann steps over a border to 10,2", "21 A  ann finds no herb"]
+}
+
+test "a take past the margin still brings along a fighter who's within it" {
+  script = """
+    character ann at 9,2
+    character bob at 8,2
+    route ann wait 1 12,2 take herb
+    route bob wait 1 11,2
+    fight bob ann at 1 for 9 running
+    """
+
+  var simulation = start(script)
+  expect lines(run(edit simulation, 4)).has("4 A  hands ann [], bob [] to B: to pick something up")
+}
