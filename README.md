@@ -70,7 +70,7 @@ These hold for any number of servers, and any order of turns, crashes, and late,
 - **Shadows are read-only.** A server's turn changes no character or cell that's on another server or in transit. So no shadow takes damage or picks anything up.
 - **Fights move together.** An attacker and its foe are always in the same place. No plan splits a fight, so this needs no check at run time.
 - **Pacing.** A character who ends a turn within the margin isn't handed over, under any reason, unless it or someone in its own fight
-  - is on another server's ground with `take` as its next step, whether or not the item is there,
+  - is on another server's ground with `take` as its next step, isn't standing to fight, and either is past the margin or has a server that holds no news that the item isn't there,
   - is in reach of a shadow that the server it goes to has sent since its last step, with an attack due between them, or
   - is in or within the margin of a cell that's given away. Only a server with more characters than the `crowd` limit gives one away.
 - **Crossing.** A character on the map who ends a turn past the margin is handed over in that turn, along with its fight if all of that is past the margin too. The only excuses are that one of them stands on ground that no peer heard from in the last 5 ticks has claimed, or is in reach of a shadow sent since its last step, with an attack due, or that an earlier parcel to a peer that claims that ground has no receipt yet. A crash wipes what a server has heard.

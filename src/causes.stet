@@ -5,7 +5,7 @@ import ./grid { Grid, Tile }
 import ./holdings { Holdings }
 import ./peers { Peers }
 import ./shadow { Shadow }
-import ./world { Rules, ServerId, reach }
+import ./world { Item, Rules, ServerId, reach }
 
 // Whether every tile of this server's is further from `at` than the margin is wide.
 pub spec fn is_past_margin(holdings: Holdings, at: Tile, rules: Rules) -> Bool {
@@ -21,10 +21,28 @@ pub spec fn is_on_ground_of(peer: ServerId, at: Tile, peers: Peers, grid: Grid) 
   peers.heard.get(peer) is some(heard) and heard.news.cells.has(grid.cell_of(at))
 }
 
-pub spec fn wants_foreign_item(holdings: Holdings, character: Character, grid: Grid) -> Bool {
+// Within the margin, this leaves out an item that the server has heard isn't there.
+pub spec fn wants_foreign_item(
+  holdings: Holdings,
+  character: Character,
+  peers: Peers,
+  rules: Rules,
+) -> Bool {
   character.health > 0
-    and character.route.step() is some(:pick_up(_))
-    and not holdings.cells.has(grid.cell_of(character.at))
+    and character.route.step() is some(:pick_up(name))
+    and not holdings.cells.has(rules.grid.cell_of(character.at))
+    and (is_past_margin(holdings, character.at, rules)
+      or not peers.have_denied(Item { name, at: character.at }, rules.grid))
+}
+
+// Whether the character is on either end of an attack that isn't a running one.
+pub spec fn stands_to_fight(holdings: Holdings, name: Text) -> Bool {
+  any attacker: Text {
+    holdings.characters.get(attacker) is some(character)
+      and character.attack is some(attack)
+      and not attack.is_running
+      and (attacker == name or attack.foe == name)
+  }
 }
 
 // Whether the two are in reach, and one of them is due to attack the other.

@@ -1,7 +1,8 @@
 // Who may leave a server in its turn, and who has to. These compare the ledger before and after the
 // turn, so they don't depend on the plan, or on the reason that the log gives. None of this runs.
 import ./causes {
-  faces_shadow_from, is_due_to_cross, is_on_ground_of, is_past_margin, wants_foreign_item,
+  faces_shadow_from, is_due_to_cross, is_on_ground_of, is_past_margin, stands_to_fight,
+  wants_foreign_item,
 }
 import ./grid { Cell }
 import ./holdings { Holdings }
@@ -27,7 +28,8 @@ pub spec fn Turn.gave_away(self, cell: Cell) -> Bool {
 // Whether a character in the parcel for `to` has a pickup, a fight or a crowd to leave for.
 pub spec fn Turn.has_errand(self, to: ServerId, parcel: Holdings, name: Text) -> Bool {
   parcel.characters.get(name) is some(character)
-    and (wants_foreign_item(@before.holdings, character, @rules.grid)
+    and ((wants_foreign_item(@before.holdings, character, @peers, @rules)
+        and not stands_to_fight(parcel, name))
       or faces_shadow_from(to, name, character, @peers, @now)
       or any cell: Cell {
         @gave_away(cell) and @rules.grid.is_near(cell, character.at, @rules.margin)

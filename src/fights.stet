@@ -1,4 +1,5 @@
 // Fights among the characters that one server controls.
+import ./causes { stands_to_fight }
 import ./events { Event }
 import ./holdings { Holdings }
 import ./world { reach }
@@ -38,9 +39,18 @@ pub fn fight_round(edit holdings: Holdings, name: Str, edit events: List<Event>)
 // Returns the characters who can't follow their routes: the fallen, and those who stand to fight.
 pub fn halted(holdings: Holdings) -> Set<Text> {
   claim every name, character in holdings.characters { character.health > 0 or result.has(name) }
+  claim every name: Text {
+    if stands_to_fight(holdings, name) { result.has(name) }
+  }
 
   var names = Set<Text>()
   for name, character in holdings.characters {
+    invariant every attacker, each in holdings.characters {
+      if not _rest.has(attacker) and each.attack is some(attack) and not attack.is_running {
+        names.has(attacker) and names.has(attack.foe)
+      }
+    }
+
     if character.has_fallen() { names.add(name) }
     if character.attack is some(attack) and not attack.is_running {
       names.add(name)

@@ -20,6 +20,11 @@ pub data News {
   departures: List<Sighting> = [],  // Those whom it's handing to a third server.
 }
 
+// Whether the sender says that it owns the item's tile, and that no such item lies there.
+pub spec fn News.denies(self, item: Item, grid: Grid) -> Bool {
+  @cells.has(grid.cell_of(item.at)) and @items is some(items) and not items.has(item)
+}
+
 pub data Peer { news: News, heard_at: Int }
 pub data Sighting { shadow: Shadow, server: ServerId, tick: Int }
 pub type Peers { pub readonly heard: Map<ServerId, Peer> = Map() }
@@ -66,10 +71,17 @@ pub fn Peers.owner_of(self, cell: Cell) -> ServerId? {
   owner
 }
 
-// Whether a peer has said that it owns the item's tile, and that no such item lies there. Nothing
-// is ever put on the ground, so that stays true, however old the news and whoever owns the tile
-// now.
+pub spec fn Peers.have_denied(self, item: Item, grid: Grid) -> Bool {
+  any id: ServerId {
+    @heard.get(id) is some(peer) and peer.news.denies(item, grid)
+  }
+}
+
+// Whether an owner of the item's tile has said that no such item lies there. Nothing is ever put on
+// the ground, so that stays true, however old the news is and whoever owns the tile now.
 pub fn Peers.rule_out(self, item: Item, grid: Grid) -> Bool {
+  claim result == @have_denied(item, grid)
+
   @heard.any((_, peer) => {
     peer.news.cells.has(grid.cell_of(item.at))
       and peer.news.items is some(items)

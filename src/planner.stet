@@ -1,6 +1,7 @@
 // Decides what a server should hand over, and to whom.
 import ./causes {
-  faces_shadow_from, is_due_to_cross, is_on_ground_of, is_past_margin, wants_foreign_item,
+  faces_shadow_from, is_due_to_cross, is_on_ground_of, is_past_margin, stands_to_fight,
+  wants_foreign_item,
 }
 import ./crowds
 import ./events { Reason }
@@ -30,7 +31,8 @@ pub spec fn is_cause(
     // A world file can't put a character off the map, but the types allow it.
     :strayed => is_on_ground_of(to, character.at, view.peers, grid) or not grid.has(character.at)
     :pickup => is_on_ground_of(to, character.at, view.peers, grid)
-      and wants_foreign_item(holdings, character, grid)
+      and wants_foreign_item(holdings, character, view.peers, view.rules)
+      and not stands_to_fight(holdings, name)
     :meeting => faces_shadow_from(to, name, character, view.peers, view.now)
     :crowd => false
   }
@@ -135,7 +137,7 @@ fn destination(
 ) -> (ServerId, Reason)? {
   proved require every name, host in hosts { meetings.is_meeting(holdings, name, host, view) }
   proved require every name, character in holdings.characters {
-    character.health > 0 or halted.has(name)
+    if character.health == 0 or stands_to_fight(holdings, name) { halted.has(name) }
   }
 
   claim if result is some((_, :strayed)) {
