@@ -1,7 +1,7 @@
 // What the event log can say.
 import ./grid { Cell, Tile }
 import ./holdings { Holdings, Selection }
-import ./world { ServerId }
+import ./world { Item, ServerId }
 
 // Why a server hands something over.
 pub table Reason | phrase: Str {
@@ -27,6 +27,20 @@ pub type Event =
   | fell(name: Text)
   | crashed
   | restarted
+
+// Whether the events tell this character that it finds no such item on the tile where it stands.
+pub spec fn tells_of_miss(events: [Event], holdings: Holdings, name: Text, item: Item) -> Bool {
+  events.has(:found_nothing(name, item.name))
+    and holdings.characters.get(name) is some(character)
+    and character.at == item.at
+}
+
+// Whether nobody finds nothing in these events who didn't in the earlier ones.
+pub spec fn adds_no_miss(events: [Event], before: [Event]) -> Bool {
+  every name: Text, item: Text {
+    if events.has(:found_nothing(name, item)) { before.has(:found_nothing(name, item)) }
+  }
+}
 
 pub data Entry { tick: Int, server: ServerId, event: Event }
 

@@ -1,6 +1,6 @@
 // Fights among the characters that one server controls.
 import ./causes { stands_to_fight }
-import ./events { Event }
+import ./events { Event, adds_no_miss }
 import ./holdings { Holdings }
 import ./world { reach }
 
@@ -11,7 +11,7 @@ fn can_fight(holdings: Holdings, name: Str, foe_name: Str) -> Bool {
 }
 
 pub fn start_attack(edit holdings: Holdings, name: Str, now: Int, edit events: List<Event>) {
-  claim holdings.has_only_fought(old holdings)
+  claim holdings.has_only_fought(old holdings) and adds_no_miss(events, old events)
 
   quarry = holdings.characters[name].quarry(now)
   foe = quarry.first_where(foe => can_fight(holdings, name, foe)) else return
@@ -21,7 +21,7 @@ pub fn start_attack(edit holdings: Holdings, name: Str, now: Int, edit events: L
 
 // Fights a round if this character is attacking, and ends the attack once it can't go on.
 pub fn fight_round(edit holdings: Holdings, name: Str, edit events: List<Event>) {
-  claim holdings.has_only_fought(old holdings)
+  claim holdings.has_only_fought(old holdings) and adds_no_miss(events, old events)
 
   attack = holdings.characters[name].attack else return
   if can_fight(holdings, name, attack.foe) {

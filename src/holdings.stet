@@ -130,7 +130,24 @@ pub fn Holdings.names(self) -> List<Text> {
 }
 
 // Whether such an item lies on its tile, in a cell that's here.
+pub spec fn Holdings.has_on_ground(self, item: Item, grid: Grid) -> Bool {
+  @cells.get(grid.cell_of(item.at)) is some(items) and items.has(item)
+}
+
+pub spec fn Holdings.has_dropped_nothing(self, before: Holdings, grid: Grid) -> Bool {
+  every item: Item {
+    if @has_on_ground(item, grid) { before.has_on_ground(item, grid) }
+  }
+}
+
+// Whether the item's cell is here, and it isn't.
+pub spec fn Holdings.lacks(self, item: Item, grid: Grid) -> Bool {
+  @cells.has(grid.cell_of(item.at)) and not @has_on_ground(item, grid)
+}
+
 pub fn Holdings.has_lying(self, item: Item, grid: Grid) -> Bool {
+  claim result == @has_on_ground(item, grid)
+
   @cells.get(grid.cell_of(item.at)) is some(items)
     and items.any(each => each.at == item.at and each.name == item.name)
 }

@@ -17,6 +17,8 @@ pub fn ItemSet.has(self, item: Item) -> Bool {
 }
 
 fn ItemSet.add(edit self, item: Item) {
+  claim every other: Item { @has(other) == (other == item or (old self).has(other)) }
+
   @buckets.edit_value(buckets => {
     buckets
       .get_or_insert_by(bucket_of(item), () => Frozen.of(Set()))
@@ -25,12 +27,22 @@ fn ItemSet.add(edit self, item: Item) {
 }
 
 pub fn ItemSet.add_all(edit self, cells: Map<Cell, List<Item>>) {
+  claim every item: Item {
+    if (old self).has(item) { @has(item) }
+  }
+
+  claim every _, items in cells {
+    every item in items { @has(item) }
+  }
+
   for _, items in cells {
     for item in items { @add(item) }
   }
 }
 
 pub fn ItemSet.remove(edit self, item: Item) {
+  claim every other: Item { @has(other) == (other != item and (old self).has(other)) }
+
   @buckets.edit_value(buckets => {
     edit bucket = buckets.get(bucket_of(item)) else return
     _ = bucket.edit_value(set => set.swap_remove(item))

@@ -5,7 +5,7 @@
 // receiver accepts each one just once.
 import ./grid { Grid }
 import ./holdings { Asset, Holdings, Selection }
-import ./world { ServerId }
+import ./world { Item, ServerId }
 
 // One server's side of its dealings with another. Every packet carries a copy, which is both the
 // offer of its latest parcel and the receipt for the other's.
@@ -155,4 +155,19 @@ pub spec fn Ledger.keeps_items(self, before: Ledger, grid: Grid) -> Bool {
         @link(peer).parcel is some(parcel) and parcel.keeps_items(before.holdings, asset, grid)
       }
     }
+}
+
+// Whether such an item still lies on its tile, in a cell that's here or has just been packed.
+pub spec fn Ledger.has_left(self, before: Ledger, item: Item, grid: Grid) -> Bool {
+  @holdings.has_on_ground(item, grid) or any peer: ServerId {
+    before.link(peer).parcel is none
+      and @link(peer).parcel is some(parcel)
+      and parcel.has_on_ground(item, grid)
+  }
+}
+
+pub spec fn Ledger.has_dropped_nothing(self, before: Ledger, grid: Grid) -> Bool {
+  every item: Item {
+    if @has_left(before, item, grid) { before.holdings.has_on_ground(item, grid) }
+  }
 }

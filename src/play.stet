@@ -1,5 +1,5 @@
 // One tick of the game, for the characters that a server controls.
-import ./events { Event }
+import ./events { Event, adds_no_miss, tells_of_miss }
 import ./fights
 import ./holdings { Asset, Holdings }
 import ./meetings
@@ -7,7 +7,13 @@ import ./planner
 import ./view { View }
 import ./world { Item }
 
+// Whether this server can tell that no such item lies on its tile.
+spec fn is_missing(holdings: Holdings, item: Item, view: View) -> Bool {
+  holdings.lacks(item, view.rules.grid) or view.peers.have_denied(item, view.rules.grid)
+}
+
 pub fn play(edit holdings: Holdings, view: View, edit events: List<Event>) {
+  proved require events.is_empty()
   claim holdings.has_same_assets(old holdings)
 
   // **Play neither makes nor destroys an item,** and only a pickup changes an inventory.
@@ -16,8 +22,15 @@ pub fn play(edit holdings: Holdings, view: View, edit events: List<Event>) {
     if holdings.has(asset) { holdings.keeps_items(old holdings, asset, view.rules.grid) }
   }
 
+  claim holdings.has_dropped_nothing(old holdings, view.rules.grid)
+  claim every name: Text, item: Item {
+    if tells_of_miss(events, old holdings, name, item) { is_missing(holdings, item, view) }
+  }
+
   names = holdings.names()
   for name in names {
+    invariant adds_no_miss(events, old events)
+
     fights.start_attack(edit holdings, name, view.now, edit events)
   }
 
@@ -25,13 +38,18 @@ pub fn play(edit holdings: Holdings, view: View, edit events: List<Event>) {
   halted = fights.halted(holdings)
   waiting = meetings.waiting(holdings, view)
   for name in names {
-    invariant holdings.has_only_fought(old holdings)
+    invariant holdings.has_only_fought(old holdings) and adds_no_miss(events, old events)
 
     fights.fight_round(edit holdings, name, edit events)
   }
 
   spec (fought, grid) = (holdings, view.rules.grid)
   for index, name in names {
+    invariant holdings.has_dropped_nothing(fought, grid)
+    invariant every each: Text, item: Item {
+      if tells_of_miss(events, fought, each, item) { is_missing(holdings, item, view) }
+    }
+
     invariant holdings.has_same_assets(fought) and holdings.has_same_stock(fought)
     invariant every cell, _ in holdings.cells { holdings.keeps_items(fought, :cell(cell), grid) }
     invariant every each, _ in holdings.characters {
@@ -57,6 +75,17 @@ pub fn play(edit holdings: Holdings, view: View, edit events: List<Event>) {
 fn pick_up(edit holdings: Holdings, name: Str, item: Str, view: View, edit events: List<Event>) {
   proved require holdings.wants(name, item)
   claim holdings.has_only_stepped(old holdings, name, view.rules.grid)
+  claim holdings.has_dropped_nothing(old holdings, view.rules.grid)
+
+  // The item is missing as the take begins, so nobody later in the turn can have made that true.
+  claim every each: Text, wanted: Text {
+    if events.has(:found_nothing(each, wanted))
+        and not (old events).has(:found_nothing(each, wanted)) {
+      each == name
+        and (old holdings).characters.get(name) is some(character)
+        and is_missing(old holdings, Item { name: wanted, at: character.at }, view)
+    }
+  }
 
   match holdings.pick_up(name, item, view.rules.grid) {
     :picked_up => events.push(:picked_up(name, item))
@@ -73,6 +102,7 @@ fn pick_up(edit holdings: Holdings, name: Str, item: Str, view: View, edit event
 
 fn walk(edit holdings: Holdings, name: Str, view: View, edit events: List<Event>) {
   claim holdings.has_only_stepped(old holdings, name, view.rules.grid)
+  claim identical(holdings.cells, (old holdings).cells) and adds_no_miss(events, old events)
 
   from = holdings.characters[name].at
   holdings.advance(name, view.rules.grid, view.now)

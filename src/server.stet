@@ -2,7 +2,7 @@
 part proofs/server
 
 import ./crossings { Turn }
-import ./events { Cargo, Event }
+import ./events { Cargo, Event, adds_no_miss, tells_of_miss }
 import ./grid { Cell, Grid, Tile }
 import ./holdings { Asset, Holdings, Selection }
 import ./item_set { ItemSet }
@@ -28,6 +28,13 @@ pub type Server {
 }
   claim every method { @rules == old @rules }
   claim every cell: Cell { @territory.has(cell) == @ledger.holdings.cells.has(cell) }
+  claim covers(@items, @ledger.holdings, @rules.grid)
+
+spec fn covers(items: ItemSet, holdings: Holdings, grid: Grid) -> Bool {
+  every item: Item {
+    if holdings.has_on_ground(item, grid) { items.has(item) }
+  }
+}
 
 fn territory_of(holdings: Holdings) -> Frozen<Set<Cell>> {
   Frozen.of(Set.of(holdings.cells.keys()))
@@ -104,6 +111,11 @@ pub fn Server.crash(edit self) { @peers = Peers.new() }
 
 pub fn Server.receive(edit self, packet: Packet, now: Int) -> Event? {
   claim @id == old @id and @ledger.has_taken_in(old @ledger, packet.from, packet.link)
+  claim every item: Item {
+    if @peers.have_denied(item, @rules.grid) {
+      (old @peers).have_denied(item, @rules.grid) or packet.news.denies(item, @rules.grid)
+    }
+  }
 
   @peers.hear(packet.from, packet.news, now)
   if not @ledger.receive(packet.from, packet.link) { return none }
@@ -129,6 +141,14 @@ pub fn Server.take_turn(edit self, now: Int) -> List<Event> {
   claim @turn_since(old self, now).keeps_pacers()
   claim @turn_since(old self, now).keeps_cells()
   claim @turn_since(old self, now).sends_strays()
+  claim @ledger.has_dropped_nothing(old @ledger, @rules.grid)
+  claim every name: Text, item: Item {
+    if tells_of_miss(result, (old @ledger).holdings, name, item) {
+      @peers.have_denied(item, @rules.grid)
+        or ((old @ledger).holdings.cells.has(@rules.grid.cell_of(item.at))
+          and not @ledger.has_left(old @ledger, item, @rules.grid))
+    }
+  }
 
   @peers.forget_silent(now)
   view = View { me: @id, now, rules: @rules, peers: @peers, redrawn_at: @redrawn_at }
@@ -171,6 +191,9 @@ fn packed_items(ledger: Ledger) -> List<Item> {
 
 // An item stays in the set while another of its name lies on its tile.
 fn drop_if_gone(edit items: ItemSet, moved: [Item], holdings: Holdings, grid: Grid) {
+  proved require covers(items, holdings, grid)
+  claim covers(items, holdings, grid)
+
   for item in moved {
     if not holdings.has_lying(item, grid) { items.remove(item) }
   }
@@ -184,6 +207,7 @@ fn cross_borders(edit ledger: Ledger, view: View, edit events: List<Event>) {
   claim turn_of(old ledger, ledger, view).keeps_pacers()
   claim turn_of(old ledger, ledger, view).keeps_cells()
   claim turn_of(old ledger, ledger, view).sends_strays()
+  claim ledger.has_dropped_nothing(old ledger, view.rules.grid) and adds_no_miss(events, old events)
 
   moves = planner.plan(ledger.holdings, view)
   hand_over(edit ledger, moves, view.now, edit events)
@@ -191,6 +215,7 @@ fn cross_borders(edit ledger: Ledger, view: View, edit events: List<Event>) {
   proof cells_stay(old ledger, ledger, moves, view)
   proof pacers_stay(old ledger, ledger, moves, view)
   proof strays_leave(old ledger, ledger, moves, view)
+  proof items_stay(old ledger, ledger, view.rules.grid)
 }
 
 spec fn is_planned(moves: [Move], peer: ServerId, asset: Asset) -> Bool {
@@ -216,7 +241,7 @@ spec fn has_packed_all(before: Ledger, after: Ledger, moves: [Move]) -> Bool {
 // Packs one parcel for each peer. A move that has to wait is simply planned again next turn.
 fn hand_over(edit ledger: Ledger, moves: [Move], now: Int, edit events: List<Event>) {
   proved require every move in moves { ledger.holdings.keeps_fights_whole(move.selection.names) }
-  claim ledger.has_only_sent(old ledger)
+  claim ledger.has_only_sent(old ledger) and adds_no_miss(events, old events)
   claim has_packed_only(old ledger, ledger, moves) and has_packed_all(old ledger, ledger, moves)
 
   // **Fights move together.** Each is still here, or is all in one parcel.
@@ -253,6 +278,8 @@ fn hand_over(edit ledger: Ledger, moves: [Move], now: Int, edit events: List<Eve
     }
 
     invariant every _, selection in parcels { ledger.holdings.keeps_fights_whole(selection.names) }
+
+    invariant adds_no_miss(events, old events)
 
     if not ledger.can_send(move.to) { continue }
     parcels.get_or_insert(move.to, Selection {}).add_all(move.selection)
@@ -296,6 +323,12 @@ fn hand_over(edit ledger: Ledger, moves: [Move], now: Int, edit events: List<Eve
 pub fn Server.packets(self, servers: [ServerId], now: Int) -> List<Packet> {
   claim every packet in result {
     packet.from == @id and packet.to != @id and identical(packet.link, @ledger.link(packet.to))
+  }
+
+  claim every packet in result {
+    every item: Item {
+      if packet.news.denies(item, @rules.grid) { @ledger.holdings.lacks(item, @rules.grid) }
+    }
   }
 
   watched = Frozen.of(@watched_tiles())

@@ -21,6 +21,27 @@ proof fn lost_cells_are_counted(before: Ledger, after: Ledger) {
   pigeonhole(after.holdings.cells.keys(), cell => cell, before.holdings.cells.keys())
 }
 
+proof fn items_stay(before: Ledger, after: Ledger, grid: Grid) {
+  require every asset: Asset {
+    if after.holdings.has(asset) { after.holdings.agrees(before.holdings, asset) }
+  }
+
+  require every asset: Asset, peer: ServerId {
+    if after.has_packed(before, peer, asset) {
+      after.link(peer).parcel is some(parcel) and parcel.agrees(before.holdings, asset)
+    }
+  }
+
+  claim after.has_dropped_nothing(before, grid)
+
+  prove every item: Item {
+    if after.has_left(before, item, grid) { before.holdings.has_on_ground(item, grid) }
+  } by {
+    asset = Asset.cell(grid.cell_of(item.at))
+    prove after.holdings.has(asset) or any peer: ServerId { after.has_packed(before, peer, asset) }
+  }
+}
+
 proof fn party_was_whole(whole: Holdings, share: Holdings, party: Set<Text>) {
   require share.is_share_of(whole), is_party(share, party)
   claim whole.keeps_fights_whole(party)
