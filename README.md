@@ -68,6 +68,7 @@ These hold for any number of servers, and any order of turns, crashes, and late,
 - **One controller.** No character or cell is ever in two places, whether servers or parcels, and none is ever lost or made up. They start just as the parsed world describes them.
 - **Exact inventory.** A turn leaves each character with exactly the inventory that it had, whether it stays or is handed over. The one exception is that it may add the item that its route tells it to take, if that lay on its own tile in its own server's cell. A turn ends with as many of each item as it began with, counting those on the ground and in parcels. Outside a turn nothing about a character or a cell changes, so it comes out of a parcel as it went in.
 - **Shadows are read-only.** A server's turn changes no character or cell that's on another server or in transit. So no shadow takes damage or picks anything up.
+- **"Finds no herb" is true.** If a turn tells a character that it finds no item, none of that name lies on its tile at the end of that turn, wherever that cell is. Its server either owned the tile and had none there as the `take` began, or had an owner's news that none was there. All such news is true, however old it is.
 - **Fights move together.** An attacker and its foe are always in the same place. No plan splits a fight, so this needs no check at run time.
 - **Pacing.** A character who ends a turn within the margin isn't handed over, under any reason, unless it or someone in its own fight
   - is on another server's ground with `take` as its next step, isn't standing to fight, and either is past the margin or has a server that holds no news that the item isn't there,

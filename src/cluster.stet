@@ -1,15 +1,22 @@
 // All the servers, and the packets that are on their way between them.
-import ./custody { are_links_in_step, contents, is_anywhere, is_at, is_genuine, is_intact, link }
-import ./events { Event }
+part proofs/cluster
+
+import ./custody {
+  are_links_in_step, contents, has_dropped_nothing, is_anywhere, is_at, is_genuine, is_intact,
+  is_lying, link,
+}
+import ./events { Event, tells_of_miss }
+import ./grid { Grid }
 import ./holdings { Asset, Holdings }
 import ./server { Packet, Server, first_holder, is_as_supplied }
-import ./world { ServerId, World }
+import ./world { Item, ServerId, World }
 
 pub data Flight { packet: Packet, arrives: Int }
 
 pub type Cluster {
   pub readonly servers: Map<ServerId, Server>,
   pub readonly flights: List<Flight> = [],
+  grid: ProofOnly<Grid>,
 }
   // **One controller.** No character or cell is in two places, be they servers or parcels.
   claim every asset: Asset, place: Place, other: Place {
@@ -37,6 +44,20 @@ pub type Cluster {
   claim are_links_in_step(@servers)
   claim every flight in @flights { is_genuine(@servers, flight.packet) }
 
+  // **News that an item isn't there is true,** however old it is, in flight or once it's heard.
+  claim every _, server in @servers { server.rules.grid == @grid }
+  claim every flight in @flights {
+    every item: Item {
+      if flight.packet.news.denies(item, @grid) { not is_lying(@servers, item, @grid) }
+    }
+  }
+
+  claim every _, server in @servers {
+    every item: Item {
+      if server.peers.have_denied(item, @grid) { not is_lying(@servers, item, @grid) }
+    }
+  }
+
 pub fn Cluster.new(world: World) -> Cluster {
   // Everything starts on the server that the world gives it to.
   claim every asset: Asset {
@@ -57,9 +78,12 @@ pub fn Cluster.new(world: World) -> Cluster {
   for index, id in ids {
     invariant every done in ids[..index] { servers.has(done) }
     invariant every key, server in servers {
-      server.id == key and server.ledger.links.is_empty() and every asset: Asset {
-        server.ledger.holdings.has(asset) == (first_holder(world, asset) == key)
-      }
+      server.id == key
+        and server.ledger.links.is_empty()
+        and server.peers.heard.is_empty()
+        and every asset: Asset {
+          server.ledger.holdings.has(asset) == (first_holder(world, asset) == key)
+        }
     }
 
     invariant every _, server in servers {
@@ -73,7 +97,7 @@ pub fn Cluster.new(world: World) -> Cluster {
     servers[id] = Server.new(id, world)
   }
 
-  Cluster { servers }
+  Cluster { servers, grid: proof_only(world.rules.grid) }
 }
 
 // Gives a packet to its server. It stays in flight until `drop_flights` removes it.
@@ -119,6 +143,19 @@ pub fn Cluster.deliver(edit self, flight: Size, now: Int) -> Event? {
     }
   }
 
+  prove every item: Item {
+    if lies_at(@servers, :on(to), item, @grid) {
+      lies_at(old @servers, :on(to), item, @grid)
+        or lies_at(old @servers, :between(from, to), item, @grid)
+    }
+  } by {
+    asset = Asset.cell(@grid.cell_of(item.at))
+    prove is_at(@servers, :on(to), asset)
+    prove is_intact(old @servers, :on(to), @servers, :on(to), asset)
+      or is_intact(old @servers, :between(from, to), @servers, :on(to), asset)
+  }
+
+  proof nothing_is_dropped(:between(from, to), old @servers, @servers, @grid)
   event
 }
 
@@ -134,6 +171,7 @@ pub fn Cluster.crash(edit self, id: ServerId) {
   }
 
   @servers[id].crash()
+  prove has_dropped_nothing(old @servers, @servers, @grid)
 }
 
 pub fn Cluster.take_turn(edit self, id: ServerId, now: Int) -> List<Event> {
@@ -163,6 +201,13 @@ pub fn Cluster.take_turn(edit self, id: ServerId, now: Int) -> List<Event> {
   claim @servers[id].turn_since((old @servers)[id], now).sends_strays()
   claim @servers[id].peers.keeps_recent_news((old @servers)[id].peers, now)
 
+  // **Nobody is told that it finds no item** while one of that name lies on its tile.
+  claim every name: Text, item: Item {
+    if tells_of_miss(result, (old @servers)[id].ledger.holdings, name, item) {
+      not is_lying(@servers, item, @grid)
+    }
+  }
+
   events = @servers[id].take_turn(now)
 
   // Whatever is somewhere new has come from this server. This spares the prover a long search.
@@ -172,12 +217,37 @@ pub fn Cluster.take_turn(edit self, id: ServerId, now: Int) -> List<Event> {
     }
   }
 
+  spec (was, ledger) = ((old @servers)[id].ledger, @servers[id].ledger)
+  prove every item: Item, place: Place {
+    if lies_at(@servers, place, item, @grid) {
+      (place != :on(id) and lies_at(old @servers, place, item, @grid))
+        or ledger.has_left(was, item, @grid)
+    }
+  }
+
+  proof nothing_is_dropped(:on(id), old @servers, @servers, @grid)
+  prove every item: Item {
+    if was.holdings.cells.has(@grid.cell_of(item.at)) and not ledger.has_left(was, item, @grid) {
+      not is_lying(@servers, item, @grid)
+    }
+  } by {
+    owner_knows_best(old @servers, id, item, @grid)
+  }
+
   events
 }
 
 // Sends a server's packets. `arrivals` gives the ticks at which each one reaches its peer.
 pub fn Cluster.broadcast(edit self, id: ServerId, now: Int, arrivals: fn(ServerId) -> List<Int>) {
   claim identical(@servers, old @servers)
+
+  prove every item: Item {
+    if @servers.get(id) is some(sender) and sender.ledger.holdings.lacks(item, @grid) {
+      not is_lying(@servers, item, @grid)
+    }
+  } by {
+    owner_knows_best(@servers, id, item, @grid)
+  }
 
   for packet in @servers[id].packets(@servers.keys(), now) {
     for arrives in arrivals(packet.to) { @flights.push(Flight { packet, arrives }) }

@@ -1,9 +1,10 @@
 // The terms in which the cluster's claims are stated. None of this runs.
 import ./cluster { Place }
+import ./grid { Grid }
 import ./holdings { Asset, Holdings }
 import ./ledger { Link }
 import ./server { Packet, Server }
-import ./world { ServerId }
+import ./world { Item, ServerId }
 
 pub type Servers = Map<ServerId, Server>
 
@@ -28,6 +29,21 @@ pub spec fn is_at(servers: Servers, place: Place, asset: Asset) -> Bool {
 
 pub spec fn is_anywhere(servers: Servers, asset: Asset) -> Bool {
   any place: Place { is_at(servers, place, asset) }
+}
+
+pub spec fn lies_at(servers: Servers, place: Place, item: Item, grid: Grid) -> Bool {
+  contents(servers, place) is some(holdings) and holdings.has_on_ground(item, grid)
+}
+
+// Whether such an item lies on its tile, wherever that tile's cell is.
+pub spec fn is_lying(servers: Servers, item: Item, grid: Grid) -> Bool {
+  any place: Place { lies_at(servers, place, item, grid) }
+}
+
+pub spec fn has_dropped_nothing(before: Servers, after: Servers, grid: Grid) -> Bool {
+  every item: Item {
+    if is_lying(after, item, grid) { is_lying(before, item, grid) }
+  }
 }
 
 // Whether what was at `origin` is now at `place`, without the slightest change.

@@ -64,6 +64,7 @@ spec fn items_in(items: [Item], cell: Cell, grid: Grid) -> [Item] {
 // Starts with the cells that the world gives it, and the characters who stand in them.
 pub fn Server.new(id: ServerId, world: World) -> Server {
   claim result.id == id and result.rules == world.rules and result.ledger.links.is_empty()
+  claim result.peers.heard.is_empty()
   claim every asset: Asset {
     result.ledger.holdings.has(asset) == (first_holder(world, asset) == id)
   }

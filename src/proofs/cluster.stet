@@ -1,0 +1,36 @@
+// Why news that an item isn't there is true when it's sent, and stays so.
+part of cluster
+
+import ../custody { Servers, lies_at }
+
+spec fn has_one_holder(servers: Servers, item: Item, grid: Grid) -> Bool {
+  asset = Asset.cell(grid.cell_of(item.at))
+  every place: Place, other: Place {
+    if is_at(servers, place, asset) and is_at(servers, other, asset) { place == other }
+  }
+}
+
+proof fn owner_knows_best(servers: Servers, id: ServerId, item: Item, grid: Grid) {
+  require has_one_holder(servers, item, grid), is_at(servers, :on(id), :cell(grid.cell_of(item.at)))
+  claim every place: Place {
+    if lies_at(servers, place, item, grid) { place == :on(id) }
+  }
+
+  prove every place: Place {
+    if lies_at(servers, place, item, grid) { is_at(servers, place, :cell(grid.cell_of(item.at))) }
+  }
+}
+
+// Whatever lies somewhere new has come from `source`.
+spec fn has_come_from(source: Place, before: Servers, after: Servers, grid: Grid) -> Bool {
+  every item: Item, place: Place {
+    if lies_at(after, place, item, grid) {
+      lies_at(before, place, item, grid) or lies_at(before, source, item, grid)
+    }
+  }
+}
+
+proof fn nothing_is_dropped(source: Place, before: Servers, after: Servers, grid: Grid) {
+  require has_come_from(source, before, after, grid)
+  claim has_dropped_nothing(before, after, grid)
+}
