@@ -59,7 +59,9 @@ Lines may come in any order, and `//` starts a comment. Numbers go up to a billi
 On the map, each cell's owner is above its first tile, or `?` while the cell is in transit. Lines run between different owners. A character is drawn as its initial, several on a tile as their number, ten or more as `@`, and an item as `*`.
 
 ## How a handover works
-Each tick, every server sends every other one a packet with its cells, its load and its shadows. To hand something over, it gives it up, saves it in a numbered parcel, and puts that in each packet until the receipt comes. The receiver accepts each number once. A character stands still while it's in transit, which costs it no tick if packets take just one.
+Each tick, every server sends every other one a packet with its cells, the items in them, its load and its shadows. To hand something over, it gives it up, saves it in a numbered parcel, and puts that in each packet until the receipt comes. The receiver accepts each number once. A character stands still while it's in transit, which costs it no tick if packets take just one.
+
+Only a cell's owner can pick up what lies in it, so a `take` on another server's ground causes a handover. But within the margin, if the owner's latest news shows no such item on that tile, the character finds nothing on its own server, and goes on. Nothing is ever put on the ground, so that news can't go out of date.
 
 src/server.stet is one node, with the protocol in src/ledger.stet, and its choices in src/planner.stet, src/meetings.stet and src/crowds.stet. src/cluster.stet joins the nodes and has the main claims, and src/simulation.stet drives it. The claims' terms are in src/custody.stet, src/crossings.stet and src/causes.stet.
 
@@ -76,19 +78,22 @@ These hold for any number of servers, and any order of turns, crashes, and late,
   - is in or within the margin of a cell that's given away. Only a server with more characters than the `crowd` limit gives one away.
 - **Crossing.** A character on the map who ends a turn past the margin is handed over in that turn, along with its fight if all of that is past the margin too. The only excuses are that one of them stands on ground that no peer heard from in the last 5 ticks has claimed, or is in reach of a shadow sent since its last step, with an attack due, or that an earlier parcel to a peer that claims that ground has no receipt yet. A crash wipes what a server has heard.
 
-The proofs stop at the cluster's methods. The last two go by the cells and shadows that a server has heard of, and by each character's record of when it last stepped, and don't say that these are right. None says that the program can't panic: arithmetic and lookups are checked at run time, and so is that nobody starts in a fight.
+The proofs stop at the cluster's methods. The last two go by the cells, items and shadows that a server has heard of, and by each character's record of when it last stepped, and don't say that these are right. None says that the program can't panic: arithmetic and lookups are checked at run time, and so is that nobody starts in a fight.
 
 ## What's only tested
 - That handovers finish, that scripted fights and pickups happen, that a crowded server does give a cell away, and that borders settle, even among characters who pace for ever.
 - That whoever is handed over for a fight has really been in reach of one, and that a redraw leaves no pacer behind whose beat is no longer than the margin is wide.
+- That news tells of every item that has gone, and that a `take` of such an item within the margin is then played without a wait.
+- That a fight across a border starts no later than its handover needs.
 - How characters walk, and that health is lost only in a round of a fight on the character's own server.
 - What servers tell each other, and so which shadows each has.
 - The network, the timing of crashes and cuts, the world file, the log and the map.
 
-src/cluster.tests audits random worlds after every tick, with scripted crashes, cut links and repeating routes, on four kinds of network. It replays the log against the real state, fights each round again to account for all health, and works out each server's shadows from the packets that have reached it. `stet test src/cluster.tests --for 5m` tries new worlds. test/large.sh runs 26 servers and 5,000 characters on a million tiles for 300 ticks, which takes about two seconds. test/many_cells.sh runs a million cells for 30,000 ticks.
+src/cluster.tests audits random worlds after every tick, with scripted crashes, cut links and repeating routes, on four kinds of network. It replays the log against the real state, fights each round again to account for all health, and works out each server's shadows, and what it has heard of items, from the packets that have reached it. `stet test src/cluster.tests --for 5m` tries new worlds. test/large.sh runs 26 servers and 5,000 characters on a million tiles for 300 ticks, which takes about two seconds. test/many_cells.sh runs a million cells for 30,000 ticks, and test/many_items.sh a million items.
 
 ## Limits
 - The margin doesn't hold everyone. A fight, a real pickup or a crowd may move someone who's within it. A redraw may put a border across a beat that's longer than the margin is wide, and that character may then change servers on every lap.
-- Nobody stalls for a neighbor's news. So two who only brush past each other across a border may miss their fight: if packets are late or lost, if one of them is in transit or has only just gone past its margin, or in tick 1, before there are shadows. When packets are late, two who only nearly meet may stop for an old shadow, and so come to a fight that one server wouldn't have had.
+- A `take` that finds nothing can still cause a handover: if the item went after the latest news was sent, if the server has no news of items yet, as in tick 1, or if the character is past the margin, in which case its whole fight goes too. While the tile's owner isn't known, the character waits at its `take`.
+- Nobody stalls for a neighbor's news of characters. So two who only brush past each other across a border may miss their fight: if packets are late or lost, if one of them is in transit or has only just gone past its margin, or in tick 1, before there are shadows. When packets are late, two who only nearly meet may stop for an old shadow, and so come to a fight that one server wouldn't have had.
 - A crash never loses a server's disk, and nobody takes over from a server that's down. Whoever is in transit waits there until the parcel arrives, however long a crash or a cut link lasts.
 - Each character costs time for every cell in its sight, so make cells larger if the margin is wide. With cells of one tile, 1,000 characters take a second for 100 ticks at `margin 2`, and half a minute at `margin 30`.
