@@ -150,7 +150,6 @@ pub fn Cluster.deliver(edit self, flight: Size, now: Int) -> Event? {
     }
   } by {
     asset = Asset.cell(@grid.cell_of(item.at))
-    prove is_at(@servers, :on(to), asset)
     prove is_intact(old @servers, :on(to), @servers, :on(to), asset)
       or is_intact(old @servers, :between(from, to), @servers, :on(to), asset)
   }

@@ -29,8 +29,6 @@ pub fn play(edit holdings: Holdings, view: View, edit events: List<Event>) {
 
   names = holdings.names()
   for name in names {
-    invariant adds_no_miss(events, old events)
-
     fights.start_attack(edit holdings, name, view.now, edit events)
   }
 

@@ -15,10 +15,6 @@ proof fn owner_knows_best(servers: Servers, id: ServerId, item: Item, grid: Grid
   claim every place: Place {
     if lies_at(servers, place, item, grid) { place == :on(id) }
   }
-
-  prove every place: Place {
-    if lies_at(servers, place, item, grid) { is_at(servers, place, :cell(grid.cell_of(item.at))) }
-  }
 }
 
 // Whatever lies somewhere new has come from `source`.
