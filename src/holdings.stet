@@ -296,6 +296,7 @@ pub fn Holdings.pick_up(edit self, name: Str, wanted: Str, grid: Grid) -> Pickup
   :picked_up
 }
 
+// Ends a take that is known to find nothing, which needs no ground.
 pub fn Holdings.skip_step(edit self, name: Str) { @characters[name].route.finish_step() }
 
 // Starts the first of the attacker's encounters with this foe that is due.

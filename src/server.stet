@@ -30,6 +30,7 @@ pub type Server {
   claim every cell: Cell { @territory.has(cell) == @ledger.holdings.cells.has(cell) }
   claim covers(@items, @ledger.holdings, @rules.grid)
 
+// Whether the set has all that lies in these cells. That it has nothing more is only tested.
 spec fn covers(items: ItemSet, holdings: Holdings, grid: Grid) -> Bool {
   every item: Item {
     if holdings.has_on_ground(item, grid) { items.has(item) }
