@@ -377,3 +377,11 @@ test "a take past the margin is handed over, even with nothing there" with scena
 
   check_run(world, 8, stdout)
 }
+
+test "a takeover after no ticks is a mistake in the world file" with scenarios {
+  world = "terrain ..\nowners AB\ntakeover after 0\n"
+  stderr = "borders: zero.world:3: expected a number from 1 to a billion, but found \"0\"\n"
+  scenarios.run(main, autostart: false, files: [("zero.world", world.bytes)], () => {
+    expect run_command("zero.world") == CommandResult { exit_code: 1, stderr }
+  })
+}

@@ -16,7 +16,8 @@ pub table Terrain | symbol: Char | is_walkable: Bool {
 pub data Rules {
   grid: Grid,
   margin: Count,  // How many tiles a character may stray from its server's cells.
-  crowd: Count,   // A server that controls more characters than this is crowded.
+  crowd: Count,  // A server that controls more characters than this is crowded.
+  takeover_after: Positive? = none,  // The ticks of silence after which a peer's disk is tried.
 }
 
 // How far a character can strike, in tiles.

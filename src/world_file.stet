@@ -14,6 +14,7 @@ table Keyword | may_repeat: Bool {
   owners      | true
   margin      | false
   crowd       | false
+  takeover    | false
   item        | true
   character   | true
   route       | true
@@ -109,6 +110,11 @@ fn read_rules(sections: Sections, terrain: [List<Terrain>]) -> Rules {
   var rules = Rules { grid, margin: default_margin, crowd: default_crowd }
   sections.each(:margin, line => rules.margin = line.count())
   sections.each(:crowd, line => rules.crowd = line.count())
+  sections.each(:takeover, line => {
+    line.skip("after")
+    rules.takeover_after = line.positive()
+  })
+
   rules
 }
 

@@ -52,6 +52,19 @@ test "mistakes in the map are reported" {
   expect mistake_after("margin 1 2") == `6: expected the end of the line, but found "2"`
 }
 
+test "a takeover line gives a number from 1 to a billion, once" {
+  expect parse(small).rules.takeover_after is none
+  ticks = each(1, 1_000_000_000)
+  expect parse("{small}takeover after {ticks}").rules.takeover_after == ticks
+
+  wrong = each("0", "-1", "1000000001", "soon")
+  expect mistake_after("takeover after {wrong}")
+    == "6: expected a number from 1 to a billion, but found \"{wrong}\""
+  expect mistake_after("takeover 3") == `6: expected "after", but found "3"`
+  expect mistake_after("takeover after 3\ntakeover after 3")
+    == `7: there's already a "takeover" line`
+}
+
 test "mistakes in a character or an item are reported" {
   expect mistake_after("character ann at 1,0") == "6: there's already a character called ann"
   expect mistake_after("character 9 at 1,0") == `6: expected a name, but found "9"`
