@@ -173,6 +173,15 @@ pub fn Cluster.crash(edit self, id: ServerId) {
   prove has_dropped_nothing(old @servers, @servers, @grid)
 }
 
+pub fn Cluster.restart(edit self, id: ServerId, now: Int) {
+  claim every place: Place {
+    identical(contents(@servers, place), contents(old @servers, place))
+  }
+
+  @servers[id].restart(now)
+  prove has_dropped_nothing(old @servers, @servers, @grid)
+}
+
 pub fn Cluster.take_turn(edit self, id: ServerId, now: Int) -> List<Event> {
   // **Nothing is lost.** What the server had is still there, or is on its way to a peer.
   claim every asset: Asset {

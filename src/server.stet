@@ -22,6 +22,9 @@ pub type Server {
   pub readonly ledger: Ledger,  // This is on disk, and each change is saved before it's sent.
   pub readonly peers: Peers = Peers.new(),
   redrawn_at: Int? = none,  // This is on disk too.
+  running_since: Int? = 0,  // This is none while it's down.
+  // When each peer's came. Unlike its news, this is kept.
+  last_packets: Map<ServerId, Int> = Map(),
   pub readonly rules: Rules,
   territory: Frozen<Set<Cell>>,  // Its cells, in a form that all its packets can share.
   items: ItemSet,                // What lies in them, likewise.
@@ -109,7 +112,23 @@ fn first_cells(id: ServerId, world: World) -> Map<Cell, List<Item>> {
 }
 
 // A crash wipes all that isn't on disk.
-pub fn Server.crash(edit self) { @peers = Peers.new() }
+pub fn Server.crash(edit self) {
+  @running_since = none
+  @peers = Peers.new()
+  @last_packets = Map()
+}
+
+pub fn Server.restart(edit self, now: Int) { @running_since = now }
+
+// A server keeps its disk locked for just as long as it runs.
+pub fn Server.is_running(self) -> Bool { @running_since is not none }
+
+// Whether this peer has been silent for long enough that its disk should be tried.
+pub fn Server.suspects(self, peer: ServerId, now: Int) -> Bool {
+  @rules.takeover_after is some(ticks)
+    and @running_since is some(start)
+    and now - (@last_packets.get(peer) else start) >= ticks
+}
 
 pub fn Server.receive(edit self, packet: Packet, now: Int) -> Event? {
   claim @id == old @id and @ledger.has_taken_in(old @ledger, packet.from, packet.link)
@@ -119,6 +138,7 @@ pub fn Server.receive(edit self, packet: Packet, now: Int) -> Event? {
     }
   }
 
+  @last_packets[packet.from] = now
   @peers.hear(packet.from, packet.news, now)
   if not @ledger.receive(packet.from, packet.link) { return none }
 

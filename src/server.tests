@@ -34,3 +34,22 @@ test "a character stays in play while its next server is silent" {
   _ = a.receive(new_server('B').packet(9), 10)
   expect a.take_turn(10) is [:gave(_, 'B', :strayed)]
 }
+
+test "a peer is suspected so many ticks after its last packet, or after a start or a restart" {
+  var a = Server.new('A', world_file.parse("{strip}\ntakeover after 9"))
+  expect not a.suspects('B', 8) and a.suspects('B', 9) and a.suspects('B', 10)
+
+  // The packet is an old one, and its news is forgotten long before the silence counts.
+  _ = a.receive(new_server('B').packet(0), 11)
+  _ = a.take_turn(19)
+  expect not a.suspects('B', 19) and a.suspects('B', 20)
+
+  a.crash()
+  expect not a.is_running() and not a.suspects('B', 25)
+  a.restart(30)
+  expect a.is_running() and not a.suspects('B', 38) and a.suspects('B', 39)
+}
+
+test "without a takeover line, no peer is ever suspected" {
+  expect not new_server('A').suspects('B', 1_000_000_000)
+}

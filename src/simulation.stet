@@ -46,7 +46,9 @@ fn Simulation.record(edit self, server: ServerId, take event: Event, edit log: L
   @borders.record(Entry { tick: @now, server, event }, edit log)
 }
 
-pub fn Simulation.is_down(self, server: ServerId) -> Bool { @down_until.has(server) }
+pub fn Simulation.is_down(self, server: ServerId) -> Bool {
+  not @cluster.servers[server].is_running()
+}
 
 // A scripted crash of a server that's already down just keeps it down for longer.
 fn Simulation.crash_or_restart(edit self, server: ServerId) -> Event? {
@@ -59,8 +61,10 @@ fn Simulation.crash_or_restart(edit self, server: ServerId) -> Event? {
   }
 
   if restart == @now {
+    if not was_down { return none }
     @down_until.swap_remove(server)
-    return if was_down { :restarted } else { none }
+    @cluster.restart(server, @now)
+    return :restarted
   }
 
   @down_until[server] = restart
