@@ -17,7 +17,9 @@ fn Borders.owner_of(self, tile: Tile) -> ServerId? { @owners.get(@grid.cell_of(t
 pub fn Borders.record(edit self, take entry: Entry, edit log: List<Entry>) {
   match entry.event {
     :gave(cargo, _, _) => for cell in cargo.cells { @owners.swap_remove(cell) }
-    :took(cargo, _) => for cell in cargo.cells { @owners[cell] = entry.server }
+    :took(cargo, _) | :took_over(cargo, _) => for cell in cargo.cells {
+      @owners[cell] = entry.server
+    }
     :changed_cell(_, from, onto) if @owner_of(from) == @owner_of(onto) => return
     else => {}
   }

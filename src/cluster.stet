@@ -182,6 +182,16 @@ pub fn Cluster.restart(edit self, id: ServerId, now: Int) {
   prove has_dropped_nothing(old @servers, @servers, @grid)
 }
 
+// Has a server try a peer's disk, if that peer has been silent for long enough.
+pub fn Cluster.try_disk(edit self, id: ServerId, peer: ServerId, now: Int) -> Event? {
+  if not @servers[id].suspects(peer, now) or @servers[peer].is_running() { return none }
+
+  ours = @servers[id].ledger.link(peer)
+  theirs = @servers[peer].ledger.link(id)
+  estate = @servers[peer].surrender(id, ours)
+  @servers[id].take_over(peer, theirs, estate, now)
+}
+
 pub fn Cluster.take_turn(edit self, id: ServerId, now: Int) -> List<Event> {
   // **Nothing is lost.** What the server had is still there, or is on its way to a peer.
   claim every asset: Asset {

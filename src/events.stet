@@ -20,6 +20,7 @@ pub type Event =
   | changed_cell(name: Text, from: Tile, onto: Tile)  // This is only logged at a border.
   | gave(Cargo, to: ServerId, Reason)
   | took(Cargo, from: ServerId)
+  | took_over(Cargo, from: ServerId)
   | picked_up(name: Text, item: Text)
   | found_nothing(name: Text, item: Text)
   | attacked(name: Text, foe: Text)
@@ -46,7 +47,7 @@ pub data Entry { tick: Int, server: ServerId, event: Event }
 
 pub fn Cargo.of(holdings: Holdings, selection: Selection) -> Cargo {
   Cargo {
-    cells: selection.cells.keys(),
+    cells: selection.cells.keys().sorted_by(cell => (cell.row, cell.column)),
     travelers: selection.names.keys()
       .sorted()
       .map(name => Traveler { name, inventory: holdings.characters[name].inventory }),
@@ -66,6 +67,7 @@ fn Event.text(self) -> Text {
     :changed_cell(name, _, onto) => "{name} steps over a border to {onto}"
     :gave(cargo, to, reason) => "hands {cargo.text()} to {to}: {reason.phrase}"
     :took(cargo, from) => "takes {cargo.text()} from {from}"
+    :took_over(cargo, from) => "takes over {cargo.text()} from {from}"
     :picked_up(name, item) => "{name} picks up {item}"
     :found_nothing(name, item) => "{name} finds no {item}"
     :attacked(name, foe) => "{name} attacks {foe}"

@@ -121,6 +121,9 @@ pub fn Holdings.new(
   Holdings { characters, cells }
 }
 
+pub fn Holdings.empty() -> Holdings { Holdings {} }
+pub fn Holdings.is_empty(self) -> Bool { @characters.is_empty() and @cells.is_empty() }
+
 // Returns the names in alphabetical order, which doesn't depend on when each character arrived.
 pub fn Holdings.names(self) -> List<Text> {
   claim every name: Text { result.has(name) == @characters.has(name) }
@@ -237,6 +240,17 @@ pub fn Holdings.split_off(edit self, selection: Selection) -> Holdings {
   }
 
   part
+}
+
+// Whether these are the earlier holdings, along with all that's in the others, if there are any.
+pub spec fn Holdings.has_joined(self, before: Holdings, others: Holdings?) -> Bool {
+  every asset: Asset {
+    if others is some(other) and other.has(asset) {
+      @agrees(other, asset)
+    } else {
+      @agrees(before, asset)
+    }
+  }
 }
 
 pub fn Holdings.absorb(edit self, other: Holdings) {

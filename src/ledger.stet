@@ -1,8 +1,8 @@
 // The handover protocol, and the state that a server keeps on disk for it.
 //
-// A sender gives up what it hands over before anything is sent, and never takes it back. It keeps
-// the parcel, and sends it again until it hears that it has arrived. Parcels are numbered, so the
-// receiver accepts each one just once.
+// A sender gives up what it hands over before anything is sent. It keeps the parcel, and sends it
+// again until it hears that it has arrived. Parcels are numbered, so the receiver accepts each one
+// just once. A parcel is only ever taken back in a takeover, which has both ledgers at hand.
 import ./grid { Grid }
 import ./holdings { Asset, Holdings, Selection }
 import ./world { Item, ServerId }
@@ -33,6 +33,10 @@ pub spec fn Ledger.stock(self, item: Text) -> Int {
 
 spec fn Link.stock(self, item: Text) -> Int {
   if @parcel is some(parcel) { parcel.stock(item) } else { 0 }
+}
+
+pub spec fn Link.unaccepted(self, theirs: Link) -> Holdings? {
+  if @sent <= theirs.received { none } else { @parcel }
 }
 
 // Only one parcel at a time goes to each peer. So if that peer is down, the characters who are
@@ -98,6 +102,27 @@ pub fn Ledger.receive(edit self, peer: ServerId, theirs: Link) -> Bool {
   link.received = theirs.sent
   @holdings.absorb(parcel)
   true
+}
+
+// Whether nothing is left on its way to the peer, and no parcel that it has sent can be accepted.
+pub spec fn Ledger.has_cleared(self, before: Ledger, peer: ServerId, theirs: Link) -> Bool {
+  link = @link(peer)
+  link.parcel is none
+    and link.sent == before.link(peer).sent
+    and link.received == theirs.sent
+    and @keeps_other_links(before, peer)
+}
+
+// One side of a takeover, which is done on both ledgers. It moves this side's parcel into `estate`,
+// unless the peer has accepted it, and counts all of the peer's as received.
+pub fn Ledger.recall(edit self, peer: ServerId, theirs: Link, edit estate: Holdings) {
+  claim @has_cleared(old self, peer, theirs) and identical(@holdings, old @holdings)
+  claim estate.has_joined(old estate, (old self).link(peer).unaccepted(theirs))
+
+  edit link = @links.get_or_insert(peer, Link {})
+  link.received = theirs.sent
+  parcel = link.parcel.take() else return
+  if link.sent > theirs.received { estate.absorb(parcel) }
 }
 
 // Whether the asset is in a parcel for this peer that wasn't there before.

@@ -385,3 +385,82 @@ test "a takeover after no ticks is a mistake in the world file" with scenarios {
     expect run_command("zero.world") == CommandResult { exit_code: 1, stderr }
   })
 }
+
+test "a silent server is only taken over once it's down" with scenarios {
+  world = """
+    terrain ............
+    cell 6 by 1
+    owners AB
+    takeover after 3
+    character bob at 9,0 carrying axe
+    route bob 11,0 9,0 repeat
+    crash B at 2 for 3
+    cut A B at 8 for 20
+    crash B at 18 for 20
+    """
+
+  stdout = """
+       2 B  crashes
+       5 B  restarts
+      18 B  crashes
+      18 A  takes over cell 1,0, bob [axe] from B
+
+    Tick 20
+    +A-----+A-----+
+    |...... ....b.|
+    +------+------+
+    Server A: 2 cells
+      bob [axe] at 10,0, health 20
+    Server B (down): 0 cells
+
+    """
+
+  check_run(world, 20, stdout)
+}
+
+test "the first to try gets the disk, and the other gets its own parcel back" with scenarios {
+  world = """
+    terrain ..................
+    terrain ..................
+    cell 6 by 1
+    owners ABC
+    owners ABC
+    takeover after 2
+    character dax at 8,0 health 9 carrying sword
+    character eve at 9,1 carrying axe
+    fight eve dax at 2 for 6
+    character cy at 12,0 carrying map
+    route cy 7,0
+    crash B at 4 for 100
+    """
+
+  stdout = """
+       1 C  cy steps over a border to 11,0
+       2 B  eve attacks dax
+       3 C  hands cy [map] to B: past the margin
+       4 B  crashes
+       6 A  takes over cell 1,0, cell 1,1, dax [sword], eve [axe] from B
+       6 C  takes over cy [map] from B
+       7 C  hands cy [map] to A: past the margin
+       8 A  takes cy [map] from C
+       9 A  eve stops attacking dax
+
+    Tick 11
+    +A-----+A-----+C-----+
+    |...... .cd...|......|
+    +A     +A     +C     +
+    |...... ...e..|......|
+    +------+------+------+
+    Server A: 4 cells
+      cy [map] at 7,0, health 20
+      dax [sword] at 8,0, health 3
+      eve [axe] at 9,1, health 14
+    Server B (down): 0 cells
+    Server C: 2 cells
+      shadow of dax from A at 8,0, health 3
+      shadow of eve from A at 9,1, health 14
+
+    """
+
+  check_run(world, 11, stdout)
+}

@@ -40,6 +40,8 @@ pub fn Peers.hear(edit self, id: ServerId, news: News, now: Int) {
   }
 }
 
+pub fn Peers.forget(edit self, id: ServerId) { @heard.retain((each, _) => each != id) }
+
 pub spec fn Peers.keeps_recent_news(self, before: Peers, now: Int) -> Bool {
   every id: ServerId {
     is_recent = before.heard.get(id) is some(peer) and now - peer.heard_at <= 5

@@ -1,4 +1,5 @@
-// One server. It learns about the others only from the packets that it's given.
+// One server. It learns about the others only from the packets that it's given, and from the disk
+// of one that's down.
 part proofs/server
 
 import ./crossings { Turn }
@@ -150,6 +151,43 @@ pub fn Server.receive(edit self, packet: Packet, now: Int) -> Event? {
   }
 
   :took(Cargo.of(parcel, parcel.everything()), packet.from)
+}
+
+// Empties the disk of a server that's down. Returns what was on it, or on its way to the taker.
+pub fn Server.surrender(edit self, taker: ServerId, theirs: Link) -> Holdings {
+  proved require not @is_running()
+  claim @ledger.has_cleared(old @ledger, taker, theirs) and @ledger.holdings.is_empty()
+  claim result.has_joined((old @ledger).holdings, (old @ledger).link(taker).unaccepted(theirs))
+
+  var estate = replace(edit @ledger.holdings, Holdings.empty())
+  @ledger.recall(taker, theirs, edit estate)
+  @territory = territory_of(@ledger.holdings)
+  @items = ItemSet.new()
+  estate
+}
+
+// Takes what a peer has surrendered, and whatever was on its way to that peer.
+pub fn Server.take_over(
+  edit self,
+  peer: ServerId,
+  theirs: Link,
+  take estate: Holdings,
+  now: Int,
+) -> Event? {
+  claim @ledger.has_cleared(old @ledger, peer, theirs)
+
+  @peers.forget(peer)
+  @ledger.recall(peer, theirs, edit estate)
+  if estate.is_empty() { return none }
+
+  @ledger.holdings.absorb(estate)
+  if not estate.cells.is_empty() {
+    @redrawn_at = now
+    @territory = territory_of(@ledger.holdings)
+    @items.add_all(estate.cells)
+  }
+
+  :took_over(Cargo.of(estate, estate.everything()), peer)
 }
 
 pub spec fn Server.turn_since(self, before: Server, now: Int) -> Turn {

@@ -33,8 +33,13 @@ pub fn Simulation.tick(edit self) -> List<Entry> {
   }
 
   @deliver_packets(edit log)
-  for server in @cluster.servers.keys() {
+  servers = @cluster.servers.keys()
+  for server in servers {
     if @is_down(server) { continue }
+    for peer in servers {
+      if @cluster.try_disk(server, peer, @now) is some(event) { @record(server, event, edit log) }
+    }
+
     for event in @cluster.take_turn(server, @now) { @record(server, event, edit log) }
     @broadcast(server)
   }
