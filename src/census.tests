@@ -1,7 +1,7 @@
 // Where everything is at the end of a tick, as seen from outside the servers.
 import ./character { Character }
 import ./cluster { Place }
-import ./events { Entry }
+import ./events { Cargo, Entry, Traveler }
 import ./grid { Cell, Grid, Tile }
 import ./simulation { Simulation }
 import ./world { Item, ServerId }
@@ -36,6 +36,30 @@ pub fn census(simulation: Simulation) -> Census {
   found
 }
 
+pub fn Census.move(edit self, cargo: Cargo, from: Place, to: Place) {
+  for cell in cargo.cells { expect @cells.put(cell, to) == from }
+  for traveler in cargo.travelers {
+    edit found = @characters[traveler.name]
+    expect found.0 == from and found.1.inventory == traveler.inventory
+    found.0 = to
+  }
+}
+
+// Moves all that's on a peer, or between it and this server, to this server.
+pub fn Census.seize(edit self, server: ServerId, peer: ServerId) -> Cargo {
+  places: List<Place> = [:on(peer), :between(peer, server), :between(server, peer)]
+  var cells = @cells.filter((_, place) => places.has(place)).keys()
+  cells.sort_with((one, other) => {
+    one.row < other.row or (one.row == other.row and one.column < other.column)
+  })
+
+  names = @characters.filter((_, found) => places.has(found.0)).keys().sorted()
+  for cell in cells { @cells[cell] = :on(server) }
+  for name in names { @characters[name].0 = :on(server) }
+  travelers = names.map(name => Traveler { name, inventory: @characters[name].1.inventory })
+  Cargo { cells, travelers }
+}
+
 // Apart from the code's own, so that a slip in one isn't in both.
 pub fn are_within(steps: Int, one: Tile, other: Tile) -> Bool {
   (one.x - other.x).abs() <= steps and (one.y - other.y).abs() <= steps
@@ -46,8 +70,12 @@ pub fn are_within(steps: Int, one: Tile, other: Tile) -> Bool {
 pub fn Census.players(self, server: ServerId, log: [Entry]) -> Map<Text, Character> {
   var names = @characters.filter((_, found) => found.0 == :on(server)).keys()
   for entry in log {
-    if entry.server == server and entry.event is :took(cargo, _) {
-      names.append(cargo.travelers.map(traveler => traveler.name))
+    (:took(cargo, _) | :took_over(cargo, _)) = entry.event else continue
+    taken = cargo.travelers.map(traveler => traveler.name)
+    if entry.server == server {
+      names.append(taken)
+    } else if entry.event is :took_over(_, from) and from == server {
+      names.retain(name => not taken.has(name))
     }
   }
 

@@ -2,7 +2,7 @@
 import random
 import ./census { Census, census }
 import ./character { Character }
-import ./events { Cargo, Entry, Event, Reason }
+import ./events { Entry, Event, Reason }
 import ./grid { Cell, Tile }
 import ./fight_audit { check_fights, check_meetings }
 import ./helpers { handovers, lines, run }
@@ -13,6 +13,7 @@ import ./random_worlds {
 }
 import ./shadow_audit { Knowledge, check_nobody_vanishes, check_shadows_at_rest }
 import ./simulation { Simulation }
+import ./takeover_audit { check_takeovers }
 import ./world { Period, ServerId, World }
 import ./world_file
 
@@ -46,6 +47,7 @@ fn check_log(simulation: Simulation, take replayed: Census, log: [Entry], after:
         replayed.move(cargo, here, :between(entry.server, to))
       }
       :took(cargo, from) => replayed.move(cargo, :between(from, entry.server), here)
+      :took_over(cargo, from) => expect replayed.seize(entry.server, from) == cargo
       :picked_up(name, item) => {
         edit found = replayed.characters[name]
         expect found.0 == here
@@ -63,15 +65,6 @@ fn check_log(simulation: Simulation, take replayed: Census, log: [Entry], after:
   }
 }
 
-fn Census.move(edit self, cargo: Cargo, from: Place, to: Place) {
-  for cell in cargo.cells { expect @cells.put(cell, to) == from }
-  for traveler in cargo.travelers {
-    edit found = @characters[traveler.name]
-    expect found.0 == from and found.1.inventory == traveler.inventory
-    found.0 = to
-  }
-}
-
 // The log has a step if and only if the map had a border there, whatever any server believed.
 fn check_border_steps(simulation: Simulation, before: Census, log: [Entry], after: Census) {
   var owners = Map.of_pairs(before.cells.map((cell, place) => (cell, owner_at(place))))
@@ -82,13 +75,18 @@ fn check_border_steps(simulation: Simulation, before: Census, log: [Entry], afte
 
   grid = simulation.world.rules.grid
   for server in simulation.world.servers() {
+    entries = log.filter(entry => entry.server == server)
+    for entry in entries {
+      :took_over(cargo, _) = entry.event else continue
+      for cell in cargo.cells { owners[cell] = server }
+    }
+
     crossers = before.players(server, log).filter_map((name, character) => {
       onto = after.characters[name].1.at
       is_border = owners[grid.cell_of(character.at)] != owners[grid.cell_of(onto)]
       if is_border { "{name} steps over a border to {onto}" } else { none }
     })
 
-    entries = log.filter(entry => entry.server == server)
     expect lines(entries).filter(line => line.contains(" steps over "))
       == crossers.map(text => "{simulation.now} {server}  {text}")
 
@@ -116,7 +114,7 @@ fn check_out_of_play(simulation: Simulation, before: Census, after: Census) {
 // No server gives a cell away within ten ticks of giving or getting one.
 fn check_redraws(edit last_redraws: Map<ServerId, Int>, log: [Entry]) {
   for entry in log {
-    (:gave(cargo, _, _) | :took(cargo, _)) = entry.event else continue
+    (:gave(cargo, _, _) | :took(cargo, _) | :took_over(cargo, _)) = entry.event else continue
     if cargo.cells.is_empty() { continue }
     last = last_redraws.put(entry.server, entry.tick) else continue
     if entry.event is :gave(_, _, _) { expect entry.tick - last >= 10 }
@@ -173,6 +171,7 @@ fn audit_run(edit simulation: Simulation, conditions: Conditions, extras: Extras
     }
 
     check_faults(simulation, conditions)
+    check_takeovers(simulation, knowledge, before, log)
     check_redraws(edit last_redraws, log)
     check_out_of_play(simulation, before, after)
     check_fights(simulation, before, log, after)
@@ -202,6 +201,42 @@ test "they hold with scripted crashes, cut links and repeating routes too" {
 test "they hold for any seed" (seed: Int, weather: u8) {
   set_time_limit(120s)
   audit(seed, weathers[weather % 4], all_extras)
+}
+
+const with_takeovers = Extras { ..all_extras, has_takeovers: true }
+
+test "they hold through takeovers" {
+  set_time_limit(120s)
+  audit(each(0..60), weathers[each(0..4)], with_takeovers)
+}
+
+test "they hold through takeovers for any seed" (seed: Int, weather: u8) {
+  set_time_limit(120s)
+  audit(seed, weathers[weather % 4], with_takeovers)
+}
+
+test "with no network faults, nobody stays on a downed server for long while another stays up" {
+  set_time_limit(120s)
+  seed = each(0..60)
+  var world = copy any_simulation(seed, Conditions {}, with_takeovers).world
+  world.cuts.clear()
+  limit = world.rules.takeover_after else panic("these worlds have a takeover line")
+  var simulation = Simulation.new(world, Conditions { crashes: each(0, 3, 15) }, seed)
+
+  // For how many ticks in a row each character has been frozen while that server was up.
+  var frozen = Map<(Text, Place, ServerId), Int>()
+  for _ in 0..100 {
+    _ = simulation.tick()
+    earlier = replace(edit frozen, Map())
+    for name, (place, _) in census(simulation).characters {
+      if not (place is :on(id) and simulation.is_down(id)) { continue }
+      for other in world.servers().filter(other => not simulation.is_down(other)) {
+        frozen[(name, place, other)] = (earlier.get((name, place, other)) else 0) + 1
+      }
+    }
+
+    expect frozen.all((_, ticks) => ticks <= limit)
+  }
 }
 
 const lossy = Conditions { max_delay: 3, loss: 10, duplication: 10 }

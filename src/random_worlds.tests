@@ -11,6 +11,7 @@ pub const side = 12
 pub data Extras {
   has_faults: Bool = false,   // Scripted crashes and cut links, which are over by tick 90.
   has_patrols: Bool = false,  // Routes that repeat, so the world never comes to rest.
+  has_takeovers: Bool = false,
 }
 
 pub fn any_tile(edit rng: random.Rng) -> Text { "{rng.below(side)},{rng.below(side)}" }
@@ -146,6 +147,9 @@ pub fn any_simulation(seed: Int, conditions: Conditions, extras: Extras) -> Simu
   if extras.has_faults {
     text.add(any_faults(edit rng, world_file.parse(text).servers()))
   }
+
+  // The wait may be shorter or longer than the 5 ticks after which a peer's news is dropped.
+  if extras.has_takeovers { text.add("takeover after {rng.between(1, 8)}\n") }
 
   Simulation.new(world_file.parse(text), conditions, seed)
 }

@@ -26,6 +26,7 @@ pub type Knowledge {
   contacts: Map<(ServerId, ServerId), Contact> = Map(),
   handovers: Map<(ServerId, ServerId), Handover> = Map(),
   mirrored: Map<(ServerId, ServerId, Int), List<Picture>> = Map(),  // And then the tick.
+  silent_since: Map<(ServerId, ServerId), Int> = Map(),
 }
 
 fn deliveries(simulation: Simulation) -> List<Delivery> {
@@ -44,6 +45,11 @@ pub fn Knowledge.new(simulation: Simulation, start: Census) -> Knowledge {
 pub fn Knowledge.follow_tick(edit self, simulation: Simulation, log: [Entry], after: Census) {
   now = simulation.now
   @history.push(after)
+  servers = simulation.world.servers()
+  for entry in log.filter(entry => entry.event is :restarted) {
+    for from in servers { @silent_since[(from, entry.server)] = now }
+  }
+
   for delivery in replace(edit @deliveries, deliveries(simulation)) {
     if delivery.arrives == now and not simulation.is_down(delivery.to) { @hear(delivery) }
   }
@@ -51,6 +57,16 @@ pub fn Knowledge.follow_tick(edit self, simulation: Simulation, log: [Entry], af
   @contacts.retain(((_, to), contact) => not simulation.is_down(to) and now - contact.heard_at <= 5)
   for entry in log {
     if entry.event is :took(_, from) { @handovers[(from, entry.server)].taken = now }
+  }
+
+  for server in servers {
+    for peer in @open_disks(simulation, server) {
+      @contacts.retain((ends, _) => ends != (peer, server))
+      @handovers.retain((ends, _) => ends != (peer, server) and ends != (server, peer))
+    }
+  }
+
+  for entry in log {
     if entry.event is :gave(cargo, to, _) {
       edit handover = @handovers.get_or_insert((entry.server, to), Handover { sent: now })
       expect handover.sent == now  // One parcel at a time goes to each peer.
@@ -76,6 +92,15 @@ pub fn Knowledge.follow_tick(edit self, simulation: Simulation, log: [Entry], af
       }
     }
   }
+}
+
+// Returns the peers whose disks this server tries in this tick, and finds unlocked.
+pub fn Knowledge.open_disks(self, simulation: Simulation, server: ServerId) -> List<ServerId> {
+  wait = simulation.world.rules.takeover_after else return []
+  if simulation.is_down(server) { return [] }
+  simulation.world.servers().filter(peer => {
+    simulation.is_down(peer) and (@silent_since.get((peer, server)) else 0) + wait <= simulation.now
+  })
 }
 
 // Returns the server and tile of each character who is past its server's margin.
@@ -105,6 +130,7 @@ fn Knowledge.watchers(self, server: ServerId, at: Tile, rules: Rules) -> List<Se
 
 fn Knowledge.hear(edit self, delivery: Delivery) {
   Delivery { from, to, sent, arrives } = delivery
+  @silent_since[(from, to)] = arrives
   news_of = max(sent, @contacts.get((from, to))?.news_of else 0)
   @contacts[(from, to)] = Contact { news_of, heard_at: arrives }
   if @handovers.get((to, from))?.taken is some(taken) and taken <= sent {
