@@ -188,7 +188,7 @@ pub fn Cluster.try_disk(edit self, id: ServerId, peer: ServerId, now: Int) -> Ev
 
   ours = @servers[id].ledger.link(peer)
   theirs = @servers[peer].ledger.link(id)
-  estate = @servers[peer].surrender(id, ours)
+  estate = @servers[peer].surrender(id, ours, now)
   @servers[id].take_over(peer, theirs, estate, now)
 }
 

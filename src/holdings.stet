@@ -1,11 +1,13 @@
 // Characters and cells that are in one place: on a server, or in a parcel between two servers.
 import ./character { Character }
+import ./debts { Debts }
 import ./grid { Cell, Grid }
 import ./world { Item }
 
 pub type Holdings {
   pub readonly characters: Map<Text, Character> = Map(),
   pub readonly cells: Map<Cell, List<Item>> = Map(),  // With the items that lie in each.
+  pub debts: Debts = Debts.new(),
 }
   // **Fights stay together.** Whoever is being attacked is in the same place as the attacker.
   claim every _, character in @characters {
@@ -214,6 +216,7 @@ pub fn Holdings.split_off(edit self, selection: Selection) -> Holdings {
   part = Holdings {
     characters: @characters.filter((name, _) => selection.names.has(name)),
     cells: @cells.filter((cell, _) => selection.cells.has(cell)),
+    debts: @debts.split_off(selection.cells),
   }
 
   @characters.retain((name, _) => not selection.names.has(name))
@@ -260,6 +263,7 @@ pub fn Holdings.absorb(edit self, other: Holdings) {
 
   put_all(edit @characters, other.characters)
   put_all(edit @cells, other.cells)
+  @debts.absorb(other.debts)
 }
 
 fn put_all<K: Key + Copy + Owned, V: Copy + Owned>(edit map: Map<K, V>, other: Map<K, V>) {

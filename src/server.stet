@@ -3,6 +3,7 @@
 part proofs/server
 
 import ./crossings { Turn }
+import ./debts { Debt }
 import ./events { Cargo, Event, adds_no_miss, tells_of_miss }
 import ./grid { Cell, Grid, Tile }
 import ./holdings { Asset, Holdings, Selection }
@@ -148,18 +149,20 @@ pub fn Server.receive(edit self, packet: Packet, now: Int) -> Event? {
     @redrawn_at = now
     @territory = territory_of(@ledger.holdings)
     @items.add_all(parcel.cells)
+    @ledger.holdings.debts.settle(@id)
   }
 
   :took(Cargo.of(parcel, parcel.everything()), packet.from)
 }
 
 // Empties the disk of a server that's down. Returns what was on it, or on its way to the taker.
-pub fn Server.surrender(edit self, taker: ServerId, theirs: Link) -> Holdings {
+pub fn Server.surrender(edit self, taker: ServerId, theirs: Link, now: Int) -> Holdings {
   proved require not @is_running()
   claim @ledger.has_cleared(old @ledger, taker, theirs) and @ledger.holdings.is_empty()
   claim result.has_joined((old @ledger).holdings, (old @ledger).link(taker).unaccepted(theirs))
 
   var estate = replace(edit @ledger.holdings, Holdings.empty())
+  estate.debts.incur(estate.cells.keys(), Debt { to: @id, taken_at: now })
   @ledger.recall(taker, theirs, edit estate)
   @territory = territory_of(@ledger.holdings)
   @items = ItemSet.new()
@@ -180,11 +183,13 @@ pub fn Server.take_over(
   @ledger.recall(peer, theirs, edit estate)
   if estate.is_empty() { return none }
 
+  estate.debts.mark_taken(now)
   @ledger.holdings.absorb(estate)
   if not estate.cells.is_empty() {
     @redrawn_at = now
     @territory = territory_of(@ledger.holdings)
     @items.add_all(estate.cells)
+    @ledger.holdings.debts.settle(@id)
   }
 
   :took_over(Cargo.of(estate, estate.everything()), peer)

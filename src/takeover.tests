@@ -1,5 +1,7 @@
 import ./helpers { character, controllers, lines, run, shadow_names, start }
 import ./network { Conditions }
+import ./simulation { Simulation }
+import ./world { ServerId }
 
 const long_walk: Str = "character ann at 8,2 carrying key\nroute ann 29,2"
 
@@ -57,4 +59,38 @@ test "a late copy of a parcel that was taken changes nothing, whichever end was 
   }
 
   expect character(simulation, "ann").inventory == ["key"]
+}
+
+fn debts_of(simulation: Simulation, id: ServerId) -> List<Text> {
+  debts = simulation.cluster.servers[id].ledger.holdings.debts
+  expect debts.creditors == Set.of(debts.by_cell.map((_, debt) => debt.to))
+  debts.by_cell.map((cell, debt) => "{cell} to {debt.to} since {debt.taken_at}").sorted()
+}
+
+test "a cell stays owed to its first server through a second takeover" {
+  var simulation = start("takeover after 2\ncrash B at 2 for 99\ncrash A at 6 for 99")
+  _ = run(edit simulation, 7)
+  expect debts_of(simulation, 'A') == ["cell 1,0 to B since 4"]
+
+  _ = run(edit simulation, 1)
+  expect debts_of(simulation, 'A').is_empty()
+  expect debts_of(simulation, 'C') == ["cell 0,0 to A since 8", "cell 1,0 to B since 8"]
+}
+
+test "a server that takes its own cell over again owes it to nobody" {
+  faults = "crash B at 2 for 4\ncrash A at 6 for 99\ncrash C at 1 for 99"
+  var simulation = start("takeover after 2\n{faults}")
+  _ = run(edit simulation, 8)
+  expect debts_of(simulation, 'B') == ["cell 0,0 to A since 8", "cell 2,0 to C since 8"]
+}
+
+test "a debt goes with a cell that's given to spread a crowd" {
+  crowd = "crowd 1\ncharacter ann at 1,2\ncharacter amy at 1,2\ncharacter bob at 15,2"
+  var simulation = start("takeover after 2\n{crowd}\ncrash B at 2 for 99")
+  expect lines(run(edit simulation, 15))[2..] == [
+    "14 A  hands cell 1,0, bob [] to C: to spread a crowd",
+    "15 C  takes cell 1,0, bob [] from A",
+  ]
+  expect debts_of(simulation, 'A').is_empty()
+  expect debts_of(simulation, 'C') == ["cell 1,0 to B since 4"]
 }
