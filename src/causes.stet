@@ -1,7 +1,7 @@
-// The terms in which the claims say why a character is handed over. None of this runs, and it
+// The terms in which the claims say why something is handed over. None of this runs, and it
 // leaves the work of the planner's helpers to definitions of its own.
 import ./character { Character }
-import ./grid { Grid, Tile }
+import ./grid { Cell, Grid, Tile }
 import ./holdings { Holdings }
 import ./peers { Peers }
 import ./shadow { Shadow }
@@ -82,4 +82,12 @@ pub spec fn is_due_to_cross(
     and is_past_margin(holdings, character.at, rules)
     and any peer: ServerId { is_on_ground_of(peer, character.at, peers, rules.grid) }
     and every peer: ServerId { not faces_shadow_from(peer, name, character, peers, now) }
+}
+
+// Whether the cell is owed to this peer, whose news is from after the cell was last taken over.
+pub spec fn is_due_back(holdings: Holdings, cell: Cell, peer: ServerId, peers: Peers) -> Bool {
+  holdings.debts.by_cell.get(cell) is some(debt)
+    and debt.to == peer
+    and peers.heard.get(peer) is some(heard)
+    and heard.news.tick > debt.taken_at
 }

@@ -211,7 +211,7 @@ pub fn Cluster.take_turn(edit self, id: ServerId, now: Int) -> List<Event> {
   // **Exact inventory.** No item is dropped or copied, in play or on the way into a parcel.
   claim @servers[id].ledger.keeps_items((old @servers)[id].ledger, @servers[id].rules.grid)
 
-  // **Pacing** causes no handover, and only a crowd costs a server a cell.
+  // **Pacing** causes no handover, and only a crowd or a debt costs a server a cell.
   claim @servers[id].turn_since((old @servers)[id], now).keeps_pacers()
   claim @servers[id].turn_since((old @servers)[id], now).keeps_cells()
 

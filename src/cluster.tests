@@ -111,13 +111,13 @@ fn check_out_of_play(simulation: Simulation, before: Census, after: Census) {
   }
 }
 
-// No server gives a cell away within ten ticks of giving or getting one.
+// No server spreads a crowd within ten ticks of giving or getting one.
 fn check_redraws(edit last_redraws: Map<ServerId, Int>, log: [Entry]) {
   for entry in log {
     (:gave(cargo, _, _) | :took(cargo, _) | :took_over(cargo, _)) = entry.event else continue
     if cargo.cells.is_empty() { continue }
     last = last_redraws.put(entry.server, entry.tick) else continue
-    if entry.event is :gave(_, _, _) { expect entry.tick - last >= 10 }
+    if entry.event is :gave(_, _, reason) and reason is not :back { expect entry.tick - last >= 10 }
   }
 }
 
@@ -254,13 +254,25 @@ test "the random worlds have every kind of handover, pickups, falls and crashes"
     events.append(run(edit simulation, 100).map(entry => entry.event))
   }
 
-  for reason in Reason.all {
+  for reason in Reason.all.filter(reason => reason is not :back) {
     expect events.count(event => event is :gave(_, _, given) and given == reason) >= 10
   }
 
   expect events.count(event => event is :picked_up(_, _)) >= 10
   expect events.count(event => event is :fell(_)) >= 10
   expect events.count(event => event is :crashed) >= 10
+}
+
+test "those with a takeover line have takeovers, and give cells back" {
+  var events = List<Event>()
+  for seed in 0..20 {
+    var simulation = any_simulation(seed, weathers[2], with_takeovers)
+    events.append(run(edit simulation, 100).map(entry => entry.event))
+  }
+
+  expect events.count(event => event is :took_over(cargo, _) and cargo.cells.size > 1) >= 10
+  expect events.count(event => event is :took_over(cargo, _) and cargo.cells.is_empty()) >= 10
+  expect events.count(event => event is :gave(cargo, _, :back) and cargo.travelers.size > 1) >= 10
 }
 
 test "a random world plays out its whole script, and then nothing changes hands" {

@@ -1,7 +1,7 @@
 // Who may leave a server in its turn, and who has to. These compare the ledger before and after the
 // turn, so they don't depend on the plan, or on the reason that the log gives. None of this runs.
 import ./causes {
-  faces_shadow_from, is_due_to_cross, is_on_ground_of, is_past_margin, stands_to_fight,
+  faces_shadow_from, is_due_back, is_due_to_cross, is_on_ground_of, is_past_margin, stands_to_fight,
   wants_foreign_item,
 }
 import ./grid { Cell }
@@ -25,7 +25,7 @@ pub spec fn Turn.gave_away(self, cell: Cell) -> Bool {
   @before.holdings.cells.has(cell) and not @after.holdings.cells.has(cell)
 }
 
-// Whether a character in the parcel for `to` has a pickup, a fight or a crowd to leave for.
+// Whether a character in the parcel for `to` has a pickup, a fight or a cell to leave for.
 pub spec fn Turn.has_errand(self, to: ServerId, parcel: Holdings, name: Text) -> Bool {
   parcel.characters.get(name) is some(character)
     and ((wants_foreign_item(@before.holdings, character, @peers, @rules)
@@ -49,10 +49,15 @@ pub spec fn Turn.keeps_pacers(self) -> Bool {
   }
 }
 
-// Only a crowded server gives a cell away.
+// A cell only leaves a server that's crowded, or for the server that it's due back to.
 pub spec fn Turn.keeps_cells(self) -> Bool {
   every cell: Cell {
-    if @gave_away(cell) { @is_crowded() }
+    if @gave_away(cell) {
+      @is_crowded() or any to: ServerId {
+        is_due_back(@before.holdings, cell, to, @peers)
+          and @after.has_packed(@before, to, :cell(cell))
+      }
+    }
   }
 }
 

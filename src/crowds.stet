@@ -95,9 +95,32 @@ fn followers_by_cell(
 // One who has stepped off this server's ground counts as being in the cell that it left. Otherwise
 // a pacer could be left behind, stray after its cell, and crowd the new owner into giving it back.
 fn anchors(holdings: Holdings, group: [Text], rules: Rules) -> Set<Cell> {
-  claim every cell in result {
-    holdings.cells.has(cell) and any name in group { is_in_margin_of(cell, holdings, name, rules) }
+  claim every cell in result { is_nearby(cell, holdings, group, rules) }
+
+  Ties { stood_in, nearby } = ties_of(holdings, group, rules)
+  if nearby.size == 1 { nearby } else { stood_in.filter(cell => nearby.has(cell)) }
+}
+
+// Whether these cells would be one of the group's anchors, if they were a single cell.
+pub fn follows(cells: Set<Cell>, holdings: Holdings, group: [Text], rules: Rules) -> Bool {
+  claim if result {
+    any cell in cells { is_nearby(cell, holdings, group, rules) }
   }
+
+  Ties { stood_in, nearby } = ties_of(holdings, group, rules)
+  cells.has_any(nearby) and (cells.has_all(nearby) or cells.has_any(stood_in))
+}
+
+// The cells that a group's members count as being in, and those of this server whose margin has
+// one.
+data Ties { stood_in: Set<Cell>, nearby: Set<Cell> }
+
+pub spec fn is_nearby(cell: Cell, holdings: Holdings, group: [Text], rules: Rules) -> Bool {
+  holdings.cells.has(cell) and any name in group { is_in_margin_of(cell, holdings, name, rules) }
+}
+
+fn ties_of(holdings: Holdings, group: [Text], rules: Rules) -> Ties {
+  claim every cell in result.nearby { is_nearby(cell, holdings, group, rules) }
 
   var stood_in = Set<Cell>(), nearby = Set<Cell>()
   for name in group {
@@ -112,6 +135,5 @@ fn anchors(holdings: Holdings, group: [Text], rules: Rules) -> Set<Cell> {
   }
 
   nearby.retain(cell => holdings.cells.has(cell))
-  stood_in.retain(cell => nearby.has(cell))
-  if nearby.size == 1 { nearby } else { stood_in }
+  Ties { stood_in, nearby }
 }

@@ -9,6 +9,7 @@ pub table Reason | phrase: Str {
   pickup         | "to pick something up"
   meeting        | "to join a fight"
   crowd          | "to spread a crowd"
+  back           | "it is back"
 }
 
 pub data Traveler { name: Text, inventory: List<Text> }

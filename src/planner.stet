@@ -6,8 +6,10 @@ import ./causes {
 import ./crowds
 import ./events { Reason }
 import ./fights
+import ./giving_back
 import ./grid { Tile }
 import ./holdings { Holdings, Selection }
+import ./ledger { Ledger }
 import ./meetings
 import ./view { View }
 import ./world { Item, Rules, ServerId }
@@ -34,7 +36,7 @@ pub spec fn is_cause(
       and wants_foreign_item(holdings, character, view.peers, view.rules)
       and not stands_to_fight(holdings, name)
     :meeting => faces_shadow_from(to, name, character, view.peers, view.now)
-    :crowd => false
+    :crowd | :back => false
   }
 }
 
@@ -54,6 +56,7 @@ pub spec fn is_justified(holdings: Holdings, move: Move, view: View) -> Bool {
     :pickup | :meeting => has_cause(holdings, move, view)
     :crowd => holdings.characters.size > view.rules.crowd
       and crowds.is_cell_with_followers(move.selection, holdings, view.rules)
+    :back => giving_back.is_return(move.selection, move.to, holdings, view)
   }
 }
 
@@ -68,7 +71,9 @@ pub spec fn are_all_due(holdings: Holdings, party: Set<Text>, view: View) -> Boo
 }
 
 pub spec fn is_moved(moves: [Move], name: Text) -> Bool {
-  any move in moves { move.reason is not :crowd and move.selection.names.has(name) }
+  any move in moves {
+    move.reason is not :crowd | :back and move.selection.names.has(name)
+  }
 }
 
 pub spec fn moves_all_who_are_due(holdings: Holdings, moves: [Move], view: View) -> Bool {
@@ -77,16 +82,17 @@ pub spec fn moves_all_who_are_due(holdings: Holdings, moves: [Move], view: View)
   }
 }
 
-pub fn plan(holdings: Holdings, view: View) -> List<Move> {
+pub fn plan(ledger: Ledger, view: View) -> List<Move> {
   // **Fights move together.** A move has either all of a fight or none of it.
-  claim every move in result { holdings.keeps_fights_whole(move.selection.names) }
+  claim every move in result { ledger.holdings.keeps_fights_whole(move.selection.names) }
 
   // **Pacing.** Nobody is handed over unless the reason that's given is true.
-  claim every move in result { is_justified(holdings, move, view) }
+  claim every move in result { is_justified(ledger.holdings, move, view) }
 
   // **Crossing.** Whoever is past the margin, along with all of its fight, is handed over.
-  claim moves_all_who_are_due(holdings, result, view)
+  claim moves_all_who_are_due(ledger.holdings, result, view)
 
+  holdings = ledger.holdings
   halted = fights.halted(holdings)
   hosts = meetings.hosts(holdings, view)
   var moves = List<Move>(), staying = List<List<Text>>()
@@ -120,7 +126,12 @@ pub fn plan(holdings: Holdings, view: View) -> List<Move> {
     }
   }
 
-  if crowds.redraw(holdings, staying, view) is some(redraw) {
+  given_back = giving_back.redraws(ledger, staying, view)
+  for redraw in given_back {
+    moves.push(Move { selection: redraw.selection, to: redraw.to, reason: :back })
+  }
+
+  if given_back.is_empty() and crowds.redraw(holdings, staying, view) is some(redraw) {
     moves.push(Move { selection: redraw.selection, to: redraw.to, reason: :crowd })
   }
 

@@ -274,7 +274,7 @@ fn cross_borders(edit ledger: Ledger, view: View, edit events: List<Event>) {
   claim turn_of(old ledger, ledger, view).sends_strays()
   claim ledger.has_dropped_nothing(old ledger, view.rules.grid) and adds_no_miss(events, old events)
 
-  moves = planner.plan(ledger.holdings, view)
+  moves = planner.plan(ledger, view)
   hand_over(edit ledger, moves, view.now, edit events)
 
   proof cells_stay(old ledger, ledger, moves, view)

@@ -1,0 +1,75 @@
+// Returns the cells that were taken over from a server, once that server is heard from again.
+import ./causes { is_due_back }
+import ./crowds { Redraw, may_follow }
+import ./fights { is_one_fight }
+import ./grid { Cell }
+import ./holdings { Holdings, Selection }
+import ./ledger { Ledger }
+import ./peers { Peers }
+import ./view { View }
+import ./world { Rules, ServerId }
+
+// Whether the selection is of cells that are due to this peer, with nobody who has no tie to them.
+pub spec fn is_return(selection: Selection, to: ServerId, holdings: Holdings, view: View) -> Bool {
+  every cell in selection.cells { is_due_back(holdings, cell, to, view.peers) }
+    and every name in selection.names {
+      any cell in selection.cells { may_follow(cell, holdings, name, view.rules) }
+    }
+}
+
+// `groups` are the characters who would otherwise stay. Cells that have to wait for an earlier
+// parcel's receipt are left out, so that they hold nothing else up.
+pub fn redraws(ledger: Ledger, groups: [List<Text>], view: View) -> List<Redraw> {
+  proved require every group in groups { is_one_fight(ledger.holdings, group) }
+  claim every redraw in result {
+    ledger.holdings.keeps_fights_whole(redraw.selection.names)
+      and is_return(redraw.selection, redraw.to, ledger.holdings, view)
+  }
+
+  var found = List<Redraw>(), leaving = Set<Text>()
+  for to in ledger.holdings.debts.creditors.keys().sorted() {
+    if not ledger.can_send(to) { continue }
+    cells = cells_due(ledger.holdings, to, view.peers)
+    if cells.is_empty() { continue }
+
+    names = followers(cells, ledger.holdings, groups, leaving, view.rules)
+    leaving.add_all(names)
+    found.push(Redraw { selection: Selection { names, cells }, to })
+  }
+
+  found
+}
+
+// News from the tick of a takeover, or an earlier one, may be from before the crash.
+fn cells_due(holdings: Holdings, to: ServerId, peers: Peers) -> Set<Cell> {
+  claim every cell: Cell { result.has(cell) == is_due_back(holdings, cell, to, peers) }
+
+  peer = peers.heard.get(to) else return Set()
+  due = holdings.debts.by_cell.filter((_, debt) => debt.to == to and debt.taken_at < peer.news.tick)
+  Set.of(due.keys())
+}
+
+// Returns who goes along with these cells, apart from those who are already `leaving`.
+fn followers(
+  cells: Set<Cell>,
+  holdings: Holdings,
+  groups: [List<Text>],
+  leaving: Set<Text>,
+  rules: Rules,
+) -> Set<Text> {
+  proved require every group in groups { is_one_fight(holdings, group) }
+  claim holdings.keeps_fights_whole(result)
+  claim every name in result {
+    any cell in cells {
+      holdings.cells.has(cell) and may_follow(cell, holdings, name, rules)
+    }
+  }
+
+  var names = Set<Text>()
+  for group in groups {
+    if group.any(name => leaving.has(name)) { continue }
+    if crowds.follows(cells, holdings, group, rules) { names.extend(group) }
+  }
+
+  names
+}
