@@ -9,11 +9,11 @@ import ./helpers { handovers, lines, run }
 import ./network { Conditions }
 import ./pickup_audit { check_news_of_items, check_takes }
 import ./random_worlds {
-  Extras, any_brawl, any_gatherers, any_map, any_pacers, any_simulation, any_tile, side,
+  Extras, any_brawl, any_faults, any_gatherers, any_map, any_pacers, any_simulation, any_tile, side,
 }
 import ./shadow_audit { Knowledge, check_nobody_vanishes, check_shadows_at_rest }
 import ./simulation { Simulation }
-import ./takeover_audit { check_takeovers }
+import ./takeover_audit { Owed }
 import ./world { Period, ServerId, World }
 import ./world_file
 
@@ -160,7 +160,7 @@ fn audit(seed: Int, conditions: Conditions, extras: Extras, ticks: Int = 100) {
 fn audit_run(edit simulation: Simulation, conditions: Conditions, extras: Extras, ticks: Int) {
   var before = census(simulation)
   var knowledge = Knowledge.new(simulation, before)
-  var last_redraws = Map<ServerId, Int>()
+  var last_redraws = Map<ServerId, Int>(), owed = Owed.new()
   for _ in 0..ticks {
     log = simulation.tick()
     after = census(simulation)
@@ -171,7 +171,7 @@ fn audit_run(edit simulation: Simulation, conditions: Conditions, extras: Extras
     }
 
     check_faults(simulation, conditions)
-    check_takeovers(simulation, knowledge, before, log)
+    owed.check_tick(simulation, knowledge, before, log)
     check_redraws(edit last_redraws, log)
     check_out_of_play(simulation, before, after)
     check_fights(simulation, before, log, after)
@@ -278,12 +278,22 @@ test "those with a takeover line have takeovers, and give cells back" {
 test "a random world plays out its whole script, and then nothing changes hands" {
   set_time_limit(120s)
   conditions = each(Conditions {}, Conditions { max_delay: 3, duplication: 10 }, lossy)
-  var simulation =
-    any_simulation(each(0..100), conditions, Extras { has_faults: each(false, true) })
+  check_comes_to_rest(each(0..100), conditions, Extras { has_faults: each(false, true) })
+}
+
+test "it does so through takeovers, and no cell is left owed" {
+  set_time_limit(120s)
+  conditions = each(Conditions {}, Conditions { max_delay: 3, duplication: 10 }, lossy)
+  check_comes_to_rest(each(0..60), conditions, Extras { has_faults: true, has_takeovers: true })
+}
+
+fn check_comes_to_rest(seed: Int, conditions: Conditions, extras: Extras) {
+  var simulation = any_simulation(seed, conditions, extras)
   _ = run(edit simulation, 350)
   expect handovers(run(edit simulation, 30)) == 0
 
   found = census(simulation)
+  for (_, holdings) in simulation.cluster.places() { expect holdings.debts.by_cell.is_empty() }
 
   // Lost packets can silence a peer for long enough that its shadows are rightly dropped.
   if conditions.loss == 0 { check_shadows_at_rest(simulation, found) }
@@ -334,6 +344,22 @@ test "pacers only ever leave with a cell, and the borders around them settle" {
   var simulation = Simulation.new(world, each(Conditions {}, lossy), seed)
   for entry in run(edit simulation, 200) {
     if entry.event is :gave(_, _, reason) { expect reason == :crowd }
+  }
+
+  expect handovers(run(edit simulation, 50)) == 0
+}
+
+test "pacers only ever leave with a cell through takeovers too" {
+  set_time_limit(120s)
+  seed = each(0..60)
+  var rng = random.new(seed)
+  map = any_map(edit rng, 5)
+  bare = world_file.parse(map)
+  script = any_pacers(edit rng, bare.rules.margin) + any_faults(edit rng, bare.servers())
+  world = world_file.parse("{map}{script}takeover after {rng.between(1, 8)}")
+  var simulation = Simulation.new(world, each(Conditions {}, lossy), seed)
+  for entry in run(edit simulation, 250) {
+    if entry.event is :gave(_, _, reason) { expect reason is :crowd | :back }
   }
 
   expect handovers(run(edit simulation, 50)) == 0

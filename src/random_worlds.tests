@@ -76,7 +76,7 @@ fn any_beat(edit rng: random.Rng) -> Text {
 }
 
 // Some faults are over before the peers notice, and some overlap.
-fn any_faults(edit rng: random.Rng, servers: [ServerId]) -> Text {
+pub fn any_faults(edit rng: random.Rng, servers: [ServerId]) -> Text {
   var text = ""
   for _ in 0..rng.between(1, 8) {
     (one, other) = (servers[rng.below(servers.size)], servers[rng.below(servers.size)])

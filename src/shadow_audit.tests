@@ -103,6 +103,16 @@ pub fn Knowledge.open_disks(self, simulation: Simulation, server: ServerId) -> L
   })
 }
 
+// Returns the tick of the news that a server holds from this peer.
+pub fn Knowledge.latest_news(self, peer: ServerId, server: ServerId) -> Int? {
+  @contacts.get((peer, server))?.news_of
+}
+
+// Whether a parcel from an earlier tick had no receipt in this one.
+pub fn Knowledge.awaited_receipt(self, server: ServerId, peer: ServerId, now: Int) -> Bool {
+  @handovers.get((server, peer)) is some(handover) and handover.sent < now
+}
+
 // Returns the server and tile of each character who is past its server's margin.
 fn strays_in(found: Census, rules: Rules) -> List<(ServerId, Tile)> {
   found.characters.filter_map((_, (place, character)) => {
