@@ -8,12 +8,13 @@ import ./holdings { Asset, Holdings, Selection }
 import ./world { Item, ServerId }
 
 // One server's side of its dealings with another. Every packet carries a copy, which is both the
-// offer of its latest parcel and the receipt for the other's.
+// offer of its latest parcel and the receipt for the other's. The copies share the parcel, since
+// one that's given back may hold most of the map.
 pub data Link {
   sent: Size = 0,
   received: Size = 0,
-  parcel: Holdings? = none,  // Parcel number `sent`, until it's known to have arrived.
-  packed_at: Int = 0,        // The tick at which that parcel was packed.
+  parcel: Frozen<Holdings>? = none,  // Parcel number `sent`, until it's known to have arrived.
+  packed_at: Int = 0,                // The tick at which that parcel was packed.
 }
 
 pub type Ledger { pub holdings: Holdings, pub readonly links: Map<ServerId, Link> = Map() }
@@ -64,7 +65,7 @@ pub fn Ledger.send(edit self, peer: ServerId, selection: Selection, now: Int) {
   parcel = @holdings.split_off(selection)
   edit link = @links.get_or_insert(peer, Link {})
   link.sent += 1
-  link.parcel = parcel
+  link.parcel = Frozen.of(parcel)
   link.packed_at = now
 }
 

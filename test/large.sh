@@ -25,3 +25,12 @@ awk 'BEGIN {
 grep -q 'to spread a crowd' out
 sed -n 's/^  c\([0-9]*\) \[gem\1\] at .*/\1/p' out | sort -n > found
 seq 0 4999 | diff - found
+
+# The same again, with each crash of more than a few ticks ending in a takeover.
+echo 'takeover after 3' >> large.world
+"$PROGRAM" large.world --ticks 300 --delay 4 --loss 20 --duplication 10 --crashes 1 > out
+
+grep -q 'takes over' out
+grep -q 'it is back' out
+sed -n 's/^  c\([0-9]*\) \[gem\1\] at .*/\1/p' out | sort -n > found
+seq 0 4999 | diff - found
