@@ -2,8 +2,8 @@
 part proofs/cluster
 
 import ./custody {
-  are_links_in_step, contents, has_dropped_nothing, is_anywhere, is_at, is_genuine, is_intact,
-  is_lying, link,
+  after_takeover, are_links_in_step, contents, has_dropped_nothing, is_anywhere, is_at, is_genuine,
+  is_intact, is_lying, link,
 }
 import ./events { Event, tells_of_miss }
 import ./grid { Grid }
@@ -35,6 +35,17 @@ pub type Cluster {
     every asset: Asset, origin: Place, place: Place {
       if is_at(old @servers, origin, asset) and is_at(@servers, place, asset) {
         is_intact(old @servers, origin, @servers, place, asset)
+      }
+    }
+  }
+
+  // **Nothing is taken from a running server.** All that it holds stays, unless a turn hands it on.
+  claim every method except [take_turn] {
+    every id: ServerId, asset: Asset {
+      if (old @servers).get(id) is some(server)
+          and server.is_running()
+          and is_at(old @servers, :on(id), asset) {
+        is_at(@servers, :on(id), asset)
       }
     }
   }
@@ -184,12 +195,89 @@ pub fn Cluster.restart(edit self, id: ServerId, now: Int) {
 
 // Has a server try a peer's disk, if that peer has been silent for long enough.
 pub fn Cluster.try_disk(edit self, id: ServerId, peer: ServerId, now: Int) -> Event? {
+  // **A running server's disk is locked.** Trying it changes nothing, and nor does a try that's
+  // early.
+  spec is_taken = (old @servers)[id].suspects(peer, now) and not (old @servers)[peer].is_running()
+  claim is_taken or (result is none and identical(@servers, old @servers))
+
+  // **A takeover gets all** that's on the disk or between the two, just as it was, and nothing
+  // else.
+  claim every asset: Asset, place: Place {
+    if is_taken and is_at(old @servers, place, asset) {
+      is_intact(old @servers, place, @servers, after_takeover(place, id, peer), asset)
+    }
+  }
+
   if not @servers[id].suspects(peer, now) or @servers[peer].is_running() { return none }
 
   ours = @servers[id].ledger.link(peer)
   theirs = @servers[peer].ledger.link(id)
   estate = @servers[peer].surrender(id, ours, now)
-  @servers[id].take_over(peer, theirs, estate, now)
+  event = @servers[id].take_over(peer, theirs, estate, now)
+
+  prove id != peer
+  prove every a: ServerId, b: ServerId {
+    (a == id and b == peer)
+      or (a == peer and b == id)
+      or identical(link(@servers, a, b), link(old @servers, a, b))
+  }
+
+  prove every place: Place {
+    after_takeover(place, id, peer) == :on(id)
+      or identical(contents(@servers, place), contents(old @servers, place))
+  }
+
+  prove every asset: Asset, place: Place {
+    if is_at(@servers, place, asset) { after_takeover(place, id, peer) == place }
+  }
+
+  prove every asset: Asset {
+    is_at(@servers, :on(id), asset)
+      == (is_at(old @servers, :on(id), asset)
+        or is_at(old @servers, :on(peer), asset)
+        or is_at(old @servers, :between(id, peer), asset)
+        or is_at(old @servers, :between(peer, id), asset))
+  }
+
+  // No two of the four places had the same asset, so joining them overwrites nothing.
+  prove every asset: Asset {
+    if is_at(old @servers, :between(id, peer), asset) {
+      is_intact(old @servers, :between(id, peer), @servers, :on(id), asset)
+    }
+  }
+
+  prove every asset: Asset {
+    if is_at(old @servers, :between(peer, id), asset) {
+      not is_at(old @servers, :between(id, peer), asset)
+        and is_intact(old @servers, :between(peer, id), @servers, :on(id), asset)
+    }
+  }
+
+  prove every asset: Asset {
+    if is_at(old @servers, :on(peer), asset) {
+      not is_at(old @servers, :between(id, peer), asset)
+        and not is_at(old @servers, :between(peer, id), asset)
+        and is_intact(old @servers, :on(peer), @servers, :on(id), asset)
+    }
+  }
+
+  prove every asset: Asset {
+    if is_at(old @servers, :on(id), asset) {
+      not is_at(old @servers, :between(id, peer), asset)
+        and not is_at(old @servers, :between(peer, id), asset)
+        and not is_at(old @servers, :on(peer), asset)
+        and is_intact(old @servers, :on(id), @servers, :on(id), asset)
+    }
+  }
+
+  prove every asset: Asset, place: Place {
+    if is_at(old @servers, place, asset) {
+      is_intact(old @servers, place, @servers, after_takeover(place, id, peer), asset)
+    }
+  }
+
+  proof moves_lose_nothing(old @servers, @servers, id, peer, @grid)
+  event
 }
 
 pub fn Cluster.take_turn(edit self, id: ServerId, now: Int) -> List<Event> {

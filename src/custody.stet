@@ -59,6 +59,12 @@ pub spec fn is_intact(
     and now.agrees(was, asset)
 }
 
+// Where a takeover of `peer` by `taker` leaves what was at this place.
+pub spec fn after_takeover(place: Place, taker: ServerId, peer: ServerId) -> Place {
+  is_taken = place == :on(peer) or place == :between(peer, taker) or place == :between(taker, peer)
+  if is_taken { :on(taker) } else { place }
+}
+
 // Nobody has received more parcels than were sent, and only accepted parcels are ever dropped.
 pub spec fn are_links_in_step(servers: Servers) -> Bool {
   every from: ServerId, to: ServerId {

@@ -13,7 +13,9 @@ import ./world { Rules, ServerId }
 pub spec fn is_return(selection: Selection, to: ServerId, holdings: Holdings, view: View) -> Bool {
   every cell in selection.cells { is_due_back(holdings, cell, to, view.peers) }
     and every name in selection.names {
-      any cell in selection.cells { may_follow(cell, holdings, name, view.rules) }
+      any cell in selection.cells {
+        holdings.cells.has(cell) and may_follow(cell, holdings, name, view.rules)
+      }
     }
 }
 

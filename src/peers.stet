@@ -40,7 +40,13 @@ pub fn Peers.hear(edit self, id: ServerId, news: News, now: Int) {
   }
 }
 
-pub fn Peers.forget(edit self, id: ServerId) { @heard.retain((each, _) => each != id) }
+pub fn Peers.forget(edit self, id: ServerId) {
+  claim every each: ServerId {
+    identical(@heard.get(each), if each == id { none } else { (old @heard).get(each) })
+  }
+
+  @heard.retain((each, _) => each != id)
+}
 
 pub spec fn Peers.keeps_recent_news(self, before: Peers, now: Int) -> Bool {
   every id: ServerId {

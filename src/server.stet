@@ -178,6 +178,20 @@ pub fn Server.take_over(
   now: Int,
 ) -> Event? {
   claim @ledger.has_cleared(old @ledger, peer, theirs)
+  claim every item: Item {
+    if @peers.have_denied(item, @rules.grid) { (old @peers).have_denied(item, @rules.grid) }
+  }
+
+  claim every asset: Asset {
+    if (old @ledger).link(peer).unaccepted(theirs) is some(parcel) and parcel.has(asset) {
+      @ledger.holdings.agrees(parcel, asset)
+    } else {
+      @ledger.holdings.agrees(
+        if (old estate).has(asset) { old estate } else { (old @ledger).holdings },
+        asset,
+      )
+    }
+  }
 
   @peers.forget(peer)
   @ledger.recall(peer, theirs, edit estate)

@@ -30,3 +30,34 @@ proof fn nothing_is_dropped(source: Place, before: Servers, after: Servers, grid
   require has_come_from(source, before, after, grid)
   claim has_dropped_nothing(before, after, grid)
 }
+
+proof fn moves_lose_nothing(
+  before: Servers,
+  after: Servers,
+  id: ServerId,
+  peer: ServerId,
+  grid: Grid,
+) {
+  require every asset: Asset, place: Place {
+    if is_at(before, place, asset) {
+      is_intact(before, place, after, after_takeover(place, id, peer), asset)
+    }
+  }
+
+  require every asset: Asset, place: Place {
+    if is_at(after, place, asset) {
+      any origin: Place {
+        is_at(before, origin, asset) and after_takeover(origin, id, peer) == place
+      }
+    }
+  }
+
+  claim every asset: Asset { is_anywhere(after, asset) == is_anywhere(before, asset) }
+  claim has_dropped_nothing(before, after, grid)
+
+  prove every item: Item, place: Place {
+    if lies_at(after, place, item, grid) { is_lying(before, item, grid) }
+  } by {
+    prove is_at(after, place, :cell(grid.cell_of(item.at)))
+  }
+}

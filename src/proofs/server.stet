@@ -1,7 +1,7 @@
 // Why carrying out a plan keeps the rules in crossings.stet, and a server's territory up to date.
 part of server
 
-import ../causes { is_past_margin }
+import ../causes { is_due_back, is_past_margin }
 import ../crossings { is_party }
 import ../crowds
 
@@ -54,7 +54,10 @@ proof fn cells_stay(before: Ledger, after: Ledger, moves: [Move], view: View) {
 
   prove every cell: Cell {
     if turn_of(before, after, view).gave_away(cell) {
-      before.holdings.characters.size > view.rules.crowd
+      before.holdings.characters.size > view.rules.crowd or any to: ServerId {
+        is_due_back(before.holdings, cell, to, view.peers)
+          and after.has_packed(before, to, :cell(cell))
+      }
     }
   } by {
     prove before.holdings.has(:cell(cell)) and not after.holdings.has(:cell(cell))
@@ -91,6 +94,12 @@ proof fn move_had_errand(
   if move.reason is :crowd {
     cell = move.selection.cells.key_at(0)
     prove turn.gave_away(cell) and crowds.may_follow(cell, before.holdings, name, view.rules)
+  }
+
+  if move.reason is :back {
+    prove any cell in move.selection.cells {
+      turn.gave_away(cell) and crowds.may_follow(cell, before.holdings, name, view.rules)
+    }
   }
 }
 
@@ -138,8 +147,9 @@ proof fn stray_was_held_up(
 
   // Suppose that they all could have. Then they'd have been packed, and wouldn't be here.
   if every member in party { turn_of(before, after, view).could_have_crossed(member) } {
-    if moves.first_where(move => move.reason is not :crowd and move.selection.names.has(name))
-        is some(move) {
+    if moves.first_where(
+      move => move.reason is not :crowd | :back and move.selection.names.has(name)
+    ) is some(move) {
       prove planner.has_cause(before.holdings, move, view)
       prove any cause in party {
         planner.is_cause(before.holdings, cause, move.to, move.reason, view)
