@@ -303,6 +303,9 @@ pub fn Cluster.take_turn(edit self, id: ServerId, now: Int) -> List<Event> {
   claim @servers[id].turn_since((old @servers)[id], now).keeps_pacers()
   claim @servers[id].turn_since((old @servers)[id], now).keeps_cells()
 
+  // **Giving back.** A cell that's owed goes back as soon as that can be done, whatever the loads.
+  claim @servers[id].turn_since((old @servers)[id], now).gives_back()
+
   // **Crossing.** Whoever is past the margin is handed over as soon as that can be done.
   claim @servers[id].turn_since((old @servers)[id], now).sends_strays()
   claim @servers[id].peers.keeps_recent_news((old @servers)[id].peers, now)

@@ -61,6 +61,17 @@ pub spec fn Turn.keeps_cells(self) -> Bool {
   }
 }
 
+// Each cell that's due back is sent, unless an earlier parcel is in its way.
+pub spec fn Turn.gives_back(self) -> Bool {
+  every cell: Cell, to: ServerId {
+    if @before.holdings.cells.has(cell)
+        and is_due_back(@before.holdings, cell, to, @peers)
+        and @before.link(to).parcel is none {
+      @after.has_packed(@before, to, :cell(cell))
+    }
+  }
+}
+
 // Whether a character who has stayed is due to cross, with no earlier parcel in its way.
 pub spec fn Turn.could_have_crossed(self, name: Text) -> Bool {
   @after.holdings.characters.get(name) is some(character)

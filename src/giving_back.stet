@@ -19,6 +19,10 @@ pub spec fn is_return(selection: Selection, to: ServerId, holdings: Holdings, vi
     }
 }
 
+pub spec fn can_go_back(ledger: Ledger, cell: Cell, to: ServerId, peers: Peers) -> Bool {
+  is_due_back(ledger.holdings, cell, to, peers) and ledger.link(to).parcel is none
+}
+
 // `groups` are the characters who would otherwise stay. Cells that have to wait for an earlier
 // parcel's receipt are left out, so that they hold nothing else up.
 pub fn redraws(ledger: Ledger, groups: [List<Text>], view: View) -> List<Redraw> {
@@ -28,8 +32,21 @@ pub fn redraws(ledger: Ledger, groups: [List<Text>], view: View) -> List<Redraw>
       and is_return(redraw.selection, redraw.to, ledger.holdings, view)
   }
 
+  claim every cell: Cell, to: ServerId {
+    if can_go_back(ledger, cell, to, view.peers) {
+      any redraw in result { redraw.to == to and redraw.selection.cells.has(cell) }
+    }
+  }
+
   var found = List<Redraw>(), leaving = Set<Text>()
-  for to in ledger.holdings.debts.creditors.keys().sorted() {
+  creditors = ledger.holdings.debts.creditors.keys().sorted()
+  for index, to in creditors {
+    invariant every cell: Cell, done: ServerId {
+      if creditors[..index].has(done) and can_go_back(ledger, cell, done, view.peers) {
+        any redraw in found { redraw.to == done and redraw.selection.cells.has(cell) }
+      }
+    }
+
     if not ledger.can_send(to) { continue }
     cells = cells_due(ledger.holdings, to, view.peers)
     if cells.is_empty() { continue }

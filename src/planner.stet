@@ -7,7 +7,7 @@ import ./crowds
 import ./events { Reason }
 import ./fights
 import ./giving_back
-import ./grid { Tile }
+import ./grid { Cell, Tile }
 import ./holdings { Holdings, Selection }
 import ./ledger { Ledger }
 import ./meetings
@@ -82,6 +82,15 @@ pub spec fn moves_all_who_are_due(holdings: Holdings, moves: [Move], view: View)
   }
 }
 
+pub spec fn gives_back_all(ledger: Ledger, moves: [Move], view: View) -> Bool {
+  every cell: Cell, to: ServerId {
+    if giving_back.can_go_back(ledger, cell, to, view.peers) {
+      any move in moves { move.to == to and move.selection.cells.has(cell) }
+        and every move in moves { move.reason is not :crowd }
+    }
+  }
+}
+
 pub fn plan(ledger: Ledger, view: View) -> List<Move> {
   // **Fights move together.** A move has either all of a fight or none of it.
   claim every move in result { ledger.holdings.keeps_fights_whole(move.selection.names) }
@@ -91,6 +100,9 @@ pub fn plan(ledger: Ledger, view: View) -> List<Move> {
 
   // **Crossing.** Whoever is past the margin, along with all of its fight, is handed over.
   claim moves_all_who_are_due(ledger.holdings, result, view)
+
+  // **Giving back.** Each cell that can go back does, and no crowd is spread in that turn.
+  claim gives_back_all(ledger, result, view)
 
   holdings = ledger.holdings
   halted = fights.halted(holdings)

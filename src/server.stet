@@ -219,6 +219,7 @@ pub fn Server.take_turn(edit self, now: Int) -> List<Event> {
   claim @peers.keeps_recent_news(old @peers, now)
   claim @turn_since(old self, now).keeps_pacers()
   claim @turn_since(old self, now).keeps_cells()
+  claim @turn_since(old self, now).gives_back()
   claim @turn_since(old self, now).sends_strays()
   claim @ledger.has_dropped_nothing(old @ledger, @rules.grid)
   claim every name: Text, item: Item {
@@ -285,6 +286,7 @@ spec fn turn_of(before: Ledger, after: Ledger, view: View) -> Turn {
 fn cross_borders(edit ledger: Ledger, view: View, edit events: List<Event>) {
   claim turn_of(old ledger, ledger, view).keeps_pacers()
   claim turn_of(old ledger, ledger, view).keeps_cells()
+  claim turn_of(old ledger, ledger, view).gives_back()
   claim turn_of(old ledger, ledger, view).sends_strays()
   claim ledger.has_dropped_nothing(old ledger, view.rules.grid) and adds_no_miss(events, old events)
 
@@ -292,6 +294,7 @@ fn cross_borders(edit ledger: Ledger, view: View, edit events: List<Event>) {
   hand_over(edit ledger, moves, view.now, edit events)
 
   proof cells_stay(old ledger, ledger, moves, view)
+  proof debts_are_paid(old ledger, ledger, moves, view)
   proof pacers_stay(old ledger, ledger, moves, view)
   proof strays_leave(old ledger, ledger, moves, view)
   proof items_stay(old ledger, ledger, view.rules.grid)

@@ -4,6 +4,7 @@ part of server
 import ../causes { is_due_back, is_past_margin }
 import ../crossings { is_party }
 import ../crowds
+import ../giving_back
 
 // A turn gains no cell, so if it ends with as many as it began with, they're the same ones.
 proof fn lost_cells_are_counted(before: Ledger, after: Ledger) {
@@ -61,6 +62,25 @@ proof fn cells_stay(before: Ledger, after: Ledger, moves: [Move], view: View) {
     }
   } by {
     prove before.holdings.has(:cell(cell)) and not after.holdings.has(:cell(cell))
+  }
+}
+
+proof fn debts_are_paid(before: Ledger, after: Ledger, moves: [Move], view: View) {
+  require every move in moves { planner.is_justified(before.holdings, move, view) }
+  require planner.gives_back_all(before, moves, view), after.has_only_sent(before)
+  require has_packed_only(before, after, moves), has_packed_all(before, after, moves)
+  claim turn_of(before, after, view).gives_back()
+
+  prove every cell: Cell, to: ServerId {
+    if before.holdings.cells.has(cell) and giving_back.can_go_back(before, cell, to, view.peers) {
+      after.has_packed(before, to, :cell(cell))
+    }
+  } by {
+    prove is_planned(moves, to, :cell(cell))
+    prove before.holdings.has(:cell(cell)) and not after.holdings.has(:cell(cell))
+    prove every peer: ServerId {
+      if is_planned(moves, peer, :cell(cell)) { peer == to }
+    }
   }
 }
 
