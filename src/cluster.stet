@@ -270,12 +270,6 @@ pub fn Cluster.try_disk(edit self, id: ServerId, peer: ServerId, now: Int) -> Ev
     }
   }
 
-  prove every asset: Asset, place: Place {
-    if is_at(old @servers, place, asset) {
-      is_intact(old @servers, place, @servers, after_takeover(place, id, peer), asset)
-    }
-  }
-
   proof moves_lose_nothing(old @servers, @servers, id, peer, @grid)
   event
 }

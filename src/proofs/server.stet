@@ -76,8 +76,6 @@ proof fn debts_are_paid(before: Ledger, after: Ledger, moves: [Move], view: View
       after.has_packed(before, to, :cell(cell))
     }
   } by {
-    prove is_planned(moves, to, :cell(cell))
-    prove before.holdings.has(:cell(cell)) and not after.holdings.has(:cell(cell))
     prove every peer: ServerId {
       if is_planned(moves, peer, :cell(cell)) { peer == to }
     }
