@@ -1,6 +1,6 @@
 # Seamless borders between world servers
 
-Simulates game servers that share one map. They hand characters across their borders, mirror those near the edge as shadows, keep each fight on one server, and give cells away when they're crowded. The network delays, loses and duplicates packets, and servers crash. The command prints an event log and a text map.
+Simulates game servers that share one map. They hand characters across their borders, mirror those near the edge as shadows, keep each fight on one server, and give cells away when they're crowded. The network delays, loses and duplicates packets, and servers crash. A world may have them take over from one that stays down. The command prints an event log and a text map.
 
     stet build
     tmp/main examples/market.world --ticks 60
@@ -49,6 +49,7 @@ Lines may come in any order, and `//` starts a comment. Numbers go up to a billi
 | `owners AAB` | The next row of cells, with the capital letter of the server that starts with each. |
 | `margin 2` | How many tiles a character may stray from its server's cells. The default is 2. |
 | `crowd 8` | A server with more characters than this tries to give a cell away. The default is 8. |
+| `takeover after 3` | A server takes over from a peer that's down, once it has heard nothing from it for 3 ticks. Without this line, none ever does. |
 | `item gem at 9,1` | An item on the ground. |
 | `character ann at 4,1 health 20 carrying key coin` | `health` and `carrying` are optional. Health is 20 by default. |
 | `route ann 9,1 wait 3 take gem 4,1 repeat` | Walks a tile each tick, diagonally and then straight. `repeat` is optional. A route through a wall or water is refused. |
@@ -63,37 +64,58 @@ Each tick, every server sends every other one a packet with its cells, the items
 
 Only a cell's owner can pick up what lies in it, so a `take` on another server's ground causes a handover. But within the margin, if the owner's latest news shows no such item on that tile, the character finds nothing on its own server, and goes on. Nothing is ever put on the ground, so that news can't go out of date.
 
-src/server.stet is one node, with the protocol in src/ledger.stet, and its choices in src/planner.stet, src/meetings.stet and src/crowds.stet. src/cluster.stet joins the nodes and has the main claims, and src/simulation.stet drives it. The claims' terms are in src/custody.stet, src/crossings.stet and src/causes.stet.
+## How a takeover works
+Disks are on shared storage, and a running server keeps its own locked. With `takeover after N`, a server tries a peer's disk in every turn once that peer has been silent for N ticks. If the peer is down, it takes all that's on the disk, and whatever is in transit between the two. It marks both sides' parcels as received, so a late copy changes nothing.
+
+The cells from that disk are then owed to their old server. A debt goes wherever its cell goes, and whoever has the cell hands it back on hearing that the server is up again. Add `takeover after 3` to bridge.world, make its crash last for 9 ticks, and run it for 17. The log then ends:
+
+       5 B  crashes
+       8 A  takes over cell 1,0, ann [key] from B
+       9 A  ann picks up gem
+      14 B  restarts
+      15 A  hands cell 1,0, ann [key gem] to B: it is back
+      16 B  takes cell 1,0, ann [key gem] from A
+
+NOTES.md has the exact rules.
+
+## The code
+src/server.stet is one node, with the protocol in src/ledger.stet, what it owes in src/debts.stet, and its choices in src/planner.stet, src/meetings.stet, src/crowds.stet and src/giving_back.stet. src/cluster.stet joins the nodes and has the main claims, and src/simulation.stet drives it. The claims' terms are in src/custody.stet, src/crossings.stet and src/causes.stet.
 
 ## What's proved
-These hold for any number of servers, and any order of turns, crashes, and late, lost or repeated packets. They assume that a server's disk survives a crash, and that packets aren't forged or damaged.
+These hold for any number of servers, and any order of turns, crashes, restarts, takeovers, and late, lost or repeated packets. They assume that a server's disk survives a crash, and that packets aren't forged or damaged. A *turn* here is what a server does after any takeovers.
 - **One controller.** No character or cell is ever in two places, whether servers or parcels, and none is ever lost or made up. They start just as the parsed world describes them.
-- **Exact inventory.** A turn leaves each character with exactly the inventory that it had, whether it stays or is handed over. The one exception is that it may add the item that its route tells it to take, if that lay on its own tile in its own server's cell. A turn ends with as many of each item as it began with, counting those on the ground and in parcels. Outside a turn nothing about a character or a cell changes, so it comes out of a parcel as it went in.
+- **Exact inventory.** A turn leaves each character with exactly the inventory that it had, whether it stays or is handed over. The one exception is that it may add the item that its route tells it to take, if that lay on its own tile in its own server's cell. A turn ends with as many of each item as it began with, counting those on the ground and in parcels. Outside a turn nothing changes about a character or what lies in a cell, so it comes out of a parcel or a takeover as it went in.
 - **Shadows are read-only.** A server's turn changes no character or cell that's on another server or in transit. So no shadow takes damage or picks anything up.
 - **"Finds no herb" is true.** If a turn tells a character that it finds no item, none of that name lies on its tile at the end of that turn, wherever that cell is. Its server either owned the tile and had none there as the `take` began, or had an owner's news that none was there. All such news is true, however old it is.
 - **Fights move together.** An attacker and its foe are always in the same place. No plan splits a fight, so this needs no check at run time.
 - **Pacing.** A character who ends a turn within the margin isn't handed over, under any reason, unless it or someone in its own fight
   - is on another server's ground with `take` as its next step, isn't standing to fight, and either is past the margin or has a server that holds no news that the item isn't there,
   - is in reach of a shadow that the server it goes to has sent since its last step, with an attack due between them, or
-  - is in or within the margin of a cell that's given away. Only a server with more characters than the `crowd` limit gives one away.
-- **Crossing.** A character on the map who ends a turn past the margin is handed over in that turn, along with its fight if all of that is past the margin too. The only excuses are that one of them stands on ground that no peer heard from in the last 5 ticks has claimed, or is in reach of a shadow sent since its last step, with an attack due, or that an earlier parcel to a peer that claims that ground has no receipt yet. A crash wipes what a server has heard.
+  - is in or within the margin of a cell that's given away. A cell only leaves a server with more characters than the `crowd` limit, or for a server that it's due back to.
+- **Crossing.** A character on the map who ends a turn past the margin is handed over in that turn, along with its fight if all of that is past the margin too. The only excuses are that one of them stands on ground that no peer heard from in the last 5 ticks has claimed, or is in reach of a shadow sent since its last step, with an attack due, or that an earlier parcel to a peer that claims that ground has no receipt yet. A crash wipes what a server has heard, and a takeover what it has heard from that peer.
+- **Nothing is taken from a running server.** Only its own turn moves anything off it. Trying its disk changes nothing on any server, and logs nothing.
+- **A takeover gets everything.** When a server tries the disk of a peer that's down, it gets all that's on that disk or in transit between the two, and everything else stays where it is.
+- **Giving back.** If a server has a cell that's owed to a peer, and holds news that the peer sent after the cell was last taken over, it sends that peer the cell in that turn, unless an earlier parcel to it has no receipt yet.
 
-The proofs stop at the cluster's methods. The last two go by the cells, items and shadows that a server has heard of, and by each character's record of when it last stepped, and don't say that these are right. None says that the program can't panic: arithmetic and lookups are checked at run time, and so is that nobody starts in a fight.
+The proofs stop at the cluster's methods. Pacing, crossing and giving back go by the cells, items and shadows that a server has heard of, by its record of what's owed, and by each character's record of when it last stepped, and don't say that these are right. None says that the program can't panic: arithmetic and lookups are checked at run time, and so is that nobody starts in a fight.
 
 ## What's only tested
 - That handovers finish, that scripted fights and pickups happen, that a crowded server does give a cell away, and that borders settle, even among characters who pace for ever.
 - That whoever is handed over for a fight has really been in reach of one, and that a redraw leaves no pacer behind whose beat is no longer than the margin is wide.
 - That news tells of every item that has gone, and that a `take` of such an item within the margin is then played without a wait.
 - That a fight across a border starts no later than its handover needs.
+- When a disk is tried, and so that, with no network faults, nobody stays on a downed server for more than N ticks while another stays up.
+- Which cells are owed, to whom and since when, who goes back with them, and that in the end none is left owed.
 - How characters walk, and that health is lost only in a round of a fight on the character's own server.
 - What servers tell each other, and so which shadows each has.
-- The network, the timing of crashes and cuts, the world file, the log and the map.
+- The network, the timing of crashes, restarts and cuts, the world file, the log and the map.
 
-src/cluster.tests audits random worlds after every tick, with scripted crashes, cut links and repeating routes, on four kinds of network. It replays the log against the real state, fights each round again to account for all health, and works out each server's shadows, and what it has heard of items, from the packets that have reached it. `stet test src/cluster.tests --for 5m` tries new worlds. test/large.sh runs 26 servers and 5,000 characters on a million tiles for 300 ticks, which takes about two seconds. test/many_cells.sh runs a million cells for 30,000 ticks, and test/many_items.sh a million items.
+src/cluster.tests audits random worlds after every tick, with scripted crashes, cut links, repeating routes and takeovers, on four kinds of network. It replays the log against the real state, fights each round again to account for all health, and works out each server's shadows, and what it has heard of items, from the packets that have reached it. It works out each takeover and each cell that's given back in the same way. `stet test src/cluster.tests --for 5m` tries new worlds. test/large.sh runs 26 servers and 5,000 characters on a million tiles for 300 ticks, without takeovers and with them, which takes about three seconds. test/many_cells.sh runs a million cells for 30,000 ticks, and test/many_items.sh a million items. test/large_takeover.sh takes over half a million cells and gives them back.
 
 ## Limits
-- The margin doesn't hold everyone. A fight, a real pickup or a crowd may move someone who's within it. A redraw may put a border across a beat that's longer than the margin is wide, and that character may then change servers on every lap.
+- The margin doesn't hold everyone. A fight, a real pickup, a crowd, a takeover or a cell that's given back may move someone who's within it. A redraw may put a border across a beat that's longer than the margin is wide, and that character may then change servers on every lap.
 - A `take` that finds nothing can still cause a handover: if the item went after the latest news was sent, if the server has no news of items yet, as in tick 1, or if the character is past the margin, in which case its whole fight goes too. While the tile's owner isn't known, the character waits at its `take`.
 - Nobody stalls for a neighbor's news of characters. So two who only brush past each other across a border may miss their fight: if packets are late or lost, if one of them is in transit or has only just gone past its margin, or in tick 1, before there are shadows. When packets are late, two who only nearly meet may stop for an old shadow, and so come to a fight that one server wouldn't have had.
-- A crash never loses a server's disk, and nobody takes over from a server that's down. Whoever is in transit waits there until the parcel arrives, however long a crash or a cut link lasts.
+- A crash never loses a server's disk. Without a `takeover` line, a downed server's characters stand still until it's back. Whoever is in transit waits there for as long as a cut link lasts between two running servers, or both ends are down, or, without that line, either is.
+- The first server to try a disk gets all of it, however crowded it is. A late packet from a downed server starts the N ticks again, so `--delay` can put a takeover off.
 - Each character costs time for every cell in its sight, so make cells larger if the margin is wide. With cells of one tile, 1,000 characters take a second for 100 ticks at `margin 2`, and half a minute at `margin 30`.
