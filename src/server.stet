@@ -23,10 +23,9 @@ pub type Server {
   pub readonly id: ServerId,
   pub readonly ledger: Ledger,  // This is on disk, and each change is saved before it's sent.
   pub readonly peers: Peers = Peers.new(),
-  redrawn_at: Int? = none,  // This is on disk too.
-  running_since: Int? = 0,  // This is none while it's down.
-  // When each peer's came. Unlike its news, this is kept.
-  last_packets: Map<ServerId, Int> = Map(),
+  redrawn_at: Int? = none,                   // This is on disk too.
+  running_since: Int? = 0,                   // This is none while it's down.
+  last_packets: Map<ServerId, Int> = Map(),  // When each peer's last packet came.
   pub readonly rules: Rules,
   territory: Frozen<Set<Cell>>,  // Its cells, in a form that all its packets can share.
   items: ItemSet,                // What lies in them, likewise.
