@@ -1,8 +1,7 @@
 # Notes
 
 ## Open questions about the spec
-- **Does a server that's waiting for a receipt count as giving back?** Here it doesn't. Until the cells can go, it may spread a crowd, and a fight that's due to two servers goes to the later one if only that one's cells leave. The alternative is to hold both up for the wait.
-- **Do cells that go back to two servers in one turn count as one cell, or two?** Here they're two. So someone who's in the margin of both, and has stood in neither, goes with neither, and then crosses as anyone past the margin does. The alternative is to send it to the earlier in the alphabet.
+None.
 
 ## Rules that must always hold
 1. No character is controlled by two servers, and no cell is owned by two.
@@ -11,7 +10,7 @@
 4. A shadow never takes damage or picks anything up.
 5. Characters in one fight are on one server, and are handed over together.
 6. Pacing within the border margin causes no handover.
-7. No item is made or destroyed, and only a pickup changes an inventory.
+7. No item is made or destroyed, and only a pickup changes an inventory. One that hasn't appeared yet counts all along.
 8. Health is lost only in a round of a fight on the character's own server.
 9. Nobody is handed over for a fight unless the two sides have really been in reach of each other.
 10. The log has each step over a border that the map would show at that moment, whatever the walker's server has heard.
@@ -21,6 +20,8 @@
 14. Nothing is ever taken from a running server, however long it's silent.
 15. Rules 1, 2, 3 and 5 hold through any takeover, restart and giving back, on any network.
 16. With `takeover after N` and no network faults, no character stays on a downed server for more than N ticks while another server stays up.
+17. Before the tick at which an item appears, the log and the maps are exactly what they'd be without its line.
+18. Each item with a `from` appears once, on time, and is picked up once at most, through any crash, handover, takeover or giving back.
 
 ## Other rules
 - Distances count a diagonal step as one. A character past the margin goes to the owner of the tile that it's on.
@@ -44,6 +45,12 @@
 - A crash by chance lasts 1 to 20 ticks. Packets that reach a server while it's down are lost.
 - Every log line lists cells row by row, and then characters by name.
 
+### Items that appear
+- An item with `from T` lies on its tile from the very start of tick T, whether its cell is on a running server, on a downed one's disk or in transit. Nothing is logged.
+- A server's news also says when the items in its cells will appear. So news that was sent before tick T shows such an item from tick T on, and not before.
+- A `take` goes by the tick in which it's played. One that's held up for another reason, such as a handover, finds an item that has appeared meanwhile.
+- Nobody is handed over ahead of time. So a character who comes to a `take` on foreign ground in tick T - 1 is handed over in tick T, and picks the item up in tick T + 1 at the earliest.
+
 ### Taking over
 - A server tries a peer's disk N ticks after it last got a packet from that peer, however old that packet was, or after it started or restarted if that's later. Servers start at tick 0. It tries in every tick that the silence lasts, at the start of its turn, taking peers alphabetically.
 - A running server's disk is locked, and a try learns nothing from it. A crash frees the lock. Cuts and lost packets don't affect disks.
@@ -54,5 +61,5 @@
 ### Giving back
 - Each cell that was on an emptied disk, and not in transit, is owed to that disk's server, unless it's already owed to another. It stays owed through crashes, redraws and further takeovers, until it reaches that server by any means.
 - Its owner hands it back, whatever the loads, once it holds news from that server that was sent after the tick in which the cell was last taken over, whether from a disk or in transit.
-- All the cells that are due to one server go together, and take along whoever a cell that's given away would, counting them as one cell. If two servers are due the same character or fight, the earlier in the alphabet gets it.
-- Giving back waits for an earlier parcel's receipt, but not for the 10 ticks after a redraw. A server that gives back spreads no crowd in that turn.
+- All the cells that are due to one server go together, and take along whoever a cell that's given away would, counting them as one cell. Cells that go to two servers count as two, so someone who's in the margin of both, and has stood in neither, goes with neither. If two servers are due the same character or fight, the earlier in the alphabet gets it.
+- Giving back waits for an earlier parcel's receipt, but not for the 10 ticks after a redraw. A server that gives back spreads no crowd in that turn. One that's waiting for a receipt doesn't count as giving back, so it may spread a crowd, and a fight that's due to two servers goes with the cells that can leave.
