@@ -291,7 +291,7 @@ pub fn Cluster.take_turn(edit self, id: ServerId, now: Int) -> List<Event> {
   }
 
   // **Exact inventory.** No item is dropped or copied, in play or on the way into a parcel.
-  claim @servers[id].ledger.keeps_items((old @servers)[id].ledger, @servers[id].rules.grid)
+  claim @servers[id].ledger.keeps_items((old @servers)[id].ledger, @servers[id].rules.grid, now)
 
   // **Pacing** causes no handover, and only a crowd or a debt costs a server a cell.
   claim @servers[id].turn_since((old @servers)[id], now).keeps_pacers()
@@ -306,7 +306,7 @@ pub fn Cluster.take_turn(edit self, id: ServerId, now: Int) -> List<Event> {
 
   // **Nobody is told that it finds no item** while one of that name lies on its tile.
   claim every name: Text, item: Item {
-    if tells_of_miss(result, (old @servers)[id].ledger.holdings, name, item) {
+    if tells_of_miss(result, (old @servers)[id].ledger.holdings, name, item, now) {
       not is_lying(@servers, item, @grid)
     }
   }

@@ -30,9 +30,17 @@ pub type Event =
   | crashed
   | restarted
 
-// Whether the events tell this character that it finds no such item on the tile where it stands.
-pub spec fn tells_of_miss(events: [Event], holdings: Holdings, name: Text, item: Item) -> Bool {
+// Whether the events tell this character that it finds no such item on the tile where it stands,
+// though the item's tick has come.
+pub spec fn tells_of_miss(
+  events: [Event],
+  holdings: Holdings,
+  name: Text,
+  item: Item,
+  now: Int,
+) -> Bool {
   events.has(:found_nothing(name, item.name))
+    and item.from <= now
     and holdings.characters.get(name) is some(character)
     and character.at == item.at
 }

@@ -6,7 +6,8 @@ import ./world { Item }
 
 pub type Holdings {
   pub readonly characters: Map<Text, Character> = Map(),
-  pub readonly cells: Map<Cell, List<Item>> = Map(),  // With the items that lie in each.
+  // With their items, and those still to appear.
+  pub readonly cells: Map<Cell, List<Item>> = Map(),
   pub debts: Debts = Debts.new(),
 }
   // **Fights stay together.** Whoever is being attacked is in the same place as the attacker.
@@ -38,7 +39,7 @@ pub spec fn Holdings.has_same_assets(self, other: Holdings) -> Bool {
     and every cell: Cell { @cells.has(cell) == other.cells.has(cell) }
 }
 
-// How many items of this name are here, whether they're carried or lie on the ground.
+// How many items of this name are here, whether they're carried, on the ground or still to appear.
 pub spec fn Holdings.stock(self, item: Text) -> Int {
   count_carried(@characters, item) + count_lying(@cells, item)
 }
@@ -56,16 +57,25 @@ pub spec fn Holdings.has_same_stock(self, other: Holdings) -> Bool {
 }
 
 // Whether the asset is here, with no item that it didn't have before, unless it picked that up.
-pub spec fn Holdings.keeps_items(self, before: Holdings, asset: Asset, grid: Grid) -> Bool {
+pub spec fn Holdings.keeps_items(
+  self,
+  before: Holdings,
+  asset: Asset,
+  grid: Grid,
+  tick: Int,
+) -> Bool {
   match asset {
     // A character has exactly the inventory that it had. Or it has added one item: the one that its
-    // route told it to take, which lay on its own tile and on its own server's ground.
+    // route told it to take, which lay on its own tile by that tick, and on its own server's
+    // ground.
     :character(name) => before.characters.get(name) is some(was)
       and @characters.get(name) is some(now)
       and (now.inventory == was.inventory
         or (was.route.step() is some(:pick_up(item))
           and before.cells.get(grid.cell_of(was.at)) is some(items)
-          and items.has(Item { name: item, at: was.at })
+          and (any each in items {
+            each.name == item and each.at == was.at and each.from <= tick
+          })
           and now.inventory == was.inventory + [item]))
     :cell(cell) => before.cells.get(cell) is some(was)
       and @cells.get(cell) is some(now)
@@ -89,14 +99,20 @@ pub spec fn Holdings.has_only_fought(self, before: Holdings) -> Bool {
 }
 
 // A step of one character's route changes no other, and puts nothing on the ground.
-pub spec fn Holdings.has_only_stepped(self, before: Holdings, name: Text, grid: Grid) -> Bool {
+pub spec fn Holdings.has_only_stepped(
+  self,
+  before: Holdings,
+  name: Text,
+  grid: Grid,
+  tick: Int,
+) -> Bool {
   @has_same_assets(before)
     and @has_same_stock(before)
-    and @keeps_items(before, :character(name), grid)
+    and @keeps_items(before, :character(name), grid, tick)
     and every other: Text {
       other == name or @characters.get(other) == before.characters.get(other)
     }
-    and every cell, _ in @cells { @keeps_items(before, :cell(cell), grid) }
+    and every cell, _ in @cells { @keeps_items(before, :cell(cell), grid, tick) }
 }
 
 // Names a part of some holdings.
@@ -275,7 +291,7 @@ fn put_all<K: Key + Copy + Owned, V: Copy + Owned>(edit map: Map<K, V>, other: M
 }
 
 pub fn Holdings.advance(edit self, name: Str, grid: Grid, now: Int) {
-  claim @has_only_stepped(old self, name, grid)
+  claim @has_only_stepped(old self, name, grid, now)
 
   edit character = @characters[name]
   cell = grid.cell_of(character.at)
@@ -293,23 +309,22 @@ pub type Pickup = picked_up | not_there | on_foreign_ground
 
 // Takes an item from the character's tile, and ends that step of its route. This needs both the
 // character and the cell, so an item can't be taken by a shadow, or by two servers.
-pub fn Holdings.pick_up(edit self, name: Str, wanted: Str, grid: Grid) -> Pickup {
+pub fn Holdings.pick_up(edit self, name: Str, wanted: Str, grid: Grid, now: Int) -> Pickup {
   proved require @wants(name, wanted)
-  claim @has_only_stepped(old self, name, grid)
+  claim @has_only_stepped(old self, name, grid, now)
 
-  // **Only a controlled character picks up,** and only from this server's own ground.
+  // **Only a controlled character picks up,** only from this server's own ground, and not early.
   claim if result is :picked_up {
     (old self).characters.get(name) is some(before)
       and (old self).cells.get(grid.cell_of(before.at)) is some(items)
-      and items.any(item => item.at == before.at and item.name == wanted)
+      and items.any(item => item.at == before.at and item.name == wanted and item.from <= now)
   }
 
   edit character = @characters[name]
   edit items = @cells.get(grid.cell_of(character.at)) else return :on_foreign_ground
   character.route.finish_step()
 
-  index =
-    items.find_where(item => item.at == character.at and item.name == wanted) else return :not_there
+  index = items.find_where(item => item.is_found(wanted, character.at, now)) else return :not_there
   character.inventory.push(items.remove(index).name)
   :picked_up
 }

@@ -171,14 +171,14 @@ pub spec fn Ledger.has_only_sent(self, before: Ledger) -> Bool {
 
 // All that a server's own turn can do to items, whether their holders stay or are handed over. It
 // ends with as many of each as it began with, and only a pickup has changed an inventory.
-pub spec fn Ledger.keeps_items(self, before: Ledger, grid: Grid) -> Bool {
+pub spec fn Ledger.keeps_items(self, before: Ledger, grid: Grid, now: Int) -> Bool {
   every item: Text { @stock(item) == before.stock(item) }
     and every asset: Asset {
-      if @holdings.has(asset) { @holdings.keeps_items(before.holdings, asset, grid) }
+      if @holdings.has(asset) { @holdings.keeps_items(before.holdings, asset, grid, now) }
     }
     and every asset: Asset, peer: ServerId {
       if @has_packed(before, peer, asset) {
-        @link(peer).parcel is some(parcel) and parcel.keeps_items(before.holdings, asset, grid)
+        @link(peer).parcel is some(parcel) and parcel.keeps_items(before.holdings, asset, grid, now)
       }
     }
 }

@@ -9,7 +9,7 @@ import ./world { World }
 
 pub fn draw(simulation: Simulation) -> Text {
   places = simulation.cluster.places()
-  map = Canvas.of(simulation.world, places).lines()
+  map = Canvas.of(simulation.world, places, simulation.now).lines()
   roster = places.flat_map(((place, holdings)) => describe(simulation, place, holdings))
   "Tick {simulation.now}\n{(map + roster).join("\n")}\n"
 }
@@ -21,12 +21,14 @@ type Canvas {
   initials: Map<Tile, List<Char>> = Map(),
 }
 
-fn Canvas.of(world: World, places: [(Place, Holdings)]) -> Canvas {
+fn Canvas.of(world: World, places: [(Place, Holdings)], now: Int) -> Canvas {
   var canvas = Canvas { world }
   for (place, holdings) in places {
     for cell, items in holdings.cells {
       canvas.owners[cell] = if place is :on(id) { id } else { '?' }
-      for item in items { canvas.item_tiles.add(item.at) }
+      for item in items {
+        if item.from <= now { canvas.item_tiles.add(item.at) }
+      }
     }
 
     for name, character in holdings.characters {

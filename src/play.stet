@@ -19,12 +19,16 @@ pub fn play(edit holdings: Holdings, view: View, edit events: List<Event>) {
   // **Play neither makes nor destroys an item,** and only a pickup changes an inventory.
   claim holdings.has_same_stock(old holdings)
   claim every asset: Asset {
-    if holdings.has(asset) { holdings.keeps_items(old holdings, asset, view.rules.grid) }
+    if holdings.has(asset) {
+      holdings.keeps_items(old holdings, asset, view.rules.grid, view.now)
+    }
   }
 
   claim holdings.has_dropped_nothing(old holdings, view.rules.grid)
   claim every name: Text, item: Item {
-    if tells_of_miss(events, old holdings, name, item) { is_missing(holdings, item, view) }
+    if tells_of_miss(events, old holdings, name, item, view.now) {
+      is_missing(holdings, item, view)
+    }
   }
 
   names = holdings.names()
@@ -45,13 +49,16 @@ pub fn play(edit holdings: Holdings, view: View, edit events: List<Event>) {
   for index, name in names {
     invariant holdings.has_dropped_nothing(fought, grid)
     invariant every each: Text, item: Item {
-      if tells_of_miss(events, fought, each, item) { is_missing(holdings, item, view) }
+      if tells_of_miss(events, fought, each, item, view.now) { is_missing(holdings, item, view) }
     }
 
     invariant holdings.has_same_assets(fought) and holdings.has_same_stock(fought)
-    invariant every cell, _ in holdings.cells { holdings.keeps_items(fought, :cell(cell), grid) }
+    invariant every cell, _ in holdings.cells {
+      holdings.keeps_items(fought, :cell(cell), grid, view.now)
+    }
+
     invariant every each, _ in holdings.characters {
-      holdings.keeps_items(fought, :character(each), grid)
+      holdings.keeps_items(fought, :character(each), grid, view.now)
     }
 
     // Each character acts once, so it can't pick up a second item.
@@ -62,7 +69,10 @@ pub fn play(edit holdings: Holdings, view: View, edit events: List<Event>) {
     if halted.has(name) or waiting.has(name) or holdings.characters[name].has_fallen() { continue }
     if holdings.characters[name].wanted_item() is some(item) {
       spec cell = grid.cell_of(holdings.characters[name].at)
-      prove if holdings.cells.has(cell) { holdings.keeps_items(fought, :cell(cell), grid) }
+      prove if holdings.cells.has(cell) {
+        holdings.keeps_items(fought, :cell(cell), grid, view.now)
+      }
+
       pick_up(edit holdings, name, copy item, view, edit events)
     } else {
       walk(edit holdings, name, view, edit events)
@@ -72,7 +82,7 @@ pub fn play(edit holdings: Holdings, view: View, edit events: List<Event>) {
 
 fn pick_up(edit holdings: Holdings, name: Str, item: Str, view: View, edit events: List<Event>) {
   proved require holdings.wants(name, item)
-  claim holdings.has_only_stepped(old holdings, name, view.rules.grid)
+  claim holdings.has_only_stepped(old holdings, name, view.rules.grid, view.now)
   claim holdings.has_dropped_nothing(old holdings, view.rules.grid)
 
   // The item is missing as the take begins, so nobody later in the turn can have made that true.
@@ -81,11 +91,15 @@ fn pick_up(edit holdings: Holdings, name: Str, item: Str, view: View, edit event
         and not (old events).has(:found_nothing(each, wanted)) {
       each == name
         and (old holdings).characters.get(name) is some(character)
-        and is_missing(old holdings, Item { name: wanted, at: character.at }, view)
+        and every missed: Item {
+          if missed.name == wanted and missed.at == character.at and missed.from <= view.now {
+            is_missing(old holdings, missed, view)
+          }
+        }
     }
   }
 
-  match holdings.pick_up(name, item, view.rules.grid) {
+  match holdings.pick_up(name, item, view.rules.grid, view.now) {
     :picked_up => events.push(:picked_up(name, item))
     :not_there => events.push(:found_nothing(name, item))
     :on_foreign_ground => {
@@ -99,7 +113,7 @@ fn pick_up(edit holdings: Holdings, name: Str, item: Str, view: View, edit event
 }
 
 fn walk(edit holdings: Holdings, name: Str, view: View, edit events: List<Event>) {
-  claim holdings.has_only_stepped(old holdings, name, view.rules.grid)
+  claim holdings.has_only_stepped(old holdings, name, view.rules.grid, view.now)
   claim identical(holdings.cells, (old holdings).cells) and adds_no_miss(events, old events)
 
   from = holdings.characters[name].at

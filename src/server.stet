@@ -214,7 +214,7 @@ pub spec fn Server.turn_since(self, before: Server, now: Int) -> Turn {
 
 pub fn Server.take_turn(edit self, now: Int) -> List<Event> {
   claim @id == old @id and @ledger.has_only_sent(old @ledger)
-  claim @ledger.keeps_items(old @ledger, @rules.grid)
+  claim @ledger.keeps_items(old @ledger, @rules.grid, now)
   claim @peers.keeps_recent_news(old @peers, now)
   claim @turn_since(old self, now).keeps_pacers()
   claim @turn_since(old self, now).keeps_cells()
@@ -222,7 +222,7 @@ pub fn Server.take_turn(edit self, now: Int) -> List<Event> {
   claim @turn_since(old self, now).sends_strays()
   claim @ledger.has_dropped_nothing(old @ledger, @rules.grid)
   claim every name: Text, item: Item {
-    if tells_of_miss(result, (old @ledger).holdings, name, item) {
+    if tells_of_miss(result, (old @ledger).holdings, name, item, now) {
       @peers.have_denied(item, @rules.grid)
         or ((old @ledger).holdings.cells.has(@rules.grid.cell_of(item.at))
           and not @ledger.has_left(old @ledger, item, @rules.grid))

@@ -31,7 +31,19 @@ pub fn Rules.sight(self) -> Size { @margin + reach }
 // allows for a step while its peers learn where that character is.
 pub const lookout = reach + 1
 
-pub data Item { name: Text, at: Tile }
+// An item is in its cell from the start, and goes wherever that goes. So its appearing changes
+// nothing that's stored, and needs no server to be running.
+pub data Item {
+  name: Text,
+  at: Tile,
+  from: Int = 0,  // The first tick in which it lies on its tile.
+}
+
+// Whether a take of that name on that tile finds this item in that tick.
+pub fn Item.is_found(self, name: Str, at: Tile, tick: Int) -> Bool {
+  @at == at and @name == name and @from <= tick
+}
+
 pub data Period { start: Positive, ticks: Positive }
 
 pub fn Period.has(self, tick: Int) -> Bool { @start <= tick < @start + @ticks }

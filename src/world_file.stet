@@ -154,7 +154,8 @@ fn read_walkable_tile(edit line: Line, world: World) -> Tile {
 fn read_item(edit line: Line, edit world: World) {
   name = line.name()
   line.skip("at")
-  item = Item { name, at: read_walkable_tile(edit line, world) }
+  var item = Item { name, at: read_walkable_tile(edit line, world) }
+  if line.accept("from") { item.from = line.positive() }
   world.items.push(item)
 }
 

@@ -65,6 +65,21 @@ test "a takeover line gives a number from 1 to a billion, once" {
     == `7: there's already a "takeover" line`
 }
 
+test "an item line may end with a tick from 1 to a billion" {
+  expect parse("{small}item gem at 1,0").items[0].from == 0
+  tick = each(1, 1_000_000_000)
+  expect parse("{small}item from at 1,0 from {tick}").items
+    == [Item { name: "from", at: Tile { x: 1, y: 0 }, from: tick }]
+
+  wrong = each("0", "-1", "1000000001", "1.5", "soon")
+  expect mistake_after("item gem at 1,0 from {wrong}")
+    == "6: expected a number from 1 to a billion, but found \"{wrong}\""
+  expect mistake_after("item gem at 1,0 from")
+    == "6: expected a number from 1 to a billion, but found the end of the line"
+  expect mistake_after("item gem at 1,0 from 3 from 4")
+    == `6: expected the end of the line, but found "from"`
+}
+
 test "mistakes in a character or an item are reported" {
   expect mistake_after("character ann at 1,0") == "6: there's already a character called ann"
   expect mistake_after("character 9 at 1,0") == `6: expected a name, but found "9"`
