@@ -21,18 +21,19 @@ pub spec fn is_on_ground_of(peer: ServerId, at: Tile, peers: Peers, grid: Grid) 
   peers.heard.get(peer) is some(heard) and heard.news.cells.has(grid.cell_of(at))
 }
 
-// Within the margin, this leaves out an item that the server has heard isn't there.
+// Within the margin, this leaves out an item that the server has heard isn't there, or isn't yet.
 pub spec fn wants_foreign_item(
   holdings: Holdings,
   character: Character,
   peers: Peers,
   rules: Rules,
+  now: Int,
 ) -> Bool {
   character.health > 0
     and character.route.step() is some(:pick_up(name))
     and not holdings.cells.has(rules.grid.cell_of(character.at))
     and (is_past_margin(holdings, character.at, rules)
-      or not peers.have_denied(Item { name, at: character.at }, rules.grid))
+      or not peers.have_denied(Item { name, at: character.at, from: now }, rules.grid))
 }
 
 // Whether the character is on either end of an attack that isn't a running one.

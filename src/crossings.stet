@@ -28,7 +28,7 @@ pub spec fn Turn.gave_away(self, cell: Cell) -> Bool {
 // Whether a character in the parcel for `to` has a pickup, a fight or a cell to leave for.
 pub spec fn Turn.has_errand(self, to: ServerId, parcel: Holdings, name: Text) -> Bool {
   parcel.characters.get(name) is some(character)
-    and ((wants_foreign_item(@before.holdings, character, @peers, @rules)
+    and ((wants_foreign_item(@before.holdings, character, @peers, @rules, @now)
         and not stands_to_fight(parcel, name))
       or faces_shadow_from(to, name, character, @peers, @now)
       or any cell: Cell {

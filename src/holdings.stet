@@ -1,7 +1,7 @@
 // Characters and cells that are in one place: on a server, or in a parcel between two servers.
 import ./character { Character }
 import ./debts { Debts }
-import ./grid { Cell, Grid }
+import ./grid { Cell, Grid, Tile }
 import ./world { Item }
 
 pub type Holdings {
@@ -166,11 +166,23 @@ pub spec fn Holdings.lacks(self, item: Item, grid: Grid) -> Bool {
   @cells.has(grid.cell_of(item.at)) and not @has_on_ground(item, grid)
 }
 
-pub fn Holdings.has_lying(self, item: Item, grid: Grid) -> Bool {
-  claim result == @has_on_ground(item, grid)
+// Returns the item of this name on this tile that's the first to appear, or to have appeared.
+pub fn Holdings.earliest(self, name: Str, at: Tile, grid: Grid) -> read Item? {
+  claim every item: Item {
+    if item.name == name and item.at == at and @has_on_ground(item, grid) {
+      result is some(first) and first.is_found(name, at, item.from)
+    }
+  }
 
-  @cells.get(grid.cell_of(item.at)) is some(items)
-    and items.any(each => each.at == item.at and each.name == item.name)
+  items = try @cells.get(grid.cell_of(at))
+  var first: read Item? = none
+  for item in items {
+    if item.at == at and item.name == name and (first is not some(best) or item.from < best.from) {
+      first = item
+    }
+  }
+
+  first
 }
 
 pub fn Holdings.everything(self) -> Selection {

@@ -1,5 +1,3 @@
-import ./grid { Tile }
-
 test "removing an item leaves the others in its bucket, and any earlier copy of the set" {
   herb = Item { name: "herb", at: Tile { x: 0, y: 0 } }
   others = [Item { ..herb, name: "gem" }, Item { ..herb, at: Tile { x: bucket_count, y: 0 } }]
@@ -7,7 +5,14 @@ test "removing an item leaves the others in its bucket, and any earlier copy of 
   items.add_all(Map.of_pairs([(Cell { column: 0, row: 0 }, [herb, others[0], others[1]])]))
 
   sent = copy items
-  items.remove(herb)
-  expect sent.has(herb) and not items.has(herb)
-  expect others.all(other => items.has(other))
+  items.remove(herb.name, herb.at)
+  expect sent.shows(herb.name, herb.at, 0) and not items.shows(herb.name, herb.at, 0)
+  expect others.all(other => items.shows(other.name, other.at, 0))
+}
+
+test "a name shows on a tile from the earliest of its items' ticks" {
+  at = Tile { x: 0, y: 0 }
+  var items = ItemSet.new()
+  for from in each([4, 9], [9, 4]) { items.add(Item { name: "herb", at, from }) }
+  expect not items.shows("herb", at, 3) and items.shows("herb", at, 4)
 }

@@ -910,3 +910,42 @@ test "an item from tick 0 is a mistake" with scenarios {
     expect run_command("zero.world") == CommandResult { exit_code: 1, stderr }
   })
 }
+
+test "a patrol isn't handed over for an item until that has appeared" with scenarios {
+  world = """
+    terrain ............
+    terrain ............
+    cell 6 by 2
+    owners AB
+    item herb at 6,0 from 12
+    character guard at 4,0 carrying pike
+    route guard 6,0 take herb 4,0 wait 1 repeat
+    """
+
+  stdout = """
+       2 A  guard steps over a border to 6,0
+       3 A  guard finds no herb
+       4 A  guard steps over a border to 5,0
+       8 A  guard steps over a border to 6,0
+       9 A  guard finds no herb
+      10 A  guard steps over a border to 5,0
+      14 A  guard steps over a border to 6,0
+      14 A  hands guard [pike] to B: to pick something up
+      15 B  takes guard [pike] from A
+      15 B  guard picks up herb
+      16 B  guard steps over a border to 5,0
+
+    Tick 19
+    +A-----+B-----+
+    |.....g|......|
+    |......|......|
+    +------+------+
+    Server A: 1 cell
+      shadow of guard from B at 4,0, health 20
+    Server B: 1 cell
+      guard [pike herb] at 5,0, health 20
+
+    """
+
+  check_run(world, 19, stdout)
+}

@@ -12,7 +12,7 @@ pub const patience = 5
 pub data News {
   tick: Int,
   cells: Frozen<Set<Cell>>,
-  items: ItemSet? = none,      // All that lie in those cells. None says nothing either way.
+  items: ItemSet? = none,  // All in those cells, with their ticks. None says nothing either way.
   watched: Frozen<Set<Tile>>,  // The ground around its characters who are past its margin.
   load: Size = 0,
   shadows: List<Shadow> = [],
@@ -20,7 +20,8 @@ pub data News {
   departures: List<Sighting> = [],  // Those whom it's handing to a third server.
 }
 
-// Whether the sender says that it owns the item's tile, and that no such item lies there.
+// Whether the sender says that it owns the item's tile, and that no such item lies there by the
+// item's tick.
 pub spec fn News.denies(self, item: Item, grid: Grid) -> Bool {
   @cells.has(grid.cell_of(item.at)) and @items is some(items) and not items.has(item)
 }
@@ -85,15 +86,16 @@ pub spec fn Peers.have_denied(self, item: Item, grid: Grid) -> Bool {
   }
 }
 
-// Whether an owner of the item's tile has said that no such item lies there. Nothing is ever put on
-// the ground, so that stays true, however old the news is and whoever owns the tile now.
-pub fn Peers.rule_out(self, item: Item, grid: Grid) -> Bool {
-  claim result == @have_denied(item, grid)
+// Whether an owner of the tile has said that no item of this name lies there by this tick. News
+// tells of those that are still to appear, and no other is ever put on the ground. So that stays
+// true, however old the news is and whoever owns the tile now.
+pub fn Peers.rule_out(self, name: Str, at: Tile, now: Int, grid: Grid) -> Bool {
+  claim result == @have_denied(Item { name, at, from: now }, grid)
 
   @heard.any((_, peer) => {
-    peer.news.cells.has(grid.cell_of(item.at))
+    peer.news.cells.has(grid.cell_of(at))
       and peer.news.items is some(items)
-      and not items.has(item)
+      and not items.shows(name, at, now)
   })
 }
 

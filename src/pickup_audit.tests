@@ -84,7 +84,7 @@ pub fn check_news_of_items(simulation: Simulation, after: Census) {
     told = flight.packet.news.items else panic("a packet has no news of items")
     for item in simulation.world.items {
       is_owned = after.cells[grid.cell_of(item.at)] == :on(flight.packet.from)
-      expect told.has(item) == (is_owned and after.lying.has(item))
+      expect told.shows(item.name, item.at, simulation.now) == (is_owned and after.lying.has(item))
     }
   }
 }

@@ -12,7 +12,7 @@ import ./holdings { Holdings, Selection }
 import ./ledger { Ledger }
 import ./meetings
 import ./view { View }
-import ./world { Item, Rules, ServerId }
+import ./world { Rules, ServerId }
 
 pub data Move { selection: Selection, to: ServerId, reason: Reason }
 
@@ -33,7 +33,7 @@ pub spec fn is_cause(
     // A world file can't put a character off the map, but the types allow it.
     :strayed => is_on_ground_of(to, character.at, view.peers, grid) or not grid.has(character.at)
     :pickup => is_on_ground_of(to, character.at, view.peers, grid)
-      and wants_foreign_item(holdings, character, view.peers, view.rules)
+      and wants_foreign_item(holdings, character, view.peers, view.rules, view.now)
       and not stands_to_fight(holdings, name)
     :meeting => faces_shadow_from(to, name, character, view.peers, view.now)
     :crowd | :back => false
@@ -198,12 +198,15 @@ fn needs_foreign_ground(holdings: Holdings, name: Str, halted: Set<Text>, view: 
   character.wanted_item() is some(item)
     and not halted.has(name)
     and not holdings.cells.has(view.rules.grid.cell_of(character.at))
-    and not is_futile(holdings, Item { name: item, at: character.at }, view)
+    and not is_futile(holdings, item, character.at, view)
 }
 
-// Whether a take on foreign ground is played here, as one that finds nothing.
-pub fn is_futile(holdings: Holdings, item: Item, view: View) -> Bool {
-  view.peers.rule_out(item, view.rules.grid) and is_within_margin(holdings, item.at, view.rules)
+// Whether a take on foreign ground is played here, as one that finds nothing. The plan asks about
+// this tick too, though the take comes in the next, or an item would move someone before it
+// appears.
+pub fn is_futile(holdings: Holdings, item: Str, at: Tile, view: View) -> Bool {
+  view.peers.rule_out(item, at, view.now, view.rules.grid)
+    and is_within_margin(holdings, at, view.rules)
 }
 
 pub fn is_within_margin(holdings: Holdings, tile: Tile, rules: Rules) -> Bool {

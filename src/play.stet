@@ -104,8 +104,7 @@ fn pick_up(edit holdings: Holdings, name: Str, item: Str, view: View, edit event
     :not_there => events.push(:found_nothing(name, item))
     :on_foreign_ground => {
       // If the item may be there, the character waits here to be handed to the cell's owner.
-      wanted = Item { name: item, at: holdings.characters[name].at }
-      if not planner.is_futile(holdings, wanted, view) { return }
+      if not planner.is_futile(holdings, item, holdings.characters[name].at, view) { return }
       holdings.skip_step(name)
       events.push(:found_nothing(name, item))
     }

@@ -101,3 +101,48 @@ test "a take past the margin still brings along a fighter who's within it" {
   var simulation = start(script)
   expect lines(run(edit simulation, 4)).has("4 A  hands ann [], bob [] to B: to pick something up")
 }
+
+test "someone who arrives just before an item appears across the border isn't handed over early" {
+  walker = "character ann at 9,2\nroute ann wait 3 10,2 take herb"
+  var simulation = start("item herb at 10,2 from 5\n{walker}")
+  expect lines(run(edit simulation, 9)) == [
+    "4 A  ann steps over a border to 10,2",
+    "5 A  hands ann [] to B: to pick something up",
+    "6 B  takes ann [] from A",
+    "6 B  ann picks up herb",
+  ]
+}
+
+test "news from before an item appeared doesn't rule it out afterward" {
+  walker = "character ann at 9,2\nroute ann wait 2 10,2 take herb take herb"
+  fault = each("cut A B at 3 for 6", "crash B at 3 for 7")
+  var simulation = start("item herb at 10,2 from 5\n{walker}\n{fault}")
+  expect lines(run(edit simulation, 12)).filter(line => line.contains("ann"))[1..] == [
+    "4 A  ann finds no herb",
+    "5 A  hands ann [] to B: to pick something up",
+    "10 B  takes ann [] from A",
+    "10 B  ann picks up herb",
+  ]
+}
+
+test "once one item has gone, news goes by the tick of the next on its tile" {
+  script = """
+    item herb at 10,2 from 20
+    item herb at 10,2 from 6
+    item herb at 10,2
+    character ann at 9,2
+    character bob at 10,2
+    route ann wait 2 10,2 take herb repeat
+    route bob take herb
+    """
+
+  var simulation = start(script)
+  expect lines(run(edit simulation, 8)) == [
+    "1 B  bob picks up herb",
+    "3 A  ann steps over a border to 10,2",
+    "4 A  ann finds no herb",
+    "7 A  hands ann [] to B: to pick something up",
+    "8 B  takes ann [] from A",
+    "8 B  ann picks up herb",
+  ]
+}

@@ -28,13 +28,13 @@ pub type Server {
   last_packets: Map<ServerId, Int> = Map(),  // When each peer's last packet came.
   pub readonly rules: Rules,
   territory: Frozen<Set<Cell>>,  // Its cells, in a form that all its packets can share.
-  items: ItemSet,                // What lies in them, likewise.
+  items: ItemSet,                // The items in them, likewise.
 }
   claim every method { @rules == old @rules }
   claim every cell: Cell { @territory.has(cell) == @ledger.holdings.cells.has(cell) }
   claim covers(@items, @ledger.holdings, @rules.grid)
 
-// Whether the set has all that lies in these cells. That it has nothing more is only tested.
+// Whether the set has all the items in these cells. That it has nothing more is only tested.
 spec fn covers(items: ItemSet, holdings: Holdings, grid: Grid) -> Bool {
   every item: Item {
     if holdings.has_on_ground(item, grid) { items.has(item) }
@@ -257,7 +257,7 @@ fn picked_up(events: [Event], holdings: Holdings) -> List<Item> {
   })
 }
 
-// Returns what lies in the cells that are in this server's parcels.
+// Returns the items in the cells that are in this server's parcels.
 fn packed_items(ledger: Ledger) -> List<Item> {
   var packed = List<Item>()
   for _, link in ledger.links {
@@ -268,13 +268,14 @@ fn packed_items(ledger: Ledger) -> List<Item> {
   packed
 }
 
-// An item stays in the set while another of its name lies on its tile.
+// Another of the same name on the same tile stays in the set, with its own tick.
 fn drop_if_gone(edit items: ItemSet, moved: [Item], holdings: Holdings, grid: Grid) {
   proved require covers(items, holdings, grid)
   claim covers(items, holdings, grid)
 
   for item in moved {
-    if not holdings.has_lying(item, grid) { items.remove(item) }
+    items.remove(item.name, item.at)
+    if holdings.earliest(item.name, item.at, grid) is some(next) { items.add(next) }
   }
 }
 
