@@ -166,20 +166,20 @@ pub spec fn Holdings.lacks(self, item: Item, grid: Grid) -> Bool {
   @cells.has(grid.cell_of(item.at)) and not @has_on_ground(item, grid)
 }
 
-// Returns the item of this name on this tile that's the first to appear, or to have appeared.
-pub fn Holdings.earliest(self, name: Str, at: Tile, grid: Grid) -> read Item? {
+// Returns an item of this name that lies on this tile now, or else the first that will.
+pub fn Holdings.next_item(self, name: Str, at: Tile, grid: Grid, now: Int) -> read Item? {
   claim every item: Item {
     if item.name == name and item.at == at and @has_on_ground(item, grid) {
-      result is some(first) and first.is_found(name, at, item.from)
+      result is some(first) and first.is_found(name, at, max(item.from, now))
     }
   }
 
   items = try @cells.get(grid.cell_of(at))
   var first: read Item? = none
   for item in items {
-    if item.at == at and item.name == name and (first is not some(best) or item.from < best.from) {
-      first = item
-    }
+    if item.at != at or item.name != name { continue }
+    if item.from <= now { return item }
+    if first is not some(best) or item.from < best.from { first = item }
   }
 
   first

@@ -234,7 +234,7 @@ pub fn Server.take_turn(edit self, now: Int) -> List<Event> {
 
   var events = List<Event>()
   play.play(edit @ledger.holdings, view, edit events)
-  drop_if_gone(edit @items, picked_up(events, @ledger.holdings), @ledger.holdings, @rules.grid)
+  drop_if_gone(edit @items, picked_up(events, @ledger.holdings), @ledger.holdings, @rules.grid, now)
 
   cell_count = @ledger.holdings.cells.size
   spec played = @ledger
@@ -243,7 +243,7 @@ pub fn Server.take_turn(edit self, now: Int) -> List<Event> {
   if @ledger.holdings.cells.size < cell_count {
     @redrawn_at = now
     @territory = territory_of(@ledger.holdings)
-    drop_if_gone(edit @items, packed_items(@ledger), @ledger.holdings, @rules.grid)
+    drop_if_gone(edit @items, packed_items(@ledger), @ledger.holdings, @rules.grid, now)
   }
 
   events
@@ -268,14 +268,17 @@ fn packed_items(ledger: Ledger) -> List<Item> {
   packed
 }
 
-// Another of the same name on the same tile stays in the set, with its own tick.
-fn drop_if_gone(edit items: ItemSet, moved: [Item], holdings: Holdings, grid: Grid) {
+// An item stays in the set while another of its name lies on its tile. Otherwise the next to appear
+// there takes its place.
+fn drop_if_gone(edit items: ItemSet, moved: [Item], holdings: Holdings, grid: Grid, now: Int) {
   proved require covers(items, holdings, grid)
   claim covers(items, holdings, grid)
 
   for item in moved {
+    next = holdings.next_item(item.name, item.at, grid, now)
+    if next is some(other) and other.from <= now { continue }
     items.remove(item.name, item.at)
-    if holdings.earliest(item.name, item.at, grid) is some(next) { items.add(next) }
+    if next is some(later) { items.add(later) }
   }
 }
 
