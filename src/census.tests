@@ -9,8 +9,8 @@ import ./world { Item, ServerId }
 pub data Census {
   characters: Map<Text, (Place, Character)> = Map(),
   cells: Map<Cell, Place> = Map(),
-  items: List<Text> = [],  // Carried or not.
-  lying: List<Item> = [],
+  items: List<Text> = [],    // Carried or not.
+  untaken: List<Item> = [],  // On the ground, or still to appear.
 }
 
 // Finds everything, and checks that nothing is in two places and that no fight is split.
@@ -26,7 +26,7 @@ pub fn census(simulation: Simulation) -> Census {
     for cell, items in holdings.cells {
       expect found.cells.put(cell, place) is none
       found.items.append(items.map(item => item.name))
-      found.lying.extend(items)
+      found.untaken.extend(items)
     }
   }
 
@@ -34,6 +34,11 @@ pub fn census(simulation: Simulation) -> Census {
   expect found.characters.size == simulation.world.characters.size
   expect found.cells.size == simulation.world.owners.size
   found
+}
+
+// Returns the name and tile of each of these items that's on the ground in this tick.
+pub fn lying_in(tick: Int, items: [Item]) -> List<(Text, Tile)> {
+  items.filter(item => tick >= item.from).map(item => (item.name, item.at))
 }
 
 pub fn Census.move(edit self, cargo: Cargo, from: Place, to: Place) {

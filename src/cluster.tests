@@ -215,6 +215,19 @@ test "they hold through takeovers for any seed" (seed: Int, weather: u8) {
   audit(seed, weathers[weather % 4], with_takeovers)
 }
 
+const with_late_items = Extras { ..with_takeovers, has_late_items: true }
+
+test "they hold as items appear, with takeovers and without" {
+  set_time_limit(120s)
+  extras = Extras { ..with_late_items, has_takeovers: each(false, true) }
+  audit(each(0..25), weathers[each(0..4)], extras, ticks: 70)
+}
+
+test "they hold as items appear for any seed" (seed: Int, weather: u8) {
+  set_time_limit(120s)
+  audit(seed, weathers[weather % 4], with_late_items, ticks: 70)
+}
+
 test "with no network faults, nobody stays on a downed server for long while another stays up" {
   set_time_limit(120s)
   seed = each(0..60)

@@ -1,6 +1,6 @@
 // Checks each tick's takes against where the items really lie, and against what each server has
 // heard of them.
-import ./census { Census, cells_within }
+import ./census { Census, cells_within, lying_in }
 import ./character { Character }
 import ./events { Entry }
 import ./grid { Cell, Tile }
@@ -49,7 +49,7 @@ pub fn check_takes(
   log: [Entry],
   after: Census,
 ) {
-  var lying = copy before.lying
+  var lying = lying_in(simulation.now, before.untaken)
   for server in simulation.world.servers() {
     cells = cells_in_turn(server, log, after)
     outlook = Outlook { server, cells, rules: simulation.world.rules, knowledge }
@@ -58,12 +58,14 @@ pub fn check_takes(
         :picked_up(name, wanted) => {
           item = Item { name: wanted, at: before.characters[name].1.at }
           expect outlook.owns(item.at)
-          lying.remove(lying.find(item) else panic("{name} picked up what wasn't there"))
+          lying.remove(
+            lying.find((item.name, item.at)) else panic("{name} picked up what wasn't there")
+          )
         }
         :found_nothing(name, wanted) => {
           item = Item { name: wanted, at: before.characters[name].1.at }
           expect next_take(before.characters[name].1) == item
-          expect not lying.has(item) and outlook.can_settle(item)
+          expect not lying.has((item.name, item.at)) and outlook.can_settle(item)
         }
         :gave(cargo, _, :pickup) => expect cargo.travelers.any(traveler => {
           next_take(after.characters[traveler.name].1) is some(item)
@@ -74,17 +76,37 @@ pub fn check_takes(
       }
     }
   }
+
+  // Only pickups have taken anything off the ground, and all that's still to appear is untouched.
+  expect tally(lying) == tally(lying_in(simulation.now, after.untaken))
+  expect tally(after.untaken.filter(item => item.from > simulation.now))
+    == tally(simulation.world.items.filter(item => item.from > simulation.now))
 }
 
-// Each packet of this tick tells of just the items that lie in its sender's cells.
+fn tally<T: Key + Copy + Owned>(items: [T]) -> Map<T, Int> {
+  var counts = Map<T, Int>()
+  for item in items { counts.increment(item) }
+  counts
+}
+
+// Each packet of this tick tells of just the items that lie in its sender's cells, now and on
+// either side of each tick at which one is still to appear.
 pub fn check_news_of_items(simulation: Simulation, after: Census) {
-  grid = simulation.world.rules.grid
+  (grid, now) = (simulation.world.rules.grid, simulation.now)
+  var facts = List<(Item, Int, Bool)>()
+  for item in simulation.world.items {
+    ticks: List<Int> = if item.from > now { [now, item.from - 1, item.from] } else { [now] }
+    for tick in ticks {
+      facts.push((item, tick, lying_in(tick, after.untaken).has((item.name, item.at))))
+    }
+  }
+
   for flight in simulation.cluster.flights {
     if flight.packet.news.tick != simulation.now { continue }
     told = flight.packet.news.items else panic("a packet has no news of items")
-    for item in simulation.world.items {
+    for (item, tick, is_there) in facts {
       is_owned = after.cells[grid.cell_of(item.at)] == :on(flight.packet.from)
-      expect told.shows(item.name, item.at, simulation.now) == (is_owned and after.lying.has(item))
+      expect told.shows(item.name, item.at, tick) == (is_owned and is_there)
     }
   }
 }

@@ -2,7 +2,7 @@
 import random
 import ./network { Conditions }
 import ./simulation { Simulation }
-import ./world { ServerId }
+import ./world { ServerId, World }
 import ./world_file
 
 // The map is small, so that characters keep meeting each other and the borders.
@@ -12,6 +12,7 @@ pub data Extras {
   has_faults: Bool = false,   // Scripted crashes and cut links, which are over by tick 90.
   has_patrols: Bool = false,  // Routes that repeat, so the world never comes to rest.
   has_takeovers: Bool = false,
+  has_late_items: Bool = false,  // Items with a `from`, and gatherers who keep looking for them.
 }
 
 pub fn any_tile(edit rng: random.Rng) -> Text { "{rng.below(side)},{rng.below(side)}" }
@@ -140,6 +141,29 @@ pub fn any_gatherers(edit rng: random.Rng, margin: Int) -> Text {
   text
 }
 
+// Gems appear where others have lain, and herbs on the beats of gatherers. Ticks may well be
+// shared.
+fn any_late_items(edit rng: random.Rng, world: World) -> Text {
+  var text = ""
+  for item in world.items {
+    if rng.chance(0.5) {
+      text.add("item gem at {item.at} from {rng.between(1, 40)}\n")
+    }
+  }
+
+  for n in 0..rng.between(1, 3) {
+    (home, far_end) = any_beat_within(edit rng, world.rules.margin)
+    text.add("character g{n} at {home}\nroute g{n} {far_end} take herb {home} take herb repeat\n")
+    for _ in 0..rng.between(1, 4) {
+      line =
+        "item herb at {if rng.chance(0.5) { home } else { far_end }} from {rng.between(1, 50)}\n"
+      text.add(line.repeat(rng.between(1, 2)))
+    }
+  }
+
+  text
+}
+
 pub fn any_simulation(seed: Int, conditions: Conditions, extras: Extras) -> Simulation {
   var rng = random.new(seed)
   var text = any_map(edit rng, rng.between(2, 5))
@@ -150,6 +174,8 @@ pub fn any_simulation(seed: Int, conditions: Conditions, extras: Extras) -> Simu
 
   // The wait may be shorter or longer than the 5 ticks after which a peer's news is dropped.
   if extras.has_takeovers { text.add("takeover after {rng.between(1, 8)}\n") }
+
+  if extras.has_late_items { text.add(any_late_items(edit rng, world_file.parse(text))) }
 
   Simulation.new(world_file.parse(text), conditions, seed)
 }

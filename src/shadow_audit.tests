@@ -1,6 +1,6 @@
 // Works out what each server knows, and so which shadows it has. From the packets it takes only
 // when they were sent and when they arrive. What they say comes from the census of that tick.
-import ./census { Census, are_within, cells_within }
+import ./census { Census, are_within, cells_within, lying_in }
 import ./events { Entry }
 import ./grid { Cell, Grid, Tile }
 import ./peers { Sighting }
@@ -162,12 +162,13 @@ fn Knowledge.believed_owner(self, server: ServerId, cell: Cell) -> ServerId? {
   owner
 }
 
-// Whether the latest news from the tile's owner shows no such item. Like shadows, items are first
-// told of in the packets of tick 1.
+// Whether the latest news from the tile's owner shows no such item by now. Like shadows, items are
+// first told of in the packets of tick 1.
 pub fn Knowledge.has_heard_is_missing(self, server: ServerId, item: Item, grid: Grid) -> Bool {
   owner = @believed_owner(server, grid.cell_of(item.at)) else return false
   tick = @contacts[(owner, server)].news_of
-  tick >= 1 and not @history[tick].lying.has(item)
+  now = @history.size - 1
+  tick >= 1 and not lying_in(now, @history[tick].untaken).has((item.name, item.at))
 }
 
 // A server has a shadow of each character that a peer mirrors to it, or that it's handing over,
