@@ -3,7 +3,7 @@ part proofs/cluster
 
 import ./custody {
   after_takeover, are_links_in_step, contents, has_dropped_nothing, is_anywhere, is_at, is_genuine,
-  is_intact, is_lying, link,
+  is_intact, is_untaken, link,
 }
 import ./events { Event, tells_of_miss }
 import ./grid { Grid }
@@ -56,16 +56,17 @@ pub type Cluster {
   claim every flight in @flights { is_genuine(@servers, flight.packet) }
 
   // **News that an item isn't there is true,** however old it is, in flight or once it's heard.
+  // That goes for items that have appeared since it was sent, and those that are still to.
   claim every _, server in @servers { server.rules.grid == @grid }
   claim every flight in @flights {
     every item: Item {
-      if flight.packet.news.denies(item, @grid) { not is_lying(@servers, item, @grid) }
+      if flight.packet.news.denies(item, @grid) { not is_untaken(@servers, item, @grid) }
     }
   }
 
   claim every _, server in @servers {
     every item: Item {
-      if server.peers.have_denied(item, @grid) { not is_lying(@servers, item, @grid) }
+      if server.peers.have_denied(item, @grid) { not is_untaken(@servers, item, @grid) }
     }
   }
 
@@ -155,9 +156,9 @@ pub fn Cluster.deliver(edit self, flight: Size, now: Int) -> Event? {
   }
 
   prove every item: Item {
-    if lies_at(@servers, :on(to), item, @grid) {
-      lies_at(old @servers, :on(to), item, @grid)
-        or lies_at(old @servers, :between(from, to), item, @grid)
+    if is_untaken_at(@servers, :on(to), item, @grid) {
+      is_untaken_at(old @servers, :on(to), item, @grid)
+        or is_untaken_at(old @servers, :between(from, to), item, @grid)
     }
   } by {
     asset = Asset.cell(@grid.cell_of(item.at))
@@ -307,7 +308,7 @@ pub fn Cluster.take_turn(edit self, id: ServerId, now: Int) -> List<Event> {
   // **Nobody is told that it finds no item** while one of that name lies on its tile.
   claim every name: Text, item: Item {
     if tells_of_miss(result, (old @servers)[id].ledger.holdings, name, item, now) {
-      not is_lying(@servers, item, @grid)
+      not is_untaken(@servers, item, @grid)
     }
   }
 
@@ -322,8 +323,8 @@ pub fn Cluster.take_turn(edit self, id: ServerId, now: Int) -> List<Event> {
 
   spec (was, ledger) = ((old @servers)[id].ledger, @servers[id].ledger)
   prove every item: Item, place: Place {
-    if lies_at(@servers, place, item, @grid) {
-      (place != :on(id) and lies_at(old @servers, place, item, @grid))
+    if is_untaken_at(@servers, place, item, @grid) {
+      (place != :on(id) and is_untaken_at(old @servers, place, item, @grid))
         or ledger.has_left(was, item, @grid)
     }
   }
@@ -331,7 +332,7 @@ pub fn Cluster.take_turn(edit self, id: ServerId, now: Int) -> List<Event> {
   proof nothing_is_dropped(:on(id), old @servers, @servers, @grid)
   prove every item: Item {
     if was.holdings.cells.has(@grid.cell_of(item.at)) and not ledger.has_left(was, item, @grid) {
-      not is_lying(@servers, item, @grid)
+      not is_untaken(@servers, item, @grid)
     }
   } by {
     owner_knows_best(old @servers, id, item, @grid)
@@ -346,7 +347,7 @@ pub fn Cluster.broadcast(edit self, id: ServerId, now: Int, arrivals: fn(ServerI
 
   prove every item: Item {
     if @servers.get(id) is some(sender) and sender.ledger.holdings.lacks(item, @grid) {
-      not is_lying(@servers, item, @grid)
+      not is_untaken(@servers, item, @grid)
     }
   } by {
     owner_knows_best(@servers, id, item, @grid)

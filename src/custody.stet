@@ -31,18 +31,18 @@ pub spec fn is_anywhere(servers: Servers, asset: Asset) -> Bool {
   any place: Place { is_at(servers, place, asset) }
 }
 
-pub spec fn lies_at(servers: Servers, place: Place, item: Item, grid: Grid) -> Bool {
-  contents(servers, place) is some(holdings) and holdings.has_on_ground(item, grid)
+pub spec fn is_untaken_at(servers: Servers, place: Place, item: Item, grid: Grid) -> Bool {
+  contents(servers, place) is some(holdings) and holdings.has_untaken(item, grid)
 }
 
-// Whether such an item lies on its tile, wherever that tile's cell is.
-pub spec fn is_lying(servers: Servers, item: Item, grid: Grid) -> Bool {
-  any place: Place { lies_at(servers, place, item, grid) }
+// Whether such an item lies on its tile, or will from its tick on, wherever that tile's cell is.
+pub spec fn is_untaken(servers: Servers, item: Item, grid: Grid) -> Bool {
+  any place: Place { is_untaken_at(servers, place, item, grid) }
 }
 
 pub spec fn has_dropped_nothing(before: Servers, after: Servers, grid: Grid) -> Bool {
   every item: Item {
-    if is_lying(after, item, grid) { is_lying(before, item, grid) }
+    if is_untaken(after, item, grid) { is_untaken(before, item, grid) }
   }
 }
 

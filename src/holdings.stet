@@ -41,14 +41,14 @@ pub spec fn Holdings.has_same_assets(self, other: Holdings) -> Bool {
 
 // How many items of this name are here, whether they're carried, on the ground or still to appear.
 pub spec fn Holdings.stock(self, item: Text) -> Int {
-  count_carried(@characters, item) + count_lying(@cells, item)
+  count_carried(@characters, item) + count_untaken(@cells, item)
 }
 
 spec fn count_carried(characters: Map<Text, Character>, item: Text) -> Int {
   characters.entry_list().sum(entry => entry.value.inventory.count_of(item))
 }
 
-spec fn count_lying(cells: Map<Cell, List<Item>>, item: Text) -> Int {
+spec fn count_untaken(cells: Map<Cell, List<Item>>, item: Text) -> Int {
   cells.entry_list().sum(entry => entry.value.count(each => each.name == item))
 }
 
@@ -150,26 +150,26 @@ pub fn Holdings.names(self) -> List<Text> {
   @characters.keys().sorted()
 }
 
-// Whether such an item lies on its tile, in a cell that's here.
-pub spec fn Holdings.has_on_ground(self, item: Item, grid: Grid) -> Bool {
+// Whether such an item lies on its tile, or will from its tick on, in a cell that's here.
+pub spec fn Holdings.has_untaken(self, item: Item, grid: Grid) -> Bool {
   @cells.get(grid.cell_of(item.at)) is some(items) and items.has(item)
 }
 
 pub spec fn Holdings.has_dropped_nothing(self, before: Holdings, grid: Grid) -> Bool {
   every item: Item {
-    if @has_on_ground(item, grid) { before.has_on_ground(item, grid) }
+    if @has_untaken(item, grid) { before.has_untaken(item, grid) }
   }
 }
 
 // Whether the item's cell is here, and it isn't.
 pub spec fn Holdings.lacks(self, item: Item, grid: Grid) -> Bool {
-  @cells.has(grid.cell_of(item.at)) and not @has_on_ground(item, grid)
+  @cells.has(grid.cell_of(item.at)) and not @has_untaken(item, grid)
 }
 
 // Returns an item of this name that lies on this tile now, or else the first that will.
 pub fn Holdings.next_item(self, name: Str, at: Tile, grid: Grid, now: Int) -> read Item? {
   claim every item: Item {
-    if item.name == name and item.at == at and @has_on_ground(item, grid) {
+    if item.name == name and item.at == at and @has_untaken(item, grid) {
       result is some(first) and first.is_found(name, at, max(item.from, now))
     }
   }
@@ -261,7 +261,8 @@ pub fn Holdings.split_off(edit self, selection: Selection) -> Holdings {
   }
 
   prove every item: Text {
-    count_lying(part.cells, item) + count_lying(@cells, item) == count_lying((old self).cells, item)
+    count_untaken(part.cells, item) + count_untaken(@cells, item)
+      == count_untaken((old self).cells, item)
   } by {
     filter_sum(
       (old self).cells.entry_list(),

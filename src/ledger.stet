@@ -183,17 +183,17 @@ pub spec fn Ledger.keeps_items(self, before: Ledger, grid: Grid, now: Int) -> Bo
     }
 }
 
-// Whether such an item still lies on its tile, in a cell that's here or has just been packed.
+// Whether such an item is still untaken, in a cell that's here or has just been packed.
 pub spec fn Ledger.has_left(self, before: Ledger, item: Item, grid: Grid) -> Bool {
-  @holdings.has_on_ground(item, grid) or any peer: ServerId {
+  @holdings.has_untaken(item, grid) or any peer: ServerId {
     before.link(peer).parcel is none
       and @link(peer).parcel is some(parcel)
-      and parcel.has_on_ground(item, grid)
+      and parcel.has_untaken(item, grid)
   }
 }
 
 pub spec fn Ledger.has_dropped_nothing(self, before: Ledger, grid: Grid) -> Bool {
   every item: Item {
-    if @has_left(before, item, grid) { before.holdings.has_on_ground(item, grid) }
+    if @has_left(before, item, grid) { before.holdings.has_untaken(item, grid) }
   }
 }

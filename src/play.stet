@@ -7,7 +7,7 @@ import ./planner
 import ./view { View }
 import ./world { Item }
 
-// Whether this server can tell that no such item lies on its tile.
+// Whether this server can tell that no such item lies on its tile, or will.
 spec fn is_missing(holdings: Holdings, item: Item, view: View) -> Bool {
   holdings.lacks(item, view.rules.grid) or view.peers.have_denied(item, view.rules.grid)
 }

@@ -37,7 +37,7 @@ pub type Server {
 // Whether the set has all the items in these cells. That it has nothing more is only tested.
 spec fn covers(items: ItemSet, holdings: Holdings, grid: Grid) -> Bool {
   every item: Item {
-    if holdings.has_on_ground(item, grid) { items.has(item) }
+    if holdings.has_untaken(item, grid) { items.has(item) }
   }
 }
 

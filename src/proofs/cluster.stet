@@ -1,7 +1,7 @@
 // Why news that an item isn't there is true when it's sent, and stays so.
 part of cluster
 
-import ../custody { Servers, lies_at }
+import ../custody { Servers, is_untaken_at }
 
 spec fn has_one_holder(servers: Servers, item: Item, grid: Grid) -> Bool {
   asset = Asset.cell(grid.cell_of(item.at))
@@ -13,15 +13,15 @@ spec fn has_one_holder(servers: Servers, item: Item, grid: Grid) -> Bool {
 proof fn owner_knows_best(servers: Servers, id: ServerId, item: Item, grid: Grid) {
   require has_one_holder(servers, item, grid), is_at(servers, :on(id), :cell(grid.cell_of(item.at)))
   claim every place: Place {
-    if lies_at(servers, place, item, grid) { place == :on(id) }
+    if is_untaken_at(servers, place, item, grid) { place == :on(id) }
   }
 }
 
-// Whatever lies somewhere new has come from `source`.
+// Whatever is somewhere new has come from `source`.
 spec fn has_come_from(source: Place, before: Servers, after: Servers, grid: Grid) -> Bool {
   every item: Item, place: Place {
-    if lies_at(after, place, item, grid) {
-      lies_at(before, place, item, grid) or lies_at(before, source, item, grid)
+    if is_untaken_at(after, place, item, grid) {
+      is_untaken_at(before, place, item, grid) or is_untaken_at(before, source, item, grid)
     }
   }
 }
@@ -56,7 +56,7 @@ proof fn moves_lose_nothing(
   claim has_dropped_nothing(before, after, grid)
 
   prove every item: Item, place: Place {
-    if lies_at(after, place, item, grid) { is_lying(before, item, grid) }
+    if is_untaken_at(after, place, item, grid) { is_untaken(before, item, grid) }
   } by {
     prove is_at(after, place, :cell(grid.cell_of(item.at)))
   }

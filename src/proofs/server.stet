@@ -36,7 +36,7 @@ proof fn items_stay(before: Ledger, after: Ledger, grid: Grid) {
   claim after.has_dropped_nothing(before, grid)
 
   prove every item: Item {
-    if after.has_left(before, item, grid) { before.holdings.has_on_ground(item, grid) }
+    if after.has_left(before, item, grid) { before.holdings.has_untaken(item, grid) }
   } by {
     asset = Asset.cell(grid.cell_of(item.at))
     prove after.holdings.has(asset) or any peer: ServerId { after.has_packed(before, peer, asset) }
