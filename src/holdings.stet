@@ -77,9 +77,15 @@ pub spec fn Holdings.keeps_items(
             each.name == item and each.at == was.at and each.from <= tick
           })
           and now.inventory == was.inventory + [item]))
+
+    // A cell has gained no item, and has lost none that's still to appear.
     :cell(cell) => before.cells.get(cell) is some(was)
       and @cells.get(cell) is some(now)
       and every item in now { was.has(item) }
+      and every item: Item {
+        now.count_of(item) <= was.count_of(item)
+          and (item.from <= tick or now.count_of(item) == was.count_of(item))
+      }
   }
 }
 
@@ -176,7 +182,12 @@ pub fn Holdings.next_item(self, name: Str, at: Tile, grid: Grid, now: Int) -> re
 
   items = try @cells.get(grid.cell_of(at))
   var first: read Item? = none
-  for item in items {
+  for index, item in items {
+    invariant if first is some(best) { best.name == name and best.at == at }
+    invariant every seen in items[..index] {
+      if seen.name == name and seen.at == at { first is some(best) and best.from <= seen.from }
+    }
+
     if item.at != at or item.name != name { continue }
     if item.from <= now { return item }
     if first is not some(best) or item.from < best.from { first = item }
