@@ -50,7 +50,7 @@ Lines may come in any order, and `//` starts a comment. Numbers go up to a billi
 | `margin 2` | How many tiles a character may stray from its server's cells. The default is 2. |
 | `crowd 8` | A server with more characters than this tries to give a cell away. The default is 8. |
 | `takeover after 3` | A server takes over from a peer that's down, once it has heard nothing from it for 3 ticks. Without this line, none ever does. |
-| `item gem at 9,1` | An item on the ground. |
+| `item gem at 9,1 from 30` | An item, which lies on the ground from the start of tick 30. Until then the map doesn't show it, and a `take` finds nothing. Without `from`, it's there from the start. |
 | `character ann at 4,1 health 20 carrying key coin` | `health` and `carrying` are optional. Health is 20 by default. |
 | `route ann 9,1 wait 3 take gem 4,1 repeat` | Walks a tile each tick, diagonally and then straight. `repeat` is optional. A route through a wall or water is refused. |
 | `fight ann bob at 10 for 5 running` | From tick 10, once they're within 2 tiles, ann attacks bob for 5 rounds. Each round costs both a point of health. They stand still unless it says `running`. |
@@ -62,7 +62,9 @@ On the map, each cell's owner is above its first tile, or `?` while the cell is 
 ## How a handover works
 Each tick, every server sends every other one a packet with its cells, the items in them, its load and its shadows. To hand something over, it gives it up, saves it in a numbered parcel, and puts that in each packet until the receipt comes. The receiver accepts each number once. A character stands still while it's in transit, which costs it no tick if packets take just one.
 
-Only a cell's owner can pick up what lies in it, so a `take` on another server's ground causes a handover. But within the margin, if the owner's latest news shows no such item on that tile, the character finds nothing on its own server, and goes on. Nothing is ever put on the ground, so that news can't go out of date.
+Only a cell's owner can pick up what lies in it, so a `take` on another server's ground causes a handover. But within the margin, if the owner's latest news shows no such item on that tile, the character finds nothing on its own server, and goes on. News gives the ticks of the items that are still to appear, and nothing else is ever put on the ground, so news that an item isn't there can't turn out wrong.
+
+An item with a `from` is in its cell all along, and the map and each `take` compare its tick with the present one. So no server has to do anything for it to appear, or even be running.
 
 ## How a takeover works
 Disks are on shared storage, and a running server keeps its own locked. With `takeover after N`, a server tries a peer's disk in every turn once that peer has been silent for N ticks. If the peer is down, it takes all that's on the disk, and whatever is in transit between the two. It marks both sides' parcels as received, so a late copy changes nothing.
@@ -84,12 +86,13 @@ src/server.stet is one node, with the protocol in src/ledger.stet, what it owes 
 ## What's proved
 These hold for any number of servers, and any order of turns, crashes, restarts, takeovers, and late, lost or repeated packets. They assume that a server's disk survives a crash, and that packets aren't forged or damaged. A *turn* here is what a server does after any takeovers.
 - **One controller.** No character or cell is ever in two places, whether servers or parcels, and none is ever lost or made up. They start just as the parsed world describes them.
-- **Exact inventory.** A turn leaves each character with exactly the inventory that it had, whether it stays or is handed over. The one exception is that it may add the item that its route tells it to take, if that lay on its own tile in its own server's cell. A turn ends with as many of each item as it began with, counting those on the ground and in parcels. Outside a turn nothing changes about a character or what lies in a cell, so it comes out of a parcel or a takeover as it went in.
+- **Exact inventory.** A turn leaves each character with exactly the inventory that it had, whether it stays or is handed over. The one exception is that it may add the item that its route tells it to take, if that lay on its own tile in its own server's cell. A turn ends with as many of each item as it began with, counting those on the ground, still to appear and in parcels. Outside a turn nothing changes about a character or a cell's items, so it comes out of a parcel or a takeover as it went in.
+- **Items that appear.** Nobody picks one up before its tick, and until then it stays in its cell, wherever that goes. No cell ever gains an item, so each is picked up once at most.
 - **Shadows are read-only.** A server's turn changes no character or cell that's on another server or in transit. So no shadow takes damage or picks anything up.
-- **"Finds no herb" is true.** If a turn tells a character that it finds no item, none of that name lies on its tile at the end of that turn, wherever that cell is. Its server either owned the tile and had none there as the `take` began, or had an owner's news that none was there. All such news is true, however old it is.
+- **"Finds no herb" is true.** If a turn tells a character that it finds no item, none of that name lies on its tile at the end of that turn, wherever that cell is. That includes any whose tick has come, even if that's this one. Its server either owned the tile and had none there as the `take` began, or had an owner's news that none was there. All such news is true, however old it is.
 - **Fights move together.** An attacker and its foe are always in the same place. No plan splits a fight, so this needs no check at run time.
 - **Pacing.** A character who ends a turn within the margin isn't handed over, under any reason, unless it or someone in its own fight
-  - is on another server's ground with `take` as its next step, isn't standing to fight, and either is past the margin or has a server that holds no news that the item isn't there,
+  - is on another server's ground with `take` as its next step, isn't standing to fight, and either is past the margin or has a server that holds no news that the item isn't there in this tick,
   - is in reach of a shadow that the server it goes to has sent since its last step, with an attack due between them, or
   - is in or within the margin of a cell that's given away. A cell only leaves a server with more characters than the `crowd` limit, or for a server that it's due back to.
 - **Crossing.** A character on the map who ends a turn past the margin is handed over in that turn, along with its fight if all of that is past the margin too. The only excuses are that one of them stands on ground that no peer heard from in the last 5 ticks has claimed, or is in reach of a shadow sent since its last step, with an attack due, or that an earlier parcel to a peer that claims that ground has no receipt yet. A crash wipes what a server has heard, and a takeover what it has heard from that peer.
@@ -102,7 +105,8 @@ The proofs stop at the cluster's methods. Pacing, crossing and giving back go by
 ## What's only tested
 - That handovers finish, that scripted fights and pickups happen, that a crowded server does give a cell away, and that borders settle, even among characters who pace for ever.
 - That whoever is handed over for a fight has really been in reach of one, and that a redraw leaves no pacer behind whose beat is no longer than the margin is wide.
-- That news tells of every item that has gone, and that a `take` of such an item within the margin is then played without a wait.
+- That news tells of every item that has gone or hasn't appeared yet, and that a `take` of such an item within the margin is then played without a wait.
+- That the log and the maps before an item's tick are just what they'd be without its line, and that the map shows it from that tick on.
 - That a fight across a border starts no later than its handover needs.
 - When a disk is tried, and so that, with no network faults, nobody stays on a downed server for more than N ticks while another stays up.
 - Which cells are owed, to whom and since when, who goes back with them, and that in the end none is left owed.
@@ -110,11 +114,12 @@ The proofs stop at the cluster's methods. Pacing, crossing and giving back go by
 - What servers tell each other, and so which shadows each has.
 - The network, the timing of crashes, restarts and cuts, the world file, the log and the map.
 
-src/cluster.tests audits random worlds after every tick, with scripted crashes, cut links, repeating routes and takeovers, on four kinds of network. It replays the log against the real state, fights each round again to account for all health, and works out each server's shadows, and what it has heard of items, from the packets that have reached it. It works out each takeover and each cell that's given back in the same way. `stet test src/cluster.tests --for 5m` tries new worlds. test/large.sh runs 26 servers and 5,000 characters on a million tiles for 300 ticks, without takeovers and with them, which takes about three seconds. test/many_cells.sh runs a million cells for 30,000 ticks, and test/many_items.sh a million items. test/large_takeover.sh takes over half a million cells and gives them back.
+src/cluster.tests audits random worlds after every tick, with scripted crashes, cut links, repeating routes, takeovers and items that appear, on four kinds of network. It replays the log against the real state, fights each round again to account for all health, and works out each server's shadows, and what it has heard of items, from the packets that have reached it. It works out each takeover and each cell that's given back in the same way. `stet test src/cluster.tests --for 5m` tries new worlds. src/appearing.tests runs random worlds with and without an item's line, and reads the items back from each map. test/large.sh runs 26 servers and 5,000 characters on a million tiles for 300 ticks, without takeovers and with them, which takes about three seconds. test/many_cells.sh runs a million cells for 30,000 ticks, and test/many_items.sh a million items. test/late_items.sh has a million that appear, through a takeover. test/large_takeover.sh takes over half a million cells and gives them back.
 
 ## Limits
 - The margin doesn't hold everyone. A fight, a real pickup, a crowd, a takeover or a cell that's given back may move someone who's within it. A redraw may put a border across a beat that's longer than the margin is wide, and that character may then change servers on every lap.
 - A `take` that finds nothing can still cause a handover: if the item went after the latest news was sent, if the server has no news of items yet, as in tick 1, or if the character is past the margin, in which case its whole fight goes too. While the tile's owner isn't known, the character waits at its `take`.
+- Nobody is handed over for an item before it appears. So a character whose `take` is on another server's ground in that very tick waits a tick for its handover, and someone on that server may get there first.
 - Nobody stalls for a neighbor's news of characters. So two who only brush past each other across a border may miss their fight: if packets are late or lost, if one of them is in transit or has only just gone past its margin, or in tick 1, before there are shadows. When packets are late, two who only nearly meet may stop for an old shadow, and so come to a fight that one server wouldn't have had.
 - A crash never loses a server's disk. Without a `takeover` line, a downed server's characters stand still until it's back. Whoever is in transit waits there for as long as a cut link lasts between two running servers, or both ends are down, or, without that line, either is.
 - The first server to try a disk gets all of it, however crowded it is. A late packet from a downed server starts the N ticks again, so `--delay` can put a takeover off.
