@@ -47,7 +47,10 @@ pub fn play(edit holdings: Holdings, view: View, edit events: List<Event>) {
 
   spec (fought, grid) = (holdings, view.rules.grid)
   for index, name in names {
+    // No cell gains an item, not even as one appears.
     invariant holdings.has_dropped_nothing(fought, grid)
+
+    // So what was missing for one character is still missing after the later ones have acted.
     invariant every each: Text, item: Item {
       if tells_of_miss(events, fought, each, item, view.now) { is_missing(holdings, item, view) }
     }
