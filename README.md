@@ -84,23 +84,27 @@ NOTES.md has the exact rules.
 src/server.stet is one node, with the protocol in src/ledger.stet, what it owes in src/debts.stet, and its choices in src/planner.stet, src/meetings.stet, src/crowds.stet and src/giving_back.stet. src/cluster.stet joins the nodes and has the main claims, and src/simulation.stet drives it. The claims' terms are in src/custody.stet, src/crossings.stet and src/causes.stet.
 
 ## What's proved
-These hold for any number of servers, and any order of turns, crashes, restarts, takeovers, and late, lost or repeated packets. They assume that a server's disk survives a crash, and that packets aren't forged or damaged. A *turn* here is what a server does after any takeovers.
+These hold for any number of servers, and any order of turns, crashes, restarts, takeovers, and late, lost or repeated packets. They assume that a server's disk survives a crash, and that packets aren't forged or damaged. A *turn* is a server's play and handovers in one tick, and doesn't include a takeover.
 - **One controller.** No character or cell is ever in two places, whether servers or parcels, and none is ever lost or made up. They start just as the parsed world describes them.
-- **Exact inventory.** A turn leaves each character with exactly the inventory that it had, whether it stays or is handed over. The one exception is that it may add the item that its route tells it to take, if that lay on its own tile in its own server's cell. A turn ends with as many of each item as it began with, counting those on the ground, still to appear and in parcels. Outside a turn nothing changes about a character or a cell's items, so it comes out of a parcel or a takeover as it went in.
-- **Items that appear.** Nobody picks one up before its tick, and until then it stays in its cell, wherever that goes. No cell ever gains an item, so each is picked up once at most.
+- **Exact inventory.** A character keeps exactly its inventory through play, a handover or a takeover. The one exception is a pickup: it may add the item that its route tells it to take, if one lay on its tile, in its own server's cell, as the turn began. A turn ends with as many items of each name as it began with, counting those that are carried, on the ground, still to appear or in parcels. Outside a turn, nothing changes about a character or a cell's items.
+- **Items that appear.** Nobody picks one up before its tick, and until then it stays in its cell, wherever that goes. No cell ever gains an item, and each pickup takes one of that name off the ground. That it's the very one on the character's tile, and so that each item is picked up once at most, is only tested.
 - **Shadows are read-only.** A server's turn changes no character or cell that's on another server or in transit. So no shadow takes damage or picks anything up.
-- **"Finds no herb" is true.** If a turn tells a character that it finds no item, none of that name lies on its tile at the end of that turn, wherever that cell is. That includes any whose tick has come, even if that's this one. Its server either owned the tile and had none there as the `take` began, or had an owner's news that none was there. All such news is true, however old it is.
-- **Fights move together.** An attacker and its foe are always in the same place. No plan splits a fight, so this needs no check at run time.
-- **Pacing.** A character who ends a turn within the margin isn't handed over, under any reason, unless it or someone in its own fight
-  - is on another server's ground with `take` as its next step, isn't standing to fight, and either is past the margin or has a server that holds no news that the item isn't there in this tick,
-  - is in reach of a shadow that the server it goes to has sent since its last step, with an attack due between them, or
-  - is in or within the margin of a cell that's given away. A cell only leaves a server with more characters than the `crowd` limit, or for a server that it's due back to.
-- **Crossing.** A character on the map who ends a turn past the margin is handed over in that turn, along with its fight if all of that is past the margin too. The only excuses are that one of them stands on ground that no peer heard from in the last 5 ticks has claimed, or is in reach of a shadow sent since its last step, with an attack due, or that an earlier parcel to a peer that claims that ground has no receipt yet. A crash wipes what a server has heard, and a takeover what it has heard from that peer.
+- **"Finds no herb" is true.** If a character is told that it finds no herb, none lies on its tile at the end of that turn, not even one that appeared in that tick. Either its server owned the tile and had none there as the `take` began, or an owner's news said that none was there. Such news is true, however old it is.
+- **Fights move together.** An attacker and its foe are always on the same server, or in the same parcel.
+- **Pacing.** A character who ends a turn within the margin isn't handed over, unless it or someone in its own fight
+  - is about to `take` on another server's ground, and isn't standing to fight. Within the margin, this doesn't count if its server has news that the item isn't there in this tick.
+  - is in reach of a shadow, with an attack due between them. The shadow has to come from the server that it goes to, and have been sent since its last step.
+  - is in a cell that's given away, or within that cell's margin. A server only gives a cell away if it has more characters than the `crowd` limit, or the cell is due back.
+- **Crossing.** A character who ends a turn past the margin is handed over in that turn, along with its whole fight, unless it or someone in that fight
+  - is still within the margin.
+  - stands on ground that no peer heard from in the last 5 ticks has claimed. A crash wipes what a server has heard, and a takeover what it has heard from that peer.
+  - stands on ground claimed by a peer whose receipt for an earlier parcel hasn't come yet.
+  - is in reach of a shadow that was sent since its last step, with an attack due between them.
 - **Nothing is taken from a running server.** Only its own turn moves anything off it. Trying its disk changes nothing on any server, and logs nothing.
 - **A takeover gets everything.** When a server tries the disk of a peer that's down, it gets all that's on that disk or in transit between the two, and everything else stays where it is.
 - **Giving back.** If a server has a cell that's owed to a peer, and holds news that the peer sent after the cell was last taken over, it sends that peer the cell in that turn, unless an earlier parcel to it has no receipt yet.
 
-The proofs stop at the cluster's methods. Pacing, crossing and giving back go by the cells, items and shadows that a server has heard of, by its record of what's owed, and by each character's record of when it last stepped, and don't say that these are right. None says that the program can't panic: arithmetic and lookups are checked at run time, and so is that nobody starts in a fight.
+The proofs stop at the servers, and don't cover the code that reads the world file, runs the ticks or prints. Pacing, crossing and giving back go by what a server has heard of cells, items and shadows, and by its records of what's owed and of when each character last stepped. They don't say that these are right. Nor is it proved that the program can't panic: arithmetic and lookups are checked at run time, and so is that nobody starts in a fight.
 
 ## What's only tested
 - That handovers finish, that scripted fights and pickups happen, that a crowded server does give a cell away, and that borders settle, even among characters who pace for ever.
@@ -110,7 +114,7 @@ The proofs stop at the cluster's methods. Pacing, crossing and giving back go by
 - That a fight across a border starts no later than its handover needs.
 - When a disk is tried, and so that, with no network faults, nobody stays on a downed server for more than N ticks while another stays up.
 - Which cells are owed, to whom and since when, who goes back with them, and that in the end none is left owed.
-- How characters walk, and that health is lost only in a round of a fight on the character's own server.
+- How characters walk, when a fight starts and ends, and that health is lost only in a round of a fight on the character's own server.
 - What servers tell each other, and so which shadows each has.
 - The network, the timing of crashes, restarts and cuts, the world file, the log and the map.
 
