@@ -63,3 +63,60 @@ README.md or NOTES.md names each of these, so none is counted as a bug, but each
 5. **A character can be frozen in transit in spite of `takeover after 3`.** With `character ann at 5,0; route ann 11,0; cut A B at 3 for 1000`, ann is still in transit at tick 1000, though both servers are up. So she is with a third server C to the right, and `crash A at 4 for 1000; crash B at 4 for 1000` in place of the cut, though C has taken over both disks by tick 7.
 6. **A redraw can make a patrol change servers on every lap.** On 18 tiles with `owners AAB; crowd 1; character ann at 1,0; character bob at 0,0; character cy at 0,0; character dee at 9,0; route ann 10,0 1,0 repeat`, ann never leaves A's first ground, and is handed over 111 times in 1,000 ticks.
 7. **Late packets put a takeover off.** With `takeover after 3; character bob at 9,0; crash B at 30 for 100` and `--delay 20`, it comes 8 ticks after the crash.
+
+## 2027-01-07, second review, at e9d0777
+No lost data or panic was found. Two more kinds of allowed input take minutes where seconds would do, and there's one small wrong answer. The code is the same as in the first review, whose bugs weren't tried again.
+
+### What was tried
+- 4,000 random worlds with up to 26 servers, on no faults and on harsh ones: `--loss 80`, `--delay 40 --duplication 100` and `--crashes 30`. Each map of the first 120 ticks was read back, and agreed with the lists below it and with the pickups in the log. By tick 4,000 everyone still standing had finished its route, and no fight was left due in reach. Shuffling all but the `terrain`, `owners` and `fight` lines changed no log.
+- 6,000 random crowds of up to 90 who stand, gather, fight or pace, to see whether borders settle. All but 8 did, and those have case 3 below.
+- Fights among three, fights that meet a pickup or a border, overlapping crashes, and names that aren't ASCII.
+- Long routes, many items on one tile, 5,000 in one fight, 90,000 `fight` lines, 20,000 `crash` lines, and redraws and takeovers among a million cells or items. Apart from the bugs below, the slowest was 1,000 redraws among a million cells, at 70 seconds for 10,000 ticks.
+
+### Bugs
+**1. Twenty characters with long routes take three minutes for 50,000 ticks on a small map.** Each route gives a tile for each tick, as a recording of a player would.
+
+    awk -v laps=2500 'BEGIN {
+      for (y = 0; y < 20; y++) print "terrain ........................................"
+      print "cell 20 by 20\nowners AB\ncrowd 99"
+      for (n = 0; n < 20; n++) {
+        printf "character c%d at 15,%d\nroute c%d", n, n, n
+        for (i = 0; i < laps; i++) for (x = -9; x <= 10; x++) printf " %d,%d", 25 - (x < 0 ? -x : x), n
+        print " repeat"
+      }
+    }' > long.world
+    tmp/main long.world --ticks 50000 > out
+
+It should take a few seconds. README.md gives no limit on a route, and with `laps=1` the same walks print the same output in 1 second. It took 185 seconds, for 100,000 handovers. With `owners AA` it takes 1 second.
+
+**2. A herb that grows back in every tick takes over two minutes for 200,000 ticks, with one character.** A line for each time is the only way to make an item grow back.
+
+    awk -v n=200000 'BEGIN {
+      print "terrain ............\ncell 6 by 1\nowners AB"
+      print "character ann at 0,0\nroute ann take herb repeat"
+      for (t = 1; t <= n; t++) print "item herb at 0,0 from " t
+    }' > regrow.world
+    tmp/main regrow.world --ticks 200000 > out
+
+It should take a few seconds. README.md gives a million items that appear as a size that runs, and there's never more than one on the ground here. It took 134 seconds, against 31 for half as many herbs and ticks, and 6.5 for a quarter. This is like bug 2 of the first review, but smaller cells are no way around it, since the herbs share a tile.
+
+**3. An attack can outlast a fall by a tick, so that someone who has fallen holds its foe in place.** This one is small.
+
+    terrain ............
+    owners AAAAAAAAAAAA
+    character ann at 1,0 health 2
+    character bob at 2,0
+    character cy at 0,0
+    route bob 9,0
+    fight ann bob at 1 for 9
+    fight cy ann at 1 for 9
+
+Run it with `--ticks 2 --map-every 1`. NOTES.md says that an attack ends if either falls, and ann falls in tick 1. So her attack should end then, and bob should walk to 3,0 in tick 2, as he does if cy is called al. But the map of tick 1 lists `ann [] at 1,0, health 0, attacking bob`, she only stops in tick 2, and bob stands through that tick with no round fought. With `al`, it's al who's still listed as attacking the fallen ann. Near a border, such an attack also gets the fallen character handed over along with its foe.
+
+### For the owner to decide
+The worlds begin as in the first review's list, and none has any faults.
+
+1. **The order of `fight` lines can decide who's attacked,** though README.md says that lines may come in any order, and no rule is given for this. With `character ann at 0,0 health 3; character bob at 8,0; character cy at 8,0; route ann 8,0; fight ann bob at 5 for 3; fight ann cy at 1 for 3`, on one server, ann attacks bob and falls, though her fight with cy was due first. Swap the two `fight` lines, and she attacks cy and falls.
+2. **A border can end a chase that's under way.** `character ann at 0,0; character bob at 2,0; character cy at 8,0; route ann 9,0; route bob 11,0; fight ann bob at 1 for 9 running; fight cy ann at 1 for 1 running`. On one server ann and bob fight all 9 rounds. Across the border ann stands still for cy's shadow, though both fights are `running`, and bob gets away after 7.
+3. **Two who never move can change servers in every tick.** `margin 0; character ann at 5,0; character bob at 6,0; route ann take herb repeat; route bob take herb repeat; fight ann bob at 1 for 15 running`. The world has no herb, but both are handed over "to pick something up" in every tick of their fight but the last, and each plays only half of its `take`s.
+4. **A route can pass through a diagonal wall.** A world of just `terrain .#; terrain #.; owners AB; owners AB; character a at 0,0; route a 1,1` is accepted, and a steps between the two walls. So a wall or a river that's drawn as a thin diagonal stops nobody.
