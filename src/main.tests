@@ -949,3 +949,186 @@ test "a patrol isn't handed over for an item until that has appeared" with scena
 
   check_run(world, 19, stdout)
 }
+
+test "an attacker who is felled by a third stops in that tick" with scenarios {
+  world = """
+    terrain ............
+    cell 6 by 1
+    owners AA
+    character ann at 1,0 health 2
+    character bob at 2,0
+    character cy at 0,0
+    route bob 9,0
+    fight ann bob at 1 for 9
+    fight cy ann at 1 for 9
+    """
+
+  stdout = """
+
+    Tick 0
+    +A-----+A-----+
+    |cab... ......|
+    +------+------+
+    Server A: 2 cells
+      ann [] at 1,0, health 2
+      bob [] at 2,0, health 20
+      cy [] at 0,0, health 20
+
+       1 A  ann attacks bob
+       1 A  cy attacks ann
+       1 A  ann falls
+       1 A  cy stops attacking ann
+       1 A  ann stops attacking bob
+
+    Tick 1
+    +A-----+A-----+
+    |cab... ......|
+    +------+------+
+    Server A: 2 cells
+      ann [] at 1,0, health 0
+      bob [] at 2,0, health 19
+      cy [] at 0,0, health 19
+
+
+    Tick 2
+    +A-----+A-----+
+    |ca.b.. ......|
+    +------+------+
+    Server A: 2 cells
+      ann [] at 1,0, health 0
+      bob [] at 3,0, health 19
+      cy [] at 0,0, health 19
+
+    """
+
+  check_run(world, 2, stdout, "--map-every 1")
+}
+
+test "whoever's foe falls in a later round is free to attack in the next tick" with scenarios {
+  world = """
+    terrain ............
+    cell 6 by 1
+    owners AA
+    character al at 0,0
+    character ann at 1,0 health 2
+    character bob at 2,0
+    character dee at 0,0
+    fight al ann at 1 for 9
+    fight ann bob at 1 for 9
+    fight al dee at 2 for 1
+    """
+
+  stdout = """
+       1 A  al attacks ann
+       1 A  ann attacks bob
+       1 A  ann falls
+       1 A  ann stops attacking bob
+       1 A  al stops attacking ann
+       2 A  al attacks dee
+       2 A  al stops attacking dee
+
+    Tick 3
+    +A-----+A-----+
+    |2ab... ......|
+    +------+------+
+    Server A: 2 cells
+      al [] at 0,0, health 18
+      ann [] at 1,0, health 0
+      bob [] at 2,0, health 19
+      dee [] at 0,0, health 19
+
+    """
+
+  check_run(world, 3, stdout)
+}
+
+test "the rest of a party stops after the last round, by name, before any route" with scenarios {
+  world = """
+    terrain ............
+    cell 6 by 1
+    owners AA
+    item gem at 9,0
+    character abe at 9,0
+    character ann at 1,0
+    character bob at 1,0
+    character cy at 3,0
+    character dee at 3,0
+    character zed at 2,0 health 3
+    route abe take gem
+    fight ann zed at 1 for 5
+    fight bob zed at 1 for 5
+    fight cy zed at 1 for 5
+    fight dee zed at 1 for 5
+    """
+
+  stdout = """
+       1 A  ann attacks zed
+       1 A  bob attacks zed
+       1 A  cy attacks zed
+       1 A  dee attacks zed
+       1 A  zed falls
+       1 A  cy stops attacking zed
+       1 A  dee stops attacking zed
+       1 A  ann stops attacking zed
+       1 A  bob stops attacking zed
+       1 A  abe picks up gem
+
+    Tick 1
+    +A-----+A-----+
+    |.2z2.. ...a..|
+    +------+------+
+    Server A: 2 cells
+      abe [gem] at 9,0, health 20
+      ann [] at 1,0, health 19
+      bob [] at 1,0, health 19
+      cy [] at 3,0, health 19
+      dee [] at 3,0, health 20
+      zed [] at 2,0, health 0
+
+    """
+
+  check_run(world, 1, stdout)
+}
+
+test "someone who has fallen isn't handed over with its foe" with scenarios {
+  world = """
+    terrain ............
+    cell 6 by 1
+    owners AB
+    item gem at 6,0
+    character ann at 4,0 health 8
+    character bob at 5,0
+    character cy at 3,0
+    route bob wait 3 6,0 take gem
+    fight ann bob at 1 for 9 running
+    fight cy ann at 1 for 9 running
+    """
+
+  stdout = """
+       1 A  ann attacks bob
+       1 A  cy attacks ann
+       4 A  ann falls
+       4 A  cy stops attacking ann
+       4 A  ann stops attacking bob
+       4 A  bob steps over a border to 6,0
+       4 A  hands bob [] to B: to pick something up
+       5 B  takes bob [] from A
+       5 B  bob picks up gem
+
+    Tick 6
+    +A-----+B-----+
+    |...ca.|b.....|
+    +------+------+
+    Server A: 1 cell
+      ann [] at 4,0, health 0
+      cy [] at 3,0, health 16
+      shadow of bob from B at 6,0, health 16
+    Server B: 1 cell
+      bob [gem] at 6,0, health 16
+      shadow of ann from A at 4,0, health 0
+      shadow of cy from A at 3,0, health 16
+
+    """
+
+  check_run(world, 6, stdout)
+}
