@@ -13,14 +13,17 @@ pub data Census {
   untaken: List<Item> = [],  // On the ground, or still to appear.
 }
 
-// Finds everything, and checks that nothing is in two places and that no fight is split.
+// Finds everything, and checks that nothing is in two places, and that no fight is split or has
+// someone in it who has fallen.
 pub fn census(simulation: Simulation) -> Census {
   var found = Census {}
   for (place, holdings) in simulation.cluster.places() {
     for name, character in holdings.characters {
       expect found.characters.put(name, (place, character)) is none
       found.items.extend(character.inventory)
-      if character.attack is some(attack) { expect holdings.characters.has(attack.foe) }
+      attack = character.attack else continue
+      expect holdings.characters.has(attack.foe)
+      expect character.health > 0 and holdings.characters[attack.foe].health > 0
     }
 
     for cell, items in holdings.cells {

@@ -3,7 +3,7 @@ part proofs/cluster
 
 import ./custody {
   after_takeover, are_links_in_step, contents, has_dropped_nothing, is_anywhere, is_at, is_genuine,
-  is_intact, is_untaken, link,
+  is_intact, is_untaken, link, spares_the_fallen,
 }
 import ./events { Event, tells_of_miss }
 import ./grid { Grid }
@@ -54,6 +54,9 @@ pub type Cluster {
   claim every id, server in @servers { server.id == id }
   claim are_links_in_step(@servers)
   claim every flight in @flights { is_genuine(@servers, flight.packet) }
+
+  // **The fallen don't fight.** No attack is by or on one of them, on any server or in any parcel.
+  claim spares_the_fallen(@servers)
 
   // **News that an item isn't there is true,** however old it is, in flight or once it's heard.
   // That goes for items that have appeared since it was sent, and those that are still to.

@@ -31,6 +31,12 @@ pub spec fn is_anywhere(servers: Servers, asset: Asset) -> Bool {
   any place: Place { is_at(servers, place, asset) }
 }
 
+pub spec fn spares_the_fallen(servers: Servers) -> Bool {
+  every place: Place {
+    if contents(servers, place) is some(holdings) { holdings.spares_the_fallen() }
+  }
+}
+
 pub spec fn is_untaken_at(servers: Servers, place: Place, item: Item, grid: Grid) -> Bool {
   contents(servers, place) is some(holdings) and holdings.has_untaken(item, grid)
 }

@@ -206,6 +206,17 @@ pub spec fn Holdings.is_attacking(self, name: Text, foe: Text) -> Bool {
     and attack.foe == foe
 }
 
+pub spec fn Holdings.is_standing(self, name: Text) -> Bool {
+  @characters.get(name) is some(character) and character.health > 0
+}
+
+// Whether no attack here is by or on someone who has fallen.
+pub spec fn Holdings.spares_the_fallen(self) -> Bool {
+  every name: Text, foe: Text {
+    if @is_attacking(name, foe) { @is_standing(name) and @is_standing(foe) }
+  }
+}
+
 // Whether these names include either all of each fight or none of it.
 pub spec fn Holdings.keeps_fights_whole(self, names: Set<Text>) -> Bool {
   every name: Text, foe: Text {

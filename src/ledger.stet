@@ -140,6 +140,15 @@ pub spec fn Ledger.has_divided(self, before: Ledger) -> Bool {
   }
 }
 
+// Whether no attack is by or on someone who has fallen, here or in a new parcel.
+pub spec fn Ledger.spares_the_fallen(self, before: Ledger) -> Bool {
+  @holdings.spares_the_fallen() and every peer: ServerId {
+    if before.link(peer).parcel is none and @link(peer).parcel is some(parcel) {
+      parcel.spares_the_fallen()
+    }
+  }
+}
+
 // All that a server's own turn can do to custody. It may start parcels on free links, and each of
 // its assets either stays or goes into just one of those.
 pub spec fn Ledger.has_only_sent(self, before: Ledger) -> Bool {

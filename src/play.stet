@@ -15,6 +15,7 @@ spec fn is_missing(holdings: Holdings, item: Item, view: View) -> Bool {
 pub fn play(edit holdings: Holdings, view: View, edit events: List<Event>) {
   proved require events.is_empty()
   claim holdings.has_same_assets(old holdings)
+  claim holdings.spares_the_fallen()
 
   // **Play neither makes nor destroys an item,** and only a pickup changes an inventory.
   claim holdings.has_same_stock(old holdings)

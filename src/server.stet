@@ -215,6 +215,7 @@ pub spec fn Server.turn_since(self, before: Server, now: Int) -> Turn {
 pub fn Server.take_turn(edit self, now: Int) -> List<Event> {
   claim @id == old @id and @ledger.has_only_sent(old @ledger)
   claim @ledger.keeps_items(old @ledger, @rules.grid, now)
+  claim @ledger.spares_the_fallen(old @ledger)
   claim @peers.keeps_recent_news(old @peers, now)
   claim @turn_since(old self, now).keeps_pacers()
   claim @turn_since(old self, now).keeps_cells()
