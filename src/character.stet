@@ -62,7 +62,7 @@ pub fn Character.wanted_item(self) -> Str? {
 
 // Spends one tick on the route. A pickup needs the ground too, so it's left to Holdings.pick_up.
 pub fn Character.advance(edit self, now: Int) {
-  claim @inventory == old @inventory and @health == old @health
+  claim @inventory == old @inventory and @health == old @health and @attack == old @attack
   claim @moved_at == if @at == old @at { old @moved_at } else { now }
 
   match @route.step() else return {

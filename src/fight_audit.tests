@@ -44,6 +44,16 @@ fn fight_rounds(edit players: Players, edit events: List<Event>) {
   }
 }
 
+fn stop_for_falls(edit players: Players, edit events: List<Event>) {
+  fallen = players.filter((_, character) => character.health == 0).keys()
+  for name, edit character in players {
+    foe = copy (character.attack?.foe else continue)
+    if not fallen.has(name) and not fallen.has(foe) { continue }
+    events.push(:stopped_attacking(name, foe))
+    character.attack = none
+  }
+}
+
 // Health is lost only in a round between two characters on one running server, and no round is
 // skipped. The log tells of exactly those fights.
 pub fn check_fights(simulation: Simulation, before: Census, log: [Entry], after: Census) {
@@ -54,6 +64,7 @@ pub fn check_fights(simulation: Simulation, before: Census, log: [Entry], after:
       var players = before.players(server, log)
       start_attacks(edit players, simulation.now, edit events)
       fight_rounds(edit players, edit events)
+      stop_for_falls(edit players, edit events)
       for name, character in players { expected[name] = character }
     }
 

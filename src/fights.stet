@@ -36,6 +36,28 @@ pub fn fight_round(edit holdings: Holdings, name: Str, edit events: List<Event>)
   }
 }
 
+// Ends the attacks that a fall has cut short since their own rounds.
+pub fn stop_attacks_of_fallen(edit holdings: Holdings, names: [Text], edit events: List<Event>) {
+  proved require every name, _ in holdings.characters { names.has(name) }
+  claim holdings.has_only_fought(old holdings) and adds_no_miss(events, old events)
+  claim holdings.spares_the_fallen()
+
+  for index, name in names {
+    invariant holdings.has_only_fought(old holdings) and adds_no_miss(events, old events)
+    invariant every done: Text, foe: Text {
+      if names[..index].has(done) and holdings.is_attacking(done, foe) {
+        holdings.is_standing(done) and holdings.is_standing(foe)
+      }
+    }
+
+    attack = holdings.characters[name].attack else continue
+    if holdings.characters[name].has_fallen() or holdings.characters[attack.foe].has_fallen() {
+      holdings.end_attack(name)
+      events.push(:stopped_attacking(name, attack.foe))
+    }
+  }
+}
+
 // Returns the characters who can't follow their routes: the fallen, and those who stand to fight.
 pub fn halted(holdings: Holdings) -> Set<Text> {
   claim every name, character in holdings.characters { character.health > 0 or result.has(name) }

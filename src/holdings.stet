@@ -104,7 +104,7 @@ pub spec fn Holdings.has_only_fought(self, before: Holdings) -> Bool {
     }
 }
 
-// A step of one character's route changes no other, and puts nothing on the ground.
+// A step of one character's route changes no other and no fight, and puts nothing on the ground.
 pub spec fn Holdings.has_only_stepped(
   self,
   before: Holdings,
@@ -115,6 +115,8 @@ pub spec fn Holdings.has_only_stepped(
   @has_same_assets(before)
     and @has_same_stock(before)
     and @keeps_items(before, :character(name), grid, tick)
+    and @characters.get(name)?.attack == before.characters.get(name)?.attack
+    and @is_standing(name) == before.is_standing(name)
     and every other: Text {
       other == name or @characters.get(other) == before.characters.get(other)
     }

@@ -46,8 +46,12 @@ pub fn play(edit holdings: Holdings, view: View, edit events: List<Event>) {
     fights.fight_round(edit holdings, name, edit events)
   }
 
+  fights.stop_attacks_of_fallen(edit holdings, names, edit events)
+
   spec (fought, grid) = (holdings, view.rules.grid)
   for index, name in names {
+    invariant holdings.spares_the_fallen()
+
     // No cell gains an item, not even as one appears.
     invariant holdings.has_dropped_nothing(fought, grid)
 

@@ -1,4 +1,5 @@
-// Why news that an item isn't there is true when it's sent, and stays so.
+// Why news that an item isn't there is true when it's sent, and stays so, and why moving a fight
+// can't put the fallen in it.
 part of cluster
 
 import ../custody { Servers, is_untaken_at }
@@ -54,10 +55,60 @@ proof fn moves_lose_nothing(
 
   claim every asset: Asset { is_anywhere(after, asset) == is_anywhere(before, asset) }
   claim has_dropped_nothing(before, after, grid)
+  claim if spares_the_fallen(before) { spares_the_fallen(after) } by {
+    prove every place: Place {
+      have_all_moved(before, place, after, after_takeover(place, id, peer))
+    }
+
+    fallen_stay_spared(before, after)
+  }
 
   prove every item: Item, place: Place {
     if is_untaken_at(after, place, item, grid) { is_untaken(before, item, grid) }
   } by {
     prove is_at(after, place, :cell(grid.cell_of(item.at)))
+  }
+}
+
+// Whether all the characters who were at `origin` are now at `place`, unchanged.
+spec fn have_all_moved(before: Servers, origin: Place, after: Servers, place: Place) -> Bool {
+  every name: Text {
+    if is_at(before, origin, :character(name)) {
+      is_intact(before, origin, after, place, :character(name))
+    }
+  }
+}
+
+proof fn fallen_stay_spared(before: Servers, after: Servers) {
+  require spares_the_fallen(before)
+  require every name: Text, place: Place {
+    if is_at(after, place, :character(name)) {
+      any origin: Place {
+        is_at(before, origin, :character(name)) and have_all_moved(before, origin, after, place)
+      }
+    }
+  }
+
+  claim spares_the_fallen(after)
+
+  prove every place: Place, name: Text, foe: Text {
+    if contents(after, place) is some(holdings) and holdings.is_attacking(name, foe) {
+      holdings.is_standing(name) and holdings.is_standing(foe)
+    }
+  } by {
+    prove is_at(after, place, :character(name))
+    prove any origin: Place {
+      have_all_moved(before, origin, after, place)
+        and contents(before, origin) is some(was)
+        and was.is_attacking(name, foe)
+    }
+
+    prove any origin: Place {
+      is_intact(before, origin, after, place, :character(name))
+        and is_intact(before, origin, after, place, :character(foe))
+        and contents(before, origin) is some(was)
+        and was.is_standing(name)
+        and was.is_standing(foe)
+    }
   }
 }
