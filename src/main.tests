@@ -1132,3 +1132,209 @@ test "someone who has fallen isn't handed over with its foe" with scenarios {
 
   check_run(world, 6, stdout)
 }
+
+test "of two foes in reach, the one whose fight was due first is attacked" with scenarios {
+  world = """
+    terrain ............
+    cell 6 by 1
+    owners AA
+    character ann at 0,0 health 3
+    character bob at 8,0
+    character cy at 8,0
+    route ann 8,0
+    fight ann bob at 5 for 3
+    fight ann cy at 1 for 3
+    """
+
+  stdout = """
+       7 A  ann attacks cy
+       9 A  ann falls
+       9 A  ann stops attacking cy
+
+    Tick 10
+    +A-----+A-----+
+    |...... a.2...|
+    +------+------+
+    Server A: 2 cells
+      ann [] at 6,0, health 0
+      bob [] at 8,0, health 20
+      cy [] at 8,0, health 17
+
+    """
+
+  check_run(world, 10, stdout)
+}
+
+test "ties between fights go by foe, then by rounds, then to standing" with scenarios {
+  world = """
+    terrain ............
+    cell 6 by 1
+    owners AA
+    character ann at 0,0
+    character bob at 1,0
+    character cy at 1,0
+    character dee at 11,0
+    route ann 2,0
+    fight ann cy at 2 for 1
+    fight ann bob at 2 for 3
+    fight ann bob at 2 for 2 running
+    fight ann bob at 2 for 2
+    fight ann dee at 1 for 1
+    """
+
+  stdout = """
+
+    Tick 0
+    +A-----+A-----+
+    |a2.... .....d|
+    +------+------+
+    Server A: 2 cells
+      ann [] at 0,0, health 20
+      bob [] at 1,0, health 20
+      cy [] at 1,0, health 20
+      dee [] at 11,0, health 20
+
+       2 A  ann attacks bob
+
+    Tick 2
+    +A-----+A-----+
+    |.3.... .....d|
+    +------+------+
+    Server A: 2 cells
+      ann [] at 1,0, health 19, attacking bob
+      bob [] at 1,0, health 19
+      cy [] at 1,0, health 20
+      dee [] at 11,0, health 20
+
+       3 A  ann stops attacking bob
+       4 A  ann attacks bob
+
+    Tick 4
+    +A-----+A-----+
+    |.2a... .....d|
+    +------+------+
+    Server A: 2 cells
+      ann [] at 2,0, health 17, attacking bob
+      bob [] at 1,0, health 17
+      cy [] at 1,0, health 20
+      dee [] at 11,0, health 20
+
+       5 A  ann stops attacking bob
+       6 A  ann attacks bob
+
+    Tick 6
+    +A-----+A-----+
+    |.2a... .....d|
+    +------+------+
+    Server A: 2 cells
+      ann [] at 2,0, health 15, attacking bob
+      bob [] at 1,0, health 15
+      cy [] at 1,0, health 20
+      dee [] at 11,0, health 20
+
+       8 A  ann stops attacking bob
+
+    Tick 8
+    +A-----+A-----+
+    |.2a... .....d|
+    +------+------+
+    Server A: 2 cells
+      ann [] at 2,0, health 13
+      bob [] at 1,0, health 13
+      cy [] at 1,0, health 20
+      dee [] at 11,0, health 20
+
+       9 A  ann attacks cy
+       9 A  ann stops attacking cy
+
+    Tick 10
+    +A-----+A-----+
+    |.2a... .....d|
+    +------+------+
+    Server A: 2 cells
+      ann [] at 2,0, health 12
+      bob [] at 1,0, health 13
+      cy [] at 1,0, health 19
+      dee [] at 11,0, health 20
+
+    """
+
+  check_run(world, 10, stdout, "--map-every 2")
+}
+
+test "the fight that was due first comes first after a crossing too" with scenarios {
+  world = """
+    terrain ............
+    cell 6 by 1
+    owners AB
+    character ann at 0,0
+    character bob at 11,0
+    character cy at 11,0
+    route ann 11,0
+    fight ann bob at 5 for 1
+    fight ann cy at 1 for 2
+    """
+
+  stdout = """
+       6 A  ann steps over a border to 6,0
+       8 A  hands ann [] to B: past the margin
+       9 B  takes ann [] from A
+      10 B  ann attacks cy
+      11 B  ann stops attacking cy
+      12 B  ann attacks bob
+      12 B  ann stops attacking bob
+
+    Tick 15
+    +A-----+B-----+
+    |......|.....3|
+    +------+------+
+    Server A: 1 cell
+    Server B: 1 cell
+      ann [] at 11,0, health 17
+      bob [] at 11,0, health 19
+      cy [] at 11,0, health 18
+
+    """
+
+  check_run(world, 15, stdout)
+}
+
+// Bob and Cy are in one fight through Ann. `ground` is the rest of the world.
+fn check_either_order_of_characters(ground: Str, bob: Str, cy: Str) {
+  fights = "fight bob ann at 1 for 9 running\nfight cy ann at 1 for 9 running"
+  one = "{ground}\n{fights}\ncharacter bob at {bob}\ncharacter cy at {cy}"
+  other = "{ground}\n{fights}\ncharacter cy at {cy}\ncharacter bob at {bob}"
+  scenarios.run(main, autostart: false, files: [("one", one.bytes), ("other", other.bytes)], () => {
+    result = run_command("one --ticks 5")
+    expect result.stdout.contains(" hands ") and result == run_command("other --ticks 5")
+  })
+}
+
+test "the order of character lines doesn't decide whose take a fight leaves for" with scenarios {
+  ground = """
+    terrain .........
+    cell 3 by 1
+    owners BAC
+    item gem at 2,0
+    item gem at 6,0
+    character ann at 4,0
+    route bob 2,0 take gem
+    route cy 6,0 take gem
+    """
+
+  check_either_order_of_characters(ground, "3,0", "5,0")
+}
+
+test "the order of character lines doesn't decide which cell a fight leaves with" with scenarios {
+  ground = """
+    terrain .......
+    owners BAAAAAB
+    crowd 3
+    character ann at 3,0
+    character dee at 3,0
+    character eve at 3,0
+    character fay at 3,0
+    """
+
+  check_either_order_of_characters(ground, "1,0", "5,0")
+}
