@@ -2,7 +2,7 @@
 import random
 import ./census { Census, census }
 import ./grid { Tile }
-import ./helpers { lines, rough }
+import ./helpers { check_same_output, rough }
 import ./network { Conditions }
 import ./picture
 import ./random_worlds { Extras, any_simulation }
@@ -17,14 +17,6 @@ const extras = Extras {
 }
 
 fn any_world(seed: Int) -> World { any_simulation(seed, Conditions {}, extras).world }
-
-// Runs both up to and including this tick.
-fn check_same_output(edit one: Simulation, edit other: Simulation, last_tick: Int) {
-  while one.now < last_tick {
-    expect lines(one.tick()) == lines(other.tick())
-    expect picture.draw(one) == picture.draw(other)
-  }
-}
 
 test "before an item's tick, the log and the maps are what they'd be without its line" {
   set_time_limit(120s)

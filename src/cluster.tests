@@ -9,7 +9,8 @@ import ./helpers { handovers, lines, run }
 import ./network { Conditions }
 import ./pickup_audit { check_news_of_items, check_takes }
 import ./random_worlds {
-  Extras, any_brawl, any_faults, any_gatherers, any_map, any_pacers, any_simulation, any_tile, side,
+  Extras, any_brawl, any_faults, any_gatherers, any_map, any_melee, any_pacers, any_simulation,
+  any_tile, side,
 }
 import ./shadow_audit { Knowledge, check_nobody_vanishes, check_shadows_at_rest }
 import ./simulation { Simulation }
@@ -389,6 +390,15 @@ test "the rules hold among gatherers, on any network" {
   (seed, conditions) = (each(0..30), weathers[each(0..4)])
   var simulation = Simulation.new(any_gathering(seed), conditions, seed)
   audit_run(edit simulation, conditions, Extras {}, 60)
+}
+
+test "the rules hold in a melee, on any network" {
+  set_time_limit(120s)
+  (seed, conditions) = (each(0..20), weathers[each(0..4)])
+  var rng = random.new(seed)
+  world = world_file.parse(any_map(edit rng, 4) + any_melee(edit rng))
+  var simulation = Simulation.new(world, conditions, seed)
+  audit_run(edit simulation, conditions, Extras {}, 40)
 }
 
 test "once there's nothing left to take, gatherers stay on their servers and lose no tick" {

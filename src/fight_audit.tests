@@ -1,6 +1,6 @@
 // Fights each tick's rounds again by the rules in NOTES.md, to account for every point of health.
 import ./census { Census, are_within }
-import ./character { Character }
+import ./character { Character, Encounter }
 import ./events { Entry, Event }
 import ./simulation { Simulation }
 
@@ -14,13 +14,22 @@ fn can_strike(players: Players, name: Str, foe: Str) -> Bool {
     and are_within(2, players[name].at, players[foe].at)
 }
 
+fn goes_before(one: Encounter, other: Encounter) -> Bool {
+  if one.start != other.start { return one.start < other.start }
+  if one.attack.foe != other.attack.foe { return one.attack.foe < other.attack.foe }
+  if one.attack.rounds != other.attack.rounds { return one.attack.rounds < other.attack.rounds }
+  other.attack.is_running and not one.attack.is_running
+}
+
 fn start_attacks(edit players: Players, now: Int, edit events: List<Event>) {
   for name in players.keys() {
     if players[name].attack is not none { continue }
-    index = players[name].encounters.find_where(encounter => {
+    due = players[name].encounters.filter(encounter => {
       encounter.start <= now and can_strike(players, name, encounter.attack.foe)
-    }) else continue
+    })
 
+    first = due.first_where(one => not due.any(other => goes_before(other, one))) else continue
+    index = players[name].encounters.find(first) else panic("it's one of them")
     attack = players[name].encounters.remove(index).attack
     events.push(:attacked(name, attack.foe))
     players[name].attack = attack

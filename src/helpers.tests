@@ -1,6 +1,7 @@
 import ./character { Character }
 import ./events { Entry }
 import ./network { Conditions }
+import ./picture
 import ./simulation { Simulation }
 import ./world { ServerId }
 import ./world_file
@@ -22,6 +23,14 @@ pub fn run(edit simulation: Simulation, ticks: Int) -> List<Entry> {
 
 pub fn lines(log: [Entry]) -> List<Text> { log.map(entry => copy entry.text().trim()) }
 pub fn handovers(log: [Entry]) -> Int { log.count(entry => entry.event is :gave(_, _, _)) }
+
+// Runs both up to and including this tick.
+pub fn check_same_output(edit one: Simulation, edit other: Simulation, last_tick: Int) {
+  while one.now < last_tick {
+    expect lines(one.tick()) == lines(other.tick())
+    expect picture.draw(one) == picture.draw(other)
+  }
+}
 
 pub fn controllers(simulation: Simulation, name: Str) -> List<ServerId> {
   simulation.cluster.servers.filter((_, each) => each.ledger.holdings.characters.has(name)).keys()

@@ -164,8 +164,27 @@ fn any_late_items(edit rng: random.Rng, world: World) -> Text {
   text
 }
 
-pub fn any_simulation(seed: Int, conditions: Conditions, extras: Extras) -> Simulation {
-  var rng = random.new(seed)
+// Everyone starts close together, in running fights that are full of ties, and soon stops for a
+// take. So a server often has to choose among foes, among takes and among cells.
+pub fn any_melee(edit rng: random.Rng) -> Text {
+  var text = ""
+  for n in 0..8 {
+    text.add("character c{n} at {any_central_tile(edit rng)} health {rng.between(3, 60)}\n")
+    spot = any_central_tile(edit rng)
+    text.add("route c{n} {spot} take gem {any_central_tile(edit rng)} take gem repeat\n")
+    text.add("item gem at {spot}\nitem gem at {spot} from {rng.between(1, 20)}\n")
+    for _ in 0..rng.below(5) {
+      text.add("fight c{n} c{(n + rng.between(1, 3)) % 8} at {rng.between(1, 3)}")
+      text.add(" for {rng.between(6, 8)}{if rng.chance(0.8) { " running" } else { "" }}\n")
+    }
+  }
+
+  text
+}
+
+fn any_central_tile(edit rng: random.Rng) -> Text { "{rng.between(4, 7)},{rng.between(4, 7)}" }
+
+pub fn any_world_file(edit rng: random.Rng, extras: Extras) -> Text {
   var text = any_map(edit rng, rng.between(2, 5))
   text.add(any_script(edit rng, extras))
   if extras.has_faults {
@@ -177,5 +196,10 @@ pub fn any_simulation(seed: Int, conditions: Conditions, extras: Extras) -> Simu
 
   if extras.has_late_items { text.add(any_late_items(edit rng, world_file.parse(text))) }
 
-  Simulation.new(world_file.parse(text), conditions, seed)
+  text
+}
+
+pub fn any_simulation(seed: Int, conditions: Conditions, extras: Extras) -> Simulation {
+  var rng = random.new(seed)
+  Simulation.new(world_file.parse(any_world_file(edit rng, extras)), conditions, seed)
 }
