@@ -164,18 +164,19 @@ fn any_late_items(edit rng: random.Rng, world: World) -> Text {
   text
 }
 
-// Everyone starts close together, in running fights that are full of ties, and soon stops for a
-// take. So a server often has to choose among foes, among takes and among cells.
+// Everyone starts on one tile, in running fights that are full of ties, and soon stops for a take.
+// So a server often has to choose among foes, among takes and among cells.
 pub fn any_melee(edit rng: random.Rng) -> Text {
+  home = any_central_tile(edit rng)
   var text = ""
   for n in 0..8 {
-    text.add("character c{n} at {any_central_tile(edit rng)} health {rng.between(3, 60)}\n")
+    text.add("character c{n} at {home} health {rng.between(3, 60)}\n")
     spot = any_central_tile(edit rng)
     text.add("route c{n} {spot} take gem {any_central_tile(edit rng)} take gem repeat\n")
     text.add("item gem at {spot}\nitem gem at {spot} from {rng.between(1, 20)}\n")
     for _ in 0..rng.below(5) {
       text.add("fight c{n} c{(n + rng.between(1, 3)) % 8} at {rng.between(1, 3)}")
-      text.add(" for {rng.between(6, 8)}{if rng.chance(0.8) { " running" } else { "" }}\n")
+      text.add(" for {rng.between(6, 8)}{if rng.chance(0.9) { " running" } else { "" }}\n")
     }
   }
 
