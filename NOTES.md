@@ -23,6 +23,7 @@ None.
 17. Before the tick at which an item appears, the log and the maps are exactly what they'd be without its line.
 18. Each item with a `from` appears once, on time, and is picked up once at most, through any crash, handover, takeover or giving back.
 19. No map lists an attack by or on someone who has fallen.
+20. Reordering a valid world's lines changes no output, so long as the `terrain` rows and the `owners` rows each keep their order.
 
 ## Other rules
 - Distances count a diagonal step as one. A character past the margin goes to the owner of the tile that it's on.
@@ -36,8 +37,10 @@ None.
 - Both sides of a fight across a border stand still, and meet on the server that's earlier in the alphabet. One is only handed over once it has a shadow of the other that was sent in or after the tick of its own last step, and the other's server has said that it sees it too.
 - Nobody stalls for a neighbor's news. So two who only brush past each other across a border may miss their fight, which then stays due. When packets are late, two who only nearly meet may stop for an old shadow, and so come to a fight that one server wouldn't have had. Two who stay in reach do fight.
 - A character attacks one foe at a time, and can be attacked by many. An attack ends early if either falls, or they're more than 2 tiles apart.
+- Of a character's due fights whose foe is in reach on its own server, it starts the one with the earliest `at`. Ties go to the foe whose name comes first, then to fewer rounds, then to standing before `running`.
 - Every attack by or on someone who falls stops in that tick: at the attacker's own round if the fall has come by then, and otherwise after that server's last round, in the order of the attackers' names, before anyone follows a route. Whoever stood to fight in that tick doesn't walk until the next.
 - A fight crosses a border once all of its members are past the margin. It also moves whole with a member who joins another fight, picks something up or goes with a cell that's given away.
+- If several in one fight are about to `take` on different servers' ground, or several of its cells suit a crowded server equally well, the choice goes by the members' names and the order in which they came to that server. Those who start there count as coming in the order of their names.
 - A character with no health stays where it fell, keeps its inventory, and still counts toward a crowd.
 - Within a tick, a server's characters act in the order of their names. Characters don't block each other.
 - A cell that's given away takes along whoever stands in it, whoever is within its margin and has stood on no other cell of that server since leaving it, and whoever is within the margin of no other cell of that server.

@@ -20,12 +20,17 @@ pub data Attack {
 // An attack that starts once its time has come and the foe is in reach.
 pub data Encounter { start: Positive, attack: Attack }
 
+// Of a character's encounters that can start, the one with the lowest rank does.
+pub fn Encounter.rank(self) -> (Int, Str, Int, Bool) {
+  (@start, @attack.foe, @attack.rounds, @attack.is_running)
+}
+
 pub data Character {
   at: Tile,
   health: Count,
   inventory: List<Text> = [],
   route: Route = Route {},
-  encounters: List<Encounter> = [],
+  encounters: List<Encounter> = [],  // In the order of their ranks.
   attack: Attack? = none,
   moved_at: Int = 0,       // The tick at which it stepped onto its tile.
   foothold: Cell? = none,  // The last cell of its own server's that it has walked or waited in.
@@ -39,7 +44,7 @@ pub spec fn Character.is_due_to_attack(self, foe: Text, now: Int) -> Bool {
     and any encounter in @encounters { encounter.start <= now and encounter.attack.foe == foe }
 }
 
-// Returns those whom this character would attack now if they were in reach.
+// Returns those whom this character would attack now if they were in reach, best first.
 pub fn Character.quarry(self, now: Int) -> List<Text> {
   claim every foe: Text { result.has(foe) == @is_due_to_attack(foe, now) }
 

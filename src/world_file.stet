@@ -61,11 +61,20 @@ pub fn parse(text: Str) -> World {
   sections.each(:character, line => read_character(edit line, edit world))
   sections.each(:route, line => read_route(edit line, edit world))
   sections.each(:fight, line => read_fight(edit line, edit world))
+  world.characters = in_standard_order(take world.characters)
 
   servers = world.servers()
   sections.each(:crash, line => world.crashes.push(read_crash(edit line, servers)))
   sections.each(:cut, line => world.cuts.push(read_cut(edit line, servers)))
   world
+}
+
+// Servers break ties by the order of characters and of encounters, so that can't be the lines'.
+fn in_standard_order(take characters: Map<Text, Character>) -> Map<Text, Character> {
+  for _, edit character in characters { character.encounters.sort_by(each => each.rank()) }
+  var named = characters.into_list()
+  named.sort_by(((name, _)) => name[..])
+  Map.of_pairs(named)
 }
 
 fn parse_terrain_row(word: Str) -> List<Terrain>? {
