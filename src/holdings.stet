@@ -267,12 +267,11 @@ pub fn Holdings.split_off(edit self, selection: Selection) -> Holdings {
 
   part = Holdings {
     characters: @characters.filter((name, _) => selection.names.has(name)),
-    cells: @cells.filter((cell, _) => selection.cells.has(cell)),
+    cells: take_cells(edit @cells, selection.cells),
     debts: @debts.split_off(selection.cells),
   }
 
   @characters.retain((name, _) => not selection.names.has(name))
-  @cells.retain((cell, _) => not selection.cells.has(cell))
   prove every item: Text {
     count_carried(part.characters, item) + count_carried(@characters, item)
       == count_carried((old self).characters, item)
@@ -284,18 +283,29 @@ pub fn Holdings.split_off(edit self, selection: Selection) -> Holdings {
     )
   }
 
-  prove every item: Text {
-    count_untaken(part.cells, item) + count_untaken(@cells, item)
-      == count_untaken((old self).cells, item)
-  } by {
-    filter_sum(
-      (old self).cells.entry_list(),
-      entry => selection.cells.has(entry.key),
-      entry => entry.value.count(each => each.name == item),
-    )
+  part
+}
+
+// This looks at no other cell, since a server may have a million.
+fn take_cells(edit cells: Map<Cell, List<Item>>, wanted: Set<Cell>) -> Map<Cell, List<Item>> {
+  claim every cell: Cell {
+    if wanted.has(cell) {
+      identical(result.get(cell), (old cells).get(cell)) and not cells.has(cell)
+    } else {
+      identical(cells.get(cell), (old cells).get(cell)) and not result.has(cell)
+    }
   }
 
-  part
+  claim every item: Text {
+    count_untaken(result, item) + count_untaken(cells, item) == count_untaken(old cells, item)
+  }
+
+  var taken = Map<Cell, List<Item>>()
+  for cell in wanted {
+    if cells.swap_remove(cell) is some(items) { taken[cell] = items }
+  }
+
+  taken
 }
 
 // Whether these are the earlier holdings, along with all that's in the others, if there are any.
