@@ -1,4 +1,5 @@
 // The map's geometry. Characters stand on tiles, and servers own cells, which are blocks of tiles.
+import ./shared_map { Bucketed }
 
 // Any number that a world file or an option gives.
 pub type Count = Int where 0 <= it <= 1_000_000_000
@@ -13,6 +14,11 @@ pub Tile is Shown {
 
 pub Cell is Shown {
   fn text(self) -> Text { "cell {@column},{@row}" }
+}
+
+// A server looks up the cells around a character, so a block of them shares a bucket.
+pub Cell is Bucketed {
+  fn bucket(self) -> u16 { u16.wrap(@column >> 3) +% 251 *% u16.wrap(@row >> 3) }
 }
 
 // The number of steps between two tiles, where a step may be diagonal.

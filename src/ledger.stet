@@ -36,6 +36,11 @@ spec fn Link.stock(self, item: Text) -> Int {
   if @parcel is some(parcel) { parcel.stock(item) } else { 0 }
 }
 
+// Returns the parcel, unless it's left from another tick.
+pub fn Link.packed_in(self, tick: Int) -> Frozen<Holdings>? {
+  if @packed_at == tick { @parcel } else { none }
+}
+
 pub spec fn Link.unaccepted(self, theirs: Link) -> Holdings? {
   if @sent <= theirs.received { none } else { @parcel }
 }
@@ -48,7 +53,7 @@ pub fn Ledger.send(edit self, peer: ServerId, selection: Selection, now: Int) {
   proved require @can_send(peer)
   proved require @holdings.keeps_fights_whole(selection.names)
   claim @link(peer).sent == (old self).link(peer).sent + 1
-  claim @link(peer).received == (old self).link(peer).received
+  claim @link(peer).received == (old self).link(peer).received and @link(peer).packed_at == now
   claim @keeps_other_links(old self, peer)
   claim @has_divided(old self)
   claim every item: Text { @stock(item) == (old self).stock(item) }
@@ -129,6 +134,14 @@ pub fn Ledger.recall(edit self, peer: ServerId, theirs: Link, edit estate: Holdi
 // Whether the asset is in a parcel for this peer that wasn't there before.
 pub spec fn Ledger.has_packed(self, before: Ledger, peer: ServerId, asset: Asset) -> Bool {
   before.link(peer).parcel is none and @link(peer).parcel is some(parcel) and parcel.has(asset)
+}
+
+pub spec fn Ledger.has_dated_parcels(self, before: Ledger, now: Int) -> Bool {
+  every peer: ServerId {
+    if before.link(peer).parcel is none and @link(peer).parcel is not none {
+      @link(peer).packed_at == now
+    }
+  }
 }
 
 // Whether what's still here, and each new parcel, has only whole fights from the earlier holdings.

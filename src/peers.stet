@@ -3,15 +3,19 @@
 import ./grid { Cell, Grid, Tile }
 import ./item_set { ItemSet }
 import ./shadow { Shadow }
+import ./shared_map { SharedMap }
 import ./world { Item, ServerId }
 
 // A peer that's silent for longer than this many ticks is treated as down.
 pub const patience = 5
 
+// A server's cells, in a form that all its packets can share.
+pub type Territory = SharedMap<Cell, ()>
+
 // What a server tells another about itself at the end of each turn.
 pub data News {
   tick: Int,
-  cells: Frozen<Set<Cell>>,
+  cells: Territory,
   items: ItemSet? = none,  // All in those cells, with their ticks. None says nothing either way.
   watched: Frozen<Set<Tile>>,  // The ground around its characters who are past its margin.
   load: Size = 0,

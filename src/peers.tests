@@ -1,7 +1,9 @@
 const corner = Cell { column: 0, row: 0 }
 
 fn news_at(tick: Int, cells: [Cell]) -> News {
-  News { tick, cells: Frozen.of(Set.of(cells)), watched: Frozen.of(Set()) }
+  var territory = Territory.new()
+  for cell in cells { territory.put(cell, ()) }
+  News { tick, cells: territory, watched: Frozen.of(Set()) }
 }
 
 test "news that was overtaken is ignored" {

@@ -9,7 +9,7 @@ import ./grid { Cell, Grid, Tile }
 import ./holdings { Asset, Holdings, Selection }
 import ./item_set { ItemSet }
 import ./ledger { Ledger, Link }
-import ./peers { News, Peers, Sighting, patience }
+import ./peers { News, Peers, Sighting, Territory, patience }
 import ./planner { Move }
 import ./play
 import ./shadow { Shadow }
@@ -27,8 +27,8 @@ pub type Server {
   running_since: Int? = 0,                   // This is none while it's down.
   last_packets: Map<ServerId, Int> = Map(),  // When each peer's last packet came.
   pub readonly rules: Rules,
-  territory: Frozen<Set<Cell>>,  // Its cells, in a form that all its packets can share.
-  items: ItemSet,                // The items in them, likewise.
+  territory: Territory,  // Its cells, for its news.
+  items: ItemSet,        // The items in them, likewise.
 }
   claim every method { @rules == old @rules }
   claim every cell: Cell { @territory.has(cell) == @ledger.holdings.cells.has(cell) }
@@ -41,8 +41,20 @@ spec fn covers(items: ItemSet, holdings: Holdings, grid: Grid) -> Bool {
   }
 }
 
-fn territory_of(holdings: Holdings) -> Frozen<Set<Cell>> {
-  Frozen.of(Set.of(holdings.cells.keys()))
+fn add_cells(edit territory: Territory, gained: Holdings) {
+  claim every cell: Cell {
+    territory.has(cell) == (gained.cells.has(cell) or (old territory).has(cell))
+  }
+
+  for cell, _ in gained.cells { territory.put(cell, ()) }
+}
+
+fn remove_cells(edit territory: Territory, lost: [Cell]) {
+  claim every cell: Cell {
+    territory.has(cell) == (not lost.has(cell) and (old territory).has(cell))
+  }
+
+  for cell in lost { territory.remove(cell) }
 }
 
 pub spec fn first_holder(world: World, asset: Asset) -> ServerId? {
@@ -81,15 +93,10 @@ pub fn Server.new(id: ServerId, world: World) -> Server {
   grid = world.rules.grid
   characters = world.characters.filter((_, each) => world.owners.get(grid.cell_of(each.at)) == id)
   holdings = Holdings.new(characters, first_cells(id, world))
-  var items = ItemSet.new()
+  var territory = Territory.new(), items = ItemSet.new()
+  add_cells(edit territory, holdings)
   items.add_all(holdings.cells)
-  Server {
-    id,
-    territory: territory_of(holdings),
-    items,
-    ledger: Ledger.new(holdings),
-    rules: world.rules,
-  }
+  Server { id, territory, items, ledger: Ledger.new(holdings), rules: world.rules }
 }
 
 fn first_cells(id: ServerId, world: World) -> Map<Cell, List<Item>> {
@@ -146,7 +153,7 @@ pub fn Server.receive(edit self, packet: Packet, now: Int) -> Event? {
   parcel = packet.link.parcel else panic("the ledger has just accepted this parcel")
   if not parcel.cells.is_empty() {
     @redrawn_at = now
-    @territory = territory_of(@ledger.holdings)
+    add_cells(edit @territory, parcel)
     @items.add_all(parcel.cells)
     @ledger.holdings.debts.settle(@id)
   }
@@ -163,7 +170,7 @@ pub fn Server.surrender(edit self, taker: ServerId, theirs: Link, now: Int) -> H
   var estate = replace(edit @ledger.holdings, Holdings.empty())
   estate.debts.incur(estate.cells.keys(), Debt { to: @id, taken_at: now })
   @ledger.recall(taker, theirs, edit estate)
-  @territory = territory_of(@ledger.holdings)
+  @territory = Territory.new()
   @items = ItemSet.new()
   estate
 }
@@ -200,7 +207,7 @@ pub fn Server.take_over(
   @ledger.holdings.absorb(estate)
   if not estate.cells.is_empty() {
     @redrawn_at = now
-    @territory = territory_of(@ledger.holdings)
+    add_cells(edit @territory, estate)
     @items.add_all(estate.cells)
     @ledger.holdings.debts.settle(@id)
   }
@@ -237,15 +244,13 @@ pub fn Server.take_turn(edit self, now: Int) -> List<Event> {
   play.play(edit @ledger.holdings, view, edit events)
   drop_if_gone(edit @items, picked_up(events, @ledger.holdings), @ledger.holdings, @rules.grid, now)
 
-  cell_count = @ledger.holdings.cells.size
   spec played = @ledger
   cross_borders(edit @ledger, view, edit events)
-  proof lost_cells_are_counted(played, @ledger)
-  if @ledger.holdings.cells.size < cell_count {
-    @redrawn_at = now
-    @territory = territory_of(@ledger.holdings)
-    drop_if_gone(edit @items, packed_items(@ledger), @ledger.holdings, @rules.grid, now)
-  }
+  given = given_cells(@ledger, now)
+  proof lost_cells_are_given(played, @ledger, given, now)
+  if not given.is_empty() { @redrawn_at = now }
+  remove_cells(edit @territory, given)
+  drop_if_gone(edit @items, packed_items(@ledger, now), @ledger.holdings, @rules.grid, now)
 
   events
 }
@@ -258,11 +263,34 @@ fn picked_up(events: [Event], holdings: Holdings) -> List<Item> {
   })
 }
 
-// Returns the items in the cells that are in this server's parcels.
-fn packed_items(ledger: Ledger) -> List<Item> {
+// Returns the cells that this server has given away in this tick.
+fn given_cells(ledger: Ledger, now: Int) -> List<Cell> {
+  claim every cell in result { not ledger.holdings.cells.has(cell) }
+  claim every peer: ServerId, cell: Cell {
+    if ledger.link(peer).packed_in(now) is some(parcel) and parcel.cells.has(cell) {
+      result.has(cell) or ledger.holdings.cells.has(cell)
+    }
+  }
+
+  var packed = List<Cell>()
+  for _, link in ledger.links {
+    invariant every peer, done in ledger.links {
+      if not _rest.has(peer) and done.packed_in(now) is some(parcel) {
+        every cell, _ in parcel.cells { packed.has(cell) }
+      }
+    }
+
+    if link.packed_in(now) is some(parcel) { packed.append(parcel.cells.keys()) }
+  }
+
+  packed.filter(cell => not ledger.holdings.cells.has(cell))
+}
+
+// Returns the items in those cells.
+fn packed_items(ledger: Ledger, now: Int) -> List<Item> {
   var packed = List<Item>()
   for _, link in ledger.links {
-    parcel = link.parcel else continue
+    parcel = link.packed_in(now) else continue
     for _, items in parcel.cells { packed.extend(items) }
   }
 
@@ -288,6 +316,7 @@ spec fn turn_of(before: Ledger, after: Ledger, view: View) -> Turn {
 }
 
 fn cross_borders(edit ledger: Ledger, view: View, edit events: List<Event>) {
+  claim ledger.has_dated_parcels(old ledger, view.now)
   claim turn_of(old ledger, ledger, view).keeps_pacers()
   claim turn_of(old ledger, ledger, view).keeps_cells()
   claim turn_of(old ledger, ledger, view).gives_back()
@@ -328,6 +357,7 @@ spec fn has_packed_all(before: Ledger, after: Ledger, moves: [Move]) -> Bool {
 fn hand_over(edit ledger: Ledger, moves: [Move], now: Int, edit events: List<Event>) {
   proved require every move in moves { ledger.holdings.keeps_fights_whole(move.selection.names) }
   claim ledger.has_only_sent(old ledger) and adds_no_miss(events, old events)
+  claim ledger.has_dated_parcels(old ledger, now)
   claim has_packed_only(old ledger, ledger, moves) and has_packed_all(old ledger, ledger, moves)
 
   // **Fights move together.** Each is still here, or is all in one parcel.
@@ -373,7 +403,7 @@ fn hand_over(edit ledger: Ledger, moves: [Move], now: Int, edit events: List<Eve
   }
 
   for peer, selection in parcels {
-    invariant ledger.has_only_sent(old ledger)
+    invariant ledger.has_only_sent(old ledger) and ledger.has_dated_parcels(old ledger, now)
     invariant ledger.has_divided(old ledger)
 
     // The links that are still to be used stay free. The prover is slow to find this by itself.

@@ -6,20 +6,22 @@ import ../crossings { is_party }
 import ../crowds
 import ../giving_back
 
-// A turn gains no cell, so if it ends with as many as it began with, they're the same ones.
-proof fn lost_cells_are_counted(before: Ledger, after: Ledger) {
-  require after.has_only_sent(before)
-  claim after.holdings.cells.size < before.holdings.cells.size or every cell: Cell {
-    after.holdings.cells.has(cell) == before.holdings.cells.has(cell)
+// A turn gains no cell, and each that it loses is in one of this tick's parcels.
+proof fn lost_cells_are_given(before: Ledger, after: Ledger, given: [Cell], now: Int) {
+  require after.has_only_sent(before), after.has_dated_parcels(before, now)
+  require every cell in given { not after.holdings.cells.has(cell) }
+  require every peer: ServerId, cell: Cell {
+    if after.link(peer).packed_in(now) is some(parcel) and parcel.cells.has(cell) {
+      given.has(cell) or after.holdings.cells.has(cell)
+    }
   }
 
-  prove every cell: Cell {
-    if after.holdings.cells.has(cell) { before.holdings.cells.has(cell) }
+  claim every cell: Cell {
+    after.holdings.cells.has(cell) == (before.holdings.cells.has(cell) and not given.has(cell))
   } by {
-    prove if after.holdings.has(:cell(cell)) { before.holdings.has(:cell(cell)) }
+    prove after.holdings.has(:cell(cell)) == after.holdings.cells.has(cell)
+    prove before.holdings.has(:cell(cell)) == before.holdings.cells.has(cell)
   }
-
-  pigeonhole(after.holdings.cells.keys(), cell => cell, before.holdings.cells.keys())
 }
 
 proof fn items_stay(before: Ledger, after: Ledger, grid: Grid) {
