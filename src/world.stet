@@ -1,6 +1,8 @@
 // What a world builder supplies: the map, and how things stand before the first tick.
+import fnv
 import ./character { Character }
 import ./grid { Cell, Count, Grid, Positive, Tile }
+import ./shared_map { Bucketed }
 
 // A server is named by a capital letter.
 pub type ServerId = Char
@@ -42,6 +44,18 @@ pub data Item {
 // Whether a take of that name on that tile finds this item in that tick.
 pub fn Item.is_found(self, name: Str, at: Tile, tick: Int) -> Bool {
   @at == at and @name == name and @from <= tick
+}
+
+// The items of one name on one tile, which differ only in their ticks.
+pub data Pile { name: Text, at: Tile }
+
+pub fn Item.pile(self) -> Pile { Pile { name: @name, at: @at } }
+
+// The name counts too, since one tile may have any number of them.
+pub Pile is Bucketed {
+  fn bucket(self) -> u16 {
+    u16.wrap(fnv.hash_32(@name)) +% u16.wrap(@at.x / 4 + 251 * (@at.y / 4))
+  }
 }
 
 pub data Period { start: Positive, ticks: Positive }
