@@ -26,7 +26,8 @@ pub fn census(simulation: Simulation) -> Census {
       expect character.health > 0 and holdings.characters[attack.foe].health > 0
     }
 
-    for cell, items in holdings.cells {
+    for cell, ground in holdings.cells {
+      items = ground.items()
       expect found.cells.put(cell, place) is none
       found.items.append(items.map(item => item.name))
       found.untaken.extend(items)

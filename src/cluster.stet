@@ -385,14 +385,14 @@ pub type Place = on(ServerId) | between(from: ServerId, to: ServerId)
 
 // Returns what each server holds, and each parcel that hasn't been accepted yet. No server could
 // work this out, so it's only for those who watch the simulation.
-pub fn Cluster.places(self) -> List<(Place, Holdings)> {
-  var places = List<(Place, Holdings)>()
+pub fn Cluster.places(self) -> List<(Place, read Holdings)> {
+  var places = List<(Place, read Holdings)>()
   for from, sender in @servers {
     places.push((:on(from), sender.ledger.holdings))
     for to, receiver in @servers {
-      link = sender.ledger.link(to)
+      link = sender.ledger.links.get(to) else continue
       if link.parcel is some(parcel) and link.sent > receiver.ledger.link(from).received {
-        places.push((:between(from, to), parcel))
+        places.push((:between(from, to), parcel.value))
       }
     }
   }

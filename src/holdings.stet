@@ -2,12 +2,12 @@
 import ./character { Character }
 import ./debts { Debts }
 import ./grid { Cell, Grid, Tile }
+import ./ground { Ground }
 import ./world { Item }
 
 pub type Holdings {
   pub readonly characters: Map<Text, Character> = Map(),
-  // With their items, and those still to appear.
-  pub readonly cells: Map<Cell, List<Item>> = Map(),
+  pub readonly cells: Map<Cell, Ground> = Map(),
   pub debts: Debts = Debts.new(),
 }
   // **Fights stay together.** Whoever is being attacked is in the same place as the attacker.
@@ -29,7 +29,7 @@ pub spec fn Holdings.has(self, asset: Asset) -> Bool {
 pub spec fn Holdings.agrees(self, other: Holdings, asset: Asset) -> Bool {
   match asset {
     :character(name) => @characters.get(name) == other.characters.get(name)
-    :cell(cell) => @cells.get(cell) == other.cells.get(cell)
+    :cell(cell) => identical(@cells.get(cell), other.cells.get(cell))
   }
 }
 
@@ -48,8 +48,8 @@ spec fn count_carried(characters: Map<Text, Character>, item: Text) -> Int {
   characters.entry_list().sum(entry => entry.value.inventory.count_of(item))
 }
 
-spec fn count_untaken(cells: Map<Cell, List<Item>>, item: Text) -> Int {
-  cells.entry_list().sum(entry => entry.value.count(each => each.name == item))
+spec fn count_untaken(cells: Map<Cell, Ground>, item: Text) -> Int {
+  cells.entry_list().sum(entry => entry.value.stock(item))
 }
 
 pub spec fn Holdings.has_same_stock(self, other: Holdings) -> Bool {
@@ -72,16 +72,16 @@ pub spec fn Holdings.keeps_items(
       and @characters.get(name) is some(now)
       and (now.inventory == was.inventory
         or (was.route.step() is some(:pick_up(item))
-          and before.cells.get(grid.cell_of(was.at)) is some(items)
-          and (any each in items {
-            each.name == item and each.at == was.at and each.from <= tick
+          and before.cells.get(grid.cell_of(was.at)) is some(ground)
+          and (any each: Item {
+            ground.has(each) and each.name == item and each.at == was.at and each.from <= tick
           })
           and now.inventory == was.inventory + [item]))
 
     // A cell has gained no item, and has lost none that's still to appear.
     :cell(cell) => before.cells.get(cell) is some(was)
       and @cells.get(cell) is some(now)
-      and every item in now { was.has(item) }
+      and every item: Item { not now.has(item) or was.has(item) }
       and every item: Item {
         now.count_of(item) <= was.count_of(item)
           and (item.from <= tick or now.count_of(item) == was.count_of(item))
@@ -140,7 +140,7 @@ pub fn Selection.add_all(edit self, other: Selection) {
 
 pub fn Holdings.new(
   take characters: Map<Text, Character>,
-  take cells: Map<Cell, List<Item>>,
+  take cells: Map<Cell, Ground>,
 ) -> Holdings {
   require characters.all((_, character) => character.attack is none)
 
@@ -160,7 +160,7 @@ pub fn Holdings.names(self) -> List<Text> {
 
 // Whether such an item lies on its tile, or will from its tick on, in a cell that's here.
 pub spec fn Holdings.has_untaken(self, item: Item, grid: Grid) -> Bool {
-  @cells.get(grid.cell_of(item.at)) is some(items) and items.has(item)
+  @cells.get(grid.cell_of(item.at)) is some(ground) and ground.has(item)
 }
 
 pub spec fn Holdings.has_dropped_nothing(self, before: Holdings, grid: Grid) -> Bool {
@@ -174,28 +174,15 @@ pub spec fn Holdings.lacks(self, item: Item, grid: Grid) -> Bool {
   @cells.has(grid.cell_of(item.at)) and not @has_untaken(item, grid)
 }
 
-// Returns an item of this name that lies on this tile now, or else the first that will.
-pub fn Holdings.next_item(self, name: Str, at: Tile, grid: Grid, now: Int) -> read Item? {
+// Returns the earliest item of this name that lies on this tile, or will.
+pub fn Holdings.next_item(self, name: Str, at: Tile, grid: Grid) -> Item? {
   claim every item: Item {
     if item.name == name and item.at == at and @has_untaken(item, grid) {
-      result is some(first) and first.is_found(name, at, max(item.from, now))
+      result is some(first) and first.is_found(name, at, item.from)
     }
   }
 
-  items = try @cells.get(grid.cell_of(at))
-  var first: read Item? = none
-  for index, item in items {
-    invariant if first is some(best) { best.name == name and best.at == at }
-    invariant every seen in items[..index] {
-      if seen.name == name and seen.at == at { first is some(best) and best.from <= seen.from }
-    }
-
-    if item.at != at or item.name != name { continue }
-    if item.from <= now { return item }
-    if first is not some(best) or item.from < best.from { first = item }
-  }
-
-  first
+  (try @cells.get(grid.cell_of(at))).first(name, at)
 }
 
 pub fn Holdings.everything(self) -> Selection {
@@ -287,7 +274,7 @@ pub fn Holdings.split_off(edit self, selection: Selection) -> Holdings {
 }
 
 // This looks at no other cell, since a server may have a million.
-fn take_cells(edit cells: Map<Cell, List<Item>>, wanted: Set<Cell>) -> Map<Cell, List<Item>> {
+fn take_cells(edit cells: Map<Cell, Ground>, wanted: Set<Cell>) -> Map<Cell, Ground> {
   claim every cell: Cell {
     if wanted.has(cell) {
       identical(result.get(cell), (old cells).get(cell)) and not cells.has(cell)
@@ -300,9 +287,9 @@ fn take_cells(edit cells: Map<Cell, List<Item>>, wanted: Set<Cell>) -> Map<Cell,
     count_untaken(result, item) + count_untaken(cells, item) == count_untaken(old cells, item)
   }
 
-  var taken = Map<Cell, List<Item>>()
+  var taken = Map<Cell, Ground>()
   for cell in wanted {
-    if cells.swap_remove(cell) is some(items) { taken[cell] = items }
+    if cells.swap_remove(cell) is some(ground) { taken[cell] = ground }
   }
 
   taken
@@ -363,16 +350,18 @@ pub fn Holdings.pick_up(edit self, name: Str, wanted: Str, grid: Grid, now: Int)
   // **Only a controlled character picks up,** only from this server's own ground, and not early.
   claim if result is :picked_up {
     (old self).characters.get(name) is some(before)
-      and (old self).cells.get(grid.cell_of(before.at)) is some(items)
-      and items.any(item => item.at == before.at and item.name == wanted and item.from <= now)
+      and (old self).cells.get(grid.cell_of(before.at)) is some(ground)
+      and any item: Item {
+        ground.has(item) and item.at == before.at and item.name == wanted and item.from <= now
+      }
   }
 
   edit character = @characters[name]
-  edit items = @cells.get(grid.cell_of(character.at)) else return :on_foreign_ground
+  edit ground = @cells.get(grid.cell_of(character.at)) else return :on_foreign_ground
   character.route.finish_step()
 
-  index = items.find_where(item => item.is_found(wanted, character.at, now)) else return :not_there
-  character.inventory.push(items.remove(index).name)
+  item = ground.pick_up(wanted, character.at, now) else return :not_there
+  character.inventory.push(item.name)
   :picked_up
 }
 

@@ -1,5 +1,6 @@
 // A set of items that's cheap to put in every packet.
 import ./grid { Cell, Tile }
+import ./ground { Ground }
 import ./shared_map { SharedMap }
 import ./world { Item, Pile }
 
@@ -25,17 +26,19 @@ pub fn ItemSet.add(edit self, item: Item) {
   @ticks.put(pile, min(item.from, @ticks.get(pile) else item.from))
 }
 
-pub fn ItemSet.add_all(edit self, cells: Map<Cell, List<Item>>) {
+pub fn ItemSet.add_all(edit self, cells: Map<Cell, Ground>) {
   claim every item: Item {
     if (old self).has(item) { @has(item) }
   }
 
-  claim every _, items in cells {
-    every item in items { @has(item) }
+  claim every _, ground in cells {
+    every item: Item {
+      if ground.has(item) { @has(item) }
+    }
   }
 
-  for _, items in cells {
-    for item in items { @add(item) }
+  for _, ground in cells {
+    for item in ground.items() { @add(item) }
   }
 }
 

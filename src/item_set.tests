@@ -2,8 +2,9 @@ test "removing an item leaves the others in its bucket, and any earlier copy of 
   herb = Item { name: "herb", at: Tile { x: 0, y: 0 } }
   others = [Item { ..herb, name: "gem" }, Item { ..herb, at: Tile { x: 1, y: 0 } }]
   expect others[1].pile().bucket() == herb.pile().bucket()
-  var items = ItemSet.new()
-  items.add_all(Map.of_pairs([(Cell { column: 0, row: 0 }, [herb, others[0], others[1]])]))
+  var ground = Ground.new(), items = ItemSet.new()
+  for item in [herb, others[0], others[1]] { ground.add(item) }
+  items.add_all(Map.of_pairs([(Cell { column: 0, row: 0 }, ground)]))
 
   sent = copy items
   items.remove(herb.name, herb.at)

@@ -1,17 +1,15 @@
 import ./character { Character }
 import ./grid { Cell, Tile }
+import ./ground { Ground }
 import ./world { Item }
 
 const ann = Character { at: Tile { x: 1, y: 1 }, health: 5, inventory: ["coin", "coin", "key"] }
 const corner = Cell { column: 0, row: 0 }
 
 fn with_ann() -> Ledger {
-  Ledger.new(
-    Holdings.new(
-      Map.of_pairs([("ann", ann)]),
-      Map.of_pairs([(corner, [Item { name: "gem", at: ann.at }])]),
-    )
-  )
+  var ground = Ground.new()
+  ground.add(Item { name: "gem", at: ann.at })
+  Ledger.new(Holdings.new(Map.of_pairs([("ann", ann)]), Map.of_pairs([(corner, ground)])))
 }
 
 fn empty() -> Ledger { Ledger.new(Holdings.new(Map(), Map())) }
@@ -39,7 +37,10 @@ test "a parcel is kept until its own receipt comes" {
   expect not a.can_send('B')
 
   expect b.receive('A', a.link('B'))
-  expect b.holdings == with_ann().holdings
+  was = with_ann().holdings
+  expect b.holdings.characters == was.characters and b.holdings.debts == was.debts
+  expect b.holdings.cells.keys() == [corner]
+  expect b.holdings.cells[corner].items() == was.cells[corner].items()
 }
 
 test "a late copy of a parcel doesn't bring back a character who has moved on" {

@@ -21,12 +21,12 @@ type Canvas {
   initials: Map<Tile, List<Char>> = Map(),
 }
 
-fn Canvas.of(world: World, places: [(Place, Holdings)], now: Int) -> Canvas {
+fn Canvas.of(world: World, places: [(Place, read Holdings)], now: Int) -> Canvas {
   var canvas = Canvas { world }
   for (place, holdings) in places {
-    for cell, items in holdings.cells {
+    for cell, ground in holdings.cells {
       canvas.owners[cell] = if place is :on(id) { id } else { '?' }
-      for item in items {
+      for item in ground.items() {
         if item.from <= now { canvas.item_tiles.add(item.at) }
       }
     }

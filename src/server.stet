@@ -6,6 +6,7 @@ import ./crossings { Turn }
 import ./debts { Debt }
 import ./events { Cargo, Event, adds_no_miss, tells_of_miss }
 import ./grid { Cell, Grid, Tile }
+import ./ground { Ground }
 import ./holdings { Asset, Holdings, Selection }
 import ./item_set { ItemSet }
 import ./ledger { Ledger, Link }
@@ -69,13 +70,15 @@ pub spec fn first_holder(world: World, asset: Asset) -> ServerId? {
 pub spec fn is_as_supplied(world: World, holdings: Holdings, asset: Asset) -> Bool {
   match asset {
     :character(name) => holdings.characters.get(name) == world.characters.get(name)
-    :cell(cell) => holdings.cells.get(cell) is some(items)
-      and items == items_in(world.items, cell, world.rules.grid)
+    :cell(cell) => holdings.cells.get(cell) is some(ground)
+      and has_just_its_own(ground, cell, world.items, world.rules.grid)
   }
 }
 
-spec fn items_in(items: [Item], cell: Cell, grid: Grid) -> [Item] {
-  items.filter(item => grid.cell_of(item.at) == cell)
+spec fn has_just_its_own(ground: Ground, cell: Cell, items: [Item], grid: Grid) -> Bool {
+  every item: Item {
+    ground.count_of(item) == if grid.cell_of(item.at) == cell { items.count_of(item) } else { 0 }
+  }
 }
 
 // Starts with the cells that the world gives it, and the characters who stand in them.
@@ -99,21 +102,23 @@ pub fn Server.new(id: ServerId, world: World) -> Server {
   Server { id, territory, items, ledger: Ledger.new(holdings), rules: world.rules }
 }
 
-fn first_cells(id: ServerId, world: World) -> Map<Cell, List<Item>> {
+fn first_cells(id: ServerId, world: World) -> Map<Cell, Ground> {
   claim every cell: Cell { result.has(cell) == (world.owners.get(cell) == id) }
-  claim every cell, items in result { items == items_in(world.items, cell, world.rules.grid) }
+  claim every cell, ground in result {
+    has_just_its_own(ground, cell, world.items, world.rules.grid)
+  }
 
-  var cells = Map<Cell, List<Item>>()
+  var cells = Map<Cell, Ground>()
   for cell, owner in world.owners {
-    if owner == id { cells[cell] = [] }
+    if owner == id { cells[cell] = Ground.new() }
   }
 
   for index, item in world.items {
-    invariant every cell, items in cells {
-      items == items_in(world.items[..index], cell, world.rules.grid)
+    invariant every cell, ground in cells {
+      has_just_its_own(ground, cell, world.items[..index], world.rules.grid)
     }
 
-    if edit cells.get(world.rules.grid.cell_of(item.at)) is some(items) { items.push(item) }
+    if edit cells.get(world.rules.grid.cell_of(item.at)) is some(ground) { ground.add(item) }
   }
 
   cells
@@ -242,7 +247,7 @@ pub fn Server.take_turn(edit self, now: Int) -> List<Event> {
 
   var events = List<Event>()
   play.play(edit @ledger.holdings, view, edit events)
-  drop_if_gone(edit @items, picked_up(events, @ledger.holdings), @ledger.holdings, @rules.grid, now)
+  drop_moved(edit @items, picked_up(events, @ledger.holdings), @ledger.holdings, @rules.grid)
 
   spec played = @ledger
   cross_borders(edit @ledger, view, edit events)
@@ -250,7 +255,7 @@ pub fn Server.take_turn(edit self, now: Int) -> List<Event> {
   proof lost_cells_are_given(played, @ledger, given, now)
   if not given.is_empty() { @redrawn_at = now }
   remove_cells(edit @territory, given)
-  drop_if_gone(edit @items, packed_items(@ledger, now), @ledger.holdings, @rules.grid, now)
+  drop_moved(edit @items, packed_items(@ledger, now), @ledger.holdings, @rules.grid)
 
   events
 }
@@ -291,23 +296,20 @@ fn packed_items(ledger: Ledger, now: Int) -> List<Item> {
   var packed = List<Item>()
   for _, link in ledger.links {
     parcel = link.packed_in(now) else continue
-    for _, items in parcel.cells { packed.extend(items) }
+    for _, ground in parcel.cells { packed.append(ground.items()) }
   }
 
   packed
 }
 
-// An item stays in the set while another of its name lies on its tile. Otherwise the next to appear
-// there takes its place.
-fn drop_if_gone(edit items: ItemSet, moved: [Item], holdings: Holdings, grid: Grid, now: Int) {
+// The next item of its name on its tile, if there's one left, takes each one's place in the set.
+fn drop_moved(edit items: ItemSet, moved: [Item], holdings: Holdings, grid: Grid) {
   proved require covers(items, holdings, grid)
   claim covers(items, holdings, grid)
 
   for item in moved {
-    next = holdings.next_item(item.name, item.at, grid, now)
-    if next is some(other) and other.from <= now { continue }
     items.remove(item.name, item.at)
-    if next is some(later) { items.add(later) }
+    if holdings.next_item(item.name, item.at, grid) is some(next) { items.add(next) }
   }
 }
 

@@ -1,0 +1,35 @@
+type Few = Int where 0 <= it <= 3
+data Choice { is_herb: Bool, is_left: Bool, tick: Few }
+type Change = add(Choice) | pick_up(Choice)
+
+fn Choice.item(self) -> Item {
+  Item {
+    name: if @is_herb { "herb" } else { "gem" },
+    at: Tile { x: Int(@is_left), y: 0 },
+    from: @tick,
+  }
+}
+
+fn in_order(items: [Item]) -> List<Item> {
+  items.sorted_by(item => (item.name[..], item.at.x, item.from))
+}
+
+test "it agrees with a plain list, from which a take gets the earliest" (changes: List<Change>) {
+  var ground = Ground.new(), plain = List<Item>()
+  for change in changes {
+    match change {
+      :add(choice) => {
+        ground.add(choice.item())
+        plain = in_order(plain + [choice.item()])
+      }
+      :pick_up(choice) => {
+        Item { name, at, from: now } = choice.item()
+        index = plain.find_where(item => item.name == name and item.at == at and item.from <= now)
+        expect ground.pick_up(name, at, now) == index.map(found => plain[found])
+        if index is some(found) { plain.remove(found) }
+      }
+    }
+
+    expect in_order(ground.items()) == plain
+  }
+}
