@@ -1,7 +1,7 @@
 #!/bin/sh
-# No kind of crossing may cost time for each of a server's cells. Each kind happens thousands of
-# times on a map of a million. This takes a few seconds, and any one of them would take about a
-# minute or more if it did.
+# No kind of crossing may cost time for each of a server's cells, or for each step of a route. Each
+# kind happens thousands of times on a map of a million cells, among routes of 400,000 words. This
+# takes a few seconds, and any one of them would take about a minute or more if it did.
 set -eu
 
 # A has the left half and B the right, apart from one cell of C's in the last row.
@@ -13,8 +13,13 @@ awk 'BEGIN {
 }' > map
 
 # Runs the map with the lines on standard input, and expects 5,000 crossings that end in $1.
+# Every route is written out again and again, until it's long enough.
 check() {
-  cat map - > kind.world
+  awk '/^route/ {
+    printf "route %s", $2
+    for (words = 0; words < 400000; words += NF - 2) for (i = 3; i <= NF; i++) printf " %s", $i
+    $0 = ""
+  } 1' | cat map - > kind.world
   timeout 30 "$PROGRAM" kind.world --ticks 100000 > out || { echo "too slow, or failed: $1"; exit 1; }
   count=$(grep -c " hands .*\].*: $1\$" out)
   [ "$count" -ge 5000 ] || { echo "only $count crossings: $1"; exit 1; }
@@ -22,19 +27,19 @@ check() {
 
 check 'past the margin' <<END
 character ann at 497,0
-route ann 502,0 497,0 repeat
+route ann 502,0 497,0
 END
 
 check 'to pick something up' <<END
 margin 0
 character ann at 499,0
-route ann 500,0 take herb 499,0 take herb repeat
+route ann 500,0 take herb 499,0 take herb
 END
 
 # Bob walks back to B after each fight.
 awk 'BEGIN {
   print "character ann at 499,0 health 99999\ncharacter bob at 503,0 health 99999"
-  print "route bob 501,0 wait 2 503,0 repeat"
+  print "route bob 501,0 wait 2 503,0"
   for (n = 0; n < 10000; n++) print "fight ann bob at " 1 + n * 10 " for 1"
 }' | check 'to join a fight'
 
@@ -49,6 +54,6 @@ awk 'BEGIN {
 }' | check 'to spread a crowd'
 
 awk 'BEGIN {
-  print "takeover after 1\ncharacter cy at 500,999"
+  print "takeover after 1\ncharacter cy at 500,999\nroute cy take herb"
   for (n = 1; n <= 9000; n++) print "crash C at " n * 10 " for 3"
 }' | check 'it is back'
