@@ -4,7 +4,7 @@ import ./grid { Cell, Count, Positive, Tile }
 pub type Step = walk(Tile) | wait(Positive) | pick_up(item: Text)
 
 pub data Route {
-  steps: List<Step> = [],
+  steps: Frozen<List<Step>> = Frozen.of([]),  // Shared, so that a handover doesn't copy them.
   repeats: Bool = false,
   next: Size = 0,
   waited: Count = 0,  // The ticks spent so far on the next step, if that's a wait.

@@ -16,11 +16,11 @@ const there_and_back: List<Step> = [
 ]
 
 test "a character walks a tile each tick, waits, and stays where its route ends" {
-  expect columns_visited(Route { steps: there_and_back }, 8) == [1, 2, 2, 2, 1, 0, 0, 0]
+  expect columns_visited(Route { steps: Frozen.of(there_and_back) }, 8) == [1, 2, 2, 2, 1, 0, 0, 0]
 }
 
 test "a route that repeats starts again" {
-  expect columns_visited(Route { steps: there_and_back, repeats: true }, 11)
+  expect columns_visited(Route { steps: Frozen.of(there_and_back), repeats: true }, 11)
     == [1, 2, 2, 2, 1, 0, 1, 2, 2, 2, 1]
 }
 

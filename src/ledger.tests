@@ -3,13 +3,16 @@ import ./grid { Cell, Tile }
 import ./ground { Ground }
 import ./world { Item }
 
-const ann = Character { at: Tile { x: 1, y: 1 }, health: 5, inventory: ["coin", "coin", "key"] }
 const corner = Cell { column: 0, row: 0 }
+
+fn ann() -> Character {
+  Character { at: Tile { x: 1, y: 1 }, health: 5, inventory: ["coin", "coin", "key"] }
+}
 
 fn with_ann() -> Ledger {
   var ground = Ground.new()
-  ground.add(Item { name: "gem", at: ann.at })
-  Ledger.new(Holdings.new(Map.of_pairs([("ann", ann)]), Map.of_pairs([(corner, ground)])))
+  ground.add(Item { name: "gem", at: ann().at })
+  Ledger.new(Holdings.new(Map.of_pairs([("ann", ann())]), Map.of_pairs([(corner, ground)])))
 }
 
 fn empty() -> Ledger { Ledger.new(Holdings.new(Map(), Map())) }
@@ -21,7 +24,7 @@ test "the sender lets go before the receiver takes over" {
   expect a.holdings.characters.is_empty() and a.holdings.cells.has(corner)
 
   expect b.receive('A', a.link('B'))
-  expect b.holdings.characters["ann"] == ann and b.holdings.cells.is_empty()
+  expect b.holdings.characters["ann"] == ann() and b.holdings.cells.is_empty()
 }
 
 test "a parcel is kept until its own receipt comes" {

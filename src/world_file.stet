@@ -197,15 +197,12 @@ fn read_route(edit line: Line, edit world: World) {
     fail line.mistake("{name} already has a route")
   }
 
-  var route = Route { steps: [read_step(edit line, world)] }
-  while not line.is_finished() and not route.repeats {
-    if line.accept("repeat") {
-      route.repeats = true
-    } else {
-      route.steps.push(read_step(edit line, world))
-    }
+  var steps: List<Step> = [read_step(edit line, world)], repeats = false
+  while not line.is_finished() and not repeats {
+    if line.accept("repeat") { repeats = true } else { steps.push(read_step(edit line, world)) }
   }
 
+  route = Route { steps: Frozen.of(steps), repeats }
   check_route(line, world, world.characters[name].at, route)
   world.characters[name].route = route
 }

@@ -29,7 +29,7 @@ test "a world is read, whatever the order of its lines" {
     at: Tile { x: 0, y: 0 },
     health: 7,
     inventory: ["bread", "bread", "coin"],
-    route: Route { steps, repeats: true },
+    route: Route { steps: Frozen.of(steps), repeats: true },
   }
 }
 
