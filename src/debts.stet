@@ -8,15 +8,28 @@ pub data Debt { to: ServerId, taken_at: Int }
 
 pub type Debts {
   pub readonly by_cell: Map<Cell, Debt> = Map(),
-  pub readonly creditors: Set<ServerId> = Set(),  // With these, a turn needn't look at every cell.
+  // The same cells, by whom they're owed to. So paying one server looks at no other's.
+  pub readonly creditors: Map<ServerId, Set<Cell>> = Map(),
 }
-  claim every _, debt in @by_cell { @creditors.has(debt.to) }
+  claim every cell, debt in @by_cell { @creditors.get(debt.to) is some(cells) and cells.has(cell) }
+  claim every to, cells in @creditors {
+    every cell in cells { @by_cell.get(cell) is some(debt) and debt.to == to }
+  }
 
 pub fn Debts.new() -> Debts { Debts {} }
 
 fn Debts.put(edit self, cell: Cell, debt: Debt) {
-  @creditors.add(debt.to)
+  _ = @remove(cell)
+  @creditors.get_or_insert(debt.to, Set()).add(cell)
   @by_cell[cell] = debt
+}
+
+fn Debts.remove(edit self, cell: Cell) -> Debt? {
+  debt = try @by_cell.swap_remove(cell)
+  edit cells = @creditors[debt.to]
+  cells.swap_remove(cell)
+  if cells.is_empty() { @creditors.swap_remove(debt.to) }
+  debt
 }
 
 // A cell that's already owed stays owed to the same server.
@@ -32,7 +45,8 @@ pub fn Debts.mark_taken(edit self, now: Int) {
 
 // Ends the debts to the server that now has these cells.
 pub fn Debts.settle(edit self, owner: ServerId) {
-  if @creditors.swap_remove(owner) { @by_cell.retain((_, debt) => debt.to != owner) }
+  cells = @creditors.get(owner) else return
+  for cell in cells.keys() { _ = @remove(cell) }
 }
 
 pub fn Debts.absorb(edit self, other: Debts) {
@@ -43,11 +57,7 @@ pub fn Debts.absorb(edit self, other: Debts) {
 pub fn Debts.split_off(edit self, cells: Set<Cell>) -> Debts {
   var part = Debts {}
   for cell in cells {
-    if @by_cell.swap_remove(cell) is some(debt) { part.put(cell, debt) }
-  }
-
-  for id in part.creditors {
-    if @by_cell.all((_, debt) => debt.to != id) { @creditors.swap_remove(id) }
+    if @remove(cell) is some(debt) { part.put(cell, debt) }
   }
 
   part

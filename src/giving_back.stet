@@ -64,8 +64,8 @@ fn cells_due(holdings: Holdings, to: ServerId, peers: Peers) -> Set<Cell> {
   claim every cell: Cell { result.has(cell) == is_due_back(holdings, cell, to, peers) }
 
   peer = peers.heard.get(to) else return Set()
-  due = holdings.debts.by_cell.filter((_, debt) => debt.to == to and debt.taken_at < peer.news.tick)
-  Set.of(due.keys())
+  owed = holdings.debts.creditors.get(to) else return Set()
+  owed.filter(cell => holdings.debts.by_cell[cell].taken_at < peer.news.tick)
 }
 
 // Returns who goes along with these cells, apart from those who are already `leaving`.

@@ -63,7 +63,7 @@ test "a late copy of a parcel that was taken changes nothing, whichever end was 
 
 fn debts_of(simulation: Simulation, id: ServerId) -> List<Text> {
   debts = simulation.cluster.servers[id].ledger.holdings.debts
-  expect debts.creditors == Set.of(debts.by_cell.map((_, debt) => debt.to))
+  expect Set.of(debts.creditors.keys()) == Set.of(debts.by_cell.map((_, debt) => debt.to))
   debts.by_cell.map((cell, debt) => "{cell} to {debt.to} since {debt.taken_at}").sorted()
 }
 
