@@ -24,6 +24,7 @@ None.
 18. Each item with a `from` appears once, on time, and is picked up once at most, through any crash, handover, takeover or giving back.
 19. No map lists an attack by or on someone who has fallen.
 20. Reordering a valid world's lines changes no output, so long as the `terrain` rows and the `owners` rows each keep their order.
+21. A crossing isn't slowed by the number of cells or the length of a route, nor a `take` by the other items in its cell, whether they lie there or are still to appear.
 
 ## Other rules
 - Distances count a diagonal step as one. A character past the margin goes to the owner of the tile that it's on.
@@ -46,7 +47,8 @@ None.
 - A cell that's given away takes along whoever stands in it, whoever is within its margin and has stood on no other cell of that server since leaving it, and whoever is within the margin of no other cell of that server.
 - A crowded server gives a cell only to a peer that, as far as it has heard, would then have fewer characters than it has now. It prefers a peer that borders the cell, and then the most even split. It waits 10 ticks after giving or getting a cell, even if it crashes meanwhile. Taking a cell over and giving one back both count. A cell is never split, and isn't given back when the crowd leaves.
 - A server's disk survives a crash, with its characters, cells and handovers. Its characters stand still until it's back or is taken over. Whoever is in transit waits there until the parcel arrives or is taken over. Without a `takeover` line, nothing ever is.
-- A wide margin on cells of one tile may be as slow as README.md says.
+- A wide margin on cells of one tile, or a very long `--delay` among many servers, may be as slow as README.md says.
+- A cell that changes hands costs time for each of its own items.
 - A crash by chance lasts 1 to 20 ticks. Packets that reach a server while it's down are lost.
 - Every log line lists cells row by row, and then characters by name.
 

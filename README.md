@@ -40,7 +40,7 @@ It prints:
     Server B: 1 cell
       ann [key gem] at 11,0, health 20
 
-Lines may come in any order, and `//` starts a comment. Numbers go up to a billion. A name starts with a letter, and has ASCII letters, digits, `_` and `-`.
+Lines may come in any order, so long as the `terrain` rows and the `owners` rows each keep theirs, and `//` starts a comment. Numbers go up to a billion. A name starts with a letter, and has ASCII letters, digits, `_` and `-`.
 
 | Line | Meaning |
 |-|-|
@@ -53,7 +53,7 @@ Lines may come in any order, and `//` starts a comment. Numbers go up to a billi
 | `item gem at 9,1 from 30` | An item, which lies on the ground from the start of tick 30. Until then the map doesn't show it, and a `take` finds nothing. Without `from`, it's there from the start. |
 | `character ann at 4,1 health 20 carrying key coin` | `health` and `carrying` are optional. Health is 20 by default. |
 | `route ann 9,1 wait 3 take gem 4,1 repeat` | Walks a tile each tick, diagonally and then straight. `repeat` is optional. A route through a wall or water is refused. |
-| `fight ann bob at 10 for 5 running` | From tick 10, once they're within 2 tiles, ann attacks bob for 5 rounds. Each round costs both a point of health. They stand still unless it says `running`. |
+| `fight ann bob at 10 for 5 running` | From tick 10, once they're within 2 tiles, ann attacks bob for 5 rounds. Each round costs both a point of health. They stand still unless it says `running`. Of several fights that ann could start, the one with the earliest `at` comes first. |
 | `crash B at 5 for 4` | B is down for ticks 5 to 8. |
 | `cut A B at 5 for 4` | All that A and B send each other in those ticks is lost. |
 
@@ -81,7 +81,7 @@ The cells from that disk are then owed to their old server. A debt goes wherever
 NOTES.md has the exact rules.
 
 ## The code
-src/server.stet is one node, with the protocol in src/ledger.stet, what it owes in src/debts.stet, and its choices in src/planner.stet, src/meetings.stet, src/crowds.stet and src/giving_back.stet. src/cluster.stet joins the nodes and has the main claims, and src/simulation.stet drives it. The claims' terms are in src/custody.stet, src/crossings.stet and src/causes.stet.
+src/server.stet is one node, with the protocol in src/ledger.stet, what it owes in src/debts.stet, and its choices in src/planner.stet, src/meetings.stet, src/crowds.stet and src/giving_back.stet. A cell's items are in src/ground.stet, and src/shared_map.stet lets packets share a server's news of cells and items. src/cluster.stet joins the nodes and has the main claims, and src/simulation.stet drives it. The claims' terms are in src/custody.stet, src/crossings.stet and src/causes.stet.
 
 ## What's proved
 These hold for any number of servers, and any order of turns, crashes, restarts, takeovers, and late, lost or repeated packets. They assume that a server's disk survives a crash, and that packets aren't forged or damaged. A *turn* is a server's play and handovers in one tick, and doesn't include a takeover.
@@ -91,6 +91,7 @@ These hold for any number of servers, and any order of turns, crashes, restarts,
 - **Shadows are read-only.** A server's turn changes no character or cell that's on another server or in transit. So no shadow takes damage or picks anything up.
 - **"Finds no herb" is true.** If a character is told that it finds no herb, none lies on its tile at the end of that turn, not even one that appeared in that tick. Either its server owned the tile and had none there as the `take` began, or an owner's news said that none was there. Such news is true, however old it is.
 - **Fights move together.** An attacker and its foe are always on the same server, or in the same parcel.
+- **The fallen don't fight.** Between turns, no attack is by or on someone who has fallen, on any server or in any parcel.
 - **Pacing.** A character who ends a turn within the margin isn't handed over, unless it or someone in its own fight
   - is about to `take` on another server's ground, and isn't standing to fight. Within the margin, this doesn't count if its server has news that the item isn't there in this tick.
   - is in reach of a shadow, with an attack due between them. The shadow has to come from the server that it goes to, and have been sent since its last step.
@@ -114,17 +115,22 @@ The proofs stop at the servers, and don't cover the code that reads the world fi
 - That a fight across a border starts no later than its handover needs.
 - When a disk is tried, and so that, with no network faults, nobody stays on a downed server for more than N ticks while another stays up.
 - Which cells are owed, to whom and since when, who goes back with them, and that in the end none is left owed.
-- How characters walk, when a fight starts and ends, and that health is lost only in a round of a fight on the character's own server.
+- How characters walk, which fight starts, when it starts and ends, and that health is lost only in a round of a fight on the character's own server.
+- That the order of a world's lines changes no output.
+- That a crossing isn't slowed by the number of cells or the length of a route, nor a `take` by the other items in its cell.
 - What servers tell each other, and so which shadows each has.
 - The network, the timing of crashes, restarts and cuts, the world file, the log and the map.
 
-src/cluster.tests audits random worlds after every tick, with scripted crashes, cut links, repeating routes, takeovers and items that appear, on four kinds of network. It replays the log against the real state, fights each round again to account for all health, and works out each server's shadows, and what it has heard of items, from the packets that have reached it. It works out each takeover and each cell that's given back in the same way. `stet test src/cluster.tests --for 5m` tries new worlds. src/appearing.tests runs random worlds with and without an item's line, and reads the items back from each map. test/large.sh runs 26 servers and 5,000 characters on a million tiles for 300 ticks, without takeovers and with them, which takes about three seconds. test/many_cells.sh runs a million cells for 30,000 ticks, and test/many_items.sh a million items. test/late_items.sh has a million that appear, through a takeover. test/large_takeover.sh takes over half a million cells and gives them back.
+src/cluster.tests audits random worlds after every tick, with scripted crashes, cut links, repeating routes, takeovers and items that appear, on four kinds of network. It replays the log against the real state, fights each round again to account for all health, and works out each server's shadows, and what it has heard of items, from the packets that have reached it. It works out each takeover and each cell that's given back in the same way. `stet test src/cluster.tests --for 5m` tries new worlds. src/appearing.tests runs random worlds with and without an item's line, and reads the items back from each map. src/line_order.tests runs them beside copies whose lines are shuffled. test/large.sh runs 26 servers and 5,000 characters on a million tiles for 300 ticks, without takeovers and with them, which takes about three seconds. test/many_cells.sh runs a million cells for 30,000 ticks, and test/many_items.sh a million items. test/late_items.sh has a million that appear, through a takeover. test/large_takeover.sh takes over half a million cells and gives them back. The scripts test/crossing_*.sh run every kind of crossing thousands of times, among a million cells and with long routes, and test/take_*.sh run takes among 200,000 items or more in one cell.
 
 ## Limits
 - The margin doesn't hold everyone. A fight, a real pickup, a crowd, a takeover or a cell that's given back may move someone who's within it. A redraw may put a border across a beat that's longer than the margin is wide, and that character may then change servers on every lap.
 - A `take` that finds nothing can still cause a handover: if the item went after the latest news was sent, if the server has no news of items yet, as in tick 1, or if the character is past the margin, in which case its whole fight goes too. While the tile's owner isn't known, the character waits at its `take`.
 - Nobody is handed over for an item before it appears. So a character whose `take` is on another server's ground in that very tick waits a tick for its handover, and someone on that server may get there first.
 - Nobody stalls for a neighbor's news of characters. So two who only brush past each other across a border may miss their fight: if packets are late or lost, if one of them is in transit or has only just gone past its margin, or in tick 1, before there are shadows. When packets are late, two who only nearly meet may stop for an old shadow, and so come to a fight that one server wouldn't have had.
+- Waiting for a fight across a border can end a running chase. Whoever waits for a shadow stands still, even if every fight is `running`, so the foe that it was chasing may get away.
+- A route may pass diagonally between two walls. So a wall or a river that's drawn as a thin diagonal stops nobody.
 - A crash never loses a server's disk. Without a `takeover` line, a downed server's characters stand still until it's back. Whoever is in transit waits there for as long as a cut link lasts between two running servers, or both ends are down, or, without that line, either is.
 - The first server to try a disk gets all of it, however crowded it is. A late packet from a downed server starts the N ticks again, so `--delay` can put a takeover off.
 - Each character costs time for every cell in its sight, so make cells larger if the margin is wide. With cells of one tile, 1,000 characters take a second for 100 ticks at `margin 2`, and half a minute at `margin 30`.
+- A very long `--delay` among many servers is slow, since each tick looks at every packet that's on its way. With 26 servers, 10,000 ticks take under two seconds with no delay, and over a minute with `--delay 1000`.
