@@ -170,14 +170,6 @@ pub fn Cluster.deliver(edit self, flight: Size, now: Int) -> Event? {
   }
 
   proof nothing_is_dropped(:between(from, to), old @servers, @servers, @grid)
-  prove have_all_moved(old @servers, :on(to), @servers, :on(to))
-  prove if event is not none {
-    have_all_moved(old @servers, :between(from, to), @servers, :on(to))
-  }
-
-  prove every place: Place {
-    contents(@servers, place) is none or have_all_moved(old @servers, place, @servers, place)
-  }
 
   prove every name: Text, place: Place {
     if is_at(@servers, place, :character(name)) {

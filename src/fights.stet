@@ -43,7 +43,6 @@ pub fn stop_attacks_of_fallen(edit holdings: Holdings, names: [Text], edit event
   claim holdings.spares_the_fallen()
 
   for index, name in names {
-    invariant holdings.has_only_fought(old holdings) and adds_no_miss(events, old events)
     invariant every done: Text, foe: Text {
       if names[..index].has(done) and holdings.is_attacking(done, foe) {
         holdings.is_standing(done) and holdings.is_standing(foe)

@@ -50,8 +50,6 @@ pub fn play(edit holdings: Holdings, view: View, edit events: List<Event>) {
 
   spec (fought, grid) = (holdings, view.rules.grid)
   for index, name in names {
-    invariant holdings.spares_the_fallen()
-
     // No cell gains an item, not even as one appears.
     invariant holdings.has_dropped_nothing(fought, grid)
 

@@ -56,10 +56,6 @@ proof fn moves_lose_nothing(
   claim every asset: Asset { is_anywhere(after, asset) == is_anywhere(before, asset) }
   claim has_dropped_nothing(before, after, grid)
   claim if spares_the_fallen(before) { spares_the_fallen(after) } by {
-    prove every place: Place {
-      have_all_moved(before, place, after, after_takeover(place, id, peer))
-    }
-
     fallen_stay_spared(before, after)
   }
 
@@ -94,21 +90,6 @@ proof fn fallen_stay_spared(before: Servers, after: Servers) {
   prove every place: Place, name: Text, foe: Text {
     if contents(after, place) is some(holdings) and holdings.is_attacking(name, foe) {
       holdings.is_standing(name) and holdings.is_standing(foe)
-    }
-  } by {
-    prove is_at(after, place, :character(name))
-    prove any origin: Place {
-      have_all_moved(before, origin, after, place)
-        and contents(before, origin) is some(was)
-        and was.is_attacking(name, foe)
-    }
-
-    prove any origin: Place {
-      is_intact(before, origin, after, place, :character(name))
-        and is_intact(before, origin, after, place, :character(foe))
-        and contents(before, origin) is some(was)
-        and was.is_standing(name)
-        and was.is_standing(foe)
     }
   }
 }

@@ -20,7 +20,6 @@ proof fn lost_cells_are_given(before: Ledger, after: Ledger, given: [Cell], now:
     after.holdings.cells.has(cell) == (before.holdings.cells.has(cell) and not given.has(cell))
   } by {
     prove after.holdings.has(:cell(cell)) == after.holdings.cells.has(cell)
-    prove before.holdings.has(:cell(cell)) == before.holdings.cells.has(cell)
   }
 }
 
