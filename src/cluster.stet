@@ -171,6 +171,7 @@ pub fn Cluster.deliver(edit self, flight: Size, now: Int) -> Event? {
 
   proof nothing_is_dropped(:between(from, to), old @servers, @servers, @grid)
 
+  // A parcel arrives whole, so nobody's foe is left behind or changed.
   prove every name: Text, place: Place {
     if is_at(@servers, place, :character(name)) {
       is_at(old @servers, place, :character(name))

@@ -69,7 +69,7 @@ pub fn parse(text: Str) -> World {
   world
 }
 
-// Servers break ties by the order of characters and of encounters, so that can't be the lines'.
+// Servers go by the order of characters and of encounters, so it mustn't depend on the file's.
 fn in_standard_order(take characters: Map<Text, Character>) -> Map<Text, Character> {
   for _, edit character in characters { character.encounters.sort_by(each => each.rank()) }
   var named = characters.into_list()

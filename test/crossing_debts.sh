@@ -1,7 +1,7 @@
 #!/bin/sh
-# A takes over a million cells from B, which stays down, and keeps giving one back to C. That mustn't
-# cost time for each cell that's owed to B. This takes a few seconds, and would take about a minute
-# if it did.
+# A takes over a million cells from B, which stays down, and keeps giving one back to C. That
+# mustn't cost time for each cell that's owed to B. This takes a few seconds, and would take about a
+# minute if it did.
 set -eu
 
 awk 'BEGIN {

@@ -20,7 +20,7 @@ check() {
     for (words = 0; words < 400000; words += NF - 2) for (i = 3; i <= NF; i++) printf " %s", $i
     $0 = ""
   } 1' | cat map - > kind.world
-  timeout 30 "$PROGRAM" kind.world --ticks 100000 > out || { echo "too slow, or failed: $1"; exit 1; }
+  timeout 30 "$PROGRAM" kind.world --ticks 100000 > out || { echo "slow or failed: $1"; exit 1; }
   count=$(grep -c " hands .*\].*: $1\$" out)
   [ "$count" -ge 5000 ] || { echo "only $count crossings: $1"; exit 1; }
 }

@@ -19,7 +19,7 @@ check() {
     print ""
   }' > kind.world
 
-  timeout 30 "$PROGRAM" kind.world --ticks $count > out || { echo "too slow, or failed: $*"; exit 1; }
+  timeout 30 "$PROGRAM" kind.world --ticks $count > out || { echo "slow or failed: $*"; exit 1; }
   [ "$(grep -c " A  ann $3 " out)" = $count ] || { echo "wrong log: $*"; exit 1; }
 }
 
