@@ -1,4 +1,6 @@
+import server/scenarios
 import ./helpers { character, controllers, handovers, lines, rough, run, shadow_names, start }
+import ./main { check_run }
 import ./network { Conditions }
 
 test "a character picks up what it's told to, from its own tile" {
@@ -145,4 +147,255 @@ test "once one item has gone, news goes by the tick of the next on its tile" {
     "8 B  takes ann [] from A",
     "8 B  ann picks up herb",
   ]
+}
+
+test "someone who stands to fight doesn't leave for its next take until the fight is over"
+    with scenarios {
+  world = """
+    terrain ............
+    cell 6 by 1
+    owners AB
+    item gem at 5,0
+    item ring at 6,0
+    character ann at 5,0
+    character bob at 6,0
+    route ann wait 2 take gem
+    route bob wait 2 take ring
+    fight ann bob at 3 for 6
+    """
+
+  stdout = """
+       3 B  hands bob [] to A: to join a fight
+       4 A  takes bob [] from B
+       4 A  ann attacks bob
+       9 A  ann stops attacking bob
+       9 A  hands bob [] to B: to pick something up
+      10 B  takes bob [] from A
+      10 A  ann picks up gem
+      10 B  bob picks up ring
+
+    Tick 12
+    +A-----+B-----+
+    |.....a|b.....|
+    +------+------+
+    Server A: 1 cell
+      ann [gem] at 5,0, health 14
+      shadow of bob from B at 6,0, health 14
+    Server B: 1 cell
+      bob [ring] at 6,0, health 14
+      shadow of ann from A at 5,0, health 14
+
+    """
+
+  check_run(world, 12, stdout)
+}
+
+test "a patrol with nothing left to take stays on one server" with scenarios {
+  world = """
+    terrain ............
+    cell 6 by 1
+    owners AB
+    item herb at 5,0
+    item herb at 6,0
+    character ann at 5,0
+    route ann take herb 6,0 take herb 5,0 repeat
+    """
+
+  stdout = """
+       1 A  ann picks up herb
+       2 A  ann steps over a border to 6,0
+       2 A  hands ann [herb] to B: to pick something up
+       3 B  takes ann [herb] from A
+       3 B  ann picks up herb
+       4 B  ann steps over a border to 5,0
+       5 B  ann finds no herb
+       6 B  ann steps over a border to 6,0
+       7 B  ann finds no herb
+       8 B  ann steps over a border to 5,0
+       9 B  ann finds no herb
+      10 B  ann steps over a border to 6,0
+      11 B  ann finds no herb
+      12 B  ann steps over a border to 5,0
+
+    Tick 12
+    +A-----+B-----+
+    |.....a|......|
+    +------+------+
+    Server A: 1 cell
+      shadow of ann from B at 6,0, health 20
+    Server B: 1 cell
+      ann [herb herb] at 5,0, health 20
+
+    """
+
+  check_run(world, 12, stdout)
+}
+
+test "only an item of that name on that tile causes a handover" with scenarios {
+  world = """
+    terrain ............
+    cell 6 by 1
+    owners AB
+    item gem at 6,0
+    item herb at 7,0
+    character ann at 5,0
+    route ann wait 2 6,0 take herb 7,0 take gem take herb
+    """
+
+  stdout = """
+       3 A  ann steps over a border to 6,0
+       4 A  ann finds no herb
+       6 A  ann finds no gem
+       6 A  hands ann [] to B: to pick something up
+       7 B  takes ann [] from A
+       7 B  ann picks up herb
+
+    Tick 10
+    +A-----+B-----+
+    |......|*a....|
+    +------+------+
+    Server A: 1 cell
+      shadow of ann from B at 7,0, health 20
+    Server B: 1 cell
+      ann [herb] at 7,0, health 20
+
+    """
+
+  check_run(world, 10, stdout)
+}
+
+test "the second of two items on a tile still causes a handover" with scenarios {
+  world = """
+    terrain ............
+    cell 6 by 1
+    owners AB
+    item herb at 6,0
+    item herb at 6,0
+    character ann at 5,0
+    character bob at 6,0
+    route bob take herb
+    route ann wait 4 6,0 take herb
+    """
+
+  stdout = """
+       1 B  bob picks up herb
+       5 A  ann steps over a border to 6,0
+       5 A  hands ann [] to B: to pick something up
+       6 B  takes ann [] from A
+       6 B  ann picks up herb
+
+    Tick 8
+    +A-----+B-----+
+    |......|2.....|
+    +------+------+
+    Server A: 1 cell
+      shadow of ann from B at 6,0, health 20
+      shadow of bob from B at 6,0, health 20
+    Server B: 1 cell
+      ann [herb] at 6,0, health 20
+      bob [herb] at 6,0, health 20
+
+    """
+
+  check_run(world, 8, stdout)
+}
+
+test "whoever is handed over for an item may be beaten to it" with scenarios {
+  world = """
+    terrain ............
+    cell 6 by 1
+    owners AB
+    item herb at 6,0
+    character ann at 5,0
+    character bob at 6,0
+    route bob wait 4 take herb
+    route ann wait 4 6,0 take herb
+    """
+
+  stdout = """
+       5 A  ann steps over a border to 6,0
+       5 A  hands ann [] to B: to pick something up
+       5 B  bob picks up herb
+       6 B  takes ann [] from A
+       6 B  ann finds no herb
+
+    Tick 8
+    +A-----+B-----+
+    |......|2.....|
+    +------+------+
+    Server A: 1 cell
+      shadow of ann from B at 6,0, health 20
+      shadow of bob from B at 6,0, health 20
+    Server B: 1 cell
+      ann [] at 6,0, health 20
+      bob [herb] at 6,0, health 20
+
+    """
+
+  check_run(world, 8, stdout)
+}
+
+test "no news of a tile doesn't count as no item" with scenarios {
+  world = """
+    terrain ............
+    cell 6 by 1
+    owners AB
+    item herb at 6,0
+    character ann at 5,0
+    route ann wait 7 6,0 take herb 4,0
+    crash B at 1 for 10
+    """
+
+  stdout = """
+       1 B  crashes
+       8 A  ann steps over a border to 6,0
+      11 B  restarts
+      12 A  hands ann [] to B: to pick something up
+      13 B  takes ann [] from A
+      13 B  ann picks up herb
+      14 B  ann steps over a border to 5,0
+
+    Tick 16
+    +A-----+B-----+
+    |....a.|......|
+    +------+------+
+    Server A: 1 cell
+      shadow of ann from B at 4,0, health 20
+    Server B: 1 cell
+      ann [herb] at 4,0, health 20
+
+    """
+
+  check_run(world, 16, stdout)
+}
+
+test "a take past the margin is handed over, even with nothing there" with scenarios {
+  world = """
+    terrain ............
+    cell 6 by 1
+    owners AB
+    margin 1
+    character ann at 5,0
+    route ann wait 2 6,0 take herb 7,0 take herb
+    """
+
+  stdout = """
+       3 A  ann steps over a border to 6,0
+       4 A  ann finds no herb
+       5 A  hands ann [] to B: to pick something up
+       6 B  takes ann [] from A
+       6 B  ann finds no herb
+
+    Tick 8
+    +A-----+B-----+
+    |......|.a....|
+    +------+------+
+    Server A: 1 cell
+      shadow of ann from B at 7,0, health 20
+    Server B: 1 cell
+      ann [] at 7,0, health 20
+
+    """
+
+  check_run(world, 8, stdout)
 }
