@@ -1,4 +1,6 @@
+import server/scenarios
 import ./helpers { lines, run }
+import ./main { check_run }
 import ./network { Conditions }
 import ./simulation { Simulation }
 import ./world_file
@@ -99,4 +101,177 @@ test "a cell that's taken over on its way to spread a crowd isn't owed" {
     "7 B  restarts",
     "8 A  hands cell 2,0 to B: it is back",
   ]
+}
+
+test "a parcel for a downed server is taken over with its cell, and both go back" with scenarios {
+  world = """
+    terrain .....~~.....
+    terrain ============
+    terrain .....~~.....
+    cell 6 by 3
+    owners AB
+    takeover after 3
+    item gem at 9,1
+    character ann at 4,1 carrying key
+    route ann 9,1 take gem 11,0
+    crash B at 5 for 9
+    """
+
+  stdout = """
+       2 A  ann steps over a border to 6,1
+       4 A  hands ann [key] to B: past the margin
+       5 B  crashes
+       8 A  takes over cell 1,0, ann [key] from B
+       9 A  ann picks up gem
+      14 B  restarts
+      15 A  hands cell 1,0, ann [key gem] to B: it is back
+      16 B  takes cell 1,0, ann [key gem] from A
+
+    Tick 17
+    +A-----+B-----+
+    |.....~|~....a|
+    |======|======|
+    |.....~|~.....|
+    +------+------+
+    Server A: 1 cell
+    Server B: 1 cell
+      ann [key gem] at 11,0, health 20
+
+    """
+
+  check_run(world, 17, stdout)
+}
+
+test "a cell that's taken over twice goes back to its first server" with scenarios {
+  world = """
+    terrain ..................
+    cell 6 by 1
+    owners ABC
+    takeover after 2
+    character ann at 1,0 carrying key
+    character bob at 8,0 carrying coin
+    crash B at 2 for 12
+    crash A at 6 for 12
+    crash C at 5 for 4
+    """
+
+  stdout = """
+       2 B  crashes
+       4 A  takes over cell 1,0, bob [coin] from B
+       5 C  crashes
+       6 A  crashes
+       9 C  restarts
+      11 C  takes over cell 0,0, cell 1,0, ann [key], bob [coin] from A
+      14 B  restarts
+      15 C  hands cell 1,0, bob [coin] to B: it is back
+      16 B  takes cell 1,0, bob [coin] from C
+      18 A  restarts
+      19 C  hands cell 0,0, ann [key] to A: it is back
+      20 A  takes cell 0,0, ann [key] from C
+
+    Tick 21
+    +A-----+B-----+C-----+
+    |.a....|..b...|......|
+    +------+------+------+
+    Server A: 1 cell
+      ann [key] at 1,0, health 20
+    Server B: 1 cell
+      bob [coin] at 8,0, health 20
+    Server C: 1 cell
+      shadow of bob from B at 8,0, health 20
+
+    """
+
+  check_run(world, 21, stdout)
+}
+
+test "a cell goes back with a whole fight, and with a pacer who has just left it" with scenarios {
+  world = """
+    terrain ..................
+    terrain ..................
+    cell 6 by 2
+    owners ABC
+    takeover after 1
+    character dax at 5,0 carrying sword
+    character eve at 6,0 carrying axe
+    fight dax eve at 4 for 8
+    character guard at 11,1 carrying pike
+    route guard wait 3 13,1 wait 6 11,1 repeat
+    character ida at 5,1
+    crash B at 2 for 5
+    """
+
+  stdout = """
+       2 B  crashes
+       3 A  takes over cell 1,0, eve [axe], guard [pike] from B
+       4 A  dax attacks eve
+       5 A  guard steps over a border to 12,1
+       7 B  restarts
+       8 A  hands cell 1,0, dax [sword], eve [axe], guard [pike] to B: it is back
+       9 B  takes cell 1,0, dax [sword], eve [axe], guard [pike] from A
+      11 B  dax stops attacking eve
+      14 B  guard steps over a border to 11,1
+
+    Tick 14
+    +A-----+B-----+C-----+
+    |.....d|e.....|......|
+    |.....i|.....g|......|
+    +------+------+------+
+    Server A: 1 cell
+      ida [] at 5,1, health 20
+      shadow of dax from B at 5,0, health 12
+      shadow of eve from B at 6,0, health 12
+    Server B: 1 cell
+      dax [sword] at 5,0, health 12
+      eve [axe] at 6,0, health 12
+      guard [pike] at 11,1, health 20
+      shadow of ida from A at 5,1, health 20
+    Server C: 1 cell
+      shadow of guard from B at 12,1, health 20
+
+    """
+
+  check_run(world, 14, stdout)
+}
+
+test "a cell that's owed is still given back after it has gone to spread a crowd" with scenarios {
+  world = """
+    terrain ........................
+    cell 6 by 1
+    owners ABBC
+    crowd 2
+    takeover after 2
+    character ann at 1,0
+    character amy at 2,0
+    character bob at 15,0 carrying coin
+    crash B at 2 for 16
+    """
+
+  stdout = """
+       2 B  crashes
+       4 A  takes over cell 1,0, cell 2,0, bob [coin] from B
+      14 A  hands cell 2,0, bob [coin] to C: to spread a crowd
+      15 C  takes cell 2,0, bob [coin] from A
+      18 B  restarts
+      19 A  hands cell 1,0 to B: it is back
+      19 C  hands cell 2,0, bob [coin] to B: it is back
+      20 B  takes cell 1,0 from A
+      20 B  takes cell 2,0, bob [coin] from C
+
+    Tick 22
+    +A-----+B-----+B-----+C-----+
+    |.aa...|...... ...b..|......|
+    +------+------+------+------+
+    Server A: 1 cell
+      amy [] at 2,0, health 20
+      ann [] at 1,0, health 20
+    Server B: 2 cells
+      bob [coin] at 15,0, health 20
+      shadow of amy from A at 2,0, health 20
+    Server C: 1 cell
+      shadow of bob from B at 15,0, health 20
+
+    """
+
+  check_run(world, 22, stdout)
 }

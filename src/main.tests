@@ -136,300 +136,6 @@ test "a takeover after no ticks is a mistake in the world file" with scenarios {
   })
 }
 
-test "a silent server is only taken over once it's down" with scenarios {
-  world = """
-    terrain ............
-    cell 6 by 1
-    owners AB
-    takeover after 3
-    character bob at 9,0 carrying axe
-    route bob 11,0 9,0 repeat
-    crash B at 2 for 3
-    cut A B at 8 for 20
-    crash B at 18 for 20
-    """
-
-  stdout = """
-       2 B  crashes
-       5 B  restarts
-      18 B  crashes
-      18 A  takes over cell 1,0, bob [axe] from B
-
-    Tick 20
-    +A-----+A-----+
-    |...... ....b.|
-    +------+------+
-    Server A: 2 cells
-      bob [axe] at 10,0, health 20
-    Server B (down): 0 cells
-
-    """
-
-  check_run(world, 20, stdout)
-}
-
-test "the first to try gets the disk, and the other gets its own parcel back" with scenarios {
-  world = """
-    terrain ..................
-    terrain ..................
-    cell 6 by 1
-    owners ABC
-    owners ABC
-    takeover after 2
-    character dax at 8,0 health 9 carrying sword
-    character eve at 9,1 carrying axe
-    fight eve dax at 2 for 6
-    character cy at 12,0 carrying map
-    route cy 7,0
-    crash B at 4 for 100
-    """
-
-  stdout = """
-       1 C  cy steps over a border to 11,0
-       2 B  eve attacks dax
-       3 C  hands cy [map] to B: past the margin
-       4 B  crashes
-       6 A  takes over cell 1,0, cell 1,1, dax [sword], eve [axe] from B
-       6 C  takes over cy [map] from B
-       7 C  hands cy [map] to A: past the margin
-       8 A  takes cy [map] from C
-       9 A  eve stops attacking dax
-
-    Tick 11
-    +A-----+A-----+C-----+
-    |...... .cd...|......|
-    +A     +A     +C     +
-    |...... ...e..|......|
-    +------+------+------+
-    Server A: 4 cells
-      cy [map] at 7,0, health 20
-      dax [sword] at 8,0, health 3
-      eve [axe] at 9,1, health 14
-    Server B (down): 0 cells
-    Server C: 2 cells
-      shadow of dax from A at 8,0, health 3
-      shadow of eve from A at 9,1, health 14
-
-    """
-
-  check_run(world, 11, stdout)
-}
-
-test "a parcel for a downed server is taken over with its cell, and both go back" with scenarios {
-  world = """
-    terrain .....~~.....
-    terrain ============
-    terrain .....~~.....
-    cell 6 by 3
-    owners AB
-    takeover after 3
-    item gem at 9,1
-    character ann at 4,1 carrying key
-    route ann 9,1 take gem 11,0
-    crash B at 5 for 9
-    """
-
-  stdout = """
-       2 A  ann steps over a border to 6,1
-       4 A  hands ann [key] to B: past the margin
-       5 B  crashes
-       8 A  takes over cell 1,0, ann [key] from B
-       9 A  ann picks up gem
-      14 B  restarts
-      15 A  hands cell 1,0, ann [key gem] to B: it is back
-      16 B  takes cell 1,0, ann [key gem] from A
-
-    Tick 17
-    +A-----+B-----+
-    |.....~|~....a|
-    |======|======|
-    |.....~|~.....|
-    +------+------+
-    Server A: 1 cell
-    Server B: 1 cell
-      ann [key gem] at 11,0, health 20
-
-    """
-
-  check_run(world, 17, stdout)
-}
-
-test "only the parcel that wasn't accepted is taken over" with scenarios {
-  world = """
-    terrain ..................
-    cell 6 by 1
-    owners ABC
-    takeover after 4
-    character ann at 6,0 carrying key
-    route ann 0,0
-    character bob at 11,0 carrying coin
-    route bob 17,0
-    cut A B at 4 for 3
-    cut B C at 3 for 4
-    crash B at 6 for 8
-    """
-
-  stdout = """
-       1 B  ann steps over a border to 5,0
-       1 B  bob steps over a border to 12,0
-       3 B  hands ann [key] to A: past the margin
-       3 B  hands bob [coin] to C: past the margin
-       4 A  takes ann [key] from B
-       6 B  crashes
-       7 C  takes over cell 1,0, bob [coin] from B
-      14 B  restarts
-      15 C  hands cell 1,0 to B: it is back
-      16 B  takes cell 1,0 from C
-
-    Tick 16
-    +A-----+B-----+C-----+
-    |a.....|......|.....b|
-    +------+------+------+
-    Server A: 1 cell
-      ann [key] at 0,0, health 20
-    Server B: 1 cell
-    Server C: 1 cell
-      bob [coin] at 17,0, health 20
-
-    """
-
-  check_run(world, 16, stdout)
-}
-
-test "a cell that's taken over twice goes back to its first server" with scenarios {
-  world = """
-    terrain ..................
-    cell 6 by 1
-    owners ABC
-    takeover after 2
-    character ann at 1,0 carrying key
-    character bob at 8,0 carrying coin
-    crash B at 2 for 12
-    crash A at 6 for 12
-    crash C at 5 for 4
-    """
-
-  stdout = """
-       2 B  crashes
-       4 A  takes over cell 1,0, bob [coin] from B
-       5 C  crashes
-       6 A  crashes
-       9 C  restarts
-      11 C  takes over cell 0,0, cell 1,0, ann [key], bob [coin] from A
-      14 B  restarts
-      15 C  hands cell 1,0, bob [coin] to B: it is back
-      16 B  takes cell 1,0, bob [coin] from C
-      18 A  restarts
-      19 C  hands cell 0,0, ann [key] to A: it is back
-      20 A  takes cell 0,0, ann [key] from C
-
-    Tick 21
-    +A-----+B-----+C-----+
-    |.a....|..b...|......|
-    +------+------+------+
-    Server A: 1 cell
-      ann [key] at 1,0, health 20
-    Server B: 1 cell
-      bob [coin] at 8,0, health 20
-    Server C: 1 cell
-      shadow of bob from B at 8,0, health 20
-
-    """
-
-  check_run(world, 21, stdout)
-}
-
-test "a cell goes back with a whole fight, and with a pacer who has just left it" with scenarios {
-  world = """
-    terrain ..................
-    terrain ..................
-    cell 6 by 2
-    owners ABC
-    takeover after 1
-    character dax at 5,0 carrying sword
-    character eve at 6,0 carrying axe
-    fight dax eve at 4 for 8
-    character guard at 11,1 carrying pike
-    route guard wait 3 13,1 wait 6 11,1 repeat
-    character ida at 5,1
-    crash B at 2 for 5
-    """
-
-  stdout = """
-       2 B  crashes
-       3 A  takes over cell 1,0, eve [axe], guard [pike] from B
-       4 A  dax attacks eve
-       5 A  guard steps over a border to 12,1
-       7 B  restarts
-       8 A  hands cell 1,0, dax [sword], eve [axe], guard [pike] to B: it is back
-       9 B  takes cell 1,0, dax [sword], eve [axe], guard [pike] from A
-      11 B  dax stops attacking eve
-      14 B  guard steps over a border to 11,1
-
-    Tick 14
-    +A-----+B-----+C-----+
-    |.....d|e.....|......|
-    |.....i|.....g|......|
-    +------+------+------+
-    Server A: 1 cell
-      ida [] at 5,1, health 20
-      shadow of dax from B at 5,0, health 12
-      shadow of eve from B at 6,0, health 12
-    Server B: 1 cell
-      dax [sword] at 5,0, health 12
-      eve [axe] at 6,0, health 12
-      guard [pike] at 11,1, health 20
-      shadow of ida from A at 5,1, health 20
-    Server C: 1 cell
-      shadow of guard from B at 12,1, health 20
-
-    """
-
-  check_run(world, 14, stdout)
-}
-
-test "a cell that's owed is still given back after it has gone to spread a crowd" with scenarios {
-  world = """
-    terrain ........................
-    cell 6 by 1
-    owners ABBC
-    crowd 2
-    takeover after 2
-    character ann at 1,0
-    character amy at 2,0
-    character bob at 15,0 carrying coin
-    crash B at 2 for 16
-    """
-
-  stdout = """
-       2 B  crashes
-       4 A  takes over cell 1,0, cell 2,0, bob [coin] from B
-      14 A  hands cell 2,0, bob [coin] to C: to spread a crowd
-      15 C  takes cell 2,0, bob [coin] from A
-      18 B  restarts
-      19 A  hands cell 1,0 to B: it is back
-      19 C  hands cell 2,0, bob [coin] to B: it is back
-      20 B  takes cell 1,0 from A
-      20 B  takes cell 2,0, bob [coin] from C
-
-    Tick 22
-    +A-----+B-----+B-----+C-----+
-    |.aa...|...... ...b..|......|
-    +------+------+------+------+
-    Server A: 1 cell
-      amy [] at 2,0, health 20
-      ann [] at 1,0, health 20
-    Server B: 2 cells
-      bob [coin] at 15,0, health 20
-      shadow of amy from A at 2,0, health 20
-    Server C: 1 cell
-      shadow of bob from B at 15,0, health 20
-
-    """
-
-  check_run(world, 22, stdout)
-}
-
 test "a take that comes too early finds nothing, and the route goes on" with scenarios {
   world = """
     terrain ............

@@ -1,4 +1,6 @@
+import server/scenarios
 import ./helpers { character, controllers, lines, run, shadow_names, start }
+import ./main { check_run }
 import ./network { Conditions }
 import ./simulation { Simulation }
 import ./world { ServerId }
@@ -93,4 +95,125 @@ test "a debt goes with a cell that's given to spread a crowd" {
   ]
   expect debts_of(simulation, 'A').is_empty()
   expect debts_of(simulation, 'C') == ["cell 1,0 to B since 4"]
+}
+
+test "a silent server is only taken over once it's down" with scenarios {
+  world = """
+    terrain ............
+    cell 6 by 1
+    owners AB
+    takeover after 3
+    character bob at 9,0 carrying axe
+    route bob 11,0 9,0 repeat
+    crash B at 2 for 3
+    cut A B at 8 for 20
+    crash B at 18 for 20
+    """
+
+  stdout = """
+       2 B  crashes
+       5 B  restarts
+      18 B  crashes
+      18 A  takes over cell 1,0, bob [axe] from B
+
+    Tick 20
+    +A-----+A-----+
+    |...... ....b.|
+    +------+------+
+    Server A: 2 cells
+      bob [axe] at 10,0, health 20
+    Server B (down): 0 cells
+
+    """
+
+  check_run(world, 20, stdout)
+}
+
+test "the first to try gets the disk, and the other gets its own parcel back" with scenarios {
+  world = """
+    terrain ..................
+    terrain ..................
+    cell 6 by 1
+    owners ABC
+    owners ABC
+    takeover after 2
+    character dax at 8,0 health 9 carrying sword
+    character eve at 9,1 carrying axe
+    fight eve dax at 2 for 6
+    character cy at 12,0 carrying map
+    route cy 7,0
+    crash B at 4 for 100
+    """
+
+  stdout = """
+       1 C  cy steps over a border to 11,0
+       2 B  eve attacks dax
+       3 C  hands cy [map] to B: past the margin
+       4 B  crashes
+       6 A  takes over cell 1,0, cell 1,1, dax [sword], eve [axe] from B
+       6 C  takes over cy [map] from B
+       7 C  hands cy [map] to A: past the margin
+       8 A  takes cy [map] from C
+       9 A  eve stops attacking dax
+
+    Tick 11
+    +A-----+A-----+C-----+
+    |...... .cd...|......|
+    +A     +A     +C     +
+    |...... ...e..|......|
+    +------+------+------+
+    Server A: 4 cells
+      cy [map] at 7,0, health 20
+      dax [sword] at 8,0, health 3
+      eve [axe] at 9,1, health 14
+    Server B (down): 0 cells
+    Server C: 2 cells
+      shadow of dax from A at 8,0, health 3
+      shadow of eve from A at 9,1, health 14
+
+    """
+
+  check_run(world, 11, stdout)
+}
+
+test "only the parcel that wasn't accepted is taken over" with scenarios {
+  world = """
+    terrain ..................
+    cell 6 by 1
+    owners ABC
+    takeover after 4
+    character ann at 6,0 carrying key
+    route ann 0,0
+    character bob at 11,0 carrying coin
+    route bob 17,0
+    cut A B at 4 for 3
+    cut B C at 3 for 4
+    crash B at 6 for 8
+    """
+
+  stdout = """
+       1 B  ann steps over a border to 5,0
+       1 B  bob steps over a border to 12,0
+       3 B  hands ann [key] to A: past the margin
+       3 B  hands bob [coin] to C: past the margin
+       4 A  takes ann [key] from B
+       6 B  crashes
+       7 C  takes over cell 1,0, bob [coin] from B
+      14 B  restarts
+      15 C  hands cell 1,0 to B: it is back
+      16 B  takes cell 1,0 from C
+
+    Tick 16
+    +A-----+B-----+C-----+
+    |a.....|......|.....b|
+    +------+------+------+
+    Server A: 1 cell
+      ann [key] at 0,0, health 20
+    Server B: 1 cell
+    Server C: 1 cell
+      bob [coin] at 17,0, health 20
+
+    """
+
+  check_run(world, 16, stdout)
 }
