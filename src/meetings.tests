@@ -1,4 +1,6 @@
+import server/scenarios
 import ./helpers { character, controllers, handovers, lines, rough, run, shadow_names, start }
+import ./main { check_run }
 import ./network { Conditions }
 import ./simulation { Simulation }
 import ./world_file
@@ -123,4 +125,38 @@ test "two sides who have passed each other in transit don't go on swapping serve
   _ = run(edit simulation, 40)
   expect character(simulation, "d").health == 11
   expect handovers(run(edit simulation, 40)) == 0
+}
+
+test "a shadow sent in the very tick of a character's last step is recent enough to leave for"
+    with scenarios {
+  world = """
+    terrain ............
+    cell 6 by 1
+    owners AB
+    character ann at 5,0
+    character bob at 10,0
+    route bob 7,0 wait 20
+    fight bob ann at 1 for 2
+    """
+
+  stdout = """
+       4 B  hands bob [] to A: to join a fight
+       5 A  takes bob [] from B
+       5 A  bob attacks ann
+       6 A  bob stops attacking ann
+
+    Tick 8
+    +A-----+B-----+
+    |.....a|.b....|
+    +------+------+
+    Server A: 1 cell
+      ann [] at 5,0, health 18
+      bob [] at 7,0, health 18
+    Server B: 1 cell
+      shadow of ann from A at 5,0, health 18
+      shadow of bob from A at 7,0, health 18
+
+    """
+
+  check_run(world, 8, stdout)
 }
