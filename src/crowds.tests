@@ -1,4 +1,6 @@
+import server/scenarios
 import ./helpers { character, controllers, handovers, lines, rough, run }
+import ./main { check_run }
 import ./network { Conditions }
 import ./picture
 import ./simulation { Simulation }
@@ -99,4 +101,52 @@ test "a pacer doesn't make two servers pass a cell back and forth" {
   var simulation = Simulation.new(world, Conditions {}, 1)
   _ = run(edit simulation, 100)
   expect handovers(run(edit simulation, 200)) == 0
+}
+
+test "a crowd is spread a cell at a time, and an item goes along with its cell" with scenarios {
+  world = """
+    terrain ....................
+    cell 4 by 1
+    owners AAABC
+    margin 1
+    crowd 1
+    item gem at 9,0
+    character ann at 1,0
+    character amy at 1,0
+    character art at 2,0
+    character bob at 5,0
+    character cy at 9,0
+    character dee at 14,0
+    route cy wait 14 take gem
+    """
+
+  stdout = """
+       1 A  hands cell 2,0, cy [] to B: to spread a crowd
+       2 B  takes cell 2,0, cy [] from A
+      11 A  hands cell 1,0, bob [] to B: to spread a crowd
+      12 B  takes cell 1,0, bob [] from A
+      15 B  cy picks up gem
+
+    Tick 16
+    +A---+B---+B---+B---+C---+
+    |.2a.|.b.. .c.. ..d.|....|
+    +----+----+----+----+----+
+    Server A: 1 cell
+      amy [] at 1,0, health 20
+      ann [] at 1,0, health 20
+      art [] at 2,0, health 20
+      shadow of bob from B at 5,0, health 20
+    Server B: 3 cells
+      bob [] at 5,0, health 20
+      cy [gem] at 9,0, health 20
+      dee [] at 14,0, health 20
+      shadow of amy from A at 1,0, health 20
+      shadow of ann from A at 1,0, health 20
+      shadow of art from A at 2,0, health 20
+    Server C: 1 cell
+      shadow of dee from B at 14,0, health 20
+
+    """
+
+  check_run(world, 16, stdout)
 }

@@ -428,3 +428,44 @@ test "the fight that was due first comes first after a crossing too" with scenar
 
   check_run(world, 15, stdout)
 }
+
+test "a chase of three crosses in one parcel, and ends on the other server" with scenarios {
+  world = """
+    terrain ..................
+    cell 9 by 1
+    owners AB
+    character ann at 4,0 carrying net
+    character bob at 6,0 health 40 carrying purse
+    character cy at 8,0
+    route ann 13,0
+    route bob 15,0
+    route cy 17,0
+    fight ann bob at 1 for 9 running
+    fight cy bob at 1 for 9 running
+    """
+
+  stdout = """
+       1 A  ann attacks bob
+       1 A  cy attacks bob
+       1 A  cy steps over a border to 9,0
+       3 A  bob steps over a border to 9,0
+       5 A  ann steps over a border to 9,0
+       7 A  hands ann [net], bob [purse], cy [] to B: past the margin
+       8 B  takes ann [net], bob [purse], cy [] from A
+       9 B  ann stops attacking bob
+       9 B  cy stops attacking bob
+
+    Tick 10
+    +A--------+B--------+
+    |.........|....a.b.c|
+    +---------+---------+
+    Server A: 1 cell
+    Server B: 1 cell
+      ann [net] at 13,0, health 11
+      bob [purse] at 15,0, health 22
+      cy [] at 17,0, health 11
+
+    """
+
+  check_run(world, 10, stdout)
+}

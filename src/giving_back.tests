@@ -275,3 +275,49 @@ test "a cell that's owed is still given back after it has gone to spread a crowd
 
   check_run(world, 22, stdout)
 }
+
+test "two cells go back in one turn, and a fight across them goes to the earlier server"
+    with scenarios {
+  world = """
+    terrain ............
+    cell 4 by 1
+    owners ACB
+    takeover after 2
+    character bob at 7,0
+    character cy at 8,0
+    fight cy bob at 5 for 6
+    crash B at 2 for 5
+    crash C at 2 for 5
+    """
+
+  stdout = """
+       2 B  crashes
+       2 C  crashes
+       4 A  takes over cell 2,0, cy [] from B
+       4 A  takes over cell 1,0, bob [] from C
+       5 A  cy attacks bob
+       7 B  restarts
+       7 C  restarts
+       8 A  hands cell 2,0, bob [], cy [] to B: it is back
+       8 A  hands cell 1,0 to C: it is back
+       9 B  takes cell 2,0, bob [], cy [] from A
+       9 C  takes cell 1,0 from A
+      10 B  cy stops attacking bob
+
+    Tick 12
+    +A---+C---+B---+
+    |....|...b|c...|
+    +----+----+----+
+    Server A: 1 cell
+      shadow of bob from B at 7,0, health 14
+    Server B: 1 cell
+      bob [] at 7,0, health 14
+      cy [] at 8,0, health 14
+    Server C: 1 cell
+      shadow of bob from B at 7,0, health 14
+      shadow of cy from B at 8,0, health 14
+
+    """
+
+  check_run(world, 12, stdout)
+}

@@ -121,3 +121,78 @@ test "an item from tick 0 is a mistake" with scenarios {
     expect run_command("zero.world") == CommandResult { exit_code: 1, stderr }
   })
 }
+
+test "a seed gives just this run on a rough network" with scenarios {
+  world = """
+    terrain ..................
+    cell 6 by 1
+    owners ABC
+    takeover after 3
+    item gem at 9,0
+    character ann at 4,0 carrying key
+    character bob at 13,0 carrying axe
+    route ann 9,0 take gem 12,0
+    fight bob ann at 1 for 2
+    """
+
+  stdout = """
+       2 A  ann steps over a border to 6,0
+       4 A  hands ann [key] to B: past the margin
+       5 B  takes ann [key] from A
+       6 B  ann picks up gem
+       7 C  crashes
+      11 A  takes over cell 2,0, bob [axe] from C
+      11 B  ann steps over a border to 12,0
+      16 B  hands ann [key gem] to A: to join a fight
+      17 A  takes ann [key gem] from B
+      17 A  bob attacks ann
+      18 B  crashes
+      18 A  bob stops attacking ann
+      23 B  restarts
+      25 C  restarts
+      27 A  hands cell 2,0, ann [key gem], bob [axe] to C: it is back
+      28 C  crashes
+
+    Tick 30
+    +A-----+B-----+?-----+
+    |......|......|ab....|
+    +------+------+------+
+    Server A: 1 cell
+      shadow of ann from C at 12,0, health 18
+      shadow of bob from C at 13,0, health 18
+    In transit from A to C: 1 cell
+      ann [key gem] at 12,0, health 18
+      bob [axe] at 13,0, health 18
+    Server B: 1 cell
+      shadow of ann from A at 12,0, health 18
+      shadow of bob from A at 13,0, health 18
+    Server C (down): 0 cells
+
+    """
+
+  check_run(world, 30, stdout, "--delay 3 --loss 30 --duplication 20 --crashes 2 --seed 4")
+}
+
+test "a route whose way back to its start runs into water is a mistake" with scenarios {
+  world = """
+    terrain .....
+    terrain ..~..
+    terrain .....
+    cell 5 by 3
+    owners A
+    character ann at 0,1
+    route ann 0,1 2,0 4,1 repeat
+    """
+
+  stderr = "borders: lap.world:7: the way to 0,1 runs into water at 2,1\n"
+  with_worlds([("lap.world", world)], () => {
+    expect run_command("lap.world") == CommandResult { exit_code: 1, stderr }
+  })
+}
+
+test "a loss of over 100 percent is refused by its option's name" with scenarios {
+  with_worlds([("loss.world", "terrain ..\nowners AB\n")], () => {
+    result = run_command("loss.world --loss 101")
+    expect result.exit_code == 2 and result.stdout.is_empty() and result.stderr.contains("--loss")
+  })
+}

@@ -399,3 +399,60 @@ test "a take past the margin is handed over, even with nothing there" with scena
 
   check_run(world, 8, stdout)
 }
+
+test "a fight whose members take on two servers' ground visits each in turn" with scenarios {
+  world = """
+    terrain ...
+    terrain ...
+    terrain ...
+    owners AAA
+    owners BAC
+    owners AAA
+    item gem at 0,1
+    item ring at 2,1
+    character cy at 1,1
+    character bob at 1,1
+    character ann at 1,1
+    route cy wait 2 0,1 take gem
+    route bob wait 2 2,1 take ring
+    fight bob ann at 1 for 8 running
+    fight cy ann at 1 for 8 running
+    """
+
+  stdout = """
+       1 A  bob attacks ann
+       1 A  cy attacks ann
+       3 A  bob steps over a border to 2,1
+       3 A  cy steps over a border to 0,1
+       3 A  hands ann [], bob [], cy [] to B: to pick something up
+       4 B  takes ann [], bob [], cy [] from A
+       4 B  cy picks up gem
+       4 B  hands ann [], bob [], cy [gem] to C: to pick something up
+       5 C  takes ann [], bob [], cy [gem] from B
+       5 C  bob picks up ring
+
+    Tick 6
+    +A+A+A+
+    |. . .|
+    +B+A+C+
+    |c|a|b|
+    +A+A+A+
+    |. . .|
+    +-+-+-+
+    Server A: 7 cells
+      shadow of ann from C at 1,1, health 10
+      shadow of bob from C at 2,1, health 15
+      shadow of cy from C at 0,1, health 15
+    Server B: 1 cell
+      shadow of ann from C at 1,1, health 10
+      shadow of bob from C at 2,1, health 15
+      shadow of cy from C at 0,1, health 15
+    Server C: 1 cell
+      ann [] at 1,1, health 8
+      bob [ring] at 2,1, health 14, attacking ann
+      cy [gem] at 0,1, health 14, attacking ann
+
+    """
+
+  check_run(world, 6, stdout)
+}
