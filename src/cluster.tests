@@ -1,150 +1,21 @@
-// Runs random worlds, and checks the rules of NOTES.md from outside after every tick.
+// Puts random worlds through the audit, and checks how they end up.
 import random
-import ./census { Census, census }
+import ./audit { audit, audit_run }
+import ./census { census }
 import ./character { Character }
-import ./events { Entry, Event, Reason }
-import ./grid { Cell, Tile }
-import ./fight_audit { check_fights, check_meetings }
-import ./helpers { handovers, lines, run }
+import ./events { Event, Reason }
+import ./grid { Tile }
+import ./helpers { handovers, run }
+import ./log_audit { is_near }
 import ./network { Conditions }
-import ./pickup_audit { check_news_of_items, check_takes }
 import ./random_worlds {
   Extras, any_brawl, any_faults, any_gatherers, any_map, any_melee, any_pacers, any_simulation,
   any_tile, side,
 }
-import ./shadow_audit { Knowledge, check_nobody_vanishes, check_shadows_at_rest }
+import ./shadow_audit { check_shadows_at_rest }
 import ./simulation { Simulation }
-import ./takeover_audit { Owed }
-import ./world { Period, ServerId, World }
+import ./world { ServerId, World }
 import ./world_file
-
-// Looks at each tile of the map, and so shares nothing with the planner.
-fn is_near(simulation: Simulation, at: Tile, is_owned: fn(Cell) -> Bool) -> Bool {
-  rules = simulation.world.rules
-  for x in 0..side {
-    for y in 0..side {
-      cell = Cell { column: x / rules.grid.cell_width, row: y / rules.grid.cell_height }
-      is_close = (x - at.x).abs() <= rules.margin and (y - at.y).abs() <= rules.margin
-      if is_close and is_owned(cell) { return true }
-    }
-  }
-
-  false
-}
-
-// Applies a tick's log to the census before it, which has to give the census after it.
-fn check_log(simulation: Simulation, take replayed: Census, log: [Entry], after: Census) {
-  for entry in log {
-    here = Place.on(entry.server)
-    match entry.event {
-      :gave(cargo, to, reason) => {
-        if reason is :strayed {
-          for traveler in cargo.travelers {
-            at = after.characters[traveler.name].1.at
-            expect not is_near(simulation, at, cell => replayed.cells[cell] == here)
-          }
-        }
-
-        replayed.move(cargo, here, :between(entry.server, to))
-      }
-      :took(cargo, from) => replayed.move(cargo, :between(from, entry.server), here)
-      :took_over(cargo, from) => expect replayed.seize(entry.server, from) == cargo
-      :picked_up(name, item) => {
-        edit found = replayed.characters[name]
-        expect found.0 == here
-        expect replayed.cells[simulation.world.rules.grid.cell_of(found.1.at)] == here
-        found.1.inventory.push(item)
-      }
-      else => {}
-    }
-  }
-
-  expect replayed.cells == after.cells and replayed.items == after.items
-  for name, (place, character) in after.characters {
-    expect replayed.characters[name].0 == place
-    expect replayed.characters[name].1.inventory == character.inventory
-  }
-}
-
-// The log has a step if and only if the map had a border there, whatever any server believed.
-fn check_border_steps(simulation: Simulation, before: Census, log: [Entry], after: Census) {
-  var owners = Map.of_pairs(before.cells.map((cell, place) => (cell, owner_at(place))))
-  for entry in log {
-    :took(cargo, _) = entry.event else continue
-    for cell in cargo.cells { owners[cell] = entry.server }
-  }
-
-  grid = simulation.world.rules.grid
-  for server in simulation.world.servers() {
-    entries = log.filter(entry => entry.server == server)
-    for entry in entries {
-      :took_over(cargo, _) = entry.event else continue
-      for cell in cargo.cells { owners[cell] = server }
-    }
-
-    crossers = before.players(server, log).filter_map((name, character) => {
-      onto = after.characters[name].1.at
-      is_border = owners[grid.cell_of(character.at)] != owners[grid.cell_of(onto)]
-      if is_border { "{name} steps over a border to {onto}" } else { none }
-    })
-
-    expect lines(entries).filter(line => line.contains(" steps over "))
-      == crossers.map(text => "{simulation.now} {server}  {text}")
-
-    for entry in entries {
-      :gave(cargo, _, _) = entry.event else continue
-      for cell in cargo.cells { owners[cell] = none }
-    }
-  }
-}
-
-fn owner_at(place: Place) -> ServerId? {
-  if place is :on(id) { id } else { none }
-}
-
-// Shadows of these characters may be all around, but no running server controls them.
-fn check_out_of_play(simulation: Simulation, before: Census, after: Census) {
-  for name, (place, character) in after.characters {
-    is_in_play = place is :on(id) and not simulation.is_down(id)
-    if not is_in_play and before.characters[name].0 == place {
-      expect before.characters[name].1 == character
-    }
-  }
-}
-
-// No server spreads a crowd within ten ticks of giving or getting one.
-fn check_redraws(edit last_redraws: Map<ServerId, Int>, log: [Entry]) {
-  for entry in log {
-    (:gave(cargo, _, _) | :took(cargo, _) | :took_over(cargo, _)) = entry.event else continue
-    if cargo.cells.is_empty() { continue }
-    last = last_redraws.put(entry.server, entry.tick) else continue
-    if entry.event is :gave(_, _, reason) and reason is not :back { expect entry.tick - last >= 10 }
-  }
-}
-
-// A scripted crash or cut holds for all of its period. Any other fault takes chance.
-fn check_faults(simulation: Simulation, conditions: Conditions) {
-  (world, now) = (simulation.world, simulation.now)
-  sent = simulation.cluster.flights.filter_map(flight => {
-    if flight.packet.news.tick == now { (flight.packet.from, flight.packet.to) } else { none }
-  })
-
-  for from in world.servers() {
-    is_crashed = world.crashes.any(crash => crash.server == from and covers(crash.period, now))
-    if is_crashed or conditions.crashes == 0 { expect simulation.is_down(from) == is_crashed }
-
-    for to in world.servers() {
-      is_cut = world.cuts.any(cut => {
-        covers(cut.period, now) and [(from, to), (to, from)].has(cut.ends)
-      })
-
-      is_open = from != to and not is_cut and not simulation.is_down(from)
-      if not is_open or conditions.loss == 0 { expect sent.has((from, to)) == is_open }
-    }
-  }
-}
-
-fn covers(period: Period, tick: Int) -> Bool { 0 <= tick - period.start < period.ticks }
 
 const weathers = [
   Conditions {},
@@ -152,39 +23,6 @@ const weathers = [
   Conditions { max_delay: 4, loss: 30, duplication: 20, crashes: 2 },
   Conditions { max_delay: 25, loss: 10, duplication: 60, crashes: 10 },
 ]
-
-fn audit(seed: Int, conditions: Conditions, extras: Extras, ticks: Int = 100) {
-  var simulation = any_simulation(seed, conditions, extras)
-  audit_run(edit simulation, conditions, extras, ticks)
-}
-
-fn audit_run(edit simulation: Simulation, conditions: Conditions, extras: Extras, ticks: Int) {
-  var before = census(simulation)
-  var knowledge = Knowledge.new(simulation, before)
-  var last_redraws = Map<ServerId, Int>(), owed = Owed.new()
-  for _ in 0..ticks {
-    log = simulation.tick()
-    after = census(simulation)
-    knowledge.follow_tick(simulation, log, after)
-    knowledge.check_shadows(simulation)
-    if conditions == Conditions {} and not extras.has_faults {
-      check_nobody_vanishes(simulation, knowledge.history)
-    }
-
-    check_faults(simulation, conditions)
-    owed.check_tick(simulation, knowledge, before, log)
-    check_redraws(edit last_redraws, log)
-    check_out_of_play(simulation, before, after)
-    check_fights(simulation, before, log, after)
-    check_meetings(knowledge.history, log)
-    check_news_of_items(simulation, after)
-
-    check_takes(simulation, knowledge, before, log, after)
-    check_border_steps(simulation, before, log, after)
-    check_log(simulation, before, log, after)
-    before = after
-  }
-}
 
 test "the rules hold after every tick of a random world" {
   set_time_limit(120s)
@@ -454,7 +292,7 @@ fn first_attack(take world: World) -> Opening? {
 }
 
 // Neither is ever past the margin or in a crowd, since a fight can be missed while one of the two
-// is in transit, as it can in tick 1. NOTES.md allows that.
+// is in transit, as it can in tick 1. README.md allows that.
 test "on a quick network, walkers within their margins fight just where they would on one server" {
   var rng = random.new(each(0..300)), script = ""
   for name in ["ann", "bob"] {
