@@ -4,11 +4,12 @@ import ./census { census }
 import ./crowd_audit { check_redraws }
 import ./fault_audit { check_faults, check_out_of_play }
 import ./fight_audit { check_fights, check_meetings }
+import ./knowledge { Knowledge }
 import ./log_audit { check_border_steps, check_log }
 import ./network { Conditions }
 import ./pickup_audit { check_news_of_items, check_takes }
 import ./random_worlds { Extras, any_simulation }
-import ./shadow_audit { Knowledge, check_nobody_vanishes }
+import ./shadow_audit { check_nobody_vanishes, check_shadows }
 import ./simulation { Simulation }
 import ./takeover_audit { Owed }
 import ./world { ServerId }
@@ -26,7 +27,7 @@ pub fn audit_run(edit simulation: Simulation, conditions: Conditions, extras: Ex
     log = simulation.tick()
     after = census(simulation)
     knowledge.follow_tick(simulation, log, after)
-    knowledge.check_shadows(simulation)
+    check_shadows(simulation, knowledge)
     if conditions == Conditions {} and not extras.has_faults {
       check_nobody_vanishes(simulation, knowledge.history)
     }

@@ -4,7 +4,7 @@ import ./census { Census, cells_within, lying_in }
 import ./character { Character }
 import ./events { Entry }
 import ./grid { Cell, Tile }
-import ./shadow_audit { Knowledge }
+import ./knowledge { Knowledge }
 import ./simulation { Simulation }
 import ./world { Item, Rules, ServerId }
 

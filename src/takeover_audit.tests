@@ -3,7 +3,7 @@
 import ./census { Census, cells_within }
 import ./events { Cargo, Entry, Event }
 import ./grid { Cell }
-import ./shadow_audit { Knowledge }
+import ./knowledge { Knowledge }
 import ./simulation { Simulation }
 import ./world { Rules, ServerId }
 
