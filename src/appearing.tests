@@ -70,13 +70,13 @@ test "each map shows just the items whose tick has come, less those that were pi
     lying.append(simulation.world.items.filter(item => item.from == simulation.now))
     for entry in log {
       :picked_up(name, wanted) = entry.event else continue
-      at = found.characters[name].1.at
+      at = found.characters[name].at
       index = lying.find_where(item => item.name == wanted and item.at == at)
       lying.remove(index else panic("{name} picked up what wasn't there"))
     }
 
     // A character hides what's under it.
-    covered = Set.of(found.characters.map((_, (_, character)) => character.at))
+    covered = Set.of(found.characters.map((_, character) => character.at))
     expect starred_tiles(simulation) == Set.of(lying.map(item => item.at)).difference(covered)
   }
 }

@@ -7,7 +7,8 @@ import ./simulation { Simulation }
 import ./world { Item, ServerId }
 
 pub data Census {
-  characters: Map<Text, (Place, Character)> = Map(),
+  characters: Map<Text, Character> = Map(),
+  places: Map<Text, Place> = Map(),  // Where each of those is.
   cells: Map<Cell, Place> = Map(),
   items: List<Text> = [],    // Carried or not.
   untaken: List<Item> = [],  // On the ground, or still to appear.
@@ -19,7 +20,8 @@ pub fn census(simulation: Simulation) -> Census {
   var found = Census {}
   for (place, holdings) in simulation.cluster.places() {
     for name, character in holdings.characters {
-      expect found.characters.put(name, (place, character)) is none
+      expect found.places.put(name, place) is none
+      found.characters[name] = character
       found.items.extend(character.inventory)
       attack = character.attack else continue
       expect holdings.characters.has(attack.foe)
@@ -48,24 +50,23 @@ pub fn lying_in(tick: Int, items: [Item]) -> List<(Text, Tile)> {
 pub fn Census.move(edit self, cargo: Cargo, from: Place, to: Place) {
   for cell in cargo.cells { expect @cells.put(cell, to) == from }
   for traveler in cargo.travelers {
-    edit found = @characters[traveler.name]
-    expect found.0 == from and found.1.inventory == traveler.inventory
-    found.0 = to
+    expect @places.put(traveler.name, to) == from
+    expect @characters[traveler.name].inventory == traveler.inventory
   }
 }
 
 // Moves all that's on a peer, or between it and this server, to this server.
 pub fn Census.seize(edit self, server: ServerId, peer: ServerId) -> Cargo {
-  places: List<Place> = [:on(peer), :between(peer, server), :between(server, peer)]
-  var cells = @cells.filter((_, place) => places.has(place)).keys()
+  seized: List<Place> = [:on(peer), :between(peer, server), :between(server, peer)]
+  var cells = @cells.filter((_, place) => seized.has(place)).keys()
   cells.sort_with((one, other) => {
     one.row < other.row or (one.row == other.row and one.column < other.column)
   })
 
-  names = @characters.filter((_, found) => places.has(found.0)).keys().sorted()
+  names = @places.filter((_, place) => seized.has(place)).keys().sorted()
   for cell in cells { @cells[cell] = :on(server) }
-  for name in names { @characters[name].0 = :on(server) }
-  travelers = names.map(name => Traveler { name, inventory: @characters[name].1.inventory })
+  for name in names { @places[name] = :on(server) }
+  travelers = names.map(name => Traveler { name, inventory: @characters[name].inventory })
   Cargo { cells, travelers }
 }
 
@@ -77,7 +78,7 @@ pub fn are_within(steps: Int, one: Tile, other: Tile) -> Bool {
 // Returns the characters who were on a server for its turn, as they were before that turn. They
 // include those that it took in this tick, and those that it gave away afterward.
 pub fn Census.players(self, server: ServerId, log: [Entry]) -> Map<Text, Character> {
-  var names = @characters.filter((_, found) => found.0 == :on(server)).keys()
+  var names = @places.filter((_, place) => place == :on(server)).keys()
   for entry in log {
     (:took(cargo, _) | :took_over(cargo, _)) = entry.event else continue
     taken = cargo.travelers.map(traveler => traveler.name)
@@ -88,7 +89,7 @@ pub fn Census.players(self, server: ServerId, log: [Entry]) -> Map<Text, Charact
     }
   }
 
-  Map.of(names.sorted(), name => (name, @characters[name].1))
+  Map.of(names.sorted(), name => (name, @characters[name]))
 }
 
 // Returns the cells that have a tile within so many steps.

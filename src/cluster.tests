@@ -80,7 +80,7 @@ test "with no network faults, nobody stays on a downed server for long while ano
   for _ in 0..100 {
     _ = simulation.tick()
     earlier = replace(edit frozen, Map())
-    for name, (place, _) in census(simulation).characters {
+    for name, place in census(simulation).places {
       if not (place is :on(id) and simulation.is_down(id)) { continue }
       for other in world.servers().filter(other => not simulation.is_down(other)) {
         frozen[(name, place, other)] = (earlier.get((name, place, other)) else 0) + 1
@@ -150,14 +150,14 @@ fn check_comes_to_rest(seed: Int, conditions: Conditions, extras: Extras) {
   // Lost packets can silence a peer for long enough that its shadows are rightly dropped.
   if conditions.loss == 0 { check_shadows_at_rest(simulation, found) }
 
-  for _, (place, character) in found.characters {
-    expect is_near(simulation, character.at, cell => found.cells[cell] == place)
+  for name, character in found.characters {
+    expect is_near(simulation, character.at, cell => found.cells[cell] == found.places[name])
     expect character.attack is none
     if character.health == 0 { continue }
 
     expect character.route.next == character.route.steps.size
     for encounter in character.encounters {
-      foe = found.characters[encounter.attack.foe].1
+      foe = found.characters[encounter.attack.foe]
       expect foe.health == 0 or foe.at.distance(character.at) > 2
     }
   }
@@ -168,7 +168,7 @@ fn check_brawl(seed: Int, conditions: Conditions) {
   world = world_file.parse(any_map(edit rng, 5) + any_brawl(edit rng))
   var simulation = Simulation.new(world, conditions, seed)
   _ = run(edit simulation, 100)
-  for _, (_, character) in census(simulation).characters { expect character.encounters.is_empty() }
+  for _, character in census(simulation).characters { expect character.encounters.is_empty() }
 }
 
 test "whoever stands in reach of its foe attacks, wherever the borders and other fights are" {
@@ -249,8 +249,8 @@ test "once there's nothing left to take, gatherers stay on their servers and los
   for _ in 0..20 {
     before = census(simulation)
     expect handovers(simulation.tick()) == 0
-    for name, (_, character) in census(simulation).characters {
-      was = before.characters[name].1
+    for name, character in census(simulation).characters {
+      was = before.characters[name]
       expect character.at != was.at or character.route.next != was.route.next
     }
   }
@@ -269,9 +269,9 @@ test "on a quick network, walkers keep the same pace as on a single server" {
     _ = one.tick()
     _ = many.tick()
     found = census(many)
-    for name, (_, character) in census(one).characters {
-      expect found.characters[name].1
-        == Character { ..character, foothold: found.characters[name].1.foothold }
+    for name, character in census(one).characters {
+      expect found.characters[name]
+        == Character { ..character, foothold: found.characters[name].foothold }
     }
   }
 }
@@ -283,7 +283,7 @@ fn first_attack(take world: World) -> Opening? {
   var simulation = Simulation.new(world, Conditions {}, 1)
   for _ in 0..50 {
     if simulation.tick().any(entry => entry.event is :attacked(_, _)) {
-      tiles = Map.of_pairs(census(simulation).characters.map((name, found) => (name, found.1.at)))
+      tiles = Map.of_pairs(census(simulation).characters.map((name, each) => (name, each.at)))
       return Opening { tick: simulation.now, tiles }
     }
   }

@@ -31,10 +31,10 @@ fn covers(period: Period, tick: Int) -> Bool { 0 <= tick - period.start < period
 
 // Shadows of these characters may be all around, but no running server controls them.
 pub fn check_out_of_play(simulation: Simulation, before: Census, after: Census) {
-  for name, (place, character) in after.characters {
+  for name, place in after.places {
     is_in_play = place is :on(id) and not simulation.is_down(id)
-    if not is_in_play and before.characters[name].0 == place {
-      expect before.characters[name].1 == character
+    if not is_in_play and before.places[name] == place {
+      expect before.characters[name] == after.characters[name]
     }
   }
 }

@@ -66,7 +66,7 @@ fn stop_for_falls(edit players: Players, edit events: List<Event>) {
 // Health is lost only in a round between two characters on one running server, and no round is
 // skipped. The log tells of exactly those fights.
 pub fn check_fights(simulation: Simulation, before: Census, log: [Entry], after: Census) {
-  var expected = Map.of_pairs(before.characters.map((name, found) => (name, found.1)))
+  var expected = copy before.characters
   for server in simulation.world.servers() {
     var events = List<Event>()
     if not simulation.is_down(server) {
@@ -82,7 +82,7 @@ pub fn check_fights(simulation: Simulation, before: Census, log: [Entry], after:
       == events
   }
 
-  for name, (_, character) in after.characters {
+  for name, character in after.characters {
     expect character.health == expected[name].health
     expect character.attack == expected[name].attack
     expect character.encounters == expected[name].encounters
@@ -99,13 +99,14 @@ pub fn check_meetings(history: [Census], log: [Entry]) {
 }
 
 fn has_met_here(history: [Census], name: Str, now: Int) -> Bool {
-  at = history[now].characters[name].1.at
+  at = history[now].characters[name].at
   for past in reverse history {
-    (place, character) = past.characters[name]
+    character = past.characters[name]
     if character.at != at { return false }
-    for other_name, (other_place, other) in past.characters {
+    for other_name, other in past.characters {
       is_due = is_after(character, other_name, now) or is_after(other, name, now)
-      if is_due and other_place != place and are_within(2, at, other.at) { return true }
+      is_elsewhere = past.places[other_name] != past.places[name]
+      if is_due and is_elsewhere and are_within(2, at, other.at) { return true }
     }
   }
 

@@ -76,8 +76,8 @@ pub fn Knowledge.follow_tick(edit self, simulation: Simulation, log: [Entry], af
 
   rules = simulation.world.rules
   @strays.push(strays_in(after, rules))
-  for name, (place, character) in after.characters {
-    :on(server) = place else continue
+  for name, character in after.characters {
+    :on(server) = after.places[name] else continue
     for peer in @watchers(server, character.at, rules) {
       @mirrored.get_or_insert((server, peer, now), []).push((now, name, server))
     }
@@ -86,7 +86,7 @@ pub fn Knowledge.follow_tick(edit self, simulation: Simulation, log: [Entry], af
   for (from, to), handover in @handovers {
     if now - handover.sent > 5 { continue }
     for name in handover.names {
-      for peer in @watchers(from, @history[handover.sent].characters[name].1.at, rules) {
+      for peer in @watchers(from, @history[handover.sent].characters[name].at, rules) {
         if peer == to { continue }
         @mirrored.get_or_insert((from, peer, now), []).push((handover.sent, name, to))
       }
@@ -115,7 +115,8 @@ pub fn Knowledge.awaited_receipt(self, server: ServerId, peer: ServerId, now: In
 
 // Returns the server and tile of each character who is past its server's margin.
 fn strays_in(found: Census, rules: Rules) -> List<(ServerId, Tile)> {
-  found.characters.filter_map((_, (place, character)) => {
+  found.characters.filter_map((name, character) => {
+    place = found.places[name]
     :on(server) = place else return none
     nearby = cells_within(rules.margin, character.at, rules.grid)
     if nearby.any(cell => found.cells[cell] == place) { none } else { (server, character.at) }

@@ -30,7 +30,7 @@ pub fn check_log(simulation: Simulation, take replayed: Census, log: [Entry], af
       :gave(cargo, to, reason) => {
         if reason is :strayed {
           for traveler in cargo.travelers {
-            at = after.characters[traveler.name].1.at
+            at = after.characters[traveler.name].at
             expect not is_near(simulation, at, cell => replayed.cells[cell] == here)
           }
         }
@@ -40,19 +40,19 @@ pub fn check_log(simulation: Simulation, take replayed: Census, log: [Entry], af
       :took(cargo, from) => replayed.move(cargo, :between(from, entry.server), here)
       :took_over(cargo, from) => expect replayed.seize(entry.server, from) == cargo
       :picked_up(name, item) => {
-        edit found = replayed.characters[name]
-        expect found.0 == here
-        expect replayed.cells[simulation.world.rules.grid.cell_of(found.1.at)] == here
-        found.1.inventory.push(item)
+        expect replayed.places[name] == here
+        edit character = replayed.characters[name]
+        expect replayed.cells[simulation.world.rules.grid.cell_of(character.at)] == here
+        character.inventory.push(item)
       }
       else => {}
     }
   }
 
   expect replayed.cells == after.cells and replayed.items == after.items
-  for name, (place, character) in after.characters {
-    expect replayed.characters[name].0 == place
-    expect replayed.characters[name].1.inventory == character.inventory
+  for name, character in after.characters {
+    expect replayed.places[name] == after.places[name]
+    expect replayed.characters[name].inventory == character.inventory
   }
 }
 
@@ -73,7 +73,7 @@ pub fn check_border_steps(simulation: Simulation, before: Census, log: [Entry], 
     }
 
     crossers = before.players(server, log).filter_map((name, character) => {
-      onto = after.characters[name].1.at
+      onto = after.characters[name].at
       is_border = owners[grid.cell_of(character.at)] != owners[grid.cell_of(onto)]
       if is_border { "{name} steps over a border to {onto}" } else { none }
     })

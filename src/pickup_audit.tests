@@ -35,7 +35,7 @@ fn next_take(character: Character) -> Item? {
 }
 
 fn stands_to_fight(found: Census, name: Str) -> Bool {
-  found.characters.any((attacker, (_, character)) => {
+  found.characters.any((attacker, character) => {
     character.attack is some(attack)
       and not attack.is_running
       and (attacker == name or attack.foe == name)
@@ -56,19 +56,19 @@ pub fn check_takes(
     for entry in log.filter(entry => entry.server == server) {
       match entry.event {
         :picked_up(name, wanted) => {
-          item = Item { name: wanted, at: before.characters[name].1.at }
+          item = Item { name: wanted, at: before.characters[name].at }
           expect outlook.owns(item.at)
           lying.remove(
             lying.find((item.name, item.at)) else panic("{name} picked up what wasn't there")
           )
         }
         :found_nothing(name, wanted) => {
-          item = Item { name: wanted, at: before.characters[name].1.at }
-          expect next_take(before.characters[name].1) == item
+          item = Item { name: wanted, at: before.characters[name].at }
+          expect next_take(before.characters[name]) == item
           expect not lying.has((item.name, item.at)) and outlook.can_settle(item)
         }
         :gave(cargo, _, :pickup) => expect cargo.travelers.any(traveler => {
-          next_take(after.characters[traveler.name].1) is some(item)
+          next_take(after.characters[traveler.name]) is some(item)
             and not stands_to_fight(after, traveler.name)
             and not outlook.can_settle(item)
         })

@@ -15,8 +15,8 @@ pub fn check_shadows(simulation: Simulation, knowledge: Knowledge) {
 
     var expected = Map<Text, (Text, Tile, Int, ServerId)>()
     for (tick, name, source) in knowledge.pictures(id).sorted() {
-      if knowledge.history[now].characters[name].0 == :on(id) { continue }
-      character = knowledge.history[tick].characters[name].1
+      if knowledge.history[now].places[name] == :on(id) { continue }
+      character = knowledge.history[tick].characters[name]
       expected[name] = (name, character.at, character.health, source)
     }
 
@@ -33,14 +33,12 @@ pub fn check_nobody_vanishes(simulation: Simulation, history: [Census]) {
   rules = simulation.world.rules
   for id, server in simulation.cluster.servers {
     shown = server.shadows().map(each => each.shadow.name)
-    for name, (_, character) in previous.characters {
+    for name, character in previous.characters {
       is_in_sight = cells_within(rules.margin + 2, character.at, rules.grid).any(cell => {
         earlier.cells[cell] == :on(id) and previous.cells[cell] == :on(id)
       })
 
-      if is_in_sight {
-        expect shown.has(name) or present.characters[name].0 == :on(id)
-      }
+      if is_in_sight { expect shown.has(name) or present.places[name] == :on(id) }
     }
   }
 }
@@ -49,8 +47,8 @@ pub fn check_nobody_vanishes(simulation: Simulation, history: [Census]) {
 pub fn check_shadows_at_rest(simulation: Simulation, found: Census) {
   rules = simulation.world.rules
   for id, server in simulation.cluster.servers {
-    in_sight = found.characters.filter((_, (place, character)) => {
-      place != :on(id)
+    in_sight = found.characters.filter((name, character) => {
+      found.places[name] != :on(id)
         and cells_within(rules.margin + 2, character.at, rules.grid)
           .any(cell => found.cells[cell] == :on(id))
     })
@@ -58,8 +56,8 @@ pub fn check_shadows_at_rest(simulation: Simulation, found: Census) {
     sightings = server.shadows()
     expect sightings.map(each => each.shadow.name) == in_sight.keys().sorted()
     for Sighting { shadow, server: source, .. } in sightings {
-      (place, character) = in_sight[shadow.name]
-      expect place == :on(source)
+      character = in_sight[shadow.name]
+      expect found.places[shadow.name] == :on(source)
         and shadow.at == character.at
         and shadow.health == character.health
     }

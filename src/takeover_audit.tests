@@ -42,7 +42,7 @@ pub fn Owed.check_tick(
 
     @check_giving_back(simulation, knowledge, replayed, server, turn)
     for event in turn {
-      if event is :picked_up(name, item) { replayed.characters[name].1.inventory.push(item) }
+      if event is :picked_up(name, item) { replayed.characters[name].inventory.push(item) }
       if event is :gave(cargo, to, _) { replayed.move(cargo, :on(server), :between(server, to)) }
     }
   }
@@ -98,7 +98,7 @@ fn Owed.check_giving_back(
   if gifts.is_empty() { return }
   expect not turn.any(event => event is :gave(_, _, :crowd))
 
-  var left = Set.of(start.characters.filter((_, found) => found.0 == :on(server)).keys())
+  var left = Set.of(start.places.filter((_, place) => place == :on(server)).keys())
   for event in turn {
     :gave(cargo, _, reason) = event else continue
     names = Set.of(cargo.travelers.map(traveler => traveler.name))
@@ -119,7 +119,7 @@ fn Owed.check_giving_back(
 fn fight_of(found: Census, name: Text) -> Set<Text> {
   var members = Set.of([name])
   for _ in 0..found.characters.size {
-    for attacker, (_, character) in found.characters {
+    for attacker, character in found.characters {
       foe = character.attack?.foe else continue
       if members.has(attacker) or members.has(foe) { members.extend([attacker, foe]) }
     }
@@ -130,7 +130,7 @@ fn fight_of(found: Census, name: Text) -> Set<Text> {
 
 // Whether the character's fight goes along with the cells that are `given`, out of those `owned`.
 fn is_tied(found: Census, name: Text, given: Set<Cell>, owned: Set<Cell>, rules: Rules) -> Bool {
-  members = fight_of(found, name).map(member => found.characters[member].1)
+  members = fight_of(found, name).map(member => found.characters[member])
   nearby = members
     .flat_map(member => cells_within(rules.margin, member.at, rules.grid))
     .filter(cell => owned.has(cell))
