@@ -90,7 +90,7 @@ fn whereabouts(item: Item, simulation: Simulation, found: Census) -> Str {
 
 // Otherwise a change to the generator could leave these tests and the audit with nothing to look
 // at.
-test "in these worlds items appear wherever a cell can be, and are both missed and picked up" {
+test "in random worlds, items appear wherever a cell can be, and are both missed and picked up" {
   set_time_limit(120s)
   var counts = Map<Text, Int>()
   for seed in 0..40 {

@@ -31,38 +31,38 @@ test "the rules hold after every tick of a random world" {
 
 const all_extras = Extras { has_faults: true, has_patrols: true }
 
-test "they hold with scripted crashes, cut links and repeating routes too" {
+test "the rules hold with scripted crashes, cut links and repeating routes" {
   set_time_limit(120s)
   audit(each(0..60), weathers[each(0..4)], all_extras)
 }
 
 // This seed is a parameter, so that `stet test --for` tries new worlds.
-test "they hold for any seed" (seed: Int, weather: u8) {
+test "the rules hold with faults and patrols, for any seed" (seed: Int, weather: u8) {
   set_time_limit(120s)
   audit(seed, weathers[weather % 4], all_extras)
 }
 
 const with_takeovers = Extras { ..all_extras, has_takeovers: true }
 
-test "they hold through takeovers" {
+test "the rules hold through takeovers" {
   set_time_limit(120s)
   audit(each(0..60), weathers[each(0..4)], with_takeovers)
 }
 
-test "they hold through takeovers for any seed" (seed: Int, weather: u8) {
+test "the rules hold through takeovers, for any seed" (seed: Int, weather: u8) {
   set_time_limit(120s)
   audit(seed, weathers[weather % 4], with_takeovers)
 }
 
 const with_late_items = Extras { ..with_takeovers, has_late_items: true }
 
-test "they hold as items appear, with takeovers and without" {
+test "the rules hold as items appear, with takeovers and without" {
   set_time_limit(120s)
   extras = Extras { ..with_late_items, has_takeovers: each(false, true) }
   audit(each(0..25), weathers[each(0..4)], extras, ticks: 70)
 }
 
-test "they hold as items appear for any seed" (seed: Int, weather: u8) {
+test "the rules hold as items appear, for any seed" (seed: Int, weather: u8) {
   set_time_limit(120s)
   audit(seed, weathers[weather % 4], with_late_items, ticks: 70)
 }
@@ -94,7 +94,7 @@ test "with no network faults, nobody stays on a downed server for long while ano
 const lossy = Conditions { max_delay: 3, loss: 10, duplication: 10 }
 
 // In this world D hears nothing from E in ticks 375 to 380, long after everyone has stopped.
-test "they hold when lost packets silence a peer in a world at rest" {
+test "the rules hold when lost packets silence a peer in a world at rest" {
   audit(2423, lossy, Extras {}, ticks: 390)
 }
 
@@ -115,7 +115,7 @@ test "the random worlds have every kind of handover, pickups, falls and crashes"
   expect events.count(event => event is :crashed) >= 10
 }
 
-test "those with a takeover line have takeovers, and give cells back" {
+test "the random worlds with a takeover line have takeovers, and give cells back" {
   var events = List<Event>()
   for seed in 0..20 {
     var simulation = any_simulation(seed, weathers[2], with_takeovers)
@@ -133,7 +133,7 @@ test "a random world plays out its whole script, and then nothing changes hands"
   check_comes_to_rest(each(0..100), conditions, Extras { has_faults: each(false, true) })
 }
 
-test "it does so through takeovers, and no cell is left owed" {
+test "a random world comes to rest through takeovers, and no cell is left owed" {
   set_time_limit(120s)
   conditions = each(Conditions {}, Conditions { max_delay: 3, duplication: 10 }, lossy)
   check_comes_to_rest(each(0..60), conditions, Extras { has_faults: true, has_takeovers: true })
@@ -182,7 +182,7 @@ test "no brawl on a perfect network turns into a chase between servers" {
   check_brawl(each(60..600), Conditions {})
 }
 
-test "that holds for any seed" (seed: Int) {
+test "no brawl on a perfect network turns into a chase between servers, for any seed" (seed: Int) {
   set_time_limit(120s)
   check_brawl(seed, Conditions {})
 }
@@ -201,7 +201,7 @@ test "pacers only ever leave with a cell, and the borders around them settle" {
   expect handovers(run(edit simulation, 50)) == 0
 }
 
-test "pacers only ever leave with a cell through takeovers too" {
+test "pacers only ever leave with a cell, even through takeovers" {
   set_time_limit(120s)
   seed = each(0..60)
   var rng = random.new(seed)

@@ -71,7 +71,7 @@ test "a server gives cells away ten ticks apart" {
   expect ticks == [1, 11]
 }
 
-test "a crash doesn't cut those ten ticks short" {
+test "a crash doesn't shorten the ten ticks between two redraws" {
   var simulation = start("AAAB", [5, 5, 5, 5, 15, 25], "crowd 1\ncrash A at 2 for 1")
   gifts = run(edit simulation, 50).filter(entry => entry.event is :gave(_, _, _))
   expect gifts.map(entry => entry.tick) == [1, 11]

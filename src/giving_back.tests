@@ -33,7 +33,7 @@ test "cells go back together, row by row, with their items" {
 
 // Bob steps from cell 1,0 onto C's ground, and walks on to the margins of cell 1,1 and of A's
 // own cell 1,2. Neither of B's cells would take him along by itself.
-test "they count as one cell for who goes along" {
+test "cells that go back together count as one cell for who goes along" {
   bob = "character bob at 7,0\nroute bob 8,0 8,7"
   var simulation = start(["ABC", "ABC", "AAC"], "margin 1\n{bob}\ncrash B at 2 for 12")
   expect gifts(edit simulation, 30) == ["15 A  hands cell 1,0, cell 1,1, bob [] to B: it is back"]

@@ -14,7 +14,9 @@ fn in_order(items: [Item]) -> List<Item> {
   items.sorted_by(item => (item.name[..], item.at.x, item.from))
 }
 
-test "it agrees with a plain list, from which a take gets the earliest" (changes: List<Change>) {
+test "a cell's ground agrees with a plain list, where the earliest goes first" (
+  changes: List<Change>,
+) {
   var ground = Ground.new(), plain = List<Item>()
   for change in changes {
     match change {

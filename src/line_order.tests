@@ -50,12 +50,12 @@ fn check_melee(seed: Int) {
   check_any_order(any_map(edit rng, 4) + any_melee(edit rng), Conditions {}, seed, 25)
 }
 
-test "nor does it in a melee" {
+test "the order of a melee's lines changes no log and no map" {
   set_time_limit(120s)
   check_melee(each(0..150))
 }
 
-test "nor does it in a melee from any seed" (seed: Int) {
+test "the order of a melee's lines changes no log and no map, for any seed" (seed: Int) {
   set_time_limit(120s)
   check_melee(seed)
 }

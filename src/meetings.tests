@@ -17,7 +17,7 @@ test "a fight across a border starts once both are on one server" {
   ]
 }
 
-test "the foe comes over if the attacker's server is the earlier one" {
+test "the foe crosses for a fight if the attacker's server is the earlier one" {
   var simulation = start("{neighbors}\nfight ann bob at 3 for 2")
   expect lines(run(edit simulation, 20))[..3] == [
     "3 B  hands bob [axe] to A: to join a fight",

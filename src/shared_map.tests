@@ -8,7 +8,7 @@ Number is Bucketed {
 
 type Change = put(Number, u8) | remove(Number)
 
-test "it agrees with a plain map, and so does each earlier copy" (changes: List<Change>) {
+test "a shared map agrees with a plain one, and so does each earlier copy" (changes: List<Change>) {
   var map = SharedMap<Number, u8>.new(), plain = Map<Number, u8>()
   var copies = List<(SharedMap<Number, u8>, Map<Number, u8>)>()
   for change in changes {
