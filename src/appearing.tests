@@ -8,18 +8,11 @@ import ./helpers { check_same_output, rough }
 import ./main { check_run }
 import ./network { Conditions }
 import ./picture
-import ./random_worlds { Extras, any_simulation }
+import ./random_worlds { all_extras, any_simulation }
 import ./simulation { Simulation }
 import ./world { Item, World }
 
-const extras = Extras {
-  has_faults: true,
-  has_patrols: true,
-  has_takeovers: true,
-  has_late_items: true,
-}
-
-fn any_world(seed: Int) -> World { any_simulation(seed, Conditions {}, extras).world }
+fn any_world(seed: Int) -> World { any_simulation(seed, Conditions {}, all_extras).world }
 
 test "before an item's tick, the log and the maps are what they'd be without its line" {
   set_time_limit(120s)

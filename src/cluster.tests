@@ -5,12 +5,12 @@ import ./census { census }
 import ./character { Character }
 import ./events { Event, Reason }
 import ./grid { Tile }
-import ./helpers { handovers, run }
+import ./helpers { handovers, rough, run }
 import ./log_audit { is_near }
 import ./network { Conditions }
 import ./random_worlds {
-  Extras, any_brawl, any_faults, any_gatherers, any_map, any_melee, any_pacers, any_simulation,
-  any_tile, side,
+  Extras, all_extras, any_brawl, any_faults, any_gatherers, any_map, any_melee, any_pacers,
+  any_simulation, any_tile, side,
 }
 import ./shadow_audit { check_shadows_at_rest }
 import ./simulation { Simulation }
@@ -20,7 +20,7 @@ import ./world_file
 const weathers = [
   Conditions {},
   Conditions { max_delay: 3 },
-  Conditions { max_delay: 4, loss: 30, duplication: 20, crashes: 2 },
+  rough,
   Conditions { max_delay: 25, loss: 10, duplication: 60, crashes: 10 },
 ]
 
@@ -29,20 +29,20 @@ test "the rules hold after every tick of a random world" {
   audit(each(0..60), weathers[each(0..4)], Extras {})
 }
 
-const all_extras = Extras { has_faults: true, has_patrols: true }
+const faults_and_patrols = Extras { has_faults: true, has_patrols: true }
 
 test "the rules hold with scripted crashes, cut links and repeating routes" {
   set_time_limit(120s)
-  audit(each(0..60), weathers[each(0..4)], all_extras)
+  audit(each(0..60), weathers[each(0..4)], faults_and_patrols)
 }
 
 // This seed is a parameter, so that `stet test --for` tries new worlds.
 test "the rules hold with faults and patrols, for any seed" (seed: Int, weather: u8) {
   set_time_limit(120s)
-  audit(seed, weathers[weather % 4], all_extras)
+  audit(seed, weathers[weather % 4], faults_and_patrols)
 }
 
-const with_takeovers = Extras { ..all_extras, has_takeovers: true }
+const with_takeovers = Extras { ..faults_and_patrols, has_takeovers: true }
 
 test "the rules hold through takeovers" {
   set_time_limit(120s)
@@ -54,17 +54,15 @@ test "the rules hold through takeovers, for any seed" (seed: Int, weather: u8) {
   audit(seed, weathers[weather % 4], with_takeovers)
 }
 
-const with_late_items = Extras { ..with_takeovers, has_late_items: true }
-
 test "the rules hold as items appear, with takeovers and without" {
   set_time_limit(120s)
-  extras = Extras { ..with_late_items, has_takeovers: each(false, true) }
+  extras = Extras { ..all_extras, has_takeovers: each(false, true) }
   audit(each(0..25), weathers[each(0..4)], extras, ticks: 70)
 }
 
 test "the rules hold as items appear, for any seed" (seed: Int, weather: u8) {
   set_time_limit(120s)
-  audit(seed, weathers[weather % 4], with_late_items, ticks: 70)
+  audit(seed, weathers[weather % 4], all_extras, ticks: 70)
 }
 
 test "with no network faults, nobody stays on a downed server for long while another stays up" {
@@ -102,7 +100,7 @@ test "the rules hold when lost packets silence a peer in a world at rest" {
 test "the random worlds have every kind of handover, pickups, falls and crashes" {
   var events = List<Event>()
   for seed in 0..20 {
-    var simulation = any_simulation(seed, Conditions {}, all_extras)
+    var simulation = any_simulation(seed, Conditions {}, faults_and_patrols)
     events.append(run(edit simulation, 100).map(entry => entry.event))
   }
 
@@ -118,7 +116,7 @@ test "the random worlds have every kind of handover, pickups, falls and crashes"
 test "the random worlds with a takeover line have takeovers, and give cells back" {
   var events = List<Event>()
   for seed in 0..20 {
-    var simulation = any_simulation(seed, weathers[2], with_takeovers)
+    var simulation = any_simulation(seed, rough, with_takeovers)
     events.append(run(edit simulation, 100).map(entry => entry.event))
   }
 

@@ -7,7 +7,7 @@ import ./simulation { Simulation }
 import ./world_file
 
 // Four cells in a row, each ten tiles wide. Characters a, b, c… stand in the given columns.
-fn start(
+fn start_row(
   owners: Str,
   columns: [Int],
   script: Str,
@@ -21,7 +21,7 @@ fn start(
 
 test "a crowded server gives a neighbor a cell, with its characters and its items" {
   script = "crowd 3\nitem gem at 15,0\nroute c wait 5 take gem"
-  var simulation = start("AABC", [1, 2, 15, 16], script)
+  var simulation = start_row("AABC", [1, 2, 15, 16], script)
   expect lines(run(edit simulation, 50)) == [
     "1 A  hands cell 1,0, c [], d [] to B: to spread a crowd",
     "2 B  takes cell 1,0, c [], d [] from A",
@@ -30,17 +30,17 @@ test "a crowded server gives a neighbor a cell, with its characters and its item
 }
 
 test "a server at its limit keeps its cells" {
-  var simulation = start("AABC", [1, 2, 15, 16], "crowd 4")
+  var simulation = start_row("AABC", [1, 2, 15, 16], "crowd 4")
   expect run(edit simulation, 50).is_empty()
 }
 
 test "a crowd in one cell isn't passed around, even as it paces over the border" {
-  var simulation = start("ABCD", [9, 9, 8], "crowd 1\nroute a 11,0 8,0 repeat")
+  var simulation = start_row("ABCD", [9, 9, 8], "crowd 1\nroute a 11,0 8,0 repeat")
   expect handovers(run(edit simulation, 50)) == 0
 }
 
 test "a fight that straddles two cells goes whole with either" {
-  var simulation = start("AABC", [1, 1, 9, 10], "crowd 3\nfight c d at 1 for 5")
+  var simulation = start_row("AABC", [1, 1, 9, 10], "crowd 3\nfight c d at 1 for 5")
   expect lines(run(edit simulation, 3))[1..] == [
     "1 A  hands cell 1,0, c [], d [] to B: to spread a crowd",
     "2 B  takes cell 1,0, c [], d [] from A",
@@ -49,36 +49,36 @@ test "a fight that straddles two cells goes whole with either" {
 }
 
 test "someone in a cell's margin goes with it, rather than be stranded" {
-  var simulation = start("AABC", [1, 2, 19], "crowd 2\nroute c 21,0")
+  var simulation = start_row("AABC", [1, 2, 19], "crowd 2\nroute c 21,0")
   expect handovers(run(edit simulation, 50)) == 1
   expect controllers(simulation, "c") == ['B']
 }
 
 test "a cell in transit is drawn with no owner" {
-  var simulation = start("AAAB", [5, 5, 15, 15, 25, 25], "crowd 2")
+  var simulation = start_row("AAAB", [5, 5, 15, 15, 25, 25], "crowd 2")
   _ = simulation.tick()
   expect picture.draw(simulation).contains("+A---------+A---------+?---------+B---------+")
 }
 
 test "a distant server helps if the neighbor is busy" {
-  var simulation = start("AABC", [5, 15, 25, 25], "crowd 1")
+  var simulation = start_row("AABC", [5, 15, 25, 25], "crowd 1")
   expect lines(run(edit simulation, 1)) == ["1 A  hands cell 0,0, a [] to C: to spread a crowd"]
 }
 
 test "a server gives cells away ten ticks apart" {
-  var simulation = start("AAAB", [5, 5, 5, 5, 15, 25], "crowd 1")
+  var simulation = start_row("AAAB", [5, 5, 5, 5, 15, 25], "crowd 1")
   ticks = run(edit simulation, 50).filter(entry => entry.server == 'A').map(entry => entry.tick)
   expect ticks == [1, 11]
 }
 
 test "a crash doesn't shorten the ten ticks between two redraws" {
-  var simulation = start("AAAB", [5, 5, 5, 5, 15, 25], "crowd 1\ncrash A at 2 for 1")
+  var simulation = start_row("AAAB", [5, 5, 5, 5, 15, 25], "crowd 1\ncrash A at 2 for 1")
   gifts = run(edit simulation, 50).filter(entry => entry.event is :gave(_, _, _))
   expect gifts.map(entry => entry.tick) == [1, 11]
 }
 
 test "the redrawing ends with an even spread, over a rough network" {
-  var simulation = start("AAAB", [5, 5, 5, 5, 15, 15, 25, 25], "crowd 2", rough, each(0..10))
+  var simulation = start_row("AAAB", [5, 5, 5, 5, 15, 15, 25, 25], "crowd 2", rough, each(0..10))
   _ = run(edit simulation, 200)
   expect simulation.cluster.servers.all((_, each) => each.ledger.holdings.characters.size == 4)
   expect handovers(run(edit simulation, 100)) == 0

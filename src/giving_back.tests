@@ -6,7 +6,7 @@ import ./simulation { Simulation }
 import ./world_file
 
 // Each cell is four tiles wide and four high. A silent server's disk is tried after two ticks.
-fn start(owners: [Str], script: Str) -> Simulation {
+fn start_blocks(owners: [Str], script: Str) -> Simulation {
   terrain = "terrain {"....".repeat(owners[0].size)}\n".repeat(4 * owners.size)
   rows = owners.map(row => "owners {row}\n").join("")
   world = world_file.parse("{terrain}cell 4 by 4\n{rows}takeover after 2\n{script}")
@@ -19,7 +19,7 @@ fn gifts(edit simulation: Simulation, ticks: Int) -> List<Text> {
 
 test "cells go back together, row by row, with their items" {
   script = "item gem at 9,1\ncharacter bob at 9,1\nroute bob wait 9 take gem\ncrash B at 2 for 5"
-  var simulation = start(["ABB", "BBA"], script)
+  var simulation = start_blocks(["ABB", "BBA"], script)
   cargo = "cell 1,0, cell 2,0, cell 0,1, cell 1,1, bob []"
   expect lines(run(edit simulation, 20)) == [
     "2 B  crashes",
@@ -35,7 +35,7 @@ test "cells go back together, row by row, with their items" {
 // own cell 1,2. Neither of B's cells would take him along by itself.
 test "cells that go back together count as one cell for who goes along" {
   bob = "character bob at 7,0\nroute bob 8,0 8,7"
-  var simulation = start(["ABC", "ABC", "AAC"], "margin 1\n{bob}\ncrash B at 2 for 12")
+  var simulation = start_blocks(["ABC", "ABC", "AAC"], "margin 1\n{bob}\ncrash B at 2 for 12")
   expect gifts(edit simulation, 30) == ["15 A  hands cell 1,0, cell 1,1, bob [] to B: it is back"]
 }
 
@@ -48,7 +48,7 @@ const border_fight: Str = """
   """
 
 test "a fight that's due to two servers goes to the earlier one" {
-  var simulation = start(["ACB"], border_fight)
+  var simulation = start_blocks(["ACB"], border_fight)
   expect gifts(edit simulation, 9) == [
     "8 A  hands cell 2,0, bob [], cy [] to B: it is back",
     "8 A  hands cell 1,0 to C: it is back",
@@ -56,7 +56,7 @@ test "a fight that's due to two servers goes to the earlier one" {
 }
 
 test "cells that wait for an earlier parcel's receipt hold no others up" {
-  var simulation = start(["ACB"], border_fight)
+  var simulation = start_blocks(["ACB"], border_fight)
   _ = run(edit simulation, 7)
   var peers = Peers.new(), ledger = copy simulation.cluster.servers['A'].ledger
   for flight in simulation.cluster.flights {
@@ -73,7 +73,7 @@ test "cells that wait for an earlier parcel's receipt hold no others up" {
 test "giving back doesn't wait for a redraw's ten ticks, and starts them afresh" {
   down = each(4, 30)
   crowd = "crowd 1\ncharacter amy at 0,0\ncharacter ann at 0,0\ncharacter art at 5,0"
-  var simulation = start(["AAB"], "{crowd}\ncrash B at 1 for {down}")
+  var simulation = start_blocks(["AAB"], "{crowd}\ncrash B at 1 for {down}")
   _ = run(edit simulation, 3)
   expect gifts(edit simulation, 60) == [
     "{down + 2} A  hands cell 2,0 to B: it is back",
@@ -83,19 +83,20 @@ test "giving back doesn't wait for a redraw's ten ticks, and starts them afresh"
 
 // C takes B's cell from A's disk in tick 6, and hears from B in every tick from then on.
 test "only news from after the last takeover counts" {
-  var simulation = start(["ABC"], "crash B at 1 for 4\ncut A C at 4 for 9\ncrash A at 6 for 99")
+  var simulation =
+    start_blocks(["ABC"], "crash B at 1 for 4\ncut A C at 4 for 9\ncrash A at 6 for 99")
   expect gifts(edit simulation, 20) == ["8 C  hands cell 1,0 to B: it is back"]
 }
 
 test "a cell that's taken over on its way back is still owed" {
-  var simulation = start(["AB"], "crash B at 1 for 4\ncrash B at 7 for 5")
+  var simulation = start_blocks(["AB"], "crash B at 1 for 4\ncrash B at 7 for 5")
   expect gifts(edit simulation, 20)
     == ["6 A  hands cell 1,0 to B: it is back", "13 A  hands cell 1,0 to B: it is back"]
 }
 
 test "a cell that's taken over on its way to spread a crowd isn't owed" {
   crowd = "crowd 1\ncharacter ann at 0,0\ncharacter art at 5,0"
-  var simulation = start(["AAB"], "{crowd}\ncrash B at 2 for 5")
+  var simulation = start_blocks(["AAB"], "{crowd}\ncrash B at 2 for 5")
   expect lines(run(edit simulation, 9))[2..5] == [
     "4 A  takes over cell 1,0, cell 2,0, art [] from B",
     "7 B  restarts",

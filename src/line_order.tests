@@ -5,7 +5,7 @@ import ./helpers { check_same_output, rough }
 import ./main { with_worlds }
 import ./network { Conditions }
 import ./picture
-import ./random_worlds { Extras, any_map, any_melee, any_world_file }
+import ./random_worlds { all_extras, any_map, any_melee, any_world_file }
 import ./simulation { Simulation }
 import ./world_file
 
@@ -31,18 +31,11 @@ fn check_any_order(text: Str, conditions: Conditions, seed: Int, ticks: Int) {
   check_same_output(edit one, edit other, ticks)
 }
 
-const extras = Extras {
-  has_faults: true,
-  has_patrols: true,
-  has_takeovers: true,
-  has_late_items: true,
-}
-
 test "the order of a world's lines changes no log and no map" {
   set_time_limit(120s)
   seed = each(0..30)
   var rng = random.new(seed)
-  check_any_order(any_world_file(edit rng, extras), each(Conditions {}, rough), seed, 60)
+  check_any_order(any_world_file(edit rng, all_extras), each(Conditions {}, rough), seed, 60)
 }
 
 fn check_melee(seed: Int) {

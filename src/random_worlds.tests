@@ -1,4 +1,4 @@
-// Makes the random worlds that cluster.tests audits.
+// Makes the random worlds that other tests run.
 import random
 import ./network { Conditions }
 import ./simulation { Simulation }
@@ -13,6 +13,13 @@ pub data Extras {
   has_patrols: Bool = false,  // Routes that repeat, so the world never comes to rest.
   has_takeovers: Bool = false,
   has_late_items: Bool = false,  // Items with a `from`, and gatherers who keep looking for them.
+}
+
+pub const all_extras = Extras {
+  has_faults: true,
+  has_patrols: true,
+  has_takeovers: true,
+  has_late_items: true,
 }
 
 pub fn any_tile(edit rng: random.Rng) -> Text { "{rng.below(side)},{rng.below(side)}" }
