@@ -3,14 +3,10 @@
 # kind happens thousands of times on a map of a million cells, among routes of 400,000 words. This
 # takes a few seconds, and any one of them would take about a minute or more if it did.
 set -eu
+. "$(dirname "$0")/open_map.sh"
 
 # A has the left half and B the right, apart from one cell of C's in the last row.
-awk 'BEGIN {
-  for (x = 0; x < 1000; x++) { row = row "."; owners = owners (x < 500 ? "A" : "B") }
-  for (y = 0; y < 1000; y++) print "terrain " row
-  for (y = 0; y < 999; y++) print "owners " owners
-  print "owners " substr(owners, 1, 500) "C" substr(owners, 502)
-}' > map
+open_map 1000 1000 1 AB | awk '/^owners/ && ++row == 1000 { sub(/B/, "C") } 1' > map
 
 # Runs the map with the lines on standard input, and expects 5,000 crossings that end in $1.
 # Every route is written out again and again, until it's long enough.

@@ -2,12 +2,13 @@
 # Twenty characters with routes of 50,000 steps keep crossing a border. This takes a few seconds,
 # and would take minutes if a crossing cost time for each step.
 set -eu
+. "$(dirname "$0")/open_map.sh"
 
 # Prints the world, with routes that name every tile of $1 laps.
 world() {
+  open_map 40 20 20 AB
   awk -v laps="$1" 'BEGIN {
-    for (y = 0; y < 20; y++) print "terrain ........................................"
-    print "cell 20 by 20\nowners AB\ncrowd 99"
+    print "crowd 99"
     for (n = 0; n < 20; n++) {
       printf "character c%d at 15,%d\nroute c%d", n, n, n
       for (lap = 0; lap < laps; lap++) {

@@ -2,13 +2,10 @@
 # Runs 26 servers and 5,000 characters on a map of a million tiles, over a rough network, and
 # checks that every character comes out once, with what it carried.
 set -eu
+. "$(dirname "$0")/open_map.sh"
 
+open_map 1040 1000 20 ABCDEFGHIJKLMNOPQRSTUVWXYZ > large.world
 awk 'BEGIN {
-  for (x = 0; x < 1040; x++) row = row "."
-  for (y = 0; y < 1000; y++) print "terrain " row
-  print "cell 20 by 20"
-  for (x = 0; x < 52; x++) owners = owners sprintf("%c", 65 + int(x / 2))
-  for (y = 0; y < 50; y++) print "owners " owners
   print "crowd 200"
   for (n = 0; n < 5000; n++) {
     pair = int(n / 2)
@@ -18,7 +15,7 @@ awk 'BEGIN {
     print "route c" n " " (400 + pair % 200) "," (400 + pair % 170) " " x "," y " repeat"
     if (n % 10 == 1) print "fight c" n " c" (n - 1) " at " (1 + n % 100) " for 80 running"
   }
-}' > large.world
+}' >> large.world
 
 "$PROGRAM" large.world --ticks 300 --delay 4 --loss 20 --duplication 10 --crashes 1 > out
 

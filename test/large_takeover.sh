@@ -3,14 +3,14 @@
 # of them, while they're owed or while their parcel is held up. This takes a few seconds, and would
 # take minutes if it did.
 set -eu
+. "$(dirname "$0")/open_map.sh"
 
+open_map 1000 1000 1 AB > cells.world
 awk 'BEGIN {
-  for (x = 0; x < 1000; x++) { row = row "."; owners = owners (x < 500 ? "A" : "B") }
-  for (y = 0; y < 1000; y++) print "terrain " row "\nowners " owners
   for (y = 0; y < 1000; y++) for (x = 500; x < 1000; x += 5) print "item herb at " x "," y
   print "character bob at 999,999 carrying key\nroute bob wait 50000 995,999 take herb"
   print "takeover after 3\ncrash B at 10 for 30000\ncut A B at 30011 for 20000"
-}' > cells.world
+}' >> cells.world
 
 timeout 30 "$PROGRAM" cells.world --ticks 80000 > out
 grep -q '^  13 A  takes over cell 500,0, .*, cell 999,999, bob \[key\] from B$' out

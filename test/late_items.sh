@@ -3,18 +3,16 @@
 # back. A tick mustn't cost time for each of them. This takes a few seconds, and would take minutes
 # if it did.
 set -eu
+. "$(dirname "$0")/open_map.sh"
 
+open_map 1000 1000 20 AB > late.world
 awk 'BEGIN {
-  for (x = 0; x < 1000; x++) row = row "."
-  for (x = 0; x < 50; x++) owners = owners (x < 25 ? "A" : "B")
-  for (y = 0; y < 1000; y++) print "terrain " row
-  print "cell 20 by 20\ntakeover after 3\ncrash B at 100 for 5000"
-  for (y = 0; y < 50; y++) print "owners " owners
+  print "takeover after 3\ncrash B at 100 for 5000"
   for (y = 0; y < 1000; y++) for (x = 0; x < 1000; x++) {
     print "item herb at " x "," y " from " (1 + x + y % 30 * 1000)
   }
   print "character ann at 499,9\nroute ann wait 9497 500,9 take herb take herb take herb take herb"
-}' > late.world
+}' >> late.world
 
 timeout 60 "$PROGRAM" late.world --ticks 15000 > out
 

@@ -2,15 +2,13 @@
 # Two hundred characters gather among a million herbs in four cells. This takes a few seconds, and
 # would take minutes if a take cost time for each item in its cell.
 set -eu
+. "$(dirname "$0")/open_map.sh"
 
 # Prints the world, with cells that are $1 tiles wide and high.
 world() {
-  awk -v side="$1" 'BEGIN {
-    for (x = 0; x < 1000; x++) row = row "."
-    for (x = 0; x < 1000; x += side) owners = owners (x < 500 ? "A" : "B")
-    for (y = 0; y < 1000; y++) print "terrain " row
-    for (y = 0; y < 1000; y += side) print "owners " owners
-    print "cell " side " by " side "\ncrowd 999"
+  open_map 1000 1000 "$1" AB
+  awk 'BEGIN {
+    print "crowd 999"
     for (y = 0; y < 1000; y++) for (x = 0; x < 1000; x++) print "item herb at " x "," y
     for (n = 0; n < 200; n++) {
       printf "character c%d at 0,%d\nroute c%d", n, n * 5, n

@@ -3,21 +3,21 @@
 # called and whenever they appear. Each world has 200,000 items in one cell, and as many takes. This
 # takes a few seconds, and any one of them would take about a minute or more if it did.
 set -eu
+. "$(dirname "$0")/open_map.sh"
 
 count=200000
 
 # Ann stands at 0,0. $1 gives the nth item's line and $2 her nth take, in awk. Each of her takes has
 # to be logged as $3.
 check() {
+  open_map 1000 500 500 AB > kind.world
   awk -v count=$count 'BEGIN {
-    for (x = 0; x < 1000; x++) row = row "."
-    for (y = 0; y < 500; y++) print "terrain " row
-    print "cell 500 by 500\nowners AB\ncharacter ann at 0,0"
+    print "character ann at 0,0"
     for (n = 1; n <= count; n++) print "item " '"$1"'
     printf "route ann"
     for (n = 1; n <= count; n++) printf " take %s", '"$2"'
     print ""
-  }' > kind.world
+  }' >> kind.world
 
   timeout 30 "$PROGRAM" kind.world --ticks $count > out || { echo "slow or failed: $*"; exit 1; }
   [ "$(grep -c " A  ann $3 " out)" = $count ] || { echo "wrong log: $*"; exit 1; }
