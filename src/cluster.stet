@@ -2,7 +2,7 @@
 part proofs/cluster
 
 import ./custody {
-  after_takeover, are_links_in_step, contents, has_dropped_nothing, is_anywhere, is_at, is_genuine,
+  after_takeover, are_links_in_step, contents, has_no_new_item, is_anywhere, is_at, is_genuine,
   is_intact, is_untaken, link, spares_the_fallen,
 }
 import ./events { Event, tells_of_miss }
@@ -169,7 +169,7 @@ pub fn Cluster.deliver(edit self, flight: Size, now: Int) -> Event? {
       or is_intact(old @servers, :between(from, to), @servers, :on(to), asset)
   }
 
-  proof nothing_is_dropped(:between(from, to), old @servers, @servers, @grid)
+  proof no_item_is_new(:between(from, to), old @servers, @servers, @grid)
 
   // A parcel arrives whole, so nobody's foe is left behind or changed.
   prove every name: Text, place: Place {
@@ -197,7 +197,7 @@ pub fn Cluster.crash(edit self, id: ServerId) {
   }
 
   @servers[id].crash()
-  prove has_dropped_nothing(old @servers, @servers, @grid)
+  prove has_no_new_item(old @servers, @servers, @grid)
 }
 
 pub fn Cluster.restart(edit self, id: ServerId, now: Int) {
@@ -206,7 +206,7 @@ pub fn Cluster.restart(edit self, id: ServerId, now: Int) {
   }
 
   @servers[id].restart(now)
-  prove has_dropped_nothing(old @servers, @servers, @grid)
+  prove has_no_new_item(old @servers, @servers, @grid)
 }
 
 // Has a server try a peer's disk, if that peer has been silent for long enough.
@@ -286,7 +286,7 @@ pub fn Cluster.try_disk(edit self, id: ServerId, peer: ServerId, now: Int) -> Ev
     }
   }
 
-  proof moves_lose_nothing(old @servers, @servers, id, peer, @grid)
+  proof takeover_keeps_invariants(old @servers, @servers, id, peer, @grid)
   event
 }
 
@@ -306,7 +306,7 @@ pub fn Cluster.take_turn(edit self, id: ServerId, now: Int) -> List<Event> {
     }
   }
 
-  // **Exact inventory.** No item is dropped or copied, in play or on the way into a parcel.
+  // **Exact inventory.** No item is lost or copied, in play or on the way into a parcel.
   claim @servers[id].ledger.keeps_items((old @servers)[id].ledger, @servers[id].rules.grid, now)
 
   // **Pacing** causes no handover, and only a crowd or a debt costs a server a cell.
@@ -340,13 +340,13 @@ pub fn Cluster.take_turn(edit self, id: ServerId, now: Int) -> List<Event> {
   prove every item: Item, place: Place {
     if is_untaken_at(@servers, place, item, @grid) {
       (place != :on(id) and is_untaken_at(old @servers, place, item, @grid))
-        or ledger.has_left(was, item, @grid)
+        or ledger.still_has(was, item, @grid)
     }
   }
 
-  proof nothing_is_dropped(:on(id), old @servers, @servers, @grid)
+  proof no_item_is_new(:on(id), old @servers, @servers, @grid)
   prove every item: Item {
-    if was.holdings.cells.has(@grid.cell_of(item.at)) and not ledger.has_left(was, item, @grid) {
+    if was.holdings.cells.has(@grid.cell_of(item.at)) and not ledger.still_has(was, item, @grid) {
       not is_untaken(@servers, item, @grid)
     }
   } by {

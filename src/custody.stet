@@ -46,7 +46,8 @@ pub spec fn is_untaken(servers: Servers, item: Item, grid: Grid) -> Bool {
   any place: Place { is_untaken_at(servers, place, item, grid) }
 }
 
-pub spec fn has_dropped_nothing(before: Servers, after: Servers, grid: Grid) -> Bool {
+// Whether no item has been put on the ground anywhere.
+pub spec fn has_no_new_item(before: Servers, after: Servers, grid: Grid) -> Bool {
   every item: Item {
     if is_untaken(after, item, grid) { is_untaken(before, item, grid) }
   }
@@ -61,8 +62,8 @@ pub spec fn is_intact(
   asset: Asset,
 ) -> Bool {
   contents(before, origin) is some(was)
-    and contents(after, place) is some(now)
-    and now.agrees(was, asset)
+    and contents(after, place) is some(holdings)
+    and holdings.agrees(was, asset)
 }
 
 // Where a takeover of `peer` by `taker` leaves what was at this place.

@@ -45,7 +45,7 @@ pub fn stop_attacks_of_fallen(edit holdings: Holdings, names: [Text], edit event
   for index, name in names {
     invariant every done: Text, foe: Text {
       if names[..index].has(done) and holdings.is_attacking(done, foe) {
-        holdings.is_standing(done) and holdings.is_standing(foe)
+        holdings.is_alive(done) and holdings.is_alive(foe)
       }
     }
 

@@ -62,29 +62,29 @@ pub spec fn Holdings.keeps_items(
   before: Holdings,
   asset: Asset,
   grid: Grid,
-  tick: Int,
+  now: Int,
 ) -> Bool {
   match asset {
     // A character has exactly the inventory that it had. Or it has added one item: the one that its
-    // route told it to take, which lay on its own tile by that tick, and on its own server's
+    // route told it to take, which lay on its own tile by now, and on its own server's
     // ground.
     :character(name) => before.characters.get(name) is some(was)
-      and @characters.get(name) is some(now)
-      and (now.inventory == was.inventory
+      and @characters.get(name) is some(character)
+      and (character.inventory == was.inventory
         or (was.route.step() is some(:pick_up(item))
           and before.cells.get(grid.cell_of(was.at)) is some(ground)
           and (any each: Item {
-            ground.has(each) and each.name == item and each.at == was.at and each.from <= tick
+            ground.has(each) and each.name == item and each.at == was.at and each.from <= now
           })
-          and now.inventory == was.inventory + [item]))
+          and character.inventory == was.inventory + [item]))
 
     // A cell has gained no item, and has lost none that's still to appear.
     :cell(cell) => before.cells.get(cell) is some(was)
-      and @cells.get(cell) is some(now)
-      and every item: Item { not now.has(item) or was.has(item) }
+      and @cells.get(cell) is some(ground)
+      and every item: Item { not ground.has(item) or was.has(item) }
       and every item: Item {
-        now.count_of(item) <= was.count_of(item)
-          and (item.from <= tick or now.count_of(item) == was.count_of(item))
+        ground.count_of(item) <= was.count_of(item)
+          and (item.from <= now or ground.count_of(item) == was.count_of(item))
       }
   }
 }
@@ -95,11 +95,11 @@ pub spec fn Holdings.has_only_fought(self, before: Holdings) -> Bool {
     and @has_same_stock(before)
     and identical(@cells, before.cells)
     and every name: Text {
-      if @characters.get(name) is some(now) {
+      if @characters.get(name) is some(character) {
         before.characters.get(name) is some(was)
-          and now.at == was.at
-          and now.route == was.route
-          and now.inventory == was.inventory
+          and character.at == was.at
+          and character.route == was.route
+          and character.inventory == was.inventory
       }
     }
 }
@@ -110,17 +110,17 @@ pub spec fn Holdings.has_only_stepped(
   before: Holdings,
   name: Text,
   grid: Grid,
-  tick: Int,
+  now: Int,
 ) -> Bool {
   @has_same_assets(before)
     and @has_same_stock(before)
-    and @keeps_items(before, :character(name), grid, tick)
+    and @keeps_items(before, :character(name), grid, now)
     and @characters.get(name)?.attack == before.characters.get(name)?.attack
-    and @is_standing(name) == before.is_standing(name)
+    and @is_alive(name) == before.is_alive(name)
     and every other: Text {
       other == name or @characters.get(other) == before.characters.get(other)
     }
-    and every cell, _ in @cells { @keeps_items(before, :cell(cell), grid, tick) }
+    and every cell, _ in @cells { @keeps_items(before, :cell(cell), grid, now) }
 }
 
 // Names a part of some holdings.
@@ -163,7 +163,8 @@ pub spec fn Holdings.has_untaken(self, item: Item, grid: Grid) -> Bool {
   @cells.get(grid.cell_of(item.at)) is some(ground) and ground.has(item)
 }
 
-pub spec fn Holdings.has_dropped_nothing(self, before: Holdings, grid: Grid) -> Bool {
+// Whether no item has been put on the ground. One that appears was in its cell all along.
+pub spec fn Holdings.has_no_new_item(self, before: Holdings, grid: Grid) -> Bool {
   every item: Item {
     if @has_untaken(item, grid) { before.has_untaken(item, grid) }
   }
@@ -195,14 +196,14 @@ pub spec fn Holdings.is_attacking(self, name: Text, foe: Text) -> Bool {
     and attack.foe == foe
 }
 
-pub spec fn Holdings.is_standing(self, name: Text) -> Bool {
+pub spec fn Holdings.is_alive(self, name: Text) -> Bool {
   @characters.get(name) is some(character) and character.health > 0
 }
 
 // Whether no attack here is by or on someone who has fallen.
 pub spec fn Holdings.spares_the_fallen(self) -> Bool {
   every name: Text, foe: Text {
-    if @is_attacking(name, foe) { @is_standing(name) and @is_standing(foe) }
+    if @is_attacking(name, foe) { @is_alive(name) and @is_alive(foe) }
   }
 }
 

@@ -76,21 +76,21 @@ pub fn Ledger.send(edit self, peer: ServerId, selection: Selection, now: Int) {
 
 // The effect of a peer's link: a new parcel is unpacked as it is, and a receipt frees our own.
 pub spec fn Ledger.has_taken_in(self, before: Ledger, peer: ServerId, theirs: Link) -> Bool {
-  (was, now) = (before.link(peer), @link(peer))
+  (was, link) = (before.link(peer), @link(peer))
   is_unpacked = if theirs.parcel is some(parcel) and theirs.sent > was.received {
-    now.received == theirs.sent and every asset: Asset {
+    link.received == theirs.sent and every asset: Asset {
       @holdings.agrees(if parcel.has(asset) { parcel } else { before.holdings }, asset)
     }
   } else {
-    now.received == was.received and identical(@holdings, before.holdings)
+    link.received == was.received and identical(@holdings, before.holdings)
   }
 
   is_unpacked
-    and now.sent == was.sent
+    and link.sent == was.sent
     and (if theirs.received == was.sent {
-      now.parcel is none
+      link.parcel is none
     } else {
-      identical(now.parcel, was.parcel)
+      identical(link.parcel, was.parcel)
     })
     and @keeps_other_links(before, peer)
 }
@@ -166,12 +166,12 @@ pub spec fn Ledger.spares_the_fallen(self, before: Ledger) -> Bool {
 // its assets either stays or goes into just one of those.
 pub spec fn Ledger.has_only_sent(self, before: Ledger) -> Bool {
   every peer: ServerId {
-    (was, now) = (before.link(peer), @link(peer))
-    identical(now, was)
+    (was, link) = (before.link(peer), @link(peer))
+    identical(link, was)
       or (was.parcel is none
-        and now.parcel is not none
-        and now.sent == was.sent + 1
-        and now.received == was.received)
+        and link.parcel is not none
+        and link.sent == was.sent + 1
+        and link.received == was.received)
   }
     and every asset: Asset {
       if @holdings.has(asset) { before.holdings.has(asset) }
@@ -206,7 +206,7 @@ pub spec fn Ledger.keeps_items(self, before: Ledger, grid: Grid, now: Int) -> Bo
 }
 
 // Whether such an item is still untaken, in a cell that's here or has just been packed.
-pub spec fn Ledger.has_left(self, before: Ledger, item: Item, grid: Grid) -> Bool {
+pub spec fn Ledger.still_has(self, before: Ledger, item: Item, grid: Grid) -> Bool {
   @holdings.has_untaken(item, grid) or any peer: ServerId {
     before.link(peer).parcel is none
       and @link(peer).parcel is some(parcel)
@@ -214,8 +214,9 @@ pub spec fn Ledger.has_left(self, before: Ledger, item: Item, grid: Grid) -> Boo
   }
 }
 
-pub spec fn Ledger.has_dropped_nothing(self, before: Ledger, grid: Grid) -> Bool {
+// Whether no item has been put on the ground, here or in a new parcel.
+pub spec fn Ledger.has_no_new_item(self, before: Ledger, grid: Grid) -> Bool {
   every item: Item {
-    if @has_left(before, item, grid) { before.holdings.has_untaken(item, grid) }
+    if @still_has(before, item, grid) { before.holdings.has_untaken(item, grid) }
   }
 }

@@ -25,7 +25,7 @@ pub fn play(edit holdings: Holdings, view: View, edit events: List<Event>) {
     }
   }
 
-  claim holdings.has_dropped_nothing(old holdings, view.rules.grid)
+  claim holdings.has_no_new_item(old holdings, view.rules.grid)
   claim every name: Text, item: Item {
     if tells_of_miss(events, old holdings, name, item, view.now) {
       is_missing(holdings, item, view)
@@ -51,7 +51,7 @@ pub fn play(edit holdings: Holdings, view: View, edit events: List<Event>) {
   spec (fought, grid) = (holdings, view.rules.grid)
   for index, name in names {
     // No cell gains an item, not even as one appears.
-    invariant holdings.has_dropped_nothing(fought, grid)
+    invariant holdings.has_no_new_item(fought, grid)
 
     // So what was missing for one character is still missing after the later ones have acted.
     invariant every each: Text, item: Item {
@@ -89,7 +89,7 @@ pub fn play(edit holdings: Holdings, view: View, edit events: List<Event>) {
 fn pick_up(edit holdings: Holdings, name: Str, item: Str, view: View, edit events: List<Event>) {
   proved require holdings.wants(name, item)
   claim holdings.has_only_stepped(old holdings, name, view.rules.grid, view.now)
-  claim holdings.has_dropped_nothing(old holdings, view.rules.grid)
+  claim holdings.has_no_new_item(old holdings, view.rules.grid)
 
   // The item is missing as the take begins, so nobody later in the turn can have made that true.
   claim every each: Text, wanted: Text {

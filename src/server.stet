@@ -233,12 +233,12 @@ pub fn Server.take_turn(edit self, now: Int) -> List<Event> {
   claim @turn_since(old self, now).keeps_cells()
   claim @turn_since(old self, now).gives_back()
   claim @turn_since(old self, now).sends_strays()
-  claim @ledger.has_dropped_nothing(old @ledger, @rules.grid)
+  claim @ledger.has_no_new_item(old @ledger, @rules.grid)
   claim every name: Text, item: Item {
     if tells_of_miss(result, (old @ledger).holdings, name, item, now) {
       @peers.have_denied(item, @rules.grid)
         or ((old @ledger).holdings.cells.has(@rules.grid.cell_of(item.at))
-          and not @ledger.has_left(old @ledger, item, @rules.grid))
+          and not @ledger.still_has(old @ledger, item, @rules.grid))
     }
   }
 
@@ -323,7 +323,7 @@ fn cross_borders(edit ledger: Ledger, view: View, edit events: List<Event>) {
   claim turn_of(old ledger, ledger, view).keeps_cells()
   claim turn_of(old ledger, ledger, view).gives_back()
   claim turn_of(old ledger, ledger, view).sends_strays()
-  claim ledger.has_dropped_nothing(old ledger, view.rules.grid) and adds_no_miss(events, old events)
+  claim ledger.has_no_new_item(old ledger, view.rules.grid) and adds_no_miss(events, old events)
 
   moves = planner.plan(ledger, view)
   hand_over(edit ledger, moves, view.now, edit events)

@@ -27,12 +27,14 @@ spec fn has_come_from(source: Place, before: Servers, after: Servers, grid: Grid
   }
 }
 
-proof fn nothing_is_dropped(source: Place, before: Servers, after: Servers, grid: Grid) {
+proof fn no_item_is_new(source: Place, before: Servers, after: Servers, grid: Grid) {
   require has_come_from(source, before, after, grid)
-  claim has_dropped_nothing(before, after, grid)
+  claim has_no_new_item(before, after, grid)
 }
 
-proof fn moves_lose_nothing(
+// A takeover only moves things. So it loses and makes up no asset, puts no item on the ground, and
+// brings nobody who has fallen into a fight.
+proof fn takeover_keeps_invariants(
   before: Servers,
   after: Servers,
   id: ServerId,
@@ -54,7 +56,7 @@ proof fn moves_lose_nothing(
   }
 
   claim every asset: Asset { is_anywhere(after, asset) == is_anywhere(before, asset) }
-  claim has_dropped_nothing(before, after, grid)
+  claim has_no_new_item(before, after, grid)
   claim if spares_the_fallen(before) { spares_the_fallen(after) } by {
     fallen_stay_spared(before, after)
   }
@@ -89,7 +91,7 @@ proof fn fallen_stay_spared(before: Servers, after: Servers) {
 
   prove every place: Place, name: Text, foe: Text {
     if contents(after, place) is some(holdings) and holdings.is_attacking(name, foe) {
-      holdings.is_standing(name) and holdings.is_standing(foe)
+      holdings.is_alive(name) and holdings.is_alive(foe)
     }
   }
 }

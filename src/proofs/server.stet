@@ -34,10 +34,10 @@ proof fn items_stay(before: Ledger, after: Ledger, grid: Grid) {
     }
   }
 
-  claim after.has_dropped_nothing(before, grid)
+  claim after.has_no_new_item(before, grid)
 
   prove every item: Item {
-    if after.has_left(before, item, grid) { before.holdings.has_untaken(item, grid) }
+    if after.still_has(before, item, grid) { before.holdings.has_untaken(item, grid) }
   } by {
     asset = Asset.cell(grid.cell_of(item.at))
     prove after.holdings.has(asset) or any peer: ServerId { after.has_packed(before, peer, asset) }
