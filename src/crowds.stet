@@ -2,13 +2,12 @@
 import ./fights { is_one_fight }
 import ./grid { Cell }
 import ./holdings { Holdings, Selection }
+import ./move { Move }
 import ./view { View }
 import ./world { Rules, ServerId }
 
 // After giving or getting a cell, a server waits this many ticks for the new loads to be known.
 const settling_ticks = 10
-
-pub data Redraw { selection: Selection, to: ServerId }
 
 data Candidate { cell: Cell, to: ServerId, is_detached: Bool, heavier_load: Int }
 
@@ -33,12 +32,13 @@ pub spec fn is_cell_with_followers(selection: Selection, holdings: Holdings, rul
 }
 
 // `groups` are the characters who would otherwise stay.
-pub fn redraw(holdings: Holdings, groups: [List<Text>], view: View) -> Redraw? {
+pub fn redraw(holdings: Holdings, groups: [List<Text>], view: View) -> Move? {
   proved require every group in groups { is_one_fight(holdings, group) }
-  claim if result is some(redraw) { holdings.keeps_fights_whole(redraw.selection.names) }
-  claim if result is some(redraw) {
-    groups.sum(group => group.size) > view.rules.crowd
-      and is_cell_with_followers(redraw.selection, holdings, view.rules)
+  claim if result is some(move) { holdings.keeps_fights_whole(move.selection.names) }
+  claim if result is some(move) {
+    move.reason is :crowd
+      and groups.sum(group => group.size) > view.rules.crowd
+      and is_cell_with_followers(move.selection, holdings, view.rules)
   }
 
   load = groups.sum(group => group.size)
@@ -63,9 +63,10 @@ pub fn redraw(holdings: Holdings, groups: [List<Text>], view: View) -> Redraw? {
   }
 
   best = try candidates.min_by(each => (each.is_detached, each.heavier_load, each.to))
-  Redraw {
+  Move {
     selection: Selection { names: followers[best.cell], cells: Set.of([best.cell]) },
     to: best.to,
+    reason: :crowd,
   }
 }
 

@@ -1,10 +1,11 @@
 // Returns the cells that were taken over from a server, once that server is heard from again.
 import ./causes { is_due_back }
-import ./crowds { Redraw, may_follow }
+import ./crowds { may_follow }
 import ./fights { is_one_fight }
 import ./grid { Cell }
 import ./holdings { Holdings, Selection }
 import ./ledger { Ledger }
+import ./move { Move }
 import ./peers { Peers }
 import ./view { View }
 import ./world { Rules, ServerId }
@@ -25,25 +26,26 @@ pub spec fn can_go_back(ledger: Ledger, cell: Cell, to: ServerId, peers: Peers) 
 
 // `groups` are the characters who would otherwise stay. Cells that have to wait for an earlier
 // parcel's receipt are left out, so that they hold nothing else up.
-pub fn redraws(ledger: Ledger, groups: [List<Text>], view: View) -> List<Redraw> {
+pub fn returns(ledger: Ledger, groups: [List<Text>], view: View) -> List<Move> {
   proved require every group in groups { is_one_fight(ledger.holdings, group) }
-  claim every redraw in result {
-    ledger.holdings.keeps_fights_whole(redraw.selection.names)
-      and is_return(redraw.selection, redraw.to, ledger.holdings, view)
+  claim every move in result {
+    move.reason is :back
+      and ledger.holdings.keeps_fights_whole(move.selection.names)
+      and is_return(move.selection, move.to, ledger.holdings, view)
   }
 
   claim every cell: Cell, to: ServerId {
     if can_go_back(ledger, cell, to, view.peers) {
-      any redraw in result { redraw.to == to and redraw.selection.cells.has(cell) }
+      any move in result { move.to == to and move.selection.cells.has(cell) }
     }
   }
 
-  var found = List<Redraw>(), leaving = Set<Text>()
+  var found = List<Move>(), leaving = Set<Text>()
   creditors = ledger.holdings.debts.creditors.keys().sorted()
   for index, to in creditors {
     invariant every cell: Cell, done: ServerId {
       if creditors[..index].has(done) and can_go_back(ledger, cell, done, view.peers) {
-        any redraw in found { redraw.to == done and redraw.selection.cells.has(cell) }
+        any move in found { move.to == done and move.selection.cells.has(cell) }
       }
     }
 
@@ -53,7 +55,7 @@ pub fn redraws(ledger: Ledger, groups: [List<Text>], view: View) -> List<Redraw>
 
     names = followers(cells, ledger.holdings, groups, leaving, view.rules)
     leaving.add_all(names)
-    found.push(Redraw { selection: Selection { names, cells }, to })
+    found.push(Move { selection: Selection { names, cells }, to, reason: :back })
   }
 
   found

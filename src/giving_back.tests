@@ -65,7 +65,7 @@ test "cells that wait for an earlier parcel's receipt hold no others up" {
 
   ledger.send('B', Selection {}, 7)
   view = View { me: 'A', now: 8, rules: simulation.world.rules, peers, redrawn_at: 4 }
-  expect redraws(ledger, [["bob", "cy"]], view).map(each => (each.to, each.selection.names.size))
+  expect returns(ledger, [["bob", "cy"]], view).map(each => (each.to, each.selection.names.size))
     == [('C', 2)]
 }
 

@@ -11,10 +11,9 @@ import ./grid { Cell, Tile }
 import ./holdings { Holdings, Selection }
 import ./ledger { Ledger }
 import ./meetings
+import ./move { Move }
 import ./view { View }
 import ./world { Rules, ServerId }
-
-pub data Move { selection: Selection, to: ServerId, reason: Reason }
 
 spec fn has_strayed(holdings: Holdings, name: Text, rules: Rules) -> Bool {
   holdings.characters.get(name) is some(character) and is_past_margin(holdings, character.at, rules)
@@ -138,15 +137,12 @@ pub fn plan(ledger: Ledger, view: View) -> List<Move> {
     }
   }
 
-  given_back = giving_back.redraws(ledger, staying, view)
-  for redraw in given_back {
-    moves.push(Move { selection: redraw.selection, to: redraw.to, reason: :back })
+  returns = giving_back.returns(ledger, staying, view)
+  if returns.is_empty() and crowds.redraw(holdings, staying, view) is some(move) {
+    moves.push(move)
   }
 
-  if given_back.is_empty() and crowds.redraw(holdings, staying, view) is some(redraw) {
-    moves.push(Move { selection: redraw.selection, to: redraw.to, reason: :crowd })
-  }
-
+  moves.append(returns)
   moves
 }
 

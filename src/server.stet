@@ -10,8 +10,9 @@ import ./ground { Ground }
 import ./holdings { Asset, Holdings, Selection }
 import ./item_set { ItemSet }
 import ./ledger { Ledger, Link }
+import ./move { Move }
 import ./peers { News, Peers, Sighting, Territory, patience }
-import ./planner { Move }
+import ./planner
 import ./play
 import ./shadow { Shadow }
 import ./view { View }
