@@ -1,14 +1,14 @@
 // Returns the cells that were taken over from a server, once that server is heard from again.
 import ./causes { is_due_back }
-import ./crowds { may_follow }
 import ./fights { is_one_fight }
+import ./followers { may_follow }
 import ./grid { Cell }
 import ./holdings { Holdings, Selection }
 import ./ledger { Ledger }
 import ./move { Move }
 import ./peers { Peers }
 import ./view { View }
-import ./world { Rules, ServerId }
+import ./world { ServerId }
 
 // Whether the selection is of cells that are due to this peer, with nobody who has no tie to them.
 pub spec fn is_return(selection: Selection, to: ServerId, holdings: Holdings, view: View) -> Bool {
@@ -53,7 +53,7 @@ pub fn returns(ledger: Ledger, groups: [List<Text>], view: View) -> List<Move> {
     cells = cells_due(ledger.holdings, to, view.peers)
     if cells.is_empty() { continue }
 
-    names = followers(cells, ledger.holdings, groups, leaving, view.rules)
+    names = followers.of_cells(cells, ledger.holdings, groups, leaving, view.rules)
     leaving.add_all(names)
     found.push(Move { selection: Selection { names, cells }, to, reason: :back })
   }
@@ -68,29 +68,4 @@ fn cells_due(holdings: Holdings, to: ServerId, peers: Peers) -> Set<Cell> {
   peer = peers.heard.get(to) else return Set()
   owed = holdings.debts.creditors.get(to) else return Set()
   owed.filter(cell => holdings.debts.by_cell[cell].taken_at < peer.news.tick)
-}
-
-// Returns who goes along with these cells, apart from those who are already `leaving`.
-fn followers(
-  cells: Set<Cell>,
-  holdings: Holdings,
-  groups: [List<Text>],
-  leaving: Set<Text>,
-  rules: Rules,
-) -> Set<Text> {
-  proved require every group in groups { is_one_fight(holdings, group) }
-  claim holdings.keeps_fights_whole(result)
-  claim every name in result {
-    any cell in cells {
-      holdings.cells.has(cell) and may_follow(cell, holdings, name, rules)
-    }
-  }
-
-  var names = Set<Text>()
-  for group in groups {
-    if group.any(name => leaving.has(name)) { continue }
-    if crowds.follows(cells, holdings, group, rules) { names.extend(group) }
-  }
-
-  names
 }

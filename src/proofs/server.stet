@@ -3,7 +3,7 @@ part of server
 
 import ../causes { is_due_back, is_past_margin }
 import ../crossings { is_party }
-import ../crowds
+import ../followers
 import ../giving_back
 
 // A turn gains no cell, and each that it loses is in one of this tick's parcels.
@@ -112,12 +112,12 @@ proof fn move_had_errand(
 
   if move.reason is :crowd {
     cell = move.selection.cells.key_at(0)
-    prove turn.gave_away(cell) and crowds.may_follow(cell, before.holdings, name, view.rules)
+    prove turn.gave_away(cell) and followers.may_follow(cell, before.holdings, name, view.rules)
   }
 
   if move.reason is :back {
     prove any cell in move.selection.cells {
-      turn.gave_away(cell) and crowds.may_follow(cell, before.holdings, name, view.rules)
+      turn.gave_away(cell) and followers.may_follow(cell, before.holdings, name, view.rules)
     }
   }
 }
