@@ -30,7 +30,7 @@ pub data Character {
   health: Count,
   inventory: List<Text> = [],
   route: Route = Route {},
-  encounters: List<Encounter> = [],  // In the order of their ranks.
+  encounters: List<Encounter> = [],  // Those that haven't started, in any order.
   attack: Attack? = none,
   moved_at: Int = 0,       // The tick at which it stepped onto its tile.
   foothold: Cell? = none,  // The last cell of its own server's that it has walked or waited in.
@@ -38,17 +38,19 @@ pub data Character {
 
 pub fn Character.has_fallen(self) -> Bool { @health == 0 }
 
+pub fn Character.is_free_to_attack(self) -> Bool { not @has_fallen() and @attack is none }
+
 pub spec fn Character.is_due_to_attack(self, foe: Text, now: Int) -> Bool {
   @health > 0
     and @attack is none
     and any encounter in @encounters { encounter.start <= now and encounter.attack.foe == foe }
 }
 
-// Returns those whom this character would attack now if they were in reach, best first.
+// Returns those whom this character would attack now if they were in reach.
 pub fn Character.quarry(self, now: Int) -> List<Text> {
   claim every foe: Text { result.has(foe) == @is_due_to_attack(foe, now) }
 
-  if @has_fallen() or @attack is not none { return [] }
+  if not @is_free_to_attack() { return [] }
   @encounters.filter(encounter => encounter.start <= now).map(encounter => encounter.attack.foe)
 }
 

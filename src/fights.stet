@@ -10,12 +10,26 @@ fn can_fight(holdings: Holdings, name: Str, foe_name: Str) -> Bool {
   not attacker.has_fallen() and not foe.has_fallen() and attacker.at.distance(foe.at) <= reach
 }
 
+// Returns the position of the encounter that this character should start now, if there is one.
+fn choose_encounter(holdings: Holdings, name: Str, now: Int) -> Size? {
+  attacker = holdings.characters[name]
+  if not attacker.is_free_to_attack() { return none }
+
+  var best: Size? = none
+  for index, encounter in attacker.encounters {
+    if encounter.start > now { continue }
+    if best is some(other) and attacker.encounters[other].rank() <= encounter.rank() { continue }
+    if can_fight(holdings, name, encounter.attack.foe) { best = index }
+  }
+
+  best
+}
+
 pub fn start_attack(edit holdings: Holdings, name: Str, now: Int, edit events: List<Event>) {
   claim holdings.has_only_fought(old holdings) and adds_no_miss(events, old events)
 
-  quarry = holdings.characters[name].quarry(now)
-  foe = quarry.first_where(foe => can_fight(holdings, name, foe)) else return
-  holdings.start_attack(name, foe, now)
+  encounter = choose_encounter(holdings, name, now) else return
+  foe = holdings.start_attack(name, encounter)
   events.push(:attacked(name, foe))
 }
 

@@ -369,15 +369,15 @@ pub fn Holdings.pick_up(edit self, name: Str, wanted: Str, grid: Grid, now: Int)
 // Ends a take that is known to find nothing, which needs no ground.
 pub fn Holdings.skip_step(edit self, name: Str) { @characters[name].route.finish_step() }
 
-// Starts the first of the attacker's encounters with this foe that is due.
-pub fn Holdings.start_attack(edit self, name: Str, foe: Str, now: Int) {
-  require @characters.has(foe)
+// Starts the attacker's encounter at this position, and returns the foe's name.
+pub fn Holdings.start_attack(edit self, name: Str, encounter: Size) -> Text {
+  require @characters.has(@characters[name].encounters[encounter].attack.foe)
   claim @has_only_fought(old self)
 
   edit attacker = @characters[name]
-  index = attacker.encounters.find_where(each => each.start <= now and each.attack.foe == foe)
-    else panic("the foe comes from the attacker's quarry")
-  attacker.attack = attacker.encounters.remove(index).attack
+  attack = attacker.encounters.remove(encounter).attack
+  attacker.attack = attack
+  attack.foe
 }
 
 // Fights one round, in which the attacker and its foe each lose a point of health.

@@ -61,7 +61,7 @@ pub fn parse(text: Str) -> World {
   sections.each(:character, line => read_character(edit line, edit world))
   sections.each(:route, line => read_route(edit line, edit world))
   sections.each(:fight, line => read_fight(edit line, edit world))
-  world.characters = in_standard_order(take world.characters)
+  world.characters = in_name_order(take world.characters)
 
   servers = world.servers()
   sections.each(:crash, line => world.crashes.push(read_crash(edit line, servers)))
@@ -69,9 +69,9 @@ pub fn parse(text: Str) -> World {
   world
 }
 
-// Servers go by the order of characters and of encounters, so it mustn't depend on the file's.
-fn in_standard_order(take characters: Map<Text, Character>) -> Map<Text, Character> {
-  for _, edit character in characters { character.encounters.sort_by(each => each.rank()) }
+// The order in which characters came to a server breaks some ties, as fights.groups explains. So
+// the order that they start in mustn't depend on the file's.
+fn in_name_order(take characters: Map<Text, Character>) -> Map<Text, Character> {
   var named = characters.into_list()
   named.sort_by(((name, _)) => name[..])
   Map.of_pairs(named)
