@@ -25,7 +25,7 @@ fn choose_encounter(holdings: Holdings, name: Str, now: Int) -> Size? {
   best
 }
 
-pub fn start_attack(edit holdings: Holdings, name: Str, now: Int, edit events: List<Event>) {
+fn start_attack(edit holdings: Holdings, name: Str, now: Int, edit events: List<Event>) {
   claim holdings.has_only_fought(old holdings) and adds_no_miss(events, old events)
 
   encounter = choose_encounter(holdings, name, now) else return
@@ -33,25 +33,45 @@ pub fn start_attack(edit holdings: Holdings, name: Str, now: Int, edit events: L
   events.push(:attacked(name, foe))
 }
 
-// Fights a round if this character is attacking, and ends the attack once it can't go on.
-pub fn fight_round(edit holdings: Holdings, name: Str, edit events: List<Event>) {
+pub fn start_attacks(edit holdings: Holdings, names: [Text], now: Int, edit events: List<Event>) {
   claim holdings.has_only_fought(old holdings) and adds_no_miss(events, old events)
 
-  attack = holdings.characters[name].attack else return
-  if can_fight(holdings, name, attack.foe) {
-    holdings.trade_blows(name)
-    if holdings.characters[attack.foe].has_fallen() { events.push(:fell(attack.foe)) }
-    if holdings.characters[name].has_fallen() { events.push(:fell(name)) }
+  for name in names { start_attack(edit holdings, name, now, edit events) }
+}
+
+// Fights one round of each attack, in the order of `names`.
+pub fn fight_rounds(edit holdings: Holdings, names: [Text], edit events: List<Event>) {
+  proved require every name, _ in holdings.characters { names.has(name) }
+  claim holdings.has_only_fought(old holdings) and adds_no_miss(events, old events)
+  claim holdings.spares_the_fallen()
+
+  for name in names {
+    invariant holdings.has_only_fought(old holdings) and adds_no_miss(events, old events)
+
+    fight_round(edit holdings, name, edit events)
   }
 
-  if attack.rounds == 1 or not can_fight(holdings, name, attack.foe) {
-    holdings.end_attack(name)
-    events.push(:stopped_attacking(name, attack.foe))
+  stop_attacks_of_fallen(edit holdings, names, edit events)
+}
+
+// Fights a round if this character is attacking, and ends the attack once it can't go on.
+fn fight_round(edit holdings: Holdings, name: Str, edit events: List<Event>) {
+  claim holdings.has_only_fought(old holdings) and adds_no_miss(events, old events)
+
+  foe = holdings.characters[name].attack?.foe else return
+  if can_fight(holdings, name, foe) {
+    rounds_left = holdings.trade_blows(name)
+    if holdings.characters[foe].has_fallen() { events.push(:fell(foe)) }
+    if holdings.characters[name].has_fallen() { events.push(:fell(name)) }
+    if rounds_left > 0 and can_fight(holdings, name, foe) { return }
   }
+
+  holdings.end_attack(name)
+  events.push(:stopped_attacking(name, foe))
 }
 
 // Ends the attacks that a fall has cut short since their own rounds.
-pub fn stop_attacks_of_fallen(edit holdings: Holdings, names: [Text], edit events: List<Event>) {
+fn stop_attacks_of_fallen(edit holdings: Holdings, names: [Text], edit events: List<Event>) {
   proved require every name, _ in holdings.characters { names.has(name) }
   claim holdings.has_only_fought(old holdings) and adds_no_miss(events, old events)
   claim holdings.spares_the_fallen()

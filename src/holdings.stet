@@ -1,7 +1,7 @@
 // Characters and cells that are in one place: on a server, or in a parcel between two servers.
 import ./character { Character }
 import ./debts { Debts }
-import ./grid { Cell, Grid, Tile }
+import ./grid { Cell, Count, Grid, Tile }
 import ./ground { Ground }
 import ./world { Item }
 
@@ -380,15 +380,17 @@ pub fn Holdings.start_attack(edit self, name: Str, encounter: Size) -> Text {
   attack.foe
 }
 
-// Fights one round, in which the attacker and its foe each lose a point of health.
-pub fn Holdings.trade_blows(edit self, name: Str) {
+// Fights one round, in which the attacker and its foe each lose a point of health. Returns how many
+// rounds are left.
+pub fn Holdings.trade_blows(edit self, name: Str) -> Count {
   claim @has_only_fought(old self)
 
   edit attack = @characters[name].attack else panic("only an attacker trades blows")
   attack.rounds -= 1
-  foe = copy attack.foe
+  (foe, rounds_left) = (copy attack.foe, attack.rounds)
   @characters[name].health -= 1
   @characters[foe].health -= 1
+  rounds_left
 }
 
 pub fn Holdings.end_attack(edit self, name: Str) {

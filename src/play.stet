@@ -33,50 +33,71 @@ pub fn play(edit holdings: Holdings, view: View, edit events: List<Event>) {
   }
 
   names = holdings.names()
-  for name in names {
-    fights.start_attack(edit holdings, name, view.now, edit events)
+  fights.start_attacks(edit holdings, names, view.now, edit events)
+
+  // This is settled before the rounds, so that someone who stands to fight doesn't also walk in the
+  // tick of the last one.
+  var halted = fights.halted(holdings)
+  halted.add_all(meetings.waiting(holdings, view))
+
+  fights.fight_rounds(edit holdings, names, edit events)
+  follow_routes(edit holdings, names, halted, view, edit events)
+}
+
+// Has each character who isn't halted spend this tick on its route, in the order of `names`.
+fn follow_routes(
+  edit holdings: Holdings,
+  names: [Text],
+  halted: Set<Text>,
+  view: View,
+  edit events: List<Event>,
+) {
+  proved require names.all_distinct(name => name) and adds_no_miss(events, [])
+  proved require holdings.spares_the_fallen()
+  claim holdings.has_same_assets(old holdings) and holdings.has_same_stock(old holdings)
+  claim holdings.spares_the_fallen() and holdings.has_no_new_item(old holdings, view.rules.grid)
+  claim every asset: Asset {
+    if holdings.has(asset) {
+      holdings.keeps_items(old holdings, asset, view.rules.grid, view.now)
+    }
   }
 
-  // Someone who stands to fight doesn't also walk in the tick of the last round.
-  halted = fights.halted(holdings)
-  waiting = meetings.waiting(holdings, view)
-  for name in names {
-    invariant holdings.has_only_fought(old holdings) and adds_no_miss(events, old events)
-
-    fights.fight_round(edit holdings, name, edit events)
+  claim every name: Text, item: Item {
+    if tells_of_miss(events, old holdings, name, item, view.now) {
+      is_missing(holdings, item, view)
+    }
   }
 
-  fights.stop_attacks_of_fallen(edit holdings, names, edit events)
-
-  spec (fought, grid) = (holdings, view.rules.grid)
+  spec (before, grid) = (holdings, view.rules.grid)
   for index, name in names {
     // No cell gains an item, not even as one appears.
-    invariant holdings.has_no_new_item(fought, grid)
+    invariant holdings.has_no_new_item(before, grid)
 
     // So what was missing for one character is still missing after the later ones have acted.
     invariant every each: Text, item: Item {
-      if tells_of_miss(events, fought, each, item, view.now) { is_missing(holdings, item, view) }
+      if tells_of_miss(events, before, each, item, view.now) { is_missing(holdings, item, view) }
     }
 
-    invariant holdings.has_same_assets(fought) and holdings.has_same_stock(fought)
+    invariant holdings.has_same_assets(before) and holdings.has_same_stock(before)
     invariant every cell, _ in holdings.cells {
-      holdings.keeps_items(fought, :cell(cell), grid, view.now)
+      holdings.keeps_items(before, :cell(cell), grid, view.now)
     }
 
     invariant every each, _ in holdings.characters {
-      holdings.keeps_items(fought, :character(each), grid, view.now)
+      holdings.keeps_items(before, :character(each), grid, view.now)
     }
 
     // Each character acts once, so it can't pick up a second item.
     invariant every later in index..names.size {
-      holdings.characters.get(names[later]) == fought.characters.get(names[later])
+      holdings.characters.get(names[later]) == before.characters.get(names[later])
     }
 
-    if halted.has(name) or waiting.has(name) or holdings.characters[name].has_fallen() { continue }
+    // Someone who has fallen in this tick's round of a running fight isn't among the halted.
+    if halted.has(name) or holdings.characters[name].has_fallen() { continue }
     if holdings.characters[name].wanted_item() is some(item) {
       spec cell = grid.cell_of(holdings.characters[name].at)
       prove if holdings.cells.has(cell) {
-        holdings.keeps_items(fought, :cell(cell), grid, view.now)
+        holdings.keeps_items(before, :cell(cell), grid, view.now)
       }
 
       pick_up(edit holdings, name, copy item, view, edit events)
