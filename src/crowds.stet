@@ -51,6 +51,7 @@ pub fn redraw(holdings: Holdings, groups: [List<Text>], view: View) -> Move? {
     }
   }
 
+  // A tie goes to the cell that was listed first, and so by the order that fights.groups gives.
   best = try candidates.min_by(each => (each.is_detached, each.heavier_load, each.to))
   Move {
     selection: Selection { names: followers_by_cell[best.cell], cells: Set.of([best.cell]) },

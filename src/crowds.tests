@@ -150,3 +150,24 @@ test "a crowd is spread a cell at a time, and an item goes along with its cell" 
 
   check_run(world, 16, stdout)
 }
+
+// The fight is listed as a, c, b. The cells of c and b both border B, and suit it equally well.
+test "a tie between a fight's cells goes by the order in which its members are listed" {
+  text = """
+    terrain .......
+    owners BAAAAAB
+    crowd 3
+    character a at 3,0
+    character b at 1,0
+    character c at 5,0
+    character d at 3,0
+    character e at 3,0
+    character f at 3,0
+    fight b a at 1 for 9 running
+    fight c a at 1 for 9 running
+    """
+
+  var simulation = Simulation.new(world_file.parse(text), Conditions {}, 1)
+  expect lines(simulation.tick())[2..]
+    == ["1 A  hands cell 5,0, a [], b [], c [] to B: to spread a crowd"]
+}

@@ -131,6 +131,9 @@ pub spec fn is_one_fight(holdings: Holdings, group: [Text]) -> Bool {
 
 // Divides the characters into the groups that are handed over as one. Each group is a whole fight,
 // or one character who isn't fighting.
+//
+// **The order shows in the output,** since planner.destination and crowds.redraw break ties by it.
+// The groups come in the order of their first names, and `gather` orders each one's members.
 pub fn groups(holdings: Holdings) -> List<List<Text>> {
   claim every group in result { is_one_fight(holdings, group) }
   claim every name, _ in holdings.characters {
@@ -160,7 +163,8 @@ pub fn groups(holdings: Holdings) -> List<List<Text>> {
   found
 }
 
-// For each fighter, those whom it's attacking or being attacked by.
+// For each fighter, those whom it's attacking or being attacked by. They're listed in the order in
+// which the attackers came to this server, which is how its holdings keep them.
 type Opponents = Map<Text, List<Text>>
 
 spec fn are_listed(opponents: Opponents, name: Text, other: Text) -> Bool {
@@ -196,6 +200,8 @@ spec fn is_closed(opponents: Opponents, party: Set<Text>) -> Bool {
 }
 
 // Returns `first` and all who are joined to it, apart from those who are already in a group.
+// It goes depth first, and takes each member's opponents from the last that's listed. Ties are
+// broken by this order, so another way of searching would change some runs.
 fn gather(first: Text, opponents: Opponents, edit grouped: Set<Text>) -> List<Text> {
   claim every name: Text {
     result.has(name) == (grouped.has(name) and not (old grouped).has(name))

@@ -63,7 +63,8 @@ fn ties_of(holdings: Holdings, group: [Text], rules: Rules) -> Ties {
   Ties { stood_in, nearby }
 }
 
-// Returns who would go along with each cell alone. Cells that nobody would follow are left out.
+// Returns who would go along with each cell alone. Cells that nobody would follow are left out,
+// and the rest come in the order of the groups and their members.
 pub fn by_cell(holdings: Holdings, groups: [List<Text>], rules: Rules) -> Map<Cell, Set<Text>> {
   proved require every group in groups { is_one_fight(holdings, group) }
   claim every _, names in result { holdings.keeps_fights_whole(names) }

@@ -146,7 +146,9 @@ pub fn plan(ledger: Ledger, view: View) -> List<Move> {
   moves
 }
 
-// Returns none if the group should stay, or if it isn't known whose ground it's on.
+// Returns none if the group should stay, or if it isn't known whose ground it's on. If its members
+// would go to different servers for a take or past the margin, the first decides, in the order that
+// fights.groups gives.
 fn destination(
   holdings: Holdings,
   group: [Text],
