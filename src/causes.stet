@@ -5,7 +5,7 @@ import ./grid { Cell, Grid, Tile }
 import ./holdings { Holdings }
 import ./peers { Peers }
 import ./shadow { Shadow }
-import ./world { Item, Rules, ServerId, reach }
+import ./world { Pile, Rules, ServerId, reach }
 
 // Whether every tile of this server's is further from `at` than the margin is wide.
 pub spec fn is_past_margin(holdings: Holdings, at: Tile, rules: Rules) -> Bool {
@@ -33,7 +33,7 @@ pub spec fn wants_foreign_item(
     and character.route.step() is some(:pick_up(name))
     and not holdings.cells.has(rules.grid.cell_of(character.at))
     and (is_past_margin(holdings, character.at, rules)
-      or not peers.have_denied(Item { name, at: character.at, from: now }, rules.grid))
+      or not peers.have_denied(Pile { name, at: character.at }, now, rules.grid))
 }
 
 // Whether the character is on either end of an attack that isn't a running one.

@@ -4,7 +4,7 @@ import ./cluster { Place }
 import ./events { Cargo, Entry, Traveler }
 import ./grid { Cell, Grid, Tile }
 import ./simulation { Simulation }
-import ./world { Item, ServerId }
+import ./world { Item, Pile, ServerId }
 
 pub data Census {
   characters: Map<Text, Character> = Map(),
@@ -42,9 +42,9 @@ pub fn census(simulation: Simulation) -> Census {
   found
 }
 
-// Returns the name and tile of each of these items that's on the ground in this tick.
-pub fn lying_in(tick: Int, items: [Item]) -> List<(Text, Tile)> {
-  items.filter(item => tick >= item.from).map(item => (item.name, item.at))
+// Returns the pile of each of these items that's on the ground in this tick.
+pub fn lying_in(tick: Int, items: [Item]) -> List<Pile> {
+  items.filter(item => tick >= item.from).map(item => Pile { name: item.name, at: item.at })
 }
 
 pub fn Census.move(edit self, cargo: Cargo, from: Place, to: Place) {

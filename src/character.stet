@@ -1,5 +1,6 @@
 // A character is all that a server needs to run it, so a handover carries nothing else.
 import ./grid { Cell, Count, Positive, Tile }
+import ./world { Pile }
 
 pub type Step = walk(Tile) | wait(Positive) | pick_up(item: Text)
 
@@ -63,8 +64,9 @@ pub fn Route.finish_step(edit self) {
   if @repeats and @next == @steps.size { @next = 0 }
 }
 
-pub fn Character.wanted_item(self) -> Str? {
-  if @route.step() is some(:pick_up(item)) { item } else { none }
+// Returns the pile that it's about to take from, if its next step is a take.
+pub fn Character.wanted_pile(self) -> Pile? {
+  if @route.step() is some(:pick_up(name)) { Pile { name, at: @at } } else { none }
 }
 
 // Spends one tick on the route. A pickup needs the ground too, so it's left to Holdings.pick_up.

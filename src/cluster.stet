@@ -63,13 +63,17 @@ pub type Cluster {
   claim every _, server in @servers { server.rules.grid == @grid }
   claim every flight in @flights {
     every item: Item {
-      if flight.packet.news.denies(item, @grid) { not is_untaken(@servers, item, @grid) }
+      if flight.packet.news.denies(item.pile(), item.from, @grid) {
+        not is_untaken(@servers, item, @grid)
+      }
     }
   }
 
   claim every _, server in @servers {
     every item: Item {
-      if server.peers.have_denied(item, @grid) { not is_untaken(@servers, item, @grid) }
+      if server.peers.have_denied(item.pile(), item.from, @grid) {
+        not is_untaken(@servers, item, @grid)
+      }
     }
   }
 

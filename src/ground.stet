@@ -1,6 +1,5 @@
 // The items of one cell, including those that are still to appear. A take only looks at its own
 // pile, so it doesn't matter how many others there are.
-import ./grid { Tile }
 import ./world { Item, Pile }
 
 // Each pile has the ticks from which its items lie there.
@@ -31,24 +30,22 @@ pub fn Ground.add(edit self, item: Item) {
   @piles.get_or_insert(item.pile(), Heap()).push(item.from, is_sooner)
 }
 
-// Returns the item of this name on this tile whose tick is the earliest.
-pub fn Ground.first(self, name: Str, at: Tile) -> Item? {
-  claim if result is some(first) { first.name == name and first.at == at and @has(first) }
+// Returns the pile's item whose tick is the earliest.
+pub fn Ground.first(self, pile: Pile) -> Item? {
+  claim if result is some(first) { first.pile() == pile and @has(first) }
   claim every item: Item {
-    if item.name == name and item.at == at and @has(item) {
-      result is some(first) and first.from <= item.from
-    }
+    if item.pile() == pile and @has(item) { result is some(first) and first.from <= item.from }
   }
 
-  ticks = try @piles.get(Pile { name, at })
-  Item { name, at, from: try ticks.peek() }
+  ticks = try @piles.get(pile)
+  Item { name: pile.name, at: pile.at, from: try ticks.peek() }
 }
 
-// Removes and returns an item of this name, if one lies on this tile by now.
-pub fn Ground.pick_up(edit self, name: Str, at: Tile, now: Int) -> Item? {
-  claim if result is some(item) { item.is_found(name, at, now) and (old self).has(item) }
+// Removes and returns an item of this pile, if one lies there by now.
+pub fn Ground.pick_up(edit self, pile: Pile, now: Int) -> Item? {
+  claim if result is some(item) { item.lies_in(pile, now) and (old self).has(item) }
   claim every item: Item {
-    if item.is_found(name, at, now) and (old self).has(item) { result is not none }
+    if item.lies_in(pile, now) and (old self).has(item) { result is not none }
   }
 
   claim every item: Item {
@@ -56,12 +53,12 @@ pub fn Ground.pick_up(edit self, name: Str, at: Tile, now: Int) -> Item? {
   }
 
   claim every each: Text {
-    @stock(each) == (old self).stock(each) - Int(result is not none and each == name)
+    @stock(each) == (old self).stock(each) - Int(result is not none and each == pile.name)
   }
 
-  item = try @first(name, at)
-  if not item.is_found(name, at, now) { return none }
-  @piles[item.pile()].pop(is_sooner)
+  item = try @first(pile)
+  if not item.lies_in(pile, now) { return none }
+  @piles[pile].pop(is_sooner)
   item
 }
 

@@ -1,9 +1,9 @@
 // Characters and cells that are in one place: on a server, or in a parcel between two servers.
 import ./character { Character }
 import ./debts { Debts }
-import ./grid { Cell, Count, Grid, Tile }
+import ./grid { Cell, Count, Grid }
 import ./ground { Ground }
-import ./world { Item }
+import ./world { Item, Pile }
 
 pub type Holdings {
   pub readonly characters: Map<Text, Character> = Map(),
@@ -175,15 +175,15 @@ pub spec fn Holdings.lacks(self, item: Item, grid: Grid) -> Bool {
   @cells.has(grid.cell_of(item.at)) and not @has_untaken(item, grid)
 }
 
-// Returns the earliest item of this name that lies on this tile, or will.
-pub fn Holdings.next_item(self, name: Str, at: Tile, grid: Grid) -> Item? {
+// Returns the earliest item that lies in this pile, or will.
+pub fn Holdings.next_item(self, pile: Pile, grid: Grid) -> Item? {
   claim every item: Item {
-    if item.name == name and item.at == at and @has_untaken(item, grid) {
-      result is some(first) and first.is_found(name, at, item.from)
+    if item.pile() == pile and @has_untaken(item, grid) {
+      result is some(first) and first.lies_in(pile, item.from)
     }
   }
 
-  (try @cells.get(grid.cell_of(at))).first(name, at)
+  (try @cells.get(grid.cell_of(pile.at))).first(pile)
 }
 
 pub fn Holdings.everything(self) -> Selection {
@@ -334,18 +334,19 @@ pub fn Holdings.advance(edit self, name: Str, grid: Grid, now: Int) {
   character.advance(now)
 }
 
-pub spec fn Holdings.wants(self, name: Str, item: Str) -> Bool {
+pub spec fn Holdings.wants(self, name: Str, pile: Pile) -> Bool {
   @characters.get(name) is some(character)
+    and character.at == pile.at
     and character.route.step() is some(:pick_up(wanted))
-    and wanted == item
+    and wanted == pile.name
 }
 
 pub type Pickup = picked_up | not_there | on_foreign_ground
 
 // Takes an item from the character's tile, and ends that step of its route. This needs both the
 // character and the cell, so an item can't be taken by a shadow, or by two servers.
-pub fn Holdings.pick_up(edit self, name: Str, wanted: Str, grid: Grid, now: Int) -> Pickup {
-  proved require @wants(name, wanted)
+pub fn Holdings.pick_up(edit self, name: Str, pile: Pile, grid: Grid, now: Int) -> Pickup {
+  proved require @wants(name, pile)
   claim @has_only_stepped(old self, name, grid, now)
 
   // **Only a controlled character picks up,** only from this server's own ground, and not early.
@@ -353,7 +354,7 @@ pub fn Holdings.pick_up(edit self, name: Str, wanted: Str, grid: Grid, now: Int)
     (old self).characters.get(name) is some(before)
       and (old self).cells.get(grid.cell_of(before.at)) is some(ground)
       and any item: Item {
-        ground.has(item) and item.at == before.at and item.name == wanted and item.from <= now
+        ground.has(item) and item.at == before.at and item.name == pile.name and item.from <= now
       }
   }
 
@@ -361,7 +362,7 @@ pub fn Holdings.pick_up(edit self, name: Str, wanted: Str, grid: Grid, now: Int)
   edit ground = @cells.get(grid.cell_of(character.at)) else return :on_foreign_ground
   character.route.finish_step()
 
-  item = ground.pick_up(wanted, character.at, now) else return :not_there
+  item = ground.pick_up(pile, now) else return :not_there
   character.inventory.push(item.name)
   :picked_up
 }

@@ -5,7 +5,7 @@ import ./census { Census, are_within, cells_within, lying_in }
 import ./events { Entry }
 import ./grid { Cell, Grid, Tile }
 import ./simulation { Simulation }
-import ./world { Item, Rules, ServerId }
+import ./world { Pile, Rules, ServerId }
 
 data Delivery { from: ServerId, to: ServerId, sent: Int, arrives: Int }
 
@@ -163,13 +163,13 @@ fn Knowledge.believed_owner(self, server: ServerId, cell: Cell) -> ServerId? {
   owner
 }
 
-// Whether the latest news from the tile's owner shows no such item by now. Like shadows, items are
-// first told of in the packets of tick 1.
-pub fn Knowledge.has_heard_is_missing(self, server: ServerId, item: Item, grid: Grid) -> Bool {
-  owner = @believed_owner(server, grid.cell_of(item.at)) else return false
+// Whether the latest news from the tile's owner shows the pile empty by now. Like shadows, items
+// are first told of in the packets of tick 1.
+pub fn Knowledge.has_heard_is_missing(self, server: ServerId, pile: Pile, grid: Grid) -> Bool {
+  owner = @believed_owner(server, grid.cell_of(pile.at)) else return false
   tick = @contacts[(owner, server)].news_of
   now = @history.size - 1
-  tick >= 1 and not lying_in(now, @history[tick].untaken).has((item.name, item.at))
+  tick >= 1 and not lying_in(now, @history[tick].untaken).has(pile)
 }
 
 // Returns what peers have mirrored to a server, and those whom it's handing over itself.

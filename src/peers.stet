@@ -1,10 +1,10 @@
 // What a server has lately heard from the others. It may be out of date, so it only guides
 // choices, and never gives a server control of anything.
 import ./grid { Cell, Grid, Tile }
-import ./item_set { ItemSet }
+import ./pile_ticks { PileTicks }
 import ./shadow { Shadow }
 import ./shared_map { SharedMap }
-import ./world { Item, ServerId }
+import ./world { Pile, ServerId }
 
 // A peer that's silent for longer than this many ticks is treated as down.
 pub const patience = 5
@@ -16,7 +16,7 @@ pub type Territory = SharedMap<Cell, ()>
 pub data News {
   tick: Int,
   cells: Territory,
-  items: ItemSet? = none,  // All in those cells, with their ticks. None says nothing either way.
+  piles: PileTicks? = none,    // All in those cells. None says nothing either way.
   watched: Frozen<Set<Tile>>,  // The ground around its characters who are past its margin.
   load: Size = 0,
   shadows: List<Shadow> = [],
@@ -24,10 +24,9 @@ pub data News {
   departures: List<Sighting> = [],  // Those whom it's handing to a third server.
 }
 
-// Whether the sender says that it owns the item's tile, and that no such item lies there by the
-// item's tick.
-pub spec fn News.denies(self, item: Item, grid: Grid) -> Bool {
-  @cells.has(grid.cell_of(item.at)) and @items is some(items) and not items.has(item)
+// Whether the sender says that it owns the pile's tile, and that no item lies in it by this tick.
+pub spec fn News.denies(self, pile: Pile, tick: Int, grid: Grid) -> Bool {
+  @cells.has(grid.cell_of(pile.at)) and @piles is some(piles) and not piles.shows(pile, tick)
 }
 
 pub data Peer { news: News, heard_at: Int }
@@ -84,22 +83,22 @@ pub fn Peers.owner_of(self, cell: Cell) -> ServerId? {
   owner
 }
 
-pub spec fn Peers.have_denied(self, item: Item, grid: Grid) -> Bool {
+pub spec fn Peers.have_denied(self, pile: Pile, tick: Int, grid: Grid) -> Bool {
   any id: ServerId {
-    @heard.get(id) is some(peer) and peer.news.denies(item, grid)
+    @heard.get(id) is some(peer) and peer.news.denies(pile, tick, grid)
   }
 }
 
-// Whether an owner of the tile has said that no item of this name lies there by this tick. News
-// tells of those that are still to appear, and no other is ever put on the ground. So that stays
-// true, however old the news is and whoever owns the tile now.
-pub fn Peers.rule_out(self, name: Str, at: Tile, now: Int, grid: Grid) -> Bool {
-  claim result == @have_denied(Item { name, at, from: now }, grid)
+// Whether an owner of the tile has said that no item lies in this pile by now. News tells of
+// those that are still to appear, and no other is ever put on the ground. So that stays true,
+// however old the news is and whoever owns the tile now.
+pub fn Peers.rule_out(self, pile: Pile, now: Int, grid: Grid) -> Bool {
+  claim result == @have_denied(pile, now, grid)
 
   @heard.any((_, peer) => {
-    peer.news.cells.has(grid.cell_of(at))
-      and peer.news.items is some(items)
-      and not items.shows(name, at, now)
+    peer.news.cells.has(grid.cell_of(pile.at))
+      and peer.news.piles is some(piles)
+      and not piles.shows(pile, now)
   })
 }
 

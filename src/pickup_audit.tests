@@ -6,17 +6,17 @@ import ./events { Entry }
 import ./grid { Cell, Tile }
 import ./knowledge { Knowledge }
 import ./simulation { Simulation }
-import ./world { Item, Rules, ServerId }
+import ./world { Pile, Rules, ServerId }
 
 // What a server had to go by in its turn.
 data Outlook { server: ServerId, cells: Set<Cell>, rules: Rules, knowledge: read Knowledge }
 
 fn Outlook.owns(self, tile: Tile) -> Bool { @cells.has(@rules.grid.cell_of(tile)) }
 
-// Whether a take of this item needs no other server.
-fn Outlook.can_settle(self, item: Item) -> Bool {
-  is_in_margin = cells_within(@rules.margin, item.at, @rules.grid).any(cell => @cells.has(cell))
-  @owns(item.at) or (is_in_margin and @knowledge.has_heard_is_missing(@server, item, @rules.grid))
+// Whether a take from this pile needs no other server.
+fn Outlook.can_settle(self, pile: Pile) -> Bool {
+  is_in_margin = cells_within(@rules.margin, pile.at, @rules.grid).any(cell => @cells.has(cell))
+  @owns(pile.at) or (is_in_margin and @knowledge.has_heard_is_missing(@server, pile, @rules.grid))
 }
 
 // Returns the server's cells at the start of its turn.
@@ -29,9 +29,9 @@ fn cells_in_turn(server: ServerId, log: [Entry], after: Census) -> Set<Cell> {
   cells
 }
 
-fn next_take(character: Character) -> Item? {
+fn next_take(character: Character) -> Pile? {
   :pick_up(name) = try character.route.steps.get(character.route.next) else return none
-  if character.health > 0 { Item { name, at: character.at } } else { none }
+  if character.health > 0 { Pile { name, at: character.at } } else { none }
 }
 
 fn stands_to_fight(found: Census, name: Str) -> Bool {
@@ -56,21 +56,19 @@ pub fn check_takes(
     for entry in log.filter(entry => entry.server == server) {
       match entry.event {
         :picked_up(name, wanted) => {
-          item = Item { name: wanted, at: before.characters[name].at }
-          expect outlook.owns(item.at)
-          lying.remove(
-            lying.find((item.name, item.at)) else panic("{name} picked up what wasn't there")
-          )
+          pile = Pile { name: wanted, at: before.characters[name].at }
+          expect outlook.owns(pile.at)
+          lying.remove(lying.find(pile) else panic("{name} picked up what wasn't there"))
         }
         :found_nothing(name, wanted) => {
-          item = Item { name: wanted, at: before.characters[name].at }
-          expect next_take(before.characters[name]) == item
-          expect not lying.has((item.name, item.at)) and outlook.can_settle(item)
+          pile = Pile { name: wanted, at: before.characters[name].at }
+          expect next_take(before.characters[name]) == pile
+          expect not lying.has(pile) and outlook.can_settle(pile)
         }
         :gave(cargo, _, :pickup) => expect cargo.travelers.any(traveler => {
-          next_take(after.characters[traveler.name]) is some(item)
+          next_take(after.characters[traveler.name]) is some(pile)
             and not stands_to_fight(after, traveler.name)
-            and not outlook.can_settle(item)
+            and not outlook.can_settle(pile)
         })
         else => {}
       }
@@ -93,20 +91,21 @@ fn tally<T: Key + Copy + Owned>(items: [T]) -> Map<T, Int> {
 // either side of each tick at which one is still to appear.
 pub fn check_news_of_items(simulation: Simulation, after: Census) {
   (grid, now) = (simulation.world.rules.grid, simulation.now)
-  var facts = List<(Item, Int, Bool)>()
+  var facts = List<(Pile, Int, Bool)>()
   for item in simulation.world.items {
+    pile = Pile { name: item.name, at: item.at }
     ticks: List<Int> = if item.from > now { [now, item.from - 1, item.from] } else { [now] }
     for tick in ticks {
-      facts.push((item, tick, lying_in(tick, after.untaken).has((item.name, item.at))))
+      facts.push((pile, tick, lying_in(tick, after.untaken).has(pile)))
     }
   }
 
   for flight in simulation.cluster.flights {
     if flight.packet.news.tick != simulation.now { continue }
-    told = flight.packet.news.items else panic("a packet has no news of items")
-    for (item, tick, is_there) in facts {
-      is_owned = after.cells[grid.cell_of(item.at)] == :on(flight.packet.from)
-      expect told.shows(item.name, item.at, tick) == (is_owned and is_there)
+    told = flight.packet.news.piles else panic("a packet has no news of items")
+    for (pile, tick, is_there) in facts {
+      is_owned = after.cells[grid.cell_of(pile.at)] == :on(flight.packet.from)
+      expect told.shows(pile, tick) == (is_owned and is_there)
     }
   }
 }

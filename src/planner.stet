@@ -13,7 +13,7 @@ import ./ledger { Ledger }
 import ./meetings
 import ./move { Move }
 import ./view { View }
-import ./world { Rules, ServerId }
+import ./world { Pile, Rules, ServerId }
 
 spec fn has_strayed(holdings: Holdings, name: Text, rules: Rules) -> Bool {
   holdings.characters.get(name) is some(character) and is_past_margin(holdings, character.at, rules)
@@ -193,18 +193,18 @@ fn destination(
 
 fn needs_foreign_ground(holdings: Holdings, name: Str, halted: Set<Text>, view: View) -> Bool {
   character = holdings.characters[name]
-  character.wanted_item() is some(item)
+  character.wanted_pile() is some(pile)
     and not halted.has(name)
-    and not holdings.cells.has(view.rules.grid.cell_of(character.at))
-    and not is_futile(holdings, item, character.at, view)
+    and not holdings.cells.has(view.rules.grid.cell_of(pile.at))
+    and not is_futile(holdings, pile, view)
 }
 
 // Whether a take on foreign ground is played here, as one that finds nothing. The plan asks about
 // this tick too, though the take comes in the next, or an item would move someone before it
 // appears.
-pub fn is_futile(holdings: Holdings, item: Str, at: Tile, view: View) -> Bool {
-  view.peers.rule_out(item, at, view.now, view.rules.grid)
-    and is_within_margin(holdings, at, view.rules)
+pub fn is_futile(holdings: Holdings, pile: Pile, view: View) -> Bool {
+  view.peers.rule_out(pile, view.now, view.rules.grid)
+    and is_within_margin(holdings, pile.at, view.rules)
 }
 
 pub fn is_within_margin(holdings: Holdings, tile: Tile, rules: Rules) -> Bool {

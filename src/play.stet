@@ -5,11 +5,12 @@ import ./holdings { Asset, Holdings }
 import ./meetings
 import ./planner
 import ./view { View }
-import ./world { Item }
+import ./world { Item, Pile }
 
 // Whether this server can tell that no such item lies on its tile, or will.
 spec fn is_missing(holdings: Holdings, item: Item, view: View) -> Bool {
-  holdings.lacks(item, view.rules.grid) or view.peers.have_denied(item, view.rules.grid)
+  holdings.lacks(item, view.rules.grid)
+    or view.peers.have_denied(item.pile(), item.from, view.rules.grid)
 }
 
 pub fn play(edit holdings: Holdings, view: View, edit events: List<Event>) {
@@ -94,21 +95,21 @@ fn follow_routes(
 
     // Someone who has fallen in this tick's round of a running fight isn't among the halted.
     if halted.has(name) or holdings.characters[name].has_fallen() { continue }
-    if holdings.characters[name].wanted_item() is some(item) {
+    if holdings.characters[name].wanted_pile() is some(pile) {
       spec cell = grid.cell_of(holdings.characters[name].at)
       prove if holdings.cells.has(cell) {
         holdings.keeps_items(before, :cell(cell), grid, view.now)
       }
 
-      pick_up(edit holdings, name, copy item, view, edit events)
+      pick_up(edit holdings, name, pile, view, edit events)
     } else {
       walk(edit holdings, name, view, edit events)
     }
   }
 }
 
-fn pick_up(edit holdings: Holdings, name: Str, item: Str, view: View, edit events: List<Event>) {
-  proved require holdings.wants(name, item)
+fn pick_up(edit holdings: Holdings, name: Str, pile: Pile, view: View, edit events: List<Event>) {
+  proved require holdings.wants(name, pile)
   claim holdings.has_only_stepped(old holdings, name, view.rules.grid, view.now)
   claim holdings.has_no_new_item(old holdings, view.rules.grid)
 
@@ -126,14 +127,14 @@ fn pick_up(edit holdings: Holdings, name: Str, item: Str, view: View, edit event
     }
   }
 
-  match holdings.pick_up(name, item, view.rules.grid, view.now) {
-    :picked_up => events.push(:picked_up(name, item))
-    :not_there => events.push(:found_nothing(name, item))
+  match holdings.pick_up(name, pile, view.rules.grid, view.now) {
+    :picked_up => events.push(:picked_up(name, pile.name))
+    :not_there => events.push(:found_nothing(name, pile.name))
     :on_foreign_ground => {
       // If the item may be there, the character waits here to be handed to the cell's owner.
-      if not planner.is_futile(holdings, item, holdings.characters[name].at, view) { return }
+      if not planner.is_futile(holdings, pile, view) { return }
       holdings.skip_step(name)
-      events.push(:found_nothing(name, item))
+      events.push(:found_nothing(name, pile.name))
     }
   }
 }

@@ -8,7 +8,7 @@ import ./events { Cargo, Event, adds_no_miss, tells_of_miss }
 import ./grid { Cell, Grid, Tile }
 import ./ground { Ground }
 import ./holdings { Asset, Holdings, Selection }
-import ./item_set { ItemSet }
+import ./pile_ticks { PileTicks }
 import ./ledger { Ledger, Link }
 import ./move { Move }
 import ./peers { News, Peers, Sighting, Territory, patience }
@@ -16,7 +16,7 @@ import ./planner
 import ./play
 import ./shadow { Shadow }
 import ./view { View }
-import ./world { Item, Rules, ServerId, World, lookout }
+import ./world { Item, Pile, Rules, ServerId, World, lookout }
 
 // The only kind of message. Each server sends one to every other at the end of each turn.
 pub data Packet { from: ServerId, to: ServerId, link: Link, news: News }
@@ -30,16 +30,16 @@ pub type Server {
   last_packets: Map<ServerId, Int> = Map(),  // When each peer's last packet came.
   pub readonly rules: Rules,
   territory: Territory,  // Its cells, for its news.
-  items: ItemSet,        // The items in them, likewise.
+  piles: PileTicks,      // The piles in them, likewise.
 }
   claim every method { @rules == old @rules }
   claim every cell: Cell { @territory.has(cell) == @ledger.holdings.cells.has(cell) }
-  claim covers(@items, @ledger.holdings, @rules.grid)
+  claim covers(@piles, @ledger.holdings, @rules.grid)
 
 // Whether the set has all the items in these cells. That it has nothing more is only tested.
-spec fn covers(items: ItemSet, holdings: Holdings, grid: Grid) -> Bool {
+spec fn covers(piles: PileTicks, holdings: Holdings, grid: Grid) -> Bool {
   every item: Item {
-    if holdings.has_untaken(item, grid) { items.has(item) }
+    if holdings.has_untaken(item, grid) { piles.covers(item) }
   }
 }
 
@@ -97,10 +97,10 @@ pub fn Server.new(id: ServerId, world: World) -> Server {
   grid = world.rules.grid
   characters = world.characters.filter((_, each) => world.owners.get(grid.cell_of(each.at)) == id)
   holdings = Holdings.new(characters, first_cells(id, world))
-  var territory = Territory.new(), items = ItemSet.new()
+  var territory = Territory.new(), piles = PileTicks.new()
   add_cells(edit territory, holdings)
-  items.add_all(holdings.cells)
-  Server { id, territory, items, ledger: Ledger.new(holdings), rules: world.rules }
+  piles.add_all(holdings.cells)
+  Server { id, territory, piles, ledger: Ledger.new(holdings), rules: world.rules }
 }
 
 fn first_cells(id: ServerId, world: World) -> Map<Cell, Ground> {
@@ -146,9 +146,10 @@ pub fn Server.suspects(self, peer: ServerId, now: Int) -> Bool {
 
 pub fn Server.receive(edit self, packet: Packet, now: Int) -> Event? {
   claim @id == old @id and @ledger.has_taken_in(old @ledger, packet.from, packet.link)
-  claim every item: Item {
-    if @peers.have_denied(item, @rules.grid) {
-      (old @peers).have_denied(item, @rules.grid) or packet.news.denies(item, @rules.grid)
+  claim every pile: Pile, tick: Int {
+    if @peers.have_denied(pile, tick, @rules.grid) {
+      (old @peers).have_denied(pile, tick, @rules.grid)
+        or packet.news.denies(pile, tick, @rules.grid)
     }
   }
 
@@ -160,7 +161,7 @@ pub fn Server.receive(edit self, packet: Packet, now: Int) -> Event? {
   if not parcel.cells.is_empty() {
     @redrawn_at = now
     add_cells(edit @territory, parcel)
-    @items.add_all(parcel.cells)
+    @piles.add_all(parcel.cells)
     @ledger.holdings.debts.settle(@id)
   }
 
@@ -177,7 +178,7 @@ pub fn Server.surrender(edit self, taker: ServerId, theirs: Link, now: Int) -> H
   estate.debts.incur(estate.cells.keys(), Debt { to: @id, taken_at: now })
   @ledger.recall(taker, theirs, edit estate)
   @territory = Territory.new()
-  @items = ItemSet.new()
+  @piles = PileTicks.new()
   estate
 }
 
@@ -190,8 +191,10 @@ pub fn Server.take_over(
   now: Int,
 ) -> Event? {
   claim @ledger.has_cleared(old @ledger, peer, theirs)
-  claim every item: Item {
-    if @peers.have_denied(item, @rules.grid) { (old @peers).have_denied(item, @rules.grid) }
+  claim every pile: Pile, tick: Int {
+    if @peers.have_denied(pile, tick, @rules.grid) {
+      (old @peers).have_denied(pile, tick, @rules.grid)
+    }
   }
 
   claim every asset: Asset {
@@ -214,7 +217,7 @@ pub fn Server.take_over(
   if not estate.cells.is_empty() {
     @redrawn_at = now
     add_cells(edit @territory, estate)
-    @items.add_all(estate.cells)
+    @piles.add_all(estate.cells)
     @ledger.holdings.debts.settle(@id)
   }
 
@@ -237,7 +240,7 @@ pub fn Server.take_turn(edit self, now: Int) -> List<Event> {
   claim @ledger.has_no_new_item(old @ledger, @rules.grid)
   claim every name: Text, item: Item {
     if tells_of_miss(result, (old @ledger).holdings, name, item, now) {
-      @peers.have_denied(item, @rules.grid)
+      @peers.have_denied(item.pile(), item.from, @rules.grid)
         or ((old @ledger).holdings.cells.has(@rules.grid.cell_of(item.at))
           and not @ledger.still_has(old @ledger, item, @rules.grid))
     }
@@ -248,7 +251,7 @@ pub fn Server.take_turn(edit self, now: Int) -> List<Event> {
 
   var events = List<Event>()
   play.play(edit @ledger.holdings, view, edit events)
-  drop_moved(edit @items, picked_up(events, @ledger.holdings), @ledger.holdings, @rules.grid)
+  drop_moved(edit @piles, picked_up(events, @ledger.holdings), @ledger.holdings, @rules.grid)
 
   spec played = @ledger
   cross_borders(edit @ledger, view, edit events)
@@ -256,16 +259,16 @@ pub fn Server.take_turn(edit self, now: Int) -> List<Event> {
   proof lost_cells_are_given(played, @ledger, given, now)
   if not given.is_empty() { @redrawn_at = now }
   remove_cells(edit @territory, given)
-  drop_moved(edit @items, packed_items(@ledger, now), @ledger.holdings, @rules.grid)
+  drop_moved(edit @piles, packed_piles(@ledger, now), @ledger.holdings, @rules.grid)
 
   events
 }
 
 // Whoever picks something up takes no step in that turn, so it's still on the item's tile.
-fn picked_up(events: [Event], holdings: Holdings) -> List<Item> {
+fn picked_up(events: [Event], holdings: Holdings) -> List<Pile> {
   events.filter_map(event => {
     :picked_up(name, item) = event else return none
-    Item { name: item, at: holdings.characters[name].at }
+    Pile { name: item, at: holdings.characters[name].at }
   })
 }
 
@@ -292,25 +295,25 @@ fn given_cells(ledger: Ledger, now: Int) -> List<Cell> {
   packed.filter(cell => not ledger.holdings.cells.has(cell))
 }
 
-// Returns the items in those cells.
-fn packed_items(ledger: Ledger, now: Int) -> List<Item> {
-  var packed = List<Item>()
+// Returns the piles in those cells.
+fn packed_piles(ledger: Ledger, now: Int) -> List<Pile> {
+  var packed = List<Pile>()
   for _, link in ledger.links {
     parcel = link.packed_in(now) else continue
-    for _, ground in parcel.cells { packed.append(ground.items()) }
+    for _, ground in parcel.cells { packed.append(ground.items().map(item => item.pile())) }
   }
 
   packed
 }
 
-// The next item of its name on its tile, if there's one left, takes each one's place in the set.
-fn drop_moved(edit items: ItemSet, moved: [Item], holdings: Holdings, grid: Grid) {
-  proved require covers(items, holdings, grid)
-  claim covers(items, holdings, grid)
+// Each pile is then shown from the tick of its next item, if it has one left here.
+fn drop_moved(edit piles: PileTicks, moved: [Pile], holdings: Holdings, grid: Grid) {
+  proved require covers(piles, holdings, grid)
+  claim covers(piles, holdings, grid)
 
-  for item in moved {
-    items.remove(item.name, item.at)
-    if holdings.next_item(item.name, item.at, grid) is some(next) { items.add(next) }
+  for pile in moved {
+    piles.remove(pile)
+    if holdings.next_item(pile, grid) is some(next) { piles.add(next) }
   }
 }
 
@@ -446,7 +449,9 @@ pub fn Server.packets(self, servers: [ServerId], now: Int) -> List<Packet> {
 
   claim every packet in result {
     every item: Item {
-      if packet.news.denies(item, @rules.grid) { @ledger.holdings.lacks(item, @rules.grid) }
+      if packet.news.denies(item.pile(), item.from, @rules.grid) {
+        @ledger.holdings.lacks(item, @rules.grid)
+      }
     }
   }
 
@@ -460,7 +465,7 @@ pub fn Server.packets(self, servers: [ServerId], now: Int) -> List<Packet> {
     news: News {
       tick: now,
       cells: @territory,
-      items: if now > 0 { @items } else { none },  // As with shadows, there are none before tick 1.
+      piles: if now > 0 { @piles } else { none },  // As with shadows, there are none before tick 1.
       watched,
       load,
       shadows: shadows.swap_remove(to) else [],

@@ -41,15 +41,15 @@ pub data Item {
   from: Int = 0,  // The first tick in which it lies on its tile.
 }
 
-// Whether a take of that name on that tile finds this item in that tick.
-pub fn Item.is_found(self, name: Str, at: Tile, tick: Int) -> Bool {
-  @at == at and @name == name and @from <= tick
-}
-
-// The items of one name on one tile, which differ only in their ticks.
+// The items of one name on one tile, which differ only in their ticks. A take is from a pile.
 pub data Pile { name: Text, at: Tile }
 
 pub fn Item.pile(self) -> Pile { Pile { name: @name, at: @at } }
+
+// Whether a take from that pile can find this item in that tick.
+pub fn Item.lies_in(self, pile: Pile, tick: Int) -> Bool {
+  @at == pile.at and @name == pile.name and @from <= tick
+}
 
 // The name counts too, since one tile may have any number of them.
 pub Pile is Bucketed {
