@@ -5,12 +5,13 @@ import server/scenarios
 import ./census { Census, census }
 import ./grid { Tile }
 import ./helpers { check_same_output, rough }
+import ./items { Item }
 import ./main { check_run }
 import ./network { Conditions }
 import ./picture
 import ./random_worlds { all_extras, any_simulation }
 import ./simulation { Simulation }
-import ./world { Item, World }
+import ./world { World }
 
 fn any_world(seed: Int) -> World { any_simulation(seed, Conditions {}, all_extras).world }
 

@@ -3,9 +3,10 @@
 import ./character { Character }
 import ./grid { Cell, Grid, Tile }
 import ./holdings { Holdings }
+import ./items { Pile }
 import ./peers { Peers }
 import ./shadow { Shadow }
-import ./world { Pile, Rules, ServerId, reach }
+import ./world { Rules, ServerId, reach }
 
 // Whether every tile of this server's is further from `at` than the margin is wide.
 pub spec fn is_past_margin(holdings: Holdings, at: Tile, rules: Rules) -> Bool {

@@ -3,8 +3,9 @@ import ./character { Character }
 import ./cluster { Place }
 import ./events { Cargo, Entry, Traveler }
 import ./grid { Cell, Grid, Tile }
+import ./items { Item, Pile }
 import ./simulation { Simulation }
-import ./world { Item, Pile, ServerId }
+import ./world { ServerId }
 
 pub data Census {
   characters: Map<Text, Character> = Map(),

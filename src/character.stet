@@ -1,6 +1,6 @@
 // A character is all that a server needs to run it, so a handover carries nothing else.
 import ./grid { Cell, Count, Positive, Tile }
-import ./world { Pile }
+import ./items { Pile }
 
 pub type Step = walk(Tile) | wait(Positive) | pick_up(item: Text)
 

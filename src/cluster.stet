@@ -8,8 +8,9 @@ import ./custody {
 import ./events { Event, tells_of_miss }
 import ./grid { Grid }
 import ./holdings { Asset, Holdings }
+import ./items { Item }
 import ./server { Packet, Server, first_holder, is_as_supplied }
-import ./world { Item, ServerId, World }
+import ./world { ServerId, World }
 
 pub data Flight { packet: Packet, arrives: Int }
 

@@ -2,9 +2,10 @@
 import ./cluster { Place }
 import ./grid { Grid }
 import ./holdings { Asset, Holdings }
+import ./items { Item }
 import ./ledger { Link }
 import ./server { Packet, Server }
-import ./world { Item, ServerId }
+import ./world { ServerId }
 
 pub type Servers = Map<ServerId, Server>
 

@@ -1,7 +1,8 @@
 // What the event log can say.
 import ./grid { Cell, Tile }
 import ./holdings { Holdings, Selection }
-import ./world { Item, ServerId }
+import ./items { Item }
+import ./world { ServerId }
 
 // Why a server hands something over.
 pub table Reason | phrase: Str {

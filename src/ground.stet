@@ -1,6 +1,7 @@
+import ./items { Item, Pile }
+
 // The items of one cell, including those that are still to appear. A take only looks at its own
 // pile, so it doesn't matter how many others there are.
-import ./world { Item, Pile }
 
 // Each pile has the ticks from which its items lie there.
 pub type Ground { piles: Map<Pile, Heap<Int>> = Map() }

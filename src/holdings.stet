@@ -3,7 +3,7 @@ import ./character { Character }
 import ./debts { Debts }
 import ./grid { Cell, Count, Grid }
 import ./ground { Ground }
-import ./world { Item, Pile }
+import ./items { Item, Pile }
 
 pub type Holdings {
   pub readonly characters: Map<Text, Character> = Map(),

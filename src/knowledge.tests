@@ -4,8 +4,9 @@
 import ./census { Census, are_within, cells_within, lying_in }
 import ./events { Entry }
 import ./grid { Cell, Grid, Tile }
+import ./items { Pile }
 import ./simulation { Simulation }
-import ./world { Pile, Rules, ServerId }
+import ./world { Rules, ServerId }
 
 data Delivery { from: ServerId, to: ServerId, sent: Int, arrives: Int }
 

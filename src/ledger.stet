@@ -5,7 +5,8 @@
 // just once. A parcel is only ever taken back in a takeover, which has both ledgers at hand.
 import ./grid { Grid }
 import ./holdings { Asset, Holdings, Selection }
-import ./world { Item, ServerId }
+import ./items { Item }
+import ./world { ServerId }
 
 // One server's side of its dealings with another. Every packet carries a copy, which is both the
 // offer of its latest parcel and the receipt for the other's. The copies share the parcel, since

@@ -1,7 +1,7 @@
 import ./character { Character }
 import ./grid { Cell, Tile }
 import ./ground { Ground }
-import ./world { Item }
+import ./items { Item }
 
 const corner = Cell { column: 0, row: 0 }
 

@@ -1,10 +1,11 @@
 // What a server has lately heard from the others. It may be out of date, so it only guides
 // choices, and never gives a server control of anything.
 import ./grid { Cell, Grid, Tile }
+import ./items { Pile }
 import ./pile_ticks { PileTicks }
 import ./shadow { Shadow }
 import ./shared_map { SharedMap }
-import ./world { Pile, ServerId }
+import ./world { ServerId }
 
 // A peer that's silent for longer than this many ticks is treated as down.
 pub const patience = 5

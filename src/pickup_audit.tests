@@ -4,9 +4,10 @@ import ./census { Census, cells_within, lying_in }
 import ./character { Character }
 import ./events { Entry }
 import ./grid { Cell, Tile }
+import ./items { Pile }
 import ./knowledge { Knowledge }
 import ./simulation { Simulation }
-import ./world { Pile, Rules, ServerId }
+import ./world { Rules, ServerId }
 
 // What a server had to go by in its turn.
 data Outlook { server: ServerId, cells: Set<Cell>, rules: Rules, knowledge: read Knowledge }

@@ -1,8 +1,8 @@
 // The tick from which each pile has an item, in a form that's cheap to put in every packet.
 import ./grid { Cell }
 import ./ground { Ground }
+import ./items { Item, Pile }
 import ./shared_map { SharedMap }
-import ./world { Item, Pile }
 
 // It keeps just the earliest tick of each pile, which is enough to tell what a take would find.
 pub type PileTicks { ticks: SharedMap<Pile, Int> }

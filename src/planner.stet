@@ -9,11 +9,12 @@ import ./fights
 import ./giving_back
 import ./grid { Cell, Tile }
 import ./holdings { Holdings, Selection }
+import ./items { Pile }
 import ./ledger { Ledger }
 import ./meetings
 import ./move { Move }
 import ./view { View }
-import ./world { Pile, Rules, ServerId }
+import ./world { Rules, ServerId }
 
 spec fn has_strayed(holdings: Holdings, name: Text, rules: Rules) -> Bool {
   holdings.characters.get(name) is some(character) and is_past_margin(holdings, character.at, rules)

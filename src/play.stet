@@ -2,10 +2,10 @@
 import ./events { Event, adds_no_miss, tells_of_miss }
 import ./fights
 import ./holdings { Asset, Holdings }
+import ./items { Item, Pile }
 import ./meetings
 import ./planner
 import ./view { View }
-import ./world { Item, Pile }
 
 // Whether this server can tell that no such item lies on its tile, or will.
 spec fn is_missing(holdings: Holdings, item: Item, view: View) -> Bool {

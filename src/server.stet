@@ -8,6 +8,7 @@ import ./events { Cargo, Event, adds_no_miss, tells_of_miss }
 import ./grid { Cell, Grid, Tile }
 import ./ground { Ground }
 import ./holdings { Asset, Holdings, Selection }
+import ./items { Item, Pile }
 import ./pile_ticks { PileTicks }
 import ./ledger { Ledger, Link }
 import ./move { Move }
@@ -16,7 +17,7 @@ import ./planner
 import ./play
 import ./shadow { Shadow }
 import ./view { View }
-import ./world { Item, Pile, Rules, ServerId, World, lookout }
+import ./world { Rules, ServerId, World, lookout }
 
 // The only kind of message. Each server sends one to every other at the end of each turn.
 pub data Packet { from: ServerId, to: ServerId, link: Link, news: News }

@@ -1,7 +1,8 @@
 // Reads and checks a world file. README.md describes the format.
 import ./character { Attack, Character, Encounter, Route, Step }
 import ./grid { Cell, Count, Grid, Positive, Tile }
-import ./world { Crash, Cut, Item, Period, Rules, ServerId, Terrain, World }
+import ./items { Item }
+import ./world { Crash, Cut, Period, Rules, ServerId, Terrain, World }
 import ./world_line { Line, Mistake, split_lines }
 
 const default_margin = 2
