@@ -9,7 +9,8 @@ import ./events { Event, tells_of_miss }
 import ./grid { Grid }
 import ./holdings { Asset, Holdings }
 import ./items { Item }
-import ./server { Packet, Server, first_holder, is_as_supplied }
+import ./server { Packet, Server }
+import ./setup { first_holder, is_as_supplied }
 import ./world { ServerId, World }
 
 pub data Flight { packet: Packet, arrives: Int }

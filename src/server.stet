@@ -6,15 +6,15 @@ import ./crossings { Turn }
 import ./debts { Debt }
 import ./events { Cargo, Event, adds_no_miss, tells_of_miss }
 import ./grid { Cell, Grid, Tile }
-import ./ground { Ground }
 import ./holdings { Asset, Holdings, Selection }
 import ./items { Item, Pile }
-import ./pile_ticks { PileTicks }
 import ./ledger { Ledger, Link }
 import ./move { Move }
 import ./peers { News, Peers, Sighting, Territory, patience }
+import ./pile_ticks { PileTicks }
 import ./planner
 import ./play
+import ./setup { first_holder, is_as_supplied }
 import ./shadow { Shadow }
 import ./view { View }
 import ./world { Rules, ServerId, World, lookout }
@@ -60,30 +60,6 @@ fn remove_cells(edit territory: Territory, lost: [Cell]) {
   for cell in lost { territory.remove(cell) }
 }
 
-pub spec fn first_holder(world: World, asset: Asset) -> ServerId? {
-  match asset {
-    :character(name) =>
-      world.owners.get(world.rules.grid.cell_of((try world.characters.get(name)).at))
-    :cell(cell) => world.owners.get(cell)
-  }
-}
-
-// Whether a character is here just as the world describes it, or a cell with just its own items.
-pub spec fn is_as_supplied(world: World, holdings: Holdings, asset: Asset) -> Bool {
-  match asset {
-    :character(name) => holdings.characters.get(name) == world.characters.get(name)
-    :cell(cell) => holdings.cells.get(cell) is some(ground)
-      and has_just_its_own(ground, cell, world.items, world.rules.grid)
-  }
-}
-
-spec fn has_just_its_own(ground: Ground, cell: Cell, items: [Item], grid: Grid) -> Bool {
-  every item: Item {
-    ground.count_of(item) == if grid.cell_of(item.at) == cell { items.count_of(item) } else { 0 }
-  }
-}
-
-// Starts with the cells that the world gives it, and the characters who stand in them.
 pub fn Server.new(id: ServerId, world: World) -> Server {
   claim result.id == id and result.rules == world.rules and result.ledger.links.is_empty()
   claim result.peers.heard.is_empty()
@@ -95,35 +71,11 @@ pub fn Server.new(id: ServerId, world: World) -> Server {
     if result.ledger.holdings.has(asset) { is_as_supplied(world, result.ledger.holdings, asset) }
   }
 
-  grid = world.rules.grid
-  characters = world.characters.filter((_, each) => world.owners.get(grid.cell_of(each.at)) == id)
-  holdings = Holdings.new(characters, first_cells(id, world))
+  holdings = setup.first_holdings(id, world)
   var territory = Territory.new(), piles = PileTicks.new()
   add_cells(edit territory, holdings)
   piles.add_all(holdings.cells)
   Server { id, territory, piles, ledger: Ledger.new(holdings), rules: world.rules }
-}
-
-fn first_cells(id: ServerId, world: World) -> Map<Cell, Ground> {
-  claim every cell: Cell { result.has(cell) == (world.owners.get(cell) == id) }
-  claim every cell, ground in result {
-    has_just_its_own(ground, cell, world.items, world.rules.grid)
-  }
-
-  var cells = Map<Cell, Ground>()
-  for cell, owner in world.owners {
-    if owner == id { cells[cell] = Ground.new() }
-  }
-
-  for index, item in world.items {
-    invariant every cell, ground in cells {
-      has_just_its_own(ground, cell, world.items[..index], world.rules.grid)
-    }
-
-    if edit cells.get(world.rules.grid.cell_of(item.at)) is some(ground) { ground.add(item) }
-  }
-
-  cells
 }
 
 // A crash wipes all that isn't on disk.
