@@ -5,19 +5,19 @@ part proofs/server
 import ./crossings { Turn }
 import ./debts { Debt }
 import ./events { Cargo, Event, adds_no_miss, tells_of_miss }
-import ./grid { Cell, Grid, Tile }
+import ./grid { Cell, Grid }
 import ./holdings { Asset, Holdings, Selection }
 import ./items { Item, Pile }
 import ./ledger { Ledger, Link }
+import ./mirroring { Mirror }
 import ./move { Move }
-import ./peers { News, Peers, Sighting, Territory, patience }
+import ./peers { News, Peers, Sighting, Territory }
 import ./pile_ticks { PileTicks }
 import ./planner
 import ./play
 import ./setup { first_holder, is_as_supplied }
-import ./shadow { Shadow }
 import ./view { View }
-import ./world { Rules, ServerId, World, lookout }
+import ./world { Rules, ServerId, World }
 
 // The only kind of message. Each server sends one to every other at the end of each turn.
 pub data Packet { from: ServerId, to: ServerId, link: Link, news: News }
@@ -408,9 +408,10 @@ pub fn Server.packets(self, servers: [ServerId], now: Int) -> List<Packet> {
     }
   }
 
-  watched = Frozen.of(@watched_tiles())
+  mirror = @mirror()
+  watched = Frozen.of(mirror.watched_tiles())
   load = @ledger.holdings.characters.size
-  var shadows = @shadows_by_peer(now), departures = @departures_by_peer(now)
+  var shadows = mirror.shadows_by_peer(now), departures = mirror.departures_by_peer(now)
   servers.filter(to => to != @id).map(to => Packet {
     from: @id,
     to,
@@ -428,83 +429,6 @@ pub fn Server.packets(self, servers: [ServerId], now: Int) -> List<Packet> {
   })
 }
 
-fn Server.watched_tiles(self) -> Set<Tile> {
-  var tiles = Set<Tile>()
-  for _, character in @ledger.holdings.characters {
-    if planner.is_within_margin(@ledger.holdings, character.at, @rules) { continue }
-    tiles.extend(@rules.grid.tiles_near(character.at, lookout))
-  }
+pub fn Server.shadows(self) -> List<Sighting> { @mirror().shadows() }
 
-  tiles
-}
-
-// Returns the peers that have a cell in sight of this tile, or that watch it.
-fn Server.watchers_of(self, tile: Tile) -> List<ServerId> {
-  var watchers = List<ServerId>()
-  for id, peer in @peers.heard {
-    if peer.news.watched.has(tile) { watchers.push(id) }
-  }
-
-  for cell in @rules.grid.cells_near(tile, @rules.sight()) {
-    if not @ledger.holdings.cells.has(cell) and @peers.owner_of(cell) is some(owner) {
-      watchers.push_unique(owner)
-    }
-  }
-
-  watchers
-}
-
-fn Server.shadows_by_peer(self, now: Int) -> Map<ServerId, List<Shadow>> {
-  var shadows = Map<ServerId, List<Shadow>>()
-  for name, character in @ledger.holdings.characters {
-    for peer in @watchers_of(character.at) {
-      shadows.get_or_insert(peer, []).push(Shadow.of(name, character, now))
-    }
-  }
-
-  shadows
-}
-
-// Returns the characters in this server's parcels, as they were packed.
-fn Server.departures(self) -> List<Sighting> {
-  var sightings = List<Sighting>()
-  for server, link in @ledger.links {
-    parcel = link.parcel else continue
-    for name, character in parcel.characters {
-      shadow = Shadow.of(name, character, link.packed_at)
-      sightings.push(Sighting { shadow, server, tick: link.packed_at })
-    }
-  }
-
-  sightings
-}
-
-// A receipt can be held up for long after the character has moved on, so this stops without one.
-fn Server.departures_by_peer(self, now: Int) -> Map<ServerId, List<Sighting>> {
-  var by_peer = Map<ServerId, List<Sighting>>()
-  for departure in @departures() {
-    if now - departure.tick > patience { continue }
-    for peer in @watchers_of(departure.shadow.at) {
-      if peer != departure.server { by_peer.get_or_insert(peer, []).push(departure) }
-    }
-  }
-
-  by_peer
-}
-
-// Returns the shadows that this server would show its players, by name. They include characters who
-// are being handed over, who would otherwise vanish until their new server mirrors them.
-pub fn Server.shadows(self) -> List<Sighting> {
-  var departures = @departures()
-  for _, peer in @peers.heard { departures.extend(peer.news.departures) }
-
-  var sightings = @peers.sightings()
-  for departure in departures {
-    name = departure.shadow.name
-    if sightings.get(name) is some(other) and other.tick > departure.tick { continue }
-    sightings[name] = departure
-  }
-
-  sightings.retain((name, _) => not @ledger.holdings.characters.has(name))
-  sightings.values().sorted_by(sighting => sighting.shadow.name[..])
-}
+fn Server.mirror(self) -> Mirror { Mirror { ledger: @ledger, peers: @peers, rules: @rules } }
