@@ -1,27 +1,13 @@
-// Why carrying out a plan keeps the rules in crossings.stet, and a server's territory up to date.
-part of server
+// Why carrying out a plan keeps the rules in crossings.stet.
+part of handover
 
 import ../causes { is_due_back, is_past_margin }
 import ../crossings { is_party }
 import ../followers
 import ../giving_back
-
-// A turn gains no cell, and each that it loses is in one of this tick's parcels.
-proof fn lost_cells_are_given(before: Ledger, after: Ledger, given: [Cell], now: Int) {
-  require after.has_only_sent(before), after.has_dated_parcels(before, now)
-  require every cell in given { not after.holdings.cells.has(cell) }
-  require every peer: ServerId, cell: Cell {
-    if after.link(peer).packed_in(now) is some(parcel) and parcel.cells.has(cell) {
-      given.has(cell) or after.holdings.cells.has(cell)
-    }
-  }
-
-  claim every cell: Cell {
-    after.holdings.cells.has(cell) == (before.holdings.cells.has(cell) and not given.has(cell))
-  } by {
-    prove after.holdings.has(:cell(cell)) == after.holdings.cells.has(cell)
-  }
-}
+import ../grid { Cell, Grid }
+import ../holdings { Holdings }
+import ../items { Item }
 
 proof fn items_stay(before: Ledger, after: Ledger, grid: Grid) {
   require every asset: Asset {
