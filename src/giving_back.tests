@@ -63,7 +63,7 @@ test "cells that wait for an earlier parcel's receipt hold no others up" {
     if flight.packet.to == 'A' { peers.hear(flight.packet.from, flight.packet.news, 8) }
   }
 
-  ledger.send('B', Selection {}, 7)
+  _ = ledger.send('B', Selection {}, 7)
   view = View { me: 'A', now: 8, rules: simulation.world.rules, peers, redrawn_at: 4 }
   expect returns(ledger, [["bob", "cy"]], view).map(each => (each.to, each.selection.names.size))
     == [('C', 2)]

@@ -3,18 +3,36 @@ part proofs/handover
 
 import ./crossings { Turn }
 import ./events { Cargo, Event, adds_no_miss }
-import ./holdings { Asset, Selection }
+import ./grid { Cell }
+import ./holdings { Asset, Holdings, Selection }
 import ./ledger { Ledger }
 import ./move { Move }
 import ./planner
 import ./view { View }
 import ./world { ServerId }
 
+// The parcels that a server has packed in one turn.
+pub type Parcels = List<Frozen<Holdings>>
+
+// Whether the cells that have gone are just those in the parcels, and none has come.
+pub spec fn hold_the_lost_cells(
+  parcels: [Frozen<Holdings>],
+  before: Ledger,
+  after: Ledger,
+) -> Bool {
+  every cell: Cell {
+    after.holdings.cells.has(cell)
+      == (before.holdings.cells.has(cell)
+        and every parcel in parcels { not parcel.cells.has(cell) })
+  }
+}
+
 spec fn turn_of(before: Ledger, after: Ledger, view: View) -> Turn {
   Turn { before, after, peers: view.peers, rules: view.rules, now: view.now }
 }
 
-pub fn cross_borders(edit ledger: Ledger, view: View, edit events: List<Event>) {
+pub fn cross_borders(edit ledger: Ledger, view: View, edit events: List<Event>) -> Parcels {
+  claim hold_the_lost_cells(result, old ledger, ledger)
   claim ledger.has_dated_parcels(old ledger, view.now)
   claim turn_of(old ledger, ledger, view).keeps_pacers()
   claim turn_of(old ledger, ledger, view).keeps_cells()
@@ -23,13 +41,14 @@ pub fn cross_borders(edit ledger: Ledger, view: View, edit events: List<Event>) 
   claim ledger.has_no_new_item(old ledger, view.rules.grid) and adds_no_miss(events, old events)
 
   moves = planner.plan(ledger, view)
-  hand_over(edit ledger, moves, view.now, edit events)
+  parcels = hand_over(edit ledger, moves, view.now, edit events)
 
   proof cells_stay(old ledger, ledger, moves, view)
   proof debts_are_paid(old ledger, ledger, moves, view)
   proof pacers_stay(old ledger, ledger, moves, view)
   proof strays_leave(old ledger, ledger, moves, view)
   proof items_stay(old ledger, ledger, view.rules.grid)
+  parcels
 }
 
 spec fn is_planned(moves: [Move], peer: ServerId, asset: Asset) -> Bool {
@@ -53,10 +72,11 @@ spec fn has_packed_all(before: Ledger, after: Ledger, moves: [Move]) -> Bool {
 }
 
 // Packs one parcel for each peer. A move that has to wait is simply planned again next turn.
-fn hand_over(edit ledger: Ledger, moves: [Move], now: Int, edit events: List<Event>) {
+fn hand_over(edit ledger: Ledger, moves: [Move], now: Int, edit events: List<Event>) -> Parcels {
   proved require every move in moves { ledger.holdings.keeps_fights_whole(move.selection.names) }
   claim ledger.has_only_sent(old ledger) and adds_no_miss(events, old events)
   claim ledger.has_dated_parcels(old ledger, now)
+    and hold_the_lost_cells(result, old ledger, ledger)
   claim has_packed_only(old ledger, ledger, moves) and has_packed_all(old ledger, ledger, moves)
 
   // **Fights move together.** Each is still here, or is all in one parcel.
@@ -76,38 +96,41 @@ fn hand_over(edit ledger: Ledger, moves: [Move], now: Int, edit events: List<Eve
 
   claim every item: Text { ledger.stock(item) == (old ledger).stock(item) }
 
-  var parcels = Map<ServerId, Selection>()
+  var selections = Map<ServerId, Selection>()
   for index, move in moves {
     invariant every done in moves[..index] {
       every asset: Asset {
         if done.selection.has(asset) and ledger.can_send(done.to) {
-          parcels.get(done.to) is some(selection) and selection.has(asset)
+          selections.get(done.to) is some(selection) and selection.has(asset)
         }
       }
     }
 
-    invariant every peer, selection in parcels {
+    invariant every peer, selection in selections {
       every asset: Asset {
         if selection.has(asset) { is_planned(moves, peer, asset) }
       }
     }
 
-    invariant every _, selection in parcels { ledger.holdings.keeps_fights_whole(selection.names) }
+    invariant every _, selection in selections {
+      ledger.holdings.keeps_fights_whole(selection.names)
+    }
 
     invariant adds_no_miss(events, old events)
 
     if not ledger.can_send(move.to) { continue }
-    parcels.get_or_insert(move.to, Selection {}).add_all(move.selection)
+    selections.get_or_insert(move.to, Selection {}).add_all(move.selection)
     events.push(:gave(Cargo.of(ledger.holdings, move.selection), move.to, move.reason))
   }
 
-  for peer, selection in parcels {
+  var parcels = Parcels()
+  for peer, selection in selections {
     invariant ledger.has_only_sent(old ledger) and ledger.has_dated_parcels(old ledger, now)
-    invariant ledger.has_divided(old ledger)
+    invariant ledger.has_divided(old ledger) and hold_the_lost_cells(parcels, old ledger, ledger)
 
     // The links that are still to be used stay free. The prover is slow to find this by itself.
-    invariant every to, _ in parcels { not _rest.has(to) or ledger.link(to).parcel is none }
-    invariant every to, sent in parcels {
+    invariant every to, _ in selections { not _rest.has(to) or ledger.link(to).parcel is none }
+    invariant every to, sent in selections {
       _rest.has(to) or every asset: Asset { not (sent.has(asset) and ledger.holdings.has(asset)) }
     }
 
@@ -130,6 +153,8 @@ fn hand_over(edit ledger: Ledger, moves: [Move], now: Int, edit events: List<Eve
       }
     }
 
-    ledger.send(peer, selection, now)
+    parcels.push(ledger.send(peer, selection, now))
   }
+
+  parcels
 }

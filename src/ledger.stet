@@ -37,11 +37,6 @@ spec fn Link.stock(self, item: Text) -> Int {
   if @parcel is some(parcel) { parcel.stock(item) } else { 0 }
 }
 
-// Returns the parcel, unless it's left from another tick.
-pub fn Link.packed_in(self, tick: Int) -> Frozen<Holdings>? {
-  if @packed_at == tick { @parcel } else { none }
-}
-
 pub spec fn Link.unaccepted(self, theirs: Link) -> Holdings? {
   if @sent <= theirs.received { none } else { @parcel }
 }
@@ -50,12 +45,13 @@ pub spec fn Link.unaccepted(self, theirs: Link) -> Holdings? {
 // waiting to cross stay in play here.
 pub fn Ledger.can_send(self, peer: ServerId) -> Bool { @links.get(peer)?.parcel is none }
 
-pub fn Ledger.send(edit self, peer: ServerId, selection: Selection, now: Int) {
+// Packs what's selected, and returns the parcel.
+pub fn Ledger.send(edit self, peer: ServerId, selection: Selection, now: Int) -> Frozen<Holdings> {
   proved require @can_send(peer)
   proved require @holdings.keeps_fights_whole(selection.names)
   claim @link(peer).sent == (old self).link(peer).sent + 1
   claim @link(peer).received == (old self).link(peer).received and @link(peer).packed_at == now
-  claim @keeps_other_links(old self, peer)
+  claim identical(@link(peer).parcel, result) and @keeps_other_links(old self, peer)
   claim @has_divided(old self)
   claim every item: Text { @stock(item) == (old self).stock(item) }
 
@@ -68,11 +64,12 @@ pub fn Ledger.send(edit self, peer: ServerId, selection: Selection, now: Int) {
     }
   }
 
-  parcel = @holdings.split_off(selection)
+  parcel = Frozen.of(@holdings.split_off(selection))
   edit link = @links.get_or_insert(peer, Link {})
   link.sent += 1
-  link.parcel = Frozen.of(parcel)
+  link.parcel = parcel
   link.packed_at = now
+  parcel
 }
 
 // The effect of a peer's link: a new parcel is unpacked as it is, and a receipt frees our own.

@@ -20,7 +20,7 @@ fn just_ann() -> Selection { Selection { names: Set.of(["ann"]) } }
 
 test "the sender lets go before the receiver takes over" {
   var a = with_ann(), b = empty()
-  a.send('B', just_ann(), 1)
+  _ = a.send('B', just_ann(), 1)
   expect a.holdings.characters.is_empty() and a.holdings.cells.has(corner)
 
   expect b.receive('A', a.link('B'))
@@ -29,13 +29,13 @@ test "the sender lets go before the receiver takes over" {
 
 test "a parcel is kept until its own receipt comes" {
   var a = with_ann(), b = empty()
-  a.send('B', just_ann(), 1)
+  _ = a.send('B', just_ann(), 1)
   _ = b.receive('A', a.link('B'))
   first_receipt = b.link('A')
   expect not a.can_send('B') and a.can_send('C')
 
   _ = a.receive('B', first_receipt)
-  a.send('B', Selection { cells: Set.of([corner]) }, 2)
+  _ = a.send('B', Selection { cells: Set.of([corner]) }, 2)
   _ = a.receive('B', first_receipt)
   expect not a.can_send('B')
 
@@ -48,11 +48,11 @@ test "a parcel is kept until its own receipt comes" {
 
 test "a late copy of a parcel doesn't bring back a character who has moved on" {
   var a = with_ann(), b = empty()
-  a.send('B', just_ann(), 1)
+  _ = a.send('B', just_ann(), 1)
   offer = a.link('B')
   expect b.receive('A', offer)
 
-  b.send('C', just_ann(), 2)
+  _ = b.send('C', just_ann(), 2)
   expect not b.receive('A', offer)
   expect b.holdings.characters.is_empty()
 }

@@ -13,7 +13,8 @@ spec fn is_missing(holdings: Holdings, item: Item, view: View) -> Bool {
     or view.peers.have_denied(item.pile(), item.from, view.rules.grid)
 }
 
-pub fn play(edit holdings: Holdings, view: View, edit events: List<Event>) {
+// Returns the piles that anything was picked up from.
+pub fn play(edit holdings: Holdings, view: View, edit events: List<Event>) -> List<Pile> {
   proved require events.is_empty()
   claim holdings.has_same_assets(old holdings)
   claim holdings.spares_the_fallen()
@@ -46,13 +47,14 @@ pub fn play(edit holdings: Holdings, view: View, edit events: List<Event>) {
 }
 
 // Has each character who isn't halted spend this tick on its route, in the order of `names`.
+// Returns the piles that anything was picked up from.
 fn follow_routes(
   edit holdings: Holdings,
   names: [Text],
   halted: Set<Text>,
   view: View,
   edit events: List<Event>,
-) {
+) -> List<Pile> {
   proved require names.all_distinct(name => name) and adds_no_miss(events, [])
   proved require holdings.spares_the_fallen()
   claim holdings.has_same_assets(old holdings) and holdings.has_same_stock(old holdings)
@@ -70,6 +72,7 @@ fn follow_routes(
   }
 
   spec (before, grid) = (holdings, view.rules.grid)
+  var picked_from = List<Pile>()
   for index, name in names {
     // No cell gains an item, not even as one appears.
     invariant holdings.has_no_new_item(before, grid)
@@ -101,14 +104,23 @@ fn follow_routes(
         holdings.keeps_items(before, :cell(cell), grid, view.now)
       }
 
-      pick_up(edit holdings, name, pile, view, edit events)
+      if pick_up(edit holdings, name, pile, view, edit events) { picked_from.push(pile) }
     } else {
       walk(edit holdings, name, view, edit events)
     }
   }
+
+  picked_from
 }
 
-fn pick_up(edit holdings: Holdings, name: Str, pile: Pile, view: View, edit events: List<Event>) {
+// Returns whether the character got an item.
+fn pick_up(
+  edit holdings: Holdings,
+  name: Str,
+  pile: Pile,
+  view: View,
+  edit events: List<Event>,
+) -> Bool {
   proved require holdings.wants(name, pile)
   claim holdings.has_only_stepped(old holdings, name, view.rules.grid, view.now)
   claim holdings.has_no_new_item(old holdings, view.rules.grid)
@@ -127,16 +139,19 @@ fn pick_up(edit holdings: Holdings, name: Str, pile: Pile, view: View, edit even
     }
   }
 
-  match holdings.pick_up(name, pile, view.rules.grid, view.now) {
+  outcome = holdings.pick_up(name, pile, view.rules.grid, view.now)
+  match outcome {
     :picked_up => events.push(:picked_up(name, pile.name))
     :not_there => events.push(:found_nothing(name, pile.name))
     :on_foreign_ground => {
       // If the item may be there, the character waits here to be handed to the cell's owner.
-      if not planner.is_futile(holdings, pile, view) { return }
+      if not planner.is_futile(holdings, pile, view) { return false }
       holdings.skip_step(name)
       events.push(:found_nothing(name, pile.name))
     }
   }
+
+  outcome is :picked_up
 }
 
 fn walk(edit holdings: Holdings, name: Str, view: View, edit events: List<Event>) {

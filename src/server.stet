@@ -1,16 +1,15 @@
 // One server. It learns about the others only from the packets that it's given, and from the disk
 // of one that's down.
+import ./catalog { Catalog }
 import ./crossings { Turn }
 import ./debts { Debt }
 import ./events { Cargo, Event, tells_of_miss }
-import ./grid { Cell, Grid }
 import ./handover
 import ./holdings { Asset, Holdings }
 import ./items { Item, Pile }
 import ./ledger { Ledger, Link }
 import ./mirroring { Mirror }
-import ./peers { News, Peers, Sighting, Territory }
-import ./pile_ticks { PileTicks }
+import ./peers { News, Peers, Sighting }
 import ./play
 import ./setup { first_holder, is_as_supplied }
 import ./view { View }
@@ -27,35 +26,10 @@ pub type Server {
   running_since: Int? = 0,                   // This is none while it's down.
   last_packets: Map<ServerId, Int> = Map(),  // When each peer's last packet came.
   pub readonly rules: Rules,
-  territory: Territory,  // Its cells, for its news.
-  piles: PileTicks,      // The piles in them, likewise.
+  catalog: Catalog,
 }
   claim every method { @rules == old @rules }
-  claim every cell: Cell { @territory.has(cell) == @ledger.holdings.cells.has(cell) }
-  claim covers(@piles, @ledger.holdings, @rules.grid)
-
-// Whether the set has all the items in these cells. That it has nothing more is only tested.
-spec fn covers(piles: PileTicks, holdings: Holdings, grid: Grid) -> Bool {
-  every item: Item {
-    if holdings.has_untaken(item, grid) { piles.covers(item) }
-  }
-}
-
-fn add_cells(edit territory: Territory, gained: Holdings) {
-  claim every cell: Cell {
-    territory.has(cell) == (gained.cells.has(cell) or (old territory).has(cell))
-  }
-
-  for cell, _ in gained.cells { territory.put(cell, ()) }
-}
-
-fn remove_cells(edit territory: Territory, lost: [Cell]) {
-  claim every cell: Cell {
-    territory.has(cell) == (not lost.has(cell) and (old territory).has(cell))
-  }
-
-  for cell in lost { territory.remove(cell) }
-}
+  claim @catalog.describes(@ledger.holdings, @rules.grid)
 
 pub fn Server.new(id: ServerId, world: World) -> Server {
   claim result.id == id and result.rules == world.rules and result.ledger.links.is_empty()
@@ -69,10 +43,7 @@ pub fn Server.new(id: ServerId, world: World) -> Server {
   }
 
   holdings = setup.first_holdings(id, world)
-  var territory = Territory.new(), piles = PileTicks.new()
-  add_cells(edit territory, holdings)
-  piles.add_all(holdings.cells)
-  Server { id, territory, piles, ledger: Ledger.new(holdings), rules: world.rules }
+  Server { id, catalog: Catalog.of(holdings), ledger: Ledger.new(holdings), rules: world.rules }
 }
 
 // A crash wipes all that isn't on disk.
@@ -108,14 +79,17 @@ pub fn Server.receive(edit self, packet: Packet, now: Int) -> Event? {
   if not @ledger.receive(packet.from, packet.link) { return none }
 
   parcel = packet.link.parcel else panic("the ledger has just accepted this parcel")
-  if not parcel.cells.is_empty() {
-    @redrawn_at = now
-    add_cells(edit @territory, parcel)
-    @piles.add_all(parcel.cells)
-    @ledger.holdings.debts.settle(@id)
-  }
-
+  @note_new_cells(parcel, now)
   :took(Cargo.of(parcel, parcel.everything()), packet.from)
+}
+
+// Follows up on any cells that have just joined the holdings. The catalog is out of step until
+// then, so this is inline.
+inline fn Server.note_new_cells(edit self, gained: Holdings, now: Int) {
+  if gained.cells.is_empty() { return }
+  @redrawn_at = now
+  @catalog.add(gained)
+  @ledger.holdings.debts.settle(@id)
 }
 
 // Empties the disk of a server that's down. Returns what was on it, or on its way to the taker.
@@ -127,8 +101,7 @@ pub fn Server.surrender(edit self, taker: ServerId, theirs: Link, now: Int) -> H
   var estate = replace(edit @ledger.holdings, Holdings.empty())
   estate.debts.incur(estate.cells.keys(), Debt { to: @id, taken_at: now })
   @ledger.recall(taker, theirs, edit estate)
-  @territory = Territory.new()
-  @piles = PileTicks.new()
+  @catalog = Catalog.of(@ledger.holdings)
   estate
 }
 
@@ -164,13 +137,7 @@ pub fn Server.take_over(
 
   estate.debts.mark_taken(now)
   @ledger.holdings.absorb(estate)
-  if not estate.cells.is_empty() {
-    @redrawn_at = now
-    add_cells(edit @territory, estate)
-    @piles.add_all(estate.cells)
-    @ledger.holdings.debts.settle(@id)
-  }
-
+  @note_new_cells(estate, now)
   :took_over(Cargo.of(estate, estate.everything()), peer)
 }
 
@@ -200,88 +167,17 @@ pub fn Server.take_turn(edit self, now: Int) -> List<Event> {
   view = View { me: @id, now, rules: @rules, peers: @peers, redrawn_at: @redrawn_at }
 
   var events = List<Event>()
-  play.play(edit @ledger.holdings, view, edit events)
-  drop_moved(edit @piles, picked_up(events, @ledger.holdings), @ledger.holdings, @rules.grid)
+  picked_from = play.play(edit @ledger.holdings, view, edit events)
+  for pile in picked_from { @catalog.refresh(pile, @ledger.holdings, @rules.grid) }
 
-  spec played = @ledger
-  handover.cross_borders(edit @ledger, view, edit events)
-  given = given_cells(@ledger, now)
-  proof lost_cells_are_given(played, @ledger, given, now)
-  if not given.is_empty() { @redrawn_at = now }
-  remove_cells(edit @territory, given)
-  drop_moved(edit @piles, packed_piles(@ledger, now), @ledger.holdings, @rules.grid)
+  parcels = handover.cross_borders(edit @ledger, view, edit events)
+  for parcel in parcels {
+    if parcel.cells.is_empty() { continue }
+    @redrawn_at = now
+    @catalog.remove(parcel, @ledger.holdings, @rules.grid)
+  }
 
   events
-}
-
-// Whoever picks something up takes no step in that turn, so it's still on the item's tile.
-fn picked_up(events: [Event], holdings: Holdings) -> List<Pile> {
-  events.filter_map(event => {
-    :picked_up(name, item) = event else return none
-    Pile { name: item, at: holdings.characters[name].at }
-  })
-}
-
-// A turn gains no cell, and each that it loses is in one of this tick's parcels.
-proof fn lost_cells_are_given(before: Ledger, after: Ledger, given: [Cell], now: Int) {
-  require after.has_only_sent(before), after.has_dated_parcels(before, now)
-  require every cell in given { not after.holdings.cells.has(cell) }
-  require every peer: ServerId, cell: Cell {
-    if after.link(peer).packed_in(now) is some(parcel) and parcel.cells.has(cell) {
-      given.has(cell) or after.holdings.cells.has(cell)
-    }
-  }
-
-  claim every cell: Cell {
-    after.holdings.cells.has(cell) == (before.holdings.cells.has(cell) and not given.has(cell))
-  } by {
-    prove after.holdings.has(:cell(cell)) == after.holdings.cells.has(cell)
-  }
-}
-
-// Returns the cells that this server has given away in this tick.
-fn given_cells(ledger: Ledger, now: Int) -> List<Cell> {
-  claim every cell in result { not ledger.holdings.cells.has(cell) }
-  claim every peer: ServerId, cell: Cell {
-    if ledger.link(peer).packed_in(now) is some(parcel) and parcel.cells.has(cell) {
-      result.has(cell) or ledger.holdings.cells.has(cell)
-    }
-  }
-
-  var packed = List<Cell>()
-  for _, link in ledger.links {
-    invariant every peer, done in ledger.links {
-      if not _rest.has(peer) and done.packed_in(now) is some(parcel) {
-        every cell, _ in parcel.cells { packed.has(cell) }
-      }
-    }
-
-    if link.packed_in(now) is some(parcel) { packed.append(parcel.cells.keys()) }
-  }
-
-  packed.filter(cell => not ledger.holdings.cells.has(cell))
-}
-
-// Returns the piles in those cells.
-fn packed_piles(ledger: Ledger, now: Int) -> List<Pile> {
-  var packed = List<Pile>()
-  for _, link in ledger.links {
-    parcel = link.packed_in(now) else continue
-    for _, ground in parcel.cells { packed.append(ground.items().map(item => item.pile())) }
-  }
-
-  packed
-}
-
-// Each pile is then shown from the tick of its next item, if it has one left here.
-fn drop_moved(edit piles: PileTicks, moved: [Pile], holdings: Holdings, grid: Grid) {
-  proved require covers(piles, holdings, grid)
-  claim covers(piles, holdings, grid)
-
-  for pile in moved {
-    piles.remove(pile)
-    if holdings.next_item(pile, grid) is some(next) { piles.add(next) }
-  }
 }
 
 // Returns a packet for each of the other servers.
@@ -308,8 +204,9 @@ pub fn Server.packets(self, servers: [ServerId], now: Int) -> List<Packet> {
     link: @ledger.link(to),
     news: News {
       tick: now,
-      cells: @territory,
-      piles: if now > 0 { @piles } else { none },  // As with shadows, there are none before tick 1.
+      cells: @catalog.cells,
+      // As with shadows, there are none before tick 1.
+      piles: if now > 0 { @catalog.piles } else { none },
       watched,
       load,
       shadows: shadows.swap_remove(to) else [],

@@ -5,8 +5,7 @@ import ../causes { is_due_back, is_past_margin }
 import ../crossings { is_party }
 import ../followers
 import ../giving_back
-import ../grid { Cell, Grid }
-import ../holdings { Holdings }
+import ../grid { Grid }
 import ../items { Item }
 
 proof fn items_stay(before: Ledger, after: Ledger, grid: Grid) {
