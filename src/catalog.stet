@@ -35,30 +35,38 @@ pub fn Catalog.add(edit self, gained: Holdings) {
     @cells.has(cell) == (gained.cells.has(cell) or (old @cells).has(cell))
   }
 
+  claim every item: Item, grid: Grid {
+    if gained.has_untaken(item, grid) or (old @piles).covers(item) { @piles.covers(item) }
+  }
+
   for cell, _ in gained.cells { @cells.put(cell, ()) }
   @piles.add_all(gained.cells)
 }
 
-// Removes the cells that have left in a parcel, with their piles. `kept` is what has stayed.
-pub fn Catalog.remove(edit self, parcel: Holdings, kept: Holdings, grid: Grid) {
+// Removes the cells that have left in these parcels, with their piles. `kept` is what has stayed.
+pub fn Catalog.remove(edit self, parcels: [Frozen<Holdings>], kept: Holdings, grid: Grid) {
   proved require @covers_items(kept, grid)
   claim @covers_items(kept, grid)
   claim every cell: Cell {
-    @cells.has(cell) == (not parcel.cells.has(cell) and (old @cells).has(cell))
+    @cells.has(cell)
+      == ((old @cells).has(cell) and every parcel in parcels { not parcel.cells.has(cell) })
   }
 
-  for cell, ground in parcel.cells {
-    @cells.remove(cell)
-    for item in ground.items() { @refresh(item.pile(), kept, grid) }
+  for parcel in parcels {
+    for cell, ground in parcel.cells {
+      @cells.remove(cell)
+      @refresh(ground.items().map(item => item.pile()), kept, grid)
+    }
   }
 }
 
-// Shows a pile that has lost items from the tick of its next one, or not at all if it has none
-// here.
-pub fn Catalog.refresh(edit self, pile: Pile, holdings: Holdings, grid: Grid) {
+// Shows each of these piles from the tick of its next item, or not at all if it has none here.
+pub fn Catalog.refresh(edit self, piles: [Pile], holdings: Holdings, grid: Grid) {
   proved require @covers_items(holdings, grid)
   claim @covers_items(holdings, grid) and identical(@cells, old @cells)
 
-  @piles.remove(pile)
-  if holdings.next_item(pile, grid) is some(next) { @piles.add(next) }
+  for pile in piles {
+    @piles.remove(pile)
+    if holdings.next_item(pile, grid) is some(next) { @piles.add(next) }
+  }
 }

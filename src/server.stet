@@ -79,16 +79,15 @@ pub fn Server.receive(edit self, packet: Packet, now: Int) -> Event? {
   if not @ledger.receive(packet.from, packet.link) { return none }
 
   parcel = packet.link.parcel else panic("the ledger has just accepted this parcel")
+  @catalog.add(parcel)
   @note_new_cells(parcel, now)
   :took(Cargo.of(parcel, parcel.everything()), packet.from)
 }
 
-// Follows up on any cells that have just joined the holdings. The catalog is out of step until
-// then, so this is inline.
-inline fn Server.note_new_cells(edit self, gained: Holdings, now: Int) {
+// Getting a cell counts as a redraw, and ends any debt of it to this server.
+fn Server.note_new_cells(edit self, gained: Holdings, now: Int) {
   if gained.cells.is_empty() { return }
   @redrawn_at = now
-  @catalog.add(gained)
   @ledger.holdings.debts.settle(@id)
 }
 
@@ -137,6 +136,7 @@ pub fn Server.take_over(
 
   estate.debts.mark_taken(now)
   @ledger.holdings.absorb(estate)
+  @catalog.add(estate)
   @note_new_cells(estate, now)
   :took_over(Cargo.of(estate, estate.everything()), peer)
 }
@@ -168,14 +168,11 @@ pub fn Server.take_turn(edit self, now: Int) -> List<Event> {
 
   var events = List<Event>()
   picked_from = play.play(edit @ledger.holdings, view, edit events)
-  for pile in picked_from { @catalog.refresh(pile, @ledger.holdings, @rules.grid) }
+  @catalog.refresh(picked_from, @ledger.holdings, @rules.grid)
 
   parcels = handover.cross_borders(edit @ledger, view, edit events)
-  for parcel in parcels {
-    if parcel.cells.is_empty() { continue }
-    @redrawn_at = now
-    @catalog.remove(parcel, @ledger.holdings, @rules.grid)
-  }
+  @catalog.remove(parcels, @ledger.holdings, @rules.grid)
+  if parcels.any(parcel => not parcel.cells.is_empty()) { @redrawn_at = now }
 
   events
 }
