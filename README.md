@@ -1,15 +1,13 @@
 # Seamless borders between world servers
 
-Simulates game servers that share one map. They hand characters across their borders, mirror those near the edge as shadows, keep each fight on one server, and give cells away when they're crowded. The network delays, loses and duplicates packets, and servers crash. A world may have them take over from one that stays down. The command prints an event log and a text map.
+This program simulates game servers that share one large map, so that a world builder can see how players would cross from one server to another. You give it a file with the terrain, the characters, their routes and their fights. It runs the servers over a network that can delay, lose and duplicate packets, and lets them crash. It then prints a log of every crossing, and a text map of who owns what.
+
+## Running it
+Build the program, which writes tmp/main:
 
     stet build
-    tmp/main examples/market.world --ticks 60
-    tmp/main examples/market.world --delay 4 --loss 30 --duplication 20 --crashes 2 --seed 7 --map-every 20
 
-`--help` explains the options. The same seed gives the same run. The command exits with 1 for a mistake in the world file, 2 for a wrong option or a file that it can't read, and 3 if output was lost, or 141 if its reader went away.
-
-## A world file
-Characters stand on *tiles*, written `x,y` from `0,0` at the top left. Servers own *cells*, which are blocks of tiles. Save this as bridge.world, and run `tmp/main bridge.world --ticks 14`:
+Save this as bridge.world. Server A has the left bank of a river and server B the right. Ann walks over the bridge to fetch a gem, and B crashes just as she's handed to it.
 
     terrain .....~~.....
     terrain ============
@@ -20,6 +18,10 @@ Characters stand on *tiles*, written `x,y` from `0,0` at the top left. Servers o
     character ann at 4,1 carrying key
     route ann 9,1 take gem 11,0
     crash B at 5 for 4
+
+Run it for 14 ticks, which are the simulation's steps of time:
+
+    tmp/main bridge.world --ticks 14
 
 It prints:
 
@@ -40,6 +42,30 @@ It prints:
     Server B: 1 cell
       ann [key gem] at 11,0, health 20
 
+Each line of the log gives the tick, the server and what happened, with a character's inventory in brackets. The map follows, and then a list of what each server has.
+
+On the map, each cell's owner is above its first tile, or `?` while the cell is in transit. Lines run between different owners. A character is drawn as its initial, several on a tile as their number, ten or more as `@`, and an item as `*`.
+
+examples/market.world is a larger world, with three servers, a chase, a duel and a crowd. This runs it on a bad network:
+
+    tmp/main examples/market.world --delay 4 --loss 30 --duplication 20 --crashes 2 --seed 7 --map-every 20
+
+| Option | Meaning | Default |
+|-|-|-|
+| `--ticks N` | The run lasts for N ticks, from 0 to a billion. | 100 |
+| `--map-every N` | The map is also drawn at the start and every N ticks, from 1 to a billion. | Only at the end |
+| `--delay N` | Each packet takes from 1 to N ticks. N goes up to a billion. | 1 |
+| `--loss N` | N percent of packets are lost. | 0 |
+| `--duplication N` | N percent of packets arrive twice. | 0 |
+| `--crashes N` | Each running server has an N percent chance of crashing in each tick. | 0 |
+| `--seed N` | This decides all that's left to chance, so the same seed gives the same run. | 1 |
+| `--help` | It lists these options. | |
+
+The command exits with 0 after a run. It exits with 1 for a mistake in the world file, 2 for a wrong option or a file that it can't read, and 3 if output was lost, or 141 if its reader went away.
+
+## The world file
+Characters stand on *tiles*, which are written `x,y` from `0,0` at the top left. Servers own *cells*, which are blocks of tiles.
+
 Lines may come in any order, so long as the `terrain` rows and the `owners` rows each keep theirs, and `//` starts a comment. Numbers go up to a billion. A name starts with a letter, and has ASCII letters, digits, `_` and `-`.
 
 | Line | Meaning |
@@ -57,34 +83,65 @@ Lines may come in any order, so long as the `terrain` rows and the `owners` rows
 | `crash B at 5 for 4` | B is down for ticks 5 to 8. |
 | `cut A B at 5 for 4` | All that A and B send each other in those ticks is lost. |
 
-On the map, each cell's owner is above its first tile, or `?` while the cell is in transit. Lines run between different owners. A character is drawn as its initial, several on a tile as their number, ten or more as `@`, and an item as `*`.
+## How it works
+Each character is controlled by one server. In every tick, each running server takes a *turn*. It plays its characters' fights and routes, hands over what should leave, and then sends one packet to each of the other servers, which are its *peers*.
 
-## How a handover works
-Each tick, every server sends every other one a packet with its cells, the items in them, its load and its shadows. To hand something over, it gives it up, saves it in a numbered parcel, and puts that in each packet until the receipt comes. The receiver accepts each number once. A character stands still while it's in transit, which costs it no tick if packets take just one.
+A packet carries the sender's *news*: which cells it owns, which items lie in them, how many characters it has, and which of them are near the receiver's ground. The receiver keeps a *shadow* of each of those, which is a read-only picture that can't be hurt and can't pick anything up. News may be late or lost, so a server only uses it to make choices.
 
+### Handing over
+A character may stray a few tiles from its server's cells, and that band is the *margin*. So someone who paces along a border stays on one server. Once a character is past the margin, it's handed to the owner of the tile that it's on. Characters who are joined by attacks are in one *fight*, and always go together. Two who are due to fight across a border are first brought onto one server.
+
+To hand something over, a server gives it up and saves it on its disk in a numbered *parcel*. It puts that parcel in each packet to the receiver, which accepts each number only once. The receiver's packets say which number it last accepted, and that is the *receipt*. When the receipt comes, the sender discards its copy, and may send that peer another parcel.
+
+A character is *in transit* until its parcel is accepted, and stands still meanwhile. That costs it no tick if packets take just one.
+
+A server that has more characters than the `crowd` limit tries to give a whole cell to a less busy peer, along with the characters in it. This moves the border, and is called a *redraw*.
+
+### Picking things up
 Only a cell's owner can pick up what lies in it, so a `take` on another server's ground causes a handover. But within the margin, if the owner's latest news shows no such item on that tile, the character finds nothing on its own server, and goes on. News gives the ticks of the items that are still to appear, and nothing else is ever put on the ground, so news that an item isn't there can't turn out wrong.
 
 An item with a `from` is in its cell all along, and the map and each `take` compare its tick with the present one. So no server has to do anything for it to appear, or even be running.
 
-## How a takeover works
-Disks are on shared storage, and a running server keeps its own locked. With `takeover after N`, a server tries a peer's disk in every turn once that peer has been silent for N ticks. If the peer is down, it takes all that's on the disk, and whatever is in transit between the two. It marks both sides' parcels as received, so a late copy changes nothing.
+### Taking over and giving back
+A crash wipes what a server has heard, but its disk survives, with its characters, cells and parcels. Disks are on shared storage, and a running server keeps its own locked.
 
-The cells from that disk are then owed to their old server. A debt goes wherever its cell goes, and whoever has the cell hands it back on hearing that the server is up again. Add `takeover after 3` to bridge.world, make its crash last for 9 ticks, and run it for 17. The log then ends:
+With `takeover after N`, a server tries a peer's disk in every tick once that peer has been silent for N ticks. If the peer is down, it takes all that's on the disk, and whatever is in transit between the two. This is a *takeover*. It marks both sides' parcels as received, so a late copy changes nothing.
 
-       5 B  crashes
-       8 A  takes over cell 1,0, ann [key] from B
-       9 A  ann picks up gem
-      14 B  restarts
-      15 A  hands cell 1,0, ann [key gem] to B: it is back
-      16 B  takes cell 1,0, ann [key gem] from A
+The cells from that disk are then *owed* to their old server. That debt goes wherever its cell goes, and whoever has the cell gives it back on hearing that the server is up again. To see this, save the following as takeover.world:
 
-NOTES.md has the exact rules.
+    terrain ............
+    cell 6 by 1
+    owners AB
+    takeover after 3
+    character bob at 7,0 carrying axe
+    route bob 11,0
+    crash B at 2 for 6
 
-## The code
-src/server.stet is one node, with the protocol in src/ledger.stet, what it owes in src/debts.stet, and its choices in src/planner.stet, src/meetings.stet, src/crowds.stet and src/giving_back.stet. A cell's items are in src/ground.stet, and src/shared_map.stet lets packets share a server's news of cells and items. src/cluster.stet joins the nodes and has the main claims, and src/simulation.stet drives it. The claims' terms are in src/custody.stet, src/crossings.stet and src/causes.stet.
+Then run it:
+
+    tmp/main takeover.world --ticks 10
+
+It prints:
+
+       2 B  crashes
+       5 A  takes over cell 1,0, bob [axe] from B
+       8 B  restarts
+       9 A  hands cell 1,0, bob [axe] to B: it is back
+      10 B  takes cell 1,0, bob [axe] from A
+
+    Tick 10
+    +A-----+B-----+
+    |......|.....b|
+    +------+------+
+    Server A: 1 cell
+      shadow of bob from B at 11,0, health 20
+    Server B: 1 cell
+      bob [axe] at 11,0, health 20
+
+NOTES.md has the finer rules, such as how ties are broken.
 
 ## What's proved
-These hold for any number of servers, and any order of turns, crashes, restarts, takeovers, and late, lost or repeated packets. They assume that a server's disk survives a crash, and that packets aren't forged or damaged. A *turn* is a server's play and handovers in one tick, and doesn't include a takeover.
+These hold for any number of servers, and any order of turns, crashes, restarts, takeovers, and late, lost or repeated packets. They assume that a server's disk survives a crash, and that packets aren't forged or damaged. Here a server's turn means its play and its handovers in one tick, and doesn't include a takeover.
 - **One controller.** No character or cell is ever in two places, whether servers or parcels, and none is ever lost or made up. They start just as the parsed world describes them.
 - **Exact inventory.** A character keeps exactly its inventory through play, a handover or a takeover. The one exception is a pickup: it may add the item that its route tells it to take, if one lay on its tile, in its own server's cell, as the turn began. A turn ends with as many items of each name as it began with, counting those that are carried, on the ground, still to appear or in parcels. Outside a turn, nothing changes about a character or a cell's items.
 - **Items that appear.** Nobody picks one up before its tick, and until then it stays in its cell, wherever that goes. No cell ever gains an item, and each pickup takes one of that name off the ground. That it's the very one on the character's tile, and so that each item is picked up once at most, is only tested.
@@ -108,6 +165,7 @@ These hold for any number of servers, and any order of turns, crashes, restarts,
 The proofs stop at the servers, and don't cover the code that reads the world file, runs the ticks or prints. Pacing, crossing and giving back go by what a server has heard of cells, items and shadows, and by its records of what's owed and of when each character last stepped. They don't say that these are right. Nor is it proved that the program can't panic: arithmetic and lookups are checked at run time, and so is that nobody starts in a fight.
 
 ## What's only tested
+These are tested but not proved:
 - That handovers finish, that scripted fights and pickups happen, that a crowded server does give a cell away, and that borders settle, even among characters who pace for ever.
 - That whoever is handed over for a fight has really been in reach of one, and that a redraw leaves no pacer behind whose beat is no longer than the margin is wide.
 - That news tells of every item that has gone or hasn't appeared yet, and that a `take` of such an item within the margin is then played without a wait.
@@ -121,8 +179,6 @@ The proofs stop at the servers, and don't cover the code that reads the world fi
 - What servers tell each other, and so which shadows each has.
 - The network, the timing of crashes, restarts and cuts, the world file, the log and the map.
 
-src/cluster.tests audits random worlds after every tick, with scripted crashes, cut links, repeating routes, takeovers and items that appear, on four kinds of network. It replays the log against the real state, fights each round again to account for all health, and works out each server's shadows, and what it has heard of items, from the packets that have reached it. It works out each takeover and each cell that's given back in the same way. `stet test src/cluster.tests --for 5m` tries new worlds. src/appearing.tests runs random worlds with and without an item's line, and reads the items back from each map. src/line_order.tests runs them beside copies whose lines are shuffled. test/large.sh runs 26 servers and 5,000 characters on a million tiles for 300 ticks, without takeovers and with them, which takes about three seconds. test/many_cells.sh runs a million cells for 30,000 ticks, and test/many_items.sh a million items. test/late_items.sh has a million that appear, through a takeover. test/large_takeover.sh takes over half a million cells and gives them back. The scripts test/crossing_*.sh run every kind of crossing thousands of times, among a million cells and with long routes, and test/take_*.sh run takes among 200,000 items or more in one cell.
-
 ## Limits
 - The margin doesn't hold everyone. A fight, a real pickup, a crowd, a takeover or a cell that's given back may move someone who's within it. A redraw may put a border across a beat that's longer than the margin is wide, and that character may then change servers on every lap.
 - A `take` that finds nothing can still cause a handover: if the item went after the latest news was sent, if the server has no news of items yet, as in tick 1, or if the character is past the margin, in which case its whole fight goes too. While the tile's owner isn't known, the character waits at its `take`.
@@ -134,3 +190,39 @@ src/cluster.tests audits random worlds after every tick, with scripted crashes, 
 - The first server to try a disk gets all of it, however crowded it is. A late packet from a downed server starts the N ticks again, so `--delay` can put a takeover off.
 - Each character costs time for every cell in its sight, so make cells larger if the margin is wide. With cells of one tile, 1,000 characters take a second for 100 ticks at `margin 2`, and half a minute at `margin 30`.
 - A very long `--delay` among many servers is slow, since each tick looks at every packet that's on its way. With 26 servers, 10,000 ticks take under two seconds with no delay, and over a minute with `--delay 1000`.
+
+## Working on the code
+`stet prove --thorough` proves the claims, and `stet test --thorough --scripts` runs all the tests. A change has to pass both.
+
+| Files in src/ | Their job |
+|-|-|
+| main.stet, picture.stet, events.stet, borders.stet | They read the options, and print the map and the log. |
+| world_file.stet, world_line.stet, world.stet | They read and check a world file. |
+| simulation.stet, network.stet | They run the ticks, and decide which packets and servers fail. |
+| cluster.stet | It joins the servers, and has the main claims. |
+| server.stet, setup.stet | They make up one server, and what it starts with. |
+| play.stet, fights.stet | They play a server's fights and routes. |
+| planner.stet, meetings.stet, crowds.stet, giving_back.stet | They choose what to hand over, and to whom. |
+| followers.stet | It says who goes along with a cell. |
+| handover.stet, ledger.stet, debts.stet | They pack the parcels, and keep track of receipts and of what's owed. |
+| holdings.stet, character.stet, ground.stet, items.stet | They hold the characters, cells and items of a server or a parcel. |
+| catalog.stet, mirroring.stet, peers.stet | They make a server's news and shadows, and keep what it has heard. |
+| custody.stet, crossings.stet, causes.stet, proofs/ | They define the claims' terms and hold their lemmas. None of this runs. |
+
+Tests are filed by subject, so src/fights.tests has those about fights, and src/main.tests has the command's own. These go further:
+- src/cluster.tests runs random worlds on four kinds of network, with scripted crashes, cut links, repeating routes, takeovers and items that appear. `stet test src/cluster.tests --for 5m` tries new worlds.
+- src/audit.tests checks those worlds after every tick, by the files whose names end in `_audit`. They replay the log against the real state, and fight each round again to account for all health. From the packets that have reached each server, they work out its shadows, what it has heard of items, its takeovers and the cells that it gives back.
+- src/appearing.tests runs random worlds with and without an item's line, and reads the items back from each map.
+- src/line_order.tests runs random worlds beside copies whose lines are shuffled.
+
+The scripts in test/ run the built program, mostly on very large worlds. Each takes a few seconds.
+
+| Script | What it runs |
+|-|-|
+| run.sh | It runs a small world, and checks the exit codes. |
+| large.sh | It runs 26 servers and 5,000 characters on a million tiles for 300 ticks, without takeovers and with them. |
+| many_cells.sh, many_items.sh | They run a million cells, and a million items, for 30,000 ticks. |
+| late_items.sh | It has a million items appear, through a takeover. |
+| large_takeover.sh | It takes over half a million cells and gives them back. |
+| crossing_*.sh | They run every kind of crossing thousands of times, among a million cells and with long routes. |
+| take_*.sh | They run takes among 200,000 items or more in one cell. |
