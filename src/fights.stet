@@ -45,11 +45,7 @@ pub fn fight_rounds(edit holdings: Holdings, names: [Text], edit events: List<Ev
   claim holdings.has_only_fought(old holdings) and adds_no_miss(events, old events)
   claim holdings.spares_the_fallen()
 
-  for name in names {
-    invariant holdings.has_only_fought(old holdings) and adds_no_miss(events, old events)
-
-    fight_round(edit holdings, name, edit events)
-  }
+  for name in names { fight_round(edit holdings, name, edit events) }
 
   stop_attacks_of_fallen(edit holdings, names, edit events)
 }

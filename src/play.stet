@@ -82,7 +82,6 @@ fn follow_routes(
       if tells_of_miss(events, before, each, item, view.now) { is_missing(holdings, item, view) }
     }
 
-    invariant holdings.has_same_assets(before) and holdings.has_same_stock(before)
     invariant every cell, _ in holdings.cells {
       holdings.keeps_items(before, :cell(cell), grid, view.now)
     }
