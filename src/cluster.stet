@@ -169,6 +169,11 @@ pub fn Cluster.deliver(edit self, flight: Size, now: Int) -> Event? {
       is_untaken_at(old @servers, :on(to), item, @grid)
         or is_untaken_at(old @servers, :between(from, to), item, @grid)
     }
+  } by {
+    // Its cell is just as it was, here or in the parcel. The prover is slow to find this by itself.
+    asset = Asset.cell(@grid.cell_of(item.at))
+    prove is_intact(old @servers, :on(to), @servers, :on(to), asset)
+      or is_intact(old @servers, :between(from, to), @servers, :on(to), asset)
   }
 
   proof no_item_is_new(:between(from, to), old @servers, @servers, @grid)
